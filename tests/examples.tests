@@ -1,0 +1,75 @@
+// Worked examples of each call, through the package's public names.
+
+import chains { Chains, Link }
+
+// Builds chains from words, in which each letter is a key that's followed by the next letter.
+fn spelled(words: Str) -> Chains<Char> {
+  var letters = Chains<Char>.new()
+  for word in words.words() {
+    chars = word.char_list()
+    for at in 1..chars.size { letters.link(chars[at - 1], chars[at]) }
+  }
+
+  letters
+}
+
+test "links that arrive in any order make one chain" {
+  var pages = Chains<Text>.new()
+  pages.link("usage", "index")
+  pages.link("cover", "intro")
+  expect pages.distance("cover", "index") is none
+
+  pages.link("intro", "usage")
+  expect pages.next("intro") == "usage" and pages.previous("intro") == "cover"
+  expect pages.jump("cover", 3) == "index" and pages.jump("index", -2) == "intro"
+  expect pages.distance("cover", "index") == 3 and pages.distance("usage", "intro") == -1
+  expect pages.size == 3
+}
+
+test "a clashing link is refused, and the existing one is named" {
+  var letters = spelled("ab cd")
+  expect letters.link('a', 'x') fails :has_successor(Link { from: 'a', to: 'b' })
+  expect letters.link('x', 'd') fails :has_predecessor(Link { from: 'c', to: 'd' })
+  expect letters.link('a', 'd') fails :has_successor(Link { from: 'a', to: 'b' })
+  expect letters.size == 2
+}
+
+test "a refusal reads as a sentence" {
+  var letters = spelled("ab")
+  expect refusal(edit letters, 'a', 'x') == "key a is already followed by b"
+  expect refusal(edit letters, 'x', 'b') == "key b already follows a"
+  expect refusal(edit letters, 'b', 'a') == "a link from b to a would close a loop"
+}
+
+fn refusal(edit letters: Chains<Char>, from: Char, to: Char) -> Text? {
+  letters.link(from, to) catch problem { return "{problem}" }
+  none
+}
+
+test "a repeated link does nothing" {
+  var letters = spelled("ab")
+  letters.link('a', 'b')
+  expect letters.size == 1
+}
+
+test "a link that would close a loop is refused" {
+  var letters = spelled("abc")
+  expect letters.link('c', 'a') fails :closes_loop(Link { from: 'c', to: 'a' })
+  expect letters.link('x', 'x') fails :closes_loop(Link { from: 'x', to: 'x' })
+}
+
+test "a jump past either end finds nothing, however far it goes" {
+  letters = spelled("abc")
+  expect letters.jump(each('b', 'x'), each(2, -2, Int.max_value(), Int.min_value())) is none
+}
+
+data Stop { city: Text, day: Int }
+
+test "a key can be a record" {
+  oslo = Stop { city: "Oslo", day: 1 }
+  rome = Stop { city: "Rome", day: 2 }
+  var trip = Chains<Stop>.new()
+  trip.link(oslo, rome)
+  expect trip.next(oslo) == rome
+  expect trip.link(oslo, oslo) fails :has_successor(Link { from: oslo, to: rome })
+}

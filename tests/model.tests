@@ -1,0 +1,79 @@
+// Compares the package with a plain Map of successors, whose links are followed one by one.
+
+import chains { Chains, Link, LinkError }
+
+// With few keys, generated steps often clash, close loops and meet in one chain.
+const key_count = 7
+
+type Name = Int where 0 <= it < key_count
+type Step = link(Name, Name)
+
+type Model { successors: Map<Int, Int> = Map() }
+
+fn Model.next(self, key: Int) -> Int? { @successors.get(key) }
+
+fn Model.previous(self, key: Int) -> Int? {
+  for from, to in @successors {
+    if to == key { return from }
+  }
+
+  none
+}
+
+fn Model.jump(self, key: Int, steps: Int) -> Int? {
+  var at = key
+  for _ in 0..steps.abs() {
+    at = try (if steps > 0 { @next(at) } else { @previous(at) })
+  }
+
+  at
+}
+
+fn Model.distance(self, from: Int, to: Int) -> Int? {
+  for direction in [1, -1] {
+    for steps in 0..key_count {
+      if @jump(from, direction * steps) == to { return direction * steps }
+    }
+  }
+
+  none
+}
+
+fn Model.link(edit self, from: Int, to: Int) -> LinkError<Int>? {
+  if @next(from) == to { return none }
+  if @next(from) is some(other) { return :has_successor(Link { from, to: other }) }
+  if @previous(to) is some(other) { return :has_predecessor(Link { from: other, to }) }
+  if @distance(to, from) is not none { return :closes_loop(Link { from, to }) }
+  @successors[from] = to
+  none
+}
+
+fn link_error(edit real: Chains<Int>, from: Int, to: Int) -> LinkError<Int>? {
+  real.link(from, to) catch problem { return problem }
+  none
+}
+
+fn take_step(edit real: Chains<Int>, edit model: Model, step: Step) {
+  match step {
+    :link(from, to) => expect link_error(edit real, from, to) == model.link(from, to)
+  }
+}
+
+fn expect_same_answers(real: Chains<Int>, model: Model) {
+  expect real.size == model.successors.size
+  for key in 0..key_count {
+    expect real.next(key) == model.next(key) and real.previous(key) == model.previous(key)
+    for steps in -key_count..=key_count { expect real.jump(key, steps) == model.jump(key, steps) }
+    for other in 0..key_count {
+      expect real.distance(key, other) == model.distance(key, other)
+    }
+  }
+}
+
+test "every answer is what following the links gives" (steps: List<Step>) {
+  var real = Chains<Int>.new(), model = Model {}
+  for step in steps {
+    take_step(edit real, edit model, step)
+    expect_same_answers(real, model)
+  }
+}
