@@ -49,7 +49,7 @@ pub fn Chains.link(edit self, from: K, to: K) fails LinkError<K> {
   }
 
   if @previous(to) is some(existing) { fail :has_predecessor(Link { from: existing, to }) }
-  if @distance(from, to) is not none { fail :closes_loop(Link { from, to }) }
+  if @in_same_chain(from, to) { fail :closes_loop(Link { from, to }) }
 
   from_id = @id_or_add(from)
   to_id = @id_or_add(to)
@@ -73,6 +73,37 @@ pub fn Chains.jump(self, key: K, steps: Int) -> K? {
 pub fn Chains.distance(self, from: K, to: K) -> Int? {
   if from == to { return 0 }
   @links.distance(try @ids.get(from), try @ids.get(to))
+}
+
+pub fn Chains.in_same_chain(self, a: K, b: K) -> Bool { @distance(a, b) is not none }
+
+// Whether `a` is earlier than `b` in one chain.
+pub fn Chains.comes_before(self, a: K, b: K) -> Bool {
+  @distance(a, b) is some(steps) and steps > 0
+}
+
+// The key that starts this key's chain.
+pub fn Chains.first(self, key: K) -> K? {
+  id = @ids.get(key) else return key
+  @key_of(@links.first(id))
+}
+
+// The key that ends this key's chain.
+pub fn Chains.last(self, key: K) -> K? {
+  id = @ids.get(key) else return key
+  @key_of(@links.last(id))
+}
+
+// How many keys come before this one.
+pub fn Chains.position(self, key: K) -> Int? {
+  id = @ids.get(key) else return 0
+  @links.position(id)
+}
+
+// The number of keys in this key's chain.
+pub fn Chains.length(self, key: K) -> Int {
+  id = @ids.get(key) else return 1
+  @links.length(id)
 }
 
 fn Chains.key_of(self, id: Id) -> read K { @keys[id - 1] }

@@ -73,3 +73,18 @@ test "a key can be a record" {
   expect trip.next(oslo) == rome
   expect trip.link(oslo, oslo) fails :has_successor(Link { from: oslo, to: rome })
 }
+
+test "a key knows its chain's ends, and its own place there" {
+  letters = spelled("abcd xy")
+  expect letters.first('c') == 'a' and letters.last('c') == 'd'
+  expect letters.position('c') == 2 and letters.length('c') == 4
+  expect letters.comes_before('a', 'c') and not letters.comes_before('c', each('a', 'c', 'y'))
+  expect letters.in_same_chain('d', 'a') and not letters.in_same_chain('a', 'y')
+}
+
+test "a key with no links is a chain of one" {
+  letters = spelled("ab")
+  expect letters.first('x') == 'x' and letters.last('x') == 'x'
+  expect letters.position('x') == 0 and letters.length('x') == 1
+  expect letters.jump('x', 0) == 'x' and letters.distance('x', 'x') == 0
+}

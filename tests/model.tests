@@ -39,6 +39,23 @@ fn Model.distance(self, from: Int, to: Int) -> Int? {
   none
 }
 
+// The key that a walk in this direction stops at.
+fn Model.end(self, key: Int, direction: Int) -> Int? {
+  var at = key
+  for _ in 0..key_count { at = @jump(at, direction) else return at }
+  none
+}
+
+fn Model.position(self, key: Int) -> Int? { @distance(try @end(key, -1), key) }
+
+fn Model.length(self, key: Int) -> Int {
+  List.filled_by(key_count, other => @distance(key, other)).count(steps => steps is not none)
+}
+
+fn Model.comes_before(self, a: Int, b: Int) -> Bool {
+  @end(a, 1) is not none and any steps in 1..key_count { @jump(a, steps) == b }
+}
+
 fn Model.link(edit self, from: Int, to: Int) -> LinkError<Int>? {
   if @next(from) == to { return none }
   if @next(from) is some(other) { return :has_successor(Link { from, to: other }) }
@@ -63,9 +80,13 @@ fn expect_same_answers(real: Chains<Int>, model: Model) {
   expect real.size == model.successors.size
   for key in 0..key_count {
     expect real.next(key) == model.next(key) and real.previous(key) == model.previous(key)
+    expect real.first(key) == model.end(key, -1) and real.last(key) == model.end(key, 1)
+    expect real.position(key) == model.position(key) and real.length(key) == model.length(key)
     for steps in -key_count..=key_count { expect real.jump(key, steps) == model.jump(key, steps) }
     for other in 0..key_count {
       expect real.distance(key, other) == model.distance(key, other)
+      expect real.in_same_chain(key, other) == (model.distance(key, other) is not none)
+      expect real.comes_before(key, other) == model.comes_before(key, other)
     }
   }
 }

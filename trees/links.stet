@@ -26,6 +26,18 @@ pub fn Links.distance(self, from: Id, to: Id) -> Int? {
   end.position - start.position
 }
 
+// How many nodes come before this one in its chain.
+pub fn Links.position(self, id: Id) -> Int { @forest.locate(id).position }
+
+pub fn Links.length(self, id: Id) -> Int { @forest.size(@forest.locate(id).root) }
+
+pub fn Links.first(self, id: Id) -> Id { @forest.node_at(@forest.locate(id).root, 0) }
+
+pub fn Links.last(self, id: Id) -> Id {
+  root = @forest.locate(id).root
+  @forest.node_at(root, @forest.size(root) - 1)
+}
+
 // Links the last node of one chain to the first node of another.
 pub fn Links.link(edit self, from: Id, to: Id) {
   front = @forest.locate(from).root
