@@ -15,6 +15,8 @@ pub type Chains<K: Key + Copy + Owned> {
   ids: Map<K, Id>,
   // The key of each node. Nodes are numbered from 1, so node n has `keys[n - 1]`.
   keys: List<K>,
+  // Nodes whose keys have lost their last link. They're used again before any node is added.
+  vacant: List<Id>,
   // The number of links.
   pub readonly size: Size,
 }
@@ -38,7 +40,9 @@ LinkError<K: Key + Copy + Owned + Shown> is Shown {
   }
 }
 
-pub fn Chains.new() -> Chains<K> { Chains { links: Links.new(), ids: Map(), keys: [], size: 0 } }
+pub fn Chains.new() -> Chains<K> {
+  Chains { links: Links.new(), ids: Map(), keys: [], vacant: [], size: 0 }
+}
 
 // Records that `to` directly follows `from`. Repeating a link does nothing. If both keys are
 // already taken, the failure names the link from `from`.
@@ -55,6 +59,20 @@ pub fn Chains.link(edit self, from: K, to: K) fails LinkError<K> {
   to_id = @id_or_add(to)
   @links.link(from_id, to_id)
   @size += 1
+}
+
+// Removes the link from this key, and returns the key that it led to, if there was one.
+pub fn Chains.cut_after(edit self, key: K) -> ignorable K? {
+  next = try @next(key)
+  @unlink(key, next)
+  next
+}
+
+// Removes the link to this key, and returns the key that it came from, if there was one.
+pub fn Chains.cut_before(edit self, key: K) -> ignorable K? {
+  previous = try @previous(key)
+  @unlink(previous, key)
+  previous
 }
 
 pub fn Chains.next(self, key: K) -> K? { @jump(key, 1) }
@@ -106,12 +124,27 @@ pub fn Chains.length(self, key: K) -> Int {
   @links.length(id)
 }
 
+// Removes a link that exists.
+fn Chains.unlink(edit self, from: K, to: K) {
+  @links.cut_after(@ids[from])
+  @size -= 1
+  @forget_if_unlinked(from)
+  @forget_if_unlinked(to)
+}
+
 fn Chains.key_of(self, id: Id) -> read K { @keys[id - 1] }
 
 fn Chains.id_or_add(edit self, key: K) -> Id {
   if @ids.get(key) is some(id) { return id }
-  id = @links.add()
-  @keys.push(key)
+  id = @vacant.pop() else @links.add()
+  if id > @keys.size { @keys.push(key) } else { @keys[id - 1] = key }
   @ids[key] = id
   id
+}
+
+fn Chains.forget_if_unlinked(edit self, key: K) {
+  if @ids.get(key) is some(id) and @links.is_unlinked(id) {
+    @vacant.push(id)
+    @ids.swap_remove(key)
+  }
 }

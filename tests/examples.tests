@@ -88,3 +88,11 @@ test "a key with no links is a chain of one" {
   expect letters.position('x') == 0 and letters.length('x') == 1
   expect letters.jump('x', 0) == 'x' and letters.distance('x', 'x') == 0
 }
+
+test "a cut removes one link, and returns its other key" {
+  var letters = spelled("abcde")
+  expect letters.cut_after('b') == 'c' and letters.cut_before('e') == 'd'
+  expect letters.last('a') == 'b' and letters.first('d') == 'c' and letters.length('e') == 1
+  expect letters.cut_after('b') is none and letters.cut_before('x') is none
+  expect letters.size == 2
+}

@@ -6,7 +6,7 @@ import chains { Chains, Link, LinkError }
 const key_count = 7
 
 type Name = Int where 0 <= it < key_count
-type Step = link(Name, Name)
+type Step = link(Name, Name) | cut_after(Name) | cut_before(Name)
 
 type Model { successors: Map<Int, Int> = Map() }
 
@@ -65,6 +65,14 @@ fn Model.link(edit self, from: Int, to: Int) -> LinkError<Int>? {
   none
 }
 
+fn Model.cut_after(edit self, key: Int) -> Int? { @successors.swap_remove(key) }
+
+fn Model.cut_before(edit self, key: Int) -> Int? {
+  previous = try @previous(key)
+  @successors.swap_remove(previous)
+  previous
+}
+
 fn link_error(edit real: Chains<Int>, from: Int, to: Int) -> LinkError<Int>? {
   real.link(from, to) catch problem { return problem }
   none
@@ -73,6 +81,8 @@ fn link_error(edit real: Chains<Int>, from: Int, to: Int) -> LinkError<Int>? {
 fn take_step(edit real: Chains<Int>, edit model: Model, step: Step) {
   match step {
     :link(from, to) => expect link_error(edit real, from, to) == model.link(from, to)
+    :cut_after(key) => expect real.cut_after(key) == model.cut_after(key)
+    :cut_before(key) => expect real.cut_before(key) == model.cut_before(key)
   }
 }
 

@@ -28,6 +28,9 @@ pub fn Forest.size(self, root: Id) -> Int { @nodes[root].size }
 
 fn Forest.height(self, root: Id) -> Int { @nodes[root].height }
 
+// Whether this node is a sequence of its own.
+pub fn Forest.is_single(self, id: Id) -> Bool { @nodes[id].parent == empty and @size(id) == 1 }
+
 pub fn Forest.locate(self, id: Id) -> Place {
   var at = id, position = @size(@nodes[id].left)
   while @nodes[at].parent != empty {

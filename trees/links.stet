@@ -10,6 +10,8 @@ pub fn Links.new() -> Links { Links { forest: Forest.new() } }
 // Adds a node that has no links.
 pub fn Links.add(edit self) -> Id { @forest.add() }
 
+pub fn Links.is_unlinked(self, id: Id) -> Bool { @forest.is_single(id) }
+
 // The node that many links ahead, or behind if `steps` is negative.
 pub fn Links.jump(self, id: Id, steps: Int) -> Id? {
   place = @forest.locate(id)
@@ -43,4 +45,10 @@ pub fn Links.link(edit self, from: Id, to: Id) {
   front = @forest.locate(from).root
   back = @forest.locate(to).root
   _ = @forest.concatenate(front, back)
+}
+
+// Removes the link from a node that has a successor.
+pub fn Links.cut_after(edit self, id: Id) {
+  place = @forest.locate(id)
+  _ = @forest.split(place.root, place.position + 1)
 }
