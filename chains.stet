@@ -1,4 +1,4 @@
-// A one-to-one map from each key to its successor, which assembles the links into chains.
+// A one-to-one map from each key to its successor, which assembles the links into chains and loops.
 //
 // It holds links and nothing else, so keys are never declared: one that has no links is a chain of
 // one. Unless it says otherwise, a call takes time in proportion to the logarithm of the length of
@@ -9,7 +9,11 @@ pub module
 import ./trees/forest { Id }
 import ./trees/links { Links }
 
+// What to do with a link that would close a loop.
+pub type Loops = refuse | track
+
 pub type Chains<K: Key + Copy + Owned> {
+  pub readonly loops: Loops,
   links: Links,
   // The node of each key that has a link.
   ids: Map<K, Id>,
@@ -40,8 +44,8 @@ LinkError<K: Key + Copy + Owned + Shown> is Shown {
   }
 }
 
-pub fn Chains.new() -> Chains<K> {
-  Chains { links: Links.new(), ids: Map(), keys: [], vacant: [], size: 0 }
+pub fn Chains.new(loops: Loops = :refuse) -> Chains<K> {
+  Chains { loops, links: Links.new(), ids: Map(), keys: [], vacant: [], size: 0 }
 }
 
 // Records that `to` directly follows `from`. Repeating a link does nothing. If both keys are
@@ -53,7 +57,7 @@ pub fn Chains.link(edit self, from: K, to: K) fails LinkError<K> {
   }
 
   if @previous(to) is some(existing) { fail :has_predecessor(Link { from: existing, to }) }
-  if @in_same_chain(from, to) { fail :closes_loop(Link { from, to }) }
+  if @loops is :refuse and @in_same_chain(from, to) { fail :closes_loop(Link { from, to }) }
 
   from_id = @id_or_add(from)
   to_id = @id_or_add(to)
@@ -80,14 +84,14 @@ pub fn Chains.next(self, key: K) -> K? { @jump(key, 1) }
 pub fn Chains.previous(self, key: K) -> K? { @jump(key, -1) }
 
 // The key that many links ahead, or behind if `steps` is negative. It's none if the chain ends
-// first.
+// first. On a loop it goes round as often as it has to.
 pub fn Chains.jump(self, key: K, steps: Int) -> K? {
   id = @ids.get(key) else return if steps == 0 { key } else { none }
   @key_of(try @links.jump(id, steps))
 }
 
 // How many steps a jump takes to get from one key to the other, or none if they're in different
-// chains. It's negative if `to` comes before `from`.
+// chains. It's negative if `to` comes before `from`. On a loop it's the shortest way forward.
 pub fn Chains.distance(self, from: K, to: K) -> Int? {
   if from == to { return 0 }
   @links.distance(try @ids.get(from), try @ids.get(to))
@@ -95,24 +99,24 @@ pub fn Chains.distance(self, from: K, to: K) -> Int? {
 
 pub fn Chains.in_same_chain(self, a: K, b: K) -> Bool { @distance(a, b) is not none }
 
-// Whether `a` is earlier than `b` in one chain.
+// Whether `a` is earlier than `b` in one open chain. A loop has no order.
 pub fn Chains.comes_before(self, a: K, b: K) -> Bool {
-  @distance(a, b) is some(steps) and steps > 0
+  @distance(a, b) is some(steps) and steps > 0 and not @is_loop(a)
 }
 
-// The key that starts this key's chain.
+// The key that starts this key's chain, or none on a loop.
 pub fn Chains.first(self, key: K) -> K? {
   id = @ids.get(key) else return key
-  @key_of(@links.first(id))
+  @key_of(try @links.first(id))
 }
 
-// The key that ends this key's chain.
+// The key that ends this key's chain, or none on a loop.
 pub fn Chains.last(self, key: K) -> K? {
   id = @ids.get(key) else return key
-  @key_of(@links.last(id))
+  @key_of(try @links.last(id))
 }
 
-// How many keys come before this one.
+// How many keys come before this one, or none on a loop.
 pub fn Chains.position(self, key: K) -> Int? {
   id = @ids.get(key) else return 0
   @links.position(id)
@@ -123,6 +127,9 @@ pub fn Chains.length(self, key: K) -> Int {
   id = @ids.get(key) else return 1
   @links.length(id)
 }
+
+// Whether following the links from this key leads back to it.
+pub fn Chains.is_loop(self, key: K) -> Bool { @ids.get(key) is some(id) and @links.is_loop(id) }
 
 // Removes a link that exists.
 fn Chains.unlink(edit self, from: K, to: K) {

@@ -1,10 +1,10 @@
 // Worked examples of each call, through the package's public names.
 
-import chains { Chains, Link }
+import chains { Chains, Link, Loops }
 
 // Builds chains from words, in which each letter is a key that's followed by the next letter.
-fn spelled(words: Str) -> Chains<Char> {
-  var letters = Chains<Char>.new()
+fn spelled(words: Str, loops: Loops = :refuse) -> Chains<Char> {
+  var letters = Chains<Char>.new(loops)
   for word in words.words() {
     chars = word.char_list()
     for at in 1..chars.size { letters.link(chars[at - 1], chars[at]) }
@@ -95,4 +95,33 @@ test "a cut removes one link, and returns its other key" {
   expect letters.last('a') == 'b' and letters.first('d') == 'c' and letters.length('e') == 1
   expect letters.cut_after('b') is none and letters.cut_before('x') is none
   expect letters.size == 2
+}
+
+test "a chain becomes a loop when its links close, and opens where it's cut" {
+  var letters = spelled("abcd", :track)
+  expect not letters.is_loop('b')
+  letters.link('d', 'a')
+  expect letters.is_loop('b') and letters.length('b') == 4 and letters.next('d') == 'a'
+
+  letters.cut_after('b')
+  expect not letters.is_loop('b') and letters.first('a') == 'c' and letters.last('a') == 'b'
+}
+
+test "a loop has no ends and no order" {
+  letters = spelled("abca", :track)
+  expect letters.first('b') is none and letters.last('b') is none and letters.position('b') is none
+  expect not letters.comes_before('a', 'b') and not letters.comes_before('b', 'a')
+}
+
+test "jumps go round a loop, and distances go forward" {
+  letters = spelled("abca", :track)
+  expect letters.jump('b', 5) == 'a' and letters.jump('b', -5) == 'c'
+  expect letters.jump('c', Int.max_value()) == 'a' and letters.jump('a', Int.min_value()) == 'b'
+  expect letters.distance('a', 'b') == 1 and letters.distance('b', 'a') == 2
+}
+
+test "a key that's linked to itself is a loop of one" {
+  var letters = spelled("aa", :track)
+  expect letters.is_loop('a') and letters.length('a') == 1 and letters.jump('a', -3) == 'a'
+  expect letters.cut_after('a') == 'a' and not letters.is_loop('a') and letters.size == 0
 }

@@ -1,6 +1,6 @@
 // Compares the package with a plain Map of successors, whose links are followed one by one.
 
-import chains { Chains, Link, LinkError }
+import chains { Chains, Link, LinkError, Loops }
 
 // With few keys, generated steps often clash, close loops and meet in one chain.
 const key_count = 7
@@ -8,7 +8,7 @@ const key_count = 7
 type Name = Int where 0 <= it < key_count
 type Step = link(Name, Name) | cut_after(Name) | cut_before(Name)
 
-type Model { successors: Map<Int, Int> = Map() }
+type Model { loops: Loops, successors: Map<Int, Int> = Map() }
 
 fn Model.next(self, key: Int) -> Int? { @successors.get(key) }
 
@@ -52,6 +52,10 @@ fn Model.length(self, key: Int) -> Int {
   List.filled_by(key_count, other => @distance(key, other)).count(steps => steps is not none)
 }
 
+fn Model.is_loop(self, key: Int) -> Bool {
+  any steps in 1..=key_count { @jump(key, steps) == key }
+}
+
 fn Model.comes_before(self, a: Int, b: Int) -> Bool {
   @end(a, 1) is not none and any steps in 1..key_count { @jump(a, steps) == b }
 }
@@ -60,7 +64,10 @@ fn Model.link(edit self, from: Int, to: Int) -> LinkError<Int>? {
   if @next(from) == to { return none }
   if @next(from) is some(other) { return :has_successor(Link { from, to: other }) }
   if @previous(to) is some(other) { return :has_predecessor(Link { from: other, to }) }
-  if @distance(to, from) is not none { return :closes_loop(Link { from, to }) }
+  if @loops is :refuse and @distance(to, from) is not none {
+    return :closes_loop(Link { from, to })
+  }
+
   @successors[from] = to
   none
 }
@@ -92,6 +99,7 @@ fn expect_same_answers(real: Chains<Int>, model: Model) {
     expect real.next(key) == model.next(key) and real.previous(key) == model.previous(key)
     expect real.first(key) == model.end(key, -1) and real.last(key) == model.end(key, 1)
     expect real.position(key) == model.position(key) and real.length(key) == model.length(key)
+    expect real.is_loop(key) == model.is_loop(key)
     for steps in -key_count..=key_count { expect real.jump(key, steps) == model.jump(key, steps) }
     for other in 0..key_count {
       expect real.distance(key, other) == model.distance(key, other)
@@ -101,8 +109,8 @@ fn expect_same_answers(real: Chains<Int>, model: Model) {
   }
 }
 
-test "every answer is what following the links gives" (steps: List<Step>) {
-  var real = Chains<Int>.new(), model = Model {}
+test "every answer is what following the links gives" (loops: Loops, steps: List<Step>) {
+  var real = Chains<Int>.new(loops), model = Model { loops }
   for step in steps {
     take_step(edit real, edit model, step)
     expect_same_answers(real, model)
