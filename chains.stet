@@ -79,6 +79,11 @@ pub fn Chains.cut_before(edit self, key: K) -> ignorable K? {
   previous
 }
 
+// Turns every link of this key's chain or loop around.
+pub fn Chains.reverse(edit self, key: K) {
+  if @ids.get(key) is some(id) { @links.reverse(id) }
+}
+
 pub fn Chains.next(self, key: K) -> K? { @jump(key, 1) }
 
 pub fn Chains.previous(self, key: K) -> K? { @jump(key, -1) }

@@ -125,3 +125,12 @@ test "a key that's linked to itself is a loop of one" {
   expect letters.is_loop('a') and letters.length('a') == 1 and letters.jump('a', -3) == 'a'
   expect letters.cut_after('a') == 'a' and not letters.is_loop('a') and letters.size == 0
 }
+
+test "reversing turns one chain or loop around, and leaves the others" {
+  var letters = spelled("abcd xyzx pq", :track)
+  letters.reverse('b')
+  letters.reverse('y')
+  expect letters.first('b') == 'd' and letters.next('b') == 'a' and letters.distance('d', 'a') == 3
+  expect letters.is_loop('x') and letters.next('x') == 'z'
+  expect letters.next('p') == 'q'
+}

@@ -6,7 +6,7 @@ import chains { Chains, Link, LinkError, Loops }
 const key_count = 7
 
 type Name = Int where 0 <= it < key_count
-type Step = link(Name, Name) | cut_after(Name) | cut_before(Name)
+type Step = link(Name, Name) | cut_after(Name) | cut_before(Name) | reverse(Name)
 
 type Model { loops: Loops, successors: Map<Int, Int> = Map() }
 
@@ -80,6 +80,12 @@ fn Model.cut_before(edit self, key: Int) -> Int? {
   previous
 }
 
+fn Model.reverse(edit self, key: Int) {
+  @successors = Map.of_pairs(@successors.map((from, to) => {
+    if @distance(key, from) is none { (from, to) } else { (to, from) }
+  }))
+}
+
 fn link_error(edit real: Chains<Int>, from: Int, to: Int) -> LinkError<Int>? {
   real.link(from, to) catch problem { return problem }
   none
@@ -90,6 +96,10 @@ fn take_step(edit real: Chains<Int>, edit model: Model, step: Step) {
     :link(from, to) => expect link_error(edit real, from, to) == model.link(from, to)
     :cut_after(key) => expect real.cut_after(key) == model.cut_after(key)
     :cut_before(key) => expect real.cut_before(key) == model.cut_before(key)
+    :reverse(key) => {
+      real.reverse(key)
+      model.reverse(key)
+    }
   }
 }
 

@@ -8,7 +8,15 @@ pub type Id = u32
 // The root of the empty sequence. It has a node of size 0, so that reading a child needs no test.
 pub const empty: Id = 0
 
-type Node { parent: Id = empty, left: Id = empty, right: Id = empty, size: u32 = 1, height: u8 = 1 }
+type Node {
+  parent: Id = empty,
+  left: Id = empty,
+  right: Id = empty,
+  size: u32 = 1,
+  height: u8 = 1,
+  // Whether this node's whole subtree is to be read backward. `open` passes that down a level.
+  is_reversed: Bool = false,
+}
 
 // Where a node is: in which sequence, and how many nodes come before it.
 pub data Place { root: Id, position: Int }
@@ -31,11 +39,17 @@ fn Forest.height(self, root: Id) -> Int { @nodes[root].height }
 // Whether this node is a sequence of its own.
 pub fn Forest.is_single(self, id: Id) -> Bool { @nodes[id].parent == empty and @size(id) == 1 }
 
+// Converts a position in a subtree between the order that it's stored in and the one it's read in.
+fn Forest.oriented(self, id: Id, position: Int) -> Int {
+  if @nodes[id].is_reversed { @size(id) - 1 - position } else { position }
+}
+
 pub fn Forest.locate(self, id: Id) -> Place {
-  var at = id, position = @size(@nodes[id].left)
+  var at = id, position = @oriented(id, @size(@nodes[id].left))
   while @nodes[at].parent != empty {
     parent = @nodes[at].parent
-    if @nodes[parent].right == at { position += @size(parent) - @size(at) }
+    offset = if @nodes[parent].right == at { @size(parent) - @size(at) } else { 0 }
+    position = @oriented(parent, offset + position)
     at = parent
   }
 
@@ -47,6 +61,7 @@ pub fn Forest.node_at(self, root: Id, position: Int) -> Id {
 
   var at = root, rest = position
   loop {
+    rest = @oriented(at, rest)
     node = @nodes[at]
     left_size = @size(node.left)
     if rest == left_size { return at }
@@ -57,6 +72,11 @@ pub fn Forest.node_at(self, root: Id, position: Int) -> Id {
       rest -= left_size + 1
     }
   }
+}
+
+// Reverses a sequence in constant time. It keeps its root.
+pub fn Forest.reverse(edit self, root: Id) {
+  if root != empty { @nodes[root].is_reversed = not @nodes[root].is_reversed }
 }
 
 // Puts one sequence after another, and returns the root of the whole.
@@ -154,9 +174,13 @@ fn Forest.assemble(edit self, left: Id, middle: Id, right: Id) -> Id {
 
 // Leaves a root as a single node, and returns the trees that came before and after it.
 fn Forest.open(edit self, root: Id) -> (Id, Id) {
-  Node { left, right, .. } = @nodes[root]
+  Node { left, right, is_reversed, .. } = @nodes[root]
   @nodes[root] = Node {}
   @nodes[left].parent = empty
   @nodes[right].parent = empty
-  (left, right)
+  if not is_reversed { return (left, right) }
+
+  @reverse(left)
+  @reverse(right)
+  (right, left)
 }

@@ -50,13 +50,20 @@ test "a sequence splits at any position into two balanced trees" {
   }
 }
 
-test "a sequence stays in order and in balance as its front is moved to its back" (cuts: List<u8>) {
+type Move { cut: u8, is_reversed: Bool }
+
+test "a sequence stays in order and in balance as its front moves to its back" (moves: List<Move>) {
   size = 100
   var forest = Forest.new(), ids = first_ids(size)
   var root = forest.add_sequence(size)
-  for cut in cuts {
-    count = 1 + Int(cut) % (size - 1)
+  for move in moves {
+    count = 1 + Int(move.cut) % (size - 1)
     (front, back) = forest.split(root, count)
+    if move.is_reversed {
+      forest.reverse(front)
+      ids[..count].reverse()
+    }
+
     root = forest.concatenate(back, front)
     ids = ids[count..] + ids[..count]
     expect forest.holds(root, ids)

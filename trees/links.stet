@@ -87,3 +87,6 @@ pub fn Links.cut_after(edit self, id: Id) {
     @is_closed[back] = false
   }
 }
+
+// Turns every link of this node's chain around.
+pub fn Links.reverse(edit self, id: Id) { @forest.reverse(@forest.locate(id).root) }
