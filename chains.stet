@@ -44,6 +44,19 @@ LinkError<K: Key + Copy + Owned + Shown> is Shown {
   }
 }
 
+// A run is the keys from `first` forward to `last`, including both. This is why a call that takes
+// one was refused.
+pub type RunError = not_a_run | anchor_in_run
+
+RunError is Shown {
+  fn text(self) -> LogLine {
+    match self {
+      :not_a_run => "the links from the run's first key don't lead to its last"
+      :anchor_in_run => "a run can't be moved next to one of its own keys"
+    }
+  }
+}
+
 pub fn Chains.new(loops: Loops = :refuse) -> Chains<K> {
   Chains { loops, links: Links.new(), ids: Map(), keys: [], vacant: [], size: 0 }
 }
@@ -82,6 +95,35 @@ pub fn Chains.cut_before(edit self, key: K) -> ignorable K? {
 // Turns every link of this key's chain or loop around.
 pub fn Chains.reverse(edit self, key: K) {
   if @ids.get(key) is some(id) { @links.reverse(id) }
+}
+
+// Takes a key out of its chain, and links its neighbors to each other.
+pub fn Chains.remove(edit self, key: K) { @take_out(key, key) }
+
+// Takes a run out of its chain, and links the keys on either side of it to each other. The run is
+// left as an open chain, even if it was a whole loop.
+pub fn Chains.splice_out(edit self, first: K, last: K) fails RunError {
+  _ = @run_span(first, last)
+  @take_out(first, last)
+}
+
+// Takes a run out, as `splice_out` does, and puts it between `anchor` and its successor. To insert
+// a single key, pass it as both `first` and `last`.
+pub fn Chains.splice_after(edit self, anchor: K, first: K, last: K) fails RunError {
+  @check_move(anchor, first, last)
+  @take_out(first, last)
+  next = @cut_after(anchor)
+  @relink(anchor, first)
+  @relink(last, next)
+}
+
+// The same, but puts the run between `anchor` and its predecessor.
+pub fn Chains.splice_before(edit self, anchor: K, first: K, last: K) fails RunError {
+  @check_move(anchor, first, last)
+  @take_out(first, last)
+  previous = @cut_before(anchor)
+  @relink(previous, first)
+  @relink(last, anchor)
 }
 
 pub fn Chains.next(self, key: K) -> K? { @jump(key, 1) }
@@ -135,6 +177,32 @@ pub fn Chains.length(self, key: K) -> Int {
 
 // Whether following the links from this key leads back to it.
 pub fn Chains.is_loop(self, key: K) -> Bool { @ids.get(key) is some(id) and @links.is_loop(id) }
+
+// The number of links in a run.
+fn Chains.run_span(self, first: K, last: K) -> Int fails RunError {
+  if @distance(first, last) is some(span) and span >= 0 { span } else { fail :not_a_run }
+}
+
+fn Chains.check_move(self, anchor: K, first: K, last: K) fails RunError {
+  span = @run_span(first, last)
+  if @distance(first, anchor) is some(steps) and 0 <= steps <= span { fail :anchor_in_run }
+}
+
+fn Chains.take_out(edit self, first: K, last: K) {
+  // If the run is a whole loop, the second cut finds no link, so nothing is linked again.
+  next = @cut_after(last)
+  previous = @cut_before(first)
+  @relink(previous, next)
+}
+
+// Links two ends that a splice has left loose, unless the chain ended there.
+fn Chains.relink(edit self, from: K?, to: K?) {
+  if from is some(from_key) and to is some(to_key) {
+    @link(from_key, to_key) catch _ {
+      panic("a splice only links loose ends, and makes no new loop")
+    }
+  }
+}
 
 // Removes a link that exists.
 fn Chains.unlink(edit self, from: K, to: K) {

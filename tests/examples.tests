@@ -13,6 +13,18 @@ fn spelled(words: Str, loops: Loops = :refuse) -> Chains<Char> {
   letters
 }
 
+// Spells a chain by following its links from this key. A loop ends with that key again.
+fn word_from(letters: Chains<Char>, start: Char) -> Text {
+  var word = "{start}", at = start
+  while letters.next(at) is some(next) {
+    word.push_char(next)
+    if next == start { break }
+    at = next
+  }
+
+  word
+}
+
 test "links that arrive in any order make one chain" {
   var pages = Chains<Text>.new()
   pages.link("usage", "index")
@@ -133,4 +145,39 @@ test "reversing turns one chain or loop around, and leaves the others" {
   expect letters.first('b') == 'd' and letters.next('b') == 'a' and letters.distance('d', 'a') == 3
   expect letters.is_loop('x') and letters.next('x') == 'z'
   expect letters.next('p') == 'q'
+}
+
+test "removing a key or a run closes the gap" {
+  var letters = spelled("abcdef")
+  letters.splice_out('b', 'c')
+  letters.remove('e')
+  expect word_from(letters, 'a') == "adf" and word_from(letters, 'b') == "bc"
+  expect letters.length('e') == 1
+}
+
+test "a run moves within its chain, or into another" {
+  var letters = spelled("abcde xy")
+  letters.splice_after('e', 'b', 'c')
+  expect word_from(letters, 'a') == "adebc"
+  letters.splice_before('y', 'd', 'b')
+  expect word_from(letters, 'a') == "ac" and word_from(letters, 'x') == "xdeby"
+  letters.splice_before('a', 'n', 'n')
+  expect word_from(letters, 'n') == "nac"
+}
+
+test "a loop stays closed as runs leave and join it, until the whole of it is moved" {
+  var letters = spelled("abcda xy", :track)
+  letters.splice_out('d', 'b')
+  expect word_from(letters, 'c') == "cc" and word_from(letters, 'd') == "dab"
+  letters.splice_after('c', 'a', 'b')
+  expect word_from(letters, 'c') == "cabc"
+  letters.splice_after('x', 'b', 'a')
+  expect word_from(letters, 'x') == "xbcay"
+}
+
+test "a splice that makes no sense is refused, and changes nothing" {
+  var letters = spelled("abcd xy")
+  expect letters.splice_out('c', each('b', 'y', 'n')) fails :not_a_run
+  expect letters.splice_after(each('a', 'b', 'c'), 'a', 'c') fails :anchor_in_run
+  expect word_from(letters, 'a') == "abcd" and word_from(letters, 'x') == "xy"
 }

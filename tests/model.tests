@@ -1,12 +1,21 @@
 // Compares the package with a plain Map of successors, whose links are followed one by one.
 
-import chains { Chains, Link, LinkError, Loops }
+import chains { Chains, Link, LinkError, Loops, RunError }
 
 // With few keys, generated steps often clash, close loops and meet in one chain.
 const key_count = 7
 
 type Name = Int where 0 <= it < key_count
-type Step = link(Name, Name) | cut_after(Name) | cut_before(Name) | reverse(Name)
+
+type Step =
+  | link(Name, Name)
+  | cut_after(Name)
+  | cut_before(Name)
+  | reverse(Name)
+  | remove(Name)
+  | splice_out(Name, Name)
+  | splice_after(Name, Name, Name)
+  | splice_before(Name, Name, Name)
 
 type Model { loops: Loops, successors: Map<Int, Int> = Map() }
 
@@ -86,19 +95,86 @@ fn Model.reverse(edit self, key: Int) {
   }))
 }
 
-fn link_error(edit real: Chains<Int>, from: Int, to: Int) -> LinkError<Int>? {
-  real.link(from, to) catch problem { return problem }
+fn Model.run(self, first: Int, last: Int) -> List<Int>? {
+  var keys: List<Int> = [first]
+  while not keys.has(last) {
+    next = try @next(keys[keys.size - 1])
+    if next == first { return none }
+    keys.push(next)
+  }
+
+  keys
+}
+
+// Replaces the links of the chain that has `key` with links along the list that `change` leaves.
+// That list starts from the chain's first key, or from `key` on a loop, which stays a loop.
+fn Model.rewrite(edit self, key: Int, change: fn(edit List<Int>)) {
+  is_loop = @is_loop(key)
+  start = @end(key, -1) else key
+  var keys = List.filled_by(@length(key), steps => @jump(start, steps)).filter_map(found => found)
+  for member in keys { @successors.swap_remove(member) }
+  change(edit keys)
+  @link_along(keys)
+  if is_loop and keys.last() is some(last) { @successors[last] = keys[0] }
+}
+
+fn Model.link_along(edit self, keys: [Int]) {
+  for at in 1..keys.size { @successors[keys[at - 1]] = keys[at] }
+}
+
+fn Model.splice_out(edit self, first: Int, last: Int) -> RunError? {
+  run = @run(first, last) else return :not_a_run
+  @rewrite(first, keys => keys.retain(key => not run.has(key)))
+  @link_along(run)
+  none
+}
+
+// Moves a run to the anchor's position plus `offset`, so 0 is before the anchor and 1 is after it.
+fn Model.splice(edit self, anchor: Int, offset: Int, first: Int, last: Int) -> RunError? {
+  run = @run(first, last) else return :not_a_run
+  if run.has(anchor) { return :anchor_in_run }
+  _ = @splice_out(first, last)
+  @rewrite(anchor, keys => {
+    at = (keys.find(anchor) else panic("a key is in its own chain")) + offset
+    keys = keys[..at] + run + keys[at..]
+  })
+
+  none
+}
+
+fn link_error(call: fn() fails LinkError<Int>) -> LinkError<Int>? {
+  call() catch problem { return problem }
+  none
+}
+
+fn run_error(call: fn() fails RunError) -> RunError? {
+  call() catch problem { return problem }
   none
 }
 
 fn take_step(edit real: Chains<Int>, edit model: Model, step: Step) {
   match step {
-    :link(from, to) => expect link_error(edit real, from, to) == model.link(from, to)
+    :link(from, to) => expect link_error(() => real.link(from, to)) == model.link(from, to)
     :cut_after(key) => expect real.cut_after(key) == model.cut_after(key)
     :cut_before(key) => expect real.cut_before(key) == model.cut_before(key)
     :reverse(key) => {
       real.reverse(key)
       model.reverse(key)
+    }
+    :remove(key) => {
+      real.remove(key)
+      expect model.splice_out(key, key) is none
+    }
+    :splice_out(first, last) => {
+      expect run_error(() => real.splice_out(first, last)) == model.splice_out(first, last)
+    }
+    :splice_after(anchor, first, last) => {
+      error = run_error(() => real.splice_after(anchor, first, last))
+      expect error == model.splice(anchor, 1, first, last)
+    }
+    :splice_before(anchor, first, last) => {
+      error = run_error(() => real.splice_before(anchor, first, last))
+      expect error == model.splice(anchor, 0, first, last)
     }
   }
 }
