@@ -97,6 +97,19 @@ pub fn Chains.reverse(edit self, key: K) {
   if @ids.get(key) is some(id) { @links.reverse(id) }
 }
 
+// Turns a run around where it lies, so that `last` takes the place of `first`.
+pub fn Chains.reverse_run(edit self, first: K, last: K) fails RunError {
+  _ = @run_span(first, last)
+  is_whole_loop = @next(last) == first
+  if is_whole_loop { return @reverse(first) }
+
+  next = @cut_after(last)
+  previous = @cut_before(first)
+  @reverse(first)
+  @relink(previous, last)
+  @relink(first, next)
+}
+
 // Takes a key out of its chain, and links its neighbors to each other.
 pub fn Chains.remove(edit self, key: K) { @take_out(key, key) }
 

@@ -181,3 +181,14 @@ test "a splice that makes no sense is refused, and changes nothing" {
   expect letters.splice_after(each('a', 'b', 'c'), 'a', 'c') fails :anchor_in_run
   expect word_from(letters, 'a') == "abcd" and word_from(letters, 'x') == "xy"
 }
+
+test "a run is reversed where it lies" {
+  var letters = spelled("abcde wxyzw", :track)
+  letters.reverse_run('b', 'd')
+  expect word_from(letters, 'a') == "adcbe"
+  letters.reverse_run('z', 'w')
+  expect word_from(letters, 'w') == "wzxyw"
+  letters.reverse_run('z', 'w')
+  expect word_from(letters, 'w') == "wyxzw"
+  expect letters.reverse_run('e', 'a') fails :not_a_run
+}

@@ -12,6 +12,7 @@ type Step =
   | cut_after(Name)
   | cut_before(Name)
   | reverse(Name)
+  | reverse_run(Name, Name)
   | remove(Name)
   | splice_out(Name, Name)
   | splice_after(Name, Name, Name)
@@ -142,6 +143,16 @@ fn Model.splice(edit self, anchor: Int, offset: Int, first: Int, last: Int) -> R
   none
 }
 
+fn Model.reverse_run(edit self, first: Int, last: Int) -> RunError? {
+  run = @run(first, last) else return :not_a_run
+  @rewrite(first, keys => {
+    at = keys.find(first) else panic("a key is in its own chain")
+    keys[at..at + run.size].reverse()
+  })
+
+  none
+}
+
 fn link_error(call: fn() fails LinkError<Int>) -> LinkError<Int>? {
   call() catch problem { return problem }
   none
@@ -160,6 +171,9 @@ fn take_step(edit real: Chains<Int>, edit model: Model, step: Step) {
     :reverse(key) => {
       real.reverse(key)
       model.reverse(key)
+    }
+    :reverse_run(first, last) => {
+      expect run_error(() => real.reverse_run(first, last)) == model.reverse_run(first, last)
     }
     :remove(key) => {
       real.remove(key)
@@ -200,5 +214,50 @@ test "every answer is what following the links gives" (loops: Loops, steps: List
   for step in steps {
     take_step(edit real, edit model, step)
     expect_same_answers(real, model)
+  }
+}
+
+// Every step whose keys are among the first `count`.
+fn all_steps(count: Name) -> List<Step> {
+  var steps = List<Step>()
+  for a in 0..count {
+    steps.extend([:cut_after(a), :cut_before(a), :reverse(a), :remove(a)])
+    for b in 0..count {
+      steps.extend([:link(a, b), :reverse_run(a, b), :splice_out(a, b)])
+      for c in 0..count {
+        steps.extend([:splice_after(a, b, c), :splice_before(a, b, c)])
+      }
+    }
+  }
+
+  steps
+}
+
+// Up to renaming, every arrangement of five keys comes from dividing them into consecutive groups,
+// and closing some of those. So each key either links to the next, or ends a chain, or ends a loop.
+type Ending = continues | ends | closes
+
+test "every step is right in every arrangement of five keys" {
+  endings = [
+    each(Ending.all),
+    each(Ending.all),
+    each(Ending.all),
+    each(Ending.all),
+    each(:ends, :closes),
+  ]
+  var real = Chains<Int>.new(:track), model = Model { loops: :track }, start = 0
+  for key, ending in endings {
+    if ending is :continues { take_step(edit real, edit model, :link(key, key + 1)) }
+    if ending is :closes { take_step(edit real, edit model, :link(key, start)) }
+    if ending is not :continues { start = key + 1 }
+  }
+
+  for step in all_steps(5) {
+    var real_after = copy real, model_after = copy model
+    take_step(edit real_after, edit model_after, step)
+    for key in 0..5 {
+      expect real_after.next(key) == model_after.next(key)
+      expect real_after.is_loop(key) == model_after.is_loop(key)
+    }
   }
 }
