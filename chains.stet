@@ -28,6 +28,9 @@ pub type Chains<K: Key + Copy + Owned> {
 // The statement that `to` directly follows `from`.
 pub data Link<K: Key + Copy + Owned> { from: K, to: K }
 
+// A chain's keys in order. On a loop, the first key follows the last.
+pub data Chain<K: Key + Copy + Owned> { keys: List<K>, is_loop: Bool }
+
 // Why a link was refused. A clash holds the existing link that's in the way.
 pub type LinkError<K: Key + Copy + Owned> =
   | has_successor(Link<K>)
@@ -190,6 +193,30 @@ pub fn Chains.length(self, key: K) -> Int {
 
 // Whether following the links from this key leads back to it.
 pub fn Chains.is_loop(self, key: K) -> Bool { @ids.get(key) is some(id) and @links.is_loop(id) }
+
+// Lists this key's chain, in time proportional to its length. A loop is listed from this key.
+pub fn Chains.chain(self, key: K) -> Chain<K> {
+  id = @ids.get(key) else return Chain { keys: [key], is_loop: false }
+  Chain { keys: @links.chain(id).map(member => @key_of(member)), is_loop: @links.is_loop(id) }
+}
+
+// Lists every chain that has a link, in no particular order. A loop may start at any of its keys.
+// It takes time in proportion to the number of links.
+pub fn Chains.all(self) -> List<Chain<K>> {
+  @ids.filter_map((key, id) => if @links.stands_for_chain(id) { @chain(key) } else { none })
+}
+
+// Lists every link, as a plain Map from each key to its successor. It takes as long as `all`.
+pub fn Chains.successors(self) -> Map<K, K> {
+  var successors = Map<K, K>()
+  for chain in @all() {
+    keys = chain.keys
+    for at in 1..keys.size { successors[keys[at - 1]] = keys[at] }
+    if chain.is_loop { successors[keys[keys.size - 1]] = keys[0] }
+  }
+
+  successors
+}
 
 // The number of links in a run.
 fn Chains.run_span(self, first: K, last: K) -> Int fails RunError {

@@ -1,6 +1,6 @@
 // Worked examples of each call, through the package's public names.
 
-import chains { Chains, Link, Loops }
+import chains { Chain, Chains, Link, Loops }
 
 // Builds chains from words, in which each letter is a key that's followed by the next letter.
 fn spelled(words: Str, loops: Loops = :refuse) -> Chains<Char> {
@@ -191,4 +191,18 @@ test "a run is reversed where it lies" {
   letters.reverse_run('z', 'w')
   expect word_from(letters, 'w') == "wyxzw"
   expect letters.reverse_run('e', 'a') fails :not_a_run
+}
+
+test "an open chain is listed from its start, and a loop from the key that's asked about" {
+  letters = spelled("abc xyzx", :track)
+  expect letters.chain('b') == Chain { keys: ['a', 'b', 'c'], is_loop: false }
+  expect letters.chain('y') == Chain { keys: ['y', 'z', 'x'], is_loop: true }
+  expect letters.chain('n') == Chain { keys: ['n'], is_loop: false }
+}
+
+test "only chains that have a link are listed" {
+  var letters = spelled("abc xy")
+  letters.cut_after('x')
+  expect letters.all() == [Chain { keys: ['a', 'b', 'c'], is_loop: false }]
+  expect letters.successors() == Map.of_pairs([('a', 'b'), ('b', 'c')])
 }

@@ -1,6 +1,6 @@
 // Compares the package with a plain Map of successors, whose links are followed one by one.
 
-import chains { Chains, Link, LinkError, Loops, RunError }
+import chains { Chain, Chains, Link, LinkError, Loops, RunError }
 
 // With few keys, generated steps often clash, close loops and meet in one chain.
 const key_count = 7
@@ -70,6 +70,12 @@ fn Model.comes_before(self, a: Int, b: Int) -> Bool {
   @end(a, 1) is not none and any steps in 1..key_count { @jump(a, steps) == b }
 }
 
+fn Model.chain(self, key: Int) -> Chain<Int> {
+  start = @end(key, -1) else key
+  keys = List.filled_by(@length(key), steps => @jump(start, steps)).filter_map(found => found)
+  Chain { keys, is_loop: @is_loop(key) }
+}
+
 fn Model.link(edit self, from: Int, to: Int) -> LinkError<Int>? {
   if @next(from) == to { return none }
   if @next(from) is some(other) { return :has_successor(Link { from, to: other }) }
@@ -108,11 +114,10 @@ fn Model.run(self, first: Int, last: Int) -> List<Int>? {
 }
 
 // Replaces the links of the chain that has `key` with links along the list that `change` leaves.
-// That list starts from the chain's first key, or from `key` on a loop, which stays a loop.
+// A loop stays a loop.
 fn Model.rewrite(edit self, key: Int, change: fn(edit List<Int>)) {
   is_loop = @is_loop(key)
-  start = @end(key, -1) else key
-  var keys = List.filled_by(@length(key), steps => @jump(start, steps)).filter_map(found => found)
+  var keys = @chain(key).keys
   for member in keys { @successors.swap_remove(member) }
   change(edit keys)
   @link_along(keys)
@@ -194,8 +199,13 @@ fn take_step(edit real: Chains<Int>, edit model: Model, step: Step) {
 }
 
 fn expect_same_answers(real: Chains<Int>, model: Model) {
-  expect real.size == model.successors.size
+  expect real.size == model.successors.size and real.successors() == model.successors
+  listed = real.all()
+  expect listed.all(chain => chain == model.chain(chain.keys[0]))
   for key in 0..key_count {
+    has_link = model.next(key) is not none or model.previous(key) is not none
+    expect listed.count(chain => chain.keys.has(key)) == Int(has_link)
+    expect real.chain(key) == model.chain(key)
     expect real.next(key) == model.next(key) and real.previous(key) == model.previous(key)
     expect real.first(key) == model.end(key, -1) and real.last(key) == model.end(key, 1)
     expect real.position(key) == model.position(key) and real.length(key) == model.length(key)

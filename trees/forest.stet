@@ -36,8 +36,10 @@ pub fn Forest.size(self, root: Id) -> Int { @nodes[root].size }
 
 fn Forest.height(self, root: Id) -> Int { @nodes[root].height }
 
+pub fn Forest.is_root(self, id: Id) -> Bool { @nodes[id].parent == empty }
+
 // Whether this node is a sequence of its own.
-pub fn Forest.is_single(self, id: Id) -> Bool { @nodes[id].parent == empty and @size(id) == 1 }
+pub fn Forest.is_single(self, id: Id) -> Bool { @is_root(id) and @size(id) == 1 }
 
 // Converts a position in a subtree between the order that it's stored in and the one it's read in.
 fn Forest.oriented(self, id: Id, position: Int) -> Int {
@@ -72,6 +74,24 @@ pub fn Forest.node_at(self, root: Id, position: Int) -> Id {
       rest -= left_size + 1
     }
   }
+}
+
+// The nodes of a sequence, in order.
+pub fn Forest.list(self, root: Id) -> List<Id> {
+  var ids = List<Id>()
+  @append_subtree(edit ids, root, is_backward: false)
+  ids
+}
+
+fn Forest.append_subtree(self, edit ids: List<Id>, id: Id, is_backward: Bool) {
+  if id == empty { return }
+
+  node = @nodes[id]
+  is_mirrored = is_backward != node.is_reversed
+  (first, second) = if is_mirrored { (node.right, node.left) } else { (node.left, node.right) }
+  @append_subtree(edit ids, first, is_mirrored)
+  ids.push(id)
+  @append_subtree(edit ids, second, is_mirrored)
 }
 
 // Reverses a sequence in constant time. It keeps its root.

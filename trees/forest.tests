@@ -19,9 +19,12 @@ fn Forest.balanced_height(self, root: Id) -> Int? {
 
 // Whether this is the root of a balanced tree that has just these nodes, in this order.
 fn Forest.holds(self, root: Id, ids: [Id]) -> Bool {
-  @size(root) == ids.size and @balanced_height(root) is not none and every position, id in ids {
-    @node_at(root, position) == id and @locate(id) == Place { root, position }
-  }
+  @size(root) == ids.size
+    and @list(root) == ids
+    and @balanced_height(root) is not none
+    and every position, id in ids {
+      @node_at(root, position) == id and @locate(id) == Place { root, position }
+    }
 }
 
 fn first_ids(count: Int) -> List<Id> { List.filled_by(count, i => Id(i + 1)) }

@@ -61,6 +61,16 @@ pub fn Links.last(self, id: Id) -> Id? {
   if @is_closed[root] { none } else { @forest.node_at(root, @forest.size(root) - 1) }
 }
 
+// The nodes of this node's chain, in order. A loop is listed from this node.
+pub fn Links.chain(self, id: Id) -> List<Id> {
+  place = @forest.locate(id)
+  ids = @forest.list(place.root)
+  if @is_closed[place.root] { ids[place.position..] + ids[..place.position] } else { ids }
+}
+
+// This is true of just one node in each chain.
+pub fn Links.stands_for_chain(self, id: Id) -> Bool { @forest.is_root(id) }
+
 // Links a node that has no successor to one that has no predecessor.
 pub fn Links.link(edit self, from: Id, to: Id) {
   front = @forest.locate(from).root
