@@ -6,6 +6,8 @@
 
 pub module
 
+part chains_lemmas
+
 import ./trees/forest { Id }
 import ./trees/links { Links }
 
@@ -24,6 +26,17 @@ pub type Chains<K: Key + Copy + Owned> {
   // The number of links.
   pub readonly size: Size,
 }
+  claim @keys.size == @links.count()
+  claim every key, id in @ids { @links.has(id) and @keys[id - 1] == key }
+  claim every id: Id {
+    if @links.has_link(id) { @ids.get(@keys[id - 1]) == id }
+  }
+  claim every id in @vacant { @links.has(id) and @ids.get(@keys[id - 1]) != id }
+  claim every j in 0..@vacant.size {
+    every i in 0..j { @vacant[i] != @vacant[j] }
+  }
+  claim @loops is :track or every id: Id { not @links.is_on_loop(id) }
+  claim every method { @loops == old @loops }
 
 // The statement that `to` directly follows `from`.
 pub data Link<K: Key + Copy + Owned> { from: K, to: K }
@@ -61,12 +74,29 @@ RunError is Shown {
 }
 
 pub fn Chains.new(loops: Loops = :refuse) -> Chains<K> {
+  claim result.loops == loops and every key: K { result.successor(key) is none }
+
   Chains { loops, links: Links.new(), ids: Map(), keys: [], vacant: [], size: 0 }
 }
 
 // Records that `to` directly follows `from`. Repeating a link does nothing. If both keys are
 // already taken, the failure names the link from `from`.
 pub fn Chains.link(edit self, from: K, to: K) fails LinkError<K> {
+  spec was = old self
+  spec is_new = was.successor(from) != to
+  spec is_free = was.successor(from) is none and was.predecessor(to) is none
+  claim fails
+    == (is_new and (not is_free or (was.loops is :refuse and was.are_connected(from, to))))
+  claim if fails :has_successor(link) { link.from == from and was.successor(from) == link.to }
+  claim if fails :has_predecessor(link) { link.to == to and was.successor(link.from) == to }
+  claim if fails :closes_loop(link) { is_free and link.from == from and link.to == to }
+  claim if fails { identical(self, was) }
+  claim if succeeds {
+    every key: K {
+      @successor(key) == if key == from { some(to) } else { was.successor(key) }
+    }
+  }
+
   if @next(from) is some(existing) {
     if existing == to { return }
     fail :has_successor(Link { from, to: existing })
@@ -77,12 +107,22 @@ pub fn Chains.link(edit self, from: K, to: K) fails LinkError<K> {
 
   from_id = @id_or_add(from)
   to_id = @id_or_add(to)
+  prove @are_connected(from, to) == was.are_connected(from, to) by {
+    same_links_connect_alike(was, self, from, to)
+  }
+
   @links.link(from_id, to_id)
   @size += 1
 }
 
 // Removes the link from this key, and returns the key that it led to, if there was one.
 pub fn Chains.cut_after(edit self, key: K) -> ignorable K? {
+  spec was = old self
+  claim result == was.successor(key)
+  claim every other: K {
+    @successor(other) == if other == key { none } else { was.successor(other) }
+  }
+
   next = try @next(key)
   @unlink(key, next)
   next
@@ -90,6 +130,12 @@ pub fn Chains.cut_after(edit self, key: K) -> ignorable K? {
 
 // Removes the link to this key, and returns the key that it came from, if there was one.
 pub fn Chains.cut_before(edit self, key: K) -> ignorable K? {
+  spec was = old self
+  claim result == was.predecessor(key)
+  claim every other: K {
+    @successor(other) == if was.successor(other) == key { none } else { was.successor(other) }
+  }
+
   previous = try @previous(key)
   @unlink(previous, key)
   previous
@@ -97,6 +143,12 @@ pub fn Chains.cut_before(edit self, key: K) -> ignorable K? {
 
 // Turns every link of this key's chain or loop around.
 pub fn Chains.reverse(edit self, key: K) {
+  spec was = old self
+  claim every other: K {
+    @successor(other)
+      == if was.are_connected(key, other) { was.predecessor(other) } else { was.successor(other) }
+  }
+
   if @ids.get(key) is some(id) { @links.reverse(id) }
 }
 
@@ -142,13 +194,23 @@ pub fn Chains.splice_before(edit self, anchor: K, first: K, last: K) fails RunEr
   @relink(last, anchor)
 }
 
-pub fn Chains.next(self, key: K) -> K? { @jump(key, 1) }
+pub fn Chains.next(self, key: K) -> K? {
+  claim result == @successor(key)
 
-pub fn Chains.previous(self, key: K) -> K? { @jump(key, -1) }
+  @jump(key, 1)
+}
+
+pub fn Chains.previous(self, key: K) -> K? {
+  claim result == @predecessor(key)
+
+  @jump(key, -1)
+}
 
 // The key that many links ahead, or behind if `steps` is negative. It's none if the chain ends
 // first. On a loop it goes round as often as it has to.
 pub fn Chains.jump(self, key: K, steps: Int) -> K? {
+  claim result == @follow(key, steps)
+
   id = @ids.get(key) else return if steps == 0 { key } else { none }
   @key_of(try @links.jump(id, steps))
 }
@@ -156,46 +218,99 @@ pub fn Chains.jump(self, key: K, steps: Int) -> K? {
 // How many steps a jump takes to get from one key to the other, or none if they're in different
 // chains. It's negative if `to` comes before `from`. On a loop it's the shortest way forward.
 pub fn Chains.distance(self, from: K, to: K) -> Int? {
+  claim (result is not none) == @are_connected(from, to)
+  claim if result is some(steps) { @follow(from, steps) == to }
+  claim if result is some(steps) and @is_on_loop(from) {
+    steps >= 0 and every fewer in 0..steps { @follow(from, fewer) != to }
+  }
+
+  claim if not @is_on_loop(from) {
+    every steps: Int {
+      if @follow(from, steps) == to { result == steps }
+    }
+  }
+
   if from == to { return 0 }
   @links.distance(try @ids.get(from), try @ids.get(to))
 }
 
-pub fn Chains.in_same_chain(self, a: K, b: K) -> Bool { @distance(a, b) is not none }
+pub fn Chains.in_same_chain(self, a: K, b: K) -> Bool {
+  claim result == @are_connected(a, b)
+
+  @distance(a, b) is not none
+}
 
 // Whether `a` is earlier than `b` in one open chain. A loop has no order.
 pub fn Chains.comes_before(self, a: K, b: K) -> Bool {
+  claim result == (not @is_on_loop(a) and any steps: Int { steps > 0 and @follow(a, steps) == b })
+
   @distance(a, b) is some(steps) and steps > 0 and not @is_loop(a)
 }
 
 // The key that starts this key's chain, or none on a loop.
 pub fn Chains.first(self, key: K) -> K? {
+  claim (result is none) == @is_on_loop(key)
+  claim if result is some(end) { @are_connected(key, end) and @predecessor(end) is none }
+
   id = @ids.get(key) else return key
   @key_of(try @links.first(id))
 }
 
 // The key that ends this key's chain, or none on a loop.
 pub fn Chains.last(self, key: K) -> K? {
+  claim (result is none) == @is_on_loop(key)
+  claim if result is some(end) { @are_connected(key, end) and @successor(end) is none }
+
   id = @ids.get(key) else return key
   @key_of(try @links.last(id))
 }
 
 // How many keys come before this one, or none on a loop.
 pub fn Chains.position(self, key: K) -> Int? {
+  claim (result is none) == @is_on_loop(key)
+  claim if result is some(count) {
+    count >= 0 and @follow(key, -count) is not none and @follow(key, -count - 1) is none
+  }
+
   id = @ids.get(key) else return 0
   @links.position(id)
 }
 
 // The number of keys in this key's chain.
 pub fn Chains.length(self, key: K) -> Int {
+  claim result >= 1
+  claim if @is_on_loop(key) {
+    @follow(key, result) == key and every fewer in 1..result { @follow(key, fewer) != key }
+  }
+
+  claim every start: K {
+    if @are_connected(key, start) and @predecessor(start) is none {
+      @follow(start, result - 1) is not none and @follow(start, result) is none
+    }
+  }
+
   id = @ids.get(key) else return 1
   @links.length(id)
 }
 
 // Whether following the links from this key leads back to it.
-pub fn Chains.is_loop(self, key: K) -> Bool { @ids.get(key) is some(id) and @links.is_loop(id) }
+pub fn Chains.is_loop(self, key: K) -> Bool {
+  claim result == @is_on_loop(key)
+
+  @ids.get(key) is some(id) and @links.is_loop(id)
+}
 
 // Lists this key's chain, in time proportional to its length. A loop is listed from this key.
 pub fn Chains.chain(self, key: K) -> Chain<K> {
+  spec keys = result.keys
+  claim keys.has(key) and result.is_loop == @is_on_loop(key)
+  claim every at in 1..keys.size { @successor(keys[at - 1]) == keys[at] and keys[at] != keys[0] }
+  claim if result.is_loop {
+    keys[0] == key and @successor(keys[keys.size - 1]) == key
+  } else {
+    @predecessor(keys[0]) is none and @successor(keys[keys.size - 1]) is none
+  }
+
   id = @ids.get(key) else return Chain { keys: [key], is_loop: false }
   Chain { keys: @links.chain(id).map(member => @key_of(member)), is_loop: @links.is_loop(id) }
 }
@@ -246,6 +361,12 @@ fn Chains.relink(edit self, from: K?, to: K?) {
 
 // Removes a link that exists.
 fn Chains.unlink(edit self, from: K, to: K) {
+  spec was = old self
+  proved require @successor(from) == to
+  claim every key: K {
+    @successor(key) == if key == from { none } else { was.successor(key) }
+  }
+
   @links.cut_after(@ids[from])
   @size -= 1
   @forget_if_unlinked(from)
@@ -255,6 +376,14 @@ fn Chains.unlink(edit self, from: K, to: K) {
 fn Chains.key_of(self, id: Id) -> read K { @keys[id - 1] }
 
 fn Chains.id_or_add(edit self, key: K) -> Id {
+  spec was = old self
+  claim @ids.get(key) == result
+  claim every other: K { other == key or @ids.get(other) == was.ids.get(other) }
+  claim was.ids.get(key) == result or (not was.ids.has(key) and not @links.has_link(result))
+  claim every other: K {
+    @successor(other) == was.successor(other) and @predecessor(other) == was.predecessor(other)
+  }
+
   if @ids.get(key) is some(id) { return id }
   id = @vacant.pop() else @links.add()
   if id > @keys.size { @keys.push(key) } else { @keys[id - 1] = key }
@@ -263,8 +392,38 @@ fn Chains.id_or_add(edit self, key: K) -> Id {
 }
 
 fn Chains.forget_if_unlinked(edit self, key: K) {
+  spec was = old self
+  claim every other: K { @successor(other) == was.successor(other) }
+
   if @ids.get(key) is some(id) and @links.is_unlinked(id) {
     @vacant.push(id)
     @ids.swap_remove(key)
   }
+}
+
+// The claims above are written in terms of these definitions. Only the first two look inside the
+// container. The others follow links one by one.
+
+pub spec fn Chains.successor(self, key: K) -> K? { @key_at(@links.successor(try @ids.get(key))) }
+
+pub spec fn Chains.predecessor(self, key: K) -> K? {
+  @key_at(@links.predecessor(try @ids.get(key)))
+}
+
+spec fn Chains.key_at(self, node: Id?) -> K? { @keys.get(Int(try node) - 1) }
+
+pub spec fn Chains.follow(self, key: K, steps: Int) -> K? {
+  decreases if steps < 0 { -steps } else { steps }
+
+  if steps > 0 { return @successor(try @follow(key, steps - 1)) }
+  if steps < 0 { return @predecessor(try @follow(key, steps + 1)) }
+  key
+}
+
+pub spec fn Chains.are_connected(self, a: K, b: K) -> Bool {
+  any steps: Int { @follow(a, steps) == b }
+}
+
+pub spec fn Chains.is_on_loop(self, key: K) -> Bool {
+  any steps: Int { steps > 0 and @follow(key, steps) == key }
 }

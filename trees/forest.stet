@@ -149,6 +149,13 @@ pub fn Forest.reverse(edit self, root: Id) {
         if was.root_of(id) == root { was.items(root).size - 1 - position } else { position },
       )
     }
+  } by {
+    node_is_listed(was, id)
+    if was.root_of(id) == root {
+      node_is_listed_once(self, root, was.items(root).size - 1 - was.position_of(id))
+    } else {
+      node_is_listed_once(self, was.root_of(id), was.position_of(id))
+    }
   }
 
   if root == empty { return }
@@ -173,6 +180,16 @@ pub fn Forest.concatenate(edit self, front: Id, back: Id) -> Id {
         if root == front or root == back { result } else { root },
         offset + was.position_of(id),
       )
+    }
+  } by {
+    node_is_listed(was, id)
+    if was.root_of(id) == front { node_is_listed_once(self, result, was.position_of(id)) }
+    if was.root_of(id) == back {
+      node_is_listed_once(self, result, was.items(front).size + was.position_of(id))
+    }
+
+    if was.root_of(id) != front and was.root_of(id) != back {
+      node_is_listed_once(self, was.root_of(id), was.position_of(id))
     }
   }
 

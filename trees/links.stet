@@ -32,7 +32,7 @@ pub fn Links.add(edit self) -> Id {
 
 pub fn Links.is_unlinked(self, id: Id) -> Bool {
   proved require @has(id)
-  claim result == (@successor(id) is none and @predecessor(id) is none)
+  claim result == not @has_link(id)
 
   @forest.is_single(id) and not @is_closed[id]
 }
@@ -67,6 +67,12 @@ pub fn Links.distance(self, from: Id, to: Id) -> Int? {
   claim if result is some(steps) { @follow(from, steps) == to }
   claim if result is some(steps) and @is_on_loop(from) {
     0 <= steps and every fewer in 0..steps { @follow(from, fewer) != to }
+  }
+
+  claim if not @is_on_loop(from) {
+    every steps: Int {
+      if @follow(from, steps) == to { result == steps }
+    }
   }
 
   start = @forest.locate(from)
@@ -152,6 +158,10 @@ pub fn Links.link(edit self, from: Id, to: Id) {
   claim @count() == was.count()
   claim every id: Id {
     @successor(id) == if id == from { some(to) } else { was.successor(id) }
+  }
+
+  claim every id: Id {
+    @predecessor(id) == if id == to { some(from) } else { was.predecessor(id) }
   }
 
   claim every id: Id {
@@ -247,6 +257,10 @@ pub spec fn Links.predecessor(self, id: Id) -> Id? {
   } else {
     none
   }
+}
+
+pub spec fn Links.has_link(self, id: Id) -> Bool {
+  @successor(id) is not none or @predecessor(id) is not none
 }
 
 // Follows links one at a time.
