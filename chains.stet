@@ -154,23 +154,55 @@ pub fn Chains.reverse(edit self, key: K) {
 
 // Turns a run around where it lies, so that `last` takes the place of `first`.
 pub fn Chains.reverse_run(edit self, first: K, last: K) fails RunError {
-  _ = @run_span(first, last)
+  spec was = old self
+  claim if was.is_run(first, last) { succeeds } else { fails :not_a_run and identical(self, was) }
+  claim if succeeds {
+    every key: K {
+      @successor(key)
+        == if key == first and was.successor(last) != first {
+          was.successor(last)
+        } else if was.is_in_run(first, last, key) {
+          was.predecessor(key)
+        } else if was.successor(key) == first {
+          some(last)
+        } else {
+          was.successor(key)
+        }
+    }
+  }
+
+  _span = @run_span(first, last)
   is_whole_loop = @next(last) == first
-  if is_whole_loop { return @reverse(first) }
+  if is_whole_loop {
+    proof run_fills_its_loop(was, first, last, _span)
+    return @reverse(first)
+  }
 
   next = @cut_after(last)
   previous = @cut_before(first)
+  proof run_is_cut_loose(was, self, first, last, _span)
   @reverse(first)
   @relink(previous, last)
   @relink(first, next)
 }
 
 // Takes a key out of its chain, and links its neighbors to each other.
-pub fn Chains.remove(edit self, key: K) { @take_out(key, key) }
+pub fn Chains.remove(edit self, key: K) {
+  spec was = old self
+  claim every other: K { @successor(other) == was.successor_without(key, key, other) }
+
+  @take_out(key, key)
+}
 
 // Takes a run out of its chain, and links the keys on either side of it to each other. The run is
 // left as an open chain, even if it was a whole loop.
 pub fn Chains.splice_out(edit self, first: K, last: K) fails RunError {
+  spec was = old self
+  claim if was.is_run(first, last) { succeeds } else { fails :not_a_run and identical(self, was) }
+  claim if succeeds {
+    every key: K { @successor(key) == was.successor_without(first, last, key) }
+  }
+
   _ = @run_span(first, last)
   @take_out(first, last)
 }
@@ -178,6 +210,23 @@ pub fn Chains.splice_out(edit self, first: K, last: K) fails RunError {
 // Takes a run out, as `splice_out` does, and puts it between `anchor` and its successor. To insert
 // a single key, pass it as both `first` and `last`.
 pub fn Chains.splice_after(edit self, anchor: K, first: K, last: K) fails RunError {
+  spec was = old self
+  claim fails == (not was.is_run(first, last) or was.is_in_run(first, last, anchor))
+  claim if fails {
+    identical(self, was) and (fails :anchor_in_run) == was.is_run(first, last)
+  }
+
+  claim if succeeds {
+    every key: K {
+      @successor(key)
+        == if key == anchor {
+          some(first)
+        } else {
+          was.successor_without(first, last, if key == last { anchor } else { key })
+        }
+    }
+  }
+
   @check_move(anchor, first, last)
   @take_out(first, last)
   next = @cut_after(anchor)
@@ -187,6 +236,20 @@ pub fn Chains.splice_after(edit self, anchor: K, first: K, last: K) fails RunErr
 
 // The same, but puts the run between `anchor` and its predecessor.
 pub fn Chains.splice_before(edit self, anchor: K, first: K, last: K) fails RunError {
+  spec was = old self
+  claim fails == (not was.is_run(first, last) or was.is_in_run(first, last, anchor))
+  claim if fails {
+    identical(self, was) and (fails :anchor_in_run) == was.is_run(first, last)
+  }
+
+  claim if succeeds {
+    every key: K {
+      next = was.successor_without(first, last, key)
+      @successor(key)
+        == if key == last { some(anchor) } else if next == anchor { some(first) } else { next }
+    }
+  }
+
   @check_move(anchor, first, last)
   @take_out(first, last)
   previous = @cut_before(anchor)
@@ -335,15 +398,28 @@ pub fn Chains.successors(self) -> Map<K, K> {
 
 // The number of links in a run.
 fn Chains.run_span(self, first: K, last: K) -> Int fails RunError {
+  claim if @is_run(first, last) {
+    succeeds and @spans(first, last, result)
+  } else {
+    fails :not_a_run
+  }
+
   if @distance(first, last) is some(span) and span >= 0 { span } else { fail :not_a_run }
 }
 
 fn Chains.check_move(self, anchor: K, first: K, last: K) fails RunError {
+  claim fails == (not @is_run(first, last) or @is_in_run(first, last, anchor))
+  claim if fails { (fails :anchor_in_run) == @is_run(first, last) }
+
   span = @run_span(first, last)
   if @distance(first, anchor) is some(steps) and 0 <= steps <= span { fail :anchor_in_run }
 }
 
 fn Chains.take_out(edit self, first: K, last: K) {
+  claim every key: K {
+    @successor(key) == (old self).successor_without(first, last, key)
+  }
+
   // If the run is a whole loop, the second cut finds no link, so nothing is linked again.
   next = @cut_after(last)
   previous = @cut_before(first)
@@ -352,6 +428,10 @@ fn Chains.take_out(edit self, first: K, last: K) {
 
 // Links two ends that a splice has left loose, unless the chain ended there.
 fn Chains.relink(edit self, from: K?, to: K?) {
+  claim every key: K {
+    @successor(key) == if from == key and to is not none { to } else { (old self).successor(key) }
+  }
+
   if from is some(from_key) and to is some(to_key) {
     @link(from_key, to_key) catch _ {
       panic("a splice only links loose ends, and makes no new loop")
@@ -426,4 +506,35 @@ pub spec fn Chains.are_connected(self, a: K, b: K) -> Bool {
 
 pub spec fn Chains.is_on_loop(self, key: K) -> Bool {
   any steps: Int { steps > 0 and @follow(key, steps) == key }
+}
+
+pub spec fn Chains.is_run(self, first: K, last: K) -> Bool {
+  any steps: Int { steps >= 0 and @follow(first, steps) == last }
+}
+
+// Whether a walk from `first` comes to this key before it has passed `last`.
+pub spec fn Chains.is_in_run(self, first: K, last: K, key: K) -> Bool {
+  any steps: Int {
+    steps >= 0
+      and @follow(first, steps) == key
+      and every fewer in 0..steps { @follow(first, fewer) != last }
+  }
+}
+
+// Whether a walk from `first` takes exactly this many steps to come to `last`.
+spec fn Chains.spans(self, first: K, last: K, steps: Int) -> Bool {
+  steps >= 0
+    and @follow(first, steps) == last
+    and every fewer in 0..steps { @follow(first, fewer) != last }
+}
+
+// What follows a key once a run has been taken out, and its gap closed.
+pub spec fn Chains.successor_without(self, first: K, last: K, key: K) -> K? {
+  if key == last {
+    none
+  } else if @successor(key) == first {
+    @successor(last)
+  } else {
+    @successor(key)
+  }
 }

@@ -89,3 +89,128 @@ proof fn same_links_lead_alike<K: Key + Copy + Owned>(
   if steps > 0 { same_links_lead_alike(was, now, start, steps - 1) }
   if steps < 0 { same_links_lead_alike(was, now, start, steps + 1) }
 }
+
+proof fn walks_add_up<K: Key + Copy + Owned>(
+  chains: Chains<K>,
+  start: K,
+  steps: Int,
+  stop: K,
+  more: Int,
+) {
+  require chains.follow(start, steps) == stop
+  claim chains.follow(stop, more) == chains.follow(start, steps + more)
+  decreases if more < 0 { -more } else { more }
+
+  if more > 0 { walks_add_up(chains, start, steps, stop, more - 1) }
+  if more < 0 { walks_add_up(chains, start, steps, stop, more + 1) }
+}
+
+proof fn run_fills_its_loop<K: Key + Copy + Owned>(
+  chains: Chains<K>,
+  first: K,
+  last: K,
+  span: Int,
+) {
+  require span <= Int.max_value(), chains.spans(first, last, span), chains.successor(last) == first
+  claim every key: K {
+    chains.are_connected(first, key) == chains.is_in_run(first, last, key)
+  }
+
+  prove every steps: Int {
+    any within in 0..=span { chains.follow(first, within) == chains.follow(first, steps) }
+  } by {
+    walk_stays_in_loop(chains, first, last, span, steps)
+  }
+}
+
+proof fn walk_stays_in_loop<K: Key + Copy + Owned>(
+  chains: Chains<K>,
+  first: K,
+  last: K,
+  span: Int,
+  steps: Int,
+) {
+  require span >= 0, chains.follow(first, span) == last, chains.successor(last) == first
+  claim any within in 0..=span { chains.follow(first, within) == chains.follow(first, steps) }
+  decreases if steps < 0 { span + 1 - steps } else { steps }
+
+  prove chains.follow(first, span + 1) == first
+
+  if steps > span {
+    walks_add_up(chains, first, span + 1, first, steps - span - 1)
+    walk_stays_in_loop(chains, first, last, span, steps - span - 1)
+  }
+
+  if steps < 0 {
+    walks_add_up(chains, first, span + 1, first, steps)
+    walk_stays_in_loop(chains, first, last, span, steps + span + 1)
+  }
+}
+
+// Whether `now` is `was` without the links on either side of a run.
+spec fn is_cut_around<K: Key + Copy + Owned>(
+  was: Chains<K>,
+  now: Chains<K>,
+  first: K,
+  last: K,
+) -> Bool {
+  every key: K {
+    now.successor(key)
+      == if key == last or was.successor(key) == first { none } else { was.successor(key) }
+  }
+}
+
+proof fn run_is_cut_loose<K: Key + Copy + Owned>(
+  was: Chains<K>,
+  now: Chains<K>,
+  first: K,
+  last: K,
+  span: Int,
+) {
+  require span <= Int.max_value(),
+    was.spans(first, last, span),
+    is_cut_around(was, now, first, last)
+  claim every key: K {
+    now.are_connected(first, key) == was.is_in_run(first, last, key)
+  }
+
+  claim now.are_connected(first, first)
+    and now.are_connected(first, last)
+    and now.predecessor(first) is none
+  claim every key: K {
+    if now.are_connected(first, key) and key != first {
+      now.predecessor(key) == was.predecessor(key)
+    }
+  }
+
+  claim every key: K {
+    if now.are_connected(first, key) and key != last { was.successor(key) != first }
+  }
+
+  prove every steps: Int {
+    now.follow(first, steps) == if 0 <= steps <= span { was.follow(first, steps) } else { none }
+  } by {
+    walk_stays_in_run(was, now, first, last, span, steps)
+  }
+}
+
+proof fn walk_stays_in_run<K: Key + Copy + Owned>(
+  was: Chains<K>,
+  now: Chains<K>,
+  first: K,
+  last: K,
+  span: Int,
+  steps: Int,
+) {
+  require was.spans(first, last, span), is_cut_around(was, now, first, last)
+  claim now.follow(first, steps) == if 0 <= steps <= span { was.follow(first, steps) } else { none }
+  decreases if steps < 0 { -steps } else { steps }
+
+  if steps > 0 { walk_stays_in_run(was, now, first, last, span, steps - 1) }
+  if steps < 0 { walk_stays_in_run(was, now, first, last, span, steps + 1) }
+
+  // A walk that came back to `first` would have reached `last` sooner.
+  if 0 < steps <= span and was.follow(first, steps) == first {
+    walks_add_up(was, first, steps, first, span - steps)
+  }
+}
