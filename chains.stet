@@ -26,15 +26,18 @@ pub type Chains<K: Key + Copy + Owned> {
   // The number of links.
   pub readonly size: Size,
 }
+  // Keys and nodes name each other, and a node that has a link always has a key.
   claim @keys.size == @links.count()
   claim every key, id in @ids { @links.has(id) and @keys[id - 1] == key }
   claim every id: Id {
     if @links.has_link(id) { @ids.get(@keys[id - 1]) == id }
   }
+  // No node is given to two keys.
   claim every id in @vacant { @links.has(id) and @ids.get(@keys[id - 1]) != id }
   claim every j in 0..@vacant.size {
     every i in 0..j { @vacant[i] != @vacant[j] }
   }
+  // If loops are refused, there never is one.
   claim @loops is :track or every id: Id { not @links.is_on_loop(id) }
   claim every method { @loops == old @loops }
 
@@ -97,6 +100,11 @@ pub fn Chains.link(edit self, from: K, to: K) fails LinkError<K> {
     }
   }
 
+  // A new link never displaces an old one.
+  claim every key: K {
+    was.successor(key) is none or @successor(key) == was.successor(key)
+  }
+
   if @next(from) is some(existing) {
     if existing == to { return }
     fail :has_successor(Link { from, to: existing })
@@ -147,6 +155,11 @@ pub fn Chains.reverse(edit self, key: K) {
   claim every other: K {
     @successor(other)
       == if was.are_connected(key, other) { was.predecessor(other) } else { was.successor(other) }
+  }
+
+  // Neighbors stay neighbors.
+  claim every other: K {
+    if was.successor(other) is some(next) { @successor(other) == next or @successor(next) == other }
   }
 
   if @ids.get(key) is some(id) { @links.reverse(id) }
@@ -258,12 +271,14 @@ pub fn Chains.splice_before(edit self, anchor: K, first: K, last: K) fails RunEr
 }
 
 pub fn Chains.next(self, key: K) -> K? {
+  claim never panics
   claim result == @successor(key)
 
   @jump(key, 1)
 }
 
 pub fn Chains.previous(self, key: K) -> K? {
+  claim never panics
   claim result == @predecessor(key)
 
   @jump(key, -1)
@@ -272,6 +287,7 @@ pub fn Chains.previous(self, key: K) -> K? {
 // The key that many links ahead, or behind if `steps` is negative. It's none if the chain ends
 // first. On a loop it goes round as often as it has to.
 pub fn Chains.jump(self, key: K, steps: Int) -> K? {
+  claim never panics
   claim result == @follow(key, steps)
 
   id = @ids.get(key) else return if steps == 0 { key } else { none }
@@ -281,6 +297,7 @@ pub fn Chains.jump(self, key: K, steps: Int) -> K? {
 // How many steps a jump takes to get from one key to the other, or none if they're in different
 // chains. It's negative if `to` comes before `from`. On a loop it's the shortest way forward.
 pub fn Chains.distance(self, from: K, to: K) -> Int? {
+  claim never panics
   claim (result is not none) == @are_connected(from, to)
   claim if result is some(steps) { @follow(from, steps) == to }
   claim if result is some(steps) and @is_on_loop(from) {
@@ -298,6 +315,7 @@ pub fn Chains.distance(self, from: K, to: K) -> Int? {
 }
 
 pub fn Chains.in_same_chain(self, a: K, b: K) -> Bool {
+  claim never panics
   claim result == @are_connected(a, b)
 
   @distance(a, b) is not none
@@ -305,6 +323,7 @@ pub fn Chains.in_same_chain(self, a: K, b: K) -> Bool {
 
 // Whether `a` is earlier than `b` in one open chain. A loop has no order.
 pub fn Chains.comes_before(self, a: K, b: K) -> Bool {
+  claim never panics
   claim result == (not @is_on_loop(a) and any steps: Int { steps > 0 and @follow(a, steps) == b })
 
   @distance(a, b) is some(steps) and steps > 0 and not @is_loop(a)
@@ -312,6 +331,7 @@ pub fn Chains.comes_before(self, a: K, b: K) -> Bool {
 
 // The key that starts this key's chain, or none on a loop.
 pub fn Chains.first(self, key: K) -> K? {
+  claim never panics
   claim (result is none) == @is_on_loop(key)
   claim if result is some(end) { @are_connected(key, end) and @predecessor(end) is none }
 
@@ -321,6 +341,7 @@ pub fn Chains.first(self, key: K) -> K? {
 
 // The key that ends this key's chain, or none on a loop.
 pub fn Chains.last(self, key: K) -> K? {
+  claim never panics
   claim (result is none) == @is_on_loop(key)
   claim if result is some(end) { @are_connected(key, end) and @successor(end) is none }
 
@@ -330,6 +351,7 @@ pub fn Chains.last(self, key: K) -> K? {
 
 // How many keys come before this one, or none on a loop.
 pub fn Chains.position(self, key: K) -> Int? {
+  claim never panics
   claim (result is none) == @is_on_loop(key)
   claim if result is some(count) {
     count >= 0 and @follow(key, -count) is not none and @follow(key, -count - 1) is none
@@ -341,6 +363,7 @@ pub fn Chains.position(self, key: K) -> Int? {
 
 // The number of keys in this key's chain.
 pub fn Chains.length(self, key: K) -> Int {
+  claim never panics
   claim result >= 1
   claim if @is_on_loop(key) {
     @follow(key, result) == key and every fewer in 1..result { @follow(key, fewer) != key }
@@ -358,6 +381,7 @@ pub fn Chains.length(self, key: K) -> Int {
 
 // Whether following the links from this key leads back to it.
 pub fn Chains.is_loop(self, key: K) -> Bool {
+  claim never panics
   claim result == @is_on_loop(key)
 
   @ids.get(key) is some(id) and @links.is_loop(id)

@@ -1,4 +1,5 @@
-// Lemmas that carry what's proved of nodes over to their keys.
+// Lemmas about following links from key to key. The first few carry what's proved of nodes over to
+// their keys, and the rest are about runs.
 
 part of chains
 
@@ -105,6 +106,7 @@ proof fn walks_add_up<K: Key + Copy + Owned>(
   if more < 0 { walks_add_up(chains, start, steps, stop, more + 1) }
 }
 
+// If a run's last key leads to its first, its chain has no other keys.
 proof fn run_fills_its_loop<K: Key + Copy + Owned>(
   chains: Chains<K>,
   first: K,
@@ -160,6 +162,7 @@ spec fn is_cut_around<K: Key + Copy + Owned>(
   }
 }
 
+// Cutting on both sides of a run leaves a chain of just its keys.
 proof fn run_is_cut_loose<K: Key + Copy + Owned>(
   was: Chains<K>,
   now: Chains<K>,

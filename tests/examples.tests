@@ -1,6 +1,6 @@
 // Worked examples of each call, through the package's public names.
 
-import chains { Chain, Chains, Link, Loops }
+import chains { Chain, Chains, Link, Loops, RunError }
 
 // Builds chains from words, in which each letter is a key that's followed by the next letter.
 fn spelled(words: Str, loops: Loops = :refuse) -> Chains<Char> {
@@ -205,4 +205,9 @@ test "only chains that have a link are listed" {
   letters.cut_after('x')
   expect letters.all() == [Chain { keys: ['a', 'b', 'c'], is_loop: false }]
   expect letters.successors() == Map.of_pairs([('a', 'b'), ('b', 'c')])
+}
+
+test "a refused splice says why" {
+  expect "{RunError.not_a_run}" == "the links from the run's first key don't lead to its last"
+  expect "{RunError.anchor_in_run}" == "a run can't be moved next to one of its own keys"
 }

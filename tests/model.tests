@@ -255,7 +255,8 @@ test "every step is right in every arrangement of five keys" {
     each(Ending.all),
     each(:ends, :closes),
   ]
-  var real = Chains<Int>.new(:track), model = Model { loops: :track }, start = 0
+  loops = each(Loops.all)
+  var real = Chains<Int>.new(loops), model = Model { loops }, start = 0
   for key, ending in endings {
     if ending is :continues { take_step(edit real, edit model, :link(key, key + 1)) }
     if ending is :closes { take_step(edit real, edit model, :link(key, start)) }

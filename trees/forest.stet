@@ -409,6 +409,7 @@ spec fn is_balanced(nodes: [Node], id: Int) -> Bool {
     and -1 <= Int(nodes[left].height) - nodes[right].height <= 1
 }
 
+// A node's size and items agree with its children's.
 spec fn lists_its_subtree(nodes: [Node], id: Int) -> Bool {
   require 0 <= id < nodes.size
 
@@ -430,10 +431,13 @@ pub spec fn Forest.items(self, id: Id) -> [Id] {
 // Whether this is the root of a sequence, which may be the empty one.
 pub spec fn Forest.is_tree(self, id: Id) -> Bool { id < @nodes.size and @nodes[id].parent == empty }
 
+// A change's new roots come from inside the trees that it was given, so they can't be the roots of
+// any others.
 pub spec fn Forest.is_inner_or_empty(self, id: Id) -> Bool { id == empty or not @is_tree(id) }
 
 pub spec fn are_apart(a: Id, b: Id) -> Bool { a == empty or a != b }
 
+// Whether these are three separate trees, and the middle one is a single node.
 spec fn Forest.can_join(self, left: Id, middle: Id, right: Id) -> Bool {
   @is_tree(left)
     and @is_tree(middle)

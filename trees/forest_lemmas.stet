@@ -60,7 +60,7 @@ pub proof fn node_is_listed_once(forest: Forest, root: Id, position: Int) {
   item_knows_its_place(forest, root, position)
 }
 
-// A tree is shallow: one of a million nodes is less than 42 levels high.
+// A tree is shallow: one of a million nodes is at most 39 levels high.
 pub proof fn height_is_logarithmic(forest: Forest, id: Id) {
   require id < forest.id_limit()
   claim 1 << (forest.nodes[id].height / 2) <= forest.nodes[id].size + 1
