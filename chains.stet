@@ -160,6 +160,14 @@ pub fn Chains.reverse(edit self, key: K) {
   // Neighbors stay neighbors.
   claim every other: K {
     if was.successor(other) is some(next) { @successor(other) == next or @successor(next) == other }
+  } by {
+    // Both keys of a link are in the reversed chain, or neither is.
+    if was.successor(other) is some(next) {
+      prove was.follow(other, 1) == next
+      prove was.are_connected(other, next)
+      prove was.are_connected(key, other) == was.are_connected(key, next)
+      prove was.predecessor(next) == other
+    }
   }
 
   if @ids.get(key) is some(id) { @links.reverse(id) }

@@ -68,27 +68,6 @@ proof fn same_links_connect_alike<K: Key + Copy + Owned>(
   }
 
   claim now.are_connected(a, b) == was.are_connected(a, b)
-
-  prove every steps: Int { now.follow(a, steps) == was.follow(a, steps) } by {
-    same_links_lead_alike(was, now, a, steps)
-  }
-}
-
-proof fn same_links_lead_alike<K: Key + Copy + Owned>(
-  was: Chains<K>,
-  now: Chains<K>,
-  start: K,
-  steps: Int,
-) {
-  require every key: K {
-    now.successor(key) == was.successor(key) and now.predecessor(key) == was.predecessor(key)
-  }
-
-  claim now.follow(start, steps) == was.follow(start, steps)
-  decreases if steps < 0 { -steps } else { steps }
-
-  if steps > 0 { same_links_lead_alike(was, now, start, steps - 1) }
-  if steps < 0 { same_links_lead_alike(was, now, start, steps + 1) }
 }
 
 proof fn walks_add_up<K: Key + Copy + Owned>(
@@ -135,8 +114,6 @@ proof fn walk_stays_in_loop<K: Key + Copy + Owned>(
   require span >= 0, chains.follow(first, span) == last, chains.successor(last) == first
   claim any within in 0..=span { chains.follow(first, within) == chains.follow(first, steps) }
   decreases if steps < 0 { span + 1 - steps } else { steps }
-
-  prove chains.follow(first, span + 1) == first
 
   if steps > span {
     walks_add_up(chains, first, span + 1, first, steps - span - 1)

@@ -69,6 +69,7 @@ pub fn Forest.locate(self, id: Id) -> Place {
 
   var at = id, position = @oriented(id, @size(@nodes[id].left))
   while @nodes[at].parent != empty {
+    // The walk stays in the node's tree, and `position` is the node's place below `at`.
     invariant @has(at) and @root_of(at) == @root_of(id)
     invariant @position_at_root(at, position) == @position_of(id) and 0 <= position < @size(at)
     decreases u8.max_value() - @height(at)
@@ -150,7 +151,7 @@ pub fn Forest.reverse(edit self, root: Id) {
       )
     }
   } by {
-    node_is_listed(was, id)
+    // A node is found at its new position, and it's only listed once, so that's where it is.
     if was.root_of(id) == root {
       node_is_listed_once(self, root, was.items(root).size - 1 - was.position_of(id))
     } else {
@@ -182,7 +183,6 @@ pub fn Forest.concatenate(edit self, front: Id, back: Id) -> Id {
       )
     }
   } by {
-    node_is_listed(was, id)
     if was.root_of(id) == front { node_is_listed_once(self, result, was.position_of(id)) }
     if was.root_of(id) == back {
       node_is_listed_once(self, result, was.items(front).size + was.position_of(id))
@@ -225,7 +225,6 @@ pub fn Forest.split(edit self, root: Id, count: Int) -> (Id, Id) {
       }
     }
   } by {
-    node_is_listed(was, id)
     position = was.position_of(id)
     if was.root_of(id) != root {
       node_is_listed_once(self, was.root_of(id), position)

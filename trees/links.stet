@@ -80,6 +80,11 @@ pub fn Links.distance(self, from: Id, to: Id) -> Int? {
   if start.root != end.root { return none }
 
   steps = end.position - start.position
+
+  // On a loop, this many steps end at the same position with or without an extra lap.
+  spec size = @forest.size(start.root)
+  prove end.position.floor_mod(size) == end.position
+    and (end.position + size).floor_mod(size) == end.position
   if steps < 0 and @is_closed[start.root] { steps + @forest.size(start.root) } else { steps }
 }
 

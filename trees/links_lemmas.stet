@@ -36,10 +36,7 @@ proof fn follows_by_position(links: Links, id: Id, steps: Int) {
     wraps_by_one(target - 1, items.size)
   }
 
-  if steps < 0 {
-    follows_by_position(links, id, steps + 1)
-    wraps_by_one(target, items.size)
-  }
+  if steps < 0 { follows_by_position(links, id, steps + 1) }
 }
 
 // Nodes are in one sequence exactly when links lead from one to the other.
