@@ -12,3 +12,11 @@
 4. A chain is marked as a loop exactly when its links close, and if I asked for loops to be refused, there never is one.
 5. Linking, cutting, splicing and reversing change the links that they say they do, and no others.
 6. A call about one key stays quick however long its chain is, in whatever order the links arrived.
+
+## Other rules
+- If a new link clashes at both of its keys, the refusal names the link from `from`. A clash is reported ahead of a loop.
+- A key that's linked to itself is a loop of one. So is what's left when all but one key is taken out of a loop.
+- A run may be a whole loop. Splicing it anywhere, or out, opens it after `last`, and reversing it leaves it a loop.
+- `all()` and `successors()` promise no order, and `all()` may start a loop at any of its keys.
+- The memory of a key that loses its last link is used for the next new key, and isn't given back before then.
+- At most 2^32 - 1 keys can have links at once, which is also a Map's limit. One more panics.
