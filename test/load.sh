@@ -1,0 +1,8 @@
+#!/bin/sh
+# Runs the load that the package is tuned for. The checksums are the ones that the first, proved
+# version of the package gave.
+set -e
+
+stet build bench/load.stet -o tmp/load
+test "$(timeout 300 tmp/load numbers 1000000)" = 2188137872160860
+test "$(timeout 300 tmp/load parts 1000000)" = 59252209187
