@@ -7,6 +7,8 @@
 //
 // Directions are unpredictable, so this code chooses between them with masks and not branches.
 
+part nodes_balance
+
 import ./places { Id, Place }
 
 // A node, and the direction that it's read in. Its front and back are as seen in that direction.
@@ -73,7 +75,7 @@ pub fn Nodes.new() -> Nodes<width> {
 }
 
 // Returns a node that has nothing in it.
-pub fn Nodes.add(edit self, height: Int) -> Tree {
+fn Nodes.add(edit self, height: Int) -> Tree {
   node = Int(@unused.pop() else @grow())
   @nodes[node] = Node { parent: empty, shift: 0, start: 0, size: 0 }
   @shapes[node] = Shape { first: 0, count: 0, height: u8(height) }
@@ -93,15 +95,15 @@ pub fn Nodes.discard(edit self, tree: Tree) { @unused.push(u32(tree.node())) }
 // The number of keys in a tree.
 pub fn Nodes.size(self, tree: Tree) -> Int { @nodes[tree.node()].size }
 
-pub fn Nodes.height(self, tree: Tree) -> Int { @shapes[tree.node()].height }
+fn Nodes.height(self, tree: Tree) -> Int { @shapes[tree.node()].height }
 
 // The number of keys in a leaf, or of children in a branch.
-pub fn Nodes.count(self, tree: Tree, height: Int) -> Int {
+fn Nodes.count(self, tree: Tree, height: Int) -> Int {
   if height == 0 { @size(tree) } else { @shapes[tree.node()].count }
 }
 
 // A branch has one more bound than it has children, so one of its slots stays free.
-pub fn Nodes.capacity(self, height: Int) -> Int {
+fn Nodes.capacity(self, height: Int) -> Int {
   if height == 0 { width } else { width / 2 - 1 }
 }
 
@@ -143,11 +145,11 @@ fn Nodes.recount(edit self, tree: Tree, children: Int) {
 }
 
 // The child at a branch's back.
-pub fn Nodes.last_child(self, tree: Tree) -> Tree {
+fn Nodes.last_child(self, tree: Tree) -> Tree {
   Tree { code: @cells[tree.node()][child_cell<width>(tree.before(@back_slot(tree)))] }.within(tree)
 }
 
-pub inline fn Nodes.pop(edit self, tree: Tree) -> Tree {
+inline fn Nodes.pop(edit self, tree: Tree) -> Tree {
   child = @last_child(tree)
   @resize(tree, -@size(child))
   @recount(tree, -1)
@@ -155,7 +157,7 @@ pub inline fn Nodes.pop(edit self, tree: Tree) -> Tree {
 }
 
 // Adds a child at the back of a branch that has room.
-pub inline fn Nodes.push(edit self, tree: Tree, child: Tree) {
+inline fn Nodes.push(edit self, tree: Tree, child: Tree) {
   size = @nodes[child.node()].size
   bound = @back_bound(tree)
   slot = @back_slot(tree)
@@ -197,7 +199,7 @@ pub fn Nodes.add_leaf(edit self, ids: [Id], edit places: [Place]) -> Tree {
 
 // Moves keys or children one at a time from the back of one node to the back of another, as between
 // two stacks.
-pub fn Nodes.pour(edit self, from: Tree, to: Tree, height: Int, count: Int, edit places: [Place]) {
+fn Nodes.pour(edit self, from: Tree, to: Tree, height: Int, count: Int, edit places: [Place]) {
   if height == 0 {
     @pour_keys(from, to, count, edit places)
   } else {
@@ -251,7 +253,7 @@ fn Nodes.pour_children(edit self, from: Tree, to: Tree, count: Int) {
 }
 
 // How many of a branch's children are wholly among its last `keys` keys, which aren't all of them.
-pub fn Nodes.children_within(self, tree: Tree, keys: Int) -> Int {
+fn Nodes.children_within(self, tree: Tree, keys: Int) -> Int {
   coordinate = tree.before(@back_bound(tree) -% tree.toward_back(u32(keys)))
   slot = @slot_of(tree.node(), coordinate)
   tree.toward_back(tree.before(@back_slot(tree)) -% slot)

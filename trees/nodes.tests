@@ -1,7 +1,9 @@
+import random
+
 type Sample { nodes: Nodes<16>, places: List<Place> }
 
-fn Sample.new() -> Sample {
-  Sample { nodes: Nodes.new(), places: List.filled(100, Place.in_leaf(0, 0)) }
+fn Sample.new(keys: Int = 20) -> Sample {
+  Sample { nodes: Nodes.new(), places: List.filled(keys, Place.in_leaf(0, 0)) }
 }
 
 fn Sample.leaf(edit self, ids: [Id], is_backward: Bool) -> Tree {
@@ -61,5 +63,109 @@ test "a branch's ring goes round and round as children move from its back to its
     sample.nodes.push(branch.reversed(), child.reversed())
     ids.rotate_right(2)
     sample.expect_chain(branch, ids)
+  }
+}
+
+// Checks the rules of balance below a node, and returns how many nodes it has.
+fn Sample.expect_balanced(self, tree: Tree, height: Int, is_first: Bool, is_last: Bool) -> Int {
+  count = @nodes.count(tree, height)
+  (least, most) = if height == 0 { (4, 16) } else { (2, 7) }
+  expect @nodes.height(tree) == height
+  expect (if is_first or is_last { 1 } else { least }) <= count <= most
+  if height == 0 { return 1 }
+
+  first = @nodes.shapes[tree.node()].first
+  var children = List.filled_by(count, at => {
+    Tree { code: @nodes.cells[tree.node()][(first + at) % 8] }.within(tree)
+  })
+
+  if tree.is_backward() { children.reverse() }
+  expect @nodes.size(tree) == children.sum(child => @nodes.size(child))
+  if is_first and is_last {
+    expect count >= 2
+    expect count > 2
+      or children.sum(child => @nodes.count(child, height - 1)) > @nodes.capacity(height - 1)
+  }
+
+  var nodes = 1
+  for at, child in children {
+    nodes += @expect_balanced(child, height - 1, is_first and at == 0, is_last and at == count - 1)
+  }
+
+  nodes
+}
+
+// These are all of the trees that there are, so every other node has to be free for reuse.
+fn Sample.expect_forest(edit self, trees: [(Tree, List<Id>)]) {
+  var nodes = 2
+  for (tree, ids) in trees {
+    expect tree.is_empty() == ids.is_empty()
+    if tree.is_empty() { continue }
+    nodes += @expect_balanced(tree, @nodes.height(tree), is_first: true, is_last: true)
+    @expect_chain(tree, ids)
+  }
+
+  expect nodes + @nodes.unused.size == @nodes.nodes.size
+}
+
+// Adds keys one at a time to the end of a new tree.
+fn Sample.appended(edit self, ids: [Id]) -> Tree {
+  var tree = empty
+  for id in ids {
+    leaf = @leaf([id], is_backward: id % 3 == 0)
+    tree = @nodes.join(tree, leaf, edit @places)
+  }
+
+  tree
+}
+
+fn first_ids(count: Int) -> List<Id> { List.filled_by(count, i => Id(i)) }
+
+test "trees of any two heights join into a balanced tree" {
+  front_size = each(0, 1, 3, 16, 17, 40, 100, 113, 800)
+  back_size = each(0, 1, 3, 16, 17, 40, 100, 113, 800)
+  ids = first_ids(front_size + back_size)
+  var sample = Sample.new(ids.size)
+  front = sample.appended(ids[..front_size])
+  back = sample.appended(ids[front_size..].reversed()).reversed()
+  tree = sample.nodes.join(front, back, edit sample.places)
+  sample.expect_forest([(tree, ids)])
+}
+
+test "a tree splits at any position into two balanced trees, which join again" {
+  ids = first_ids(each(16, 40, 200))
+  var whole = Sample.new(ids.size)
+  tree = whole.appended(ids)
+  for count in 0..=ids.size {
+    var sample = copy whole
+    (front, back) = sample.nodes.split(tree, count, edit sample.places)
+    sample.expect_forest([(front, ids[..count]), (back, ids[count..])])
+    swapped = sample.nodes.join(back, front, edit sample.places)
+    sample.expect_forest([(swapped, ids[count..] + ids[..count])])
+  }
+}
+
+// Cuts of every order of magnitude leave slivers at every level.
+test "a tree stays in order and in balance as runs are moved and reversed" (seed: u32) {
+  var rng = random.new(seed), ids = first_ids(rng.between(300, 1500))
+  var sample = Sample.new(ids.size), tree = sample.appended(ids)
+  for round in 1..=300 {
+    start = rng.below(ids.size)
+    end = min(start + rng.below(1 << rng.below(11)), ids.size)
+    (rest, back) = sample.nodes.split(tree, end, edit sample.places)
+    (front, run) = sample.nodes.split(rest, start, edit sample.places)
+    is_reversed = rng.chance(0.5)
+    if is_reversed { ids[start..end].reverse() }
+    if rng.chance(0.5) {
+      tree = sample.nodes.join(front, back, edit sample.places)
+      tree = sample.nodes.join(tree, run.reversed_if(is_reversed), edit sample.places)
+      ids[start..].rotate_left(end - start)
+    } else {
+      tree = sample.nodes.join(run.reversed_if(is_reversed), back, edit sample.places)
+      tree = sample.nodes.join(front, tree, edit sample.places)
+    }
+
+    _ = sample.expect_balanced(tree, sample.nodes.height(tree), is_first: true, is_last: true)
+    if round % 50 == 0 { sample.expect_forest([(tree, ids)]) }
   }
 }
