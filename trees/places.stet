@@ -4,10 +4,18 @@
 // Keys are numbered from 0, with no gaps.
 pub type Id = u32
 
-// The bits of a place in a leaf are its leaf's number, and then its coordinate there.
+// From the highest bits down, a place in a leaf has `leaf_bit`, the leaf's number, and the key's
+// coordinate there. A place in a row has the row's first cell, `loop_bit`, and then a byte each for
+// the row's length and the key's position.
 pub type Place { bits: u64 }
 
 const leaf_bit: u64 = 1 << 63
+const loop_bit: u64 = 1 << 16
+
+// A key that has no links is in a row of one, which has no cells of its own.
+pub const unlinked = Place.in_row(start: 0, length: 1, is_loop: false)
+
+pub fn Place.is_in_row(self) -> Bool { @bits & leaf_bit == 0 }
 
 pub fn Place.in_leaf(leaf: Int, coordinate: u32) -> Place {
   Place { bits: leaf_bit | (u64(leaf) << 32) | u64(coordinate) }
@@ -16,3 +24,21 @@ pub fn Place.in_leaf(leaf: Int, coordinate: u32) -> Place {
 pub fn Place.leaf(self) -> Int { Int((@bits & ~leaf_bit) >> 32) }
 
 pub fn Place.coordinate(self) -> u32 { u32.wrap(@bits) }
+
+// The place of a row's first key.
+pub fn Place.in_row(start: Int, length: Int, is_loop: Bool) -> Place {
+  require 0 <= start < 1 << 46, 0 <= length < 1 << 8
+
+  Place { bits: (u64(start) << 17) | (u64(is_loop) * loop_bit) | (u64(length) << 8) }
+}
+
+// The place of another key in the same row.
+pub fn Place.at(self, position: u8) -> Place { Place { bits: (@bits & ~0xff) | u64(position) } }
+
+pub fn Place.start(self) -> Int { Int(@bits >> 17) }
+
+pub fn Place.is_loop(self) -> Bool { @bits & loop_bit != 0 }
+
+pub fn Place.length(self) -> Int { u8.wrap(@bits >> 8) }
+
+pub fn Place.position(self) -> Int { u8.wrap(@bits) }
