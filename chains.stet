@@ -8,8 +8,8 @@ pub module
 
 part chains_lemmas
 
-import ./trees/forest { Id }
-import ./trees/links { Links }
+import ./trees/links { Links, Spot }
+import ./trees/places { Id }
 
 // What to do with a link that would close a loop.
 pub type Loops = refuse | track
@@ -17,28 +17,14 @@ pub type Loops = refuse | track
 pub type Chains<K: Key + Copy + Owned> {
   pub readonly loops: Loops,
   links: Links,
-  // The node of each key that has a link.
-  ids: Map<K, Id>,
-  // The key of each node. Nodes are numbered from 1, so node n has `keys[n - 1]`.
-  keys: List<K>,
-  // Nodes whose keys have lost their last link. They're used again before any node is added.
-  vacant: List<Id>,
+  // The keys that have a link. A key's position here is its id in `links`.
+  keys: Map<K, ()>,
   // The number of links.
   pub readonly size: Size,
 }
-  // Keys and nodes name each other, and a node that has a link always has a key.
-  claim @keys.size == @links.count()
-  claim every key, id in @ids { @links.has(id) and @keys[id - 1] == key }
-  claim every id: Id {
-    if @links.has_link(id) { @ids.get(@keys[id - 1]) == id }
-  }
-  // No node is given to two keys.
-  claim every id in @vacant { @links.has(id) and @ids.get(@keys[id - 1]) != id }
-  claim every j in 0..@vacant.size {
-    every i in 0..j { @vacant[i] != @vacant[j] }
-  }
+  tested claim @keys.size == @links.key_count() and @size == @links.size and @links.is_valid()
   // If loops are refused, there never is one.
-  claim @loops is :track or every id: Id { not @links.is_on_loop(id) }
+  tested claim @loops is :track or every id in 0..@keys.size { not @links.spot(Id(id)).is_loop }
   claim every method { @loops == old @loops }
 
 // The statement that `to` directly follows `from`.
@@ -77,9 +63,9 @@ RunError is Shown {
 }
 
 pub fn Chains.new(loops: Loops = :refuse) -> Chains<K> {
-  claim result.loops == loops and every key: K { result.successor(key) is none }
+  tested claim result.loops == loops and every key: K { result.successor(key) is none }
 
-  Chains { loops, links: Links.new(), ids: Map(), keys: [], vacant: [], size: 0 }
+  Chains { loops, links: Links.new(), keys: Map(), size: 0 }
 }
 
 // Records that `to` directly follows `from`. Repeating a link does nothing. If both keys are
@@ -88,96 +74,98 @@ pub fn Chains.link(edit self, from: K, to: K) fails LinkError<K> {
   spec was = old self
   spec is_new = was.successor(from) != to
   spec is_free = was.successor(from) is none and was.predecessor(to) is none
-  claim fails
+  tested claim fails
     == (is_new and (not is_free or (was.loops is :refuse and was.are_connected(from, to))))
-  claim if fails :has_successor(link) { link.from == from and was.successor(from) == link.to }
-  claim if fails :has_predecessor(link) { link.to == to and was.successor(link.from) == to }
-  claim if fails :closes_loop(link) { is_free and link.from == from and link.to == to }
-  claim if fails { identical(self, was) }
-  claim if succeeds {
+  tested claim if fails :has_successor(link) {
+    link.from == from and was.successor(from) == link.to
+  }
+
+  tested claim if fails :has_predecessor(link) { link.to == to and was.successor(link.from) == to }
+  tested claim if fails :closes_loop(link) { is_free and link.from == from and link.to == to }
+  tested claim if fails { identical(self, was) }
+  tested claim if succeeds {
     every key: K {
       @successor(key) == if key == from { some(to) } else { was.successor(key) }
     }
   }
 
   // A new link never displaces an old one.
-  claim every key: K {
+  tested claim every key: K {
     was.successor(key) is none or @successor(key) == was.successor(key)
   }
 
+  from_id = id_or_add(edit @keys, edit @links, from)
+  to_id = id_or_add(edit @keys, edit @links, to)
+  if @links.link(from_id, to_id, may_close: @loops is :track) {
+    @size = @links.size
+    return
+  }
+
+  @links.release(from_id)
+  @links.release(to_id)
+  forget_unlinked(edit @keys, edit @links)
+  @explain_unmade_link(from, to)
+}
+
+// Fails with the reason that a link wasn't made, unless that's because it's there already.
+fn Chains.explain_unmade_link(self, from: K, to: K) fails LinkError<K> {
   if @next(from) is some(existing) {
     if existing == to { return }
     fail :has_successor(Link { from, to: existing })
   }
 
   if @previous(to) is some(existing) { fail :has_predecessor(Link { from: existing, to }) }
-  if @loops is :refuse and @in_same_chain(from, to) { fail :closes_loop(Link { from, to }) }
-
-  from_id = @id_or_add(from)
-  to_id = @id_or_add(to)
-  prove @are_connected(from, to) == was.are_connected(from, to) by {
-    same_links_connect_alike(was, self, from, to)
-  }
-
-  @links.link(from_id, to_id)
-  @size += 1
+  fail :closes_loop(Link { from, to })
 }
 
 // Removes the link from this key, and returns the key that it led to, if there was one.
 pub fn Chains.cut_after(edit self, key: K) -> ignorable K? {
   spec was = old self
-  claim result == was.successor(key)
-  claim every other: K {
+  tested claim result == was.successor(key)
+  tested claim every other: K {
     @successor(other) == if other == key { none } else { was.successor(other) }
   }
 
-  next = try @next(key)
-  @unlink(key, next)
-  next
+  @cut(key, is_after: true)
 }
 
 // Removes the link to this key, and returns the key that it came from, if there was one.
 pub fn Chains.cut_before(edit self, key: K) -> ignorable K? {
   spec was = old self
-  claim result == was.predecessor(key)
-  claim every other: K {
+  tested claim result == was.predecessor(key)
+  tested claim every other: K {
     @successor(other) == if was.successor(other) == key { none } else { was.successor(other) }
   }
 
-  previous = try @previous(key)
-  @unlink(previous, key)
-  previous
+  @cut(key, is_after: false)
 }
 
 // Turns every link of this key's chain or loop around.
 pub fn Chains.reverse(edit self, key: K) {
   spec was = old self
-  claim every other: K {
+  tested claim every other: K {
     @successor(other)
       == if was.are_connected(key, other) { was.predecessor(other) } else { was.successor(other) }
   }
 
   // Neighbors stay neighbors.
-  claim every other: K {
+  tested claim every other: K {
     if was.successor(other) is some(next) { @successor(other) == next or @successor(next) == other }
-  } by {
-    // Both keys of a link are in the reversed chain, or neither is.
-    if was.successor(other) is some(next) {
-      prove was.follow(other, 1) == next
-      prove was.are_connected(other, next)
-      prove was.are_connected(key, other) == was.are_connected(key, next)
-      prove was.predecessor(next) == other
-    }
   }
 
-  if @ids.get(key) is some(id) { @links.reverse(id) }
+  if @id_of(key) is some(id) { @links.reverse(id) }
 }
 
 // Turns a run around where it lies, so that `last` takes the place of `first`.
 pub fn Chains.reverse_run(edit self, first: K, last: K) fails RunError {
   spec was = old self
-  claim if was.is_run(first, last) { succeeds } else { fails :not_a_run and identical(self, was) }
-  claim if succeeds {
+  tested claim if was.is_run(first, last) {
+    succeeds
+  } else {
+    fails :not_a_run and identical(self, was)
+  }
+
+  tested claim if succeeds {
     every key: K {
       @successor(key)
         == if key == first and was.successor(last) != first {
@@ -192,16 +180,12 @@ pub fn Chains.reverse_run(edit self, first: K, last: K) fails RunError {
     }
   }
 
-  _span = @run_span(first, last)
+  _ = @run_span(first, last)
   is_whole_loop = @next(last) == first
-  if is_whole_loop {
-    proof run_fills_its_loop(was, first, last, _span)
-    return @reverse(first)
-  }
+  if is_whole_loop { return @reverse(first) }
 
   next = @cut_after(last)
   previous = @cut_before(first)
-  proof run_is_cut_loose(was, self, first, last, _span)
   @reverse(first)
   @relink(previous, last)
   @relink(first, next)
@@ -210,7 +194,7 @@ pub fn Chains.reverse_run(edit self, first: K, last: K) fails RunError {
 // Takes a key out of its chain, and links its neighbors to each other.
 pub fn Chains.remove(edit self, key: K) {
   spec was = old self
-  claim every other: K { @successor(other) == was.successor_without(key, key, other) }
+  tested claim every other: K { @successor(other) == was.successor_without(key, key, other) }
 
   @take_out(key, key)
 }
@@ -219,8 +203,13 @@ pub fn Chains.remove(edit self, key: K) {
 // left as an open chain, even if it was a whole loop.
 pub fn Chains.splice_out(edit self, first: K, last: K) fails RunError {
   spec was = old self
-  claim if was.is_run(first, last) { succeeds } else { fails :not_a_run and identical(self, was) }
-  claim if succeeds {
+  tested claim if was.is_run(first, last) {
+    succeeds
+  } else {
+    fails :not_a_run and identical(self, was)
+  }
+
+  tested claim if succeeds {
     every key: K { @successor(key) == was.successor_without(first, last, key) }
   }
 
@@ -232,12 +221,12 @@ pub fn Chains.splice_out(edit self, first: K, last: K) fails RunError {
 // a single key, pass it as both `first` and `last`.
 pub fn Chains.splice_after(edit self, anchor: K, first: K, last: K) fails RunError {
   spec was = old self
-  claim fails == (not was.is_run(first, last) or was.is_in_run(first, last, anchor))
-  claim if fails {
+  tested claim fails == (not was.is_run(first, last) or was.is_in_run(first, last, anchor))
+  tested claim if fails {
     identical(self, was) and (fails :anchor_in_run) == was.is_run(first, last)
   }
 
-  claim if succeeds {
+  tested claim if succeeds {
     every key: K {
       @successor(key)
         == if key == anchor {
@@ -258,12 +247,12 @@ pub fn Chains.splice_after(edit self, anchor: K, first: K, last: K) fails RunErr
 // The same, but puts the run between `anchor` and its predecessor.
 pub fn Chains.splice_before(edit self, anchor: K, first: K, last: K) fails RunError {
   spec was = old self
-  claim fails == (not was.is_run(first, last) or was.is_in_run(first, last, anchor))
-  claim if fails {
+  tested claim fails == (not was.is_run(first, last) or was.is_in_run(first, last, anchor))
+  tested claim if fails {
     identical(self, was) and (fails :anchor_in_run) == was.is_run(first, last)
   }
 
-  claim if succeeds {
+  tested claim if succeeds {
     every key: K {
       next = was.successor_without(first, last, key)
       @successor(key)
@@ -279,141 +268,155 @@ pub fn Chains.splice_before(edit self, anchor: K, first: K, last: K) fails RunEr
 }
 
 pub fn Chains.next(self, key: K) -> K? {
-  claim never panics
-  claim result == @successor(key)
+  tested claim never panics
+  tested claim result == @successor(key)
 
-  @jump(key, 1)
+  @key_of(try @links.jump(try @id_of(key), 1))
 }
 
 pub fn Chains.previous(self, key: K) -> K? {
-  claim never panics
-  claim result == @predecessor(key)
+  tested claim never panics
+  tested claim result == @predecessor(key)
 
-  @jump(key, -1)
+  @key_of(try @links.jump(try @id_of(key), -1))
 }
 
 // The key that many links ahead, or behind if `steps` is negative. It's none if the chain ends
 // first. On a loop it goes round as often as it has to.
 pub fn Chains.jump(self, key: K, steps: Int) -> K? {
-  claim never panics
-  claim result == @follow(key, steps)
+  tested claim never panics
+  tested claim result == @follow(key, steps)
 
-  id = @ids.get(key) else return if steps == 0 { key } else { none }
+  id = @id_of(key) else return if steps == 0 { key } else { none }
   @key_of(try @links.jump(id, steps))
 }
 
 // How many steps a jump takes to get from one key to the other, or none if they're in different
 // chains. It's negative if `to` comes before `from`. On a loop it's the shortest way forward.
 pub fn Chains.distance(self, from: K, to: K) -> Int? {
-  claim never panics
-  claim (result is not none) == @are_connected(from, to)
-  claim if result is some(steps) { @follow(from, steps) == to }
-  claim if result is some(steps) and @is_on_loop(from) {
+  tested claim never panics
+  tested claim (result is not none) == @are_connected(from, to)
+  tested claim if result is some(steps) { @follow(from, steps) == to }
+  tested claim if result is some(steps) and @is_on_loop(from) {
     steps >= 0 and every fewer in 0..steps { @follow(from, fewer) != to }
   }
 
-  claim if not @is_on_loop(from) {
-    every steps: Int {
+  tested claim if not @is_on_loop(from) {
+    every steps in -@keys.size..=@keys.size {
       if @follow(from, steps) == to { result == steps }
     }
   }
 
-  if from == to { return 0 }
-  @links.distance(try @ids.get(from), try @ids.get(to))
+  (start, end) = @spots(from, to) else return if from == to { 0 } else { none }
+  start.distance(end)
 }
 
 pub fn Chains.in_same_chain(self, a: K, b: K) -> Bool {
-  claim never panics
-  claim result == @are_connected(a, b)
+  tested claim never panics
+  tested claim result == @are_connected(a, b)
 
   @distance(a, b) is not none
 }
 
 // Whether `a` is earlier than `b` in one open chain. A loop has no order.
 pub fn Chains.comes_before(self, a: K, b: K) -> Bool {
-  claim never panics
-  claim result == (not @is_on_loop(a) and any steps: Int { steps > 0 and @follow(a, steps) == b })
+  tested claim never panics
+  tested claim result
+    == (not @is_on_loop(a) and any steps in 1..=@keys.size { @follow(a, steps) == b })
 
-  @distance(a, b) is some(steps) and steps > 0 and not @is_loop(a)
+  (start, end) = @spots(a, b) else return false
+  start.distance(end) is some(steps) and (steps > 0) & (not start.is_loop)
 }
 
 // The key that starts this key's chain, or none on a loop.
 pub fn Chains.first(self, key: K) -> K? {
-  claim never panics
-  claim (result is none) == @is_on_loop(key)
-  claim if result is some(end) { @are_connected(key, end) and @predecessor(end) is none }
+  tested claim never panics
+  tested claim (result is none) == @is_on_loop(key)
+  tested claim if result is some(end) { @are_connected(key, end) and @predecessor(end) is none }
 
-  id = @ids.get(key) else return key
-  @key_of(try @links.first(id))
+  id = @id_of(key) else return key
+  @key_of(try @links.end(id, is_last: false))
 }
 
 // The key that ends this key's chain, or none on a loop.
 pub fn Chains.last(self, key: K) -> K? {
-  claim never panics
-  claim (result is none) == @is_on_loop(key)
-  claim if result is some(end) { @are_connected(key, end) and @successor(end) is none }
+  tested claim never panics
+  tested claim (result is none) == @is_on_loop(key)
+  tested claim if result is some(end) { @are_connected(key, end) and @successor(end) is none }
 
-  id = @ids.get(key) else return key
-  @key_of(try @links.last(id))
+  id = @id_of(key) else return key
+  @key_of(try @links.end(id, is_last: true))
 }
 
 // How many keys come before this one, or none on a loop.
 pub fn Chains.position(self, key: K) -> Int? {
-  claim never panics
-  claim (result is none) == @is_on_loop(key)
-  claim if result is some(count) {
+  tested claim never panics
+  tested claim (result is none) == @is_on_loop(key)
+  tested claim if result is some(count) {
     count >= 0 and @follow(key, -count) is not none and @follow(key, -count - 1) is none
   }
 
-  id = @ids.get(key) else return 0
-  @links.position(id)
+  spot = @links.spot(@id_of(key) else return 0)
+  if spot.is_loop { none } else { spot.position }
 }
 
 // The number of keys in this key's chain.
 pub fn Chains.length(self, key: K) -> Int {
-  claim never panics
-  claim result >= 1
-  claim if @is_on_loop(key) {
+  tested claim never panics
+  tested claim result >= 1
+  tested claim if @is_on_loop(key) {
     @follow(key, result) == key and every fewer in 1..result { @follow(key, fewer) != key }
   }
 
-  claim every start: K {
+  tested claim every start: K {
     if @are_connected(key, start) and @predecessor(start) is none {
       @follow(start, result - 1) is not none and @follow(start, result) is none
     }
   }
 
-  id = @ids.get(key) else return 1
-  @links.length(id)
+  id = @id_of(key) else return 1
+  @links.spot(id).length
 }
 
 // Whether following the links from this key leads back to it.
 pub fn Chains.is_loop(self, key: K) -> Bool {
-  claim never panics
-  claim result == @is_on_loop(key)
+  tested claim never panics
+  tested claim result == @is_on_loop(key)
 
-  @ids.get(key) is some(id) and @links.is_loop(id)
+  @id_of(key) is some(id) and @links.spot(id).is_loop
 }
 
 // Lists this key's chain, in time proportional to its length. A loop is listed from this key.
 pub fn Chains.chain(self, key: K) -> Chain<K> {
   spec keys = result.keys
-  claim keys.has(key) and result.is_loop == @is_on_loop(key)
-  claim every at in 1..keys.size { @successor(keys[at - 1]) == keys[at] and keys[at] != keys[0] }
-  claim if result.is_loop {
+  tested claim keys.has(key) and result.is_loop == @is_on_loop(key)
+  tested claim every at in 1..keys.size {
+    @successor(keys[at - 1]) == keys[at] and keys[at] != keys[0]
+  }
+
+  tested claim if result.is_loop {
     keys[0] == key and @successor(keys[keys.size - 1]) == key
   } else {
     @predecessor(keys[0]) is none and @successor(keys[keys.size - 1]) is none
   }
 
-  id = @ids.get(key) else return Chain { keys: [key], is_loop: false }
-  Chain { keys: @links.chain(id).map(member => @key_of(member)), is_loop: @links.is_loop(id) }
+  id = @id_of(key) else return Chain { keys: [key], is_loop: false }
+  spot = @links.spot(id)
+  var ids = List<Id>()
+  @links.list(spot, edit ids)
+  if spot.is_loop { ids.rotate_left(spot.position) }
+  Chain { keys: ids.map(member => @key_of(member)), is_loop: spot.is_loop }
 }
 
 // Lists every chain that has a link, in no particular order. A loop may start at any of its keys.
 // It takes time in proportion to the number of links.
 pub fn Chains.all(self) -> List<Chain<K>> {
-  @ids.filter_map((key, id) => if @links.stands_for_chain(id) { @chain(key) } else { none })
+  var chains = List<Chain<K>>()
+  for id in 0..@keys.size {
+    if @links.spot(Id(id)).position == 0 { chains.push(@chain(@key_of(Id(id)))) }
+  }
+
+  chains
 }
 
 // Lists every link, as a plain Map from each key to its successor. It takes as long as `all`.
@@ -430,7 +433,7 @@ pub fn Chains.successors(self) -> Map<K, K> {
 
 // The number of links in a run.
 fn Chains.run_span(self, first: K, last: K) -> Int fails RunError {
-  claim if @is_run(first, last) {
+  tested claim if @is_run(first, last) {
     succeeds and @spans(first, last, result)
   } else {
     fails :not_a_run
@@ -440,15 +443,15 @@ fn Chains.run_span(self, first: K, last: K) -> Int fails RunError {
 }
 
 fn Chains.check_move(self, anchor: K, first: K, last: K) fails RunError {
-  claim fails == (not @is_run(first, last) or @is_in_run(first, last, anchor))
-  claim if fails { (fails :anchor_in_run) == @is_run(first, last) }
+  tested claim fails == (not @is_run(first, last) or @is_in_run(first, last, anchor))
+  tested claim if fails { (fails :anchor_in_run) == @is_run(first, last) }
 
   span = @run_span(first, last)
   if @distance(first, anchor) is some(steps) and 0 <= steps <= span { fail :anchor_in_run }
 }
 
 fn Chains.take_out(edit self, first: K, last: K) {
-  claim every key: K {
+  tested claim every key: K {
     @successor(key) == (old self).successor_without(first, last, key)
   }
 
@@ -460,7 +463,7 @@ fn Chains.take_out(edit self, first: K, last: K) {
 
 // Links two ends that a splice has left loose, unless the chain ended there.
 fn Chains.relink(edit self, from: K?, to: K?) {
-  claim every key: K {
+  tested claim every key: K {
     @successor(key) == if from == key and to is not none { to } else { (old self).successor(key) }
   }
 
@@ -471,58 +474,51 @@ fn Chains.relink(edit self, from: K?, to: K?) {
   }
 }
 
-// Removes a link that exists.
-fn Chains.unlink(edit self, from: K, to: K) {
-  spec was = old self
-  proved require @successor(from) == to
-  claim every key: K {
-    @successor(key) == if key == from { none } else { was.successor(key) }
-  }
-
-  @links.cut_after(@ids[from])
-  @size -= 1
-  @forget_if_unlinked(from)
-  @forget_if_unlinked(to)
+fn Chains.cut(edit self, key: K, is_after: Bool) -> K? {
+  id = try @id_of(key)
+  neighbor_id = try @links.jump(id, if is_after { 1 } else { -1 })
+  neighbor: K = copy @key_of(neighbor_id)
+  @links.cut(id, is_after)
+  forget_unlinked(edit @keys, edit @links)
+  @size = @links.size
+  neighbor
 }
 
-fn Chains.key_of(self, id: Id) -> read K { @keys[id - 1] }
+// Forgets the keys that have lost their last link. The Map and the links renumber in the same way.
+fn forget_unlinked<K: Key + Copy + Owned>(edit keys: Map<K, ()>, edit links: Links) {
+  while links.remove_unlinked() is some(id) { keys.swap_remove(copy keys.key_at(id)) }
+}
 
-fn Chains.id_or_add(edit self, key: K) -> Id {
-  spec was = old self
-  claim @ids.get(key) == result
-  claim every other: K { other == key or @ids.get(other) == was.ids.get(other) }
-  claim was.ids.get(key) == result or (not was.ids.has(key) and not @links.has_link(result))
-  claim every other: K {
-    @successor(other) == was.successor(other) and @predecessor(other) == was.predecessor(other)
-  }
+fn Chains.key_of(self, id: Id) -> read K { @keys.key_at(id) }
 
-  if @ids.get(key) is some(id) { return id }
-  id = @vacant.pop() else @links.add()
-  if id > @keys.size { @keys.push(key) } else { @keys[id - 1] = key }
-  @ids[key] = id
+inline fn Chains.id_of(self, key: K) -> Id? { Id(try @keys.position(key)) }
+
+inline fn id_or_add<K: Key + Copy + Owned>(edit keys: Map<K, ()>, edit links: Links, key: K) -> Id {
+  id = Id(keys.position_or_insert(key, ()))
+  if id == links.key_count() { links.add() }
   id
 }
 
-fn Chains.forget_if_unlinked(edit self, key: K) {
-  spec was = old self
-  claim every other: K { @successor(other) == was.successor(other) }
-
-  if @ids.get(key) is some(id) and @links.is_unlinked(id) {
-    @vacant.push(id)
-    @ids.swap_remove(key)
-  }
+// Where two keys are, if both have links. Looking both up first lets the waits for memory overlap.
+inline fn Chains.spots(self, a: K, b: K) -> (Spot, Spot)? {
+  (a_id, b_id) = (try @id_of(a), try @id_of(b))
+  (@links.spot(a_id), @links.spot(b_id))
 }
 
 // The claims above are written in terms of these definitions. Only the first two look inside the
-// container. The others follow links one by one.
+// container. The others follow links one by one. A walk of more steps than there are keys finds
+// no new ones, so they stop there, which lets tests evaluate them.
 
-pub spec fn Chains.successor(self, key: K) -> K? { @key_at(@links.successor(try @ids.get(key))) }
+pub spec fn Chains.successor(self, key: K) -> K? { @neighbor(key, 1) }
 
-pub spec fn Chains.predecessor(self, key: K) -> K? {
-  @key_at(@links.predecessor(try @ids.get(key)))
+pub spec fn Chains.predecessor(self, key: K) -> K? { @neighbor(key, -1) }
+
+spec fn Chains.neighbor(self, key: K, direction: Int) -> K? {
+  spot = @links.spot(try @id_of(key))
+  position = spot.position + direction
+  if not spot.is_loop and not 0 <= position < spot.length { return none }
+  @key_of(@links.id_at(spot, position.floor_mod(spot.length)))
 }
-
-spec fn Chains.key_at(self, node: Id?) -> K? { @keys.get(Int(try node) - 1) }
 
 pub spec fn Chains.follow(self, key: K, steps: Int) -> K? {
   decreases if steps < 0 { -steps } else { steps }
@@ -533,23 +529,21 @@ pub spec fn Chains.follow(self, key: K, steps: Int) -> K? {
 }
 
 pub spec fn Chains.are_connected(self, a: K, b: K) -> Bool {
-  any steps: Int { @follow(a, steps) == b }
+  any steps in -@keys.size..=@keys.size { @follow(a, steps) == b }
 }
 
 pub spec fn Chains.is_on_loop(self, key: K) -> Bool {
-  any steps: Int { steps > 0 and @follow(key, steps) == key }
+  any steps in 1..=@keys.size { @follow(key, steps) == key }
 }
 
 pub spec fn Chains.is_run(self, first: K, last: K) -> Bool {
-  any steps: Int { steps >= 0 and @follow(first, steps) == last }
+  any steps in 0..=@keys.size { @follow(first, steps) == last }
 }
 
 // Whether a walk from `first` comes to this key before it has passed `last`.
 pub spec fn Chains.is_in_run(self, first: K, last: K, key: K) -> Bool {
-  any steps: Int {
-    steps >= 0
-      and @follow(first, steps) == key
-      and every fewer in 0..steps { @follow(first, fewer) != last }
+  any steps in 0..=@keys.size {
+    @follow(first, steps) == key and every fewer in 0..steps { @follow(first, fewer) != last }
   }
 }
 

@@ -5,5 +5,38 @@ test "a steady turnover of keys needs no more memory" {
     window.cut_after(key - 3)
   }
 
-  expect window.size == 3 and window.ids.size == 4 and window.keys.size == 5
+  expect window.size == 3 and window.keys.size == 4 and window.links.key_count() == 4
+}
+
+// The claims say what each of these calls has to do. The other tests have models instead, and make
+// too many calls to evaluate them.
+test "every call meets its claims" {
+  set_max_claim_steps(20_000_000)
+  var before = Chains<Int>.new(each(Loops.all))
+  for (from, to) in [(0, 1), (2, 0), (3, 4), (4, 3)] {
+    before.link(from, to) catch _ {}
+  }
+
+  (a, b) = (each(0..6), each(0..6))
+  _ = (before.next(a), before.previous(a), before.first(a), before.last(a), before.jump(a, b - 3))
+  _ = (before.position(a), before.length(a), before.is_loop(a), before.chain(a))
+  _ = (before.distance(a, b), before.in_same_chain(a, b), before.comes_before(a, b))
+  for change in 0..11 {
+    var after = copy before
+    {
+      match change {
+        0 => after.link(a, b)
+        1 => _ = after.cut_after(a)
+        2 => _ = after.cut_before(a)
+        3 => after.reverse(a)
+        4 => after.reverse_run(a, b)
+        5 => after.remove(a)
+        6 => after.splice_out(a, b)
+        7 | 8 => after.splice_after(if change == 7 { 1 } else { 3 }, a, b)
+        else => after.splice_before(if change == 9 { 0 } else { 5 }, a, b)
+      }
+    } catch _ {
+      expect after.successors() == before.successors()
+    }
+  }
 }

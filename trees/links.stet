@@ -1,278 +1,222 @@
-// Links between numbered nodes. No link is stored: each chain is a sequence in a forest, and a
-// node's successor is whatever comes next there. A loop is a sequence that's marked as closed, so
-// that its first node follows its last.
+// Links between numbered keys. No link is stored: each chain is a sequence, in a row if it's short
+// and a B-tree if not, and a key's successor is whatever comes next there. A loop is a sequence
+// that's marked as closed, so that its first key follows its last.
+//
+// A change leaves each key that has lost its last link for `remove_unlinked`. The questions are
+// only for keys that have a link.
 
-part links_lemmas
+import ./nodes { Nodes, Tree, empty }
+import ./places { Id, Place, unlinked }
+import ./rows { Rows }
 
-import ./forest { Forest, Id, empty }
+// A tree whose keys would fit in a row has to be a single leaf, so this is at least four rows.
+const leaf_width = 64
 
-// `is_closed` has a mark for each node, but only a root's means anything. So whatever may give a
-// chain a new root has to set that root's mark.
-pub type Links { forest: Forest, is_closed: List<Bool> }
-  claim @is_closed.size == @forest.id_limit()
+pub type Links {
+  places: List<Place>,
+  rows: Rows,
+  nodes: Nodes<leaf_width>,
+  loose: List<Id>,
+  // The number of links.
+  pub readonly size: Size,
+}
+
+// Where a key is in its chain, until the next change.
+pub type Spot {
+  id: Id,
+  // The chain is either this row, or this tree.
+  row: Place,
+  root: Tree,
+  pub readonly position: Int,
+  pub readonly length: Int,
+  pub readonly is_loop: Bool,
+}
+
+fn Spot.is_unlinked(self) -> Bool { @length == 1 and not @is_loop }
+
+fn Spot.shares_chain(self, other: Spot) -> Bool {
+  (@row == other.row) & (@root == other.root) & ((@length > 1) | (@id == other.id))
+}
+
+// How many links lead from one key to another, if they're in the same chain.
+pub inline fn Spot.distance(self, to: Spot) -> Int? {
+  if not @shares_chain(to) { return none }
+  steps = to.position - @position
+  steps + @length * Int((steps < 0) & @is_loop)
+}
 
 pub fn Links.new() -> Links {
-  claim result.count() == 0
-
-  Links { forest: Forest.new(), is_closed: [false] }
+  Links { places: [], rows: Rows.new(), nodes: Nodes.new(), loose: [], size: 0 }
 }
 
-// Adds a node that has no links.
-pub fn Links.add(edit self) -> Id {
-  claim result == (old self).count() + 1 and @count() == result
-  claim every id: Id {
-    @successor(id) == (old self).successor(id) and @predecessor(id) == (old self).predecessor(id)
-  }
+// The number of keys, which is also the next one's id.
+pub fn Links.key_count(self) -> Int { @places.size }
 
-  claim every id: Id { @is_on_loop(id) == (old self).is_on_loop(id) }
+// Adds a key that has no links.
+pub fn Links.add(edit self) { @places.push(unlinked) }
 
-  @is_closed.push(false)
-  @forest.add()
+// Leaves a key for `remove_unlinked`, if it has no links.
+pub fn Links.release(edit self, id: Id) {
+  if @places[id] == unlinked { @loose.push_unique(id) }
 }
 
-pub fn Links.is_unlinked(self, id: Id) -> Bool {
-  proved require @has(id)
-  claim result == not @has_link(id)
-
-  @forest.is_single(id) and not @is_closed[id]
-}
-
-pub fn Links.is_loop(self, id: Id) -> Bool {
-  proved require @has(id)
-  claim result == @is_on_loop(id)
-
-  @is_closed[@forest.locate(id).root]
-}
-
-// The node that many links ahead, or behind if `steps` is negative.
-pub fn Links.jump(self, id: Id, steps: Int) -> Id? {
-  proved require @has(id)
-  claim result == @follow(id, steps)
-
-  place = @forest.locate(id)
-  size = @forest.size(place.root)
-  if @is_closed[place.root] {
-    // Whole laps are dropped first, so that the sum can't overflow.
-    return @forest.node_at(place.root, (place.position + steps.floor_mod(size)) % size)
+// Removes a key that was left with no links, if there is one, and gives its id to the last key.
+pub inline fn Links.remove_unlinked(edit self) -> Id? {
+  // The highest goes first, so that none of the others is renumbered.
+  id = @loose.swap_remove(try @loose.find_max_by(id => id))
+  @places.swap_remove(id)
+  if @places.get(id) is some(place) {
+    if place.is_in_row() { @rows.rename(place, id) } else { @nodes.rename(place, id) }
   }
 
-  if not -place.position <= steps < size - place.position { return none }
-  @forest.node_at(place.root, place.position + steps)
-}
-
-// How many links lead from one node to another, if they're in the same chain.
-pub fn Links.distance(self, from: Id, to: Id) -> Int? {
-  proved require @has(from) and @has(to)
-  claim (result is not none) == @are_connected(from, to)
-  claim if result is some(steps) { @follow(from, steps) == to }
-  claim if result is some(steps) and @is_on_loop(from) {
-    0 <= steps and every fewer in 0..steps { @follow(from, fewer) != to }
-  }
-
-  claim if not @is_on_loop(from) {
-    every steps: Int {
-      if @follow(from, steps) == to { result == steps }
-    }
-  }
-
-  start = @forest.locate(from)
-  end = @forest.locate(to)
-  if start.root != end.root { return none }
-
-  steps = end.position - start.position
-
-  // On a loop, this many steps end at the same position with or without an extra lap.
-  spec size = @forest.size(start.root)
-  prove end.position.floor_mod(size) == end.position
-    and (end.position + size).floor_mod(size) == end.position
-  if steps < 0 and @is_closed[start.root] { steps + @forest.size(start.root) } else { steps }
-}
-
-// How many nodes come before this one in an open chain.
-pub fn Links.position(self, id: Id) -> Int? {
-  proved require @has(id)
-  claim (result is none) == @is_on_loop(id)
-  claim if result is some(count) {
-    count >= 0 and @follow(id, -count) is not none and @follow(id, -count - 1) is none
-  }
-
-  place = @forest.locate(id)
-  if @is_closed[place.root] { none } else { place.position }
-}
-
-pub fn Links.length(self, id: Id) -> Int {
-  proved require @has(id)
-  claim result >= 1
-  claim if @is_on_loop(id) {
-    @follow(id, result) == id and every fewer in 1..result { @follow(id, fewer) != id }
-  }
-
-  claim every start: Id {
-    if @are_connected(id, start) and @predecessor(start) is none {
-      @follow(start, result - 1) is not none and @follow(start, result) is none
-    }
-  }
-
-  @forest.size(@forest.locate(id).root)
-}
-
-pub fn Links.first(self, id: Id) -> Id? {
-  proved require @has(id)
-  claim (result is none) == @is_on_loop(id)
-  claim if result is some(end) { @are_connected(id, end) and @predecessor(end) is none }
-
-  root = @forest.locate(id).root
-  if @is_closed[root] { none } else { @forest.node_at(root, 0) }
-}
-
-pub fn Links.last(self, id: Id) -> Id? {
-  proved require @has(id)
-  claim (result is none) == @is_on_loop(id)
-  claim if result is some(end) { @are_connected(id, end) and @successor(end) is none }
-
-  root = @forest.locate(id).root
-  if @is_closed[root] { none } else { @forest.node_at(root, @forest.size(root) - 1) }
-}
-
-// The nodes of this node's chain, in order. A loop is listed from this node.
-pub fn Links.chain(self, id: Id) -> List<Id> {
-  proved require @has(id)
-  claim result.has(id) and every member in result { @has(member) }
-  claim every at in 1..result.size {
-    @successor(result[at - 1]) == result[at] and result[at] != result[0]
-  }
-
-  claim if @is_on_loop(id) {
-    result[0] == id and @successor(result[result.size - 1]) == id
-  } else {
-    @predecessor(result[0]) is none and @successor(result[result.size - 1]) is none
-  }
-
-  place = @forest.locate(id)
-  ids = @forest.list(place.root)
-  if @is_closed[place.root] { ids[place.position..] + ids[..place.position] } else { ids }
-}
-
-// This is true of just one node in each chain.
-pub fn Links.stands_for_chain(self, id: Id) -> Bool { @forest.is_root(id) }
-
-// Links a node that has no successor to one that has no predecessor.
-pub fn Links.link(edit self, from: Id, to: Id) {
-  spec was = old self
-  proved require @has(from) and @has(to) and @successor(from) is none and @predecessor(to) is none
-  claim @count() == was.count()
-  claim every id: Id {
-    @successor(id) == if id == from { some(to) } else { was.successor(id) }
-  }
-
-  claim every id: Id {
-    @predecessor(id) == if id == to { some(from) } else { was.predecessor(id) }
-  }
-
-  claim every id: Id {
-    @is_on_loop(id)
-      == (was.is_on_loop(id) or (was.are_connected(from, to) and was.are_connected(from, id)))
-  }
-
-  front = @forest.locate(from).root
-  back = @forest.locate(to).root
-  if front == back {
-    @is_closed[front] = true
-  } else {
-    root = @forest.concatenate(front, back)
-    @is_closed[root] = false
-  }
-}
-
-// Removes the link from a node that has a successor.
-pub fn Links.cut_after(edit self, id: Id) {
-  spec was = old self
-  proved require @successor(id) is not none
-  claim @count() == was.count()
-  claim every other: Id {
-    @successor(other) == if other == id { none } else { was.successor(other) }
-  }
-
-  claim every other: Id {
-    if @is_on_loop(other) { was.is_on_loop(other) }
-  }
-
-  place = @forest.locate(id)
-  was_loop = @is_closed[place.root]
-  (front, back) = @forest.split(place.root, place.position + 1)
-  if was_loop and back != empty {
-    // The link that closed the loop is still there, and now lies in the middle of the chain.
-    root = @forest.concatenate(back, front)
-    @is_closed[root] = false
-  } else {
-    @is_closed[front] = false
-    @is_closed[back] = false
-  }
-}
-
-// Turns every link of this node's chain around.
-pub fn Links.reverse(edit self, id: Id) {
-  spec was = old self
-  proved require @has(id)
-  claim @count() == was.count()
-  claim every other: Id {
-    @successor(other)
-      == if was.are_connected(id, other) { was.predecessor(other) } else { was.successor(other) }
-  }
-
-  claim every other: Id { @is_on_loop(other) == was.is_on_loop(other) }
-
-  @forest.reverse(@forest.locate(id).root)
-}
-
-// The claims above are written in terms of these definitions.
-
-// The number of nodes, which is also the last one's id.
-pub spec fn Links.count(self) -> Int { @forest.id_limit() - 1 }
-
-pub spec fn Links.has(self, id: Id) -> Bool { @forest.has(id) }
-
-pub spec fn Links.is_on_loop(self, id: Id) -> Bool { @has(id) and @is_closed[@forest.root_of(id)] }
-
-pub spec fn Links.are_connected(self, a: Id, b: Id) -> Bool {
-  @has(a) and @has(b) and @forest.root_of(a) == @forest.root_of(b)
-}
-
-pub spec fn Links.successor(self, id: Id) -> Id? {
-  if not @has(id) { return none }
-  items = @forest.items(@forest.root_of(id))
-  position = @forest.position_of(id)
-  if position + 1 < items.size {
-    items[position + 1]
-  } else if @is_on_loop(id) {
-    items[0]
-  } else {
-    none
-  }
-}
-
-pub spec fn Links.predecessor(self, id: Id) -> Id? {
-  if not @has(id) { return none }
-  items = @forest.items(@forest.root_of(id))
-  position = @forest.position_of(id)
-  if position > 0 {
-    items[position - 1]
-  } else if @is_on_loop(id) {
-    items[items.size - 1]
-  } else {
-    none
-  }
-}
-
-pub spec fn Links.has_link(self, id: Id) -> Bool {
-  @successor(id) is not none or @predecessor(id) is not none
-}
-
-// Follows links one at a time.
-pub spec fn Links.follow(self, id: Id, steps: Int) -> Id? {
-  decreases if steps < 0 { -steps } else { steps }
-
-  if steps > 0 { return @successor(try @follow(id, steps - 1)) }
-  if steps < 0 { return @predecessor(try @follow(id, steps + 1)) }
   id
+}
+
+pub inline fn Links.spot(self, id: Id) -> Spot {
+  place = @places[id]
+  if place.is_in_row() {
+    (position, length, is_loop) = (place.position(), place.length(), place.is_loop())
+    return Spot { id, row: place.at(0), root: empty, position, length, is_loop }
+  }
+
+  found = @nodes.locate(place)
+  Spot {
+    id,
+    row: unlinked,
+    root: found.root,
+    position: found.position,
+    length: found.size,
+    is_loop: found.is_loop,
+  }
+}
+
+// The key that many links ahead, or behind if `steps` is negative.
+pub inline fn Links.jump(self, id: Id, steps: Int) -> Id? {
+  place = @places[id]
+  if place.is_in_row() {
+    return @rows.id_at(place, try moved(place.position(), steps, place.length(), place.is_loop()))
+  }
+
+  found = @nodes.locate(place)
+  if @nodes.id_in_leaf(found.leaf, place, steps) is some(near) { return near }
+  @nodes.id_at(found.root, try moved(found.position, steps, found.size, found.is_loop))
+}
+
+// The position that a jump ends at.
+inline fn moved(position: Int, steps: Int, length: Int, is_loop: Bool) -> Int? {
+  // Whole laps are dropped first, so that the sum can't overflow.
+  if is_loop { return (position + steps.floor_mod(length)) % length }
+  if (-position <= steps) & (steps < length - position) { position + steps } else { none }
+}
+
+// The first or last key of an open chain.
+pub inline fn Links.end(self, id: Id, is_last: Bool) -> Id? {
+  place = @places[id]
+  if place.is_in_row() {
+    if place.is_loop() { return none }
+    return @rows.id_at(place, if is_last { place.length() - 1 } else { 0 })
+  }
+
+  found = @nodes.locate(place)
+  if found.is_loop { none } else { @nodes.last_id(found.root.reversed_if(not is_last)) }
+}
+
+// Adds the keys of a key's sequence to a list, in order.
+pub fn Links.list(self, spot: Spot, edit ids: List<Id>) {
+  if spot.root.is_empty() {
+    ids.extend(@rows.ids(spot.row))
+  } else {
+    @nodes.list(spot.root, edit ids)
+  }
+}
+
+// Returns false, and changes nothing, if either key is taken or the link would close a loop that
+// isn't allowed.
+pub inline fn Links.link(edit self, from: Id, to: Id, may_close: Bool) -> Bool {
+  (front, back) = (@spot(from), @spot(to))
+  if (front.position != front.length - 1) | (back.position != 0) | front.is_loop | back.is_loop {
+    return false
+  }
+
+  if front.shares_chain(back) {
+    if not may_close { return false }
+    @store(@open(front), is_loop: true)
+  } else if front.length + back.length <= rows.max_length {
+    @rows.join(from, to, edit @places)
+  } else {
+    @store(@join(@open(front), @open(back)), is_loop: false)
+  }
+
+  @size += 1
+  true
+}
+
+// Removes the link before or after a key, which has to have one there.
+pub fn Links.cut(edit self, id: Id, is_after: Bool) {
+  spot = @spot(id)
+  (front, back) = @split(@open(spot), spot.position + Int(is_after))
+  if spot.is_loop {
+    // The link that closed the loop now lies in the middle of the chain.
+    @store(@join(back, front), is_loop: false)
+  } else {
+    @store(front, is_loop: false)
+    @store(back, is_loop: false)
+  }
+
+  @size -= 1
+}
+
+// Turns every link of this key's chain around.
+pub fn Links.reverse(edit self, id: Id) {
+  spot = @spot(id)
+  @store(@open(spot).reversed(), spot.is_loop)
+}
+
+// Returns a key's chain as a tree, to be changed and then passed to `store`.
+fn Links.open(edit self, spot: Spot) -> Tree {
+  if not spot.root.is_empty() { return spot.root }
+  if spot.is_unlinked() { return @nodes.add_leaf([spot.id], edit @places) }
+
+  leaf = @nodes.add_leaf(@rows.ids(spot.row), edit @places)
+  @rows.discard(spot.row)
+  leaf
+}
+
+// Makes a tree's keys a chain, unless it's empty.
+fn Links.store(edit self, tree: Tree, is_loop: Bool) {
+  length = @nodes.size(tree)
+  if length > rows.max_length { return @nodes.make_root(tree, is_loop) }
+  if length == 0 { return }
+
+  var ids = [Id(0); rows.max_length]
+  @nodes.remove_leaf(tree, edit ids[..length])
+  if length > 1 or is_loop { return @rows.add(ids[..length], is_loop, edit @places) }
+  @places[ids[0]] = unlinked
+  @loose.push(ids[0])
+}
+
+fn Links.split(edit self, tree: Tree, count: Int) -> (Tree, Tree) {
+  @nodes.split(tree, count, edit @places)
+}
+
+fn Links.join(edit self, front: Tree, back: Tree) -> Tree { @nodes.join(front, back, edit @places) }
+
+// The key at a position in a key's sequence.
+pub spec fn Links.id_at(self, spot: Spot, position: Int) -> Id {
+  if spot.root.is_empty() {
+    @rows.id_at(spot.row, position)
+  } else {
+    @nodes.id_at(spot.root, position)
+  }
+}
+
+// Whether each key has a link, and is where its place says, in a sequence that's well formed.
+pub spec fn Links.is_valid(self) -> Bool {
+  @loose.is_empty() and @rows.is_valid() and @nodes.is_valid() and every id, place in @places {
+    if place.is_in_row() {
+      @rows.holds(place, Id(id), @places)
+    } else {
+      @nodes.holds(place, Id(id))
+    }
+  }
 }

@@ -90,7 +90,7 @@ fn Nodes.grow(edit self) -> u32 {
   u32(@nodes.size - 1)
 }
 
-pub fn Nodes.discard(edit self, tree: Tree) { @unused.push(u32(tree.node())) }
+fn Nodes.discard(edit self, tree: Tree) { @unused.push(u32(tree.node())) }
 
 // The number of keys in a tree.
 pub fn Nodes.size(self, tree: Tree) -> Int { @nodes[tree.node()].size }
@@ -195,6 +195,25 @@ pub fn Nodes.add_leaf(edit self, ids: [Id], edit places: [Place]) -> Tree {
   }
 
   leaf
+}
+
+// Frees a leaf, and copies its keys out in order. They still need new places.
+pub fn Nodes.remove_leaf(edit self, leaf: Tree, edit ids: [Id]) {
+  require @height(leaf) == 0, ids.size == @size(leaf)
+
+  cells = @cells[leaf.node()]
+  var coordinate = leaf.after(@back_bound(leaf.reversed()))
+  for edit id in ids {
+    id = cells[key_cell<width>(coordinate)]
+    coordinate +%= leaf.toward_back(1)
+  }
+
+  @discard(leaf)
+}
+
+// Gives the key at this place another id.
+pub fn Nodes.rename(edit self, place: Place, id: Id) {
+  @cells[place.leaf()][key_cell<width>(place.coordinate())] = id
 }
 
 // Moves keys or children one at a time from the back of one node to the back of another, as between
@@ -303,6 +322,22 @@ pub fn Nodes.id_at(self, tree: Tree, position: Int) -> Id {
   @cells[at][key_cell<width>(coordinate)]
 }
 
+// The key that many steps from a place, if it's in the same leaf.
+pub inline fn Nodes.id_in_leaf(self, leaf: Tree, place: Place, steps: Int) -> Id? {
+  if (steps <= -width) | (steps >= width) { return none }
+  node = @nodes[place.leaf()]
+  coordinate = place.coordinate() +% leaf.toward_back(u32.wrap(steps))
+  if coordinate -% node.start >= node.size { return none }
+  @cells[place.leaf()][key_cell<width>(coordinate)]
+}
+
+// The key at a tree's back.
+pub fn Nodes.last_id(self, tree: Tree) -> Id {
+  var at = tree
+  for _ in 0..@height(tree) { at = @last_child(at) }
+  @cells[at.node()][key_cell<width>(at.before(@back_bound(at)))]
+}
+
 // Adds a tree's keys to a list, in order.
 pub fn Nodes.list(self, tree: Tree, edit ids: List<Id>) {
   height = @height(tree)
@@ -313,8 +348,31 @@ pub fn Nodes.list(self, tree: Tree, edit ids: List<Id>) {
     if height == 0 {
       ids.push(cells[key_cell<width>(index)])
     } else {
-      // allow(deep-input): each call goes a level down a balanced tree
+      // allow(may-not-terminate): each call goes a level down a balanced tree
       @list(Tree { code: cells[child_cell<width>(index)] }.within(tree), edit ids)
     }
   }
+}
+
+pub spec fn Nodes.is_valid(self) -> Bool {
+  @nodes.size > loop_mark
+    and @shapes.size == @nodes.size
+    and @cells.size == @nodes.size
+    and @size(empty) == 0
+    and @unused.all(node => loop_mark < node < @nodes.size)
+}
+
+// Whether this key is at this place, and the ways up and down its tree agree on its position.
+pub spec fn Nodes.holds(self, place: Place, id: Id) -> Bool {
+  if not @leads_to_root(place.leaf(), height: 0) { return false }
+  found = @locate(place)
+  found.position < found.size and @id_at(found.root, found.position) == id
+}
+
+spec fn Nodes.leads_to_root(self, node: Int, height: Int) -> Bool {
+  decreases max(0, 256 - height)
+
+  if not loop_mark < node < @nodes.size or @shapes[node].height != height { return false }
+  parent = @nodes[node].parent.node()
+  parent <= loop_mark or @leads_to_root(parent, height + 1)
 }

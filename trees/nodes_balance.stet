@@ -41,7 +41,7 @@ fn Nodes.divide(
     if missing > 0 {
       child = @pop(kept)
 
-      // allow(deep-input): each call goes a level down a balanced tree
+      // allow(may-not-terminate): each call goes a level down a balanced tree
       (front, back) = @divide(child, height - 1, @size(child) - missing, edit places)
       @push(kept, front)
       @push(moved, back.reversed())
@@ -120,7 +120,7 @@ fn Nodes.attach(
 
   child = @pop(tall)
 
-  // allow(deep-input): each call goes a level down a balanced tree
+  // allow(may-not-terminate): each call goes a level down a balanced tree
   (first, second) = @attach(child, height - 1, low, low_height, edit places)
   @push(tall, first)
   if second.is_empty() { return (tall, empty) }
@@ -147,7 +147,7 @@ fn Nodes.zip(
     last = @pop(front)
     next = @pop(back.reversed()).reversed()
 
-    // allow(deep-input): each call goes a level down a balanced tree
+    // allow(may-not-terminate): each call goes a level down a balanced tree
     var pair = @zip(last, next, below, edit places)
 
     // If two slivers have made another, it needs a neighbor too. If it has none here, it becomes an

@@ -28,6 +28,11 @@ pub fn Rows.ids(self, row: Place) -> [Id] { @cells[row.start()..row.start() + ro
 
 pub fn Rows.id_at(self, row: Place, position: Int) -> Id { @cells[row.start() + position] }
 
+// Gives the key at this place another id.
+pub fn Rows.rename(edit self, place: Place, id: Id) {
+  @cells[place.start() + place.position()] = id
+}
+
 // Makes a row of these keys, which have at least one link among them.
 pub inline fn Rows.add(edit self, ids: [Id], is_loop: Bool, edit places: [Place]) {
   require 1 <= ids.size <= max_length
@@ -81,4 +86,22 @@ fn Rows.add_line(edit self, kind: Int) {
   line = @cells.size - max_length
   @cells.grow_by(max_length, 0)
   for block in reverse 0..(max_length >> kind) { @free_block(kind, line + (block << kind)) }
+}
+
+pub spec fn Rows.is_valid(self) -> Bool {
+  @cells.size >= 2 * max_length
+    and @cells.size % max_length == 0
+    and every kind in 1..kinds { @free[kind] == 0 or @is_block(@free[kind], kind) }
+}
+
+spec fn Rows.is_block(self, start: Int, kind: Int) -> Bool {
+  1 <= kind < kinds and max_length <= start < @cells.size - max_length and start % (1 << kind) == 0
+}
+
+// Whether this key is at this place, in a row whose other keys agree.
+pub spec fn Rows.holds(self, place: Place, id: Id, places: [Place]) -> Bool {
+  place.position() < place.length()
+    and @is_block(place.start(), kind_of(place))
+    and @id_at(place, place.position()) == id
+    and every position, member in @ids(place) { places.get(member) == place.at(u8(position)) }
 }
