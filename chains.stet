@@ -8,7 +8,7 @@ pub module
 
 part chains_lemmas
 
-import ./trees/links { Links, Spot }
+import ./trees/links { Links, Run, Spot }
 import ./trees/places { Id }
 
 // What to do with a link that would close a loop.
@@ -180,15 +180,7 @@ pub fn Chains.reverse_run(edit self, first: K, last: K) fails RunError {
     }
   }
 
-  _ = @run_span(first, last)
-  is_whole_loop = @next(last) == first
-  if is_whole_loop { return @reverse(first) }
-
-  next = @cut_after(last)
-  previous = @cut_before(first)
-  @reverse(first)
-  @relink(previous, last)
-  @relink(first, next)
+  if @run_of(first, last) is some(run) { @links.reverse_run(run) }
 }
 
 // Takes a key out of its chain, and links its neighbors to each other.
@@ -196,7 +188,8 @@ pub fn Chains.remove(edit self, key: K) {
   spec was = old self
   tested claim every other: K { @successor(other) == was.successor_without(key, key, other) }
 
-  @take_out(key, key)
+  spot = @links.spot(@id_of(key) else return)
+  @take_out(Run { start: spot, length: 1 })
 }
 
 // Takes a run out of its chain, and links the keys on either side of it to each other. The run is
@@ -213,8 +206,7 @@ pub fn Chains.splice_out(edit self, first: K, last: K) fails RunError {
     every key: K { @successor(key) == was.successor_without(first, last, key) }
   }
 
-  _ = @run_span(first, last)
-  @take_out(first, last)
+  if @run_of(first, last) is some(run) { @take_out(run) }
 }
 
 // Takes a run out, as `splice_out` does, and puts it between `anchor` and its successor. To insert
@@ -237,11 +229,7 @@ pub fn Chains.splice_after(edit self, anchor: K, first: K, last: K) fails RunErr
     }
   }
 
-  @check_move(anchor, first, last)
-  @take_out(first, last)
-  next = @cut_after(anchor)
-  @relink(anchor, first)
-  @relink(last, next)
+  @splice(anchor, first, last, is_after: true)
 }
 
 // The same, but puts the run between `anchor` and its predecessor.
@@ -260,11 +248,7 @@ pub fn Chains.splice_before(edit self, anchor: K, first: K, last: K) fails RunEr
     }
   }
 
-  @check_move(anchor, first, last)
-  @take_out(first, last)
-  previous = @cut_before(anchor)
-  @relink(previous, first)
-  @relink(last, anchor)
+  @splice(anchor, first, last, is_after: false)
 }
 
 pub fn Chains.next(self, key: K) -> K? {
@@ -431,47 +415,38 @@ pub fn Chains.successors(self) -> Map<K, K> {
   successors
 }
 
-// The number of links in a run.
-fn Chains.run_span(self, first: K, last: K) -> Int fails RunError {
-  tested claim if @is_run(first, last) {
-    succeeds and @spans(first, last, result)
-  } else {
-    fails :not_a_run
+// Returns none for a run of one key that has no links.
+inline fn Chains.run_of(self, first: K, last: K) -> Run? fails RunError {
+  (start, end) = @spots(first, last) else {
+    if first == last { return none }
+    fail :not_a_run
   }
 
-  if @distance(first, last) is some(span) and span >= 0 { span } else { fail :not_a_run }
+  steps = start.distance(end) else fail :not_a_run
+  if steps < 0 { fail :not_a_run }
+  Run { start, length: steps + 1 }
 }
 
-fn Chains.check_move(self, anchor: K, first: K, last: K) fails RunError {
-  tested claim fails == (not @is_run(first, last) or @is_in_run(first, last, anchor))
-  tested claim if fails { (fails :anchor_in_run) == @is_run(first, last) }
-
-  span = @run_span(first, last)
-  if @distance(first, anchor) is some(steps) and 0 <= steps <= span { fail :anchor_in_run }
+fn Chains.take_out(edit self, run: Run) {
+  @links.take_out(run)
+  forget_unlinked(edit @keys, edit @links)
+  @size = @links.size
 }
 
-fn Chains.take_out(edit self, first: K, last: K) {
-  tested claim every key: K {
-    @successor(key) == (old self).successor_without(first, last, key)
+fn Chains.splice(edit self, anchor: K, first: K, last: K, is_after: Bool) fails RunError {
+  anchor_id = @id_of(anchor)
+  run = @run_of(first, last) else {
+    if anchor == first { fail :anchor_in_run }
+    first_id = id_or_add(edit @keys, edit @links, first)
+    Run { start: @links.spot(first_id), length: 1 }
   }
 
-  // If the run is a whole loop, the second cut finds no link, so nothing is linked again.
-  next = @cut_after(last)
-  previous = @cut_before(first)
-  @relink(previous, next)
-}
-
-// Links two ends that a splice has left loose, unless the chain ended there.
-fn Chains.relink(edit self, from: K?, to: K?) {
-  tested claim every key: K {
-    @successor(key) == if from == key and to is not none { to } else { (old self).successor(key) }
-  }
-
-  if from is some(from_key) and to is some(to_key) {
-    @link(from_key, to_key) catch _ {
-      panic("a splice only links loose ends, and makes no new loop")
-    }
-  }
+  // A key that's added here has no links, so the splice can't be refused after that.
+  spot = @links.spot(anchor_id else id_or_add(edit @keys, edit @links, anchor))
+  if run.has(spot) { fail :anchor_in_run }
+  @links.splice(run, spot, is_after)
+  forget_unlinked(edit @keys, edit @links)
+  @size = @links.size
 }
 
 fn Chains.cut(edit self, key: K, is_after: Bool) -> K? {
@@ -545,13 +520,6 @@ pub spec fn Chains.is_in_run(self, first: K, last: K, key: K) -> Bool {
   any steps in 0..=@keys.size {
     @follow(first, steps) == key and every fewer in 0..steps { @follow(first, fewer) != last }
   }
-}
-
-// Whether a walk from `first` takes exactly this many steps to come to `last`.
-spec fn Chains.spans(self, first: K, last: K, steps: Int) -> Bool {
-  steps >= 0
-    and @follow(first, steps) == last
-    and every fewer in 0..steps { @follow(first, fewer) != last }
 }
 
 // What follows a key once a run has been taken out, and its gap closed.

@@ -32,6 +32,8 @@ pub type Spot {
   pub readonly is_loop: Bool,
 }
 
+fn Spot.is_in_row(self) -> Bool { @root.is_empty() }
+
 fn Spot.is_unlinked(self) -> Bool { @length == 1 and not @is_loop }
 
 fn Spot.shares_chain(self, other: Spot) -> Bool {
@@ -43,6 +45,22 @@ pub inline fn Spot.distance(self, to: Spot) -> Int? {
   if not @shares_chain(to) { return none }
   steps = to.position - @position
   steps + @length * Int((steps < 0) & @is_loop)
+}
+
+// The keys from `start` on. On a loop they may go past the end of its sequence, and round again.
+pub data Run { start: Spot, length: Int }
+
+pub fn Run.has(self, spot: Spot) -> Bool {
+  @start.distance(spot) is some(steps) and (0 <= steps) & (steps < @length)
+}
+
+fn Run.wraps(self) -> Bool { @start.position + @length > @start.length }
+
+// The two positions where the run meets the rest of its sequence, in order. If it wraps, what lies
+// between them is the rest.
+fn Run.bounds(self) -> (Int, Int) {
+  end = @start.position + @length
+  if @wraps() { (end - @start.length, @start.position) } else { (@start.position, end) }
 }
 
 pub fn Links.new() -> Links {
@@ -123,11 +141,7 @@ pub inline fn Links.end(self, id: Id, is_last: Bool) -> Id? {
 
 // Adds the keys of a key's sequence to a list, in order.
 pub fn Links.list(self, spot: Spot, edit ids: List<Id>) {
-  if spot.root.is_empty() {
-    ids.extend(@rows.ids(spot.row))
-  } else {
-    @nodes.list(spot.root, edit ids)
-  }
+  if spot.is_in_row() { ids.extend(@rows.ids(spot.row)) } else { @nodes.list(spot.root, edit ids) }
 }
 
 // Returns false, and changes nothing, if either key is taken or the link would close a loop that
@@ -169,12 +183,78 @@ pub fn Links.cut(edit self, id: Id, is_after: Bool) {
 // Turns every link of this key's chain around.
 pub fn Links.reverse(edit self, id: Id) {
   spot = @spot(id)
-  @store(@open(spot).reversed(), spot.is_loop)
+  if spot.is_in_row() {
+    return @rows.rearrange(spot.row, edit @places, ids => ids.reverse())
+  }
+
+  @store(spot.root.reversed(), spot.is_loop)
+}
+
+pub fn Links.reverse_run(edit self, run: Run) {
+  // A loop's run that wraps is reversed by reversing the rest, and then the whole.
+  (low, high) = run.bounds()
+  if run.start.is_in_row() {
+    return @rows.rearrange(run.start.row, edit @places, ids => {
+      ids[low..high].reverse()
+      if run.wraps() { ids.reverse() }
+    })
+  }
+
+  (front, middle, back) = @split_twice(run.start.root, low, high)
+  whole = @join(@join(front, middle.reversed()), back)
+  @store(whole.reversed_if(run.wraps()), run.start.is_loop)
+}
+
+// Makes a run an open chain, and closes the gap that it leaves.
+pub fn Links.take_out(edit self, run: Run) { @store(@detach(run), is_loop: false) }
+
+// Moves a run next to a key that isn't in it.
+pub fn Links.splice(edit self, run: Run, anchor: Spot, is_after: Bool) {
+  target = anchor.position + Int(is_after)
+  if anchor.shares_chain(run.start) { return @move_within(run, target) }
+
+  moved = @detach(run)
+  (front, back) = @split(@open(anchor), target)
+  @store(@join(@join(front, moved), back), anchor.is_loop)
+  @size += 1
+}
+
+// The run's bounds and the target mark out two stretches, which change places. On a loop that's so
+// even if the run wraps.
+fn Links.move_within(edit self, run: Run, target: Int) {
+  (start, end) = run.bounds()
+  (low, middle, high) = (min(start, target), target.clamp(start, end), max(end, target))
+  if run.start.is_in_row() {
+    return @rows.rearrange(run.start.row, edit @places, ids => {
+      ids[low..high].rotate_left(middle - low)
+    })
+  }
+
+  if low == middle or middle == high { return }
+  (head, tail) = @split(run.start.root, middle)
+  (front, earlier) = @split(head, low)
+  (later, back) = @split(tail, high - middle)
+  @store(@join(@join(front, later), @join(earlier, back)), run.start.is_loop)
+}
+
+// Takes a run out as a tree, and stores the rest of its chain.
+fn Links.detach(edit self, run: Run) -> Tree {
+  (low, high) = run.bounds()
+  (front, middle, back) = @split_twice(@open(run.start), low, high)
+  (taken, rest) = if run.wraps() {
+    (@join(back, front), middle)
+  } else {
+    (middle, @join(front, back))
+  }
+
+  @store(rest, run.start.is_loop)
+  @size -= Int(run.start.is_loop or not rest.is_empty())
+  taken
 }
 
 // Returns a key's chain as a tree, to be changed and then passed to `store`.
 fn Links.open(edit self, spot: Spot) -> Tree {
-  if not spot.root.is_empty() { return spot.root }
+  if not spot.is_in_row() { return spot.root }
   if spot.is_unlinked() { return @nodes.add_leaf([spot.id], edit @places) }
 
   leaf = @nodes.add_leaf(@rows.ids(spot.row), edit @places)
@@ -199,15 +279,17 @@ fn Links.split(edit self, tree: Tree, count: Int) -> (Tree, Tree) {
   @nodes.split(tree, count, edit @places)
 }
 
+fn Links.split_twice(edit self, tree: Tree, low: Int, high: Int) -> (Tree, Tree, Tree) {
+  (head, back) = @split(tree, high)
+  (front, middle) = @split(head, low)
+  (front, middle, back)
+}
+
 fn Links.join(edit self, front: Tree, back: Tree) -> Tree { @nodes.join(front, back, edit @places) }
 
 // The key at a position in a key's sequence.
 pub spec fn Links.id_at(self, spot: Spot, position: Int) -> Id {
-  if spot.root.is_empty() {
-    @rows.id_at(spot.row, position)
-  } else {
-    @nodes.id_at(spot.root, position)
-  }
+  if spot.is_in_row() { @rows.id_at(spot.row, position) } else { @nodes.id_at(spot.root, position) }
 }
 
 // Whether each key has a link, and is where its place says, in a sequence that's well formed.

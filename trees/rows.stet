@@ -46,6 +46,13 @@ pub inline fn Rows.add(edit self, ids: [Id], is_loop: Bool, edit places: [Place]
   }
 }
 
+// Puts a row's keys in another order.
+pub inline fn Rows.rearrange(edit self, row: Place, edit places: [Place], change: fn(edit [Id])) {
+  edit ids = @cells[row.start()..row.start() + row.length()]
+  change(edit ids)
+  for position, id in ids { places[id] = row.at(u8(position)) }
+}
+
 // Frees a row's block. Its keys still need new places.
 pub inline fn Rows.discard(edit self, row: Place) { @free_block(kind_of(row), row.start()) }
 
