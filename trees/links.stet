@@ -10,7 +10,7 @@ import ./places { Id, Place, unlinked }
 import ./rows { Rows }
 
 // A tree whose keys would fit in a row has to be a single leaf, so this is at least four rows.
-const leaf_width = 64
+const leaf_width = 128
 
 pub type Links {
   places: List<Place>,
@@ -103,7 +103,7 @@ pub inline fn Links.spot(self, id: Id) -> Spot {
     row: unlinked,
     root: found.root,
     position: found.position,
-    length: found.size,
+    length: @nodes.size(found.root),
     is_loop: found.is_loop,
   }
 }
@@ -115,9 +115,10 @@ pub inline fn Links.jump(self, id: Id, steps: Int) -> Id? {
     return @rows.id_at(place, try moved(place.position(), steps, place.length(), place.is_loop()))
   }
 
+  @nodes.prefetch(place)
   found = @nodes.locate(place)
   if @nodes.id_in_leaf(found.leaf, place, steps) is some(near) { return near }
-  @nodes.id_at(found.root, try moved(found.position, steps, found.size, found.is_loop))
+  @nodes.id_at(found.root, try moved(found.position, steps, @nodes.size(found.root), found.is_loop))
 }
 
 // The position that a jump ends at.

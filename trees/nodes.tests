@@ -1,6 +1,6 @@
 import random
 
-type Sample { nodes: Nodes<16>, places: List<Place> }
+type Sample { nodes: Nodes<8>, places: List<Place> }
 
 fn Sample.new(keys: Int = 20) -> Sample {
   Sample { nodes: Nodes.new(), places: List.filled(keys, Place.in_leaf(0, 0)) }
@@ -29,7 +29,7 @@ fn Sample.expect_chain(edit self, tree: Tree, ids: [Id]) {
   expect listed == ids
   for position, id in ids {
     found = @nodes.locate(@places[id])
-    expect found.root == tree and found.position == position and found.size == ids.size
+    expect found.root == tree and found.position == position and @nodes.size(tree) == ids.size
     expect found.is_loop == (ids.size % 4 == 0)
     expect @nodes.id_at(tree, position) == id
   }
@@ -69,22 +69,16 @@ test "a branch's ring goes round and round as children move from its back to its
 // Checks the rules of balance below a node, and returns how many nodes it has.
 fn Sample.expect_balanced(self, tree: Tree, height: Int, is_first: Bool, is_last: Bool) -> Int {
   count = @nodes.count(tree, height)
-  (least, most) = if height == 0 { (4, 16) } else { (2, 7) }
   expect @nodes.height(tree) == height
-  expect (if is_first or is_last { 1 } else { least }) <= count <= most
+  expect (if is_first or is_last { 1 } else { 2 }) <= count <= 8
   if height == 0 { return 1 }
 
-  first = @nodes.shapes[tree.node()].first
-  var children = List.filled_by(count, at => {
-    Tree { code: @nodes.cells[tree.node()][(first + at) % 8] }.within(tree)
-  })
-
-  if tree.is_backward() { children.reverse() }
+  first = @nodes.slot_end(tree) -% u32(count)
+  children = List.filled_by(count, at => @nodes.child(tree, first +% u32(at)))
   expect @nodes.size(tree) == children.sum(child => @nodes.size(child))
   if is_first and is_last {
     expect count >= 2
-    expect count > 2
-      or children.sum(child => @nodes.count(child, height - 1)) > @nodes.capacity(height - 1)
+    expect count > 2 or children.sum(child => @nodes.count(child, height - 1)) > 8
   }
 
   var nodes = 1
@@ -97,7 +91,7 @@ fn Sample.expect_balanced(self, tree: Tree, height: Int, is_first: Bool, is_last
 
 // These are all of the trees that there are, so every other node has to be free for reuse.
 fn Sample.expect_forest(edit self, trees: [(Tree, List<Id>)]) {
-  var nodes = 2
+  var nodes = 1
   for (tree, ids) in trees {
     expect tree.is_empty() == ids.is_empty()
     if tree.is_empty() { continue }
@@ -105,7 +99,7 @@ fn Sample.expect_forest(edit self, trees: [(Tree, List<Id>)]) {
     @expect_chain(tree, ids)
   }
 
-  expect nodes + @nodes.unused.size == @nodes.nodes.size
+  expect nodes + @nodes.unused.size == @nodes.rings.size
 }
 
 // Adds keys one at a time to the end of a new tree.
@@ -122,8 +116,8 @@ fn Sample.appended(edit self, ids: [Id]) -> Tree {
 fn first_ids(count: Int) -> List<Id> { List.filled_by(count, i => Id(i)) }
 
 test "trees of any two heights join into a balanced tree" {
-  front_size = each(0, 1, 3, 16, 17, 40, 100, 113, 800)
-  back_size = each(0, 1, 3, 16, 17, 40, 100, 113, 800)
+  front_size = each(0, 1, 3, 8, 9, 16, 17, 40, 100, 113, 800)
+  back_size = each(0, 1, 3, 8, 9, 16, 17, 40, 100, 113, 800)
   ids = first_ids(front_size + back_size)
   var sample = Sample.new(ids.size)
   front = sample.appended(ids[..front_size])
@@ -133,7 +127,7 @@ test "trees of any two heights join into a balanced tree" {
 }
 
 test "a tree splits at any position into two balanced trees, which join again" {
-  ids = first_ids(each(16, 40, 200))
+  ids = first_ids(each(8, 16, 40, 200))
   var whole = Sample.new(ids.size)
   tree = whole.appended(ids)
   for count in 0..=ids.size {

@@ -7,8 +7,6 @@
 
 part of nodes
 
-fn Nodes.min_count(self, height: Int) -> Int { (@capacity(height) + 1) / 4 }
-
 // Divides a tree after its first `count` keys. Either part may be empty.
 pub fn Nodes.split(edit self, tree: Tree, count: Int, edit places: [Place]) -> (Tree, Tree) {
   require 0 <= count <= @size(tree)
@@ -62,13 +60,13 @@ fn swapped_if(is_swapped: Bool, a: Tree, b: Tree) -> (Tree, Tree) {
 fn Nodes.trim(edit self, tree: Tree, height: Int, edit places: [Place]) -> Tree {
   var root = tree
   for below in reverse 0..height {
-    count = @shapes[root.node()].count
+    count = @child_count(root)
     if count > 2 { break }
 
     var child = @last_child(root)
     if count == 2 {
       front = @last_child(root.reversed()).reversed()
-      if @count(front, below) + @count(child, below) > @capacity(below) { break }
+      if @count(front, below) + @count(child, below) > width { break }
       child = @merge(front, child, below, edit places)
     }
 
@@ -124,7 +122,7 @@ fn Nodes.attach(
   (first, second) = @attach(child, height - 1, low, low_height, edit places)
   @push(tall, first)
   if second.is_empty() { return (tall, empty) }
-  if @count(tall, height) < @capacity(height) {
+  if @count(tall, height) < width {
     @push(tall, second)
     return (tall, empty)
   }
@@ -152,7 +150,7 @@ fn Nodes.zip(
 
     // If two slivers have made another, it needs a neighbor too. If it has none here, it becomes an
     // only child, which is repaired along with its parent.
-    if pair.1.is_empty() and @count(pair.0, below) < @min_count(below) {
+    if pair.1.is_empty() and @count(pair.0, below) < width / 4 {
       if @size(front) > 0 {
         neighbor = @pop(front)
         pair = @zip(neighbor, pair.0, below, edit places)
@@ -167,11 +165,9 @@ fn Nodes.zip(
   }
 
   (front_count, back_count) = (@count(front, height), @count(back, height))
-  if front_count + back_count <= @capacity(height) {
-    return (@merge(front, back, height, edit places), empty)
-  }
+  if front_count + back_count <= width { return (@merge(front, back, height, edit places), empty) }
 
-  missing = @min_count(height) - min(front_count, back_count)
+  missing = width / 4 - min(front_count, back_count)
   if missing > 0 {
     (from, to) = swapped_if(front_count < back_count, front, back.reversed())
     @pour(from, to, height, missing, edit places)

@@ -4,7 +4,7 @@
 // Keys are numbered from 0, with no gaps.
 pub type Id = u32
 
-// From the highest bits down, a place in a leaf has `leaf_bit`, the leaf's number, and the key's
+// From the highest bits down, a place in a leaf has `leaf_bit`, the leaf's view, and the key's
 // coordinate there. A place in a row has the row's first cell, `loop_bit`, and then a byte each for
 // the row's length and the key's position.
 pub type Place { bits: u64 }
@@ -17,11 +17,11 @@ pub const unlinked = Place.in_row(start: 0, length: 1, is_loop: false)
 
 pub fn Place.is_in_row(self) -> Bool { @bits & leaf_bit == 0 }
 
-pub fn Place.in_leaf(leaf: Int, coordinate: u32) -> Place {
+pub fn Place.in_leaf(leaf: u32, coordinate: u32) -> Place {
   Place { bits: leaf_bit | (u64(leaf) << 32) | u64(coordinate) }
 }
 
-pub fn Place.leaf(self) -> Int { Int((@bits & ~leaf_bit) >> 32) }
+pub fn Place.leaf(self) -> u32 { u32((@bits & ~leaf_bit) >> 32) }
 
 pub fn Place.coordinate(self) -> u32 { u32.wrap(@bits) }
 
