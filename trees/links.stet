@@ -10,12 +10,12 @@ import ./places { Id, Place, unlinked }
 import ./rows { Rows }
 
 // A tree whose keys would fit in a row has to be a single leaf, so this is at least four rows.
-const leaf_width = 128
+const node_width = 128
 
 pub type Links {
   places: List<Place>,
   rows: Rows,
-  nodes: Nodes<leaf_width>,
+  nodes: Nodes<node_width>,
   loose: List<Id>,
   // The number of links.
   pub readonly size: Size,
@@ -148,6 +148,15 @@ pub fn Links.list(self, spot: Spot, edit ids: List<Id>) {
 // Returns false, and changes nothing, if either key is taken or the link would close a loop that
 // isn't allowed.
 pub inline fn Links.link(edit self, from: Id, to: Id, may_close: Bool) -> Bool {
+  if from != to and @rows.try_join(from, to, edit @places) {
+    @size += 1
+    return true
+  }
+
+  @link_as_trees(from, to, may_close)
+}
+
+fn Links.link_as_trees(edit self, from: Id, to: Id, may_close: Bool) -> Bool {
   (front, back) = (@spot(from), @spot(to))
   if (front.position != front.length - 1) | (back.position != 0) | front.is_loop | back.is_loop {
     return false
@@ -156,8 +165,6 @@ pub inline fn Links.link(edit self, from: Id, to: Id, may_close: Bool) -> Bool {
   if front.shares_chain(back) {
     if not may_close { return false }
     @store(@open(front), is_loop: true)
-  } else if front.length + back.length <= rows.max_length {
-    @rows.join(from, to, edit @places)
   } else {
     @store(@join(@open(front), @open(back)), is_loop: false)
   }

@@ -42,3 +42,9 @@ pub fn Place.is_loop(self) -> Bool { @bits & loop_bit != 0 }
 pub fn Place.length(self) -> Int { u8.wrap(@bits >> 8) }
 
 pub fn Place.position(self) -> Int { u8.wrap(@bits) }
+
+pub fn Place.starts_open_row(self) -> Bool { @bits & (leaf_bit | loop_bit | 0xff) == 0 }
+
+pub fn Place.ends_open_row(self) -> Bool {
+  @bits & (leaf_bit | loop_bit) == 0 and @position() + 1 == @length()
+}

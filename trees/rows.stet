@@ -1,23 +1,24 @@
 // Short chains. Each is a tree of a single leaf, which is stored as a plain row of ids with no node
 // above it. Its keys' places say all that a node would, which saves a fetch from memory.
 
-import ./places { Id, Place }
+import ./places { Id, Place, unlinked }
 
-// This many ids fill a cache line.
-pub const max_length = 16
+// This many ids fill a line of the table, which is two cache lines.
+pub const max_length = 32
 
-// A row has a block of 2, 4, 8 or 16 cells. These are the kinds 1 to 4, and kind 0 is for a key
-// that has no links. Blocks of that kind all start at 0, where the first line holds nothing.
-const kinds = 5
+// A row has a block of 2, 4, 8, 16 or 32 cells, which are the kinds 1 to 5. A key that has no links
+// has no block, which is kind 0.
+const kinds = 6
 
 pub type Rows {
+  // The first line holds nothing, so no block starts at 0.
   cells: List<Id>,
   // The first free block of each kind, or 0. Its first two cells hold where the next one is.
   free: [Int; kinds],
 }
 
 pub fn Rows.new() -> Rows {
-  Rows { cells: List.filled(2 * max_length, Id(0)), free: [0; kinds] }
+  Rows { cells: List.filled(max_length, Id(0)), free: [0; kinds] }
 }
 
 // A loop of one has a link, so it needs a block.
@@ -56,23 +57,44 @@ pub inline fn Rows.rearrange(edit self, row: Place, edit places: [Place], change
 // Frees a row's block. Its keys still need new places.
 pub inline fn Rows.discard(edit self, row: Place) { @free_block(kind_of(row), row.start()) }
 
-// Makes one row of two open ones that fit in one, by a link between these two ends.
-pub inline fn Rows.join(edit self, from: Id, to: Id, edit places: [Place]) {
+// Links two different keys, if they're the ends of two open rows that fit in one.
+pub inline fn Rows.try_join(edit self, from: Id, to: Id, edit places: [Place]) -> Bool {
   (front, back) = (places[from], places[to])
+  if not front.ends_open_row() or not back.starts_open_row() { return false }
+  length = front.length() + back.length()
+  if length > max_length or (front.at(0) == back) & (back != unlinked) { return false }
 
-  // Copying a whole line is quicker than copying just enough. A key that has no links has no cell,
-  // so the two ends are written by themselves.
-  var ids = [Id(0); 2 * max_length]
-  ids[..max_length].copy_from(@line_from(front))
-  ids[front.length()..front.length() + max_length].copy_from(@line_from(back))
-  ids[front.length() - 1] = from
-  ids[front.length()] = to
-  @discard(back)
-  @discard(front)
-  @add(ids[..front.length() + back.length()], is_loop: false, edit places)
+  kind = (length - 1).bit_width()
+  start = if kind == kind_of(front) { front.start() } else { @take_block(kind) }
+  row = Place.in_row(start, length, is_loop: false)
+  @move_keys(from, front, row, offset: 0, edit places)
+  @move_keys(to, back, row, offset: front.length(), edit places)
+  true
 }
 
-fn Rows.line_from(self, row: Place) -> [Id] { @cells[row.start()..row.start() + max_length] }
+// Moves every key of the row that has `id` at `place` into another row, from `offset` on.
+inline fn Rows.move_keys(
+  edit self,
+  id: Id,
+  place: Place,
+  row: Place,
+  offset: Int,
+  edit places: [Place],
+) {
+  if place == unlinked {
+    @cells[row.start() + offset] = id
+    places[id] = row.at(u8(offset))
+    return
+  }
+
+  for position in 0..place.length() {
+    member = @id_at(place, position)
+    @cells[row.start() + offset + position] = member
+    places[member] = row.at(u8(offset + position))
+  }
+
+  if place.start() != row.start() { @discard(place) }
+}
 
 inline fn Rows.take_block(edit self, kind: Int) -> Int {
   if @free[kind] == 0 { @add_line(kind) }
@@ -87,22 +109,21 @@ inline fn Rows.free_block(edit self, kind: Int, start: Int) {
   @free[kind] = start
 }
 
-// Divides a line into free blocks. The last line is always spare, so that `line_from` stays in
-// range.
+// Adds a line of free blocks.
 fn Rows.add_line(edit self, kind: Int) {
-  line = @cells.size - max_length
+  line = @cells.size
   @cells.grow_by(max_length, 0)
   for block in reverse 0..(max_length >> kind) { @free_block(kind, line + (block << kind)) }
 }
 
 pub spec fn Rows.is_valid(self) -> Bool {
-  @cells.size >= 2 * max_length
+  @cells.size >= max_length
     and @cells.size % max_length == 0
     and every kind in 1..kinds { @free[kind] == 0 or @is_block(@free[kind], kind) }
 }
 
 spec fn Rows.is_block(self, start: Int, kind: Int) -> Bool {
-  1 <= kind < kinds and max_length <= start < @cells.size - max_length and start % (1 << kind) == 0
+  1 <= kind < kinds and max_length <= start < @cells.size and start % (1 << kind) == 0
 }
 
 // Whether this key is at this place, in a row whose other keys agree.

@@ -1,5 +1,3 @@
-import ./places { unlinked }
-
 fn expect_row(rows: Rows, ids: [Id], is_loop: Bool, places: [Place]) {
   for position, id in ids {
     place = places[id]
@@ -9,7 +7,7 @@ fn expect_row(rows: Rows, ids: [Id], is_loop: Bool, places: [Place]) {
 }
 
 test "rows of every length keep their own keys, and reuse their blocks" {
-  var rows = Rows.new(), places = List.filled(400, unlinked), sizes = Set<Int>()
+  var rows = Rows.new(), places = List.filled(1024, unlinked), sizes = Set<Int>()
   lists = List.filled_by(max_length, at => List.filled_by(at + 1, i => Id(at * max_length + i)))
   for _ in 0..3 {
     for ids in lists { rows.add(ids, is_loop: ids.size % 2 == 1, edit places) }
@@ -30,6 +28,18 @@ test "rows and unlinked keys join" {
     if part.size > 1 { rows.add(part, is_loop: false, edit places) }
   }
 
-  rows.join(ids[front_length - 1], ids[front_length], edit places)
+  expect rows.try_join(ids[front_length - 1], ids[front_length], edit places)
   expect_row(rows, ids, is_loop: false, places)
+}
+
+test "rows don't join in the middle, into a loop, or into more than fits" {
+  var rows = Rows.new(), places = List.filled(37, unlinked)
+  rows.add([0, 1, 2], is_loop: false, edit places)
+  rows.add([3, 4], is_loop: true, edit places)
+  rows.add(List.filled_by(31, i => Id(5 + i)), is_loop: false, edit places)
+  for (from, to) in [(1, 36), (36, 1), (2, 0), (4, 36), (36, 3), (2, 5)] {
+    expect not rows.try_join(Id(from), Id(to), edit places)
+  }
+
+  expect_row(rows, [0, 1, 2], is_loop: false, places)
 }
