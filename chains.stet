@@ -385,19 +385,18 @@ pub fn Chains.chain(self, key: K) -> Chain<K> {
   }
 
   id = @id_of(key) else return Chain { keys: [key], is_loop: false }
-  spot = @links.spot(id)
-  var ids = List<Id>()
-  @links.list(spot, edit ids)
-  if spot.is_loop { ids.rotate_left(spot.position) }
-  Chain { keys: ids.map(member => @key_of(member)), is_loop: spot.is_loop }
+  @chain_from(id)
 }
 
 // Lists every chain that has a link, in no particular order. A loop may start at any of its keys.
 // It takes time in proportion to the number of links.
 pub fn Chains.all(self) -> List<Chain<K>> {
+  starts = @links.starts()
   var chains = List<Chain<K>>()
-  for id in 0..@keys.size {
-    if @links.spot(Id(id)).position == 0 { chains.push(@chain(@key_of(Id(id)))) }
+  chains.reserve_exact(starts.size)
+  for at, id in starts {
+    if starts.get(at + 8) is some(later) { @links.prefetch_row(later) }
+    chains.push(@chain_from(id))
   }
 
   chains
@@ -413,6 +412,11 @@ pub fn Chains.successors(self) -> Map<K, K> {
   }
 
   successors
+}
+
+inline fn Chains.chain_from(self, id: Id) -> Chain<K> {
+  spot = @links.spot(id)
+  Chain { keys: @links.map_chain(spot, member => copy @key_of(member)), is_loop: spot.is_loop }
 }
 
 // Returns none for a run of one key that has no links.

@@ -140,9 +140,34 @@ pub inline fn Links.end(self, id: Id, is_last: Bool) -> Id? {
   if found.is_loop { none } else { @nodes.last_id(found.root.reversed_if(not is_last)) }
 }
 
-// Adds the keys of a key's sequence to a list, in order.
-pub fn Links.list(self, spot: Spot, edit ids: List<Id>) {
+// The first key of each sequence.
+pub fn Links.starts(self) -> List<Id> {
+  var starts = List<Id>()
+  for id, place in @places {
+    if place.is_in_row() {
+      if place.position() == 0 { starts.push(Id(id)) }
+    } else if @nodes.is_at_leaf_end(place) and @nodes.locate(place).position == 0 {
+      starts.push(Id(id))
+    }
+  }
+
+  starts
+}
+
+pub fn Links.prefetch_row(self, id: Id) {
+  place = @places[id]
+  if place.is_in_row() { @rows.prefetch(place) }
+}
+
+// Converts the keys of a chain in order, and those of a loop from this one on.
+pub inline fn Links.map_chain<T: Owned>(self, spot: Spot, convert: fn(Id) -> T) -> List<T> {
+  if spot.is_in_row() and not spot.is_loop { return @rows.ids(spot.row).map(convert) }
+
+  var ids = List<Id>()
+  ids.reserve_exact(spot.length)
   if spot.is_in_row() { ids.extend(@rows.ids(spot.row)) } else { @nodes.list(spot.root, edit ids) }
+  if spot.is_loop { ids.rotate_left(spot.position) }
+  ids.map(convert)
 }
 
 // Returns false, and changes nothing, if either key is taken or the link would close a loop that

@@ -298,6 +298,12 @@ pub inline fn Nodes.id_in_leaf(self, leaf: Tree, place: Place, steps: Int) -> Id
   @rings[forward.node()][Int(coordinate) & (width - 1)]
 }
 
+// Whether a place is the first or the last in its leaf.
+pub fn Nodes.is_at_leaf_end(self, place: Place) -> Bool {
+  leaf = Tree { code: place.leaf() }
+  (place.coordinate() == @start(leaf)) | (place.coordinate() +% 1 == @end(leaf))
+}
+
 // The key at a tree's back.
 pub fn Nodes.last_id(self, tree: Tree) -> Id {
   var at = tree

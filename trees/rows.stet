@@ -29,6 +29,8 @@ pub fn Rows.ids(self, row: Place) -> [Id] { @cells[row.start()..row.start() + ro
 
 pub fn Rows.id_at(self, row: Place, position: Int) -> Id { @cells[row.start() + position] }
 
+pub fn Rows.prefetch(self, row: Place) { @cells.prefetch(row.start()) }
+
 // Gives the key at this place another id.
 pub fn Rows.rename(edit self, place: Place, id: Id) {
   @cells[place.start() + place.position()] = id
