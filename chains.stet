@@ -251,14 +251,14 @@ pub fn Chains.splice_before(edit self, anchor: K, first: K, last: K) fails RunEr
   @splice(anchor, first, last, is_after: false)
 }
 
-pub fn Chains.next(self, key: K) -> K? {
+pub inline fn Chains.next(self, key: K) -> K? {
   tested claim never panics
   tested claim result == @successor(key)
 
   @key_of(try @links.jump(try @id_of(key), 1))
 }
 
-pub fn Chains.previous(self, key: K) -> K? {
+pub inline fn Chains.previous(self, key: K) -> K? {
   tested claim never panics
   tested claim result == @predecessor(key)
 
@@ -267,7 +267,7 @@ pub fn Chains.previous(self, key: K) -> K? {
 
 // The key that many links ahead, or behind if `steps` is negative. It's none if the chain ends
 // first. On a loop it goes round as often as it has to.
-pub fn Chains.jump(self, key: K, steps: Int) -> K? {
+pub inline fn Chains.jump(self, key: K, steps: Int) -> K? {
   tested claim never panics
   tested claim result == @follow(key, steps)
 
@@ -313,7 +313,7 @@ pub fn Chains.comes_before(self, a: K, b: K) -> Bool {
 }
 
 // The key that starts this key's chain, or none on a loop.
-pub fn Chains.first(self, key: K) -> K? {
+pub inline fn Chains.first(self, key: K) -> K? {
   tested claim never panics
   tested claim (result is none) == @is_on_loop(key)
   tested claim if result is some(end) { @are_connected(key, end) and @predecessor(end) is none }
@@ -323,7 +323,7 @@ pub fn Chains.first(self, key: K) -> K? {
 }
 
 // The key that ends this key's chain, or none on a loop.
-pub fn Chains.last(self, key: K) -> K? {
+pub inline fn Chains.last(self, key: K) -> K? {
   tested claim never panics
   tested claim (result is none) == @is_on_loop(key)
   tested claim if result is some(end) { @are_connected(key, end) and @successor(end) is none }
@@ -395,7 +395,7 @@ pub fn Chains.all(self) -> List<Chain<K>> {
   var chains = List<Chain<K>>()
   chains.reserve_exact(starts.size)
   for at, id in starts {
-    if starts.get(at + 8) is some(later) { @links.prefetch_row(later) }
+    if starts.get(at + 8) is some(later) { @links.prefetch(later) }
     chains.push(@chain_from(id))
   }
 
@@ -426,6 +426,8 @@ inline fn Chains.run_of(self, first: K, last: K) -> Run? fails RunError {
     fail :not_a_run
   }
 
+  @links.prefetch(start.id)
+  @links.prefetch(end.id)
   steps = start.distance(end) else fail :not_a_run
   if steps < 0 { fail :not_a_run }
   Run { start, length: steps + 1 }
@@ -455,6 +457,7 @@ fn Chains.splice(edit self, anchor: K, first: K, last: K, is_after: Bool) fails 
 
 fn Chains.cut(edit self, key: K, is_after: Bool) -> K? {
   id = try @id_of(key)
+  @links.prefetch(id)
   neighbor_id = try @links.jump(id, if is_after { 1 } else { -1 })
   neighbor: K = copy @key_of(neighbor_id)
   @links.cut(id, is_after)

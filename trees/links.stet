@@ -23,7 +23,7 @@ pub type Links {
 
 // Where a key is in its chain, until the next change.
 pub type Spot {
-  id: Id,
+  pub readonly id: Id,
   // The chain is either this row, or this tree.
   row: Place,
   root: Tree,
@@ -154,9 +154,10 @@ pub fn Links.starts(self) -> List<Id> {
   starts
 }
 
-pub fn Links.prefetch_row(self, id: Id) {
+// Starts fetching the row or the leaf that has this key.
+pub inline fn Links.prefetch(self, id: Id) {
   place = @places[id]
-  if place.is_in_row() { @rows.prefetch(place) }
+  if place.is_in_row() { @rows.prefetch(place) } else { @nodes.prefetch_leaf(place) }
 }
 
 // Converts the keys of a chain in order, and those of a loop from this one on.
@@ -243,6 +244,7 @@ pub fn Links.take_out(edit self, run: Run) { @store(@detach(run), is_loop: false
 
 // Moves a run next to a key that isn't in it.
 pub fn Links.splice(edit self, run: Run, anchor: Spot, is_after: Bool) {
+  @prefetch(anchor.id)
   target = anchor.position + Int(is_after)
   if anchor.shares_chain(run.start) { return @move_within(run, target) }
 

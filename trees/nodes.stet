@@ -289,6 +289,8 @@ pub inline fn Nodes.prefetch(self, place: Place) {
   @rings[place.leaf() >> 1].prefetch(Int(place.coordinate()) & (width - 1))
 }
 
+pub fn Nodes.prefetch_leaf(self, place: Place) { @rings.prefetch(place.leaf() >> 1) }
+
 // The key that many steps from a place, if it's in the same leaf.
 pub inline fn Nodes.id_in_leaf(self, leaf: Tree, place: Place, steps: Int) -> Id? {
   if (steps <= -width) | (steps >= width) { return none }
