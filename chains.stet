@@ -94,6 +94,9 @@ pub fn Chains.link(edit self, from: K, to: K) fails LinkError<K> {
     was.successor(key) is none or @successor(key) == was.successor(key)
   }
 
+  // It's quickest to add any new keys first, and take them out again if the link is refused. But
+  // when there's no room for them, a refusal still mustn't turn into a panic.
+  if @keys.size > Id.max_value() - 2 { @check_link(from, to) }
   from_id = id_or_add(edit @keys, edit @links, from)
   to_id = id_or_add(edit @keys, edit @links, to)
   if @links.link(from_id, to_id, may_close: @loops is :track) {
@@ -104,18 +107,18 @@ pub fn Chains.link(edit self, from: K, to: K) fails LinkError<K> {
   @links.release(from_id)
   @links.release(to_id)
   forget_unlinked(edit @keys, edit @links)
-  @explain_unmade_link(from, to)
+  @check_link(from, to)
 }
 
-// Fails with the reason that a link wasn't made, unless that's because it's there already.
-fn Chains.explain_unmade_link(self, from: K, to: K) fails LinkError<K> {
+// Fails if this link has to be refused.
+fn Chains.check_link(self, from: K, to: K) fails LinkError<K> {
   if @next(from) is some(existing) {
     if existing == to { return }
     fail :has_successor(Link { from, to: existing })
   }
 
   if @previous(to) is some(existing) { fail :has_predecessor(Link { from: existing, to }) }
-  fail :closes_loop(Link { from, to })
+  if @loops is :refuse and @in_same_chain(from, to) { fail :closes_loop(Link { from, to }) }
 }
 
 // Removes the link from this key, and returns the key that it led to, if there was one.

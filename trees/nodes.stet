@@ -60,10 +60,7 @@ pub type Nodes<width> {
 // Where a key is in its chain. `leaf` runs in the chain's direction.
 pub data Location { root: Tree, leaf: Tree, position: Int, is_loop: Bool }
 
-// The first node is `empty`.
-pub fn Nodes.new() -> Nodes<width> {
-  Nodes { views: [View {}, View {}], rings: [[0; width]], unused: [] }
-}
+pub fn Nodes.new() -> Nodes<width> { Nodes { views: [], rings: [], unused: [] } }
 
 // Returns a node that has nothing in it.
 inline fn Nodes.add(edit self, height: Int) -> Tree {
@@ -73,9 +70,11 @@ inline fn Nodes.add(edit self, height: Int) -> Tree {
   tree
 }
 
+// The first node is `empty`, which isn't needed until there's a second.
 fn Nodes.grow(edit self) -> Tree {
-  @views.grow_by(2, View {})
-  @rings.push([0; width])
+  count = max(@rings.size + 1, 2)
+  @views.grow_to(2 * count, View {})
+  @rings.grow_to(count, [0; width])
   Tree { code: u32(@views.size - 2) }
 }
 
@@ -328,9 +327,8 @@ pub fn Nodes.list(self, tree: Tree, edit ids: List<Id>) {
 }
 
 pub spec fn Nodes.is_valid(self) -> Bool {
-  @rings.size >= 1
-    and @views.size == 2 * @rings.size
-    and @size(empty) == 0
+  @views.size == 2 * @rings.size
+    and (@views.is_empty() or @size(empty) == 0)
     and @unused.all(tree => 2 <= tree.code < @views.size)
 }
 

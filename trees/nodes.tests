@@ -91,7 +91,8 @@ fn Sample.expect_balanced(self, tree: Tree, height: Int, is_first: Bool, is_last
 
 // These are all of the trees that there are, so every other node has to be free for reuse.
 fn Sample.expect_forest(edit self, trees: [(Tree, List<Id>)]) {
-  var nodes = 1
+  // `empty` is a node too, once there are any others.
+  var nodes = Int(not @nodes.rings.is_empty())
   for (tree, ids) in trees {
     expect tree.is_empty() == ids.is_empty()
     if tree.is_empty() { continue }
