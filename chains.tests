@@ -21,6 +21,11 @@ test "every call meets its claims" {
   _ = (before.next(a), before.previous(a), before.first(a), before.last(a), before.jump(a, b - 3))
   _ = (before.position(a), before.length(a), before.is_loop(a), before.chain(a))
   _ = (before.distance(a, b), before.in_same_chain(a, b), before.comes_before(a, b))
+  proof is_one_to_one(before, a, b)
+  if before.loops is :refuse {
+    proof refused_loops_never_form(before, a)
+  }
+
   for change in 0..11 {
     var after = copy before
     {
@@ -39,4 +44,14 @@ test "every call meets its claims" {
       expect after.successors() == before.successors()
     }
   }
+}
+
+test "a chain stays well formed as it outgrows a row and a leaf, and is cut down again" {
+  set_max_claim_steps(200_000_000)
+  var numbers = Chains<Int>.new(loops: :track)
+  for key in 0..140 { numbers.link(key, key + 1) }
+  numbers.link(140, 0)
+  numbers.reverse(7)
+  for key in [0, 100, 50, 30, 29] { numbers.cut_after(key) }
+  expect numbers.all().map(chain => chain.keys.size).sorted() == [20, 29, 41, 50]
 }

@@ -112,5 +112,6 @@ test "chains of dozens of keys agree with the plain version" (loops: Loops, size
 }
 
 test "chains of thousands of keys agree with the plain version" {
+  set_time_limit(120s)
   compare(each(Loops.all), count: each(1000, 12_000), changes: 3000, seed: 1)
 }

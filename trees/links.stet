@@ -333,7 +333,7 @@ pub spec fn Links.is_valid(self) -> Bool {
     if place.is_in_row() {
       @rows.holds(place, Id(id), @places)
     } else {
-      @nodes.holds(place, Id(id))
+      @nodes.holds(place, Id(id), @places) and @spot(Id(id)).length > rows.max_length
     }
   }
 }

@@ -332,11 +332,23 @@ pub spec fn Nodes.is_valid(self) -> Bool {
     and @unused.all(tree => 2 <= tree.code < @views.size)
 }
 
-// Whether this key is at this place, and the ways up and down its tree agree on its position.
-pub spec fn Nodes.holds(self, place: Place, id: Id) -> Bool {
-  if not @leads_to_root(Tree { code: place.leaf() }, height: 0) { return false }
-  found = @locate(place)
-  found.position < @size(found.root) and @id_at(found.root, found.position) == id
+// Whether this key is at this place, and the ways up and down its tree agree on its position and
+// on those of its neighbors.
+pub spec fn Nodes.holds(self, place: Place, id: Id, places: [Place]) -> Bool {
+  Location { root, position, .. } = @location(place) else return false
+  position < @size(root)
+    and @id_at(root, position) == id
+    and every near in max(position - 1, 0)..min(position + 2, @size(root)) {
+      places.get(@id_at(root, near)) is some(other)
+        and @location(other) is some(found)
+        and found.root == root
+        and found.position == near
+    }
+}
+
+spec fn Nodes.location(self, place: Place) -> Location? {
+  if place.is_in_row() or not @leads_to_root(Tree { code: place.leaf() }, height: 0) { return none }
+  @locate(place)
 }
 
 spec fn Nodes.leads_to_root(self, tree: Tree, height: Int) -> Bool {
