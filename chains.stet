@@ -22,7 +22,8 @@ pub type Chains<K: Key + Copy + Owned> {
   // The number of links.
   pub readonly size: Size,
 }
-  tested claim @keys.size == @links.key_count() and @size == @links.size and @links.is_valid()
+  tested claim @keys.size == @links.key_count() and @links.is_valid()
+  claim @size == @links.size
   // If loops are refused, there never is one.
   tested claim @loops is :track or every id in 0..@keys.size { not @links.spot(Id(id)).is_loop }
   claim every method { @loops == old @loops }
@@ -63,7 +64,7 @@ RunError is Shown {
 }
 
 pub fn Chains.new(loops: Loops = :refuse) -> Chains<K> {
-  tested claim result.loops == loops and every key: K { result.successor(key) is none }
+  claim result.loops == loops and every key: K { result.successor(key) is none }
 
   Chains { loops, links: Links.new(), keys: Map(), size: 0 }
 }
