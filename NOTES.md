@@ -18,5 +18,5 @@
 - A key that's linked to itself is a loop of one. So is what's left when all but one key is taken out of a loop.
 - A run may be a whole loop. Splicing it anywhere, or out, opens it after `last`, and reversing it leaves it a loop.
 - `all()` and `successors()` promise no order, and `all()` may start a loop at any of its keys.
-- The memory of a key that loses its last link is used for the next new key, and isn't given back before then.
+- A key that loses its last link is dropped. The room that it and its chain took is used for later keys and chains, and the container never shrinks.
 - At most 2^32 - 1 keys can have links at once, which is also a Map's limit. One more panics.
