@@ -82,11 +82,15 @@ pub fn Links.release(edit self, id: Id) {
 pub inline fn Links.remove_unlinked(edit self) -> Id? {
   // The highest goes first, so that none of the others is renumbered.
   id = @loose.swap_remove(try @loose.find_max_by(id => id))
-  @places.swap_remove(id)
-  if @places.get(id) is some(place) {
-    if place.is_in_row() { @rows.rename(place, id) } else { @nodes.rename(place, id) }
+  last = Id(@places.size - 1)
+  if not @places[last].is_in_row() {
+    @nodes.rename(last, id, edit @places)
+  } else if id != last {
+    @rows.rename(@places[last], id)
+    @places[id] = @places[last]
   }
 
+  _ = @places.pop()
   id
 }
 

@@ -8,8 +8,15 @@
 part of nodes
 
 // Divides a tree after its first `count` keys. Either part may be empty.
-pub fn Nodes.split(edit self, tree: Tree, count: Int, edit places: [Place]) -> (Tree, Tree) {
+internal fn Nodes.split(edit self, tree: Tree, count: Int, edit places: [Place]) -> (Tree, Tree) {
   require 0 <= count <= @size(tree)
+  spec was = old self
+  proved require @is_valid_for(places) and @is_piece(tree)
+  claim @is_valid_for(places) and keeps_rows(old places, places)
+  claim @is_piece(result.0) and @is_piece(result.1) and are_apart(result.0, result.1)
+  claim @keys(result.0) == was.keys(tree)[..count] and @keys(result.1) == was.keys(tree)[count..]
+  claim @keeps_roots(was, tree, tree)
+  claim was.is_made_of(result.0, tree, tree) and was.is_made_of(result.1, tree, tree)
 
   if count == 0 { return (empty, tree) }
   if count == @size(tree) { return (tree, empty) }
@@ -26,6 +33,16 @@ fn Nodes.divide(
   count: Int,
   edit places: [Place],
 ) -> (Tree, Tree) {
+  spec was = old self
+  proved require @is_valid_for(places) and @is_root(tree) and height == @height(tree)
+  proved require 0 < count < @keys(tree).size
+  claim @is_valid_for(places) and keeps_rows(old places, places)
+  claim @are_level(result.0, result.1) and @height(result.0) == height
+  claim @keys(result.0) == was.keys(tree)[..count] and @keys(result.1) == was.keys(tree)[count..]
+  claim @keeps_roots(was, tree, tree)
+  claim was.is_made_of(result.0, tree, tree) and was.is_made_of(result.1, tree, tree)
+  decreases height
+
   rest = @size(tree) - count
   is_front_moved = count < rest
   kept = tree.reversed_if(is_front_moved)
@@ -35,16 +52,35 @@ fn Nodes.divide(
     @pour_keys(kept, moved, keys, edit places)
   } else {
     @pour_children(kept, moved, @children_within(kept, keys))
+    prove @is_valid_for(places) and @keeps_roots(was, tree, tree)
+    prove @keys(moved) + @keys(kept.reversed()) == was.keys(kept.reversed())
     missing = keys - @size(moved)
     if missing > 0 {
+      spec poured = self
       child = @pop(kept)
+      prove @is_valid_for(places)
+        and @keeps_roots(was, tree, tree)
+        and was.is_made_of(child, tree, tree)
+      prove @keys(child).size > missing and @keeps_root(poured, moved)
+      spec popped = self
 
-      // allow(may-not-terminate): each call goes a level down a balanced tree
       (front, back) = @divide(child, height - 1, @size(child) - missing, edit places)
+      prove @keeps_roots(was, tree, tree)
+        and @keeps_root(popped, kept)
+        and @keeps_root(popped, moved)
+      spec divided = self
       @push(kept, front)
+      prove @is_valid_for(places) and @keeps_roots(was, tree, tree)
+      prove @keeps_root(divided, moved) and @keeps_root(divided, back.reversed())
+      spec pushed = self
       @push(moved, back.reversed())
+      prove @is_valid_for(places) and @keeps_roots(was, tree, tree) and @keeps_root(pushed, kept)
+      prove @keys(kept) + divided.keys(back) == poured.keys(kept)
+      prove @keys(moved.reversed()) == divided.keys(back) + poured.keys(moved.reversed())
     }
   }
+
+  prove @keys(moved).size == keys and @keys(kept) + @keys(moved.reversed()) == was.keys(kept)
 
   // The backs of both parts face the cut.
   (front, back) = swapped_if(is_front_moved, kept, moved)
@@ -52,24 +88,63 @@ fn Nodes.divide(
 }
 
 fn swapped_if(is_swapped: Bool, a: Tree, b: Tree) -> (Tree, Tree) {
+  claim result == if is_swapped { (b, a) } else { (a, b) }
+
   difference = (a.code ^ b.code) & (u32(0) -% u32(is_swapped))
   (Tree { code: a.code ^ difference }, Tree { code: b.code ^ difference })
 }
 
 // Removes the levels that a tree doesn't need from its top.
 fn Nodes.trim(edit self, tree: Tree, height: Int, edit places: [Place]) -> Tree {
+  spec was = old self
+  proved require @is_valid_for(places) and @is_tree(tree) and height == @height(tree)
+  claim @is_valid_for(places) and keeps_rows(old places, places)
+  claim @is_root(result) and @keys(result) == was.keys(tree)
+  claim @keeps_roots(was, tree, tree) and was.is_made_of(result, tree, tree)
+
   var root = tree
   for below in reverse 0..height {
-    count = @child_count(root)
-    if count > 2 { break }
+    invariant @is_valid_for(places) and keeps_rows(old places, places)
+    invariant @is_root(root) and @keys(root) == was.keys(tree) and @height(root) == below
+    invariant @keeps_roots(was, tree, tree) and was.is_made_of(root, tree, tree)
 
-    var child = @last_child(root)
+    count = @child_count(root)
+    if count > 2 or (count == 2 and @end_counts(root, below) > width) { break }
+
+    proof {
+      last_child_is_held(self, root)
+      last_child_is_held(self, root.reversed())
+      child_mirrors(self, root, count - 1)
+    }
+
+    spec before = self
+    var child = @pop(root)
+    prove @is_valid_for(places)
+      and @keeps_roots(was, tree, tree)
+      and was.is_made_of(child, tree, tree)
     if count == 2 {
-      front = @last_child(root.reversed()).reversed()
-      if @count(front, below) + @count(child, below) > width { break }
+      spec popped = self
+      prove @is_root(root) and @height(root) > 0 and @fill(root) == 1
+      prove @keys(root).size > 0 and @size(root) == @keys(root).size
+      prove before.holds_child(root, 0) and before.holds_child(root, 1)
+      prove before.last_child(root.reversed()) == before.kid(root, 0).reversed()
+      prove before.end_counts(root, below)
+        == before.fill(before.kid(root, 0)) + before.fill(before.kid(root, 1))
+      front = @pop(root)
+      prove @is_valid_for(places)
+        and @keeps_roots(was, tree, tree)
+        and was.is_made_of(front, tree, tree)
+      prove @keeps_root(popped, child) and front == before.kid(root, 0)
+      prove @fill(front) + @fill(child) == before.end_counts(root, below)
+      prove @keys(front) + @keys(child) == was.keys(tree)
       child = @merge(front, child, below, edit places)
     }
 
+    prove @is_root(child) and @is_root(root) and not child.shares_node(root)
+    prove @keys(child) == was.keys(tree) and @height(child) == below
+    prove @is_valid_for(places)
+      and @keeps_roots(was, tree, tree)
+      and was.is_made_of(child, tree, tree)
     @discard(root)
     root = child
   }
@@ -77,8 +152,20 @@ fn Nodes.trim(edit self, tree: Tree, height: Int, edit places: [Place]) -> Tree 
   root
 }
 
+// How many keys or children a branch's first and last children have between them.
+inline fn Nodes.end_counts(self, tree: Tree, below: Int) -> Int {
+  @count(@last_child(tree.reversed()), below) + @count(@last_child(tree), below)
+}
+
 // Puts one tree after another. Either may be empty.
-pub fn Nodes.join(edit self, front: Tree, back: Tree, edit places: [Place]) -> Tree {
+internal fn Nodes.join(edit self, front: Tree, back: Tree, edit places: [Place]) -> Tree {
+  spec was = old self
+  proved require @is_valid_for(places) and @is_piece(front) and @is_piece(back)
+  proved require are_apart(front, back) and @keys(front).size + @keys(back).size <= max_keys
+  claim @is_valid_for(places) and keeps_rows(old places, places)
+  claim @is_piece(result) and @keys(result) == was.keys(front) + was.keys(back)
+  claim @keeps_roots(was, front, back) and was.is_made_of(result, front, back)
+
   if front.is_empty() { return back }
   if back.is_empty() { return front }
 
@@ -114,11 +201,18 @@ fn Nodes.attach(
   low_height: Int,
   edit places: [Place],
 ) -> (Tree, Tree) {
+  spec was = old self
+  proved require @is_valid_for(places) and @is_tree(tall) and @is_tree(low) and are_apart(tall, low)
+  proved require height == @height(tall) and low_height == @height(low) and low_height <= height
+  proved require @keys(tall).size + @keys(low).size <= max_keys
+  claim @is_valid_for(places) and keeps_rows(old places, places)
+  claim @has_joined(was, tall, low, result.0, result.1)
+  decreases height
+
   if height == low_height { return @zip(tall, low, height, edit places) }
 
   child = @pop(tall)
 
-  // allow(may-not-terminate): each call goes a level down a balanced tree
   (first, second) = @attach(child, height - 1, low, low_height, edit places)
   @push(tall, first)
   if second.is_empty() { return (tall, empty) }
@@ -140,30 +234,15 @@ fn Nodes.zip(
   height: Int,
   edit places: [Place],
 ) -> (Tree, Tree) {
-  if height > 0 {
-    below = height - 1
-    last = @pop(front)
-    next = @pop(back.reversed()).reversed()
+  spec was = old self
+  proved require @is_valid_for(places) and @is_tree(front) and @is_tree(back)
+  proved require @are_level(front, back) and height == @height(front)
+  claim @is_valid_for(places) and keeps_rows(old places, places)
+  claim @has_joined(was, front, back, result.0, result.1)
+  decreases (height, 1)
 
-    // allow(may-not-terminate): each call goes a level down a balanced tree
-    var pair = @zip(last, next, below, edit places)
-
-    // If two slivers have made another, it needs a neighbor too. If it has none here, it becomes an
-    // only child, which is repaired along with its parent.
-    if pair.1.is_empty() and @count(pair.0, below) < width / 4 {
-      if @size(front) > 0 {
-        neighbor = @pop(front)
-        pair = @zip(neighbor, pair.0, below, edit places)
-      } else if @size(back) > 0 {
-        neighbor = @pop(back.reversed()).reversed()
-        pair = @zip(pair.0, neighbor, below, edit places)
-      }
-    }
-
-    @push(front, pair.0)
-    if not pair.1.is_empty() { @push(back.reversed(), pair.1.reversed()) }
-  }
-
+  if height > 0 { @zip_children(front, back, height - 1, edit places) }
+  spec zipped = self
   (front_count, back_count) = (@count(front, height), @count(back, height))
   if front_count + back_count <= width { return (@merge(front, back, height, edit places), empty) }
 
@@ -171,9 +250,64 @@ fn Nodes.zip(
   if missing > 0 {
     (from, to) = swapped_if(front_count < back_count, front, back.reversed())
     @pour(from, to, height, missing, edit places)
+    prove @keys(front) + @keys(back) == zipped.keys(front) + zipped.keys(back)
   }
 
   (front, back)
+}
+
+// Zips the last child of one branch with the first of the next, which may be left with none.
+inline fn Nodes.zip_children(edit self, front: Tree, back: Tree, below: Int, edit places: [Place]) {
+  spec was = old self
+  proved require @is_valid_for(places) and @is_tree(front) and @is_tree(back)
+  proved require @are_level(front, back) and below + 1 == @height(front) and below >= 0
+  claim @is_valid_for(places) and keeps_rows(old places, places) and @keeps_roots(was, front, back)
+  claim @is_still_root(was, front) and @is_still_root(was, back) and @is_tree(front)
+  claim @keys(front) + @keys(back) == was.keys(front) + was.keys(back)
+  decreases (below + 1, 0)
+
+  last = @pop(front)
+  prove @is_valid_for(places) and @keeps_root(was, back.reversed())
+  spec popped = self
+  next = @pop(back.reversed()).reversed()
+  prove @keeps_root(popped, front) and @keeps_root(popped, last)
+  prove @is_open_between(was, front, back, last, next, places)
+  spec opened = self
+  var pair = @zip(last, next, below, edit places)
+  proof stays_open(was, opened, self, front, back, last, next, pair, old places, places)
+
+  // If two slivers have made another, it needs a neighbor too. If it has none here, it becomes an
+  // only child, which is repaired along with its parent.
+  if pair.1.is_empty() and @count(pair.0, below) < width / 4 {
+    spec (zipped, sliver, placed) = (self, pair.0, places)
+    if @size(front) > 0 {
+      neighbor = @pop(front)
+      prove @keeps_root(zipped, back) and @keeps_root(zipped, sliver)
+      prove @is_open_between(was, front, back, neighbor, sliver, places)
+      spec reopened = self
+      pair = @zip(neighbor, pair.0, below, edit places)
+      proof stays_open(was, reopened, self, front, back, neighbor, sliver, pair, placed, places)
+    } else if @size(back) > 0 {
+      neighbor = @pop(back.reversed()).reversed()
+      prove @keeps_root(zipped, front) and @keeps_root(zipped, sliver)
+      prove @is_open_between(was, front, back, sliver, neighbor, places)
+      spec reopened = self
+      pair = @zip(pair.0, neighbor, below, edit places)
+      proof stays_open(was, reopened, self, front, back, sliver, neighbor, pair, placed, places)
+    }
+  }
+
+  prove @is_open_between(was, front, back, pair.0, pair.1, places)
+    and keeps_rows(old places, places)
+  spec open = self
+  @push(front, pair.0)
+  prove @is_valid_for(places) and @keeps_roots(was, front, back) and @keeps_root(open, back)
+  if not pair.1.is_empty() {
+    prove @keeps_root(open, back.reversed()) and @keeps_root(open, pair.1.reversed())
+    spec pushed = self
+    @push(back.reversed(), pair.1.reversed())
+    prove @keeps_root(pushed, front) and @keys(back) == open.keys(pair.1) + open.keys(back)
+  }
 }
 
 // Makes one node of two that fit in one, by emptying the smaller.
@@ -184,6 +318,14 @@ inline fn Nodes.merge(
   height: Int,
   edit places: [Place],
 ) -> Tree {
+  spec was = old self
+  proved require @is_valid_for(places) and @are_level(front, back) and height == @height(front)
+  proved require @fill(front) + @fill(back) <= width
+  claim @is_valid_for(places) and keeps_rows(old places, places)
+  claim @is_root(result) and @height(result) == height
+  claim @keys(result) == was.keys(front) + was.keys(back)
+  claim @keeps_roots(was, front, back) and (result.shares_node(front) or result.shares_node(back))
+
   (front_count, back_count) = (@count(front, height), @count(back, height))
   is_front_emptied = front_count < back_count
   (to, from) = swapped_if(is_front_emptied, front, back.reversed())
