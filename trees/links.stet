@@ -222,7 +222,7 @@ pub fn Links.cut(edit self, id: Id, is_after: Bool) {
 pub fn Links.reverse(edit self, id: Id) {
   spot = @spot(id)
   if spot.is_in_row() {
-    return @rows.rearrange(spot.row, edit @places, ids => ids.reverse())
+    return @rows.rearrange(spot.row, :reversal(0, spot.length, false), edit @places)
   }
 
   @store(spot.root.reversed(), spot.is_loop)
@@ -232,10 +232,7 @@ pub fn Links.reverse_run(edit self, run: Run) {
   // A loop's run that wraps is reversed by reversing the rest, and then the whole.
   (low, high) = run.bounds()
   if run.start.is_in_row() {
-    return @rows.rearrange(run.start.row, edit @places, ids => {
-      ids[low..high].reverse()
-      if run.wraps() { ids.reverse() }
-    })
+    return @rows.rearrange(run.start.row, :reversal(low, high, run.wraps()), edit @places)
   }
 
   (front, middle, back) = @split_twice(run.start.root, low, high)
@@ -264,9 +261,7 @@ fn Links.move_within(edit self, run: Run, target: Int) {
   (start, end) = run.bounds()
   (low, middle, high) = (min(start, target), target.clamp(start, end), max(end, target))
   if run.start.is_in_row() {
-    return @rows.rearrange(run.start.row, edit @places, ids => {
-      ids[low..high].rotate_left(middle - low)
-    })
+    return @rows.rearrange(run.start.row, :rotation(low, middle, high), edit @places)
   }
 
   if low == middle or middle == high { return }

@@ -82,3 +82,10 @@ pub spec fn are_distinct(ids: [Id]) -> Bool {
 pub spec fn renamed(ids: [Id], from: Id, to: Id) -> [Id] {
   ids.map(id => if id == from { to } else { id })
 }
+
+// Whether only these keys may have new places.
+pub spec fn only_moved(before: [Place], after: [Place], ids: [Id]) -> Bool {
+  after.size == before.size and every id, place in after {
+    place == before[id] or any moved in ids { moved == id }
+  }
+}
