@@ -10,6 +10,7 @@ part chains_lemmas
 
 import ./trees/links { Links, Run, Spot }
 import ./trees/places { Id }
+import ./trees/seating as model { Seating }
 
 // What to do with a link that would close a loop.
 pub type Loops = refuse | track
@@ -22,10 +23,10 @@ pub type Chains<K: Key + Copy + Owned> {
   // The number of links.
   pub readonly size: Size,
 }
-  tested claim @keys.size == @links.key_count() and @links.is_valid()
+  claim @keys.size == @links.key_count() and @links.is_valid()
   claim @size == @links.size
   // If loops are refused, there never is one.
-  tested claim @loops is :track or every id in 0..@keys.size { not @links.spot(Id(id)).is_loop }
+  claim @loops is :track or @links.seating.has_no_loops()
   claim every method { @loops == old @loops }
 
 // The statement that `to` directly follows `from`.
@@ -75,44 +76,91 @@ pub fn Chains.link(edit self, from: K, to: K) fails LinkError<K> {
   spec was = old self
   spec is_new = was.successor(from) != to
   spec is_free = was.successor(from) is none and was.predecessor(to) is none
-  tested claim fails
+  claim fails
     == (is_new and (not is_free or (was.loops is :refuse and was.are_connected(from, to))))
-  tested claim if fails :has_successor(link) {
-    link.from == from and was.successor(from) == link.to
-  }
+  claim if fails :has_successor(link) { link.from == from and was.successor(from) == link.to }
 
-  tested claim if fails :has_predecessor(link) { link.to == to and was.successor(link.from) == to }
-  tested claim if fails :closes_loop(link) { is_free and link.from == from and link.to == to }
-  tested claim if fails { identical(self, was) }
-  tested claim if succeeds {
+  claim if fails :has_predecessor(link) { link.to == to and was.successor(link.from) == to }
+  claim if fails :closes_loop(link) { is_free and link.from == from and link.to == to }
+  claim if fails { identical(self, was) } by { maps_go_by_entries() }
+  claim if succeeds {
     every key: K {
       @successor(key) == if key == from { some(to) } else { was.successor(key) }
     }
   }
 
   // A new link never displaces an old one.
-  tested claim every key: K {
+  claim every key: K {
     was.successor(key) is none or @successor(key) == was.successor(key)
   }
 
   // It's quickest to add any new keys first, and take them out again if the link is refused. But
   // when there's no room for them, a refusal still mustn't turn into a panic.
   if @keys.size > Id.max_value() - 2 { @check_link(from, to) }
-  from_id = id_or_add(edit @keys, edit @links, from)
-  to_id = id_or_add(edit @keys, edit @links, to)
-  if @links.link(from_id, to_id, may_close: @loops is :track) {
-    @size = @links.size
-    return
+  if @try_link(from, to) { return }
+  proof same_entries_link_alike(was, self, from, to)
+  @check_link(from, to)
+}
+
+// Returns false, and changes nothing, if the link is there already or has to be refused.
+inline fn Chains.try_link(edit self, from: K, to: K) -> Bool {
+  spec was = old self
+  spec is_free = was.successor(from) is none and was.predecessor(to) is none
+  claim result == (is_free and (was.loops is :track or not was.are_connected(from, to)))
+  claim result or @is_unchanged(was)
+  claim if result {
+    every key: K {
+      @successor(key) == if key == from { some(to) } else { was.successor(key) }
+    }
   }
 
+  from_id = id_or_add(edit @keys, edit @links, from)
+  to_id = id_or_add(edit @keys, edit @links, to)
+  prove only_adds_keys(was, @keys, @links.seating) and @links.is_ready(from_id, to_id)
+  spec added = @links
+  proof link_is_judged(was, @keys, added, from, to)
+  if @links.link(from_id, to_id, may_close: @loops is :track) {
+    @size = @links.size
+    prove @links.is_valid()
+    return true
+  }
+
+  // Two new keys could have been linked, so there's at most one to forget.
+  prove was.keys.has(from) or was.keys.has(to) or from == to by {
+    model.knows_its_seat(added.seating, from_id)
+    model.knows_its_seat(added.seating, to_id)
+  }
+
+  prove identical(self, was)
+    or (@links.is_one_key_past(was.links) and @keys.size == was.keys.size + 1)
+  prove was.keys.entry_list().is_prefix_of(@keys.entry_list())
+  prove added.seating.is_unlinked(from_id) == (from_id == was.keys.size)
+  prove added.seating.is_unlinked(to_id) == (to_id == was.keys.size)
   @links.release(from_id)
   @links.release(to_id)
+  prove if @keys.size == was.keys.size {
+    identical(self, was)
+  } else {
+    @links.is_one_key_past(was.links) and @links.loose_keys() == [Id(was.keys.size)]
+  }
+
+  spec released = @links
   forget_unlinked(edit @keys, edit @links)
-  @check_link(from, to)
+  proof if released.key_count() > was.keys.size { links.comes_back(was.links, released, @links) }
+  prove @keys.entry_list() == was.keys.entry_list() and identical(@links, was.links)
+  false
 }
 
 // Fails if this link has to be refused.
 fn Chains.check_link(self, from: K, to: K) fails LinkError<K> {
+  spec is_free = @successor(from) is none and @predecessor(to) is none
+  claim fails
+    == (@successor(from) != to
+      and (not is_free or (@loops is :refuse and @are_connected(from, to))))
+  claim if fails :has_successor(link) { link.from == from and @successor(from) == link.to }
+  claim if fails :has_predecessor(link) { link.to == to and @successor(link.from) == to }
+  claim if fails :closes_loop(link) { is_free and link.from == from and link.to == to }
+
   if @next(from) is some(existing) {
     if existing == to { return }
     fail :has_successor(Link { from, to: existing })
@@ -125,8 +173,8 @@ fn Chains.check_link(self, from: K, to: K) fails LinkError<K> {
 // Removes the link from this key, and returns the key that it led to, if there was one.
 pub fn Chains.cut_after(edit self, key: K) -> ignorable K? {
   spec was = old self
-  tested claim result == was.successor(key)
-  tested claim every other: K {
+  claim result == was.successor(key)
+  claim every other: K {
     @successor(other) == if other == key { none } else { was.successor(other) }
   }
 
@@ -136,8 +184,8 @@ pub fn Chains.cut_after(edit self, key: K) -> ignorable K? {
 // Removes the link to this key, and returns the key that it came from, if there was one.
 pub fn Chains.cut_before(edit self, key: K) -> ignorable K? {
   spec was = old self
-  tested claim result == was.predecessor(key)
-  tested claim every other: K {
+  claim result == was.predecessor(key)
+  claim every other: K {
     @successor(other) == if was.successor(other) == key { none } else { was.successor(other) }
   }
 
@@ -147,14 +195,16 @@ pub fn Chains.cut_before(edit self, key: K) -> ignorable K? {
 // Turns every link of this key's chain or loop around.
 pub fn Chains.reverse(edit self, key: K) {
   spec was = old self
-  tested claim every other: K {
+  claim every other: K {
     @successor(other)
       == if was.are_connected(key, other) { was.predecessor(other) } else { was.successor(other) }
   }
 
   // Neighbors stay neighbors.
-  tested claim every other: K {
+  claim every other: K {
     if was.successor(other) is some(next) { @successor(other) == next or @successor(next) == other }
+  } by {
+    if was.successor(other) is some(next) { neighbors_are_connected(was, key, other, next) }
   }
 
   if @id_of(key) is some(id) { @links.reverse(id) }
@@ -163,13 +213,9 @@ pub fn Chains.reverse(edit self, key: K) {
 // Turns a run around where it lies, so that `last` takes the place of `first`.
 pub fn Chains.reverse_run(edit self, first: K, last: K) fails RunError {
   spec was = old self
-  tested claim if was.is_run(first, last) {
-    succeeds
-  } else {
-    fails :not_a_run and identical(self, was)
-  }
+  claim if was.is_run(first, last) { succeeds } else { fails :not_a_run and identical(self, was) }
 
-  tested claim if succeeds {
+  claim if succeeds {
     every key: K {
       @successor(key)
         == if key == first and was.successor(last) != first {
@@ -184,15 +230,19 @@ pub fn Chains.reverse_run(edit self, first: K, last: K) fails RunError {
     }
   }
 
-  if @run_of(first, last) is some(run) { @links.reverse_run(run) }
+  if @run_of(first, last) is some(run) {
+    @links.reverse_run(run)
+    proof run_has_turned(was, self, first, last, run)
+  }
 }
 
 // Takes a key out of its chain, and links its neighbors to each other.
 pub fn Chains.remove(edit self, key: K) {
   spec was = old self
-  tested claim every other: K { @successor(other) == was.successor_without(key, key, other) }
+  claim every other: K { @successor(other) == was.successor_without(key, key, other) }
 
   spot = @links.spot(@id_of(key) else return)
+  proof links.distance_is_known(@links, spot.id, spot.id)
   @take_out(Run { start: spot, length: 1 })
 }
 
@@ -200,13 +250,9 @@ pub fn Chains.remove(edit self, key: K) {
 // left as an open chain, even if it was a whole loop.
 pub fn Chains.splice_out(edit self, first: K, last: K) fails RunError {
   spec was = old self
-  tested claim if was.is_run(first, last) {
-    succeeds
-  } else {
-    fails :not_a_run and identical(self, was)
-  }
+  claim if was.is_run(first, last) { succeeds } else { fails :not_a_run and identical(self, was) }
 
-  tested claim if succeeds {
+  claim if succeeds {
     every key: K { @successor(key) == was.successor_without(first, last, key) }
   }
 
@@ -217,12 +263,12 @@ pub fn Chains.splice_out(edit self, first: K, last: K) fails RunError {
 // a single key, pass it as both `first` and `last`.
 pub fn Chains.splice_after(edit self, anchor: K, first: K, last: K) fails RunError {
   spec was = old self
-  tested claim fails == (not was.is_run(first, last) or was.is_in_run(first, last, anchor))
-  tested claim if fails {
+  claim fails == (not was.is_run(first, last) or was.is_in_run(first, last, anchor))
+  claim if fails {
     identical(self, was) and (fails :anchor_in_run) == was.is_run(first, last)
   }
 
-  tested claim if succeeds {
+  claim if succeeds {
     every key: K {
       @successor(key)
         == if key == anchor {
@@ -239,12 +285,12 @@ pub fn Chains.splice_after(edit self, anchor: K, first: K, last: K) fails RunErr
 // The same, but puts the run between `anchor` and its predecessor.
 pub fn Chains.splice_before(edit self, anchor: K, first: K, last: K) fails RunError {
   spec was = old self
-  tested claim fails == (not was.is_run(first, last) or was.is_in_run(first, last, anchor))
-  tested claim if fails {
+  claim fails == (not was.is_run(first, last) or was.is_in_run(first, last, anchor))
+  claim if fails {
     identical(self, was) and (fails :anchor_in_run) == was.is_run(first, last)
   }
 
-  tested claim if succeeds {
+  claim if succeeds {
     every key: K {
       next = was.successor_without(first, last, key)
       @successor(key)
@@ -256,24 +302,26 @@ pub fn Chains.splice_before(edit self, anchor: K, first: K, last: K) fails RunEr
 }
 
 pub inline fn Chains.next(self, key: K) -> K? {
-  tested claim never panics
-  tested claim result == @successor(key)
+  claim never panics
+  claim result == @successor(key)
 
+  prove @follow(key, 1) == @successor(key)
   @key_of(try @links.jump(try @id_of(key), 1))
 }
 
 pub inline fn Chains.previous(self, key: K) -> K? {
-  tested claim never panics
-  tested claim result == @predecessor(key)
+  claim never panics
+  claim result == @predecessor(key)
 
+  prove @follow(key, -1) == @predecessor(key)
   @key_of(try @links.jump(try @id_of(key), -1))
 }
 
 // The key that many links ahead, or behind if `steps` is negative. It's none if the chain ends
 // first. On a loop it goes round as often as it has to.
 pub inline fn Chains.jump(self, key: K, steps: Int) -> K? {
-  tested claim never panics
-  tested claim result == @follow(key, steps)
+  claim never panics
+  claim result == @follow(key, steps)
 
   id = @id_of(key) else return if steps == 0 { key } else { none }
   @key_of(try @links.jump(id, steps))
@@ -282,94 +330,99 @@ pub inline fn Chains.jump(self, key: K, steps: Int) -> K? {
 // How many steps a jump takes to get from one key to the other, or none if they're in different
 // chains. It's negative if `to` comes before `from`. On a loop it's the shortest way forward.
 pub fn Chains.distance(self, from: K, to: K) -> Int? {
-  tested claim never panics
-  tested claim (result is not none) == @are_connected(from, to)
-  tested claim if result is some(steps) { @follow(from, steps) == to }
-  tested claim if result is some(steps) and @is_on_loop(from) {
+  claim never panics
+  claim (result is not none) == @are_connected(from, to)
+  claim if result is some(steps) { @follow(from, steps) == to }
+  claim if result is some(steps) and @is_on_loop(from) {
     steps >= 0 and every fewer in 0..steps { @follow(from, fewer) != to }
   }
 
-  tested claim if not @is_on_loop(from) {
-    every steps in -@keys.size..=@keys.size {
+  claim if not @is_on_loop(from) {
+    every steps: Int {
       if @follow(from, steps) == to { result == steps }
     }
   }
 
+  proof distance_is_a_walk(self, from, to)
   (start, end) = @spots(from, to) else return if from == to { 0 } else { none }
   start.distance(end)
 }
 
 pub fn Chains.in_same_chain(self, a: K, b: K) -> Bool {
-  tested claim never panics
-  tested claim result == @are_connected(a, b)
+  claim never panics
+  claim result == @are_connected(a, b)
 
   @distance(a, b) is not none
 }
 
 // Whether `a` is earlier than `b` in one open chain. A loop has no order.
 pub fn Chains.comes_before(self, a: K, b: K) -> Bool {
-  tested claim never panics
-  tested claim result
-    == (not @is_on_loop(a) and any steps in 1..=@keys.size { @follow(a, steps) == b })
+  claim never panics
+  claim result == (not @is_on_loop(a) and any steps: Int { steps > 0 and @follow(a, steps) == b })
 
+  proof distance_is_a_walk(self, a, b)
   (start, end) = @spots(a, b) else return false
   start.distance(end) is some(steps) and (steps > 0) & (not start.is_loop)
 }
 
 // The key that starts this key's chain, or none on a loop.
 pub inline fn Chains.first(self, key: K) -> K? {
-  tested claim never panics
-  tested claim (result is none) == @is_on_loop(key)
-  tested claim if result is some(end) { @are_connected(key, end) and @predecessor(end) is none }
+  claim never panics
+  claim (result is none) == @is_on_loop(key)
+  claim if result is some(end) { @are_connected(key, end) and @predecessor(end) is none }
 
+  proof ends_are_known(self, key)
   id = @id_of(key) else return key
   @key_of(try @links.end(id, is_last: false))
 }
 
 // The key that ends this key's chain, or none on a loop.
 pub inline fn Chains.last(self, key: K) -> K? {
-  tested claim never panics
-  tested claim (result is none) == @is_on_loop(key)
-  tested claim if result is some(end) { @are_connected(key, end) and @successor(end) is none }
+  claim never panics
+  claim (result is none) == @is_on_loop(key)
+  claim if result is some(end) { @are_connected(key, end) and @successor(end) is none }
 
+  proof ends_are_known(self, key)
   id = @id_of(key) else return key
   @key_of(try @links.end(id, is_last: true))
 }
 
 // How many keys come before this one, or none on a loop.
 pub fn Chains.position(self, key: K) -> Int? {
-  tested claim never panics
-  tested claim (result is none) == @is_on_loop(key)
-  tested claim if result is some(count) {
+  claim never panics
+  claim (result is none) == @is_on_loop(key)
+  claim if result is some(count) {
     count >= 0 and @follow(key, -count) is not none and @follow(key, -count - 1) is none
   }
 
   spot = @links.spot(@id_of(key) else return 0)
+  proof ends_are_known(self, key)
   if spot.is_loop { none } else { spot.position }
 }
 
 // The number of keys in this key's chain.
 pub fn Chains.length(self, key: K) -> Int {
-  tested claim never panics
-  tested claim result >= 1
-  tested claim if @is_on_loop(key) {
+  claim never panics
+  claim result >= 1
+  claim if @is_on_loop(key) {
     @follow(key, result) == key and every fewer in 1..result { @follow(key, fewer) != key }
   }
 
-  tested claim every start: K {
+  claim every start: K {
     if @are_connected(key, start) and @predecessor(start) is none {
       @follow(start, result - 1) is not none and @follow(start, result) is none
     }
   }
 
+  proof ends_are_known(self, key)
   id = @id_of(key) else return 1
   @links.spot(id).length
 }
 
 // Whether following the links from this key leads back to it.
 pub fn Chains.is_loop(self, key: K) -> Bool {
-  tested claim never panics
-  tested claim result == @is_on_loop(key)
+  claim never panics
+  claim result == @is_on_loop(key)
 
   @id_of(key) is some(id) and @links.spot(id).is_loop
 }
@@ -377,41 +430,75 @@ pub fn Chains.is_loop(self, key: K) -> Bool {
 // Lists this key's chain, in time proportional to its length. A loop is listed from this key.
 pub fn Chains.chain(self, key: K) -> Chain<K> {
   spec keys = result.keys
-  tested claim keys.has(key) and result.is_loop == @is_on_loop(key)
-  tested claim every at in 1..keys.size {
-    @successor(keys[at - 1]) == keys[at] and keys[at] != keys[0]
-  }
+  claim keys.has(key) and result.is_loop == @is_on_loop(key)
+  claim every at in 1..keys.size { @successor(keys[at - 1]) == keys[at] and keys[at] != keys[0] }
 
-  tested claim if result.is_loop {
+  claim if result.is_loop {
     keys[0] == key and @successor(keys[keys.size - 1]) == key
   } else {
     @predecessor(keys[0]) is none and @successor(keys[keys.size - 1]) is none
   }
 
   id = @id_of(key) else return Chain { keys: [key], is_loop: false }
-  @chain_from(id)
+  chain = @chain_from(id)
+  proof listing_is_a_chain(self, chain, id)
+  chain
 }
 
 // Lists every chain that has a link, in no particular order. A loop may start at any of its keys.
 // It takes time in proportion to the number of links.
 pub fn Chains.all(self) -> List<Chain<K>> {
+  claim every chain in result { @is_chain(chain) and @has_link(chain.keys[0]) }
+  claim every key: K {
+    if @has_link(key) {
+      any chain in result { chain.keys.has(key) }
+    }
+  }
+
+  // No chain is listed twice.
+  claim every later in 0..result.size {
+    every earlier in 0..later {
+      not @are_connected(result[earlier].keys[0], result[later].keys[0])
+    }
+  }
+
   starts = @links.starts()
   var chains = List<Chain<K>>()
   chains.reserve_exact(starts.size)
   for at, id in starts {
+    invariant chains.size == at and every index, chain in chains { @lists(chain, starts[index]) }
+
     if starts.get(at + 8) is some(later) { @links.prefetch(later) }
     chains.push(@chain_from(id))
   }
 
+  proof starts_list_everything(self, starts, chains)
   chains
 }
 
 // Lists every link, as a plain Map from each key to its successor. It takes as long as `all`.
 pub fn Chains.successors(self) -> Map<K, K> {
+  claim every key: K { result.get(key) == @successor(key) }
+
   var successors = Map<K, K>()
-  for chain in @all() {
+  chains = @all()
+  for _done, chain in chains {
+    invariant every key, next in successors { @successor(key) == next }
+    invariant every listed in chains[.._done] {
+      every key in listed.keys { successors.has(key) or @successor(key) is none }
+    }
+
+    spec before = successors
     keys = chain.keys
-    for at in 1..keys.size { successors[keys[at - 1]] = keys[at] }
+    prove @is_chain(chain)
+    for at in 1..keys.size {
+      invariant every key, next in successors { @successor(key) == next }
+      invariant every key: K { successors.has(key) or not before.has(key) }
+      invariant every earlier in 0..at - 1 { successors.has(keys[earlier]) }
+
+      successors[keys[at - 1]] = keys[at]
+    }
+
     if chain.is_loop { successors[keys[keys.size - 1]] = keys[0] }
   }
 
@@ -419,12 +506,26 @@ pub fn Chains.successors(self) -> Map<K, K> {
 }
 
 inline fn Chains.chain_from(self, id: Id) -> Chain<K> {
+  proved require id < @keys.size
+  claim @lists(result, id)
+
   spot = @links.spot(id)
+  proof links.distance_is_known(@links, id, id)
+  proof model.knows_its_seat(@links.seating, id)
   Chain { keys: @links.map_chain(spot, member => copy @key_of(member)), is_loop: spot.is_loop }
 }
 
 // Returns none for a run of one key that has no links.
 inline fn Chains.run_of(self, first: K, last: K) -> Run? fails RunError {
+  claim if @is_run(first, last) { succeeds } else { fails :not_a_run }
+  claim if succeeds {
+    if result is some(run) {
+      @names_run(first, last, run)
+    } else {
+      first == last and not @keys.has(first)
+    }
+  }
+
   (start, end) = @spots(first, last) else {
     if first == last { return none }
     fail :not_a_run
@@ -432,36 +533,72 @@ inline fn Chains.run_of(self, first: K, last: K) -> Run? fails RunError {
 
   @links.prefetch(start.id)
   @links.prefetch(end.id)
+  proof links.distance_is_known(@links, start.id, end.id)
   steps = start.distance(end) else fail :not_a_run
   if steps < 0 { fail :not_a_run }
   Run { start, length: steps + 1 }
 }
 
 fn Chains.take_out(edit self, run: Run) {
+  spec was = old self
+  spec first = was.key_of(run.start.id)
+  spec last = was.key_of(was.links.last_of(run))
+  proved require @links.has_run(run)
+  claim every key: K { @successor(key) == was.successor_without(first, last, key) }
+
   @links.take_out(run)
+  proof run_has_left(was, @links.seating, run)
   forget_unlinked(edit @keys, edit @links)
   @size = @links.size
 }
 
 fn Chains.splice(edit self, anchor: K, first: K, last: K, is_after: Bool) fails RunError {
+  spec was = old self
+  claim fails == (not was.is_run(first, last) or was.is_in_run(first, last, anchor))
+  claim if fails {
+    identical(self, was) and (fails :anchor_in_run) == was.is_run(first, last)
+  }
+
+  claim if succeeds {
+    every key: K {
+      @successor(key) == was.successor_after_splice(anchor, first, last, is_after, key)
+    }
+  }
+
   anchor_id = @id_of(anchor)
   run = @run_of(first, last) else {
     if anchor == first { fail :anchor_in_run }
     first_id = id_or_add(edit @keys, edit @links, first)
+    proof links.distance_is_known(@links, first_id, first_id)
     Run { start: @links.spot(first_id), length: 1 }
   }
 
   // A key that's added here has no links, so the splice can't be refused after that.
   spot = @links.spot(anchor_id else id_or_add(edit @keys, edit @links, anchor))
+  prove @links.has_run(run) and @links.is_ready(run.start.id, spot.id)
+  prove id_in(@keys, first) == run.start.id and id_in(@keys, last) == @links.last_of(run)
+  prove id_in(@keys, anchor) == spot.id and has_same_links(was, @keys, @links.seating)
+  proof links.distance_is_known(@links, run.start.id, spot.id)
+  proof anchor_is_judged(was, @keys, @links, anchor, first, last, run)
   if run.has(spot) { fail :anchor_in_run }
+  spec added = @links
   @links.splice(run, spot, is_after)
+  proof run_has_moved(was, @keys, added.seating, @links.seating, anchor, first, last, is_after)
   forget_unlinked(edit @keys, edit @links)
   @size = @links.size
 }
 
 fn Chains.cut(edit self, key: K, is_after: Bool) -> K? {
+  spec was = old self
+  claim result == if is_after { was.successor(key) } else { was.predecessor(key) }
+  claim every other: K {
+    is_cut = if is_after { other == key } else { was.successor(other) == key }
+    @successor(other) == if is_cut { none } else { was.successor(other) }
+  }
+
   id = try @id_of(key)
   @links.prefetch(id)
+  proof model.steps_once(@links.seating, id)
   neighbor_id = try @links.jump(id, if is_after { 1 } else { -1 })
   neighbor: K = copy @key_of(neighbor_id)
   @links.cut(id, is_after)
@@ -472,14 +609,56 @@ fn Chains.cut(edit self, key: K, is_after: Bool) -> K? {
 
 // Forgets the keys that have lost their last link. The Map and the links renumber in the same way.
 fn forget_unlinked<K: Key + Copy + Owned>(edit keys: Map<K, ()>, edit links: Links) {
-  while links.remove_unlinked() is some(id) { keys.swap_remove(copy keys.key_at(id)) }
+  spec was = old links
+  spec had = old keys
+  proved require links.is_settled() and keys.size == links.key_count()
+  claim links.is_valid() and keys.size == links.key_count()
+  claim has_forgotten(had, was, keys, links)
+
+  loop {
+    invariant links.is_settled() and keys.size == links.key_count()
+    invariant has_forgotten(had, was, keys, links)
+    decreases keys.size
+
+    spec (old_keys, old_links) = (keys, links)
+    id = links.remove_unlinked() else return
+    keys.swap_remove(copy keys.key_at(id))
+    proof key_is_forgotten(old_keys, old_links.seating, keys, id)
+  }
 }
 
 fn Chains.key_of(self, id: Id) -> read K { @keys.key_at(id) }
 
-inline fn Chains.id_of(self, key: K) -> Id? { Id(try @keys.position(key)) }
+inline fn Chains.id_of(self, key: K) -> Id? {
+  claim result == id_in(@keys, key)
+
+  Id(try @keys.position(key))
+}
 
 inline fn id_or_add<K: Key + Copy + Owned>(edit keys: Map<K, ()>, edit links: Links, key: K) -> Id {
+  spec was = old links
+  spec had = old keys
+  proved require links.is_whole() and keys.size == links.key_count()
+  claim links.is_whole()
+    and keys.size == links.key_count()
+    and links.loose_keys() == was.loose_keys()
+  claim id_in(keys, key) == result
+    and every other: K { other == key or id_in(keys, other) == id_in(had, other) }
+  claim every other: K {
+    next_key(keys, links.seating, other) == next_key(had, was.seating, other)
+  }
+
+  claim if had.has(key) {
+    identical(keys, had) and identical(links, was)
+  } else {
+    result == had.size
+      and keys.size == had.size + 1
+      and keys.entry_list()[..had.size] == had.entry_list()
+      and links.is_one_key_past(was)
+      and links.seating == was.seating.with_new_key()
+      and every id: Id { id >= had.size or links.spot_of(id) == was.spot_of(id) }
+  }
+
   id = Id(keys.position_or_insert(key, ()))
   if id == links.key_count() { links.add() }
   id
@@ -487,23 +666,27 @@ inline fn id_or_add<K: Key + Copy + Owned>(edit keys: Map<K, ()>, edit links: Li
 
 // Where two keys are, if both have links. Looking both up first lets the waits for memory overlap.
 inline fn Chains.spots(self, a: K, b: K) -> (Spot, Spot)? {
+  claim (result is not none) == (@keys.has(a) and @keys.has(b))
+  claim if result is some((start, end)) {
+    id_in(@keys, a) == start.id
+      and id_in(@keys, b) == end.id
+      and start == @links.spot_of(start.id)
+      and end == @links.spot_of(end.id)
+      and start.distance(end) == @links.seating.distance(start.id, end.id)
+  }
+
   (a_id, b_id) = (try @id_of(a), try @id_of(b))
+  proof links.distance_is_known(@links, a_id, b_id)
   (@links.spot(a_id), @links.spot(b_id))
 }
 
 // The claims above are written in terms of these definitions. Only the first two look inside the
-// container. The others follow links one by one. A walk of more steps than there are keys finds
-// no new ones, so they stop there, which lets tests evaluate them.
+// container. The others follow links one by one.
 
-pub spec fn Chains.successor(self, key: K) -> K? { @neighbor(key, 1) }
+pub spec fn Chains.successor(self, key: K) -> K? { next_key(@keys, @links.seating, key) }
 
-pub spec fn Chains.predecessor(self, key: K) -> K? { @neighbor(key, -1) }
-
-spec fn Chains.neighbor(self, key: K, direction: Int) -> K? {
-  spot = @links.spot(try @id_of(key))
-  position = spot.position + direction
-  if not spot.is_loop and not 0 <= position < spot.length { return none }
-  @key_of(@links.id_at(spot, position.floor_mod(spot.length)))
+pub spec fn Chains.predecessor(self, key: K) -> K? {
+  key_in(@keys, @links.seating.previous(try id_in(@keys, key)))
 }
 
 pub spec fn Chains.follow(self, key: K, steps: Int) -> K? {
@@ -515,21 +698,23 @@ pub spec fn Chains.follow(self, key: K, steps: Int) -> K? {
 }
 
 pub spec fn Chains.are_connected(self, a: K, b: K) -> Bool {
-  any steps in -@keys.size..=@keys.size { @follow(a, steps) == b }
+  any steps: Int { @follow(a, steps) == b }
 }
 
 pub spec fn Chains.is_on_loop(self, key: K) -> Bool {
-  any steps in 1..=@keys.size { @follow(key, steps) == key }
+  any steps: Int { steps > 0 and @follow(key, steps) == key }
 }
 
 pub spec fn Chains.is_run(self, first: K, last: K) -> Bool {
-  any steps in 0..=@keys.size { @follow(first, steps) == last }
+  any steps: Int { steps >= 0 and @follow(first, steps) == last }
 }
 
 // Whether a walk from `first` comes to this key before it has passed `last`.
 pub spec fn Chains.is_in_run(self, first: K, last: K, key: K) -> Bool {
-  any steps in 0..=@keys.size {
-    @follow(first, steps) == key and every fewer in 0..steps { @follow(first, fewer) != last }
+  any steps: Int {
+    steps >= 0
+      and @follow(first, steps) == key
+      and every fewer in 0..steps { @follow(first, fewer) != last }
   }
 }
 
@@ -542,4 +727,20 @@ pub spec fn Chains.successor_without(self, first: K, last: K, key: K) -> K? {
   } else {
     @successor(key)
   }
+}
+
+pub spec fn Chains.has_link(self, key: K) -> Bool {
+  @successor(key) is not none or @predecessor(key) is not none
+}
+
+// Whether this lists a whole chain, with each key followed by its successor, and none twice.
+pub spec fn Chains.is_chain(self, chain: Chain<K>) -> Bool {
+  keys = chain.keys
+  keys.size > 0
+    and (every at in 1..keys.size { @successor(keys[at - 1]) == keys[at] and keys[at] != keys[0] })
+    and if chain.is_loop {
+      @successor(keys[keys.size - 1]) == keys[0]
+    } else {
+      @predecessor(keys[0]) is none and @successor(keys[keys.size - 1]) is none
+    }
 }

@@ -5,9 +5,12 @@
 // A change leaves each key that has lost its last link for `remove_unlinked`. The questions are
 // only for keys that have a link.
 
-import ./nodes { Nodes, Tree, empty }
-import ./places { Id, Place, unlinked }
-import ./rows { Rows }
+part links_rules
+
+import ./nodes { Nodes, Tree, are_apart, empty }
+import ./places { Id, Place, is_its_parts, only_moved, renamed, unlinked }
+import ./rows { Change, Rows }
+import ./seating as model { Seating }
 
 // A tree whose keys would fit in a row has to be a single leaf, so this is at least four rows.
 const node_width = 128
@@ -19,6 +22,9 @@ pub type Links {
   loose: List<Id>,
   // The number of links.
   pub readonly size: Size,
+  // What each key's chain is, and which row or tree has it.
+  pub readonly seating: ProofOnly<Seating>,
+  homes: ProofOnly<List<Home>>,
 }
 
 // Where a key is in its chain, until the next change.
@@ -64,25 +70,81 @@ fn Run.bounds(self) -> (Int, Int) {
 }
 
 pub fn Links.new() -> Links {
-  Links { places: [], rows: Rows.new(), nodes: Nodes.new(), loose: [], size: 0 }
+  claim result.is_valid() and result.key_count() == 0
+
+  Links {
+    places: [],
+    rows: Rows.new(),
+    nodes: Nodes.new(),
+    loose: [],
+    size: 0,
+    seating: proof_only(Seating { seats: [] }),
+    homes: proof_only([]),
+  }
 }
 
 // The number of keys, which is also the next one's id.
 pub fn Links.key_count(self) -> Int { @places.size }
 
 // Adds a key that has no links.
-pub fn Links.add(edit self) { @places.push(unlinked) }
+pub fn Links.add(edit self) {
+  spec was = old self
+  proved require @is_whole() and @key_count() < nodes.max_keys
+  claim @is_whole() and @seating == was.seating.with_new_key() and @loose == was.loose
+  claim @key_count() == was.key_count() + 1 and @is_one_key_past(was)
+  claim every id: Id {
+    if was.seating.is_seated(id) { @spot_of(id) == was.spot_of(id) }
+  }
+
+  @places.push(unlinked)
+  @seating = proof_only(@seating.with_new_key())
+  @homes = proof_only(@homes + [Home { row: unlinked, root: empty }])
+  proof {
+    model.key_is_added(was.seating)
+    nodes.rows_may_move(@nodes, was.places, @places)
+    prove every id: Id { @stores(id) } by { prove was.stores(id) }
+  }
+}
 
 // Leaves a key for `remove_unlinked`, if it has no links.
 pub fn Links.release(edit self, id: Id) {
+  spec was = old self
+  proved require @is_whole() and id < @key_count()
+  claim @is_whole() and identical(self, Links { ..was, loose: @loose })
+  claim @loose
+    == if @seating.is_unlinked(id) and not was.loose.has(id) { was.loose + [id] } else { was.loose }
+
+  proof place_is_known(self, id)
+
   if @places[id] == unlinked { @loose.push_unique(id) }
+  prove every other: Id { @stores(other) } by { prove was.stores(other) }
 }
 
 // Removes a key that was left with no links, if there is one, and gives its id to the last key.
 pub inline fn Links.remove_unlinked(edit self) -> Id? {
+  spec was = old self
+  proved require @is_settled()
+  claim if result is some(id) {
+    was.seating.is_unlinked(id)
+      and @is_settled()
+      and @seating == was.seating.without_key(id)
+      and @loose.size == was.loose.size - 1
+      and (id < was.key_count() - 1 or was.is_one_key_past(self))
+      and was.loose.has(id)
+  } else {
+    identical(self, was) and @is_valid() and @loose.is_empty()
+  }
+
   // The highest goes first, so that none of the others is renumbered.
   id = @loose.swap_remove(try @loose.find_max_by(id => id))
+  prove was.loose.has(id) and every other in @loose { other < id and was.loose.has(other) }
+  prove every other in was.loose { other == id or @loose.has(other) }
   last = Id(@places.size - 1)
+  proof {
+    place_is_known(was, id)
+    place_is_known(was, last)
+  }
+
   if not @places[last].is_in_row() {
     @nodes.rename(last, id, edit @places)
   } else if id != last {
@@ -90,11 +152,30 @@ pub inline fn Links.remove_unlinked(edit self) -> Id? {
     @places[id] = @places[last]
   }
 
+  spec swapped = @places
   _ = @places.pop()
+  @seating = proof_only(@seating.without_key(id))
+  @homes = proof_only(@homes.with_item_at(id, @homes[last])[..last])
+  proof {
+    prove @places == was.places.with_item_at(id, was.places[last])[..last]
+    nodes.rows_may_move(
+      @nodes,
+      if was.places[last].is_in_row() { was.places } else { swapped },
+      @places,
+    )
+    stays_whole_when_renumbered(was, self, id, last)
+  }
+
   id
 }
 
 pub inline fn Links.spot(self, id: Id) -> Spot {
+  proved require @is_consistent() and @seating.is_seated(id)
+  claim never panics
+  claim result == @spot_of(id)
+
+  proof place_is_known(self, id)
+
   place = @places[id]
   if place.is_in_row() {
     (position, length, is_loop) = (place.position(), place.length(), place.is_loop())
@@ -114,6 +195,16 @@ pub inline fn Links.spot(self, id: Id) -> Spot {
 
 // The key that many links ahead, or behind if `steps` is negative.
 pub inline fn Links.jump(self, id: Id, steps: Int) -> Id? {
+  proved require @is_valid() and id < @key_count()
+  claim if result is some(to) { to < @key_count() }
+  claim never panics
+  claim result == @seating.jump(id, steps)
+
+  proof place_is_known(self, id)
+  proof model.knows_its_seat(@seating, id)
+  proof unfold @seating.jump(id, steps)
+  proof model.wraps_around(@seating.position(id) + steps, @seating.length(id))
+
   place = @places[id]
   if place.is_in_row() {
     return @rows.id_at(place, try moved(place.position(), steps, place.length(), place.is_loop()))
@@ -127,6 +218,16 @@ pub inline fn Links.jump(self, id: Id, steps: Int) -> Id? {
 
 // The position that a jump ends at.
 inline fn moved(position: Int, steps: Int, length: Int, is_loop: Bool) -> Int? {
+  proved require 0 <= position < length <= nodes.max_keys
+  claim result
+    == if is_loop {
+      some((position + steps).floor_mod(length))
+    } else if 0 <= position + steps < length {
+      some(position + steps)
+    } else {
+      none
+    }
+
   // Whole laps are dropped first, so that the sum can't overflow.
   if is_loop { return (position + steps.floor_mod(length)) % length }
   if (-position <= steps) & (steps < length - position) { position + steps } else { none }
@@ -134,6 +235,17 @@ inline fn moved(position: Int, steps: Int, length: Int, is_loop: Bool) -> Int? {
 
 // The first or last key of an open chain.
 pub inline fn Links.end(self, id: Id, is_last: Bool) -> Id? {
+  proved require @is_valid() and id < @key_count()
+  claim never panics
+  claim result
+    == if @seating.is_loop(id) {
+      none
+    } else {
+      @seating.chain(id).get(if is_last { @seating.length(id) - 1 } else { 0 })
+    }
+
+  proof place_is_known(self, id)
+
   place = @places[id]
   if place.is_in_row() {
     if place.is_loop() { return none }
@@ -146,8 +258,20 @@ pub inline fn Links.end(self, id: Id, is_last: Bool) -> Id? {
 
 // The first key of each sequence.
 pub fn Links.starts(self) -> List<Id> {
+  proved require @is_valid()
+  claim places.are_distinct(result)
+  claim every id: Id {
+    result.has(id) == (id < @key_count() and @seating.position(id) == 0)
+  }
+
   var starts = List<Id>()
   for id, place in @places {
+    invariant places.are_distinct(starts)
+    invariant every other: Id {
+      starts.has(other) == (other < id and @seating.position(other) == 0)
+    }
+
+    proof place_is_known(self, Id(id))
     if place.is_in_row() {
       if place.position() == 0 { starts.push(Id(id)) }
     } else if @nodes.is_at_leaf_end(place) and @nodes.locate(place).position == 0 {
@@ -166,20 +290,48 @@ pub inline fn Links.prefetch(self, id: Id) {
 
 // Converts the keys of a chain in order, and those of a loop from this one on.
 pub inline fn Links.map_chain<T: Owned>(self, spot: Spot, convert: fn(Id) -> T) -> List<T> {
-  if spot.is_in_row() and not spot.is_loop { return @rows.ids(spot.row).map(convert) }
+  proved require @is_valid() and @describes(spot)
 
+  proof place_is_known(self, spot.id)
+  if spot.is_in_row() and not spot.is_loop { return @rows.ids(spot.row).map(convert) }
+  @list(spot).map(convert)
+}
+
+inline fn Links.list(self, spot: Spot) -> List<Id> {
+  proved require @is_valid() and @describes(spot)
+  claim result == @seating.listing(spot.id)
+
+  proof place_is_known(self, spot.id)
   var ids = List<Id>()
   ids.reserve_exact(spot.length)
   if spot.is_in_row() { ids.extend(@rows.ids(spot.row)) } else { @nodes.list(spot.root, edit ids) }
   if spot.is_loop { ids.rotate_left(spot.position) }
-  ids.map(convert)
+  ids
 }
 
 // Returns false, and changes nothing, if either key is taken or the link would close a loop that
 // isn't allowed.
 pub inline fn Links.link(edit self, from: Id, to: Id, may_close: Bool) -> Bool {
+  spec was = old self
+  proved require @is_ready(from, to)
+  claim result
+    == (was.seating.are_free(from, to) and (may_close or not was.seating.are_together(from, to)))
+  claim result or (identical(self, was) and @is_whole())
+  claim if result {
+    @is_valid() and @follows(was, may_close) and @seating.has_linked(was.seating, from, to)
+  }
+
+  proof {
+    place_is_known(self, from)
+    place_is_known(self, to)
+  }
+
   if from != to and @rows.try_join(from, to, edit @places) {
     @size += 1
+    @seating = proof_only(@seating.linked(from, to))
+    spec keys = was.seating.chain(from) + was.seating.chain(to)
+    @homes = proof_only(@with_home(keys, Home { row: @places[from].at(0), root: empty }))
+    proof rows_have_joined(was, self, from, to)
     return true
   }
 
@@ -187,24 +339,58 @@ pub inline fn Links.link(edit self, from: Id, to: Id, may_close: Bool) -> Bool {
 }
 
 fn Links.link_as_trees(edit self, from: Id, to: Id, may_close: Bool) -> Bool {
+  spec was = old self
+  proved require @is_ready(from, to)
+  claim result
+    == (was.seating.are_free(from, to) and (may_close or not was.seating.are_together(from, to)))
+  claim result or (identical(self, was) and @is_whole())
+  claim if result {
+    @is_valid() and @follows(was, may_close) and @seating.has_linked(was.seating, from, to)
+  }
+
   (front, back) = (@spot(from), @spot(to))
+  proof {
+    spots_agree(was, from, to)
+    model.chains_fit(was.seating, from, to)
+  }
+
   if (front.position != front.length - 1) | (back.position != 0) | front.is_loop | back.is_loop {
     return false
+  }
+
+  proof {
+    model.knows_its_seat(was.seating, from)
+    model.knows_its_seat(was.seating, to)
+    model.link_is_added(was.seating, from, to)
   }
 
   if front.shares_chain(back) {
     if not may_close { return false }
     @store(@open(front), is_loop: true)
   } else {
-    @store(@join(@open(front), @open(back)), is_loop: false)
+    head = @open(front)
+    prove @describes(back)
+    tail = @open(back)
+    whole = @join(head, tail)
+    prove @nodes.keys(whole) == was.seating.chain(from) + was.seating.chain(to)
+    @store(whole, is_loop: false)
   }
 
-  @size += 1
+  prove @seating == was.seating.linked(from, to)
+  @add_links(1)
   true
 }
 
 // Removes the link before or after a key, which has to have one there.
 pub fn Links.cut(edit self, id: Id, is_after: Bool) {
+  spec was = old self
+  spec from = if is_after { some(id) } else { was.seating.previous(id) }
+  proved require @is_valid() and id < @key_count()
+  proved require (if is_after { @seating.next(id) } else { @seating.previous(id) }) is not none
+  claim @follows(was, may_close: false) and from is some(key) and @seating.has_cut(was.seating, key)
+
+  proof model.knows_its_seat(@seating, id)
+
   spot = @spot(id)
   (front, back) = @split(@open(spot), spot.position + Int(is_after))
   if spot.is_loop {
@@ -215,64 +401,211 @@ pub fn Links.cut(edit self, id: Id, is_after: Bool) {
     @store(back, is_loop: false)
   }
 
-  @size -= 1
+  proof {
+    prove @seating == was.seating.cut(id, spot.position + Int(is_after))
+    model.is_one_to_one(was.seating, from else id, id)
+    model.link_is_cut(was.seating, id, spot.position + Int(is_after), from else id)
+  }
+
+  @add_links(-1)
 }
 
 // Turns every link of this key's chain around.
 pub fn Links.reverse(edit self, id: Id) {
-  spot = @spot(id)
-  if spot.is_in_row() {
-    return @rows.rearrange(spot.row, :reversal(0, spot.length, false), edit @places)
-  }
+  spec was = old self
+  proved require @is_valid() and id < @key_count()
+  claim @is_valid() and @follows(was, may_close: false) and @seating.has_reversed(was.seating, id)
+  claim @size == was.size
 
-  @store(spot.root.reversed(), spot.is_loop)
+  spot = @spot(id)
+  proof model.chain_is_reversed(@seating, id, :reversal(0, spot.length, false))
+  if spot.is_in_row() { return @rearrange(spot, :reversal(0, spot.length, false)) }
+  tree = @open(spot)
+  proof is_held_both_ways(self, tree)
+  @store(tree.reversed(), spot.is_loop)
+  prove @seating == was.seating.rearranged(id, :reversal(0, spot.length, false))
 }
 
 pub fn Links.reverse_run(edit self, run: Run) {
+  spec was = old self
+  spec first = run.start.id
+  proved require @is_valid() and @has_run(run)
+  claim @is_valid() and @follows(was, may_close: false) and @size == was.size
+  claim @seating.has_reversed_run(was.seating, first, was.last_of(run), run.length)
+
   // A loop's run that wraps is reversed by reversing the rest, and then the whole.
   (low, high) = run.bounds()
-  if run.start.is_in_row() {
-    return @rows.rearrange(run.start.row, :reversal(low, high, run.wraps()), edit @places)
+  proof {
+    run_is_known(was, run)
+    model.run_is_reversed(
+      @seating,
+      first,
+      @last_of(run),
+      run.length,
+      :reversal(low, high, run.wraps()),
+    )
   }
 
-  (front, middle, back) = @split_twice(run.start.root, low, high)
+  if run.start.is_in_row() {
+    return @rearrange(run.start, :reversal(low, high, run.wraps()))
+  }
+
+  (front, middle, back) = @split_twice(@open(run.start), low, high)
+  proof is_held_both_ways(self, middle)
   whole = @join(@join(front, middle.reversed()), back)
+  proof is_held_both_ways(self, whole)
+  prove @nodes.keys(whole.reversed_if(run.wraps()))
+    == Change.reversal(low, high, run.wraps()).applied(was.seating.chain(first))
   @store(whole.reversed_if(run.wraps()), run.start.is_loop)
+  prove @seating == was.seating.rearranged(first, :reversal(low, high, run.wraps()))
 }
 
 // Makes a run an open chain, and closes the gap that it leaves.
-pub fn Links.take_out(edit self, run: Run) { @store(@detach(run), is_loop: false) }
+pub fn Links.take_out(edit self, run: Run) {
+  spec was = old self
+  proved require @is_valid() and @has_run(run)
+  claim @follows(was, may_close: false)
+  claim @seating.has_taken_out(was.seating, run.start.id, was.last_of(run))
+
+  proof model.run_is_taken_out(@seating, run.start.id, @last_of(run), run.length)
+  @store(@detach(run), is_loop: false)
+  prove @seating == was.seating.taken_out(run.start.id, run.length)
+}
 
 // Moves a run next to a key that isn't in it.
 pub fn Links.splice(edit self, run: Run, anchor: Spot, is_after: Bool) {
+  spec was = old self
+  spec first = run.start.id
+  proved require @is_ready(first, anchor.id) and @has_run(run) and @describes(anchor)
+  proved require not @seating.is_in_run(first, run.length, anchor.id)
+  claim @follows(was, may_close: false)
+  claim @seating.has_spliced(was.seating, first, was.last_of(run), anchor.id, is_after)
+
   @prefetch(anchor.id)
   target = anchor.position + Int(is_after)
-  if anchor.shares_chain(run.start) { return @move_within(run, target) }
+  proof spots_agree(was, anchor.id, first)
+  if anchor.shares_chain(run.start) { return @move_within(run, anchor, is_after) }
+
+  proof {
+    run_is_known(was, run)
+    model.chains_fit(was.seating, anchor.id, first)
+    model.run_is_spliced(@seating, first, @last_of(run), run.length, anchor.id, is_after)
+  }
 
   moved = @detach(run)
-  (front, back) = @split(@open(anchor), target)
-  @store(@join(@join(front, moved), back), anchor.is_loop)
-  @size += 1
+  spec keys = @nodes.keys(moved)
+  proof model.run_is_detached(was.seating, first, was.last_of(run), run.length)
+  prove not @seating.is_seated(first)
+  prove @describes(anchor) and not @loose.has(anchor.id) and keys.size == run.length
+  spec detached = @seating
+  proof model.knows_its_seat(was.seating, anchor.id)
+  prove @strands_none(was)
+  whole = @insert(@open(anchor), target, moved)
+  prove @nodes.keys(whole) == detached.chain_with(anchor.id, target, keys)
+  prove every id: Id { not @is_stranded(id) } by {
+    if was.seating.is_seated(id) { model.chains_are_apart(was.seating, first, id) }
+  }
+
+  @store(whole, anchor.is_loop)
+  prove every id: Id { not @is_stranded(id) }
+  prove @seating == detached.inserted(anchor.id, is_after, keys)
+  @add_links(1)
 }
 
 // The run's bounds and the target mark out two stretches, which change places. On a loop that's so
 // even if the run wraps.
-fn Links.move_within(edit self, run: Run, target: Int) {
+fn Links.move_within(edit self, run: Run, anchor: Spot, is_after: Bool) {
+  spec was = old self
+  spec first = run.start.id
+  proved require @is_ready(first, anchor.id) and @has_run(run) and @describes(anchor)
+  proved require @seating.are_together(first, anchor.id)
+  proved require not @seating.is_in_run(first, run.length, anchor.id)
+  claim @follows(was, may_close: false)
+  claim @seating.has_spliced(was.seating, first, was.last_of(run), anchor.id, is_after)
+
   (start, end) = run.bounds()
-  (low, middle, high) = (min(start, target), target.clamp(start, end), max(end, target))
-  if run.start.is_in_row() {
-    return @rows.rearrange(run.start.row, :rotation(low, middle, high), edit @places)
+  target = anchor.position + Int(is_after)
+  proof {
+    run_is_known(was, run)
+    model.chains_are_apart(@seating, first, anchor.id)
   }
 
-  if low == middle or middle == high { return }
-  (head, tail) = @split(run.start.root, middle)
+  (low, middle, high) = (min(start, target), target.clamp(start, end), max(end, target))
+  spec change = Change.rotation(low, middle, high)
+  proof model.run_is_moved(@seating, first, @last_of(run), run.length, anchor.id, is_after, change)
+  proof rows.is_a_rearrangement(@seating.chain(first), change)
+  prove @is_valid()
+  if run.start.is_in_row() { return @rearrange(run.start, :rotation(low, middle, high)) }
+  if low == middle or middle == high {
+    proof model.nothing_moves(@seating, first, change)
+    return
+  }
+
+  whole = @swap_stretches(@open(run.start), low, middle, high)
+  @store(whole, run.start.is_loop)
+  prove @seating == was.seating.rearranged(first, change)
+}
+
+inline fn Links.swap_stretches(edit self, tree: Tree, low: Int, middle: Int, high: Int) -> Tree {
+  spec keys = (old @nodes).keys(tree)
+  proved require @is_consistent() and @holds(tree) and 0 <= low <= middle <= high <= keys.size
+  claim @is_consistent() and @holds(result)
+  claim @nodes.keys(result) == Change.rotation(low, middle, high).applied(keys)
+
+  proof tree_is_held(self, tree)
+  (head, tail) = @split(tree, middle)
   (front, earlier) = @split(head, low)
+  prove @holds(tail) and @nodes.keys(tail) == keys[middle..]
+  prove are_apart(front, tail) and are_apart(earlier, tail)
   (later, back) = @split(tail, high - middle)
-  @store(@join(@join(front, later), @join(earlier, back)), run.start.is_loop)
+  prove @holds(front) and @holds(earlier) and are_apart(front, later) and are_apart(earlier, back)
+  prove are_apart(front, back) and are_apart(earlier, later)
+  prove @nodes.keys(front) == keys[..low] and @nodes.keys(earlier) == keys[low..middle]
+  prove @nodes.keys(later) == keys[middle..high] and @nodes.keys(back) == keys[high..]
+  new_head = @join(front, later)
+  prove @holds(earlier)
+    and @holds(back)
+    and are_apart(new_head, earlier)
+    and are_apart(new_head, back)
+  prove @nodes.keys(earlier) == keys[low..middle] and @nodes.keys(back) == keys[high..]
+  new_tail = @join(earlier, back)
+  prove @holds(new_head) and @nodes.keys(new_head) == keys[..low] + keys[middle..high]
+  prove are_apart(new_head, new_tail)
+  @join(new_head, new_tail)
+}
+
+// Puts the keys of a row in another order.
+inline fn Links.rearrange(edit self, spot: Spot, change: Change) {
+  spec was = old self
+  proved require @is_valid() and @describes(spot) and spot.is_in_row() and change.fits(spot.length)
+  claim @is_valid() and @seating == was.seating.rearranged(spot.id, change)
+
+  proof place_is_known(self, spot.id)
+  @rows.rearrange(spot.row, change, edit @places)
+  @seating = proof_only(@seating.rearranged(spot.id, change))
+  proof row_is_rearranged(was, self, spot.id, change)
 }
 
 // Takes a run out as a tree, and stores the rest of its chain.
 fn Links.detach(edit self, run: Run) -> Tree {
+  spec was = old self
+  spec first = run.start.id
+  proved require @is_whole() and @loose.is_empty() and @has_run(run)
+  claim places.are_distinct(@nodes.keys(result))
+  claim @is_consistent()
+    and @holds(result)
+    and @nodes.keys(result) == was.seating.divided(first, run.length).0
+  claim @seating == was.seating.detached(first, run.length) and @strands_none(was)
+  claim @size == was.size - was.seating.links_lost(first, run.length)
+  claim every id: Id {
+    if was.seating.is_seated(id) and not was.seating.are_together(first, id) {
+      @spot_of(id) == was.spot_of(id) and not @loose.has(id)
+    }
+  }
+
+  proof run_is_known(was, run)
+  proof model.knows_its_seat(@seating, first)
+
   (low, high) = run.bounds()
   (front, middle, back) = @split_twice(@open(run.start), low, high)
   (taken, rest) = if run.wraps() {
@@ -281,58 +614,179 @@ fn Links.detach(edit self, run: Run) -> Tree {
     (middle, @join(front, back))
   }
 
+  prove @nodes.keys(taken) == was.seating.divided(first, run.length).0
+  prove @nodes.keys(rest) == was.seating.divided(first, run.length).1
+  prove @holds(taken) and @holds(rest) and are_apart(taken, rest)
+  prove every id in @nodes.keys(taken) { not @nodes.keys(rest).has(id) }
+  prove @strands_none(was) and @loose.is_empty()
+  prove every id in @nodes.keys(rest) { was.seating.are_together(first, id) }
+  prove every id: Id {
+    if was.seating.is_seated(id) and not was.seating.are_together(first, id) {
+      @spot_of(id) == was.spot_of(id)
+    }
+  }
+
+  proof is_held_both_ways(self, rest)
   @store(rest, run.start.is_loop)
-  @size -= Int(run.start.is_loop or not rest.is_empty())
+  prove @seating == was.seating.detached(first, run.length) and @holds(taken)
+  @add_links(-Int(run.start.is_loop or not rest.is_empty()))
   taken
 }
 
 // Returns a key's chain as a tree, to be changed and then passed to `store`.
 fn Links.open(edit self, spot: Spot) -> Tree {
-  if not spot.is_in_row() { return spot.root }
-  if spot.is_unlinked() { return @nodes.add_leaf([spot.id], edit @places) }
+  spec was = old self
+  proved require @is_consistent() and @describes(spot) and not @loose.has(spot.id)
+  claim @is_consistent() and @seating == was.seating.without(spot.id)
+  claim every id: Id {
+    @seating.seat(id)
+      == if was.seating.are_together(spot.id, id) { model.no_seat() } else { was.seating.seat(id) }
+  }
 
-  leaf = @nodes.add_leaf(@rows.ids(spot.row), edit @places)
-  @rows.discard(spot.row)
-  leaf
+  claim @holds(result) and @nodes.keys(result) == was.seating.chain(spot.id)
+  claim @keeps_trees(was, (empty, empty), (result, result))
+
+  proof {
+    place_is_known(self, spot.id)
+    model.chain_is_unseated(@seating, spot.id)
+    model.knows_its_seat(@seating, spot.id)
+  }
+
+  @seating = proof_only(@seating.without(spot.id))
+  tree = if not spot.is_in_row() {
+    spot.root
+  } else if spot.is_unlinked() {
+    @nodes.add_leaf([spot.id], edit @places)
+  } else {
+    leaf = @nodes.add_leaf(@rows.ids(spot.row), edit @places)
+    @rows.discard(spot.row)
+    leaf
+  }
+
+  prove only_moved(was.places, @places, was.seating.chain(spot.id))
+  proof chain_is_opened(was, self, spot.id, tree)
+  tree
 }
 
 // Makes a tree's keys a chain, unless it's empty.
 fn Links.store(edit self, tree: Tree, is_loop: Bool) {
+  spec was = old self
+  spec keys = was.nodes.keys(tree)
+  proved require @is_consistent() and @holds(tree) and places.are_distinct(keys)
+  claim @is_consistent() and @seating == was.seating.with_chain(keys, is_loop)
+  claim @loose == if keys.size == 1 and not is_loop { was.loose + keys } else { was.loose }
+  claim @strands_none(was)
+  claim every id: Id { keys.has(id) or @spot_of(id) == was.spot_of(id) }
+  claim every other: Tree {
+    if was.holds(other)
+        and are_apart(other, tree)
+        and every id in was.nodes.keys(other) { not keys.has(id) } {
+      @holds(other) and @nodes.keys(other) == was.nodes.keys(other)
+    }
+  }
+
+  proof tree_is_held(self, tree)
+  home = @house(tree, is_loop)
+  @seating = proof_only(@seating.with_chain(keys, is_loop))
+  @homes = proof_only(@with_home(keys, home))
+  proof chain_is_stored(was, self, tree, is_loop, home)
+}
+
+// Leaves a tree's keys in that tree if they're many, and otherwise moves them to a row.
+inline fn Links.house(edit self, tree: Tree, is_loop: Bool) -> ProofOnly<Home> {
+  spec was = old self
+  spec keys = was.nodes.keys(tree)
+  proved require @is_consistent() and @holds(tree) and places.are_distinct(keys)
+  claim @has_housed(was, tree, is_loop, result)
+
+  proof tree_is_held(self, tree)
   length = @nodes.size(tree)
-  if length > rows.max_length { return @nodes.make_root(tree, is_loop) }
-  if length == 0 { return }
+  if length > rows.max_length {
+    @nodes.make_root(tree, is_loop)
+    return proof_only(Home { row: unlinked, root: tree })
+  }
+
+  if length == 0 { return proof_only(Home { row: unlinked, root: empty }) }
 
   var ids = [Id(0); rows.max_length]
   @nodes.remove_leaf(tree, edit ids[..length])
-  if length > 1 or is_loop { return @rows.add(ids[..length], is_loop, edit @places) }
-  @places[ids[0]] = unlinked
-  @loose.push(ids[0])
+  prove ids[..length] == keys and @nodes.is_placed(was.places)
+  if length > 1 or is_loop {
+    @rows.add(ids[..length], is_loop, edit @places)
+  } else {
+    @places[ids[0]] = unlinked
+    @loose.push(ids[0])
+  }
+
+  prove only_moved(was.places, @places, keys)
+  proof nodes.rows_may_move(@nodes, was.places, @places)
+  proof_only(Home { row: @places[keys[0]], root: empty })
+}
+
+inline fn Links.add_links(edit self, count: Int) {
+  spec was = old self
+  proved require @is_consistent()
+  claim @is_consistent()
+    and identical(self, Links { ..was, size: @size })
+    and @size == was.size + count
+  claim @keeps_trees(was, (empty, empty), (empty, empty))
+
+  @size += count
+  prove every id: Id { @stores(id) } by { prove was.stores(id) }
 }
 
 fn Links.split(edit self, tree: Tree, count: Int) -> (Tree, Tree) {
-  @nodes.split(tree, count, edit @places)
+  spec was = old self
+  spec keys = was.nodes.keys(tree)
+  proved require @is_consistent() and @holds(tree) and 0 <= count <= keys.size
+  claim @is_consistent()
+    and @keeps_trees(was, (tree, tree), result)
+    and are_apart(result.0, result.1)
+  claim @holds(result.0) and @nodes.keys(result.0) == keys[..count]
+  claim @holds(result.1) and @nodes.keys(result.1) == keys[count..]
+
+  parts = @nodes.split(tree, count, edit @places)
+  proof only_trees_change(was, self, (tree, tree), parts)
+  parts
 }
 
 fn Links.split_twice(edit self, tree: Tree, low: Int, high: Int) -> (Tree, Tree, Tree) {
+  spec was = old self
+  spec keys = was.nodes.keys(tree)
+  proved require @is_consistent() and @holds(tree) and 0 <= low <= high <= keys.size
+  claim @is_consistent() and are_apart(result.0, result.1)
+  claim are_apart(result.0, result.2) and are_apart(result.1, result.2)
+  claim @holds(result.0) and @nodes.keys(result.0) == keys[..low]
+  claim @holds(result.1) and @nodes.keys(result.1) == keys[low..high]
+  claim @holds(result.2) and @nodes.keys(result.2) == keys[high..]
+
   (head, back) = @split(tree, high)
   (front, middle) = @split(head, low)
   (front, middle, back)
 }
 
-fn Links.join(edit self, front: Tree, back: Tree) -> Tree { @nodes.join(front, back, edit @places) }
+inline fn Links.insert(edit self, tree: Tree, at: Int, middle: Tree) -> Tree {
+  spec keys = (old @nodes).keys(tree)
+  spec more = (old @nodes).keys(middle)
+  proved require @is_consistent() and @holds(tree) and @holds(middle) and are_apart(middle, tree)
+  proved require 0 <= at <= keys.size and keys.size + more.size <= nodes.max_keys
+  claim @is_consistent()
+    and @holds(result)
+    and @nodes.keys(result) == keys[..at] + more + keys[at..]
 
-// The key at a position in a key's sequence.
-pub spec fn Links.id_at(self, spot: Spot, position: Int) -> Id {
-  if spot.is_in_row() { @rows.id_at(spot.row, position) } else { @nodes.id_at(spot.root, position) }
+  (front, back) = @split(tree, at)
+  @join(@join(front, middle), back)
 }
 
-// Whether each key has a link, and is where its place says, in a sequence that's well formed.
-pub spec fn Links.is_valid(self) -> Bool {
-  @loose.is_empty() and @rows.is_valid() and @nodes.is_valid() and every id, place in @places {
-    if place.is_in_row() {
-      @rows.holds(place, Id(id), @places)
-    } else {
-      @nodes.holds(place, Id(id), @places) and @spot(Id(id)).length > rows.max_length
-    }
-  }
+fn Links.join(edit self, front: Tree, back: Tree) -> Tree {
+  spec was = old self
+  spec keys = was.nodes.keys(front) + was.nodes.keys(back)
+  proved require @is_consistent() and @holds(front) and @holds(back) and are_apart(front, back)
+  proved require keys.size <= nodes.max_keys
+  claim @is_consistent() and @keeps_trees(was, (front, back), (result, result))
+  claim @holds(result) and @nodes.keys(result) == keys
+
+  whole = @nodes.join(front, back, edit @places)
+  proof only_trees_change(was, self, (front, back), (whole, whole))
+  whole
 }

@@ -328,7 +328,12 @@ internal fn Nodes.remove_leaf(edit self, leaf: Tree, edit ids: [Id]) {
   spec was = old self
   proved require @is_wired() and @is_root(leaf)
   claim @is_wired() and @keeps_places(was) and @keeps_roots(was, leaf, leaf)
-  claim ids == was.keys(leaf) and not @is_live(leaf)
+  claim ids == was.keys(leaf)
+  claim every places: List<Place> {
+    if was.is_placed(places) {
+      every id in ids { id < places.size and not @has_place(places[id]) }
+    }
+  }
 
   start = @start(leaf)
   for at, edit id in ids {
@@ -339,6 +344,13 @@ internal fn Nodes.remove_leaf(edit self, leaf: Tree, edit ids: [Id]) {
 
   prove @is_sound(leaf)
   @discard(leaf)
+  prove every places: List<Place> {
+    if was.is_placed(places) {
+      every id in ids { id < places.size and not @has_place(places[id]) }
+    }
+  } by {
+    leaf_is_placed(was, leaf, places)
+  }
 }
 
 // Gives a key the id of one that isn't in a tree, and swaps their places.
@@ -549,21 +561,23 @@ fn Nodes.start_in_parent(self, child: Tree) -> u32 { @start(child) +% @views[chi
 inline fn Nodes.slot_at(self, tree: Tree, position: Int) -> u32 {
   proved require @is_wired() and @is_live(tree) and @height(tree) > 0
   proved require 0 <= position < @size(tree)
+  claim terminates
+  claim never panics
   claim @covers(tree, @index_of(tree, result), position)
 
-  prove @is_sound(tree)
+  prove @is_laid_out() and @is_sound(tree)
   start = @start(tree)
   proof guess_is_in_range(position, @child_count(tree), @size(tree))
   var slot = u32.wrap(position * @child_count(tree) / @size(tree)) -% @slot_end(tree.reversed())
-  while @start_in_parent(@child(tree, slot)) -% start > position {
+  loop {
     invariant @index_of(tree, slot) < @child_count(tree)
     decreases @index_of(tree, slot)
 
     proof slot_is_indexed(self, tree, slot)
+    if @start_in_parent(@child(tree, slot)) -% start <= position { break }
     slot -%= 1
   }
 
-  proof slot_is_indexed(self, tree, slot)
   loop {
     invariant @index_of(tree, slot) < @child_count(tree)
     invariant @offset(tree, @index_of(tree, slot)) <= position
@@ -589,6 +603,7 @@ inline fn Nodes.children_within(self, tree: Tree, keys: Int) -> Int {
 }
 
 internal inline fn Nodes.locate(self, place: Place) -> Location {
+  claim never panics
   claim if @walk_from(place) is some(found) { result == found }
 
   leaf = Tree { code: place.leaf() }
@@ -612,15 +627,16 @@ internal inline fn Nodes.locate(self, place: Place) -> Location {
 // The key at a position in a tree.
 internal fn Nodes.id_at(self, tree: Tree, position: Int) -> Id {
   proved require @is_wired() and @is_root(tree) and 0 <= position < @keys(tree).size
+  claim never panics
   claim result == @keys(tree)[position]
 
-  prove @is_sound(tree)
+  proof is_in_range(self, tree)
   var at = tree, coordinate = @start(tree) +% u32(position)
   for _depth in 0..@height(tree) {
     invariant @is_live(at) and @height(at) == @height(tree) - _depth
     invariant @keys(at).get(coordinate -% @start(at)) == @keys(tree)[position]
 
-    prove @is_sound(at)
+    proof is_in_range(self, at)
     spec (parent, inside) = (at, coordinate -% @start(at))
     slot = @slot_at(at, coordinate -% @start(at))
     proof slot_is_indexed(self, at, slot)
@@ -629,12 +645,18 @@ internal fn Nodes.id_at(self, tree: Tree, position: Int) -> Id {
     prove coordinate -% @start(at) == inside - @offset(parent, @index_of(parent, slot))
   }
 
-  prove @is_sound(at) and @key_at(at, coordinate -% @start(at)) == @keys(tree)[position]
+  proof is_in_range(self, at)
+  prove @key_at(at, coordinate -% @start(at)) == @keys(tree)[position]
   @id(at, coordinate)
 }
 
 // Starts fetching the ids around a place, while the walk up its tree finds which way they run.
 internal inline fn Nodes.prefetch(self, place: Place) {
+  proved require @is_wired() and @has_place(place)
+  claim never panics
+
+  prove @is_laid_out()
+
   @rings[place.leaf() >> 1].prefetch(Int(place.coordinate()) & (width - 1))
 }
 
@@ -643,6 +665,7 @@ internal fn Nodes.prefetch_leaf(self, place: Place) { @rings.prefetch(place.leaf
 // The key that many steps from a place, if it's in the same leaf.
 internal inline fn Nodes.id_in_leaf(self, leaf: Tree, place: Place, steps: Int) -> Id? {
   proved require @is_wired() and @has_place(place)
+  claim never panics
   claim if result is some(id) {
     @leaf_key(place, if leaf.is_backward() { -steps } else { steps }) == id
   }
@@ -661,6 +684,7 @@ internal inline fn Nodes.id_in_leaf(self, leaf: Tree, place: Place, steps: Int) 
 // Whether a place is the first or the last in its leaf.
 internal fn Nodes.is_at_leaf_end(self, place: Place) -> Bool {
   proved require @is_wired() and @has_place(place)
+  claim never panics
   claim if @leaf_key(place, -1) is none or @leaf_key(place, 1) is none { result }
 
   prove @is_sound(Tree { code: place.leaf() })
@@ -672,6 +696,7 @@ internal fn Nodes.is_at_leaf_end(self, place: Place) -> Bool {
 // The key at a tree's back.
 internal fn Nodes.last_id(self, tree: Tree) -> Id {
   proved require @is_wired() and @is_tree(tree)
+  claim never panics
   claim result == @keys(tree).last()
 
   var at = tree
@@ -690,6 +715,7 @@ internal fn Nodes.last_id(self, tree: Tree) -> Id {
 // Adds a tree's keys to a list, in order.
 internal fn Nodes.list(self, tree: Tree, edit ids: List<Id>) {
   proved require @is_wired() and @is_live(tree)
+  claim terminates
   claim ids == old ids + @keys(tree)
   decreases @height(tree)
 
@@ -712,39 +738,8 @@ internal fn Nodes.list(self, tree: Tree, edit ids: List<Id>) {
     invariant (old ids).is_prefix_of(ids)
 
     prove @holds_child(tree, at) and (at == 0 or @are_in_order(tree, at - 1, at))
+
+    // allow(deep-input): each call goes a level down a balanced tree
     @list(@child(tree, u32(at) -% @slot_end(tree.reversed())), edit ids)
   }
-}
-
-internal spec fn Nodes.is_valid(self) -> Bool {
-  @views.size == 2 * @rings.size
-    and (@views.is_empty() or @size(empty) == 0)
-    and @unused.all(tree => 2 <= tree.code < @views.size)
-}
-
-// Whether this key is at this place, and the ways up and down its tree agree on its position and
-// on those of its neighbors.
-internal spec fn Nodes.holds(self, place: Place, id: Id, places: [Place]) -> Bool {
-  Location { root, position, .. } = @location(place) else return false
-  position < @size(root)
-    and @id_at(root, position) == id
-    and every near in max(position - 1, 0)..min(position + 2, @size(root)) {
-      places.get(@id_at(root, near)) is some(other)
-        and @location(other) is some(found)
-        and found.root == root
-        and found.position == near
-    }
-}
-
-spec fn Nodes.location(self, place: Place) -> Location? {
-  if place.is_in_row() or not @leads_to_root(Tree { code: place.leaf() }, height: 0) { return none }
-  @locate(place)
-}
-
-spec fn Nodes.leads_to_root(self, tree: Tree, height: Int) -> Bool {
-  decreases max(0, 256 - height)
-
-  if not 2 <= tree.code < @views.size or @height(tree) != height { return false }
-  parent = @views[tree.code].parent
-  parent.code >= open_mark.code or @leads_to_root(parent, height + 1)
 }

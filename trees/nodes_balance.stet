@@ -36,6 +36,7 @@ fn Nodes.divide(
   spec was = old self
   proved require @is_valid_for(places) and @is_root(tree) and height == @height(tree)
   proved require 0 < count < @keys(tree).size
+  claim terminates
   claim @is_valid_for(places) and keeps_rows(old places, places)
   claim @are_level(result.0, result.1) and @height(result.0) == height
   claim @keys(result.0) == was.keys(tree)[..count] and @keys(result.1) == was.keys(tree)[count..]
@@ -64,6 +65,7 @@ fn Nodes.divide(
       prove @keys(child).size > missing and @keeps_root(poured, moved)
       spec popped = self
 
+      // allow(deep-input): each call goes a level down a balanced tree
       (front, back) = @divide(child, height - 1, @size(child) - missing, edit places)
       prove @keeps_roots(was, tree, tree)
         and @keeps_root(popped, kept)
@@ -205,6 +207,7 @@ fn Nodes.attach(
   proved require @is_valid_for(places) and @is_tree(tall) and @is_tree(low) and are_apart(tall, low)
   proved require height == @height(tall) and low_height == @height(low) and low_height <= height
   proved require @keys(tall).size + @keys(low).size <= max_keys
+  claim terminates
   claim @is_valid_for(places) and keeps_rows(old places, places)
   claim @has_joined(was, tall, low, result.0, result.1)
   decreases height
@@ -213,6 +216,7 @@ fn Nodes.attach(
 
   child = @pop(tall)
 
+  // allow(deep-input): each call goes a level down a balanced tree
   (first, second) = @attach(child, height - 1, low, low_height, edit places)
   @push(tall, first)
   if second.is_empty() { return (tall, empty) }
@@ -237,6 +241,7 @@ fn Nodes.zip(
   spec was = old self
   proved require @is_valid_for(places) and @is_tree(front) and @is_tree(back)
   proved require @are_level(front, back) and height == @height(front)
+  claim terminates
   claim @is_valid_for(places) and keeps_rows(old places, places)
   claim @has_joined(was, front, back, result.0, result.1)
   decreases (height, 1)
@@ -261,6 +266,7 @@ inline fn Nodes.zip_children(edit self, front: Tree, back: Tree, below: Int, edi
   spec was = old self
   proved require @is_valid_for(places) and @is_tree(front) and @is_tree(back)
   proved require @are_level(front, back) and below + 1 == @height(front) and below >= 0
+  claim terminates
   claim @is_valid_for(places) and keeps_rows(old places, places) and @keeps_roots(was, front, back)
   claim @is_still_root(was, front) and @is_still_root(was, back) and @is_tree(front)
   claim @keys(front) + @keys(back) == was.keys(front) + was.keys(back)
@@ -273,6 +279,8 @@ inline fn Nodes.zip_children(edit self, front: Tree, back: Tree, below: Int, edi
   prove @keeps_root(popped, front) and @keeps_root(popped, last)
   prove @is_open_between(was, front, back, last, next, places)
   spec opened = self
+
+  // allow(deep-input): each call goes a level down a balanced tree
   var pair = @zip(last, next, below, edit places)
   proof stays_open(was, opened, self, front, back, last, next, pair, old places, places)
 

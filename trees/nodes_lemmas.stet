@@ -3,7 +3,7 @@
 part of nodes
 
 // What callers need to know of a tree, without looking inside it.
-proof fn root_is_paired<width>(nodes: Nodes<width>, tree: Tree) {
+internal proof fn root_is_paired<width>(nodes: Nodes<width>, tree: Tree) {
   about nodes.is_wired(), nodes.keys(tree)
 
   require nodes.is_wired()
@@ -21,6 +21,12 @@ proof fn root_is_paired<width>(nodes: Nodes<width>, tree: Tree) {
   }
 
   if nodes.is_root(tree) { prove nodes.is_sound(tree) }
+}
+
+proof fn is_in_range<width>(nodes: Nodes<width>, tree: Tree) {
+  require nodes.is_wired() and nodes.is_live(tree)
+  claim tree.reversed().code < nodes.views.size and tree.node() < nodes.rings.size
+  claim nodes.is_sound(tree)
 }
 
 proof fn keys_mirror<width>(nodes: Nodes<width>, leaf: Tree, position: Int) {
@@ -298,6 +304,22 @@ proof fn stays_placed<width>(was: Nodes<width>, now: Nodes<width>, a: Tree, b: T
     if was.is_placed(places) { now.is_placed(places) }
   } by {
     placed_again(was, now, a, b, places, places)
+  }
+}
+
+// Keys that aren't in leaves may be given any places.
+internal proof fn rows_may_move<width>(nodes: Nodes<width>, before: [Place], after: [Place]) {
+  require nodes.is_valid_for(before)
+  require every id, place in before { after.get(id) == place or not nodes.has_place(place) }
+  claim nodes.is_placed(after)
+
+  prove every leaf: Tree {
+    if nodes.is_live(leaf) and nodes.height(leaf) == 0 { nodes.places_keys(leaf, after) }
+  } by {
+    leaf_is_placed(nodes, leaf, before)
+    prove every at, id in nodes.keys(leaf) { nodes.has_place(before[id]) } by {
+      walk_passes(nodes, before, leaf, at)
+    }
   }
 }
 

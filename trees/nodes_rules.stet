@@ -197,7 +197,7 @@ spec fn Nodes.places_keys(self, leaf: Tree, places: [Place]) -> Bool {
   every at, id in @keys(leaf) { id < places.size and places[id] == @place_at(leaf, at) }
 }
 
-spec fn Nodes.is_placed(self, places: [Place]) -> Bool {
+internal spec fn Nodes.is_placed(self, places: [Place]) -> Bool {
   opaque
 
   every leaf: Tree {
@@ -249,7 +249,7 @@ internal spec fn Nodes.keeps_roots(self, was: Nodes<width>, a: Tree, b: Tree) ->
   }
 }
 
-spec fn Nodes.keeps_root(self, was: Nodes<width>, tree: Tree) -> Bool {
+internal spec fn Nodes.keeps_root(self, was: Nodes<width>, tree: Tree) -> Bool {
   @is_root(tree)
     and @keys(tree) == was.keys(tree)
     and @views.get(tree.code) == was.views.get(tree.code)

@@ -152,6 +152,16 @@ proof fn walk_passes<width>(nodes: Nodes<width>, places: [Place], tree: Tree, po
   }
 }
 
+// A tree has no key that's in a row.
+internal proof fn keys_are_placed<width>(nodes: Nodes<width>, places: [Place], tree: Tree) {
+  require nodes.is_valid_for(places) and nodes.is_root(tree)
+  claim every id in nodes.keys(tree) { id < places.size and not places[id].is_in_row() }
+
+  prove every at, id in nodes.keys(tree) { nodes.has_key(places, id) } by {
+    walk_passes(nodes, places, tree, at)
+  }
+}
+
 // Whether the walk from a place finds this position in this chain, and knows which way its leaf
 // runs.
 internal spec fn Nodes.is_at(self, place: Place, root: Tree, position: Int, is_loop: Bool) -> Bool {
@@ -167,8 +177,8 @@ internal spec fn Nodes.is_at(self, place: Place, root: Tree, position: Int, is_l
     }
 }
 
-internal proof fn key_is_found(
-  nodes: Nodes<128>,
+internal proof fn key_is_found<width>(
+  nodes: Nodes<width>,
   places: [Place],
   root: Tree,
   position: Int,

@@ -331,23 +331,3 @@ fn Rows.add_line(edit self, kind: Int) {
 }
 
 pub fn out_of_cells() -> never { panic("the rows have run out of cells") }
-
-pub spec fn Rows.is_valid(self) -> Bool {
-  @cells.size >= max_length
-    and @cells.size % max_length == 0
-    and every kind in 1..kinds { @free[kind] == 0 or @is_in_table(@free[kind], kind) }
-}
-
-spec fn Rows.is_in_table(self, start: Int, kind: Int) -> Bool {
-  1 <= kind < kinds and max_length <= start < @cells.size and start % (1 << kind) == 0
-}
-
-// Whether this key is at this place, in a row whose other keys agree.
-pub spec fn Rows.holds(self, place: Place, id: Id, places: [Place]) -> Bool {
-  place.position() < place.length()
-    and @is_in_table(place.start(), kind_of(place))
-    and @cells[place.start() + place.position()] == id
-    and every position, member in @cells[place.start()..place.start() + place.length()] {
-      places.get(member) == place.at(u8(position))
-    }
-}

@@ -116,7 +116,7 @@ pub spec fn Rows.knows(self, places: [Place], id: Id) -> Bool {
       or (@lists(place.at(0), @keys(place), places) and @keys(place).get(place.position()) == id))
 }
 
-spec fn Rows.keeps_row(self, was: Rows, row: Place) -> Bool {
+pub spec fn Rows.keeps_row(self, was: Rows, row: Place) -> Bool {
   @has(row) and @keys(row) == was.keys(row)
 }
 

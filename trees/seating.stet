@@ -10,7 +10,7 @@ pub spec data Seat { keys: List<Id>, position: Int, is_loop: Bool }
 
 pub spec data Seating { seats: List<Seat> }
 
-spec fn no_seat() -> Seat { Seat { keys: [], position: 0, is_loop: false } }
+pub spec fn no_seat() -> Seat { Seat { keys: [], position: 0, is_loop: false } }
 
 pub spec fn Seating.seat(self, id: Id) -> Seat { @seats.get(id) else no_seat() }
 
@@ -307,4 +307,43 @@ pub proof fn distance_is_a_jump(seating: Seating, from: Id, to: Id, steps: Int) 
   knows_its_seat(seating, from)
   chains_are_apart(seating, from, to)
   wraps_around(seating.position(from) + steps, seating.length(from))
+}
+
+pub proof fn links_stay_in_chain(seating: Seating, id: Id) {
+  about seating.is_sound(), seating.next(id)
+
+  require seating.is_sound()
+
+  claim if seating.next(id) is some(next) {
+    next < seating.seats.size and seating.previous(next) == id
+  }
+
+  if seating.next(id) is some(next) {
+    is_one_to_one(seating, id, next)
+    knows_its_seat(seating, next)
+  }
+}
+
+pub proof fn links_come_from_chain(seating: Seating, id: Id) {
+  about seating.is_sound(), seating.previous(id)
+
+  require seating.is_sound()
+
+  claim if seating.previous(id) is some(from) {
+    from < seating.seats.size and seating.next(from) == id
+  }
+
+  if seating.previous(id) is some(from) {
+    is_one_to_one(seating, from, id)
+    knows_its_seat(seating, from)
+  }
+}
+
+pub proof fn steps_once(seating: Seating, id: Id) {
+  require seating.is_sound() and seating.is_seated(id)
+  claim seating.jump(id, 1) == seating.next(id) and seating.jump(id, -1) == seating.previous(id)
+
+  jumps_by_links(seating, id, 0)
+  jumps_by_links(seating, id, 1)
+  jumps_by_links(seating, id, -1)
 }

@@ -116,6 +116,7 @@ pub proof fn link_is_added(was: Seating, from: Id, to: Id) {
   require was.is_full() and was.are_free(from, to)
 
   claim now.reseats(was, 1, was.are_together(from, to)) and now.has_linked(was, from, to)
+  claim was.are_together(from, to) or are_distinct(was.chain(from) + was.chain(to))
   claim every id: Id {
     now.is_unlinked(id) == (was.is_unlinked(id) and id != from and id != to)
   }
@@ -261,6 +262,23 @@ pub proof fn chain_is_rearranged(was: Seating, id: Id, change: Change) {
   } by {
     chains_are_apart(was, id, other)
     prove now.has_moved(was, id, change, other)
+  }
+}
+
+pub proof fn nothing_moves(seating: Seating, id: Id, change: Change) {
+  require seating.is_full() and seating.is_seated(id) and change.fits(seating.length(id))
+  require change is :rotation(low, middle, high) and (low == middle or middle == high)
+  claim seating.rearranged(id, change) == seating
+
+  keys = seating.chain(id)
+  prove change.applied(keys) == keys
+  knows_its_seat(seating, id)
+  chain_is_unseated(seating, id)
+  chain_is_seated(seating.without(id), keys, seating.is_loop(id))
+  now = seating.rearranged(id, change)
+  prove every at, seat in now.seats { seat == seating.seats[at] } by {
+    chains_are_apart(seating, id, Id(at))
+    prove now.seat(Id(at)) == seating.seat(Id(at))
   }
 }
 
@@ -603,6 +621,7 @@ proof fn run_is_inserted(was: Seating, anchor: Id, is_after: Bool, run: [Id]) {
   require was.is_sound() and was.is_seated(anchor) and was.can_seat(run) and run.size > 0
 
   claim now.is_sound() and now.seats.size == was.seats.size and now.link_count() == was.link_count()
+  claim are_distinct(was.chain_with(anchor, was.position(anchor) + Int(is_after), run))
   claim every id: Id {
     if was.is_seated(id) { now.has_inserted(was, anchor, is_after, run, id) }
   }
@@ -659,6 +678,12 @@ pub proof fn run_is_spliced(
   require was.is_seated(anchor) and not was.are_together(first, anchor)
 
   claim now.reseats(was, 1 - was.links_lost(first, length), may_close: false)
+  claim are_distinct(
+    was.detached(first, length)
+      .chain_with(anchor, was.position(anchor) + Int(is_after), was.divided(first, length).0)
+  )
+  claim was.divided(first, length).0.size == length
+    and was.detached(first, length).seat(anchor) == was.seat(anchor)
   claim now.has_spliced(was, first, last, anchor, is_after)
 
   run_is_detached(was, first, last, length)
