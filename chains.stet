@@ -672,7 +672,7 @@ inline fn Chains.spots(self, a: K, b: K) -> (Spot, Spot)? {
       and id_in(@keys, b) == end.id
       and start == @links.spot_of(start.id)
       and end == @links.spot_of(end.id)
-      and start.distance(end) == @links.seating.distance(start.id, end.id)
+      and start.steps_to(end) == @links.seating.distance(start.id, end.id)
   }
 
   (a_id, b_id) = (try @id_of(a), try @id_of(b))

@@ -48,6 +48,8 @@ fn Spot.shares_chain(self, other: Spot) -> Bool {
 
 // How many links lead from one key to another, if they're in the same chain.
 pub inline fn Spot.distance(self, to: Spot) -> Int? {
+  claim result == @steps_to(to)
+
   if not @shares_chain(to) { return none }
   steps = to.position - @position
   steps + @length * Int((steps < 0) & @is_loop)

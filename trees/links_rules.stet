@@ -22,6 +22,12 @@ pub spec fn Links.spot_of(self, id: Id) -> Spot {
   }
 }
 
+pub spec fn Spot.steps_to(self, to: Spot) -> Int? {
+  if not @shares_chain(to) { return none }
+  steps = to.position - @position
+  if steps < 0 and @is_loop { steps + @length } else { steps }
+}
+
 // Whether a spot is still true of its key.
 pub spec fn Links.describes(self, spot: Spot) -> Bool {
   @seating.is_seated(spot.id)
@@ -173,7 +179,7 @@ proof fn is_held_both_ways(links: Links, tree: Tree) {
 
 proof fn tree_is_held(links: Links, tree: Tree) {
   require links.is_consistent() and links.holds(tree)
-  claim links.nodes.size(tree) == links.nodes.keys(tree).size and links.nodes.is_piece(tree)
+  claim links.nodes.size_of(tree) == links.nodes.keys(tree).size and links.nodes.is_piece(tree)
   claim every id in links.nodes.keys(tree) {
     id < links.places.size and not links.places[id].is_in_row() and not links.seating.is_seated(id)
   }
@@ -205,7 +211,7 @@ proof fn place_is_known(links: Links, id: Id) {
   } else {
     links.nodes.has_key(links.places, id)
       and links.nodes.is_at(links.places[id], home.root, seat.position, seat.is_loop)
-      and links.nodes.size(home.root) == seat.keys.size
+      and links.nodes.size_of(home.root) == seat.keys.size
       and not links.seating.is_unlinked(id)
   }
 
@@ -256,7 +262,7 @@ proof fn spots_agree(links: Links, a: Id, b: Id) {
 pub proof fn distance_is_known(links: Links, a: Id, b: Id) {
   require links.is_consistent() and links.seating.is_seated(a) and links.seating.is_seated(b)
   claim links.describes(links.spot_of(a)) and links.describes(links.spot_of(b))
-  claim links.spot_of(a).distance(links.spot_of(b)) == links.seating.distance(a, b)
+  claim links.spot_of(a).steps_to(links.spot_of(b)) == links.seating.distance(a, b)
   claim if links.seating.distance(a, b) is some(steps) and steps >= 0 {
     run = Run { start: links.spot_of(a), length: steps + 1 }
     steps < nodes.max_keys and links.last_of(run) == b and links.has_run(run)

@@ -93,8 +93,8 @@ inline fn Nodes.add(edit self, height: Int) -> Tree {
   spec was = old self
   proved require @is_wired()
   claim @is_wired() and @keeps_places(was) and @keeps_roots(was, empty, empty)
-  claim @is_root(result) and not was.is_live(result) and @height(result) == height
-  claim @keys(result).is_empty() and @start(result) == 0
+  claim @is_root(result) and not was.is_live(result) and @height_of(result) == height
+  claim @keys(result).is_empty() and @start_of(result) == 0
 
   tree = @unused.pop() else @grow()
   prove 2 <= tree.code < @views.size and not was.is_live(tree) and was.role(tree) is not :below
@@ -190,25 +190,27 @@ inline fn Nodes.resize(edit self, tree: Tree, keys: Int, children: Int) {
 
 inline fn Nodes.pop(edit self, tree: Tree) -> Tree {
   spec was = old self
-  proved require @is_wired() and @is_root(tree) and @height(tree) > 0 and @size(tree) > 0
+  proved require @is_wired() and @is_root(tree) and @height_of(tree) > 0 and @size_of(tree) > 0
   claim @is_wired() and @keeps_places(was) and @keeps_roots(was, tree, tree)
-  claim @is_still_root(was, tree) and @child_count(tree) == was.child_count(tree) - 1
-  claim result == was.kid(tree, @child_count(tree)) and not was.is_root(result)
-  claim @is_tree(result) and @height(result) == @height(tree) - 1 and @has_body_of(was, result)
+  claim @is_still_root(was, tree) and @kid_count(tree) == was.kid_count(tree) - 1
+  claim result == was.kid(tree, @kid_count(tree)) and not was.is_root(result)
+  claim @is_tree(result)
+    and @height_of(result) == @height_of(tree) - 1
+    and @has_body_of(was, result)
   claim @keys(tree) + @keys(result) == was.keys(tree)
-  claim every index in 0..@child_count(tree) {
+  claim every index in 0..@kid_count(tree) {
     @kid(tree, index) == was.kid(tree, index)
       and @fill(@kid(tree, index)) == was.fill(was.kid(tree, index))
   }
 
   child = @last_child(tree)
-  spec count = was.child_count(tree) - 1
+  spec count = was.kid_count(tree) - 1
   proof last_child_is_held(was, tree)
   @resize(tree, -@size(child), -1)
   @contents = proof_only(@with_keys(tree, @keys(tree)[..was.offset(tree, count)]))
   @roles = proof_only(@roles.with_item_at(child.node(), :top))
   prove @is_laid_out()
-  prove @size(tree) == was.offset(tree, count) and @child_count(tree) == count
+  prove @size_of(tree) == was.offset(tree, count) and @kid_count(tree) == count
   proof stays_sound_when_cut(was, self, tree)
   prove @changes_only(was, tree, tree)
   proof stays_wired(was, self, tree, tree)
@@ -223,11 +225,11 @@ inline fn Nodes.pop(edit self, tree: Tree) -> Tree {
 // Adds a child at the back of a branch that has room.
 inline fn Nodes.push(edit self, tree: Tree, child: Tree) {
   spec was = old self
-  proved require @is_wired() and @is_root(tree) and @child_count(tree) < width
-  proved require @is_tree(child) and @height(child) == @height(tree) - 1
+  proved require @is_wired() and @is_root(tree) and @kid_count(tree) < width
+  proved require @is_tree(child) and @height_of(child) == @height_of(tree) - 1
   proved require @keys(tree).size + @keys(child).size <= max_keys
   claim @is_wired() and @keeps_places(was) and @keeps_roots(was, tree, child)
-  claim @is_still_root(was, tree) and @child_count(tree) == was.child_count(tree) + 1
+  claim @is_still_root(was, tree) and @kid_count(tree) == was.kid_count(tree) + 1
   claim @keys(tree) == was.keys(tree) + was.keys(child)
 
   @rings[tree.node()][cell<width>(tree, @slot_end(tree))] = child.within(tree).code
@@ -236,18 +238,18 @@ inline fn Nodes.push(edit self, tree: Tree, child: Tree) {
   @contents = proof_only(@with_keys(tree, @keys(tree) + @keys(child)))
   @roles = proof_only(@roles.with_item_at(child.node(), :below))
   proof {
-    count = was.child_count(tree)
+    count = was.kid_count(tree)
     prove was.is_sound(tree) and was.is_sound(child)
     prove @is_laid_out()
     prove @changes_only(was, tree, child) and @has_body_of(was, child)
-    prove @child_count(tree) == count + 1 and @is_paired(tree)
+    prove @kid_count(tree) == count + 1 and @is_paired(tree)
     prove every index in 0..count { @kid(tree, index) == was.kid(tree, index) }
     prove every index in 0..count { @is_kept(was, was.kid(tree, index)) } by {
       prove was.holds_child(tree, index)
     }
 
     prove @kid(tree, count) == child
-    prove @offset(tree, count) == was.size(tree)
+    prove @offset(tree, count) == was.size_of(tree)
     prove @holds_child(tree, count)
     stays_sound_when_grown(was, self, tree)
     stays_sound(was, self, child)
@@ -372,10 +374,10 @@ internal fn Nodes.rename(edit self, from: Id, to: Id, edit places: [Place]) {
     prove @is_laid_out()
     prove every tree: Tree {
       if @is_live(tree) {
-        @is_sound(tree) and (@height(tree) > 0 or @places_keys(tree, places))
+        @is_sound(tree) and (@height_of(tree) > 0 or @places_keys(tree, places))
       }
     } by {
-      if @height(tree) > 0 {
+      if @height_of(tree) > 0 {
         renamed_branch_is_sound(was, self, tree, from, to)
       } else {
         renamed_leaf_is_sound(was, self, tree, from, to, old places)
@@ -395,7 +397,7 @@ inline fn Nodes.pour(
   edit places: [Place],
 ) {
   spec was = old self
-  proved require @is_valid_for(places) and @can_pour(from, to, count) and height == @height(from)
+  proved require @is_valid_for(places) and @can_pour(from, to, count) and height == @height_of(from)
   claim @is_valid_for(places)
     and keeps_rows(old places, places)
     and @has_poured(was, from, to, count)
@@ -409,14 +411,14 @@ inline fn Nodes.pour(
 
 fn Nodes.pour_keys(edit self, from: Tree, to: Tree, count: Int, edit places: [Place]) {
   spec was = old self
-  proved require @is_valid_for(places) and @can_pour(from, to, count) and @height(from) == 0
+  proved require @is_valid_for(places) and @can_pour(from, to, count) and @height_of(from) == 0
   claim @is_valid_for(places)
     and keeps_rows(old places, places)
     and @has_poured(was, from, to, count)
 
   spec before = places
   spec moved = @keys(from.reversed())[..count]
-  spec size = @size(to)
+  spec size = @size_of(to)
   proof leaf_is_placed(was, from.reversed(), places)
   proof leaf_is_placed(was, to, places)
   var source = from.forward(@end(from) -% 1), target = to.forward(@end(to))
@@ -450,7 +452,7 @@ fn Nodes.pour_keys(edit self, from: Tree, to: Tree, count: Int, edit places: [Pl
   proof {
     prove @is_laid_out()
     prove @changes_only(was, from, to)
-    prove @start(from) == was.start(from) and @start(to) == was.start(to)
+    prove @start_of(from) == was.start_of(from) and @start_of(to) == was.start_of(to)
     prove @is_paired(from) and @is_paired(to)
     leaf_is_placed(was, from, before)
     prove every at, id in @keys(from) { @key_at(from, at) == id } by {
@@ -472,18 +474,18 @@ fn Nodes.pour_keys(edit self, from: Tree, to: Tree, count: Int, edit places: [Pl
 fn Nodes.pour_children(edit self, from: Tree, to: Tree, count: Int) {
   spec was = old self
   spec back = from.reversed()
-  proved require @is_wired() and @can_pour(from, to, count) and @height(from) > 0
+  proved require @is_wired() and @can_pour(from, to, count) and @height_of(from) > 0
   claim @is_wired() and @keeps_places(was) and @has_poured(was, from, to, count)
-  claim if count < was.child_count(from) {
+  claim if count < was.kid_count(from) {
     @keys(to).size == was.keys(to).size + was.offset(back, count)
-      and @keys(@kid(from, @child_count(from) - 1)).size == was.keys(was.kid(back, count)).size
+      and @keys(@kid(from, @kid_count(from) - 1)).size == was.keys(was.kid(back, count)).size
   }
 
   prove was.is_sound(from) and was.is_sound(back) and was.is_sound(to)
   if count == 0 {
-    proof if 0 < was.child_count(from) {
+    proof if 0 < was.kid_count(from) {
       prove was.holds_child(back, 0)
-      child_mirrors(was, back, was.child_count(from) - 1)
+      child_mirrors(was, back, was.kid_count(from) - 1)
     }
 
     return
@@ -512,8 +514,8 @@ fn Nodes.pour_children(edit self, from: Tree, to: Tree, count: Int) {
 inline fn Nodes.move_children(edit self, from: Tree, to: Tree, count: Int) -> Tree {
   spec was = old self
   spec back = from.reversed()
-  spec had = was.child_count(to)
-  proved require @is_wired() and @can_pour(from, to, count) and @height(from) > 0 and count > 0
+  spec had = was.kid_count(to)
+  proved require @is_wired() and @can_pour(from, to, count) and @height_of(from) > 0 and count > 0
   claim result == was.kid(back, count - 1).reversed() and @has_copied(was, from, to, count)
 
   parent = to.reversed()
@@ -522,8 +524,8 @@ inline fn Nodes.move_children(edit self, from: Tree, to: Tree, count: Int) -> Tr
   edit views = @views[..]
   @rings.edit_two(from.node(), to.node(), (sources, targets) => {
     for _done in 0..count {
-      invariant source == was.slot_end(from) -% u32.wrap(_done)
-        and target == was.slot_end(to) +% u32.wrap(_done)
+      invariant source == was.slot_end_of(from) -% u32.wrap(_done)
+        and target == was.slot_end_of(to) +% u32.wrap(_done)
       invariant _done == 0 or child == was.kid(back, _done - 1).reversed()
       invariant every at in 0..had {
         targets[was.kid_cell(to, at)] == was.kid(to, at).within(to).code
@@ -559,18 +561,18 @@ fn Nodes.start_in_parent(self, child: Tree) -> u32 { @start(child) +% @views[chi
 // The slot of the child that has the key at this position in a branch. Children differ in size by
 // no more than a few times, so this guesses as if they were equal, and then walks the rest.
 inline fn Nodes.slot_at(self, tree: Tree, position: Int) -> u32 {
-  proved require @is_wired() and @is_live(tree) and @height(tree) > 0
-  proved require 0 <= position < @size(tree)
+  proved require @is_wired() and @is_live(tree) and @height_of(tree) > 0
+  proved require 0 <= position < @size_of(tree)
   claim terminates
   claim never panics
   claim @covers(tree, @index_of(tree, result), position)
 
   prove @is_laid_out() and @is_sound(tree)
   start = @start(tree)
-  proof guess_is_in_range(position, @child_count(tree), @size(tree))
+  proof guess_is_in_range(position, @kid_count(tree), @size_of(tree))
   var slot = u32.wrap(position * @child_count(tree) / @size(tree)) -% @slot_end(tree.reversed())
   loop {
-    invariant @index_of(tree, slot) < @child_count(tree)
+    invariant @index_of(tree, slot) < @kid_count(tree)
     decreases @index_of(tree, slot)
 
     proof slot_is_indexed(self, tree, slot)
@@ -579,9 +581,9 @@ inline fn Nodes.slot_at(self, tree: Tree, position: Int) -> u32 {
   }
 
   loop {
-    invariant @index_of(tree, slot) < @child_count(tree)
+    invariant @index_of(tree, slot) < @kid_count(tree)
     invariant @offset(tree, @index_of(tree, slot)) <= position
-    decreases @child_count(tree) - @index_of(tree, slot)
+    decreases @kid_count(tree) - @index_of(tree, slot)
 
     proof slot_is_indexed(self, tree, slot)
     child = @child(tree, slot)
@@ -594,7 +596,10 @@ inline fn Nodes.slot_at(self, tree: Tree, position: Int) -> u32 {
 
 // How many of a branch's children are wholly among its last `keys` keys, which aren't all of them.
 inline fn Nodes.children_within(self, tree: Tree, keys: Int) -> Int {
-  proved require @is_wired() and @is_live(tree) and @height(tree) > 0 and 0 <= keys < @size(tree)
+  proved require @is_wired()
+    and @is_live(tree)
+    and @height_of(tree) > 0
+    and 0 <= keys < @size_of(tree)
   claim @covers(tree.reversed(), result, keys)
 
   prove @is_sound(tree)
@@ -633,20 +638,20 @@ internal fn Nodes.id_at(self, tree: Tree, position: Int) -> Id {
   proof is_in_range(self, tree)
   var at = tree, coordinate = @start(tree) +% u32(position)
   for _depth in 0..@height(tree) {
-    invariant @is_live(at) and @height(at) == @height(tree) - _depth
-    invariant @keys(at).get(coordinate -% @start(at)) == @keys(tree)[position]
+    invariant @is_live(at) and @height_of(at) == @height_of(tree) - _depth
+    invariant @keys(at).get(coordinate -% @start_of(at)) == @keys(tree)[position]
 
     proof is_in_range(self, at)
-    spec (parent, inside) = (at, coordinate -% @start(at))
+    spec (parent, inside) = (at, coordinate -% @start_of(at))
     slot = @slot_at(at, coordinate -% @start(at))
     proof slot_is_indexed(self, at, slot)
     at = @child(at, slot)
     coordinate -%= @views[at.code].shift
-    prove coordinate -% @start(at) == inside - @offset(parent, @index_of(parent, slot))
+    prove coordinate -% @start_of(at) == inside - @offset(parent, @index_of(parent, slot))
   }
 
   proof is_in_range(self, at)
-  prove @key_at(at, coordinate -% @start(at)) == @keys(tree)[position]
+  prove @key_at(at, coordinate -% @start_of(at)) == @keys(tree)[position]
   @id(at, coordinate)
 }
 
@@ -674,7 +679,7 @@ internal inline fn Nodes.id_in_leaf(self, leaf: Tree, place: Place, steps: Int) 
   forward = Tree { code: place.leaf() }
   coordinate = leaf.forward(leaf.forward(place.coordinate()) +% u32.wrap(steps))
   if coordinate -% @start(forward) >= @size(forward) { return none }
-  spec position = Int(coordinate -% @start(forward))
+  spec position = Int(coordinate -% @start_of(forward))
   prove @is_sound(forward)
   prove position == @leaf_position(place) + if leaf.is_backward() { -steps } else { steps }
   prove @key_at(forward, position) == @keys(forward)[position]
@@ -701,14 +706,14 @@ internal fn Nodes.last_id(self, tree: Tree) -> Id {
 
   var at = tree
   for _depth in 0..@height(tree) {
-    invariant @is_live(at) and @height(at) == @height(tree) - _depth
+    invariant @is_live(at) and @height_of(at) == @height_of(tree) - _depth
     invariant @keys(at).size > 0 and @keys(at).last() == @keys(tree).last()
 
     proof last_child_is_held(self, at)
     at = @last_child(at)
   }
 
-  prove @is_sound(at) and @key_at(at, @size(at) - 1) == @keys(at).last()
+  prove @is_sound(at) and @key_at(at, @size_of(at) - 1) == @keys(at).last()
   @id(at, @end(at) -% 1)
 }
 
@@ -717,7 +722,7 @@ internal fn Nodes.list(self, tree: Tree, edit ids: List<Id>) {
   proved require @is_wired() and @is_live(tree)
   claim terminates
   claim ids == old ids + @keys(tree)
-  decreases @height(tree)
+  decreases @height_of(tree)
 
   prove @is_sound(tree)
   if @height(tree) == 0 {

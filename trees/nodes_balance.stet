@@ -34,11 +34,11 @@ fn Nodes.divide(
   edit places: [Place],
 ) -> (Tree, Tree) {
   spec was = old self
-  proved require @is_valid_for(places) and @is_root(tree) and height == @height(tree)
+  proved require @is_valid_for(places) and @is_root(tree) and height == @height_of(tree)
   proved require 0 < count < @keys(tree).size
   claim terminates
   claim @is_valid_for(places) and keeps_rows(old places, places)
-  claim @are_level(result.0, result.1) and @height(result.0) == height
+  claim @are_level(result.0, result.1) and @height_of(result.0) == height
   claim @keys(result.0) == was.keys(tree)[..count] and @keys(result.1) == was.keys(tree)[count..]
   claim @keeps_roots(was, tree, tree)
   claim was.is_made_of(result.0, tree, tree) and was.is_made_of(result.1, tree, tree)
@@ -99,7 +99,7 @@ fn swapped_if(is_swapped: Bool, a: Tree, b: Tree) -> (Tree, Tree) {
 // Removes the levels that a tree doesn't need from its top.
 fn Nodes.trim(edit self, tree: Tree, height: Int, edit places: [Place]) -> Tree {
   spec was = old self
-  proved require @is_valid_for(places) and @is_tree(tree) and height == @height(tree)
+  proved require @is_valid_for(places) and @is_tree(tree) and height == @height_of(tree)
   claim @is_valid_for(places) and keeps_rows(old places, places)
   claim @is_root(result) and @keys(result) == was.keys(tree)
   claim @keeps_roots(was, tree, tree) and was.is_made_of(result, tree, tree)
@@ -107,7 +107,7 @@ fn Nodes.trim(edit self, tree: Tree, height: Int, edit places: [Place]) -> Tree 
   var root = tree
   for below in reverse 0..height {
     invariant @is_valid_for(places) and keeps_rows(old places, places)
-    invariant @is_root(root) and @keys(root) == was.keys(tree) and @height(root) == below
+    invariant @is_root(root) and @keys(root) == was.keys(tree) and @height_of(root) == below
     invariant @keeps_roots(was, tree, tree) and was.is_made_of(root, tree, tree)
 
     count = @child_count(root)
@@ -126,24 +126,22 @@ fn Nodes.trim(edit self, tree: Tree, height: Int, edit places: [Place]) -> Tree 
       and was.is_made_of(child, tree, tree)
     if count == 2 {
       spec popped = self
-      prove @is_root(root) and @height(root) > 0 and @fill(root) == 1
-      prove @keys(root).size > 0 and @size(root) == @keys(root).size
+      prove @is_root(root) and @height_of(root) > 0 and @fill(root) == 1
+      prove @keys(root).size > 0 and @size_of(root) == @keys(root).size
       prove before.holds_child(root, 0) and before.holds_child(root, 1)
-      prove before.last_child(root.reversed()) == before.kid(root, 0).reversed()
-      prove before.end_counts(root, below)
-        == before.fill(before.kid(root, 0)) + before.fill(before.kid(root, 1))
+      prove before.last_kid(root.reversed()) == before.kid(root, 0).reversed()
       front = @pop(root)
       prove @is_valid_for(places)
         and @keeps_roots(was, tree, tree)
         and was.is_made_of(front, tree, tree)
       prove @keeps_root(popped, child) and front == before.kid(root, 0)
-      prove @fill(front) + @fill(child) == before.end_counts(root, below)
+      prove @fill(front) + @fill(child) == before.end_fills(root)
       prove @keys(front) + @keys(child) == was.keys(tree)
       child = @merge(front, child, below, edit places)
     }
 
     prove @is_root(child) and @is_root(root) and not child.shares_node(root)
-    prove @keys(child) == was.keys(tree) and @height(child) == below
+    prove @keys(child) == was.keys(tree) and @height_of(child) == below
     prove @is_valid_for(places)
       and @keeps_roots(was, tree, tree)
       and was.is_made_of(child, tree, tree)
@@ -205,7 +203,9 @@ fn Nodes.attach(
 ) -> (Tree, Tree) {
   spec was = old self
   proved require @is_valid_for(places) and @is_tree(tall) and @is_tree(low) and are_apart(tall, low)
-  proved require height == @height(tall) and low_height == @height(low) and low_height <= height
+  proved require height == @height_of(tall)
+    and low_height == @height_of(low)
+    and low_height <= height
   proved require @keys(tall).size + @keys(low).size <= max_keys
   claim terminates
   claim @is_valid_for(places) and keeps_rows(old places, places)
@@ -240,7 +240,7 @@ fn Nodes.zip(
 ) -> (Tree, Tree) {
   spec was = old self
   proved require @is_valid_for(places) and @is_tree(front) and @is_tree(back)
-  proved require @are_level(front, back) and height == @height(front)
+  proved require @are_level(front, back) and height == @height_of(front)
   claim terminates
   claim @is_valid_for(places) and keeps_rows(old places, places)
   claim @has_joined(was, front, back, result.0, result.1)
@@ -265,7 +265,7 @@ fn Nodes.zip(
 inline fn Nodes.zip_children(edit self, front: Tree, back: Tree, below: Int, edit places: [Place]) {
   spec was = old self
   proved require @is_valid_for(places) and @is_tree(front) and @is_tree(back)
-  proved require @are_level(front, back) and below + 1 == @height(front) and below >= 0
+  proved require @are_level(front, back) and below + 1 == @height_of(front) and below >= 0
   claim terminates
   claim @is_valid_for(places) and keeps_rows(old places, places) and @keeps_roots(was, front, back)
   claim @is_still_root(was, front) and @is_still_root(was, back) and @is_tree(front)
@@ -327,10 +327,10 @@ inline fn Nodes.merge(
   edit places: [Place],
 ) -> Tree {
   spec was = old self
-  proved require @is_valid_for(places) and @are_level(front, back) and height == @height(front)
+  proved require @is_valid_for(places) and @are_level(front, back) and height == @height_of(front)
   proved require @fill(front) + @fill(back) <= width
   claim @is_valid_for(places) and keeps_rows(old places, places)
-  claim @is_root(result) and @height(result) == height
+  claim @is_root(result) and @height_of(result) == height
   claim @keys(result) == was.keys(front) + was.keys(back)
   claim @keeps_roots(was, front, back) and (result.shares_node(front) or result.shares_node(back))
 

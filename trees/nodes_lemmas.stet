@@ -9,7 +9,7 @@ internal proof fn root_is_paired<width>(nodes: Nodes<width>, tree: Tree) {
   require nodes.is_wired()
 
   claim if tree.is_empty() {
-    nodes.keys(tree).is_empty() and (nodes.views.is_empty() or nodes.size(tree) == 0)
+    nodes.keys(tree).is_empty() and (nodes.views.is_empty() or nodes.size_of(tree) == 0)
   }
 
   claim if nodes.is_root(tree) {
@@ -30,23 +30,25 @@ proof fn is_in_range<width>(nodes: Nodes<width>, tree: Tree) {
 }
 
 proof fn keys_mirror<width>(nodes: Nodes<width>, leaf: Tree, position: Int) {
-  require nodes.is_laid_out() and leaf.code < nodes.views.size and 0 <= position < nodes.size(leaf)
+  require nodes.is_laid_out()
+    and leaf.code < nodes.views.size
+    and 0 <= position < nodes.size_of(leaf)
   claim nodes.key_at(leaf.reversed(), position)
-    == nodes.key_at(leaf, nodes.size(leaf) - 1 - position)
+    == nodes.key_at(leaf, nodes.size_of(leaf) - 1 - position)
 }
 
 proof fn kids_mirror<width>(nodes: Nodes<width>, tree: Tree, index: Int) {
   require nodes.is_laid_out() and tree.code < nodes.views.size
-  require 0 <= index < nodes.child_count(tree)
+  require 0 <= index < nodes.kid_count(tree)
   claim nodes.kid(tree.reversed(), index)
-    == nodes.kid(tree, nodes.child_count(tree) - 1 - index).reversed()
+    == nodes.kid(tree, nodes.kid_count(tree) - 1 - index).reversed()
 }
 
 proof fn child_mirrors<width>(nodes: Nodes<width>, tree: Tree, index: Int) {
-  spec mirrored = nodes.child_count(tree) - 1 - index
+  spec mirrored = nodes.kid_count(tree) - 1 - index
 
   require nodes.is_laid_out() and nodes.is_live(tree) and nodes.is_paired(tree)
-  require 0 <= index < nodes.child_count(tree) and nodes.holds_child(tree, mirrored)
+  require 0 <= index < nodes.kid_count(tree) and nodes.holds_child(tree, mirrored)
 
   spec child = nodes.kid(tree, mirrored)
   claim nodes.kid(tree.reversed(), index) == child.reversed()
@@ -64,12 +66,12 @@ proof fn is_sound_both_ways<width>(nodes: Nodes<width>, tree: Tree) {
 
   other = tree.reversed()
   prove nodes.is_paired(other)
-  if nodes.height(tree) == 0 {
+  if nodes.height_of(tree) == 0 {
     prove every at, id in nodes.keys(other) { nodes.key_at(other, at) == id } by {
       keys_mirror(nodes, tree, at)
     }
   } else {
-    count = nodes.child_count(tree)
+    count = nodes.kid_count(tree)
     prove every index in 0..count { nodes.holds_child(other, index) } by {
       child_mirrors(nodes, tree, index)
     }
@@ -85,13 +87,13 @@ proof fn is_sound_both_ways<width>(nodes: Nodes<width>, tree: Tree) {
 }
 
 proof fn last_child_is_held<width>(nodes: Nodes<width>, tree: Tree) {
-  spec last = nodes.child_count(tree) - 1
+  spec last = nodes.kid_count(tree) - 1
 
   require nodes.is_wired() and nodes.is_live(tree)
-  require nodes.height(tree) > 0 and nodes.keys(tree).size > 0
+  require nodes.height_of(tree) > 0 and nodes.keys(tree).size > 0
 
   claim nodes.is_sound(tree) and last >= 0 and nodes.holds_child(tree, last)
-  claim nodes.last_child(tree) == nodes.kid(tree, last)
+  claim nodes.last_kid(tree) == nodes.kid(tree, last)
 
   prove nodes.is_sound(tree)
 }
@@ -99,14 +101,14 @@ proof fn last_child_is_held<width>(nodes: Nodes<width>, tree: Tree) {
 // What the code reads from a slot, in the words of the rules.
 proof fn slot_is_indexed<width>(nodes: Nodes<width>, tree: Tree, slot: u32) {
   spec index = nodes.index_of(tree, slot)
-  spec child = nodes.child(tree, slot)
+  spec child = nodes.child_of(tree, slot)
 
-  require nodes.is_wired() and nodes.is_live(tree) and nodes.height(tree) > 0
-  require index < nodes.child_count(tree)
+  require nodes.is_wired() and nodes.is_live(tree) and nodes.height_of(tree) > 0
+  require index < nodes.kid_count(tree)
 
   claim child == nodes.kid(tree, index) and nodes.holds_child(tree, index) and nodes.is_live(child)
-  claim nodes.start_in_parent(child) -% nodes.start(tree) == nodes.offset(tree, index)
-  claim nodes.end(child) +% nodes.views[child.code].shift -% nodes.start(tree)
+  claim nodes.start_above(child) -% nodes.start_of(tree) == nodes.offset(tree, index)
+  claim nodes.end_of(child) +% nodes.views[child.code].shift -% nodes.start_of(tree)
     == nodes.end_offset(tree, index)
 
   prove nodes.is_sound(tree) and nodes.holds_child(tree, index)
@@ -120,16 +122,18 @@ proof fn guess_is_in_range(position: Int, count: Int, size: Int) {
 
 // A branch stays sound if it only loses children from its back.
 proof fn stays_sound_when_cut<width>(was: Nodes<width>, now: Nodes<width>, tree: Tree) {
-  spec count = now.child_count(tree)
+  spec count = now.kid_count(tree)
 
   require was.is_laid_out() and now.is_laid_out() and was.is_live(tree) and now.is_live(tree)
-  require was.is_sound(tree) and was.height(tree) > 0 and now.height(tree) == was.height(tree)
+  require was.is_sound(tree)
+    and was.height_of(tree) > 0
+    and now.height_of(tree) == was.height_of(tree)
   require now.is_paired(tree) and now.rings.get(tree.node()) == was.rings.get(tree.node())
-  require now.start(tree) == was.start(tree)
-  require now.slot_end(tree.reversed()) == was.slot_end(tree.reversed())
-  require count <= was.child_count(tree)
-  require now.size(tree)
-    == if count == was.child_count(tree) { was.size(tree) } else { was.offset(tree, count) }
+  require now.start_of(tree) == was.start_of(tree)
+  require now.slot_end_of(tree.reversed()) == was.slot_end_of(tree.reversed())
+  require count <= was.kid_count(tree)
+  require now.size_of(tree)
+    == if count == was.kid_count(tree) { was.size_of(tree) } else { was.offset(tree, count) }
   require now.keys(tree).is_prefix_of(was.keys(tree))
   require every index in 0..count { now.is_kept(was, was.kid(tree, index)) }
 
@@ -142,18 +146,20 @@ proof fn stays_sound_when_cut<width>(was: Nodes<width>, now: Nodes<width>, tree:
 
 // A branch stays sound if it only gains children at its back.
 proof fn stays_sound_when_grown<width>(was: Nodes<width>, now: Nodes<width>, tree: Tree) {
-  spec kept = was.child_count(tree)
-  spec count = now.child_count(tree)
+  spec kept = was.kid_count(tree)
+  spec count = now.kid_count(tree)
 
   require was.is_laid_out() and now.is_laid_out() and was.is_live(tree) and now.is_live(tree)
-  require was.is_sound(tree) and was.height(tree) > 0 and now.height(tree) == was.height(tree)
-  require now.is_paired(tree) and now.start(tree) == was.start(tree) and kept < count <= width
+  require was.is_sound(tree)
+    and was.height_of(tree) > 0
+    and now.height_of(tree) == was.height_of(tree)
+  require now.is_paired(tree) and now.start_of(tree) == was.start_of(tree) and kept < count <= width
   require was.keys(tree).is_prefix_of(now.keys(tree))
   require every index in 0..kept {
     now.kid(tree, index) == was.kid(tree, index) and now.is_kept(was, was.kid(tree, index))
   }
 
-  require now.offset(tree, kept) == was.size(tree)
+  require now.offset(tree, kept) == was.size_of(tree)
   require every index in kept..count { now.holds_child(tree, index) }
   require every later in kept..count {
     every earlier in kept..later { now.are_in_order(tree, earlier, later) }
@@ -179,11 +185,11 @@ proof fn stays_sound_when_grown<width>(was: Nodes<width>, now: Nodes<width>, tre
 proof fn stays_sound<width>(was: Nodes<width>, now: Nodes<width>, tree: Tree) {
   require was.is_laid_out() and now.is_laid_out() and was.is_live(tree) and was.is_sound(tree)
   require now.has_body_of(was, tree)
-  require was.height(tree) == 0
-    or every index in 0..was.child_count(tree) { now.is_kept(was, was.kid(tree, index)) }
+  require was.height_of(tree) == 0
+    or every index in 0..was.kid_count(tree) { now.is_kept(was, was.kid(tree, index)) }
   claim now.is_sound(tree)
 
-  if was.height(tree) > 0 {
+  if was.height_of(tree) > 0 {
     stays_sound_when_cut(was, now, tree)
   } else {
     prove every at, id in now.keys(tree) { now.key_at(tree, at) == id } by {
@@ -229,7 +235,7 @@ proof fn place_is_exact<width>(nodes: Nodes<width>, leaf: Tree, position: Int) {
 }
 
 proof fn leaf_is_placed<width>(nodes: Nodes<width>, leaf: Tree, places: [Place]) {
-  require nodes.is_valid_for(places) and nodes.is_live(leaf) and nodes.height(leaf) == 0
+  require nodes.is_valid_for(places) and nodes.is_live(leaf) and nodes.height_of(leaf) == 0
   claim nodes.is_sound(leaf) and nodes.places_keys(leaf, places) and are_distinct(nodes.keys(leaf))
   claim every id in nodes.keys(leaf) {
     id < places.size and not places[id].is_in_row() and places[id].leaf() == 2 * leaf.node()
@@ -245,7 +251,7 @@ proof fn is_placed_both_ways<width>(nodes: Nodes<width>, leaf: Tree, places: [Pl
   other = leaf.reversed()
   prove nodes.is_sound(leaf)
   prove every at, id in nodes.keys(other) { places.get(id) == nodes.place_at(other, at) } by {
-    mirrored = nodes.size(leaf) - 1 - at
+    mirrored = nodes.size_of(leaf) - 1 - at
     prove id == nodes.keys(leaf)[mirrored]
     prove other.forward(nodes.coordinate(other, at))
       == leaf.forward(nodes.coordinate(leaf, mirrored))
@@ -263,8 +269,8 @@ proof fn placed_again<width>(
   after: [Place],
 ) {
   require was.is_valid_for(before) and now.is_wired() and now.changes_only(was, a, b)
-  require not now.is_live(a) or now.height(a) > 0 or now.places_keys(a, after)
-  require not now.is_live(b) or now.height(b) > 0 or now.places_keys(b, after)
+  require not now.is_live(a) or now.height_of(a) > 0 or now.places_keys(a, after)
+  require not now.is_live(b) or now.height_of(b) > 0 or now.places_keys(b, after)
   require every id, place in before {
     after.get(id) == place
       or place.is_in_row()
@@ -275,7 +281,7 @@ proof fn placed_again<width>(
   claim now.is_placed(after)
 
   prove every leaf: Tree {
-    if now.is_live(leaf) and now.height(leaf) == 0 { now.places_keys(leaf, after) }
+    if now.is_live(leaf) and now.height_of(leaf) == 0 { now.places_keys(leaf, after) }
   } by {
     if leaf.shares_node(a) {
       is_placed_both_ways(now, a, after)
@@ -290,7 +296,7 @@ proof fn placed_again<width>(
 
 spec fn Nodes.needs_no_new_places(self, was: Nodes<width>, tree: Tree) -> Bool {
   not @is_live(tree)
-    or @height(tree) > 0
+    or @height_of(tree) > 0
     or @keys(tree).is_empty()
     or (was.is_live(tree) and @has_body_of(was, tree))
 }
@@ -314,7 +320,7 @@ internal proof fn rows_may_move<width>(nodes: Nodes<width>, before: [Place], aft
   claim nodes.is_placed(after)
 
   prove every leaf: Tree {
-    if nodes.is_live(leaf) and nodes.height(leaf) == 0 { nodes.places_keys(leaf, after) }
+    if nodes.is_live(leaf) and nodes.height_of(leaf) == 0 { nodes.places_keys(leaf, after) }
   } by {
     leaf_is_placed(nodes, leaf, before)
     prove every at, id in nodes.keys(leaf) { nodes.has_place(before[id]) } by {
@@ -332,7 +338,7 @@ spec fn Nodes.is_rehung(self, views: [View], from: Tree, to: Tree, index: Int) -
     and view.parent == to
     and other.parent == to.reversed()
     and view.shift +% other.shift == 0
-    and view.shift == before.shift +% @end(to) -% @start(from)
+    and view.shift == before.shift +% @end_of(to) -% @start_of(from)
 }
 
 // Whether `from`'s first children have been hung from `to`, and nothing else has changed.
@@ -347,8 +353,8 @@ spec fn Nodes.are_rehung(self, views: [View], from: Tree, to: Tree, count: Int) 
 
 // No node is a child twice.
 proof fn children_differ<width>(nodes: Nodes<width>, a: Tree, i: Int, b: Tree, j: Int) {
-  require nodes.is_wired() and nodes.is_live(a) and nodes.height(a) > 0 and nodes.is_live(b)
-  require nodes.height(b) > 0 and 0 <= i < nodes.child_count(a) and 0 <= j < nodes.child_count(b)
+  require nodes.is_wired() and nodes.is_live(a) and nodes.height_of(a) > 0 and nodes.is_live(b)
+  require nodes.height_of(b) > 0 and 0 <= i < nodes.kid_count(a) and 0 <= j < nodes.kid_count(b)
   require not a.shares_node(b) or (a == b and i != j)
   claim not nodes.kid(a, i).shares_node(nodes.kid(b, j))
 
@@ -367,10 +373,13 @@ proof fn one_more_is_rehung<width>(
   done: Int,
 ) {
   spec child = nodes.kid(from, done)
-  spec shift = before[child.reversed().code].shift -% nodes.end(to) +% nodes.start(from)
+  spec shift = before[child.reversed().code].shift -% nodes.end_of(to) +% nodes.start_of(from)
 
-  require nodes.is_wired() and nodes.is_live(from) and nodes.height(from) > 0 and nodes.is_live(to)
-  require 0 <= done < nodes.child_count(from) and nodes.are_rehung(before, from, to, done)
+  require nodes.is_wired()
+    and nodes.is_live(from)
+    and nodes.height_of(from) > 0
+    and nodes.is_live(to)
+  require 0 <= done < nodes.kid_count(from) and nodes.are_rehung(before, from, to, done)
   require child.code < before.size and child.reversed().code < before.size
   require after == hung(before, child.reversed(), to.reversed(), shift)
 
@@ -402,11 +411,11 @@ proof fn is_left_behind<width>(
   tree: Tree,
   index: Int,
 ) {
-  require nodes.is_wired() and nodes.is_live(from) and nodes.height(from) > 0
-  require nodes.is_live(tree) and nodes.height(tree) > 0
-  require 0 <= count <= nodes.child_count(from) and 0 <= index < nodes.child_count(tree)
+  require nodes.is_wired() and nodes.is_live(from) and nodes.height_of(from) > 0
+  require nodes.is_live(tree) and nodes.height_of(tree) > 0
+  require 0 <= count <= nodes.kid_count(from) and 0 <= index < nodes.kid_count(tree)
   require not tree.shares_node(from)
-    or (tree == from.reversed() and index < nodes.child_count(from) - count)
+    or (tree == from.reversed() and index < nodes.kid_count(from) - count)
   claim nodes.holds_child(tree, index)
   claim every moved in 0..count {
     not nodes.kid(from, moved).shares_node(nodes.kid(tree, index))
@@ -418,7 +427,7 @@ proof fn is_left_behind<width>(
   } by {
     if tree.shares_node(from) {
       kids_mirror(nodes, from, index)
-      children_differ(nodes, from, moved, from, nodes.child_count(from) - 1 - index)
+      children_differ(nodes, from, moved, from, nodes.kid_count(from) - 1 - index)
     } else {
       children_differ(nodes, from, moved, tree, index)
     }
@@ -427,7 +436,7 @@ proof fn is_left_behind<width>(
 
 // Whether children have been copied and hung from `to`, but not yet counted there.
 spec fn Nodes.has_copied(self, was: Nodes<width>, from: Tree, to: Tree, count: Int) -> Bool {
-  had = was.child_count(to)
+  had = was.kid_count(to)
   was.are_rehung(@views, from.reversed(), to, count)
     and @rings.size == was.rings.size
     and @roles == was.roles
@@ -451,11 +460,11 @@ spec fn Nodes.differs_only_at(self, was: Nodes<width>, a: Tree, b: Tree) -> Bool
 // Whether a branch's back has moved by this many keys and children.
 spec fn Nodes.is_resized(self, was: Nodes<width>, tree: Tree, keys: Int, children: Int) -> Bool {
   @is_paired(tree)
-    and @height(tree) == was.height(tree)
-    and @start(tree) == was.start(tree)
-    and @slot_end(tree.reversed()) == was.slot_end(tree.reversed())
+    and @height_of(tree) == was.height_of(tree)
+    and @start_of(tree) == was.start_of(tree)
+    and @slot_end_of(tree.reversed()) == was.slot_end_of(tree.reversed())
     and @keys(tree).size == was.keys(tree).size + keys
-    and @child_count(tree) == was.child_count(tree) + children
+    and @kid_count(tree) == was.kid_count(tree) + children
 }
 
 // Whether a node that was below another has what it had, and hangs where it did unless it moved.
@@ -489,24 +498,24 @@ proof fn moved_child_is_held<width>(
   count: Int,
 ) {
   spec child = was.kid(from, index)
-  spec at = was.child_count(to) + index
+  spec at = was.kid_count(to) + index
   spec keys = was.end_offset(from, count - 1)
 
-  require was.is_wired() and was.can_pour(from, to, count) and was.height(from) > 0
+  require was.is_wired() and was.can_pour(from, to, count) and was.height_of(from) > 0
   require now.is_laid_out() and now.is_live(to) and 0 <= index < count
   require now.is_resized(was, to, keys, count) and 0 <= keys <= was.keys(from).size
   require now.keys(to) == was.keys(to) + was.keys(from)[..keys]
   require now.kid(to, at) == child and now.has_body_of(was, child) and now.role(child) is :below
   require was.is_rehung(now.views, from, to, index)
 
-  claim now.offset(to, at) == was.size(to) + was.offset(from, index) and now.holds_child(to, at)
+  claim now.offset(to, at) == was.size_of(to) + was.offset(from, index) and now.holds_child(to, at)
 
   prove was.is_sound(from) and was.is_sound(to) and was.holds_child(from, index)
   if index < count - 1 {
     prove was.are_in_order(from, index, count - 1) and was.holds_child(from, count - 1)
   }
 
-  prove now.offset(to, at) == was.size(to) + was.offset(from, index)
+  prove now.offset(to, at) == was.size_of(to) + was.offset(from, index)
   prove now.is_paired(child)
 }
 
@@ -520,10 +529,10 @@ proof fn children_have_moved<width>(
 ) {
   spec back = from.reversed()
   spec keys = was.end_offset(back, count - 1)
-  spec had = was.child_count(to)
-  spec left = was.child_count(from) - count
+  spec had = was.kid_count(to)
+  spec left = was.kid_count(from) - count
 
-  require was.is_wired() and was.can_pour(from, to, count) and was.height(from) > 0 and count > 0
+  require was.is_wired() and was.can_pour(from, to, count) and was.height_of(from) > 0 and count > 0
   require copied.has_copied(was, from, to, count) and now.differs_only_at(copied, from, to)
   require now.is_laid_out() and 0 <= keys <= was.keys(back).size
   require now.is_resized(was, from, -keys, -count) and now.is_resized(was, to, keys, count)
@@ -562,13 +571,13 @@ proof fn children_have_moved<width>(
   }
 
   prove every index in 0..had + count { now.kid(to, index) == copied.kid(to, index) } by {
-    prove copied.slot_end(to.reversed()) == was.slot_end(to.reversed())
+    prove copied.slot_end_of(to.reversed()) == was.slot_end_of(to.reversed())
   }
 
   prove every index in had..had + count {
     now.kid(to, index) == was.kid(back, index - had)
       and now.has_body_of(was, was.kid(back, index - had))
-      and now.offset(to, index) == was.size(to) + was.offset(back, index - had)
+      and now.offset(to, index) == was.size_of(to) + was.offset(back, index - had)
       and now.holds_child(to, index)
   } by {
     child = was.kid(back, index - had)
@@ -611,11 +620,11 @@ proof fn renamed_branch_is_sound<width>(
   to: Id,
 ) {
   require was.is_wired() and now.is_laid_out() and now.has_renamed(was, from, to)
-  require was.is_live(tree) and was.height(tree) > 0
+  require was.is_live(tree) and was.height_of(tree) > 0
   require now.rings.get(tree.node()) == was.rings.get(tree.node())
   claim now.is_sound(tree)
 
-  count = was.child_count(tree)
+  count = was.kid_count(tree)
   prove was.is_sound(tree) and now.is_paired(tree)
   prove every index in 0..count { now.kid(tree, index) == was.kid(tree, index) }
   prove every index in 0..count {
@@ -640,7 +649,7 @@ proof fn renamed_leaf_is_sound<width>(
   require was.is_valid_for(places) and was.has_key(places, from)
   require to < places.size and places[to].is_in_row()
   require now.is_laid_out() and now.has_renamed(was, from, to)
-  require was.is_live(leaf) and was.height(leaf) == 0
+  require was.is_live(leaf) and was.height_of(leaf) == 0
   require now.rings[leaf.node()]
     == if leaf.shares_node(home) {
       was.rings[leaf.node()].with_item_at(cell_of<width>(home, place.coordinate()), to)
@@ -675,10 +684,10 @@ spec fn Nodes.is_open_between(
     and @keeps_roots(was, front, back)
     and @is_still_root(was, front)
     and @is_still_root(was, back)
-    and @child_count(front) < width
-    and @child_count(back) < width
+    and @kid_count(front) < width
+    and @kid_count(back) < width
     and @is_tree(first)
-    and @height(first) == @height(front) - 1
+    and @height_of(first) == @height_of(front) - 1
     and (second == empty or (@is_tree(second) and @are_level(first, second)))
     and was.is_made_of(first, front, back)
     and was.is_made_of(second, front, back)

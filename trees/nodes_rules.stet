@@ -17,6 +17,37 @@ spec fn cell_of<width>(tree: Tree, index: Int) -> Int {
   if tree.is_backward() { width - 1 - index.floor_mod(width) } else { index.floor_mod(width) }
 }
 
+// What the code reads from a node. Unlike the code, these have a value for any tree.
+
+spec fn Nodes.view(self, tree: Tree) -> View { @views.get(tree.code) else View {} }
+
+spec fn Nodes.end_of(self, tree: Tree) -> u32 { @view(tree).end }
+
+spec fn Nodes.start_of(self, tree: Tree) -> u32 { u32(0) -% @end_of(tree.reversed()) }
+
+spec fn Nodes.start_above(self, child: Tree) -> u32 { @start_of(child) +% @view(child).shift }
+
+spec fn Nodes.slot_end_of(self, tree: Tree) -> u32 { @view(tree).slot_end }
+
+internal spec fn Nodes.size_of(self, tree: Tree) -> Int { @end_of(tree) -% @start_of(tree) }
+
+internal spec fn Nodes.height_of(self, tree: Tree) -> Int { @view(tree).height }
+
+spec fn Nodes.kid_count(self, tree: Tree) -> Int {
+  @view(tree).slot_end +% @view(tree.reversed()).slot_end
+}
+
+spec fn Nodes.id_of(self, tree: Tree, index: u32) -> u32 {
+  ring = @rings.get(tree.node()) else return 0
+  ring[cell_of<width>(tree, index)]
+}
+
+spec fn Nodes.child_of(self, tree: Tree, slot: u32) -> Tree {
+  Tree { code: @id_of(tree, slot) }.within(tree)
+}
+
+spec fn Nodes.last_kid(self, tree: Tree) -> Tree { @child_of(tree, @slot_end_of(tree) -% 1) }
+
 spec fn Nodes.role(self, tree: Tree) -> Role { @roles.get(tree.node()) else :unused(-1) }
 
 internal spec fn Nodes.is_live(self, tree: Tree) -> Bool {
@@ -32,7 +63,7 @@ internal spec fn Nodes.is_chain(self, tree: Tree, is_loop: Bool) -> Bool {
   @is_root(tree)
     and tree.reversed().code < @views.size
     and @hangs_from(tree, if is_loop { loop_mark } else { open_mark })
-    and @start_in_parent(tree) == 0
+    and @start_above(tree) == 0
 }
 
 // A tree's keys, in order.
@@ -45,7 +76,7 @@ spec fn Nodes.with_keys(self, tree: Tree, keys: [Id]) -> List<List<Id>> {
 }
 
 spec fn Nodes.coordinate(self, tree: Tree, position: Int) -> u32 {
-  @start(tree) +% u32.wrap(position)
+  @start_of(tree) +% u32.wrap(position)
 }
 
 spec fn Nodes.key_cell(self, leaf: Tree, position: Int) -> Int {
@@ -57,30 +88,30 @@ spec fn Nodes.place_at(self, leaf: Tree, position: Int) -> Place {
 }
 
 spec fn Nodes.kid_cell(self, tree: Tree, index: Int) -> Int {
-  cell_of<width>(tree, u32.wrap(index) -% @slot_end(tree.reversed()))
+  cell_of<width>(tree, u32.wrap(index) -% @slot_end_of(tree.reversed()))
 }
 
-spec fn Nodes.index_of(self, tree: Tree, slot: u32) -> Int { slot +% @slot_end(tree.reversed()) }
+spec fn Nodes.index_of(self, tree: Tree, slot: u32) -> Int { slot +% @slot_end_of(tree.reversed()) }
 
 // What a leaf's ring has at a position.
 spec fn Nodes.key_at(self, leaf: Tree, position: Int) -> Id {
   opaque
 
-  @id(leaf, @coordinate(leaf, position))
+  @id_of(leaf, @coordinate(leaf, position))
 }
 
 // What a branch's ring has at an index, counted from its first child.
 spec fn Nodes.kid(self, tree: Tree, index: Int) -> Tree {
   opaque
 
-  @child(tree, u32.wrap(index) -% @slot_end(tree.reversed()))
+  @child_of(tree, u32.wrap(index) -% @slot_end_of(tree.reversed()))
 }
 
 // How many of a branch's keys come before that child's.
 spec fn Nodes.offset(self, tree: Tree, index: Int) -> Int {
   opaque
 
-  @start_in_parent(@kid(tree, index)) -% @start(tree)
+  @start_above(@kid(tree, index)) -% @start_of(tree)
 }
 
 spec fn Nodes.end_offset(self, tree: Tree, index: Int) -> Int {
@@ -89,7 +120,7 @@ spec fn Nodes.end_offset(self, tree: Tree, index: Int) -> Int {
 
 // Whether this child has the key at that position in its parent.
 spec fn Nodes.covers(self, tree: Tree, index: Int, position: Int) -> Bool {
-  0 <= index < @child_count(tree) and @offset(tree, index) <= position < @end_offset(tree, index)
+  0 <= index < @kid_count(tree) and @offset(tree, index) <= position < @end_offset(tree, index)
 }
 
 spec fn Nodes.hangs_from(self, child: Tree, parent: Tree) -> Bool {
@@ -108,14 +139,14 @@ spec fn Nodes.holds_child(self, tree: Tree, index: Int) -> Bool {
     and child.reversed().code < @views.size
     and @role(child) is :below
     and @hangs_from(child, tree)
-    and @height(child) + 1 == @height(tree)
+    and @height_of(child) + 1 == @height_of(tree)
     and @is_paired(child)
     and keys.size > 0
     and 0 <= start
     and start + keys.size <= @keys(tree).size
     and @keys(tree)[start..start + keys.size] == keys
     and (index == 0) == (start == 0)
-    and (index == @child_count(tree) - 1) == (start + keys.size == @keys(tree).size)
+    and (index == @kid_count(tree) - 1) == (start + keys.size == @keys(tree).size)
 }
 
 // Whether one child's keys come before another's, with no gap if they're neighbors.
@@ -126,8 +157,8 @@ spec fn Nodes.are_in_order(self, tree: Tree, earlier: Int, later: Int) -> Bool {
 
 // Whether a node's two views agree.
 spec fn Nodes.is_paired(self, tree: Tree) -> Bool {
-  @height(tree.reversed()) == @height(tree)
-    and @size(tree) == @keys(tree).size
+  @height_of(tree.reversed()) == @height_of(tree)
+    and @size_of(tree) == @keys(tree).size
     and @keys(tree.reversed()) == @keys(tree).reversed()
 }
 
@@ -135,12 +166,12 @@ spec fn Nodes.is_sound(self, tree: Tree) -> Bool {
   opaque
 
   @is_paired(tree)
-    and if @height(tree) == 0 {
-      @size(tree) <= width and every at, id in @keys(tree) { @key_at(tree, at) == id }
+    and if @height_of(tree) == 0 {
+      @size_of(tree) <= width and every at, id in @keys(tree) { @key_at(tree, at) == id }
     } else {
-      count = @child_count(tree)
+      count = @kid_count(tree)
       count <= width
-        and (count == 0) == (@size(tree) == 0)
+        and (count == 0) == (@size_of(tree) == 0)
         and (every index in 0..count { @holds_child(tree, index) })
         and every later in 0..count {
           every earlier in 0..later { @are_in_order(tree, earlier, later) }
@@ -155,7 +186,7 @@ spec fn Nodes.is_laid_out(self) -> Bool {
     and @contents.size == @views.size
     and @keys(empty).is_empty()
     and @keys(empty.reversed()).is_empty()
-    and (@views.is_empty() or @size(empty) == 0)
+    and (@views.is_empty() or @size_of(empty) == 0)
     and every at, tree in @unused { 2 <= tree.code < @views.size and @role(tree) == :unused(at) }
 }
 
@@ -176,9 +207,9 @@ spec fn Nodes.has_body_of(self, was: Nodes<width>, tree: Tree) -> Bool {
 }
 
 spec fn Nodes.has_view_of(self, was: Nodes<width>, tree: Tree) -> Bool {
-  @end(tree) == was.end(tree)
-    and @slot_end(tree) == was.slot_end(tree)
-    and @height(tree) == was.height(tree)
+  @end_of(tree) == was.end_of(tree)
+    and @slot_end_of(tree) == was.slot_end_of(tree)
+    and @height_of(tree) == was.height_of(tree)
     and @keys(tree) == was.keys(tree)
 }
 
@@ -201,7 +232,7 @@ internal spec fn Nodes.is_placed(self, places: [Place]) -> Bool {
   opaque
 
   every leaf: Tree {
-    if @is_live(leaf) and @height(leaf) == 0 { @places_keys(leaf, places) }
+    if @is_live(leaf) and @height_of(leaf) == 0 { @places_keys(leaf, places) }
   }
 }
 
@@ -257,18 +288,24 @@ internal spec fn Nodes.keeps_root(self, was: Nodes<width>, tree: Tree) -> Bool {
 }
 
 spec fn Nodes.is_still_root(self, was: Nodes<width>, tree: Tree) -> Bool {
-  @is_root(tree) and @height(tree) == was.height(tree)
+  @is_root(tree) and @height_of(tree) == was.height_of(tree)
 }
 
 // The number of keys in a leaf, or of children in a branch.
-spec fn Nodes.fill(self, tree: Tree) -> Int { @count(tree, @height(tree)) }
+spec fn Nodes.fill(self, tree: Tree) -> Int {
+  if @height_of(tree) == 0 { @size_of(tree) } else { @kid_count(tree) }
+}
+
+spec fn Nodes.end_fills(self, tree: Tree) -> Int {
+  @fill(@last_kid(tree.reversed())) + @fill(@last_kid(tree))
+}
 
 // Whether two roots have the same height, and could be parts of one tree.
 spec fn Nodes.are_level(self, a: Tree, b: Tree) -> Bool {
   @is_root(a)
     and @is_root(b)
     and not a.shares_node(b)
-    and @height(a) == @height(b)
+    and @height_of(a) == @height_of(b)
     and @keys(a).size + @keys(b).size <= max_keys
 }
 
@@ -314,7 +351,7 @@ spec fn Nodes.has_joined(
   second: Tree,
 ) -> Bool {
   @is_tree(first)
-    and @height(first) == was.height(front)
+    and @height_of(first) == was.height_of(front)
     and (second == empty or (@is_tree(second) and @are_level(first, second)))
     and @keys(first) + @keys(second) == was.keys(front) + was.keys(back)
     and @keeps_roots(was, front, back)

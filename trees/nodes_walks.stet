@@ -27,7 +27,7 @@ internal spec fn Nodes.walk_from(self, place: Place) -> Location? {
 }
 
 spec fn Nodes.leaf_position(self, place: Place) -> Int {
-  place.coordinate() -% @start(Tree { code: place.leaf() })
+  place.coordinate() -% @start_of(Tree { code: place.leaf() })
 }
 
 // The key that many steps from a place in its leaf's forward view, if the leaf goes that far.
@@ -40,7 +40,7 @@ internal spec fn Nodes.has_place(self, place: Place) -> Bool {
   not place.is_in_row()
     and @is_live(leaf)
     and not leaf.is_backward()
-    and @height(leaf) == 0
+    and @height_of(leaf) == 0
     and @leaf_position(place) < @keys(leaf).size
 }
 
@@ -81,9 +81,9 @@ proof fn walk_goes_up<width>(
 }
 
 proof fn some_child_covers<width>(nodes: Nodes<width>, tree: Tree, position: Int, last: Int) {
-  require nodes.is_wired() and nodes.is_live(tree) and nodes.height(tree) > 0
-  require 0 <= last < nodes.child_count(tree) and 0 <= position < nodes.end_offset(tree, last)
-  claim any index in 0..nodes.child_count(tree) { nodes.covers(tree, index, position) }
+  require nodes.is_wired() and nodes.is_live(tree) and nodes.height_of(tree) > 0
+  require 0 <= last < nodes.kid_count(tree) and 0 <= position < nodes.end_offset(tree, last)
+  claim any index in 0..nodes.kid_count(tree) { nodes.covers(tree, index, position) }
   decreases last
 
   prove nodes.is_sound(tree) and nodes.holds_child(tree, last)
@@ -110,10 +110,10 @@ proof fn walk_passes<width>(nodes: Nodes<width>, places: [Place], tree: Tree, po
 
   claim nodes.is_passed(places, tree, position)
 
-  decreases nodes.height(tree)
+  decreases nodes.height_of(tree)
 
   prove nodes.is_sound(tree)
-  if nodes.height(tree) == 0 {
+  if nodes.height_of(tree) == 0 {
     leaf_is_placed(nodes, tree, places)
     place = places[keys[position]]
     prove place == nodes.place_at(tree, position)
@@ -125,7 +125,7 @@ proof fn walk_passes<width>(nodes: Nodes<width>, places: [Place], tree: Tree, po
       prove Tree { code: place.leaf() } == tree and nodes.leaf_position(place) == position
     }
   } else {
-    last = nodes.child_count(tree) - 1
+    last = nodes.kid_count(tree) - 1
     last_child_is_held(nodes, tree)
     some_child_covers(nodes, tree, position, last)
     prove every index in 0..last + 1 {
