@@ -680,13 +680,18 @@ inline fn Chains.spots(self, a: K, b: K) -> (Spot, Spot)? {
   (@links.spot(a_id), @links.spot(b_id))
 }
 
-// The claims above are written in terms of these definitions. Only the first two look inside the
+// The claims above are written in terms of these definitions. Only the first three look inside the
 // container. The others follow links one by one.
 
 pub spec fn Chains.successor(self, key: K) -> K? { next_key(@keys, @links.seating, key) }
 
 pub spec fn Chains.predecessor(self, key: K) -> K? {
   key_in(@keys, @links.seating.previous(try id_in(@keys, key)))
+}
+
+// How many levels of branches a call about this key has to pass.
+pub spec fn Chains.height(self, key: K) -> Int {
+  if id_in(@keys, key) is some(id) { @links.height(id) } else { 0 }
 }
 
 pub spec fn Chains.follow(self, key: K, steps: Int) -> K? {

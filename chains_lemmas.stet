@@ -141,6 +141,13 @@ pub proof fn refused_loops_never_form<K: Key + Copy + Owned>(chains: Chains<K>, 
   claim not chains.is_on_loop(key)
 }
 
+// A chain's tree is low: each level of branches takes 32 times as many keys.
+pub proof fn height_is_logarithmic<K: Key + Copy + Owned>(chains: Chains<K>, key: K) {
+  claim 0 <= chains.height(key) <= 6 and 1 << (5 * chains.height(key)) <= chains.length(key)
+
+  if id_in(chains.keys, key) is some(id) { links.chain_is_low(chains.links, id) }
+}
+
 proof fn runs_as_its_seat<K: Key + Copy + Owned>(chains: Chains<K>, first: K, last: K) {
   about chains.is_run(first, last)
   claim chains.is_run(first, last)

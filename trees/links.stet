@@ -607,6 +607,7 @@ fn Links.detach(edit self, run: Run) -> Tree {
 
   proof run_is_known(was, run)
   proof model.knows_its_seat(@seating, first)
+  proof model.run_is_detached(@seating, first, @last_of(run), run.length)
 
   (low, high) = run.bounds()
   (front, middle, back) = @split_twice(@open(run.start), low, high)

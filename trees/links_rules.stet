@@ -175,17 +175,24 @@ proof fn is_held_both_ways(links: Links, tree: Tree) {
 
   nodes.root_is_paired(links.nodes, tree)
   nodes.root_is_paired(links.nodes, tree.reversed())
+  if not tree.is_empty() { nodes.is_balanced_both_ways(links.nodes, tree) }
 }
 
 proof fn tree_is_held(links: Links, tree: Tree) {
   require links.is_consistent() and links.holds(tree)
   claim links.nodes.size_of(tree) == links.nodes.keys(tree).size and links.nodes.is_piece(tree)
+  claim links.nodes.keys(tree).size > rows.max_length
+    or tree.is_empty()
+    or links.nodes.height_of(tree) == 0
   claim every id in links.nodes.keys(tree) {
     id < links.places.size and not links.places[id].is_in_row() and not links.seating.is_seated(id)
   }
 
   nodes.root_is_paired(links.nodes, tree)
-  if not tree.is_empty() { nodes.keys_are_placed(links.nodes, links.places, tree) }
+  if not tree.is_empty() {
+    nodes.keys_are_placed(links.nodes, links.places, tree)
+    nodes.is_low(links.nodes, tree)
+  }
 }
 
 // What a key's place says is what its seat does.
@@ -225,6 +232,19 @@ proof fn place_is_known(links: Links, id: Id) {
     prove links.places[id] == home.row.at(u8(seat.position))
     is_its_parts(links.places[id].at(0), home.row)
   }
+}
+
+// How many levels of branches there are above a key.
+pub spec fn Links.height(self, id: Id) -> Int {
+  if @home(id).root == empty { 0 } else { @nodes.height_of(@home(id).root) }
+}
+
+pub proof fn chain_is_low(links: Links, id: Id) {
+  require links.is_consistent() and links.seating.is_seated(id)
+  claim 0 <= links.height(id) <= 6 and 1 << (5 * links.height(id)) <= links.seating.length(id)
+
+  place_is_known(links, id)
+  if links.home(id).root != empty { nodes.is_low(links.nodes, links.home(id).root) }
 }
 
 // Two keys have the same home exactly when they're in one chain, unless they have no links.
@@ -369,7 +389,9 @@ proof fn chain_is_opened(was: Links, now: Links, id: Id, tree: Tree) {
   require now.rows.is_sound() and now.rows.keeps_rows(was.rows, home.row, home.row)
   require now.nodes.is_valid_for(now.places) and now.nodes.keeps_roots(was.nodes, empty, empty)
   require only_moved(was.places, now.places, was.seating.chain(id))
-  require now.nodes.is_root(tree) and now.nodes.keys(tree) == was.seating.chain(id)
+  require now.nodes.is_root(tree)
+    and now.nodes.is_balanced(tree)
+    and now.nodes.keys(tree) == was.seating.chain(id)
   require tree == home.root or not was.nodes.is_root(tree)
 
   claim now.is_consistent()
@@ -520,7 +542,9 @@ proof fn rows_have_joined(was: Links, now: Links, from: Id, to: Id) {
 spec fn Links.has_renamed(self, was: Links, id: Id, last: Id) -> Bool {
   place = was.places.get(last) else return false
   if not place.is_in_row() {
-    return identical(@rows, was.rows) and @nodes.has_renamed(was.nodes, last, id)
+    return identical(@rows, was.rows)
+      and @nodes.has_renamed(was.nodes, last, id)
+      and @nodes.keeps_all_balanced(was.nodes)
   }
 
   row = place.at(0)

@@ -8,7 +8,7 @@
 // view is at ~c in the other, and so is the child in slot c. A subtree is reversed by hanging it
 // from its other view, and nothing here has to branch on a direction, which would be unpredictable.
 
-part nodes_balance, nodes_rules, nodes_lemmas, nodes_walks
+part nodes_balance, nodes_rules, nodes_lemmas, nodes_walks, nodes_fullness
 
 import ./places { Id, Place, are_distinct, renamed }
 
@@ -107,6 +107,7 @@ inline fn Nodes.add(edit self, height: Int) -> Tree {
   prove @changes_only(was, tree, tree)
   proof stays_wired(was, self, tree, tree)
   proof stays_placed(was, self, tree, tree)
+  proof roots_are_kept(was, self, tree, tree)
   tree
 }
 
@@ -143,6 +144,7 @@ fn Nodes.discard(edit self, tree: Tree) {
   prove @changes_only(was, tree, tree)
   proof stays_wired(was, self, tree, tree)
   proof stays_placed(was, self, tree, tree)
+  proof roots_are_kept(was, self, tree, tree)
 }
 
 fn Nodes.start(self, tree: Tree) -> u32 { u32(0) -% @end(tree.reversed()) }
@@ -197,6 +199,7 @@ inline fn Nodes.pop(edit self, tree: Tree) -> Tree {
   claim @is_tree(result)
     and @height_of(result) == @height_of(tree) - 1
     and @has_body_of(was, result)
+  claim was.fullness(tree) == @with_child(tree, result)
   claim @keys(tree) + @keys(result) == was.keys(tree)
   claim every index in 0..@kid_count(tree) {
     @kid(tree, index) == was.kid(tree, index)
@@ -211,12 +214,22 @@ inline fn Nodes.pop(edit self, tree: Tree) -> Tree {
   @roles = proof_only(@roles.with_item_at(child.node(), :top))
   prove @is_laid_out()
   prove @size_of(tree) == was.offset(tree, count) and @kid_count(tree) == count
+  prove every index in 0..count { @is_kept(was, was.kid(tree, index)) } by {
+    prove was.holds_child(tree, index)
+    children_differ(was, tree, index, tree, count)
+  }
+
   proof stays_sound_when_cut(was, self, tree)
   prove @changes_only(was, tree, tree)
   proof stays_wired(was, self, tree, tree)
   proof stays_placed(was, self, tree, tree)
-  prove every index in 0..count { @has_body_of(was, was.kid(tree, index)) } by {
-    prove was.holds_child(tree, index)
+
+  proof {
+    roots_are_kept(was, self, tree, tree)
+    children_stay_filled(was, self, tree, tree, tree)
+    prove every index in 0..count { @kid(tree, index) == was.kid(tree, index) }
+    prove @kids(tree) + [child] == was.kids(tree)
+    child_adds_up(self, was, tree, child)
   }
 
   child
@@ -230,6 +243,10 @@ inline fn Nodes.push(edit self, tree: Tree, child: Tree) {
   proved require @keys(tree).size + @keys(child).size <= max_keys
   claim @is_wired() and @keeps_places(was) and @keeps_roots(was, tree, child)
   claim @is_still_root(was, tree) and @kid_count(tree) == was.kid_count(tree) + 1
+  claim @fullness(tree) == was.with_child(tree, child)
+  claim @kid(tree, was.kid_count(tree)) == child and @fill(child) == was.fill(child)
+  claim was.kid_count(tree) == 0
+    or (@kid(tree, 0) == was.kid(tree, 0) and @fill(@kid(tree, 0)) == was.fill(was.kid(tree, 0)))
   claim @keys(tree) == was.keys(tree) + was.keys(child)
 
   @rings[tree.node()][cell<width>(tree, @slot_end(tree))] = child.within(tree).code
@@ -255,6 +272,10 @@ inline fn Nodes.push(edit self, tree: Tree, child: Tree) {
     stays_sound(was, self, child)
     stays_wired(was, self, tree, child)
     stays_placed(was, self, tree, child)
+    roots_are_kept(was, self, tree, child)
+    only_moves(was, self, tree, child)
+    children_stay_filled(was, self, tree, tree, tree)
+    child_adds_up(was, self, tree, child)
   }
 }
 
@@ -268,7 +289,7 @@ inline fn hang(edit views: [View], child: Tree, parent: Tree, shift: u32) {
 // Makes a tree a whole chain. Its keys can't be located until this is called.
 internal fn Nodes.make_root(edit self, tree: Tree, is_loop: Bool) {
   spec was = old self
-  proved require @is_wired() and @is_root(tree)
+  proved require @is_wired() and @is_root(tree) and @is_balanced(tree)
   claim @is_wired() and @keeps_places(was) and @keeps_roots(was, tree, tree)
   claim @is_chain(tree, is_loop) and @keys(tree) == was.keys(tree)
 
@@ -284,6 +305,8 @@ internal fn Nodes.make_root(edit self, tree: Tree, is_loop: Bool) {
     stays_sound(was, self, tree)
     stays_wired(was, self, tree, tree)
     stays_placed(was, self, tree, tree)
+    roots_are_kept(was, self, tree, tree)
+    only_moves(was, self, empty, tree)
   }
 }
 
@@ -295,6 +318,7 @@ internal fn Nodes.add_leaf(edit self, ids: [Id], edit places: [Place]) -> Tree {
   proved require every id in ids { id < places.size and places[id].is_in_row() }
   claim @is_valid_for(places) and @keeps_roots(was, empty, empty)
   claim @is_root(result) and not was.is_root(result) and @keys(result) == ids
+  claim @is_balanced(result)
   claim every id, place in places { place == (old places)[id] or ids.has(Id(id)) }
 
   leaf = @add(height: 0)
@@ -319,6 +343,8 @@ internal fn Nodes.add_leaf(edit self, ids: [Id], edit places: [Place]) -> Tree {
     stays_wired(added, self, leaf, leaf)
     prove @places_keys(leaf, places)
     placed_again(added, self, leaf, leaf, old places, places)
+    roots_are_kept(added, self, leaf, leaf)
+    is_balanced_both_ways(self, leaf)
   }
 
   leaf
@@ -360,7 +386,7 @@ internal fn Nodes.rename(edit self, from: Id, to: Id, edit places: [Place]) {
   spec was = old self
   proved require @is_valid_for(places) and @has_key(places, from)
   proved require to < places.size and places[to].is_in_row()
-  claim @is_valid_for(places) and @has_renamed(was, from, to)
+  claim @is_valid_for(places) and @has_renamed(was, from, to) and @keeps_all_balanced(was)
   claim places
     == (old places).with_item_at(from, (old places)[to]).with_item_at(to, (old places)[from])
 
@@ -374,7 +400,9 @@ internal fn Nodes.rename(edit self, from: Id, to: Id, edit places: [Place]) {
     prove @is_laid_out()
     prove every tree: Tree {
       if @is_live(tree) {
-        @is_sound(tree) and (@height_of(tree) > 0 or @places_keys(tree, places))
+        @is_sound(tree)
+          and @keeps_shape(was, tree)
+          and (@height_of(tree) > 0 or @places_keys(tree, places))
       }
     } by {
       if @height_of(tree) > 0 {
@@ -383,6 +411,8 @@ internal fn Nodes.rename(edit self, from: Id, to: Id, edit places: [Place]) {
         renamed_leaf_is_sound(was, self, tree, from, to, old places)
       }
     }
+
+    stays_balanced(was, self, empty, empty)
   }
 }
 
@@ -468,6 +498,7 @@ fn Nodes.pour_keys(edit self, from: Tree, to: Tree, count: Int, edit places: [Pl
     prove @places_keys(from, places)
     prove @places_keys(to, places)
     placed_again(was, self, from, to, before, places)
+    roots_are_kept(was, self, from, to)
   }
 }
 

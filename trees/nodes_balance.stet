@@ -35,11 +35,13 @@ fn Nodes.divide(
 ) -> (Tree, Tree) {
   spec was = old self
   proved require @is_valid_for(places) and @is_root(tree) and height == @height_of(tree)
-  proved require 0 < count < @keys(tree).size
+  proved require 0 < count < @keys(tree).size and @fullness(tree).inside
   claim terminates
   claim @is_valid_for(places) and keeps_rows(old places, places)
   claim @are_level(result.0, result.1) and @height_of(result.0) == height
   claim @keys(result.0) == was.keys(tree)[..count] and @keys(result.1) == was.keys(tree)[count..]
+  claim @fullness(result.0).inside and (@fullness(result.0).front or not was.fullness(tree).front)
+  claim @fullness(result.1).inside and (@fullness(result.1).back or not was.fullness(tree).back)
   claim @keeps_roots(was, tree, tree)
   claim was.is_made_of(result.0, tree, tree) and was.is_made_of(result.1, tree, tree)
   decreases height
@@ -55,6 +57,7 @@ fn Nodes.divide(
     @pour_children(kept, moved, @children_within(kept, keys))
     prove @is_valid_for(places) and @keeps_roots(was, tree, tree)
     prove @keys(moved) + @keys(kept.reversed()) == was.keys(kept.reversed())
+    prove @merged(moved, kept.reversed()) == was.fullness(kept.reversed()) and @fill(kept) > 0
     missing = keys - @size(moved)
     if missing > 0 {
       spec poured = self
@@ -84,6 +87,9 @@ fn Nodes.divide(
 
   prove @keys(moved).size == keys and @keys(kept) + @keys(moved.reversed()) == was.keys(kept)
 
+  prove @fullness(kept).inside and (@fullness(kept).front or not was.fullness(kept).front)
+  prove @fullness(moved).inside and (@fullness(moved).front or not was.fullness(kept).back)
+
   // The backs of both parts face the cut.
   (front, back) = swapped_if(is_front_moved, kept, moved)
   (front, back.reversed())
@@ -100,23 +106,28 @@ fn swapped_if(is_swapped: Bool, a: Tree, b: Tree) -> (Tree, Tree) {
 fn Nodes.trim(edit self, tree: Tree, height: Int, edit places: [Place]) -> Tree {
   spec was = old self
   proved require @is_valid_for(places) and @is_tree(tree) and height == @height_of(tree)
+  proved require @fullness(tree).inside
   claim @is_valid_for(places) and keeps_rows(old places, places)
-  claim @is_root(result) and @keys(result) == was.keys(tree)
+  claim @is_root(result) and @is_balanced(result) and @keys(result) == was.keys(tree)
   claim @keeps_roots(was, tree, tree) and was.is_made_of(result, tree, tree)
 
   var root = tree
   for below in reverse 0..height {
     invariant @is_valid_for(places) and keeps_rows(old places, places)
     invariant @is_root(root) and @keys(root) == was.keys(tree) and @height_of(root) == below
+    invariant @fullness(root).inside
     invariant @keeps_roots(was, tree, tree) and was.is_made_of(root, tree, tree)
 
     count = @child_count(root)
-    if count > 2 or (count == 2 and @end_counts(root, below) > width) { break }
-
     proof {
       last_child_is_held(self, root)
       last_child_is_held(self, root.reversed())
       child_mirrors(self, root, count - 1)
+    }
+
+    if count > 2 or (count == 2 and @end_counts(root, below) > width) {
+      prove @is_trim(root) by { unfold @is_trim(root) }
+      return root
     }
 
     spec before = self
@@ -145,10 +156,12 @@ fn Nodes.trim(edit self, tree: Tree, height: Int, edit places: [Place]) -> Tree 
     prove @is_valid_for(places)
       and @keeps_roots(was, tree, tree)
       and was.is_made_of(child, tree, tree)
+    prove @fullness(child).inside
     @discard(root)
     root = child
   }
 
+  proof is_balanced_both_ways(self, root)
   root
 }
 
@@ -181,13 +194,26 @@ internal fn Nodes.join(edit self, front: Tree, back: Tree, edit places: [Place])
     edit places,
   )
 
+  prove @keys(first) + @keys(second)
+    == if is_mirrored {
+      (was.keys(front) + was.keys(back)).reversed()
+    } else {
+      was.keys(front) + was.keys(back)
+    }
+
   if second.is_empty() {
-    return @trim(first, height, edit places).reversed_if(is_mirrored)
+    whole = @trim(first, height, edit places)
+    proof is_balanced_both_ways(self, whole)
+    return whole.reversed_if(is_mirrored)
   }
 
+  spec halves = self
   root = @add(height + 1)
   @push(root, first)
+  prove @keeps_root(halves, second) and @fullness(root) == halves.as_child(first)
   @push(root, second)
+  prove @is_balanced(root) by { unfold @is_trim(root) }
+  proof is_balanced_both_ways(self, root)
   root.reversed_if(is_mirrored)
 }
 
@@ -207,9 +233,11 @@ fn Nodes.attach(
     and low_height == @height_of(low)
     and low_height <= height
   proved require @keys(tall).size + @keys(low).size <= max_keys
+  proved require @fullness(tall).inside and @fullness(low).inside
   claim terminates
   claim @is_valid_for(places) and keeps_rows(old places, places)
   claim @has_joined(was, tall, low, result.0, result.1)
+  claim @has_mended(was.fullness(tall), thin_edges, result.0, result.1)
   decreases height
 
   if height == low_height { return @zip(tall, low, height, edit places) }
@@ -241,13 +269,22 @@ fn Nodes.zip(
   spec was = old self
   proved require @is_valid_for(places) and @is_tree(front) and @is_tree(back)
   proved require @are_level(front, back) and height == @height_of(front)
+  proved require @fullness(front).inside and @fullness(back).inside
   claim terminates
   claim @is_valid_for(places) and keeps_rows(old places, places)
   claim @has_joined(was, front, back, result.0, result.1)
+  claim @has_mended(was.fullness(front), was.fullness(back), result.0, result.1)
+  claim if result.1 == empty {
+    was.is_no_fuller(front, back, @fill(result.0))
+  } else {
+    @fill(result.1) >= width / 4
+  }
+
   decreases (height, 1)
 
   if height > 0 { @zip_children(front, back, height - 1, edit places) }
   spec zipped = self
+  prove @merged(front, back).spans(was.fullness(front), was.fullness(back))
   (front_count, back_count) = (@count(front, height), @count(back, height))
   if front_count + back_count <= width { return (@merge(front, back, height, edit places), empty) }
 
@@ -256,6 +293,7 @@ fn Nodes.zip(
     (from, to) = swapped_if(front_count < back_count, front, back.reversed())
     @pour(from, to, height, missing, edit places)
     prove @keys(front) + @keys(back) == zipped.keys(front) + zipped.keys(back)
+    prove @merged(front, back) == zipped.merged(front, back)
   }
 
   (front, back)
@@ -266,10 +304,13 @@ inline fn Nodes.zip_children(edit self, front: Tree, back: Tree, below: Int, edi
   spec was = old self
   proved require @is_valid_for(places) and @is_tree(front) and @is_tree(back)
   proved require @are_level(front, back) and below + 1 == @height_of(front) and below >= 0
+  proved require @fullness(front).inside and @fullness(back).inside
   claim terminates
   claim @is_valid_for(places) and keeps_rows(old places, places) and @keeps_roots(was, front, back)
   claim @is_still_root(was, front) and @is_still_root(was, back) and @is_tree(front)
   claim @keys(front) + @keys(back) == was.keys(front) + was.keys(back)
+  claim @merged(front, back).spans(was.fullness(front), was.fullness(back))
+  claim was.is_no_fuller(front, back, @fill(front) + @fill(back))
   decreases (below + 1, 0)
 
   last = @pop(front)
@@ -278,44 +319,83 @@ inline fn Nodes.zip_children(edit self, front: Tree, back: Tree, below: Int, edi
   next = @pop(back.reversed()).reversed()
   prove @keeps_root(popped, front) and @keeps_root(popped, last)
   prove @is_open_between(was, front, back, last, next, places)
+  prove @with_child(front, last) == was.fullness(front)
+  prove @with_child(back.reversed(), next.reversed()) == was.fullness(back).mirrored()
   spec opened = self
 
   // allow(deep-input): each call goes a level down a balanced tree
   var pair = @zip(last, next, below, edit places)
   proof stays_open(was, opened, self, front, back, last, next, pair, old places, places)
+  proof is_mended(was, opened, self, front, back, last, next, pair)
+  prove was.is_no_fuller(front, back, @fill(front) + @fill(back) + 1)
 
   // If two slivers have made another, it needs a neighbor too. If it has none here, it becomes an
   // only child, which is repaired along with its parent.
   if pair.1.is_empty() and @count(pair.0, below) < width / 4 {
+    prove not was.fullness(front).whole and not was.fullness(back).whole
     spec (zipped, sliver, placed) = (self, pair.0, places)
     if @size(front) > 0 {
       neighbor = @pop(front)
       prove @keeps_root(zipped, back) and @keeps_root(zipped, sliver)
       prove @is_open_between(was, front, back, neighbor, sliver, places)
+      prove @can_mend(was, front, back, neighbor, sliver)
       spec reopened = self
       pair = @zip(neighbor, pair.0, below, edit places)
       proof stays_open(was, reopened, self, front, back, neighbor, sliver, pair, placed, places)
+      proof is_mended(was, reopened, self, front, back, neighbor, sliver, pair)
     } else if @size(back) > 0 {
       neighbor = @pop(back.reversed()).reversed()
       prove @keeps_root(zipped, front) and @keeps_root(zipped, sliver)
       prove @is_open_between(was, front, back, sliver, neighbor, places)
+      prove @can_mend(was, front, back, sliver, neighbor)
       spec reopened = self
       pair = @zip(pair.0, neighbor, below, edit places)
       proof stays_open(was, reopened, self, front, back, sliver, neighbor, pair, placed, places)
+      proof is_mended(was, reopened, self, front, back, sliver, neighbor, pair)
     }
   }
 
   prove @is_open_between(was, front, back, pair.0, pair.1, places)
     and keeps_rows(old places, places)
-  spec open = self
-  @push(front, pair.0)
-  prove @is_valid_for(places) and @keeps_roots(was, front, back) and @keeps_root(open, back)
-  if not pair.1.is_empty() {
-    prove @keeps_root(open, back.reversed()) and @keeps_root(open, pair.1.reversed())
-    spec pushed = self
-    @push(back.reversed(), pair.1.reversed())
-    prove @keeps_root(pushed, front) and @keys(back) == open.keys(pair.1) + open.keys(back)
+  prove @closed_over(front, back, pair.0, pair.1).spans(was.fullness(front), was.fullness(back))
+  prove was.is_no_fuller(front, back, @fill(front) + @fill(back) + 1)
+  @push_between(front, back, pair.0, pair.1)
+}
+
+// Gives `first` to the back of one branch, and `second`, unless it's empty, to the front of the
+// next.
+inline fn Nodes.push_between(edit self, front: Tree, back: Tree, first: Tree, second: Tree) {
+  spec was = old self
+  proved require @is_wired()
+    and @are_level(front, back)
+    and @fit_between(front, back, first, second)
+  proved require @keys(front).size + @keys(first).size + @keys(second).size + @keys(back).size
+    <= max_keys
+  claim @is_wired() and @keeps_places(was) and @views.size >= was.views.size
+  claim every tree: Tree {
+    if was.is_root(tree)
+        and not was.is_made_of(tree, front, back)
+        and not was.is_made_of(tree, first, second) {
+      @keeps_root(was, tree)
+    }
   }
+
+  claim @is_still_root(was, front) and @is_still_root(was, back) and @is_tree(front)
+  claim @keys(front) == was.keys(front) + was.keys(first)
+    and @keys(back) == was.keys(second) + was.keys(back)
+  claim @merged(front, back) == was.closed_over(front, back, first, second)
+  claim @fill(front) > was.fill(front) and @fill(back) >= was.fill(back)
+
+  @push(front, first)
+  prove @keeps_root(was, back)
+  if second.is_empty() { return }
+
+  prove @keeps_root(was, back.reversed()) and @keeps_root(was, second.reversed())
+  spec pushed = self
+  @push(back.reversed(), second.reversed())
+  prove @keeps_root(pushed, front) and @keys(back) == was.keys(second) + was.keys(back)
+  prove @fullness(back.reversed()) == was.with_child(back.reversed(), second.reversed())
+  prove @fullness(back) == @fullness(back.reversed()).mirrored() and @fill(back) > was.fill(back)
 }
 
 // Makes one node of two that fit in one, by emptying the smaller.
@@ -331,6 +411,8 @@ inline fn Nodes.merge(
   proved require @fill(front) + @fill(back) <= width
   claim @is_valid_for(places) and keeps_rows(old places, places)
   claim @is_root(result) and @height_of(result) == height
+  claim @fullness(result) == was.merged(front, back)
+    and @fill(result) == was.fill(front) + was.fill(back)
   claim @keys(result) == was.keys(front) + was.keys(back)
   claim @keeps_roots(was, front, back) and (result.shares_node(front) or result.shares_node(back))
 

@@ -218,11 +218,6 @@ proof fn stays_wired<width>(was: Nodes<width>, now: Nodes<width>, a: Tree, b: Tr
   }
 }
 
-proof fn roots_are_kept<width>(was: Nodes<width>, now: Nodes<width>, a: Tree, b: Tree) {
-  require was.is_wired() and now.changes_only(was, a, b)
-  claim now.keeps_roots(was, a, b)
-}
-
 // A place names just one position in one leaf.
 proof fn place_is_exact<width>(nodes: Nodes<width>, leaf: Tree, position: Int) {
   about nodes.place_at(leaf, position)
@@ -609,6 +604,8 @@ proof fn children_have_moved<width>(
   stays_wired(was, now, from, to)
   stays_placed(was, now, from, to)
   roots_are_kept(was, now, from, to)
+  prove every index in 0..left { now.kid(from, index) == was.kid(from, index) }
+  pouring_adds_up(was, now, from, to, count)
   prove now.keys(back) == was.keys(back)[keys..]
 }
 
@@ -622,7 +619,7 @@ proof fn renamed_branch_is_sound<width>(
   require was.is_wired() and now.is_laid_out() and now.has_renamed(was, from, to)
   require was.is_live(tree) and was.height_of(tree) > 0
   require now.rings.get(tree.node()) == was.rings.get(tree.node())
-  claim now.is_sound(tree)
+  claim now.is_sound(tree) and now.keeps_shape(was, tree)
 
   count = was.kid_count(tree)
   prove was.is_sound(tree) and now.is_paired(tree)
@@ -657,7 +654,7 @@ proof fn renamed_leaf_is_sound<width>(
       was.rings[leaf.node()][..]
     }
 
-  claim now.is_sound(leaf)
+  claim now.is_sound(leaf) and now.keeps_shape(was, leaf)
   claim now.places_keys(leaf, places.with_item_at(from, places[to]).with_item_at(to, place))
 
   leaf_is_placed(was, leaf, places)
@@ -668,6 +665,14 @@ proof fn renamed_leaf_is_sound<width>(
     prove places[was.keys(leaf)[at]] == was.place_at(leaf, at)
     prove was.key_at(home, was.leaf_position(place)) == from
   }
+}
+
+spec fn Nodes.fit_between(self, front: Tree, back: Tree, first: Tree, second: Tree) -> Bool {
+  @kid_count(front) < width
+    and @kid_count(back) < width
+    and @is_tree(first)
+    and @height_of(first) == @height_of(front) - 1
+    and (second == empty or (@is_tree(second) and @are_level(first, second)))
 }
 
 // Whether one or two children have been taken from where two branches meet, and nothing is lost.
@@ -684,11 +689,7 @@ spec fn Nodes.is_open_between(
     and @keeps_roots(was, front, back)
     and @is_still_root(was, front)
     and @is_still_root(was, back)
-    and @kid_count(front) < width
-    and @kid_count(back) < width
-    and @is_tree(first)
-    and @height_of(first) == @height_of(front) - 1
-    and (second == empty or (@is_tree(second) and @are_level(first, second)))
+    and @fit_between(front, back, first, second)
     and was.is_made_of(first, front, back)
     and was.is_made_of(second, front, back)
     and @keys(front) + @keys(first) + @keys(second) + @keys(back)

@@ -63,6 +63,7 @@ internal spec fn Nodes.is_chain(self, tree: Tree, is_loop: Bool) -> Bool {
   @is_root(tree)
     and tree.reversed().code < @views.size
     and @hangs_from(tree, if is_loop { loop_mark } else { open_mark })
+    and @is_balanced(tree)
     and @start_above(tree) == 0
 }
 
@@ -184,6 +185,7 @@ spec fn Nodes.is_laid_out(self) -> Bool {
     and @views.size <= 1 << 31
     and @roles.size == @rings.size
     and @contents.size == @views.size
+    and @role(empty) is not :below
     and @keys(empty).is_empty()
     and @keys(empty.reversed()).is_empty()
     and (@views.is_empty() or @size_of(empty) == 0)
@@ -282,6 +284,7 @@ internal spec fn Nodes.keeps_roots(self, was: Nodes<width>, a: Tree, b: Tree) ->
 
 internal spec fn Nodes.keeps_root(self, was: Nodes<width>, tree: Tree) -> Bool {
   @is_root(tree)
+    and @keeps_balance(was, tree)
     and @keys(tree) == was.keys(tree)
     and @views.get(tree.code) == was.views.get(tree.code)
     and @views.get(tree.reversed().code) == was.views.get(tree.reversed().code)
@@ -320,6 +323,7 @@ spec fn Nodes.has_poured(self, was: Nodes<width>, from: Tree, to: Tree, count: I
     and @is_still_root(was, to)
     and @fill(from) == was.fill(from) - count
     and @fill(to) == was.fill(to) + count
+    and @merged(to, from.reversed()) == was.merged(to, from.reversed())
     and @keys(to) + @keys(from.reversed()) == was.keys(to) + was.keys(from.reversed())
 }
 
@@ -329,9 +333,15 @@ internal spec fn Nodes.has_renamed(self, was: Nodes<width>, from: Id, to: Id) ->
     and every tree: Tree { @keys(tree) == renamed(was.keys(tree), from, to) }
 }
 
+internal spec fn Nodes.keeps_all_balanced(self, was: Nodes<width>) -> Bool {
+  every tree: Tree {
+    if was.is_live(tree) { @keeps_balance(was, tree) }
+  }
+}
+
 // A tree that a split or a join takes or returns, which may be empty.
 internal spec fn Nodes.is_piece(self, tree: Tree) -> Bool {
-  @is_tree(tree) or (tree.is_empty() and @views.size > 0)
+  (@is_tree(tree) and @is_balanced(tree)) or (tree.is_empty() and @views.size > 0)
 }
 
 pub spec fn are_apart(a: Tree, b: Tree) -> Bool { a.is_empty() or not a.shares_node(b) }

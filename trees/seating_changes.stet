@@ -524,6 +524,7 @@ pub proof fn run_is_detached(was: Seating, first: Id, last: Id, length: Int) {
   require was.is_full() and was.is_run(first, last, length)
 
   claim now.is_sound() and now.seats.size == was.seats.size and now.can_seat(run)
+  claim are_distinct(was.divided(first, length).1)
   claim run.size == length and run[0] == first and run[length - 1] == last
   claim now.link_count() == was.link_count() - was.links_lost(first, length) + 1
   claim every id: Id { now.is_detached(was, first, last, length, id) }
