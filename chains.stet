@@ -9,8 +9,11 @@ pub module
 part chains_lemmas
 
 import ./trees/links { Links, Run, Spot }
-import ./trees/places { Id }
+import ./trees/places { Id, out_of_room }
 import ./trees/seating as model { Seating }
+
+// This is also a Map's limit.
+const max_keys = (1 << 32) - 1
 
 // What to do with a link that would close a loop.
 pub type Loops = refuse | track
@@ -76,6 +79,8 @@ pub fn Chains.link(edit self, from: K, to: K) fails LinkError<K> {
   spec was = old self
   spec is_new = was.successor(from) != to
   spec is_free = was.successor(from) is none and was.predecessor(to) is none
+  claim never panics except [too_many_keys, out_of_room, "deep recursion"]
+  claim terminates
   claim fails
     == (is_new and (not is_free or (was.loops is :refuse and was.are_connected(from, to))))
   claim if fails :has_successor(link) { link.from == from and was.successor(from) == link.to }
@@ -96,7 +101,7 @@ pub fn Chains.link(edit self, from: K, to: K) fails LinkError<K> {
 
   // It's quickest to add any new keys first, and take them out again if the link is refused. But
   // when there's no room for them, a refusal still mustn't turn into a panic.
-  if @keys.size > Id.max_value() - 2 { @check_link(from, to) }
+  if @keys.size > max_keys - 2 { @check_link(from, to) }
   if @try_link(from, to) { return }
   proof same_entries_link_alike(was, self, from, to)
   @check_link(from, to)
@@ -106,6 +111,7 @@ pub fn Chains.link(edit self, from: K, to: K) fails LinkError<K> {
 inline fn Chains.try_link(edit self, from: K, to: K) -> Bool {
   spec was = old self
   spec is_free = was.successor(from) is none and was.predecessor(to) is none
+  claim never panics except [too_many_keys, out_of_room, "deep recursion"]
   claim result == (is_free and (was.loops is :track or not was.are_connected(from, to)))
   claim result or @is_unchanged(was)
   claim if result {
@@ -154,6 +160,7 @@ inline fn Chains.try_link(edit self, from: K, to: K) -> Bool {
 // Fails if this link has to be refused.
 fn Chains.check_link(self, from: K, to: K) fails LinkError<K> {
   spec is_free = @successor(from) is none and @predecessor(to) is none
+  claim never panics
   claim fails
     == (@successor(from) != to
       and (not is_free or (@loops is :refuse and @are_connected(from, to))))
@@ -173,6 +180,8 @@ fn Chains.check_link(self, from: K, to: K) fails LinkError<K> {
 // Removes the link from this key, and returns the key that it led to, if there was one.
 pub fn Chains.cut_after(edit self, key: K) -> ignorable K? {
   spec was = old self
+  claim never panics except [out_of_room, "deep recursion"]
+  claim terminates
   claim result == was.successor(key)
   claim every other: K {
     @successor(other) == if other == key { none } else { was.successor(other) }
@@ -184,6 +193,8 @@ pub fn Chains.cut_after(edit self, key: K) -> ignorable K? {
 // Removes the link to this key, and returns the key that it came from, if there was one.
 pub fn Chains.cut_before(edit self, key: K) -> ignorable K? {
   spec was = old self
+  claim never panics except [out_of_room, "deep recursion"]
+  claim terminates
   claim result == was.predecessor(key)
   claim every other: K {
     @successor(other) == if was.successor(other) == key { none } else { was.successor(other) }
@@ -195,6 +206,8 @@ pub fn Chains.cut_before(edit self, key: K) -> ignorable K? {
 // Turns every link of this key's chain or loop around.
 pub fn Chains.reverse(edit self, key: K) {
   spec was = old self
+  claim never panics except [out_of_room]
+  claim terminates
   claim every other: K {
     @successor(other)
       == if was.are_connected(key, other) { was.predecessor(other) } else { was.successor(other) }
@@ -213,6 +226,8 @@ pub fn Chains.reverse(edit self, key: K) {
 // Turns a run around where it lies, so that `last` takes the place of `first`.
 pub fn Chains.reverse_run(edit self, first: K, last: K) fails RunError {
   spec was = old self
+  claim never panics except [out_of_room, "deep recursion"]
+  claim terminates
   claim if was.is_run(first, last) { succeeds } else { fails :not_a_run and identical(self, was) }
 
   claim if succeeds {
@@ -239,6 +254,8 @@ pub fn Chains.reverse_run(edit self, first: K, last: K) fails RunError {
 // Takes a key out of its chain, and links its neighbors to each other.
 pub fn Chains.remove(edit self, key: K) {
   spec was = old self
+  claim never panics except [out_of_room, "deep recursion"]
+  claim terminates
   claim every other: K { @successor(other) == was.successor_without(key, key, other) }
 
   spot = @links.spot(@id_of(key) else return)
@@ -250,6 +267,8 @@ pub fn Chains.remove(edit self, key: K) {
 // left as an open chain, even if it was a whole loop.
 pub fn Chains.splice_out(edit self, first: K, last: K) fails RunError {
   spec was = old self
+  claim never panics except [out_of_room, "deep recursion"]
+  claim terminates
   claim if was.is_run(first, last) { succeeds } else { fails :not_a_run and identical(self, was) }
 
   claim if succeeds {
@@ -263,6 +282,8 @@ pub fn Chains.splice_out(edit self, first: K, last: K) fails RunError {
 // a single key, pass it as both `first` and `last`.
 pub fn Chains.splice_after(edit self, anchor: K, first: K, last: K) fails RunError {
   spec was = old self
+  claim never panics except [too_many_keys, out_of_room, "deep recursion"]
+  claim terminates
   claim fails == (not was.is_run(first, last) or was.is_in_run(first, last, anchor))
   claim if fails {
     identical(self, was) and (fails :anchor_in_run) == was.is_run(first, last)
@@ -285,6 +306,8 @@ pub fn Chains.splice_after(edit self, anchor: K, first: K, last: K) fails RunErr
 // The same, but puts the run between `anchor` and its predecessor.
 pub fn Chains.splice_before(edit self, anchor: K, first: K, last: K) fails RunError {
   spec was = old self
+  claim never panics except [too_many_keys, out_of_room, "deep recursion"]
+  claim terminates
   claim fails == (not was.is_run(first, last) or was.is_in_run(first, last, anchor))
   claim if fails {
     identical(self, was) and (fails :anchor_in_run) == was.is_run(first, last)
@@ -303,6 +326,7 @@ pub fn Chains.splice_before(edit self, anchor: K, first: K, last: K) fails RunEr
 
 pub inline fn Chains.next(self, key: K) -> K? {
   claim never panics
+  claim terminates
   claim result == @successor(key)
 
   prove @follow(key, 1) == @successor(key)
@@ -311,6 +335,7 @@ pub inline fn Chains.next(self, key: K) -> K? {
 
 pub inline fn Chains.previous(self, key: K) -> K? {
   claim never panics
+  claim terminates
   claim result == @predecessor(key)
 
   prove @follow(key, -1) == @predecessor(key)
@@ -321,6 +346,7 @@ pub inline fn Chains.previous(self, key: K) -> K? {
 // first. On a loop it goes round as often as it has to.
 pub inline fn Chains.jump(self, key: K, steps: Int) -> K? {
   claim never panics
+  claim terminates
   claim result == @follow(key, steps)
 
   id = @id_of(key) else return if steps == 0 { key } else { none }
@@ -331,6 +357,7 @@ pub inline fn Chains.jump(self, key: K, steps: Int) -> K? {
 // chains. It's negative if `to` comes before `from`. On a loop it's the shortest way forward.
 pub fn Chains.distance(self, from: K, to: K) -> Int? {
   claim never panics
+  claim terminates
   claim (result is not none) == @are_connected(from, to)
   claim if result is some(steps) { @follow(from, steps) == to }
   claim if result is some(steps) and @is_on_loop(from) {
@@ -350,6 +377,7 @@ pub fn Chains.distance(self, from: K, to: K) -> Int? {
 
 pub fn Chains.in_same_chain(self, a: K, b: K) -> Bool {
   claim never panics
+  claim terminates
   claim result == @are_connected(a, b)
 
   @distance(a, b) is not none
@@ -358,6 +386,7 @@ pub fn Chains.in_same_chain(self, a: K, b: K) -> Bool {
 // Whether `a` is earlier than `b` in one open chain. A loop has no order.
 pub fn Chains.comes_before(self, a: K, b: K) -> Bool {
   claim never panics
+  claim terminates
   claim result == (not @is_on_loop(a) and any steps: Int { steps > 0 and @follow(a, steps) == b })
 
   proof distance_is_a_walk(self, a, b)
@@ -368,6 +397,7 @@ pub fn Chains.comes_before(self, a: K, b: K) -> Bool {
 // The key that starts this key's chain, or none on a loop.
 pub inline fn Chains.first(self, key: K) -> K? {
   claim never panics
+  claim terminates
   claim (result is none) == @is_on_loop(key)
   claim if result is some(end) { @are_connected(key, end) and @predecessor(end) is none }
 
@@ -379,6 +409,7 @@ pub inline fn Chains.first(self, key: K) -> K? {
 // The key that ends this key's chain, or none on a loop.
 pub inline fn Chains.last(self, key: K) -> K? {
   claim never panics
+  claim terminates
   claim (result is none) == @is_on_loop(key)
   claim if result is some(end) { @are_connected(key, end) and @successor(end) is none }
 
@@ -390,6 +421,7 @@ pub inline fn Chains.last(self, key: K) -> K? {
 // How many keys come before this one, or none on a loop.
 pub fn Chains.position(self, key: K) -> Int? {
   claim never panics
+  claim terminates
   claim (result is none) == @is_on_loop(key)
   claim if result is some(count) {
     count >= 0 and @follow(key, -count) is not none and @follow(key, -count - 1) is none
@@ -403,6 +435,7 @@ pub fn Chains.position(self, key: K) -> Int? {
 // The number of keys in this key's chain.
 pub fn Chains.length(self, key: K) -> Int {
   claim never panics
+  claim terminates
   claim result >= 1
   claim if @is_on_loop(key) {
     @follow(key, result) == key and every fewer in 1..result { @follow(key, fewer) != key }
@@ -422,6 +455,7 @@ pub fn Chains.length(self, key: K) -> Int {
 // Whether following the links from this key leads back to it.
 pub fn Chains.is_loop(self, key: K) -> Bool {
   claim never panics
+  claim terminates
   claim result == @is_on_loop(key)
 
   @id_of(key) is some(id) and @links.spot(id).is_loop
@@ -430,6 +464,8 @@ pub fn Chains.is_loop(self, key: K) -> Bool {
 // Lists this key's chain, in time proportional to its length. A loop is listed from this key.
 pub fn Chains.chain(self, key: K) -> Chain<K> {
   spec keys = result.keys
+  claim never panics except ["deep recursion"]
+  claim terminates
   claim keys.has(key) and result.is_loop == @is_on_loop(key)
   claim every at in 1..keys.size { @successor(keys[at - 1]) == keys[at] and keys[at] != keys[0] }
 
@@ -448,6 +484,8 @@ pub fn Chains.chain(self, key: K) -> Chain<K> {
 // Lists every chain that has a link, in no particular order. A loop may start at any of its keys.
 // It takes time in proportion to the number of links.
 pub fn Chains.all(self) -> List<Chain<K>> {
+  claim never panics except ["deep recursion"]
+  claim terminates
   claim every chain in result { @is_chain(chain) and @has_link(chain.keys[0]) }
   claim every key: K {
     if @has_link(key) {
@@ -478,6 +516,8 @@ pub fn Chains.all(self) -> List<Chain<K>> {
 
 // Lists every link, as a plain Map from each key to its successor. It takes as long as `all`.
 pub fn Chains.successors(self) -> Map<K, K> {
+  claim never panics except ["deep recursion"]
+  claim terminates
   claim every key: K { result.get(key) == @successor(key) }
 
   var successors = Map<K, K>()
@@ -507,6 +547,7 @@ pub fn Chains.successors(self) -> Map<K, K> {
 
 inline fn Chains.chain_from(self, id: Id) -> Chain<K> {
   proved require id < @keys.size
+  claim never panics except ["deep recursion"]
   claim @lists(result, id)
 
   spot = @links.spot(id)
@@ -517,6 +558,7 @@ inline fn Chains.chain_from(self, id: Id) -> Chain<K> {
 
 // Returns none for a run of one key that has no links.
 inline fn Chains.run_of(self, first: K, last: K) -> Run? fails RunError {
+  claim never panics
   claim if @is_run(first, last) { succeeds } else { fails :not_a_run }
   claim if succeeds {
     if result is some(run) {
@@ -544,6 +586,7 @@ fn Chains.take_out(edit self, run: Run) {
   spec first = was.key_of(run.start.id)
   spec last = was.key_of(was.links.last_of(run))
   proved require @links.has_run(run)
+  claim never panics except [out_of_room, "deep recursion"]
   claim every key: K { @successor(key) == was.successor_without(first, last, key) }
 
   @links.take_out(run)
@@ -554,6 +597,7 @@ fn Chains.take_out(edit self, run: Run) {
 
 fn Chains.splice(edit self, anchor: K, first: K, last: K, is_after: Bool) fails RunError {
   spec was = old self
+  claim never panics except [too_many_keys, out_of_room, "deep recursion"]
   claim fails == (not was.is_run(first, last) or was.is_in_run(first, last, anchor))
   claim if fails {
     identical(self, was) and (fails :anchor_in_run) == was.is_run(first, last)
@@ -580,6 +624,7 @@ fn Chains.splice(edit self, anchor: K, first: K, last: K, is_after: Bool) fails 
   prove id_in(@keys, anchor) == spot.id and has_same_links(was, @keys, @links.seating)
   proof links.distance_is_known(@links, run.start.id, spot.id)
   proof anchor_is_judged(was, @keys, @links, anchor, first, last, run)
+  prove @links.describes(spot)
   if run.has(spot) { fail :anchor_in_run }
   spec added = @links
   @links.splice(run, spot, is_after)
@@ -590,6 +635,7 @@ fn Chains.splice(edit self, anchor: K, first: K, last: K, is_after: Bool) fails 
 
 fn Chains.cut(edit self, key: K, is_after: Bool) -> K? {
   spec was = old self
+  claim never panics except [out_of_room, "deep recursion"]
   claim result == if is_after { was.successor(key) } else { was.predecessor(key) }
   claim every other: K {
     is_cut = if is_after { other == key } else { was.successor(other) == key }
@@ -612,6 +658,7 @@ fn forget_unlinked<K: Key + Copy + Owned>(edit keys: Map<K, ()>, edit links: Lin
   spec was = old links
   spec had = old keys
   proved require links.is_settled() and keys.size == links.key_count()
+  claim never panics
   claim links.is_valid() and keys.size == links.key_count()
   claim has_forgotten(had, was, keys, links)
 
@@ -639,6 +686,7 @@ inline fn id_or_add<K: Key + Copy + Owned>(edit keys: Map<K, ()>, edit links: Li
   spec was = old links
   spec had = old keys
   proved require links.is_whole() and keys.size == links.key_count()
+  claim never panics except [too_many_keys]
   claim links.is_whole()
     and keys.size == links.key_count()
     and links.loose_keys() == was.loose_keys()
@@ -659,10 +707,13 @@ inline fn id_or_add<K: Key + Copy + Owned>(edit keys: Map<K, ()>, edit links: Li
       and every id: Id { id >= had.size or links.spot_of(id) == was.spot_of(id) }
   }
 
+  if keys.size == max_keys and not keys.has(key) { too_many_keys() }
   id = Id(keys.position_or_insert(key, ()))
   if id == links.key_count() { links.add() }
   id
 }
+
+fn too_many_keys() -> never { panic("at most 2^32 - 1 keys can have links") }
 
 // Where two keys are, if both have links. Looking both up first lets the waits for memory overlap.
 inline fn Chains.spots(self, a: K, b: K) -> (Spot, Spot)? {

@@ -8,7 +8,7 @@
 part links_rules
 
 import ./nodes { Nodes, Tree, are_apart, empty }
-import ./places { Id, Place, is_its_parts, only_moved, renamed, unlinked }
+import ./places { Id, Place, is_its_parts, only_moved, out_of_room, renamed, unlinked }
 import ./rows { Change, Rows }
 import ./seating as model { Seating }
 
@@ -48,6 +48,8 @@ fn Spot.shares_chain(self, other: Spot) -> Bool {
 
 // How many links lead from one key to another, if they're in the same chain.
 pub inline fn Spot.distance(self, to: Spot) -> Int? {
+  proved require @is_in_range() and to.is_in_range()
+  claim never panics
   claim result == @steps_to(to)
 
   if not @shares_chain(to) { return none }
@@ -59,6 +61,8 @@ pub inline fn Spot.distance(self, to: Spot) -> Int? {
 pub data Run { start: Spot, length: Int }
 
 pub fn Run.has(self, spot: Spot) -> Bool {
+  proved require @start.is_in_range() and spot.is_in_range()
+
   @start.distance(spot) is some(steps) and (0 <= steps) & (steps < @length)
 }
 
@@ -67,6 +71,9 @@ fn Run.wraps(self) -> Bool { @start.position + @length > @start.length }
 // The two positions where the run meets the rest of its sequence, in order. If it wraps, what lies
 // between them is the rest.
 fn Run.bounds(self) -> (Int, Int) {
+  proved require @start.is_in_range() and 0 < @length <= @start.length
+  claim never panics
+
   end = @start.position + @length
   if @wraps() { (end - @start.length, @start.position) } else { (@start.position, end) }
 }
@@ -92,6 +99,7 @@ pub fn Links.key_count(self) -> Int { @places.size }
 pub fn Links.add(edit self) {
   spec was = old self
   proved require @is_whole() and @key_count() < nodes.max_keys
+  claim never panics
   claim @is_whole() and @seating == was.seating.with_new_key() and @loose == was.loose
   claim @key_count() == was.key_count() + 1 and @is_one_key_past(was)
   claim every id: Id {
@@ -112,6 +120,7 @@ pub fn Links.add(edit self) {
 pub fn Links.release(edit self, id: Id) {
   spec was = old self
   proved require @is_whole() and id < @key_count()
+  claim never panics
   claim @is_whole() and identical(self, Links { ..was, loose: @loose })
   claim @loose
     == if @seating.is_unlinked(id) and not was.loose.has(id) { was.loose + [id] } else { was.loose }
@@ -126,6 +135,7 @@ pub fn Links.release(edit self, id: Id) {
 pub inline fn Links.remove_unlinked(edit self) -> Id? {
   spec was = old self
   proved require @is_settled()
+  claim never panics
   claim if result is some(id) {
     was.seating.is_unlinked(id)
       and @is_settled()
@@ -261,6 +271,7 @@ pub inline fn Links.end(self, id: Id, is_last: Bool) -> Id? {
 // The first key of each sequence.
 pub fn Links.starts(self) -> List<Id> {
   proved require @is_valid()
+  claim never panics
   claim places.are_distinct(result)
   claim every id: Id {
     result.has(id) == (id < @key_count() and @seating.position(id) == 0)
@@ -286,6 +297,11 @@ pub fn Links.starts(self) -> List<Id> {
 
 // Starts fetching the row or the leaf that has this key.
 pub inline fn Links.prefetch(self, id: Id) {
+  proved require @is_consistent() and @seating.is_seated(id)
+  claim never panics
+
+  proof place_is_known(self, id)
+
   place = @places[id]
   if place.is_in_row() { @rows.prefetch(place) } else { @nodes.prefetch_leaf(place) }
 }
@@ -301,6 +317,7 @@ pub inline fn Links.map_chain<T: Owned>(self, spot: Spot, convert: fn(Id) -> T) 
 
 inline fn Links.list(self, spot: Spot) -> List<Id> {
   proved require @is_valid() and @describes(spot)
+  claim never panics except ["deep recursion"]
   claim result == @seating.listing(spot.id)
 
   proof place_is_known(self, spot.id)
@@ -316,6 +333,7 @@ inline fn Links.list(self, spot: Spot) -> List<Id> {
 pub inline fn Links.link(edit self, from: Id, to: Id, may_close: Bool) -> Bool {
   spec was = old self
   proved require @is_ready(from, to)
+  claim never panics except [out_of_room, "deep recursion"]
   claim result
     == (was.seating.are_free(from, to) and (may_close or not was.seating.are_together(from, to)))
   claim result or (identical(self, was) and @is_whole())
@@ -343,6 +361,7 @@ pub inline fn Links.link(edit self, from: Id, to: Id, may_close: Bool) -> Bool {
 fn Links.link_as_trees(edit self, from: Id, to: Id, may_close: Bool) -> Bool {
   spec was = old self
   proved require @is_ready(from, to)
+  claim never panics except [out_of_room, "deep recursion"]
   claim result
     == (was.seating.are_free(from, to) and (may_close or not was.seating.are_together(from, to)))
   claim result or (identical(self, was) and @is_whole())
@@ -389,6 +408,7 @@ pub fn Links.cut(edit self, id: Id, is_after: Bool) {
   spec from = if is_after { some(id) } else { was.seating.previous(id) }
   proved require @is_valid() and id < @key_count()
   proved require (if is_after { @seating.next(id) } else { @seating.previous(id) }) is not none
+  claim never panics except [out_of_room, "deep recursion"]
   claim @follows(was, may_close: false) and from is some(key) and @seating.has_cut(was.seating, key)
 
   proof model.knows_its_seat(@seating, id)
@@ -416,6 +436,7 @@ pub fn Links.cut(edit self, id: Id, is_after: Bool) {
 pub fn Links.reverse(edit self, id: Id) {
   spec was = old self
   proved require @is_valid() and id < @key_count()
+  claim never panics except [out_of_room]
   claim @is_valid() and @follows(was, may_close: false) and @seating.has_reversed(was.seating, id)
   claim @size == was.size
 
@@ -432,13 +453,15 @@ pub fn Links.reverse_run(edit self, run: Run) {
   spec was = old self
   spec first = run.start.id
   proved require @is_valid() and @has_run(run)
+  claim never panics except [out_of_room, "deep recursion"]
   claim @is_valid() and @follows(was, may_close: false) and @size == was.size
   claim @seating.has_reversed_run(was.seating, first, was.last_of(run), run.length)
+
+  proof run_is_known(was, run)
 
   // A loop's run that wraps is reversed by reversing the rest, and then the whole.
   (low, high) = run.bounds()
   proof {
-    run_is_known(was, run)
     model.run_is_reversed(
       @seating,
       first,
@@ -466,6 +489,7 @@ pub fn Links.reverse_run(edit self, run: Run) {
 pub fn Links.take_out(edit self, run: Run) {
   spec was = old self
   proved require @is_valid() and @has_run(run)
+  claim never panics except [out_of_room, "deep recursion"]
   claim @follows(was, may_close: false)
   claim @seating.has_taken_out(was.seating, run.start.id, was.last_of(run))
 
@@ -480,6 +504,7 @@ pub fn Links.splice(edit self, run: Run, anchor: Spot, is_after: Bool) {
   spec first = run.start.id
   proved require @is_ready(first, anchor.id) and @has_run(run) and @describes(anchor)
   proved require not @seating.is_in_run(first, run.length, anchor.id)
+  claim never panics except [out_of_room, "deep recursion"]
   claim @follows(was, may_close: false)
   claim @seating.has_spliced(was.seating, first, was.last_of(run), anchor.id, is_after)
 
@@ -522,15 +547,17 @@ fn Links.move_within(edit self, run: Run, anchor: Spot, is_after: Bool) {
   proved require @is_ready(first, anchor.id) and @has_run(run) and @describes(anchor)
   proved require @seating.are_together(first, anchor.id)
   proved require not @seating.is_in_run(first, run.length, anchor.id)
+  claim never panics except [out_of_room, "deep recursion"]
   claim @follows(was, may_close: false)
   claim @seating.has_spliced(was.seating, first, was.last_of(run), anchor.id, is_after)
 
-  (start, end) = run.bounds()
-  target = anchor.position + Int(is_after)
   proof {
     run_is_known(was, run)
     model.chains_are_apart(@seating, first, anchor.id)
   }
+
+  (start, end) = run.bounds()
+  target = anchor.position + Int(is_after)
 
   (low, middle, high) = (min(start, target), target.clamp(start, end), max(end, target))
   spec change = Change.rotation(low, middle, high)
@@ -551,6 +578,7 @@ fn Links.move_within(edit self, run: Run, anchor: Spot, is_after: Bool) {
 inline fn Links.swap_stretches(edit self, tree: Tree, low: Int, middle: Int, high: Int) -> Tree {
   spec keys = (old @nodes).keys(tree)
   proved require @is_consistent() and @holds(tree) and 0 <= low <= middle <= high <= keys.size
+  claim never panics except [out_of_room, "deep recursion"]
   claim @is_consistent() and @holds(result)
   claim @nodes.keys(result) == Change.rotation(low, middle, high).applied(keys)
 
@@ -580,6 +608,7 @@ inline fn Links.swap_stretches(edit self, tree: Tree, low: Int, middle: Int, hig
 inline fn Links.rearrange(edit self, spot: Spot, change: Change) {
   spec was = old self
   proved require @is_valid() and @describes(spot) and spot.is_in_row() and change.fits(spot.length)
+  claim never panics
   claim @is_valid() and @seating == was.seating.rearranged(spot.id, change)
 
   proof place_is_known(self, spot.id)
@@ -593,6 +622,7 @@ fn Links.detach(edit self, run: Run) -> Tree {
   spec was = old self
   spec first = run.start.id
   proved require @is_whole() and @loose.is_empty() and @has_run(run)
+  claim never panics except [out_of_room, "deep recursion"]
   claim places.are_distinct(@nodes.keys(result))
   claim @is_consistent()
     and @holds(result)
@@ -607,6 +637,7 @@ fn Links.detach(edit self, run: Run) -> Tree {
 
   proof run_is_known(was, run)
   proof model.knows_its_seat(@seating, first)
+  proof model.run_is_taken_out(@seating, first, @last_of(run), run.length)
   proof model.run_is_detached(@seating, first, @last_of(run), run.length)
 
   (low, high) = run.bounds()
@@ -640,6 +671,7 @@ fn Links.detach(edit self, run: Run) -> Tree {
 fn Links.open(edit self, spot: Spot) -> Tree {
   spec was = old self
   proved require @is_consistent() and @describes(spot) and not @loose.has(spot.id)
+  claim never panics except [out_of_room]
   claim @is_consistent() and @seating == was.seating.without(spot.id)
   claim every id: Id {
     @seating.seat(id)
@@ -676,6 +708,7 @@ fn Links.store(edit self, tree: Tree, is_loop: Bool) {
   spec was = old self
   spec keys = was.nodes.keys(tree)
   proved require @is_consistent() and @holds(tree) and places.are_distinct(keys)
+  claim never panics except [out_of_room]
   claim @is_consistent() and @seating == was.seating.with_chain(keys, is_loop)
   claim @loose == if keys.size == 1 and not is_loop { was.loose + keys } else { was.loose }
   claim @strands_none(was)
@@ -700,6 +733,7 @@ inline fn Links.house(edit self, tree: Tree, is_loop: Bool) -> ProofOnly<Home> {
   spec was = old self
   spec keys = was.nodes.keys(tree)
   proved require @is_consistent() and @holds(tree) and places.are_distinct(keys)
+  claim never panics except [out_of_room]
   claim @has_housed(was, tree, is_loop, result)
 
   proof tree_is_held(self, tree)
@@ -728,7 +762,8 @@ inline fn Links.house(edit self, tree: Tree, is_loop: Bool) -> ProofOnly<Home> {
 
 inline fn Links.add_links(edit self, count: Int) {
   spec was = old self
-  proved require @is_consistent()
+  proved require @is_consistent() and 0 <= @size + count <= nodes.max_keys
+  claim never panics
   claim @is_consistent()
     and identical(self, Links { ..was, size: @size })
     and @size == was.size + count
@@ -742,6 +777,7 @@ fn Links.split(edit self, tree: Tree, count: Int) -> (Tree, Tree) {
   spec was = old self
   spec keys = was.nodes.keys(tree)
   proved require @is_consistent() and @holds(tree) and 0 <= count <= keys.size
+  claim never panics except [out_of_room, "deep recursion"]
   claim @is_consistent()
     and @keeps_trees(was, (tree, tree), result)
     and are_apart(result.0, result.1)
@@ -757,6 +793,7 @@ fn Links.split_twice(edit self, tree: Tree, low: Int, high: Int) -> (Tree, Tree,
   spec was = old self
   spec keys = was.nodes.keys(tree)
   proved require @is_consistent() and @holds(tree) and 0 <= low <= high <= keys.size
+  claim never panics except [out_of_room, "deep recursion"]
   claim @is_consistent() and are_apart(result.0, result.1)
   claim are_apart(result.0, result.2) and are_apart(result.1, result.2)
   claim @holds(result.0) and @nodes.keys(result.0) == keys[..low]
@@ -773,6 +810,7 @@ inline fn Links.insert(edit self, tree: Tree, at: Int, middle: Tree) -> Tree {
   spec more = (old @nodes).keys(middle)
   proved require @is_consistent() and @holds(tree) and @holds(middle) and are_apart(middle, tree)
   proved require 0 <= at <= keys.size and keys.size + more.size <= nodes.max_keys
+  claim never panics except [out_of_room, "deep recursion"]
   claim @is_consistent()
     and @holds(result)
     and @nodes.keys(result) == keys[..at] + more + keys[at..]
@@ -786,6 +824,7 @@ fn Links.join(edit self, front: Tree, back: Tree) -> Tree {
   spec keys = was.nodes.keys(front) + was.nodes.keys(back)
   proved require @is_consistent() and @holds(front) and @holds(back) and are_apart(front, back)
   proved require keys.size <= nodes.max_keys
+  claim never panics except [out_of_room, "deep recursion"]
   claim @is_consistent() and @keeps_trees(was, (front, back), (result, result))
   claim @holds(result) and @nodes.keys(result) == keys
 

@@ -22,6 +22,10 @@ pub spec fn Links.spot_of(self, id: Id) -> Spot {
   }
 }
 
+pub spec fn Spot.is_in_range(self) -> Bool {
+  0 <= @position <= nodes.max_keys and 0 <= @length <= nodes.max_keys
+}
+
 pub spec fn Spot.steps_to(self, to: Spot) -> Int? {
   if not @shares_chain(to) { return none }
   steps = to.position - @position
@@ -298,6 +302,8 @@ proof fn run_is_known(links: Links, run: Run) {
 
   require links.is_consistent() and links.has_run(run)
 
+  claim 0 <= run.start.position < run.start.length <= nodes.max_keys
+    and 0 < run.length <= run.start.length
   claim run.wraps() == links.seating.wraps(first, run.length) and run.length <= run.start.length
   claim run.bounds().0 == links.seating.bounds(first, run.length).0
   claim run.bounds().1 == links.seating.bounds(first, run.length).1

@@ -10,7 +10,7 @@
 
 part nodes_balance, nodes_rules, nodes_lemmas, nodes_walks, nodes_fullness
 
-import ./places { Id, Place, are_distinct, renamed }
+import ./places { Id, Place, are_distinct, out_of_room, renamed }
 
 // A node and the direction that it's read in, which is the index of a view.
 pub type Tree { code: u32 }
@@ -21,7 +21,7 @@ pub const empty = Tree { code: 0 }
 const open_mark = Tree { code: 0xffff_fffc }
 const loop_mark = Tree { code: 0xffff_fffe }
 
-// A place has 31 bits for its leaf's view. Even 2^32 keys need only half this many nodes.
+// A place has 31 bits for its leaf's view.
 const max_nodes = 1 << 30
 
 fn Tree.node(self) -> Int { @code >> 1 }
@@ -91,7 +91,8 @@ internal fn Nodes.new() -> Nodes<width> {
 // Returns a node that has nothing in it.
 inline fn Nodes.add(edit self, height: Int) -> Tree {
   spec was = old self
-  proved require @is_wired()
+  proved require @is_wired() and 0 <= height <= u8.max_value()
+  claim never panics except [out_of_room]
   claim @is_wired() and @keeps_places(was) and @keeps_roots(was, empty, empty)
   claim @is_root(result) and not was.is_live(result) and @height_of(result) == height
   claim @keys(result).is_empty() and @start_of(result) == 0
@@ -115,6 +116,7 @@ inline fn Nodes.add(edit self, height: Int) -> Tree {
 fn Nodes.grow(edit self) -> Tree {
   spec was = old self
   proved require @is_laid_out()
+  claim never panics except [out_of_room]
   claim @is_laid_out() and @unused == was.unused
   claim 2 <= result.code < @views.size and was.views.size <= result.code
   claim every tree: Tree { @role(tree) == was.role(tree) }
@@ -123,7 +125,7 @@ fn Nodes.grow(edit self) -> Tree {
   }
 
   count = max(@rings.size + 1, 2)
-  if count > max_nodes { out_of_nodes() }
+  if count > max_nodes { out_of_room() }
   @views.grow_to(2 * count, View {})
   @rings.grow_to(count, [0; width])
   @contents = proof_only(range_list(0, 2 * count).map(code => @contents.get(code) else []))
@@ -131,11 +133,10 @@ fn Nodes.grow(edit self) -> Tree {
   Tree { code: u32(@views.size - 2) }
 }
 
-pub fn out_of_nodes() -> never { panic("the trees have run out of nodes") }
-
 fn Nodes.discard(edit self, tree: Tree) {
   spec was = old self
   proved require @is_wired() and @is_root(tree)
+  claim never panics
   claim @is_wired() and @keeps_places(was) and @keeps_roots(was, tree, tree) and not @is_live(tree)
 
   @roles = proof_only(@roles.with_item_at(tree.node(), :unused(@unused.size)))
@@ -154,7 +155,13 @@ fn Nodes.end(self, tree: Tree) -> u32 { @views[tree.code].end }
 fn Nodes.slot_end(self, tree: Tree) -> u32 { @views[tree.code].slot_end }
 
 // The number of keys in a tree.
-internal fn Nodes.size(self, tree: Tree) -> Int { @end(tree) -% @start(tree) }
+internal fn Nodes.size(self, tree: Tree) -> Int {
+  proved require tree.code < @views.size and tree.reversed().code < @views.size
+  claim never panics
+  claim result == @size_of(tree)
+
+  @end(tree) -% @start(tree)
+}
 
 fn Nodes.height(self, tree: Tree) -> Int { @views[tree.code].height }
 
@@ -164,6 +171,10 @@ fn Nodes.child_count(self, tree: Tree) -> Int {
 
 // The number of keys in a leaf, or of children in a branch.
 fn Nodes.count(self, tree: Tree, height: Int) -> Int {
+  proved require tree.code < @views.size and tree.reversed().code < @views.size
+  claim never panics
+  claim result == if height == 0 { @size_of(tree) } else { @kid_count(tree) }
+
   if height == 0 { @size(tree) } else { @child_count(tree) }
 }
 
@@ -193,6 +204,7 @@ inline fn Nodes.resize(edit self, tree: Tree, keys: Int, children: Int) {
 inline fn Nodes.pop(edit self, tree: Tree) -> Tree {
   spec was = old self
   proved require @is_wired() and @is_root(tree) and @height_of(tree) > 0 and @size_of(tree) > 0
+  claim never panics
   claim @is_wired() and @keeps_places(was) and @keeps_roots(was, tree, tree)
   claim @is_still_root(was, tree) and @kid_count(tree) == was.kid_count(tree) - 1
   claim result == was.kid(tree, @kid_count(tree)) and not was.is_root(result)
@@ -241,6 +253,7 @@ inline fn Nodes.push(edit self, tree: Tree, child: Tree) {
   proved require @is_wired() and @is_root(tree) and @kid_count(tree) < width
   proved require @is_tree(child) and @height_of(child) == @height_of(tree) - 1
   proved require @keys(tree).size + @keys(child).size <= max_keys
+  claim never panics
   claim @is_wired() and @keeps_places(was) and @keeps_roots(was, tree, child)
   claim @is_still_root(was, tree) and @kid_count(tree) == was.kid_count(tree) + 1
   claim @fullness(tree) == was.with_child(tree, child)
@@ -290,6 +303,7 @@ inline fn hang(edit views: [View], child: Tree, parent: Tree, shift: u32) {
 internal fn Nodes.make_root(edit self, tree: Tree, is_loop: Bool) {
   spec was = old self
   proved require @is_wired() and @is_root(tree) and @is_balanced(tree)
+  claim never panics
   claim @is_wired() and @keeps_places(was) and @keeps_roots(was, tree, tree)
   claim @is_chain(tree, is_loop) and @keys(tree) == was.keys(tree)
 
@@ -316,6 +330,7 @@ internal fn Nodes.add_leaf(edit self, ids: [Id], edit places: [Place]) -> Tree {
   spec was = old self
   proved require @is_valid_for(places) and are_distinct(ids)
   proved require every id in ids { id < places.size and places[id].is_in_row() }
+  claim never panics except [out_of_room]
   claim @is_valid_for(places) and @keeps_roots(was, empty, empty)
   claim @is_root(result) and not was.is_root(result) and @keys(result) == ids
   claim @is_balanced(result)
@@ -352,9 +367,10 @@ internal fn Nodes.add_leaf(edit self, ids: [Id], edit places: [Place]) -> Tree {
 
 // Frees a leaf, and copies its keys out in order. They still need new places.
 internal fn Nodes.remove_leaf(edit self, leaf: Tree, edit ids: [Id]) {
-  require @height(leaf) == 0, ids.size == @size(leaf)
   spec was = old self
   proved require @is_wired() and @is_root(leaf)
+  proved require @height_of(leaf) == 0 and ids.size == @keys(leaf).size
+  claim never panics
   claim @is_wired() and @keeps_places(was) and @keeps_roots(was, leaf, leaf)
   claim ids == was.keys(leaf)
   claim every places: List<Place> {
@@ -386,6 +402,7 @@ internal fn Nodes.rename(edit self, from: Id, to: Id, edit places: [Place]) {
   spec was = old self
   proved require @is_valid_for(places) and @has_key(places, from)
   proved require to < places.size and places[to].is_in_row()
+  claim never panics
   claim @is_valid_for(places) and @has_renamed(was, from, to) and @keeps_all_balanced(was)
   claim places
     == (old places).with_item_at(from, (old places)[to]).with_item_at(to, (old places)[from])
@@ -428,6 +445,7 @@ inline fn Nodes.pour(
 ) {
   spec was = old self
   proved require @is_valid_for(places) and @can_pour(from, to, count) and height == @height_of(from)
+  claim never panics
   claim @is_valid_for(places)
     and keeps_rows(old places, places)
     and @has_poured(was, from, to, count)
@@ -442,6 +460,7 @@ inline fn Nodes.pour(
 fn Nodes.pour_keys(edit self, from: Tree, to: Tree, count: Int, edit places: [Place]) {
   spec was = old self
   proved require @is_valid_for(places) and @can_pour(from, to, count) and @height_of(from) == 0
+  claim never panics
   claim @is_valid_for(places)
     and keeps_rows(old places, places)
     and @has_poured(was, from, to, count)
@@ -506,6 +525,7 @@ fn Nodes.pour_children(edit self, from: Tree, to: Tree, count: Int) {
   spec was = old self
   spec back = from.reversed()
   proved require @is_wired() and @can_pour(from, to, count) and @height_of(from) > 0
+  claim never panics
   claim @is_wired() and @keeps_places(was) and @has_poured(was, from, to, count)
   claim if count < was.kid_count(from) {
     @keys(to).size == was.keys(to).size + was.offset(back, count)
@@ -547,7 +567,13 @@ inline fn Nodes.move_children(edit self, from: Tree, to: Tree, count: Int) -> Tr
   spec back = from.reversed()
   spec had = was.kid_count(to)
   proved require @is_wired() and @can_pour(from, to, count) and @height_of(from) > 0 and count > 0
+  claim never panics
   claim result == was.kid(back, count - 1).reversed() and @has_copied(was, from, to, count)
+
+  proof {
+    is_in_range(was, from)
+    is_in_range(was, to)
+  }
 
   parent = to.reversed()
   distance = @start(parent) -% @end(from)
@@ -571,6 +597,7 @@ inline fn Nodes.move_children(edit self, from: Tree, to: Tree, count: Int) -> Tr
       source -%= 1
       child = Tree { code: sources[cell<width>(from, source)] }.within(from)
       prove child == was.kid(back, _done).reversed()
+      prove was.holds_child(back, _done) by { is_in_range(was, back) }
       prove cell_of<width>(to, target) == was.kid_cell(to, had + _done)
       spec before = views
       targets[cell<width>(to, target)] = child.within(parent).code
@@ -631,6 +658,7 @@ inline fn Nodes.children_within(self, tree: Tree, keys: Int) -> Int {
     and @is_live(tree)
     and @height_of(tree) > 0
     and 0 <= keys < @size_of(tree)
+  claim never panics
   claim @covers(tree.reversed(), result, keys)
 
   prove @is_sound(tree)
@@ -639,14 +667,16 @@ inline fn Nodes.children_within(self, tree: Tree, keys: Int) -> Int {
 }
 
 internal inline fn Nodes.locate(self, place: Place) -> Location {
+  proved require @walk_from(place) is not none
   claim never panics
-  claim if @walk_from(place) is some(found) { result == found }
+  claim terminates
+  claim result == @walk_from(place)
 
   leaf = Tree { code: place.leaf() }
   var root = leaf, at = leaf, coordinate = place.coordinate()
   while @views.get(at.code) is some(view) {
-    invariant @walk_from(place) is none
-      or @climb(root, at, coordinate) == @climb(leaf, leaf, place.coordinate())
+    invariant @climb(root, at, coordinate) == @climb(leaf, leaf, place.coordinate())
+    decreases if at.code < @views.size { 256 - @height_of(at) } else { 0 }
 
     coordinate +%= view.shift
     (root, at) = (at, view.parent)
@@ -751,6 +781,7 @@ internal fn Nodes.last_id(self, tree: Tree) -> Id {
 // Adds a tree's keys to a list, in order.
 internal fn Nodes.list(self, tree: Tree, edit ids: List<Id>) {
   proved require @is_wired() and @is_live(tree)
+  claim never panics except ["deep recursion"]
   claim terminates
   claim ids == old ids + @keys(tree)
   decreases @height_of(tree)

@@ -9,9 +9,9 @@ part of nodes
 
 // Divides a tree after its first `count` keys. Either part may be empty.
 internal fn Nodes.split(edit self, tree: Tree, count: Int, edit places: [Place]) -> (Tree, Tree) {
-  require 0 <= count <= @size(tree)
   spec was = old self
-  proved require @is_valid_for(places) and @is_piece(tree)
+  proved require @is_valid_for(places) and @is_piece(tree) and 0 <= count <= @keys(tree).size
+  claim never panics except [out_of_room, "deep recursion"]
   claim @is_valid_for(places) and keeps_rows(old places, places)
   claim @is_piece(result.0) and @is_piece(result.1) and are_apart(result.0, result.1)
   claim @keys(result.0) == was.keys(tree)[..count] and @keys(result.1) == was.keys(tree)[count..]
@@ -36,6 +36,7 @@ fn Nodes.divide(
   spec was = old self
   proved require @is_valid_for(places) and @is_root(tree) and height == @height_of(tree)
   proved require 0 < count < @keys(tree).size and @fullness(tree).inside
+  claim never panics except [out_of_room, "deep recursion"]
   claim terminates
   claim @is_valid_for(places) and keeps_rows(old places, places)
   claim @are_level(result.0, result.1) and @height_of(result.0) == height
@@ -107,6 +108,7 @@ fn Nodes.trim(edit self, tree: Tree, height: Int, edit places: [Place]) -> Tree 
   spec was = old self
   proved require @is_valid_for(places) and @is_tree(tree) and height == @height_of(tree)
   proved require @fullness(tree).inside
+  claim never panics
   claim @is_valid_for(places) and keeps_rows(old places, places)
   claim @is_root(result) and @is_balanced(result) and @keys(result) == was.keys(tree)
   claim @keeps_roots(was, tree, tree) and was.is_made_of(result, tree, tree)
@@ -118,6 +120,7 @@ fn Nodes.trim(edit self, tree: Tree, height: Int, edit places: [Place]) -> Tree 
     invariant @fullness(root).inside
     invariant @keeps_roots(was, tree, tree) and was.is_made_of(root, tree, tree)
 
+    proof is_in_range(self, root)
     count = @child_count(root)
     proof {
       last_child_is_held(self, root)
@@ -167,6 +170,16 @@ fn Nodes.trim(edit self, tree: Tree, height: Int, edit places: [Place]) -> Tree 
 
 // How many keys or children a branch's first and last children have between them.
 inline fn Nodes.end_counts(self, tree: Tree, below: Int) -> Int {
+  proved require @is_wired() and @is_tree(tree) and @height_of(tree) == below + 1 and below >= 0
+  claim never panics
+  claim result == @end_fills(tree)
+
+  proof {
+    is_in_range(self, tree)
+    last_child_is_held(self, tree)
+    last_child_is_held(self, tree.reversed())
+  }
+
   @count(@last_child(tree.reversed()), below) + @count(@last_child(tree), below)
 }
 
@@ -175,12 +188,18 @@ internal fn Nodes.join(edit self, front: Tree, back: Tree, edit places: [Place])
   spec was = old self
   proved require @is_valid_for(places) and @is_piece(front) and @is_piece(back)
   proved require are_apart(front, back) and @keys(front).size + @keys(back).size <= max_keys
+  claim never panics except [out_of_room, "deep recursion"]
   claim @is_valid_for(places) and keeps_rows(old places, places)
   claim @is_piece(result) and @keys(result) == was.keys(front) + was.keys(back)
   claim @keeps_roots(was, front, back) and was.is_made_of(result, front, back)
 
   if front.is_empty() { return back }
   if back.is_empty() { return front }
+
+  proof {
+    is_low(self, front)
+    is_low(self, back)
+  }
 
   (front_height, back_height) = (@height(front), @height(back))
   is_mirrored = front_height < back_height
@@ -234,6 +253,7 @@ fn Nodes.attach(
     and low_height <= height
   proved require @keys(tall).size + @keys(low).size <= max_keys
   proved require @fullness(tall).inside and @fullness(low).inside
+  claim never panics except [out_of_room, "deep recursion"]
   claim terminates
   claim @is_valid_for(places) and keeps_rows(old places, places)
   claim @has_joined(was, tall, low, result.0, result.1)
@@ -270,6 +290,7 @@ fn Nodes.zip(
   proved require @is_valid_for(places) and @is_tree(front) and @is_tree(back)
   proved require @are_level(front, back) and height == @height_of(front)
   proved require @fullness(front).inside and @fullness(back).inside
+  claim never panics except ["deep recursion"]
   claim terminates
   claim @is_valid_for(places) and keeps_rows(old places, places)
   claim @has_joined(was, front, back, result.0, result.1)
@@ -305,6 +326,7 @@ inline fn Nodes.zip_children(edit self, front: Tree, back: Tree, below: Int, edi
   proved require @is_valid_for(places) and @is_tree(front) and @is_tree(back)
   proved require @are_level(front, back) and below + 1 == @height_of(front) and below >= 0
   proved require @fullness(front).inside and @fullness(back).inside
+  claim never panics except ["deep recursion"]
   claim terminates
   claim @is_valid_for(places) and keeps_rows(old places, places) and @keeps_roots(was, front, back)
   claim @is_still_root(was, front) and @is_still_root(was, back) and @is_tree(front)
@@ -371,6 +393,7 @@ inline fn Nodes.push_between(edit self, front: Tree, back: Tree, first: Tree, se
     and @fit_between(front, back, first, second)
   proved require @keys(front).size + @keys(first).size + @keys(second).size + @keys(back).size
     <= max_keys
+  claim never panics
   claim @is_wired() and @keeps_places(was) and @views.size >= was.views.size
   claim every tree: Tree {
     if was.is_root(tree)
@@ -409,6 +432,7 @@ inline fn Nodes.merge(
   spec was = old self
   proved require @is_valid_for(places) and @are_level(front, back) and height == @height_of(front)
   proved require @fill(front) + @fill(back) <= width
+  claim never panics
   claim @is_valid_for(places) and keeps_rows(old places, places)
   claim @is_root(result) and @height_of(result) == height
   claim @fullness(result) == was.merged(front, back)

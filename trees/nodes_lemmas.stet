@@ -9,7 +9,8 @@ internal proof fn root_is_paired<width>(nodes: Nodes<width>, tree: Tree) {
   require nodes.is_wired()
 
   claim if tree.is_empty() {
-    nodes.keys(tree).is_empty() and (nodes.views.is_empty() or nodes.size_of(tree) == 0)
+    nodes.keys(tree).is_empty()
+      and (nodes.views.is_empty() or (nodes.views.size >= 2 and nodes.size_of(tree) == 0))
   }
 
   claim if nodes.is_root(tree) {

@@ -3,7 +3,7 @@
 
 part rows_rules
 
-import ./places { Id, Place, are_distinct, is_its_parts, only_moved, unlinked }
+import ./places { Id, Place, are_distinct, is_its_parts, only_moved, out_of_room, unlinked }
 
 // This many ids fill a line of the table, which is two cache lines.
 pub const max_length = 32
@@ -12,7 +12,7 @@ pub const max_length = 32
 // has no block, which is kind 0.
 const kinds = 6
 
-// A place has 46 bits for its row's start. Even 2^32 keys need far fewer cells.
+// A place has 46 bits for its row's start.
 const max_cells = 1 << 46
 
 pub type Rows {
@@ -67,6 +67,7 @@ fn kind_of(row: Place) -> Int {
 // The ids in the row that has this place. It mustn't be the place of a key that has no links.
 pub fn Rows.ids(self, row: Place) -> [Id] {
   proved require @is_sound() and @has(row)
+  claim never panics
   claim result == @keys(row)
 
   @cells[row.start()..row.start() + row.length()]
@@ -74,6 +75,7 @@ pub fn Rows.ids(self, row: Place) -> [Id] {
 
 pub fn Rows.id_at(self, row: Place, position: Int) -> Id {
   proved require @is_sound() and @has(row) and 0 <= position < row.length()
+  claim never panics
   claim result == @keys(row)[position]
 
   @cells[row.start() + position]
@@ -86,6 +88,7 @@ pub fn Rows.rename(edit self, place: Place, id: Id) {
   spec was = old self
   spec row = place.at(0)
   proved require @is_sound() and @has(row) and place.position() < place.length()
+  claim never panics
   claim @is_sound() and @keeps_rows(was, row, row) and @has(row)
   claim @keys(row) == was.keys(row).with_item_at(place.position(), id)
 
@@ -99,6 +102,7 @@ pub inline fn Rows.add(edit self, ids: [Id], is_loop: Bool, edit places: [Place]
   spec was = old self
   proved require @is_sound() and (ids.size > 1 or is_loop)
   proved require are_distinct(ids) and every id in ids { id < places.size }
+  claim never panics except [out_of_room]
   claim @is_sound() and @keeps_rows(was, unlinked, unlinked)
   claim @lists(places[ids[0]], ids, places) and places[ids[0]].is_loop() == is_loop
   claim only_moved(old places, places, ids)
@@ -125,6 +129,7 @@ pub inline fn Rows.rearrange(edit self, row: Place, change: Change, edit places:
   spec was = old self
   spec keys = change.applied(was.keys(row))
   proved require @is_sound() and @lists(row, was.keys(row), places) and change.fits(row.length())
+  claim never panics
   claim @is_sound() and @keeps_rows(was, row, row)
   claim @lists(row, keys, places) and only_moved(old places, places, keys)
 
@@ -145,6 +150,7 @@ pub inline fn Rows.rearrange(edit self, row: Place, change: Change, edit places:
 pub inline fn Rows.discard(edit self, row: Place) {
   spec was = old self
   proved require @is_sound() and @has(row)
+  claim never panics
   claim @is_sound() and @keeps_rows(was, row, row)
 
   @free_block(kind_of(row), row.start())
@@ -156,6 +162,7 @@ pub inline fn Rows.try_join(edit self, from: Id, to: Id, edit places: [Place]) -
   spec front_keys = was.members(old places, from)
   spec back_keys = was.members(old places, to)
   proved require @is_sound() and from != to and @knows(places, from) and @knows(places, to)
+  claim never panics except [out_of_room]
   claim if (old places)[from] == unlinked and (old places)[to] == unlinked { result }
   claim result or (identical(self, was) and places == old places)
   claim if result {
@@ -226,6 +233,7 @@ inline fn Rows.move_keys(
   proved require place == unlinked
     or (@has(place) and (place.start() != row.start() or offset == 0))
   proved require are_distinct(keys) and every key in keys { key < places.size }
+  claim never panics
   claim @is_sound() and @has(row) and @keeps_rows(was, row, place)
   claim @keys(row)[..offset + keys.size] == was.keys(row)[..offset] + keys
   claim every at, key in keys { places.get(key) == row.at(u8(offset + at)) }
@@ -262,6 +270,7 @@ inline fn Rows.move_keys(
 inline fn Rows.take_block(edit self, kind: Int) -> Int {
   spec was = old self
   proved require @is_sound() and 1 <= kind < kinds
+  claim never panics except [out_of_room]
   claim @is_sound() and @keeps_rows(was, unlinked, unlinked) and @is_taken(result, kind)
   claim every row: Place {
     if was.has(row) { row.start() != result }
@@ -283,6 +292,7 @@ inline fn Rows.take_block(edit self, kind: Int) -> Int {
 inline fn Rows.free_block(edit self, kind: Int, start: Int) {
   spec was = old self
   proved require @is_sound() and @is_taken(start, kind)
+  claim never panics
   claim @is_sound() and @keeps_blocks(was, start) and @free[kind] == start
 
   @cells[start] = u32.wrap(@free[kind])
@@ -307,10 +317,11 @@ inline fn Rows.free_block(edit self, kind: Int, start: Int) {
 fn Rows.add_line(edit self, kind: Int) {
   spec was = old self
   proved require @is_sound() and 1 <= kind < kinds
+  claim never panics except [out_of_room]
   claim @is_sound() and @keeps_rows(was, unlinked, unlinked) and @free[kind] != 0
 
   line = @cells.size
-  if line == max_cells { out_of_cells() }
+  if line == max_cells { out_of_room() }
   @cells.grow_by(max_length, 0)
   @line_kinds = proof_only(@line_kinds + [kind])
   @marks = proof_only(@marks + range_list(0, max_length).map(_ => 0))
@@ -329,5 +340,3 @@ fn Rows.add_line(edit self, kind: Int) {
     @free_block(kind, line + (block << kind))
   }
 }
-
-pub fn out_of_cells() -> never { panic("the rows have run out of cells") }

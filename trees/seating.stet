@@ -105,6 +105,8 @@ spec fn Seat.is_end(self) -> Bool {
 pub spec fn Seating.link_count(self) -> Int {
   opaque
 
+  claim 0 <= result <= @seats.size
+
   @seats.size - @seats.count(seat => seat.is_end())
 }
 
