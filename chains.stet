@@ -79,10 +79,11 @@ pub fn Chains.link(edit self, from: K, to: K) fails LinkError<K> {
   spec was = old self
   spec is_new = was.successor(from) != to
   spec is_free = was.successor(from) is none and was.predecessor(to) is none
+  spec is_refused =
+    is_new and (not is_free or (was.loops is :refuse and was.are_connected(from, to)))
   claim never panics except [too_many_keys, out_of_room, "deep recursion"]
   claim terminates
-  claim fails
-    == (is_new and (not is_free or (was.loops is :refuse and was.are_connected(from, to))))
+  claim fails == is_refused
   claim if fails :has_successor(link) { link.from == from and was.successor(from) == link.to }
 
   claim if fails :has_predecessor(link) { link.to == to and was.successor(link.from) == to }
@@ -98,6 +99,9 @@ pub fn Chains.link(edit self, from: K, to: K) fails LinkError<K> {
   claim every key: K {
     was.successor(key) is none or @successor(key) == was.successor(key)
   }
+
+  // Even at the limit on keys, a link that has to be refused is refused.
+  claim before too_many_keys() { not is_refused and was.needs_too_many_keys(from, to) }
 
   // It's quickest to add any new keys first, and take them out again if the link is refused. But
   // when there's no room for them, a refusal still mustn't turn into a panic.
@@ -282,9 +286,11 @@ pub fn Chains.splice_out(edit self, first: K, last: K) fails RunError {
 // a single key, pass it as both `first` and `last`.
 pub fn Chains.splice_after(edit self, anchor: K, first: K, last: K) fails RunError {
   spec was = old self
+  spec is_refused = not was.is_run(first, last) or was.is_in_run(first, last, anchor)
   claim never panics except [too_many_keys, out_of_room, "deep recursion"]
   claim terminates
-  claim fails == (not was.is_run(first, last) or was.is_in_run(first, last, anchor))
+  claim before too_many_keys() { not is_refused and was.needs_too_many_keys(anchor, first) }
+  claim fails == is_refused
   claim if fails {
     identical(self, was) and (fails :anchor_in_run) == was.is_run(first, last)
   }
@@ -306,9 +312,11 @@ pub fn Chains.splice_after(edit self, anchor: K, first: K, last: K) fails RunErr
 // The same, but puts the run between `anchor` and its predecessor.
 pub fn Chains.splice_before(edit self, anchor: K, first: K, last: K) fails RunError {
   spec was = old self
+  spec is_refused = not was.is_run(first, last) or was.is_in_run(first, last, anchor)
   claim never panics except [too_many_keys, out_of_room, "deep recursion"]
   claim terminates
-  claim fails == (not was.is_run(first, last) or was.is_in_run(first, last, anchor))
+  claim before too_many_keys() { not is_refused and was.needs_too_many_keys(anchor, first) }
+  claim fails == is_refused
   claim if fails {
     identical(self, was) and (fails :anchor_in_run) == was.is_run(first, last)
   }
@@ -519,6 +527,7 @@ pub fn Chains.successors(self) -> Map<K, K> {
   claim never panics except ["deep recursion"]
   claim terminates
   claim every key: K { result.get(key) == @successor(key) }
+  claim result.size == @size
 
   var successors = Map<K, K>()
   chains = @all()
@@ -542,6 +551,7 @@ pub fn Chains.successors(self) -> Map<K, K> {
     if chain.is_loop { successors[keys[keys.size - 1]] = keys[0] }
   }
 
+  proof size_counts_the_links(self, successors)
   successors
 }
 
@@ -731,7 +741,7 @@ inline fn Chains.spots(self, a: K, b: K) -> (Spot, Spot)? {
   (@links.spot(a_id), @links.spot(b_id))
 }
 
-// The claims above are written in terms of these definitions. Only the first three look inside the
+// The claims above are written in terms of these definitions. Only the first four look inside the
 // container. The others follow links one by one.
 
 pub spec fn Chains.successor(self, key: K) -> K? { next_key(@keys, @links.seating, key) }
@@ -743,6 +753,11 @@ pub spec fn Chains.predecessor(self, key: K) -> K? {
 // How many levels of branches a call about this key has to pass.
 pub spec fn Chains.height(self, key: K) -> Int {
   if id_in(@keys, key) is some(id) { @links.height(id) } else { 0 }
+}
+
+// Whether giving these two keys links would pass the limit on keys.
+pub spec fn Chains.needs_too_many_keys(self, a: K, b: K) -> Bool {
+  @keys.size + Int(not @keys.has(a)) + Int(b != a and not @keys.has(b)) > max_keys
 }
 
 pub spec fn Chains.follow(self, key: K, steps: Int) -> K? {

@@ -148,6 +148,32 @@ pub proof fn height_is_logarithmic<K: Key + Copy + Owned>(chains: Chains<K>, key
   if id_in(chains.keys, key) is some(id) { links.chain_is_low(chains.links, id) }
 }
 
+// `size` is the number of keys that have a successor.
+pub proof fn size_counts_the_links<K: Key + Copy + Owned>(
+  chains: Chains<K>,
+  successors: Map<K, K>,
+) {
+  require every key: K { successors.has(key) == (chains.successor(key) is not none) }
+  claim chains.size == successors.size
+
+  ids = chains.links.seating.sources(chains.keys.size)
+  model.counts_its_links(chains.links.seating, chains.keys.size)
+  sources = ids.map(id => key_in(chains.keys, id))
+  prove every entry in successors.entry_list() { sources.has(entry.key) } by {
+    prove successors.has(entry.key)
+    if id_in(chains.keys, entry.key) is some(id) { prove ids.has(id) }
+  }
+
+  pigeonhole(successors.entry_list(), entry => some(entry.key), sources)
+  found = successors.entry_list().map(entry => id_in(chains.keys, entry.key))
+  prove every id in ids { found.has(id) } by {
+    prove ids.has(id)
+    if key_in(chains.keys, id) is some(key) { prove successors.has(key) }
+  }
+
+  pigeonhole(ids, id => some(id), found)
+}
+
 proof fn runs_as_its_seat<K: Key + Copy + Owned>(chains: Chains<K>, first: K, last: K) {
   about chains.is_run(first, last)
   claim chains.is_run(first, last)

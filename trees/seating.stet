@@ -349,3 +349,29 @@ pub proof fn steps_once(seating: Seating, id: Id) {
   jumps_by_links(seating, id, 1)
   jumps_by_links(seating, id, -1)
 }
+
+// Those of the first `count` keys that have a link from them.
+pub spec fn Seating.sources(self, count: Int) -> [Id] {
+  claim are_distinct(result)
+  claim every id: Id {
+    result.has(id) == (id < count <= 1 << 32 and @next(id) is not none)
+  }
+
+  decreases max(count, 0)
+
+  if not 0 < count <= 1 << 32 { return [] }
+  (earlier, id) = (@sources(count - 1), Id(count - 1))
+  if @next(id) is none { earlier } else { earlier + [id] }
+}
+
+pub proof fn counts_its_links(seating: Seating, count: Int) {
+  require seating.is_full() and 0 <= count <= seating.seats.size
+  claim seating.sources(count).size == count - seating.seats[..count].count(seat => seat.is_end())
+  claim count < seating.seats.size or seating.sources(count).size == seating.link_count()
+  decreases count
+
+  if count > 0 {
+    counts_its_links(seating, count - 1)
+    knows_its_seat(seating, Id(count - 1))
+  }
+}
