@@ -28,6 +28,17 @@ fn linked(edit numbers: Chains<Int>, from: Int, to: Int) -> Bool {
   true
 }
 
+// A yardstick for this machine, which test/million.sh holds the other times against.
+fn time_lookups(count: Int, edit rng: random.Rng) {
+  var plain = Map<Int, Int>()
+  for key in 0..count { plain[key] = (key + 1) % count }
+
+  // Each key depends on the last answer, so that the waits for memory don't overlap.
+  var key = 0
+  timed("lookup in a plain Map", count, _ => key = plain[(key + rng.below(count)) % count])
+  confirm(key < count)
+}
+
 fn time_queries(numbers: Chains<Int>, count: Int, edit rng: random.Rng) {
   timed("first and last", count, _ => {
     key = rng.below(count)
@@ -89,6 +100,7 @@ fn main() -> u8 {
   if count < 2 { return usage() }
 
   var rng = random.new(1), keys = List.filled_by(count - 1, key => key)
+  time_lookups(count, edit rng)
   _ = assembled("link, in order", keys)
   keys.reverse()
   _ = assembled("link, backward", keys)

@@ -4,5 +4,5 @@
 set -e
 
 stet build bench/load.stet -o tmp/load
-test "$(timeout 300 tmp/load numbers 1000000)" = 2188137872160860
-test "$(timeout 300 tmp/load parts 1000000)" = 59252209187
+test "$(timeout 60 tmp/load numbers 1000000)" = 2188137872160860
+test "$(timeout 60 tmp/load parts 1000000)" = 59252209187

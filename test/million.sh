@@ -1,7 +1,44 @@
 #!/bin/sh
-# Runs every kind of call on a chain of a million keys. That takes seconds, and would take hours if
-# a call walked along the chain, so the time limit can be generous.
+# Runs every kind of call on a chain of a million keys, and holds its time against a lookup in a
+# plain Map, so that the limits suit any machine. Each limit is about five times what we measured.
 set -e
 
 stet build bench/main.stet -o tmp/bench
-timeout 300 tmp/bench 1000000
+
+is_quick() {
+  tr -d , < tmp/bench.txt | awk '
+    BEGIN {
+      limit["link in order"] = 5
+      limit["link backward"] = 5
+      limit["link shuffled"] = 7
+      limit["first and last"] = 7
+      limit["jump"] = 8
+      limit["distance"] = 5
+      limit["cut and link"] = 30
+      limit["reverse"] = 4
+      limit["reverse_run"] = 45
+      limit["splice_after"] = 65
+      limit["all"] = 350000
+    }
+    { time = $(NF - 1); sub(/ +[0-9]+ ns$/, ""); took[$0] = time }
+    END {
+      lookup = took["lookup in a plain Map"]
+      for (call in limit) {
+        if (!(call in took) || took[call] > limit[call] * lookup) {
+          print call " took " took[call] " ns, over " limit[call] " lookups of " lookup " ns"
+          is_slow = 1
+        }
+      }
+      exit is_slow
+    }'
+}
+
+# Other work on the machine can spoil a run's times, but slow code spoils them all. A wrong answer
+# gets no second try.
+for _ in 1 2 3; do
+  timeout 60 tmp/bench 1000000 > tmp/bench.txt
+  cat tmp/bench.txt
+  if is_quick; then exit 0; fi
+done
+
+exit 1
