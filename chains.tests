@@ -8,10 +8,7 @@ test "a steady turnover of keys needs no more memory" {
   expect window.size == 3 and window.keys.size == 4 and window.links.key_count() == 4
 }
 
-// The claims say what each of these calls has to do. The other tests have models instead, and make
-// too many calls to evaluate them.
-test "every call meets its claims" {
-  set_max_claim_steps(20_000_000)
+test "no call panics on a chain, a loop or a new key, and a refused one changes nothing" {
   var before = Chains<Int>.new(each(Loops.all))
   for (from, to) in [(0, 1), (2, 0), (3, 4), (4, 3)] {
     before.link(from, to) catch _ {}
@@ -21,10 +18,8 @@ test "every call meets its claims" {
   _ = (before.next(a), before.previous(a), before.first(a), before.last(a), before.jump(a, b - 3))
   _ = (before.position(a), before.length(a), before.is_loop(a), before.chain(a))
   _ = (before.distance(a, b), before.in_same_chain(a, b), before.comes_before(a, b))
-  proof is_one_to_one(before, a, b)
-  if before.loops is :refuse {
-    proof refused_loops_never_form(before, a)
-  }
+  expect (before.next(a) == b) == (before.previous(b) == a)
+  expect before.loops is :track or not before.is_loop(a)
 
   for change in 0..11 {
     var after = copy before
@@ -42,12 +37,12 @@ test "every call meets its claims" {
       }
     } catch _ {
       expect after.successors() == before.successors()
+      expect after.size == before.size and after.keys.keys() == before.keys.keys()
     }
   }
 }
 
-test "a chain stays well formed as it outgrows a row and a leaf, and is cut down again" {
-  set_max_claim_steps(200_000_000)
+test "a chain keeps its keys as it outgrows a row and a leaf, and is cut down again" {
   var numbers = Chains<Int>.new(loops: :track)
   for key in 0..140 { numbers.link(key, key + 1) }
   numbers.link(140, 0)

@@ -1,0 +1,43 @@
+// What a caller's proofs can rely on. It sees only what a user does, and has keys of its own.
+
+import chains { Chains, is_one_to_one, refused_loops_never_form }
+
+// The part that's in use today, in place of this one.
+pub fn latest(parts: Chains<Text>, part: Text) -> Text {
+  proved require parts.loops is :refuse
+  claim never panics
+  claim terminates
+  claim parts.are_connected(part, result) and parts.successor(result) is none
+
+  proof refused_loops_never_form(parts, part)
+  parts.last(part) else panic("there are no loops")
+}
+
+// Returns the part that was replaced by the new one, which may be another than was asked for.
+pub fn replace_part(edit parts: Chains<Text>, part: Text, replacement: Text) -> Text? {
+  claim if result is some(found) { parts.successor(found) == replacement }
+  claim every other: Text {
+    other == part or parts.successor(other) == (old parts).successor(other)
+  }
+
+  parts.link(part, replacement) catch _ {}
+  parts.previous(replacement)
+}
+
+pub proof fn no_part_replaces_two(parts: Chains<Text>, a: Text, b: Text, replacement: Text) {
+  require parts.successor(a) == replacement and parts.successor(b) == replacement
+  claim a == b
+
+  is_one_to_one(parts, a, replacement)
+  is_one_to_one(parts, b, replacement)
+}
+
+// A move that's allowed puts the page there, and one that isn't changes nothing.
+pub fn move_page(edit pages: Chains<Text>, page: Text, after: Text) -> Bool {
+  claim result == (page != after)
+  claim if result { pages.successor(after) == page } else { identical(pages, old pages) }
+
+  prove pages.follow(page, 0) == page
+  pages.splice_after(after, page, page) catch _ { return false }
+  true
+}
