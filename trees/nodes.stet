@@ -751,7 +751,7 @@ internal inline fn Nodes.id_in_leaf(self, leaf: Tree, place: Place, steps: Int) 
 internal fn Nodes.is_at_leaf_end(self, place: Place) -> Bool {
   proved require @is_wired() and @has_place(place)
   claim never panics
-  claim if @leaf_key(place, -1) is none or @leaf_key(place, 1) is none { result }
+  claim result == (@leaf_key(place, -1) is none or @leaf_key(place, 1) is none)
 
   prove @is_sound(Tree { code: place.leaf() })
 

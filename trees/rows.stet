@@ -151,7 +151,7 @@ pub inline fn Rows.discard(edit self, row: Place) {
   spec was = old self
   proved require @is_sound() and @has(row)
   claim never panics
-  claim @is_sound() and @keeps_rows(was, row, row)
+  claim @is_sound() and @keeps_rows(was, row, row) and not @has(row)
 
   @free_block(kind_of(row), row.start())
 }
