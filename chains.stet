@@ -541,7 +541,6 @@ pub fn Chains.successors(self) -> Map<K, K> {
     keys = chain.keys
     prove @is_chain(chain)
     for at in 1..keys.size {
-      invariant every key, next in successors { @successor(key) == next }
       invariant every key: K { successors.has(key) or not before.has(key) }
       invariant every earlier in 0..at - 1 { successors.has(keys[earlier]) }
 

@@ -98,9 +98,6 @@ proof fn distance_is_a_walk<K: Key + Copy + Owned>(chains: Chains<K>, from: K, t
 
   if id_in(chains.keys, from) is some(a) and id_in(chains.keys, to) is some(b) {
     model.distance_is_a_jump(chains.links.seating, a, b, distance else 0)
-    model.chains_are_apart(chains.links.seating, a, b)
-    model.knows_its_seat(chains.links.seating, a)
-    model.chains_fit(chains.links.seating, a, a)
   }
 }
 
@@ -160,16 +157,11 @@ pub proof fn size_counts_the_links<K: Key + Copy + Owned>(
   model.counts_its_links(chains.links.seating, chains.keys.size)
   sources = ids.map(id => key_in(chains.keys, id))
   prove every entry in successors.entry_list() { sources.has(entry.key) } by {
-    prove successors.has(entry.key)
     if id_in(chains.keys, entry.key) is some(id) { prove ids.has(id) }
   }
 
   pigeonhole(successors.entry_list(), entry => some(entry.key), sources)
   found = successors.entry_list().map(entry => id_in(chains.keys, entry.key))
-  prove every id in ids { found.has(id) } by {
-    prove ids.has(id)
-    if key_in(chains.keys, id) is some(key) { prove successors.has(key) }
-  }
 
   pigeonhole(ids, id => some(id), found)
 }
@@ -229,17 +221,11 @@ proof fn ends_are_known<K: Key + Copy + Owned>(chains: Chains<K>, key: K) {
     if id_in(chains.keys, key) is some(id) and id_in(chains.keys, start) is some(other) {
       model.chains_are_apart(chains.links.seating, id, other)
       unfold chains.links.seating.jump(other, length - 1)
-      unfold chains.links.seating.jump(other, length)
     }
   }
 
   distance_is_a_walk(chains, key, key)
-  if id_in(chains.keys, key) is some(id) {
-    model.knows_its_seat(chains.links.seating, id)
-    model.chains_fit(chains.links.seating, id, id)
-    unfold chains.links.seating.jump(id, -seat.position)
-    unfold chains.links.seating.jump(id, -seat.position - 1)
-  }
+  if id_in(chains.keys, key) is some(id) { model.knows_its_seat(chains.links.seating, id) }
 }
 
 // Whether this has the keys that the seating lists from this id.
@@ -260,11 +246,7 @@ proof fn listing_is_a_chain<K: Key + Copy + Owned>(chains: Chains<K>, chain: Cha
 
   model.knows_its_seat(seating, id)
   ids = seating.listing(id)
-  prove every at in 1..ids.size { seating.next(ids[at - 1]) == ids[at] and ids[at] != ids[0] }
-  prove seating.next(ids[ids.size - 1]) == if chain.is_loop { some(ids[0]) } else { none }
-  prove chain.is_loop or seating.previous(ids[0]) is none
   prove every at, key in chain.keys { id_in(chains.keys, key) == ids[at] }
-  prove not seating.is_unlinked(id) and seating.next(ids[0]) is not none
 }
 
 proof fn starts_list_everything<K: Key + Copy + Owned>(
@@ -369,7 +351,6 @@ proof fn distance_is_kept<K: Key + Copy + Owned>(
     prove key_in(was.keys, b) == if was.keys.has(to) { some(to) } else { none }
     model.chains_are_apart(added.seating, a, b)
     model.knows_its_seat(added.seating, a)
-    model.knows_its_seat(added.seating, b)
   }
 }
 
@@ -415,9 +396,7 @@ proof fn same_entries_link_alike<K: Key + Copy + Owned>(
 
   claim now.are_connected(from, to) == was.are_connected(from, to)
 
-  prove now.links.seating == was.links.seating
   prove every key: K { id_in(now.keys, key) == id_in(was.keys, key) }
-  prove every id: Id { key_in(now.keys, id) == key_in(was.keys, id) }
 }
 
 spec fn Chains.names_run(self, first: K, last: K, run: Run) -> Bool {
@@ -444,7 +423,6 @@ proof fn anchor_is_judged<K: Key + Copy + Owned>(
     and added.seating.is_in_run(run.start.id, run.length, id) == was.is_in_run(first, last, anchor)
 
   distance_is_kept(was, keys, added, first, last)
-  distance_is_kept(was, keys, added, first, anchor)
 }
 
 proof fn run_has_turned<K: Key + Copy + Owned>(
@@ -569,7 +547,6 @@ proof fn key_is_forgotten<K: Key + Copy + Owned>(
   claim now.has_no_loops() or not was.has_no_loops()
 
   last = Id(had.size - 1)
-  model.key_is_dropped(was, id, last)
   model.knows_its_seat(was, id)
   prove every other: Id {
     other >= last or key_in(keys, other) == key_in(had, if other == id { last } else { other })
@@ -579,10 +556,7 @@ proof fn key_is_forgotten<K: Key + Copy + Owned>(
     if id_in(had, key) is some(source) and source != id {
       other = if source == last { id } else { source }
       prove key_in(keys, other) == key and id_in(keys, key) == other
-      prove not was.chain(source).has(id)
       prove now.next(other) == if was.next(source) == last { some(id) } else { was.next(source) }
-    } else {
-      prove id_in(keys, key) is none
     }
   }
 }

@@ -9,6 +9,7 @@ pub fn latest(parts: Chains<Text>, part: Text) -> Text {
   claim terminates
   claim parts.are_connected(part, result) and parts.successor(result) is none
 
+  // The prover can do without the lemmas, but a caller has to be able to cite them.
   proof refused_loops_never_form(parts, part)
   parts.last(part) else panic("there are no loops")
 }
@@ -28,6 +29,7 @@ pub proof fn no_part_replaces_two(parts: Chains<Text>, a: Text, b: Text, replace
   require parts.successor(a) == replacement and parts.successor(b) == replacement
   claim a == b
 
+  // Each would be its predecessor.
   is_one_to_one(parts, a, replacement)
   is_one_to_one(parts, b, replacement)
 }

@@ -128,7 +128,6 @@ pub fn Links.release(edit self, id: Id) {
   proof place_is_known(self, id)
 
   if @places[id] == unlinked { @loose.push_unique(id) }
-  prove every other: Id { @stores(other) } by { prove was.stores(other) }
 }
 
 // Removes a key that was left with no links, if there is one, and gives its id to the last key.
@@ -149,8 +148,6 @@ pub inline fn Links.remove_unlinked(edit self) -> Id? {
 
   // The highest goes first, so that none of the others is renumbered.
   id = @loose.swap_remove(try @loose.find_max_by(id => id))
-  prove was.loose.has(id) and every other in @loose { other < id and was.loose.has(other) }
-  prove every other in was.loose { other == id or @loose.has(other) }
   last = Id(@places.size - 1)
   proof {
     place_is_known(was, id)
@@ -169,7 +166,6 @@ pub inline fn Links.remove_unlinked(edit self) -> Id? {
   @seating = proof_only(@seating.without_key(id))
   @homes = proof_only(@homes.with_item_at(id, @homes[last])[..last])
   proof {
-    prove @places == was.places.with_item_at(id, was.places[last])[..last]
     nodes.rows_may_move(
       @nodes,
       if was.places[last].is_in_row() { was.places } else { swapped },
@@ -214,7 +210,6 @@ pub inline fn Links.jump(self, id: Id, steps: Int) -> Id? {
 
   proof place_is_known(self, id)
   proof model.knows_its_seat(@seating, id)
-  proof unfold @seating.jump(id, steps)
   proof model.wraps_around(@seating.position(id) + steps, @seating.length(id))
 
   place = @places[id]
@@ -279,7 +274,6 @@ pub fn Links.starts(self) -> List<Id> {
 
   var starts = List<Id>()
   for id, place in @places {
-    invariant places.are_distinct(starts)
     invariant every other: Id {
       starts.has(other) == (other < id and @seating.position(other) == 0)
     }
@@ -320,7 +314,6 @@ inline fn Links.list(self, spot: Spot) -> List<Id> {
   claim never panics except ["deep recursion"]
   claim result == @seating.listing(spot.id)
 
-  proof place_is_known(self, spot.id)
   var ids = List<Id>()
   ids.reserve_exact(spot.length)
   if spot.is_in_row() { ids.extend(@rows.ids(spot.row)) } else { @nodes.list(spot.root, edit ids) }
@@ -390,7 +383,6 @@ fn Links.link_as_trees(edit self, from: Id, to: Id, may_close: Bool) -> Bool {
     @store(@open(front), is_loop: true)
   } else {
     head = @open(front)
-    prove @describes(back)
     tail = @open(back)
     whole = @join(head, tail)
     prove @nodes.keys(whole) == was.seating.chain(from) + was.seating.chain(to)
@@ -425,7 +417,6 @@ pub fn Links.cut(edit self, id: Id, is_after: Bool) {
 
   proof {
     prove @seating == was.seating.cut(id, spot.position + Int(is_after))
-    model.is_one_to_one(was.seating, from else id, id)
     model.link_is_cut(was.seating, id, spot.position + Int(is_after), from else id)
   }
 
@@ -495,7 +486,6 @@ pub fn Links.take_out(edit self, run: Run) {
 
   proof model.run_is_taken_out(@seating, run.start.id, @last_of(run), run.length)
   @store(@detach(run), is_loop: false)
-  prove @seating == was.seating.taken_out(run.start.id, run.length)
 }
 
 // Moves a run next to a key that isn't in it.
@@ -562,8 +552,6 @@ fn Links.move_within(edit self, run: Run, anchor: Spot, is_after: Bool) {
   (low, middle, high) = (min(start, target), target.clamp(start, end), max(end, target))
   spec change = Change.rotation(low, middle, high)
   proof model.run_is_moved(@seating, first, @last_of(run), run.length, anchor.id, is_after, change)
-  proof rows.is_a_rearrangement(@seating.chain(first), change)
-  prove @is_valid()
   if run.start.is_in_row() { return @rearrange(run.start, :rotation(low, middle, high)) }
   if low == middle or middle == high {
     proof model.nothing_moves(@seating, first, change)
@@ -591,16 +579,12 @@ inline fn Links.swap_stretches(edit self, tree: Tree, low: Int, middle: Int, hig
   prove @holds(front) and @holds(earlier) and are_apart(front, later) and are_apart(earlier, back)
   prove are_apart(front, back) and are_apart(earlier, later)
   prove @nodes.keys(front) == keys[..low] and @nodes.keys(earlier) == keys[low..middle]
-  prove @nodes.keys(later) == keys[middle..high] and @nodes.keys(back) == keys[high..]
   new_head = @join(front, later)
   prove @holds(earlier)
     and @holds(back)
     and are_apart(new_head, earlier)
     and are_apart(new_head, back)
-  prove @nodes.keys(earlier) == keys[low..middle] and @nodes.keys(back) == keys[high..]
   new_tail = @join(earlier, back)
-  prove @holds(new_head) and @nodes.keys(new_head) == keys[..low] + keys[middle..high]
-  prove are_apart(new_head, new_tail)
   @join(new_head, new_tail)
 }
 
@@ -648,11 +632,8 @@ fn Links.detach(edit self, run: Run) -> Tree {
     (middle, @join(front, back))
   }
 
-  prove @nodes.keys(taken) == was.seating.divided(first, run.length).0
   prove @nodes.keys(rest) == was.seating.divided(first, run.length).1
-  prove @holds(taken) and @holds(rest) and are_apart(taken, rest)
   prove every id in @nodes.keys(taken) { not @nodes.keys(rest).has(id) }
-  prove @strands_none(was) and @loose.is_empty()
   prove every id in @nodes.keys(rest) { was.seating.are_together(first, id) }
   prove every id: Id {
     if was.seating.is_seated(id) and not was.seating.are_together(first, id) {
@@ -662,7 +643,6 @@ fn Links.detach(edit self, run: Run) -> Tree {
 
   proof is_held_both_ways(self, rest)
   @store(rest, run.start.is_loop)
-  prove @seating == was.seating.detached(first, run.length) and @holds(taken)
   @add_links(-Int(run.start.is_loop or not rest.is_empty()))
   taken
 }
@@ -721,7 +701,6 @@ fn Links.store(edit self, tree: Tree, is_loop: Bool) {
     }
   }
 
-  proof tree_is_held(self, tree)
   home = @house(tree, is_loop)
   @seating = proof_only(@seating.with_chain(keys, is_loop))
   @homes = proof_only(@with_home(keys, home))
@@ -755,7 +734,6 @@ inline fn Links.house(edit self, tree: Tree, is_loop: Bool) -> ProofOnly<Home> {
     @loose.push(ids[0])
   }
 
-  prove only_moved(was.places, @places, keys)
   proof nodes.rows_may_move(@nodes, was.places, @places)
   proof_only(Home { row: @places[keys[0]], root: empty })
 }
@@ -770,7 +748,6 @@ inline fn Links.add_links(edit self, count: Int) {
   claim @keeps_trees(was, (empty, empty), (empty, empty))
 
   @size += count
-  prove every id: Id { @stores(id) } by { prove was.stores(id) }
 }
 
 fn Links.split(edit self, tree: Tree, count: Int) -> (Tree, Tree) {

@@ -177,8 +177,6 @@ proof fn is_held_both_ways(links: Links, tree: Tree) {
     and links.nodes.keys(tree.reversed()) == links.nodes.keys(tree).reversed()
   claim tree.is_empty() == links.nodes.keys(tree).is_empty()
 
-  nodes.root_is_paired(links.nodes, tree)
-  nodes.root_is_paired(links.nodes, tree.reversed())
   if not tree.is_empty() { nodes.is_balanced_both_ways(links.nodes, tree) }
 }
 
@@ -192,7 +190,6 @@ proof fn tree_is_held(links: Links, tree: Tree) {
     id < links.places.size and not links.places[id].is_in_row() and not links.seating.is_seated(id)
   }
 
-  nodes.root_is_paired(links.nodes, tree)
   if not tree.is_empty() {
     nodes.keys_are_placed(links.nodes, links.places, tree)
     nodes.is_low(links.nodes, tree)
@@ -228,12 +225,9 @@ proof fn place_is_known(links: Links, id: Id) {
 
   prove links.stores(id)
   model.knows_its_seat(links.seating, id)
-  model.chains_fit(links.seating, id, id)
   if home.root != empty {
-    nodes.root_is_paired(links.nodes, home.root)
     nodes.key_is_found(links.nodes, links.places, home.root, seat.position, seat.is_loop)
   } else if home.row != unlinked {
-    prove links.places[id] == home.row.at(u8(seat.position))
     is_its_parts(links.places[id].at(0), home.row)
   }
 }
@@ -293,8 +287,6 @@ pub proof fn distance_is_known(links: Links, a: Id, b: Id) {
   }
 
   spots_agree(links, a, b)
-  model.chains_are_apart(links.seating, a, b)
-  model.knows_its_seat(links.seating, a)
 }
 
 proof fn run_is_known(links: Links, run: Run) {
@@ -311,7 +303,6 @@ proof fn run_is_known(links: Links, run: Run) {
   claim places.are_distinct(links.seating.chain(first))
 
   model.knows_its_seat(links.seating, first)
-  model.chains_are_apart(links.seating, first, links.last_of(run))
 }
 
 // A chain stays stored if its seats, its home and its places in a row are left alone.
@@ -328,8 +319,6 @@ proof fn stays_stored(was: Links, now: Links, id: Id) {
   }
 
   claim now.stores(id)
-
-  prove was.stores(id)
 }
 
 // A chain's tree isn't one that's being changed.
@@ -337,7 +326,6 @@ proof fn is_not_held(links: Links, id: Id, tree: Tree) {
   require links.is_consistent() and links.seating.is_seated(id) and links.holds(tree)
   claim are_apart(links.home(id).root, tree)
 
-  place_is_known(links, id)
   is_held_both_ways(links, tree)
 }
 
@@ -376,7 +364,6 @@ proof fn neighbor_stays_stored(was: Links, now: Links, a: Id, b: Id, id: Id) {
 
   claim now.stores(id)
 
-  place_is_known(was, id)
   spots_agree(was, id, a)
   spots_agree(was, id, b)
   model.knows_its_seat(seating, id)
@@ -454,7 +441,6 @@ proof fn chain_is_stored(was: Links, now: Links, tree: Tree, is_loop: Bool, home
 
   prove every id: Id { now.stores(id) } by {
     if not keys.has(id) and was.seating.is_seated(id) {
-      place_is_known(was, id)
       is_not_held(was, id, tree)
       model.knows_its_seat(was.seating, id)
       stays_stored(was, now, id)
@@ -476,7 +462,6 @@ proof fn row_is_rearranged(was: Links, now: Links, id: Id, change: Change) {
   claim now.is_valid()
 
   place_is_known(was, id)
-  model.knows_its_seat(was.seating, id)
   rows.is_a_rearrangement(was.seating.chain(id), change)
   model.chain_is_unseated(was.seating, id)
   model.chain_is_seated(was.seating.without(id), keys, was.seating.is_loop(id))
@@ -519,7 +504,6 @@ proof fn rows_have_joined(was: Links, now: Links, from: Id, to: Id) {
   place_is_known(was, to)
   spots_agree(was, from, to)
   is_its_parts(back.at(0), back)
-  model.chains_are_apart(was.seating, from, to)
   prove was.seating.are_free(from, to) and not was.seating.are_together(from, to)
   model.link_is_added(was.seating, from, to)
   model.knows_its_seat(was.seating, from)

@@ -105,9 +105,7 @@ inline fn Nodes.add(edit self, height: Int) -> Tree {
   @roles = proof_only(@roles.with_item_at(tree.node(), :top))
   prove @is_laid_out()
   prove @is_sound(tree)
-  prove @changes_only(was, tree, tree)
   proof stays_wired(was, self, tree, tree)
-  proof stays_placed(was, self, tree, tree)
   proof roots_are_kept(was, self, tree, tree)
   tree
 }
@@ -141,10 +139,7 @@ fn Nodes.discard(edit self, tree: Tree) {
 
   @roles = proof_only(@roles.with_item_at(tree.node(), :unused(@unused.size)))
   @unused.push(tree)
-  prove @is_laid_out()
-  prove @changes_only(was, tree, tree)
   proof stays_wired(was, self, tree, tree)
-  proof stays_placed(was, self, tree, tree)
   proof roots_are_kept(was, self, tree, tree)
 }
 
@@ -661,8 +656,6 @@ inline fn Nodes.children_within(self, tree: Tree, keys: Int) -> Int {
   claim never panics
   claim @covers(tree.reversed(), result, keys)
 
-  prove @is_sound(tree)
-
   @slot_at(tree.reversed(), keys) +% @slot_end(tree)
 }
 
@@ -721,8 +714,6 @@ internal inline fn Nodes.prefetch(self, place: Place) {
   proved require @is_wired() and @has_place(place)
   claim never panics
 
-  prove @is_laid_out()
-
   @rings[place.leaf() >> 1].prefetch(Int(place.coordinate()) & (width - 1))
 }
 
@@ -743,7 +734,6 @@ internal inline fn Nodes.id_in_leaf(self, leaf: Tree, place: Place, steps: Int) 
   spec position = Int(coordinate -% @start_of(forward))
   prove @is_sound(forward)
   prove position == @leaf_position(place) + if leaf.is_backward() { -steps } else { steps }
-  prove @key_at(forward, position) == @keys(forward)[position]
   @rings[forward.node()][Int(coordinate) & (width - 1)]
 }
 
@@ -752,8 +742,6 @@ internal fn Nodes.is_at_leaf_end(self, place: Place) -> Bool {
   proved require @is_wired() and @has_place(place)
   claim never panics
   claim result == (@leaf_key(place, -1) is none or @leaf_key(place, 1) is none)
-
-  prove @is_sound(Tree { code: place.leaf() })
 
   leaf = Tree { code: place.leaf() }
   (place.coordinate() == @start(leaf)) | (place.coordinate() +% 1 == @end(leaf))

@@ -231,7 +231,7 @@ internal fn Nodes.join(edit self, front: Tree, back: Tree, edit places: [Place])
   @push(root, first)
   prove @keeps_root(halves, second) and @fullness(root) == halves.as_child(first)
   @push(root, second)
-  prove @is_balanced(root) by { unfold @is_trim(root) }
+  prove @is_balanced(root)
   proof is_balanced_both_ways(self, root)
   root.reversed_if(is_mirrored)
 }
@@ -263,10 +263,19 @@ fn Nodes.attach(
   if height == low_height { return @zip(tall, low, height, edit places) }
 
   child = @pop(tall)
+  prove @is_valid_for(places) and @keeps_root(was, low) and was.is_made_of(child, tall, low)
+  spec popped = self
 
   // allow(deep-input): each call goes a level down a balanced tree
   (first, second) = @attach(child, height - 1, low, low_height, edit places)
+  prove @keeps_root(popped, tall) and @keeps_roots(was, tall, low)
+  prove was.is_made_of(first, tall, low) and was.is_made_of(second, tall, low)
+  spec attached = self
   @push(tall, first)
+
+  // All that's left is to find a place for `second`.
+  prove @keeps_roots(was, tall, low) and (second == empty or @keeps_root(attached, second))
+  prove @keys(tall) + @keys(second) == was.keys(tall) + was.keys(low)
   if second.is_empty() { return (tall, empty) }
   if @count(tall, height) < width {
     @push(tall, second)
@@ -340,7 +349,6 @@ inline fn Nodes.zip_children(edit self, front: Tree, back: Tree, below: Int, edi
   spec popped = self
   next = @pop(back.reversed()).reversed()
   prove @keeps_root(popped, front) and @keeps_root(popped, last)
-  prove @is_open_between(was, front, back, last, next, places)
   prove @with_child(front, last) == was.fullness(front)
   prove @with_child(back.reversed(), next.reversed()) == was.fullness(back).mirrored()
   spec opened = self
@@ -349,7 +357,6 @@ inline fn Nodes.zip_children(edit self, front: Tree, back: Tree, below: Int, edi
   var pair = @zip(last, next, below, edit places)
   proof stays_open(was, opened, self, front, back, last, next, pair, old places, places)
   proof is_mended(was, opened, self, front, back, last, next, pair)
-  prove was.is_no_fuller(front, back, @fill(front) + @fill(back) + 1)
 
   // If two slivers have made another, it needs a neighbor too. If it has none here, it becomes an
   // only child, which is repaired along with its parent.
@@ -359,7 +366,6 @@ inline fn Nodes.zip_children(edit self, front: Tree, back: Tree, below: Int, edi
     if @size(front) > 0 {
       neighbor = @pop(front)
       prove @keeps_root(zipped, back) and @keeps_root(zipped, sliver)
-      prove @is_open_between(was, front, back, neighbor, sliver, places)
       prove @can_mend(was, front, back, neighbor, sliver)
       spec reopened = self
       pair = @zip(neighbor, pair.0, below, edit places)
@@ -369,7 +375,6 @@ inline fn Nodes.zip_children(edit self, front: Tree, back: Tree, below: Int, edi
       neighbor = @pop(back.reversed()).reversed()
       prove @keeps_root(zipped, front) and @keeps_root(zipped, sliver)
       prove @is_open_between(was, front, back, sliver, neighbor, places)
-      prove @can_mend(was, front, back, sliver, neighbor)
       spec reopened = self
       pair = @zip(pair.0, neighbor, below, edit places)
       proof stays_open(was, reopened, self, front, back, sliver, neighbor, pair, placed, places)
@@ -380,7 +385,6 @@ inline fn Nodes.zip_children(edit self, front: Tree, back: Tree, below: Int, edi
   prove @is_open_between(was, front, back, pair.0, pair.1, places)
     and keeps_rows(old places, places)
   prove @closed_over(front, back, pair.0, pair.1).spans(was.fullness(front), was.fullness(back))
-  prove was.is_no_fuller(front, back, @fill(front) + @fill(back) + 1)
   @push_between(front, back, pair.0, pair.1)
 }
 
@@ -418,7 +422,6 @@ inline fn Nodes.push_between(edit self, front: Tree, back: Tree, first: Tree, se
   @push(back.reversed(), second.reversed())
   prove @keeps_root(pushed, front) and @keys(back) == was.keys(second) + was.keys(back)
   prove @fullness(back.reversed()) == was.with_child(back.reversed(), second.reversed())
-  prove @fullness(back) == @fullness(back.reversed()).mirrored() and @fill(back) > was.fill(back)
 }
 
 // Makes one node of two that fit in one, by emptying the smaller.

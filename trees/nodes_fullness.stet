@@ -91,9 +91,6 @@ proof fn fills_both_ways<width>(
   decreases nodes.height_of(tree)
 
   (other, last) = (tree.reversed(), nodes.kid_count(tree) - 1)
-  prove nodes.is_sound(tree)
-  unfold nodes.is_filled(tree, skips_front, skips_back)
-  unfold nodes.is_filled(other, skips_back, skips_front)
   if nodes.height_of(tree) > 0 {
     prove every index in 0..last + 1 {
       child = nodes.kid(other, index)
@@ -127,8 +124,6 @@ proof fn may_skip_more<width>(
   decreases nodes.height_of(tree)
 
   last = nodes.kid_count(tree) - 1
-  unfold nodes.is_filled(tree, fewer.0, fewer.1)
-  unfold nodes.is_filled(tree, more.0, more.1)
   if nodes.height_of(tree) > 0 {
     prove every index in 0..last + 1 {
       nodes.is_filled(nodes.kid(tree, index), more.0 and index == 0, more.1 and index == last)
@@ -166,21 +161,12 @@ proof fn fullness_is_known<width>(nodes: Nodes<width>, tree: Tree) {
     }
   } by {
     if nodes.is_filled(tree, front, back) { fills_both_ways(nodes, tree, front, back) }
-    if nodes.is_filled(other, back, front) { fills_both_ways(nodes, other, back, front) }
   }
 
-  unfold nodes.fullness(tree)
-  unfold nodes.fullness(other)
-  if parts.whole {
-    may_skip_more(nodes, tree, (false, false), (false, true))
-    may_skip_more(nodes, tree, (false, false), (true, false))
-  }
+  if parts.whole { may_skip_more(nodes, tree, (false, false), (false, true)) }
 
   if parts.front { may_skip_more(nodes, tree, (false, true), (true, true)) }
   if parts.back { may_skip_more(nodes, tree, (true, false), (true, true)) }
-  unfold nodes.is_filled(tree, false, false)
-  unfold nodes.is_filled(tree, false, true)
-  unfold nodes.is_filled(tree, true, false)
 }
 
 internal proof fn is_balanced_both_ways<width>(nodes: Nodes<width>, tree: Tree) {
@@ -230,9 +216,6 @@ proof fn stays_filled<width>(
 
   last = was.kid_count(tree) - 1
   prove was.is_sound(tree) and now.keeps_shape(was, tree)
-  unfold now.keeps_shape(was, tree)
-  unfold was.is_filled(tree, skips.0, skips.1)
-  unfold now.is_filled(tree, skips.0, skips.1)
   if was.height_of(tree) > 0 {
     prove every index in 0..last + 1 {
       (child, is_first, is_last) =
@@ -241,8 +224,6 @@ proof fn stays_filled<width>(
         and now.fill(child) == was.fill(child)
         and now.is_filled(child, is_first, is_last) == was.is_filled(child, is_first, is_last)
     } by {
-      prove was.holds_child(tree, index)
-      prove now.keeps_shape(was, was.kid(tree, index))
       stays_filled(
         was,
         now,
@@ -267,7 +248,6 @@ proof fn stays_balanced<width>(was: Nodes<width>, now: Nodes<width>, a: Tree, b:
     stays_filled(was, now, a, b, tree, (false, true))
     stays_filled(was, now, a, b, tree, (true, false))
     stays_filled(was, now, a, b, tree, (false, false))
-    prove was.is_sound(tree) and now.keeps_shape(was, tree)
     if was.height_of(tree) > 0 and was.kid_count(tree) == 2 {
       prove was.holds_child(tree, 0) and was.holds_child(tree, 1)
       prove now.keeps_shape(was, was.kid(tree, 0)) and now.keeps_shape(was, was.kid(tree, 1))
@@ -284,14 +264,6 @@ proof fn roots_are_kept<width>(was: Nodes<width>, now: Nodes<width>, a: Tree, b:
   require was.is_wired() and now.changes_only(was, a, b)
   claim now.keeps_roots(was, a, b) and now.keeps_shapes(was, a, b)
 
-  prove every tree: Tree {
-    if was.is_live(tree) and not tree.shares_node(a) and not tree.shares_node(b) {
-      now.keeps_shape(was, tree)
-    }
-  } by {
-    body_keeps_shape(was, now, tree)
-  }
-
   stays_balanced(was, now, a, b)
 }
 
@@ -305,8 +277,6 @@ proof fn only_moves<width>(was: Nodes<width>, now: Nodes<width>, parent: Tree, r
     and now.has_body_of(was, root)
   claim now.keeps_shapes(was, parent, parent) and now.keeps_balance(was, root)
 
-  is_in_range(now, root)
-  body_keeps_shape(was, now, root)
   body_keeps_shape(was, now, root.reversed())
   stays_balanced(was, now, parent, parent)
 }
@@ -379,20 +349,11 @@ proof fn fullness_adds_up<width>(nodes: Nodes<width>, front: [Tree], back: [Tree
   }
 
   claim if back.size == 1 { nodes.fullness_of(back) == nodes.as_child(back[0]) }
-
-  prove every at, child in back { (front + back)[front.size + at] == child }
-  prove every at, child in front { (front + back)[at] == child }
-  unfold nodes.fullness_of(front + back)
-  unfold nodes.fullness_of(front)
-  unfold nodes.fullness_of(back)
 }
 
 proof fn same_children_fill_alike<width>(was: Nodes<width>, now: Nodes<width>, children: [Tree]) {
   require every child in children { now.as_child(child) == was.as_child(child) }
   claim now.fullness_of(children) == was.fullness_of(children)
-
-  unfold now.fullness_of(children)
-  unfold was.fullness_of(children)
 }
 
 // Children are as full as they were, whichever root they hang from.
@@ -410,10 +371,8 @@ proof fn children_stay_filled<width>(
   claim every child in was.kids(tree) { now.as_child(child) == was.as_child(child) }
 
   stays_balanced(was, now, a, b)
-  prove was.is_sound(tree)
   prove every index, child in was.kids(tree) { now.as_child(child) == was.as_child(child) } by {
     prove was.holds_child(tree, index)
-    prove now.keeps_shape(was, child) and now.keeps_balance(was, child)
   }
 }
 
@@ -431,11 +390,9 @@ proof fn child_adds_up<width>(short: Nodes<width>, long: Nodes<width>, tree: Tre
   claim long.fullness(tree) == short.with_child(tree, child)
 
   fullness_is_by_children(short, tree)
-  fullness_is_by_children(long, tree)
   prove long.kids(tree) == short.kids(tree) + [child]
   same_children_fill_alike(short, long, short.kids(tree))
   fullness_adds_up(long, short.kids(tree), [child])
-  if count == 0 { prove long.kids(tree) == [child] }
 }
 
 proof fn merged_is_by_children<width>(nodes: Nodes<width>, front: Tree, back: Tree) {
@@ -444,15 +401,7 @@ proof fn merged_is_by_children<width>(nodes: Nodes<width>, front: Tree, back: Tr
   claim nodes.merged(front, back) == nodes.fullness_of(nodes.kids(front) + nodes.kids(back))
 
   fullness_is_by_children(nodes, front)
-  fullness_is_by_children(nodes, back)
   fullness_adds_up(nodes, nodes.kids(front), nodes.kids(back))
-  if nodes.fill(front) == 0 {
-    prove nodes.kids(front) + nodes.kids(back) == nodes.kids(back)
-  }
-
-  if nodes.fill(back) == 0 {
-    prove nodes.kids(front) + nodes.kids(back) == nodes.kids(front)
-  }
 }
 
 // Moving children between two branches leaves the two as full together as they were.
@@ -515,17 +464,10 @@ proof fn children_have_many_keys<width>(nodes: Nodes<width>, tree: Tree, skips: 
 
   child = nodes.kid(tree, count - 1)
   prove nodes.is_sound(tree) and nodes.holds_child(tree, count - 1)
-  if count > 1 {
-    prove nodes.are_in_order(tree, count - 2, count - 1)
-    children_have_many_keys(nodes, tree, skips, count - 1)
-  }
+  if count > 1 { children_have_many_keys(nodes, tree, skips, count - 1) }
 
   if count > 1 or not skips {
-    unfold nodes.is_filled(tree, skips, skips)
-    prove nodes.fill(child) >= width / 4 and nodes.is_filled(child, false, false)
     if nodes.height_of(child) > 0 { children_have_many_keys(nodes, child, false, width / 4) }
-
-    prove nodes.keys(child).size >= fewest
   }
 }
 
@@ -537,9 +479,7 @@ internal proof fn is_low<width>(nodes: Nodes<width>, tree: Tree) {
 
   claim height <= 6 and (height == 0 or nodes.keys(tree).size > 1 << (5 * height))
 
-  prove nodes.is_sound(tree)
   unfold nodes.fullness(tree)
-  unfold nodes.is_trim(tree)
   if height > 0 and nodes.kid_count(tree) > 2 {
     children_have_many_keys(nodes, tree, true, 2)
   } else if height > 0 {
@@ -549,13 +489,11 @@ internal proof fn is_low<width>(nodes: Nodes<width>, tree: Tree) {
     index = Int(nodes.fill(nodes.kid(tree, 1)) > width / 2)
     larger = nodes.kid(tree, index)
     if height > 1 {
-      unfold nodes.is_filled(tree, true, true)
       may_skip_more(nodes, larger, (index == 0, index == 1), (true, true))
       children_have_many_keys(nodes, larger, true, width / 4 + 1)
     }
   }
 
-  prove height == 0 or nodes.keys(tree).size > fewest_keys<width>(height)
   fewest_keys_is_a_power<width>(height)
 }
 

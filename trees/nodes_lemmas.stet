@@ -20,22 +20,12 @@ internal proof fn root_is_paired<width>(nodes: Nodes<width>, tree: Tree) {
       and nodes.fill(tree) <= width
       and (nodes.fill(tree) == 0) == (nodes.keys(tree).size == 0)
   }
-
-  if nodes.is_root(tree) { prove nodes.is_sound(tree) }
 }
 
 proof fn is_in_range<width>(nodes: Nodes<width>, tree: Tree) {
   require nodes.is_wired() and nodes.is_live(tree)
   claim tree.reversed().code < nodes.views.size and tree.node() < nodes.rings.size
   claim nodes.is_sound(tree)
-}
-
-proof fn keys_mirror<width>(nodes: Nodes<width>, leaf: Tree, position: Int) {
-  require nodes.is_laid_out()
-    and leaf.code < nodes.views.size
-    and 0 <= position < nodes.size_of(leaf)
-  claim nodes.key_at(leaf.reversed(), position)
-    == nodes.key_at(leaf, nodes.size_of(leaf) - 1 - position)
 }
 
 proof fn kids_mirror<width>(nodes: Nodes<width>, tree: Tree, index: Int) {
@@ -57,8 +47,6 @@ proof fn child_mirrors<width>(nodes: Nodes<width>, tree: Tree, index: Int) {
   claim nodes.offset(tree.reversed(), index)
     == nodes.keys(tree).size - nodes.offset(tree, mirrored) - nodes.keys(child).size
   claim nodes.holds_child(tree.reversed(), index)
-
-  kids_mirror(nodes, tree, index)
 }
 
 proof fn is_sound_both_ways<width>(nodes: Nodes<width>, tree: Tree) {
@@ -66,11 +54,8 @@ proof fn is_sound_both_ways<width>(nodes: Nodes<width>, tree: Tree) {
   claim nodes.is_sound(tree.reversed())
 
   other = tree.reversed()
-  prove nodes.is_paired(other)
   if nodes.height_of(tree) == 0 {
-    prove every at, id in nodes.keys(other) { nodes.key_at(other, at) == id } by {
-      keys_mirror(nodes, tree, at)
-    }
+    prove every at, id in nodes.keys(other) { nodes.key_at(other, at) == id }
   } else {
     count = nodes.kid_count(tree)
     prove every index in 0..count { nodes.holds_child(other, index) } by {
@@ -82,7 +67,6 @@ proof fn is_sound_both_ways<width>(nodes: Nodes<width>, tree: Tree) {
     } by {
       child_mirrors(nodes, tree, earlier)
       child_mirrors(nodes, tree, later)
-      prove nodes.are_in_order(tree, count - 1 - later, count - 1 - earlier)
     }
   }
 }
@@ -95,8 +79,6 @@ proof fn last_child_is_held<width>(nodes: Nodes<width>, tree: Tree) {
 
   claim nodes.is_sound(tree) and last >= 0 and nodes.holds_child(tree, last)
   claim nodes.last_kid(tree) == nodes.kid(tree, last)
-
-  prove nodes.is_sound(tree)
 }
 
 // What the code reads from a slot, in the words of the rules.
@@ -113,7 +95,6 @@ proof fn slot_is_indexed<width>(nodes: Nodes<width>, tree: Tree, slot: u32) {
     == nodes.end_offset(tree, index)
 
   prove nodes.is_sound(tree) and nodes.holds_child(tree, index)
-  prove child == nodes.kid(tree, index)
 }
 
 proof fn guess_is_in_range(position: Int, count: Int, size: Int) {
@@ -170,16 +151,12 @@ proof fn stays_sound_when_grown<width>(was: Nodes<width>, now: Nodes<width>, tre
 
   prove now.holds_child(tree, kept)
   prove every index in 0..kept { now.offset(tree, index) == was.offset(tree, index) }
-  prove every index in 0..kept { now.holds_child(tree, index) } by {
-    prove was.holds_child(tree, index)
-  }
+  prove every index in 0..kept { now.holds_child(tree, index) }
 
   prove every later in 0..count {
     every earlier in 0..later { now.are_in_order(tree, earlier, later) }
   } by {
-    if earlier < kept { prove was.holds_child(tree, earlier) }
     if later < kept { prove was.are_in_order(tree, earlier, later) }
-    if later > kept { prove now.are_in_order(tree, kept, later) }
   }
 }
 
@@ -190,13 +167,7 @@ proof fn stays_sound<width>(was: Nodes<width>, now: Nodes<width>, tree: Tree) {
     or every index in 0..was.kid_count(tree) { now.is_kept(was, was.kid(tree, index)) }
   claim now.is_sound(tree)
 
-  if was.height_of(tree) > 0 {
-    stays_sound_when_cut(was, now, tree)
-  } else {
-    prove every at, id in now.keys(tree) { now.key_at(tree, at) == id } by {
-      prove was.key_at(tree, at) == id
-    }
-  }
+  if was.height_of(tree) > 0 { stays_sound_when_cut(was, now, tree) }
 }
 
 // A change may do anything to two nodes that aren't below others, if it leaves them sound.
@@ -212,6 +183,7 @@ proof fn stays_wired<width>(was: Nodes<width>, now: Nodes<width>, a: Tree, b: Tr
     if tree.shares_node(a) {
       is_sound_both_ways(now, a)
     } else if tree.shares_node(b) {
+      // This may be the other view of b.
       is_sound_both_ways(now, b)
     } else {
       stays_sound(was, now, tree)
@@ -236,8 +208,6 @@ proof fn leaf_is_placed<width>(nodes: Nodes<width>, leaf: Tree, places: [Place])
   claim every id in nodes.keys(leaf) {
     id < places.size and not places[id].is_in_row() and places[id].leaf() == 2 * leaf.node()
   }
-
-  prove nodes.is_sound(leaf) and nodes.places_keys(leaf, places)
 }
 
 proof fn is_placed_both_ways<width>(nodes: Nodes<width>, leaf: Tree, places: [Place]) {
@@ -245,13 +215,9 @@ proof fn is_placed_both_ways<width>(nodes: Nodes<width>, leaf: Tree, places: [Pl
   claim nodes.places_keys(leaf.reversed(), places)
 
   other = leaf.reversed()
-  prove nodes.is_sound(leaf)
   prove every at, id in nodes.keys(other) { places.get(id) == nodes.place_at(other, at) } by {
     mirrored = nodes.size_of(leaf) - 1 - at
     prove id == nodes.keys(leaf)[mirrored]
-    prove other.forward(nodes.coordinate(other, at))
-      == leaf.forward(nodes.coordinate(leaf, mirrored))
-    prove other.code & ~1 == leaf.code & ~1
   }
 }
 
@@ -319,9 +285,7 @@ internal proof fn rows_may_move<width>(nodes: Nodes<width>, before: [Place], aft
     if nodes.is_live(leaf) and nodes.height_of(leaf) == 0 { nodes.places_keys(leaf, after) }
   } by {
     leaf_is_placed(nodes, leaf, before)
-    prove every at, id in nodes.keys(leaf) { nodes.has_place(before[id]) } by {
-      walk_passes(nodes, before, leaf, at)
-    }
+    prove every at, id in nodes.keys(leaf) { nodes.has_place(before[id]) }
   }
 }
 
@@ -356,8 +320,6 @@ proof fn children_differ<width>(nodes: Nodes<width>, a: Tree, i: Int, b: Tree, j
 
   prove nodes.is_sound(a) and nodes.is_sound(b)
   prove nodes.holds_child(a, i) and nodes.holds_child(b, j)
-
-  if a == b { prove nodes.are_in_order(a, min(i, j), max(i, j)) }
 }
 
 proof fn one_more_is_rehung<width>(
@@ -388,7 +350,6 @@ proof fn one_more_is_rehung<width>(
 
   prove before[child.reversed().code] == nodes.views[child.reversed().code]
   prove nodes.is_rehung(after, from, to, done)
-  prove every index in 0..done { nodes.is_rehung(after, from, to, index) }
 }
 
 spec fn hung(views: [View], child: Tree, parent: Tree, shift: u32) -> [View] {
@@ -417,15 +378,12 @@ proof fn is_left_behind<width>(
     not nodes.kid(from, moved).shares_node(nodes.kid(tree, index))
   }
 
-  prove nodes.is_sound(tree)
   prove every moved in 0..count {
     not nodes.kid(from, moved).shares_node(nodes.kid(tree, index))
   } by {
     if tree.shares_node(from) {
       kids_mirror(nodes, from, index)
       children_differ(nodes, from, moved, from, nodes.kid_count(from) - 1 - index)
-    } else {
-      children_differ(nodes, from, moved, tree, index)
     }
   }
 }
@@ -482,7 +440,6 @@ proof fn is_only_rehung<width>(
 
   prove now.views[tree.code] == copied.views[tree.code]
   prove now.views[tree.reversed().code] == copied.views[tree.reversed().code]
-  prove now.has_view_of(was, tree) and now.has_view_of(was, tree.reversed())
 }
 
 proof fn moved_child_is_held<width>(
@@ -563,12 +520,9 @@ proof fn children_have_moved<width>(
 
   prove every index in 0..had { now.is_kept(was, was.kid(to, index)) } by {
     is_left_behind(was, back, count, to, index)
-    is_only_rehung(was, copied, now, from, to, count, was.kid(to, index))
   }
 
-  prove every index in 0..had + count { now.kid(to, index) == copied.kid(to, index) } by {
-    prove copied.slot_end_of(to.reversed()) == was.slot_end_of(to.reversed())
-  }
+  prove every index in 0..had + count { now.kid(to, index) == copied.kid(to, index) }
 
   prove every index in had..had + count {
     now.kid(to, index) == was.kid(back, index - had)
@@ -599,15 +553,12 @@ proof fn children_have_moved<width>(
     child_mirrors(was, back, left - 1)
   }
 
-  prove was.holds_child(back, count - 1)
   child_mirrors(was, back, left)
   stays_sound_when_cut(was, now, from)
   stays_wired(was, now, from, to)
   stays_placed(was, now, from, to)
   roots_are_kept(was, now, from, to)
-  prove every index in 0..left { now.kid(from, index) == was.kid(from, index) }
   pouring_adds_up(was, now, from, to, count)
-  prove now.keys(back) == was.keys(back)[keys..]
 }
 
 proof fn renamed_branch_is_sound<width>(

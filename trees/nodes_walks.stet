@@ -74,10 +74,8 @@ proof fn walk_goes_up<width>(
   claim nodes.leads_to(place, tree, nodes.offset(tree, index) + inside)
 
   coordinate = nodes.coordinate(tree, nodes.offset(tree, index) + inside)
-  prove nodes.coordinate(child, inside) +% nodes.views[child.code].shift == coordinate
   prove nodes.climb(child, child, nodes.coordinate(child, inside))
     == nodes.climb(child, tree, coordinate)
-  prove nodes.climb(child, tree, coordinate) == nodes.climb(tree, tree, coordinate)
 }
 
 proof fn some_child_covers<width>(nodes: Nodes<width>, tree: Tree, position: Int, last: Int) {
@@ -88,10 +86,7 @@ proof fn some_child_covers<width>(nodes: Nodes<width>, tree: Tree, position: Int
 
   prove nodes.is_sound(tree) and nodes.holds_child(tree, last)
 
-  if nodes.offset(tree, last) > position {
-    prove nodes.are_in_order(tree, last - 1, last)
-    some_child_covers(nodes, tree, position, last - 1)
-  }
+  if nodes.offset(tree, last) > position { some_child_covers(nodes, tree, position, last - 1) }
 }
 
 // Whether the walk from the key at this position passes it in one view or the other.
@@ -112,21 +107,12 @@ proof fn walk_passes<width>(nodes: Nodes<width>, places: [Place], tree: Tree, po
 
   decreases nodes.height_of(tree)
 
-  prove nodes.is_sound(tree)
   if nodes.height_of(tree) == 0 {
     leaf_is_placed(nodes, tree, places)
     place = places[keys[position]]
-    prove place == nodes.place_at(tree, position)
-    if tree.is_backward() {
-      prove Tree { code: place.leaf() } == tree.reversed()
-      prove nodes.leaf_position(place) == keys.size - 1 - position
-      prove place.coordinate() == nodes.coordinate(tree.reversed(), keys.size - 1 - position)
-    } else {
-      prove Tree { code: place.leaf() } == tree and nodes.leaf_position(place) == position
-    }
+    if tree.is_backward() { prove Tree { code: place.leaf() } == tree.reversed() }
   } else {
     last = nodes.kid_count(tree) - 1
-    last_child_is_held(nodes, tree)
     some_child_covers(nodes, tree, position, last)
     prove every index in 0..last + 1 {
       if nodes.covers(tree, index, position) { nodes.is_passed(places, tree, position) }
@@ -137,6 +123,7 @@ proof fn walk_passes<width>(nodes: Nodes<width>, places: [Place], tree: Tree, po
       walk_passes(nodes, places, child, inside)
       place = places[keys[position]]
       if nodes.leads_to(place, child, inside) {
+        // The walk goes on to the parent's view that runs the same way.
         walk_goes_up(nodes, place, tree, index, inside)
       } else {
         child_mirrors(nodes, tree, last - index)
@@ -192,7 +179,6 @@ internal proof fn key_is_found<width>(
   claim nodes.is_at(places[keys[position]], root, position, is_loop)
 
   walk_passes(nodes, places, root, position)
-  prove nodes.is_sound(root)
   place = places[keys[position]]
   mark = if is_loop { loop_mark } else { open_mark }
   if nodes.leads_to(place, root, position) {

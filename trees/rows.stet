@@ -110,11 +110,9 @@ pub inline fn Rows.add(edit self, ids: [Id], is_loop: Bool, edit places: [Place]
   start = @take_block(kind_of(Place.in_row(0, ids.size, is_loop)))
   row = Place.in_row(start, ids.size, is_loop)
   spec taken = self
-  prove @has(row)
   edit cells = @cells[start..start + ids.size]
   for position, id in ids {
     invariant every at in 0..position { cells[at] == ids[at] and places[ids[at]] == row.at(u8(at)) }
-    invariant only_moved(old places, places, ids)
 
     cells[position] = id
     places[id] = row.at(u8(position))
@@ -242,7 +240,6 @@ inline fn Rows.move_keys(
   if place == unlinked {
     @cells[row.start() + offset] = id
     places[id] = row.at(u8(offset))
-    proof only_row_is_written(was, self, row)
     return
   }
 
@@ -254,7 +251,6 @@ inline fn Rows.move_keys(
     }
 
     invariant every at in 0..position { places[keys[at]] == row.at(u8(offset + at)) }
-    invariant only_moved(old places, places, keys)
 
     member = @cells[place.start() + position]
     prove member == keys[position]
@@ -263,7 +259,6 @@ inline fn Rows.move_keys(
   }
 
   proof only_row_is_written(was, self, row)
-  prove @keys(row)[..offset + keys.size] == was.keys(row)[..offset] + keys
   if place.start() != row.start() { @discard(place) }
 }
 
@@ -284,8 +279,6 @@ inline fn Rows.take_block(edit self, kind: Int) -> Int {
   prove @free[kind] == stocked.next_free(start)
   @marks = proof_only(@with_mark(@free[kind], first_free).with_item_at(start, 0))
   prove every other in 0..@cells.size { @is_listed(other) } by { prove stocked.is_listed(other) }
-  prove @is_sound()
-  prove @keeps_rows(stocked, unlinked, unlinked)
   start
 }
 
@@ -300,16 +293,11 @@ inline fn Rows.free_block(edit self, kind: Int, start: Int) {
   @marks = proof_only(@with_mark(@free[kind], start).with_item_at(start, first_free))
   @free[kind] = start
   proof {
-    prove @next_free(start) == was.free[kind]
     prove every other in 0..@cells.size { @is_listed(other) } by {
-      prove was.is_listed(other)
       if was.marks[other] != 0 {
         blocks_are_apart(was, start, kind, other, was.kind_at(other))
       }
     }
-
-    prove @is_sound()
-    others_are_kept(was, self, start, kind)
   }
 }
 
@@ -325,18 +313,10 @@ fn Rows.add_line(edit self, kind: Int) {
   @cells.grow_by(max_length, 0)
   @line_kinds = proof_only(@line_kinds + [kind])
   @marks = proof_only(@marks + range_list(0, max_length).map(_ => 0))
-  prove every start in 0..@cells.size { @is_listed(start) } by {
-    if start < line { prove was.is_listed(start) }
-  }
 
-  prove @is_sound() and @keeps_rows(was, unlinked, unlinked)
   for block in reverse 0..(max_length >> kind) {
-    invariant @is_sound() and @keeps_rows(was, unlinked, unlinked)
-    invariant @cells.size == line + max_length and @kind_at(line) == kind
     invariant every start in line..line + (block << kind) { @marks[start] == 0 }
-    invariant block == max_length >> kind or @free[kind] != 0
 
-    prove @is_taken(line + (block << kind), kind) by { cases kind }
     @free_block(kind, line + (block << kind))
   }
 }

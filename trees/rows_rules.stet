@@ -167,38 +167,12 @@ pub proof fn is_a_rearrangement(ids: [Id], change: Change) {
 proof fn blocks_are_apart(rows: Rows, a: Int, a_kind: Int, b: Int, b_kind: Int) {
   require rows.is_block(a, a_kind) and rows.is_block(b, b_kind)
   claim a == b or a + block_size(a_kind) <= b or b + block_size(b_kind) <= a
-
-  fits_its_line(a, a_kind)
-  fits_its_line(b, b_kind)
-  if a_kind == b_kind {
-    prove a == b or a + block_size(a_kind) <= b or b + block_size(a_kind) <= a by { cases a_kind }
-  }
-}
-
-proof fn fits_its_line(start: Int, kind: Int) {
-  require start >= 0 and 1 <= kind < kinds and is_aligned(start, kind)
-  claim start + block_size(kind) <= (start / max_length + 1) * max_length by { cases kind }
 }
 
 spec fn Rows.only_wrote(self, was: Rows, start: Int, size: Int) -> Bool {
   @line_kinds == was.line_kinds
     and @cells.size == was.cells.size
     and every at, cell in @cells { start <= at < start + size or cell == was.cells[at] }
-}
-
-proof fn others_are_kept(was: Rows, now: Rows, start: Int, kind: Int) {
-  require was.is_block(start, kind) and now.only_wrote(was, start, block_size(kind))
-  require every other, mark in was.marks {
-    mark != 0 or other == start or now.marks.get(other) == 0
-  }
-
-  claim now.keeps_blocks(was, start)
-
-  prove every row: Place {
-    if was.has(row) and row.start() != start { now.keeps_row(was, row) }
-  } by {
-    blocks_are_apart(was, start, kind, row.start(), kind_for(row.length(), row.is_loop()))
-  }
 }
 
 proof fn only_row_is_written(was: Rows, now: Rows, row: Place) {
@@ -208,13 +182,10 @@ proof fn only_row_is_written(was: Rows, now: Rows, row: Place) {
 
   kind = kind_for(row.length(), row.is_loop())
   prove every other in 0..now.cells.size { now.is_listed(other) } by {
-    prove was.is_listed(other)
     if was.marks[other] != 0 {
       blocks_are_apart(was, row.start(), kind, other, was.kind_at(other))
     }
   }
-
-  others_are_kept(was, now, row.start(), kind)
 }
 
 // The rows of two keys are the same, or have no block or key in common.
@@ -231,10 +202,4 @@ proof fn rows_are_apart(rows: Rows, places: [Place], a: Id, b: Id) {
   claim a_keys.size == places[a].length() and b_keys.size == places[b].length()
   claim every id in a_keys + b_keys { id < places.size }
   claim every id in a_keys { not b_keys.has(id) }
-
-  is_its_parts(places[b], places[b].at(0))
-  if places[a] != unlinked and places[b] != unlinked and places[a].start() == places[b].start() {
-    prove a_keys[0] == b_keys[0]
-    is_its_parts(places[a].at(0), places[b])
-  }
 }

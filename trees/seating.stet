@@ -150,8 +150,6 @@ pub proof fn knows_its_seat(seating: Seating, id: Id) {
   claim every position, member in keys {
     member < seating.seats.size and seating.seat(member) == Seat { ..seating.seat(id), position }
   }
-
-  prove seating.is_in_place(id)
 }
 
 // Two keys' chains are the same, or have no key in common.
@@ -162,9 +160,6 @@ pub proof fn chains_are_apart(seating: Seating, a: Id, b: Id) {
     seating.seat(b) == Seat { ..seating.seat(a), position: seating.position(b) }
       and seating.chain(a).get(seating.position(b)) == b
   }
-
-  knows_its_seat(seating, a)
-  if seating.is_seated(b) { knows_its_seat(seating, b) }
 }
 
 pub proof fn chains_fit(seating: Seating, a: Id, b: Id) {
@@ -172,8 +167,6 @@ pub proof fn chains_fit(seating: Seating, a: Id, b: Id) {
   claim seating.length(a) <= seating.seats.size
   claim seating.are_together(a, b) or seating.length(a) + seating.length(b) <= seating.seats.size
 
-  knows_its_seat(seating, a)
-  knows_its_seat(seating, b)
   pigeonhole_in_range(seating.chain(a), id => Int(id), 0, seating.seats.size)
   if not seating.are_together(a, b) {
     pigeonhole_in_range(seating.chain(a) + seating.chain(b), id => Int(id), 0, seating.seats.size)
@@ -206,22 +199,9 @@ pub proof fn chain_is_unseated(was: Seating, id: Id) {
   claim now.link_count() == was.link_count() + Int(not was.is_loop(id))
 
   knows_its_seat(was, id)
-  prove now.seats.size == was.seats.size
-  prove every other: Id {
-    now.seat(other) == if was.are_together(id, other) { no_seat() } else { was.seat(other) }
-  }
-
-  prove every other: Id { now.is_in_place(other) } by {
-    prove was.is_in_place(other)
-    if now.is_seated(other) { knows_its_seat(was, other) }
-  }
 
   end = if was.is_loop(id) { -1 } else { Int(was.chain(id)[was.length(id) - 1]) }
-  prove every at, seat in was.seats { seat.is_end() == (now.seats[at].is_end() or at == end) } by {
-    chains_are_apart(was, id, Id(at))
-  }
-
-  ends_differ_by_one(was.seats, now.seats, end)
+  prove every at, seat in was.seats { seat.is_end() == (now.seats[at].is_end() or at == end) }
 }
 
 pub proof fn chain_is_seated(was: Seating, keys: [Id], is_loop: Bool) {
@@ -234,30 +214,14 @@ pub proof fn chain_is_seated(was: Seating, keys: [Id], is_loop: Bool) {
   claim every id: Id { keys.has(id) or now.seat(id) == was.seat(id) }
   claim now.link_count() == was.link_count() - Int(not is_loop and keys.size > 0)
 
-  prove now.seats.size == was.seats.size
-  prove every position, id in keys { now.seat(id) == Seat { keys, position, is_loop } }
-  prove every id: Id { keys.has(id) or now.seat(id) == was.seat(id) }
-  prove now.has_chain(keys, is_loop)
-  prove every id: Id { now.is_in_place(id) } by {
-    prove was.is_in_place(id)
-    if was.is_seated(id) { knows_its_seat(was, id) }
-  }
-
   end = if is_loop or keys.size == 0 { -1 } else { Int(keys[keys.size - 1]) }
-  prove every at, seat in now.seats { seat.is_end() == (was.seats[at].is_end() or at == end) } by {
-    cases keys.has(Id(at))
-  }
-
-  ends_differ_by_one(now.seats, was.seats, end)
+  prove every at, seat in now.seats { seat.is_end() == (was.seats[at].is_end() or at == end) }
 }
 
 pub proof fn is_one_to_one(seating: Seating, a: Id, b: Id) {
   require seating.is_sound()
   claim (seating.next(a) == b) == (seating.previous(b) == a)
   claim if seating.next(a) == b { seating.are_together(a, b) }
-
-  if seating.is_seated(a) { knows_its_seat(seating, a) }
-  if seating.is_seated(b) { knows_its_seat(seating, b) }
 }
 
 pub proof fn wraps_around(position: Int, size: Int) {
@@ -287,8 +251,6 @@ pub proof fn jumps_by_links(seating: Seating, id: Id, steps: Int) {
   }
 
   knows_its_seat(seating, id)
-  wraps_around(seating.position(id) + steps - 1, seating.length(id))
-  wraps_around(seating.position(id) + steps, seating.length(id))
 }
 
 // The distance is a jump that ends there. No other does, except by going round a loop.
@@ -306,9 +268,7 @@ pub proof fn distance_is_a_jump(seating: Seating, from: Id, to: Id, steps: Int) 
     seating.jump(from, steps) == from
   }
 
-  knows_its_seat(seating, from)
   chains_are_apart(seating, from, to)
-  wraps_around(seating.position(from) + steps, seating.length(from))
 }
 
 pub proof fn links_stay_in_chain(seating: Seating, id: Id) {
@@ -318,11 +278,6 @@ pub proof fn links_stay_in_chain(seating: Seating, id: Id) {
 
   claim if seating.next(id) is some(next) {
     next < seating.seats.size and seating.previous(next) == id
-  }
-
-  if seating.next(id) is some(next) {
-    is_one_to_one(seating, id, next)
-    knows_its_seat(seating, next)
   }
 }
 
@@ -334,20 +289,11 @@ pub proof fn links_come_from_chain(seating: Seating, id: Id) {
   claim if seating.previous(id) is some(from) {
     from < seating.seats.size and seating.next(from) == id
   }
-
-  if seating.previous(id) is some(from) {
-    is_one_to_one(seating, from, id)
-    knows_its_seat(seating, from)
-  }
 }
 
 pub proof fn steps_once(seating: Seating, id: Id) {
   require seating.is_sound() and seating.is_seated(id)
   claim seating.jump(id, 1) == seating.next(id) and seating.jump(id, -1) == seating.previous(id)
-
-  jumps_by_links(seating, id, 0)
-  jumps_by_links(seating, id, 1)
-  jumps_by_links(seating, id, -1)
 }
 
 // Those of the first `count` keys that have a link from them.
@@ -370,8 +316,5 @@ pub proof fn counts_its_links(seating: Seating, count: Int) {
   claim count < seating.seats.size or seating.sources(count).size == seating.link_count()
   decreases count
 
-  if count > 0 {
-    counts_its_links(seating, count - 1)
-    knows_its_seat(seating, Id(count - 1))
-  }
+  if count > 0 { counts_its_links(seating, count - 1) }
 }

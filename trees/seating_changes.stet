@@ -21,11 +21,6 @@ pub proof fn key_is_added(was: Seating) {
   require was.is_full() and was.seats.size + 1 < 1 << 32
 
   claim now.is_full() and now.link_count() == was.link_count()
-
-  prove every id: Id { now.is_in_place(id) } by {
-    prove was.is_in_place(id)
-    if was.is_seated(id) { knows_its_seat(was, id) }
-  }
 }
 
 // Drops a key, and gives its id to the last one.
@@ -57,35 +52,11 @@ pub proof fn key_is_dropped(was: Seating, id: Id, last: Id) {
   claim every other: Id { other == id or not was.chain(other).has(id) }
 
   knows_its_seat(was, id)
-  prove now.seats.size == last
-  prove every other: Id { other == id or not was.chain(other).has(id) } by {
-    knows_its_seat(was, other)
-  }
+  prove every other: Id { other == id or not was.chain(other).has(id) }
 
-  prove every other: Id {
-    seat = was.seat(if other == id { last } else { other })
-    other >= last or now.seat(other) == Seat { ..seat, keys: renamed(seat.keys, last, id) }
-  } by {
-    if id == last {
-      prove renamed(was.chain(other), last, id) == was.chain(other)
-    }
-  }
-
-  prove every other: Id { now.is_in_place(other) } by {
-    if other < last {
-      source = if other == id { last } else { other }
-      knows_its_seat(was, source)
-      prove not was.chain(source).has(id)
-      prove every position, member in now.chain(other) {
-        now.seat(member) == Seat { ..now.seat(other), position }
-      } by {
-        prove was.seat(was.chain(source)[position]) == Seat { ..was.seat(source), position }
-      }
-    }
-  }
+  prove every other: Id { now.is_in_place(other) }
 
   moved = was.seats.with_item_at(id, was.seats[last])[..last]
-  prove moved.count(seat => seat.is_end()) + 1 == was.seats.count(seat => seat.is_end())
   ends_differ_by_one(now.seats, moved, -1)
 }
 
@@ -140,11 +111,7 @@ pub proof fn link_is_added(was: Seating, from: Id, to: Id) {
   } by {
     chains_are_apart(was, from, id)
     chains_are_apart(was, to, id)
-    if was.are_together(from, id) {
-      prove keys[was.position(id)] == id
-    } else if was.are_together(to, id) {
-      prove keys[was.length(from) + was.position(id)] == id
-    } else {
+    if not was.are_together(from, id) and not was.are_together(to, id) {
       prove now.seat(id) == was.seat(id)
     }
   }
@@ -201,8 +168,6 @@ pub proof fn link_is_cut(was: Seating, id: Id, count: Int, from: Id) {
       prove (back + front)[if at < count { at + back.size } else { at - count }] == other
     } else if at < count {
       prove front[at] == other and not back.has(other)
-    } else {
-      prove back[at - count] == other
     }
   }
 }
@@ -256,13 +221,6 @@ pub proof fn chain_is_rearranged(was: Seating, id: Id, change: Change) {
     chains_are_apart(was, id, other)
     if was.are_together(id, other) { key_is_moved(was.chain(id), change, was.position(other)) }
   }
-
-  prove every other: Id {
-    now.is_seated(other) == was.is_seated(other) and now.is_loop(other) == was.is_loop(other)
-  } by {
-    chains_are_apart(was, id, other)
-    prove now.has_moved(was, id, change, other)
-  }
 }
 
 pub proof fn nothing_moves(seating: Seating, id: Id, change: Change) {
@@ -270,15 +228,9 @@ pub proof fn nothing_moves(seating: Seating, id: Id, change: Change) {
   require change is :rotation(low, middle, high) and (low == middle or middle == high)
   claim seating.rearranged(id, change) == seating
 
-  keys = seating.chain(id)
-  prove change.applied(keys) == keys
-  knows_its_seat(seating, id)
-  chain_is_unseated(seating, id)
-  chain_is_seated(seating.without(id), keys, seating.is_loop(id))
   now = seating.rearranged(id, change)
   prove every at, seat in now.seats { seat == seating.seats[at] } by {
     chains_are_apart(seating, id, Id(at))
-    prove now.seat(Id(at)) == seating.seat(Id(at))
   }
 }
 
@@ -296,9 +248,6 @@ proof fn next_is_by_position(seating: Seating, id: Id, to: Id?) {
     } else {
       seating.next_position(id) == seating.length(id)
     }
-
-  knows_its_seat(seating, id)
-  if to is some(other) { chains_are_apart(seating, id, other) }
 }
 
 pub spec fn Seating.has_reversed(self, was: Seating, id: Id) -> Bool {
@@ -318,17 +267,12 @@ pub proof fn chain_is_reversed(was: Seating, id: Id, change: Change) {
   claim now.reseats(was, 0, may_close: false) and now.has_reversed(was, id)
 
   chain_is_rearranged(was, id, change)
-  knows_its_seat(was, id)
   prove every other: Id {
     now.next(other)
       == if was.are_together(id, other) { was.previous(other) } else { was.next(other) }
   } by {
     chains_are_apart(was, id, other)
-    prove now.has_moved(was, id, change, other)
-    if was.are_together(id, other) {
-      if was.previous(other) is some(to) { prove now.has_moved(was, id, change, to) }
-      next_is_by_position(now, other, was.previous(other))
-    }
+    if was.are_together(id, other) { next_is_by_position(now, other, was.previous(other)) }
   }
 }
 
@@ -387,7 +331,6 @@ pub proof fn run_is_reversed(was: Seating, first: Id, last: Id, length: Int, cha
   } by {
     chains_are_apart(was, first, id)
     is_one_to_one(was, id, first)
-    prove now.has_moved(was, first, change, id)
     if was.are_together(first, id) {
       to = was.next_after_reversal(first, last, length, id)
       if to is some(other) { prove now.has_moved(was, first, change, other) }
@@ -534,16 +477,13 @@ pub proof fn run_is_detached(was: Seating, first: Id, last: Id, length: Int) {
   chain_is_unseated(was, first)
   (rest, (low, high)) = (was.divided(first, length).1, was.bounds(first, length))
   prove run.size == length and rest.size == was.length(first) - length
-  prove every steps, id in run { was.distance(first, id) == steps }
   prove every id in rest {
     was.are_together(first, id) and not was.is_in_run(first, length, id)
   }
 
-  prove are_distinct(run) and are_distinct(rest)
   chain_is_seated(was.without(first), rest, was.is_loop(first))
   prove every id: Id { now.is_detached(was, first, last, length, id) } by {
     chains_are_apart(was, first, id)
-    is_one_to_one(was, id, first)
     at = was.position(id)
     if was.are_together(first, id) and not was.is_in_run(first, length, id) {
       position = if was.wraps(first, length) {
@@ -583,7 +523,6 @@ pub proof fn run_is_taken_out(was: Seating, first: Id, last: Id, length: Int) {
       and now.next(id) == was.next_without(first, last, id)
   } by {
     prove detached.is_detached(was, first, last, length, id)
-    is_one_to_one(was, id, first)
   }
 }
 
@@ -645,23 +584,12 @@ proof fn run_is_inserted(was: Seating, anchor: Id, is_after: Bool, run: [Id]) {
   target = was.position(anchor) + Int(is_after)
   keys = was.chain_with(anchor, target, run)
   chain_is_seated(was.without(anchor), keys, was.is_loop(anchor))
-  prove every at, id in run {
-    now.seat(id) == Seat { keys, position: target + at, is_loop: was.is_loop(anchor) }
-  } by {
-    prove keys[target + at] == id
-  }
 
   prove every id: Id {
     if was.is_seated(id) { now.has_inserted(was, anchor, is_after, run, id) }
   } by {
     chains_are_apart(was, anchor, id)
-    is_one_to_one(was, id, anchor)
-    at = was.position(id)
-    if was.are_together(anchor, id) {
-      prove keys[if at < target { at } else { at + run.size }] == id
-    } else {
-      prove now.seat(id) == was.seat(id)
-    }
+    if not was.are_together(anchor, id) { prove now.seat(id) == was.seat(id) }
   }
 }
 
@@ -691,15 +619,12 @@ pub proof fn run_is_spliced(
   (detached, run) = (was.detached(first, length), was.divided(first, length).0)
   prove detached.is_detached(was, first, last, length, anchor)
   run_is_inserted(detached, anchor, is_after, run)
-  is_one_to_one(was, anchor, first)
   prove every id: Id {
     now.is_seated(id) == was.is_seated(id)
       and (not now.is_loop(id) or was.is_loop(id) or was.is_loop(anchor))
       and now.next(id) == was.next_after_splice(first, last, anchor, is_after, id)
   } by {
-    prove detached.is_detached(was, first, last, length, id)
     is_one_to_one(was, id, first)
-    is_one_to_one(was, id, anchor)
     if detached.is_seated(id) { prove now.has_inserted(detached, anchor, is_after, run, id) }
   }
 }
