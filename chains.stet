@@ -8,12 +8,10 @@ pub module
 
 part chains_lemmas
 
+import ./limits { max_keys, out_of_room, too_many_keys }
 import ./trees/links { Links, Run, Spot }
-import ./trees/places { Id, out_of_room }
+import ./trees/places { Id }
 import ./trees/seating as model { Seating }
-
-// This is also a Map's limit.
-const max_keys = (1 << 32) - 1
 
 // What to do with a link that would close a loop.
 pub type Loops = refuse | track
@@ -88,7 +86,11 @@ pub fn Chains.link(edit self, from: K, to: K) fails LinkError<K> {
 
   claim if fails :has_predecessor(link) { link.to == to and was.successor(link.from) == to }
   claim if fails :closes_loop(link) { is_free and link.from == from and link.to == to }
-  claim if fails { identical(self, was) } by { maps_go_by_entries() }
+  claim if fails {
+    @size == was.size and every key: K { @successor(key) == was.successor(key) }
+  }
+
+  claim if fails { @is_unchanged(was) }
   claim if succeeds {
     every key: K {
       @successor(key) == if key == from { some(to) } else { was.successor(key) }
@@ -722,8 +724,6 @@ inline fn id_or_add<K: Key + Copy + Owned>(edit keys: Map<K, ()>, edit links: Li
   id
 }
 
-fn too_many_keys() -> never { panic("at most 2^32 - 1 keys can have links") }
-
 // Where two keys are, if both have links. Looking both up first lets the waits for memory overlap.
 inline fn Chains.spots(self, a: K, b: K) -> (Spot, Spot)? {
   claim (result is not none) == (@keys.has(a) and @keys.has(b))
@@ -740,7 +740,7 @@ inline fn Chains.spots(self, a: K, b: K) -> (Spot, Spot)? {
   (@links.spot(a_id), @links.spot(b_id))
 }
 
-// The claims above are written in terms of these definitions. Only the first four look inside the
+// The claims above are written in terms of these definitions. Only the first five look inside the
 // container. The others follow links one by one.
 
 pub spec fn Chains.successor(self, key: K) -> K? { next_key(@keys, @links.seating, key) }
@@ -757,6 +757,11 @@ pub spec fn Chains.height(self, key: K) -> Int {
 // Whether giving these two keys links would pass the limit on keys.
 pub spec fn Chains.needs_too_many_keys(self, a: K, b: K) -> Bool {
   @keys.size + Int(not @keys.has(a)) + Int(b != a and not @keys.has(b)) > max_keys
+}
+
+// Whether two containers are identical, except that the hash table of keys may have grown.
+pub spec fn Chains.is_unchanged(self, was: Chains<K>) -> Bool {
+  @keys.entry_list() == was.keys.entry_list() and identical(self, Chains { ..was, keys: @keys })
 }
 
 pub spec fn Chains.follow(self, key: K, steps: Int) -> K? {

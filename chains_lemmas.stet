@@ -138,6 +138,15 @@ pub proof fn refused_loops_never_form<K: Key + Copy + Owned>(chains: Chains<K>, 
   claim not chains.is_on_loop(key)
 }
 
+// No code can see a hash table, so a refused link leaves nothing to tell. This is apart from
+// `link`'s claims, since a proof that rests on it can't show that a call never panics.
+pub proof fn unchanged_is_identical<K: Key + Copy + Owned>(was: Chains<K>, now: Chains<K>) {
+  require now.is_unchanged(was)
+  claim identical(now, was)
+
+  maps_go_by_entries()
+}
+
 // A chain's tree is low: each level of branches takes 32 times as many keys.
 pub proof fn height_is_logarithmic<K: Key + Copy + Owned>(chains: Chains<K>, key: K) {
   claim 0 <= chains.height(key) <= 6 and 1 << (5 * chains.height(key)) <= chains.length(key)
@@ -376,11 +385,6 @@ proof fn link_is_judged<K: Key + Copy + Owned>(
     prove key_in(was.keys, b) == if was.keys.has(to) { some(to) } else { none }
     model.knows_its_seat(added.seating, b)
   }
-}
-
-// Whether two containers are identical, except that a Map's table may have grown.
-spec fn Chains.is_unchanged(self, was: Chains<K>) -> Bool {
-  @keys.entry_list() == was.keys.entry_list() and identical(self, Chains { ..was, keys: @keys })
 }
 
 proof fn same_entries_link_alike<K: Key + Copy + Owned>(

@@ -1,6 +1,7 @@
 // What a caller's proofs can rely on. It sees only what a user does, and has keys of its own.
 
 import chains { Chains, is_one_to_one, refused_loops_never_form }
+import ../limits { out_of_room, too_many_keys }
 
 // The part that's in use today, in place of this one.
 pub fn latest(parts: Chains<Text>, part: Text) -> Text {
@@ -42,4 +43,13 @@ pub fn move_page(edit pages: Chains<Text>, page: Text, after: Text) -> Bool {
   prove pages.follow(page, 0) == page
   pages.splice_after(after, page, page) catch _ { return false }
   true
+}
+
+// A link that's refused doesn't spoil what's known of the others.
+pub fn successor_after_trying(edit parts: Chains<Text>, part: Text, from: Text, to: Text) -> Text {
+  proved require parts.successor(part) is not none and part != from
+  claim never panics except [too_many_keys, out_of_room, "deep recursion"]
+
+  parts.link(from, to) catch _ {}
+  parts.next(part) else panic("it had a successor")
 }

@@ -7,8 +7,9 @@
 
 part links_rules
 
+import ../limits { out_of_room }
 import ./nodes { Nodes, Tree, are_apart, empty }
-import ./places { Id, Place, is_its_parts, only_moved, out_of_room, renamed, unlinked }
+import ./places { Id, Place, is_its_parts, only_moved, renamed, unlinked }
 import ./rows { Change, Rows }
 import ./seating as model { Seating }
 

@@ -10,7 +10,8 @@
 
 part nodes_balance, nodes_rules, nodes_lemmas, nodes_walks, nodes_fullness
 
-import ./places { Id, Place, are_distinct, out_of_room, renamed }
+import ../limits { out_of_room }
+import ./places { Id, Place, are_distinct, renamed }
 
 // A node and the direction that it's read in, which is the index of a view.
 pub type Tree { code: u32 }
@@ -143,11 +144,12 @@ fn Nodes.discard(edit self, tree: Tree) {
   proof roots_are_kept(was, self, tree, tree)
 }
 
-fn Nodes.start(self, tree: Tree) -> u32 { u32(0) -% @end(tree.reversed()) }
+// These small readers are `inline`, so that a proof in another project judges them at each call.
+inline fn Nodes.start(self, tree: Tree) -> u32 { u32(0) -% @end(tree.reversed()) }
 
-fn Nodes.end(self, tree: Tree) -> u32 { @views[tree.code].end }
+inline fn Nodes.end(self, tree: Tree) -> u32 { @views[tree.code].end }
 
-fn Nodes.slot_end(self, tree: Tree) -> u32 { @views[tree.code].slot_end }
+inline fn Nodes.slot_end(self, tree: Tree) -> u32 { @views[tree.code].slot_end }
 
 // The number of keys in a tree.
 internal fn Nodes.size(self, tree: Tree) -> Int {
@@ -158,9 +160,9 @@ internal fn Nodes.size(self, tree: Tree) -> Int {
   @end(tree) -% @start(tree)
 }
 
-fn Nodes.height(self, tree: Tree) -> Int { @views[tree.code].height }
+inline fn Nodes.height(self, tree: Tree) -> Int { @views[tree.code].height }
 
-fn Nodes.child_count(self, tree: Tree) -> Int {
+inline fn Nodes.child_count(self, tree: Tree) -> Int {
   @views[tree.code].slot_end +% @views[tree.reversed().code].slot_end
 }
 
@@ -179,15 +181,15 @@ fn cell<width>(tree: Tree, index: u32) -> Int {
   Int(tree.forward(index)) & (width - 1)
 }
 
-fn Nodes.id(self, leaf: Tree, coordinate: u32) -> Id {
+inline fn Nodes.id(self, leaf: Tree, coordinate: u32) -> Id {
   @rings[leaf.node()][cell<width>(leaf, coordinate)]
 }
 
-fn Nodes.child(self, tree: Tree, slot: u32) -> Tree {
+inline fn Nodes.child(self, tree: Tree, slot: u32) -> Tree {
   Tree { code: @rings[tree.node()][cell<width>(tree, slot)] }.within(tree)
 }
 
-fn Nodes.last_child(self, tree: Tree) -> Tree { @child(tree, @slot_end(tree) -% 1) }
+inline fn Nodes.last_child(self, tree: Tree) -> Tree { @child(tree, @slot_end(tree) -% 1) }
 
 // Moves a tree's back by this many keys and children, which are negative for it to shrink.
 inline fn Nodes.resize(edit self, tree: Tree, keys: Int, children: Int) {
@@ -544,7 +546,7 @@ fn Nodes.pour_children(edit self, from: Tree, to: Tree, count: Int) {
   prove keys == was.end_offset(back, count - 1)
   @resize(from, -keys, -count)
   @resize(to, keys, count)
-  @contents = proof_only(@with_keys(from, was.keys(from)[..was.size(from) - keys]))
+  @contents = proof_only(@with_keys(from, was.keys(from)[..was.size_of(from) - keys]))
   @contents = proof_only(@with_keys(to, was.keys(to) + was.keys(back)[..keys]))
   proof {
     prove @is_laid_out()
@@ -609,7 +611,9 @@ inline fn Nodes.move_children(edit self, from: Tree, to: Tree, count: Int) -> Tr
   child
 }
 
-fn Nodes.start_in_parent(self, child: Tree) -> u32 { @start(child) +% @views[child.code].shift }
+inline fn Nodes.start_in_parent(self, child: Tree) -> u32 {
+  @start(child) +% @views[child.code].shift
+}
 
 // The slot of the child that has the key at this position in a branch. Children differ in size by
 // no more than a few times, so this guesses as if they were equal, and then walks the rest.

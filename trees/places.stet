@@ -66,9 +66,6 @@ pub fn Place.ends_open_row(self) -> Bool {
   @bits & (leaf_bit | loop_bit) == 0 and @position() + 1 == @length()
 }
 
-// A place can name 2^30 nodes or 2^46 cells. Even 2^32 keys need fewer, but that isn't proved.
-pub fn out_of_room() -> never { panic("the tables have outgrown what a place can name") }
-
 // A place in a row has no bits but those of its four parts.
 pub proof fn is_its_parts(a: Place, b: Place) {
   require a.is_in_row() and b.is_in_row() and a.start() == b.start() and a.length() == b.length()

@@ -3,7 +3,8 @@
 
 part rows_rules
 
-import ./places { Id, Place, are_distinct, is_its_parts, only_moved, out_of_room, unlinked }
+import ../limits { out_of_room }
+import ./places { Id, Place, are_distinct, is_its_parts, only_moved, unlinked }
 
 // This many ids fill a line of the table, which is two cache lines.
 pub const max_length = 32

@@ -1,0 +1,12 @@
+// The package's limits. They're public so that a caller's `claim never panics` can make an
+// exception of them.
+
+pub module
+
+// The most keys that can have links at once. This is also a Map's limit.
+pub const max_keys = (1 << 32) - 1
+
+pub fn too_many_keys() -> never { panic("at most 2^32 - 1 keys can have links") }
+
+// A place can name 2^30 nodes or 2^46 cells. Even 2^32 keys need fewer, but that isn't proved.
+pub fn out_of_room() -> never { panic("the tables have outgrown what a place can name") }
