@@ -19,4 +19,4 @@
 - A run may be a whole loop. Splicing it anywhere, or out, opens it after `last`, and reversing it leaves it a loop.
 - `all()` and `successors()` promise no order, and `all()` may start a loop at any of its keys.
 - A key that loses its last link is dropped. The room that it and its chain took is used for later keys and chains, and the container never shrinks.
-- At most 2^32 - 1 keys can have links at once, which is also a Map's limit. One more panics.
+- At most 2^32 - 1 keys can have links at once, which is also a Map's limit. A call that would add one more panics, unless it has to be refused anyway.
