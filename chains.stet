@@ -10,7 +10,9 @@ part chains_lemmas
 
 import ./limits { max_keys, out_of_room, too_many_keys }
 import ./trees/links { Links, Run, Spot }
+import ./trees/nodes { Nodes }
 import ./trees/places { Id }
+import ./trees/rows { Rows }
 import ./trees/seating as model { Seating }
 
 // What to do with a link that would close a loop.
@@ -80,6 +82,7 @@ pub fn Chains.link(edit self, from: K, to: K) fails LinkError<K> {
   spec is_refused =
     is_new and (not is_free or (was.loops is :refuse and was.are_connected(from, to)))
   claim never panics except [too_many_keys, out_of_room, "deep recursion"]
+  claim never uses out_of_room except [Nodes.add, Rows.take_block]
   claim terminates
   claim fails == is_refused
   claim if fails :has_successor(link) { link.from == from and was.successor(from) == link.to }
@@ -187,6 +190,7 @@ fn Chains.check_link(self, from: K, to: K) fails LinkError<K> {
 pub fn Chains.cut_after(edit self, key: K) -> ignorable K? {
   spec was = old self
   claim never panics except [out_of_room, "deep recursion"]
+  claim never uses out_of_room except [Nodes.add, Rows.take_block]
   claim terminates
   claim result == was.successor(key)
   claim every other: K {
@@ -200,6 +204,7 @@ pub fn Chains.cut_after(edit self, key: K) -> ignorable K? {
 pub fn Chains.cut_before(edit self, key: K) -> ignorable K? {
   spec was = old self
   claim never panics except [out_of_room, "deep recursion"]
+  claim never uses out_of_room except [Nodes.add, Rows.take_block]
   claim terminates
   claim result == was.predecessor(key)
   claim every other: K {
@@ -213,6 +218,7 @@ pub fn Chains.cut_before(edit self, key: K) -> ignorable K? {
 pub fn Chains.reverse(edit self, key: K) {
   spec was = old self
   claim never panics except [out_of_room]
+  claim never uses out_of_room except [Nodes.add, Rows.take_block]
   claim terminates
   claim every other: K {
     @successor(other)
@@ -233,6 +239,7 @@ pub fn Chains.reverse(edit self, key: K) {
 pub fn Chains.reverse_run(edit self, first: K, last: K) fails RunError {
   spec was = old self
   claim never panics except [out_of_room, "deep recursion"]
+  claim never uses out_of_room except [Nodes.add, Rows.take_block]
   claim terminates
   claim if was.is_run(first, last) { succeeds } else { fails :not_a_run and identical(self, was) }
 
@@ -261,6 +268,7 @@ pub fn Chains.reverse_run(edit self, first: K, last: K) fails RunError {
 pub fn Chains.remove(edit self, key: K) {
   spec was = old self
   claim never panics except [out_of_room, "deep recursion"]
+  claim never uses out_of_room except [Nodes.add, Rows.take_block]
   claim terminates
   claim every other: K { @successor(other) == was.successor_without(key, key, other) }
 
@@ -274,6 +282,7 @@ pub fn Chains.remove(edit self, key: K) {
 pub fn Chains.splice_out(edit self, first: K, last: K) fails RunError {
   spec was = old self
   claim never panics except [out_of_room, "deep recursion"]
+  claim never uses out_of_room except [Nodes.add, Rows.take_block]
   claim terminates
   claim if was.is_run(first, last) { succeeds } else { fails :not_a_run and identical(self, was) }
 
@@ -290,6 +299,7 @@ pub fn Chains.splice_after(edit self, anchor: K, first: K, last: K) fails RunErr
   spec was = old self
   spec is_refused = not was.is_run(first, last) or was.is_in_run(first, last, anchor)
   claim never panics except [too_many_keys, out_of_room, "deep recursion"]
+  claim never uses out_of_room except [Nodes.add, Rows.take_block]
   claim terminates
   claim before too_many_keys() { not is_refused and was.needs_too_many_keys(anchor, first) }
   claim fails == is_refused
@@ -316,6 +326,7 @@ pub fn Chains.splice_before(edit self, anchor: K, first: K, last: K) fails RunEr
   spec was = old self
   spec is_refused = not was.is_run(first, last) or was.is_in_run(first, last, anchor)
   claim never panics except [too_many_keys, out_of_room, "deep recursion"]
+  claim never uses out_of_room except [Nodes.add, Rows.take_block]
   claim terminates
   claim before too_many_keys() { not is_refused and was.needs_too_many_keys(anchor, first) }
   claim fails == is_refused
@@ -754,9 +765,10 @@ pub spec fn Chains.height(self, key: K) -> Int {
   if id_in(@keys, key) is some(id) { @links.height(id) } else { 0 }
 }
 
-// Whether giving these two keys links would pass the limit on keys.
+// Whether giving these two keys links would pass the limit on keys. The number is written out, so
+// that a slip in `max_keys` can't change the claims along with the code.
 pub spec fn Chains.needs_too_many_keys(self, a: K, b: K) -> Bool {
-  @keys.size + Int(not @keys.has(a)) + Int(b != a and not @keys.has(b)) > max_keys
+  @keys.size + Int(not @keys.has(a)) + Int(b != a and not @keys.has(b)) >= 1 << 32
 }
 
 // Whether two containers are identical, except that the hash table of keys may have grown.

@@ -94,6 +94,7 @@ inline fn Nodes.add(edit self, height: Int) -> Tree {
   spec was = old self
   proved require @is_wired() and 0 <= height <= u8.max_value()
   claim never panics except [out_of_room]
+  claim before out_of_room() { was.unused.is_empty() and was.rings.size >= 1 << 30 }
   claim @is_wired() and @keeps_places(was) and @keeps_roots(was, empty, empty)
   claim @is_root(result) and not was.is_live(result) and @height_of(result) == height
   claim @keys(result).is_empty() and @start_of(result) == 0

@@ -267,6 +267,7 @@ inline fn Rows.take_block(edit self, kind: Int) -> Int {
   spec was = old self
   proved require @is_sound() and 1 <= kind < kinds
   claim never panics except [out_of_room]
+  claim before out_of_room() { was.free[kind] == 0 and was.cells.size >= 1 << 46 }
   claim @is_sound() and @keeps_rows(was, unlinked, unlinked) and @is_taken(result, kind)
   claim every row: Place {
     if was.has(row) { row.start() != result }
