@@ -86,8 +86,8 @@ pub fn Chains.link(edit self, from: K, to: K) fails LinkError<K> {
   claim terminates
   claim fails == is_refused
   claim if fails :has_successor(link) { link.from == from and was.successor(from) == link.to }
-
   claim if fails :has_predecessor(link) { link.to == to and was.successor(link.from) == to }
+  claim if fails :has_predecessor(_) { was.successor(from) is none }
   claim if fails :closes_loop(link) { is_free and link.from == from and link.to == to }
   claim if fails {
     @size == was.size and every key: K { @successor(key) == was.successor(key) }
@@ -175,6 +175,7 @@ fn Chains.check_link(self, from: K, to: K) fails LinkError<K> {
       and (not is_free or (@loops is :refuse and @are_connected(from, to))))
   claim if fails :has_successor(link) { link.from == from and @successor(from) == link.to }
   claim if fails :has_predecessor(link) { link.to == to and @successor(link.from) == to }
+  claim if fails :has_predecessor(_) { @successor(from) is none }
   claim if fails :closes_loop(link) { is_free and link.from == from and link.to == to }
 
   if @next(from) is some(existing) {
