@@ -1,7 +1,7 @@
 // Times each kind of call on one long chain, and checks the answers as it goes. Its argument is the
 // number of keys.
 
-import chains { Chains }
+import chains { Chains, Loops }
 import random
 
 fn timed(label: Str, calls: Int, work: fn(Int)) {
@@ -16,8 +16,8 @@ fn confirm(is_right: Bool) {
 }
 
 // Links each of these keys to the number after it.
-fn assembled(label: Str, keys: [Int]) -> Chains<Int> {
-  var numbers = Chains<Int>.new(loops: :track)
+fn assembled(label: Str, keys: [Int], loops: Loops) -> Chains<Int> {
+  var numbers = Chains<Int>.new(loops)
   timed(label, keys.size, call => confirm(linked(edit numbers, keys[call], keys[call] + 1)))
   confirm(numbers.length(0) == keys.size + 1)
   numbers
@@ -39,7 +39,19 @@ fn time_lookups(count: Int, edit rng: random.Rng) {
   confirm(key < count)
 }
 
+fn time_refusals(take numbers: Chains<Int>, count: Int, edit rng: random.Rng) {
+  timed("clash and loop", count, _ => {
+    confirm(not linked(edit numbers, rng.below(count - 1), count))
+    confirm(not linked(edit numbers, count - 1, 0))
+  })
+}
+
 fn time_queries(numbers: Chains<Int>, count: Int, edit rng: random.Rng) {
+  timed("next and previous", count, _ => {
+    key = rng.below(count - 1)
+    confirm(numbers.next(key) == key + 1 and numbers.previous(key + 1) == key)
+  })
+
   timed("first and last", count, _ => {
     key = rng.below(count)
     confirm(numbers.first(key) == 0 and numbers.last(key) == count - 1)
@@ -54,6 +66,17 @@ fn time_queries(numbers: Chains<Int>, count: Int, edit rng: random.Rng) {
     (from, to) = (rng.below(count), rng.below(count))
     confirm(numbers.distance(from, to) == to - from)
   })
+
+  timed("place in the chain", count, _ => {
+    key = rng.below(count)
+    confirm(numbers.position(key) == key and numbers.length(key) == count)
+    confirm(not numbers.is_loop(key))
+  })
+
+  timed("order of two keys", count, _ => {
+    (a, b) = (rng.below(count), rng.below(count))
+    confirm(numbers.comes_before(a, b) == (a < b) and numbers.in_same_chain(a, b))
+  })
 }
 
 // The keys make a loop, so that any two of them are the ends of a run.
@@ -63,6 +86,25 @@ fn time_changes(edit numbers: Chains<Int>, count: Int, edit rng: random.Rng) {
     key = rng.below(count)
     confirm(numbers.cut_after(key) == (key + 1) % count and not numbers.is_loop(key))
     confirm(linked(edit numbers, key, (key + 1) % count))
+  })
+
+  timed("cut_before and link", calls, _ => {
+    key = rng.below(count)
+    confirm(numbers.cut_before((key + 1) % count) == key)
+    confirm(linked(edit numbers, key, (key + 1) % count))
+  })
+
+  timed("remove and put back", calls, _ => {
+    key = rng.below(count)
+    numbers.remove(key)
+    numbers.splice_before((key + 1) % count, key, key) catch _ { confirm(false) }
+  })
+
+  timed("splice_out and put back", calls, _ => {
+    first = rng.below(count)
+    last = (first + rng.below(count - 1)) % count
+    numbers.splice_out(first, last) catch _ { confirm(false) }
+    numbers.splice_before((last + 1) % count, first, last) catch _ { confirm(false) }
   })
 
   timed("reverse", calls, _ => numbers.reverse(rng.below(count)))
@@ -101,16 +143,18 @@ fn main() -> u8 {
 
   var rng = random.new(1), keys = List.filled_by(count - 1, key => key)
   time_lookups(count, edit rng)
-  _ = assembled("link, in order", keys)
+  time_refusals(assembled("link, in order", keys, :refuse), count, edit rng)
   keys.reverse()
-  _ = assembled("link, backward", keys)
+  _ = assembled("link, backward", keys, :track)
   rng.shuffle(edit keys)
-  var numbers = assembled("link, shuffled", keys)
+  var numbers = assembled("link, shuffled", keys, :track)
   time_queries(numbers, count, edit rng)
 
   confirm(linked(edit numbers, count - 1, 0))
   time_changes(edit numbers, count, edit rng)
   timed("all", 1, _ => confirm(numbers.all().size == 1))
+  timed("chain", 1, _ => confirm(numbers.chain(0).keys.size == count))
+  timed("successors", 1, _ => confirm(numbers.successors().size == count))
   confirm_loop(numbers, count)
   0
 }

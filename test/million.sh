@@ -9,16 +9,25 @@ is_quick() {
   tr -d , < tmp/bench.txt | awk '
     BEGIN {
       limit["link in order"] = 5
+      limit["clash and loop"] = 15
       limit["link backward"] = 5
       limit["link shuffled"] = 7
+      limit["next and previous"] = 7
       limit["first and last"] = 7
       limit["jump"] = 8
       limit["distance"] = 5
+      limit["place in the chain"] = 7
+      limit["order of two keys"] = 8
       limit["cut and link"] = 30
+      limit["cut_before and link"] = 30
+      limit["remove and put back"] = 55
+      limit["splice_out and put back"] = 55
       limit["reverse"] = 4
       limit["reverse_run"] = 45
       limit["splice_after"] = 65
       limit["all"] = 350000
+      limit["chain"] = 250000
+      limit["successors"] = 1800000
     }
     { time = $(NF - 1); sub(/ +[0-9]+ ns$/, ""); took[$0] = time }
     END {
