@@ -1,10 +1,7 @@
 # Notes
 
 ## Open questions about the spec
-- **Does a key exist before it's linked?** The spec speaks only of links, so the container holds only links. A key that has none is a chain of one, and a misspelled key is not an error.
-- **What are a loop's first and last keys?** The spec doesn't say. A loop has neither, and none of its keys comes before another.
-- **What is the distance to an earlier key?** The spec doesn't say. It's negative on an open chain. On a loop it's always counted forward.
-- **Should memory be given back?** The spec doesn't say. The container never shrinks, and a short chain's room is only used again for a chain of about its length. So a million keys that were regrouped into chains of 2, 3, 5, 9, 17 and then 33 took 86 MB, where no one grouping took more than about 50 MB. To get the room back, link `successors()` into a new container. The alternative is a call that compacts it.
+None.
 
 ## Rules that must always hold
 1. A key never has two successors or two predecessors.
@@ -12,13 +9,20 @@
 3. Every jump, distance and end is what I'd find by following the links one by one.
 4. A chain is marked as a loop exactly when its links close, and if I asked for loops to be refused, there never is one.
 5. Linking, cutting, splicing and reversing change the links that they say they do, and no others.
-6. A call about one key stays quick however long its chain is, in whatever order the links arrived.
+6. A call about one key stays quick however long its chain is, in whatever order the links arrived, with or without weights, and however large its budget.
+7. Every total, between and reach is what I'd get by following the links one by one and adding their weights, whatever changes came before.
+8. A call changes only the weights that it says it does. Cutting, removing, splicing and reversing never raise the sum of all weights.
+9. No weight is negative, and all of a container's weights together never pass 10^18.
+10. A container that's never given a weight pays next to nothing for weights, in time or in memory.
 
 ## Other rules
 - If a new link clashes at both of its keys, the refusal names the link from `from`. A clash is reported ahead of a loop.
 - A key that's linked to itself is a loop of one. So is what's left when all but one key is taken out of a loop.
-- A run may be a whole loop. Splicing it anywhere, or out, opens it after `last`, and reversing it leaves it a loop.
+- A run may be a whole loop. Splicing it anywhere, or out, opens it after `last`, which loses that link's weight. Reversing it leaves it a loop, and every link keeps its weight.
+- Repeating a link with another weight counts as a clash, so it's refused as that even if the new weight is negative or past the limit.
+- Setting a weight replaces the old one, so only the difference counts toward the limit.
+- A budget of 0 goes forward. A negative one goes backward even if whole laps of a loop use all of it, so it still follows the links behind that weigh 0.
 - `all()` and `successors()` promise no order, and `all()` may start a loop at any of its keys.
-- A key that loses its last link is dropped. The room that it and its chain took is used for later keys and chains, and the container never shrinks.
+- A key that loses its last link is dropped. The room that it and its chain took is used for later keys and chains, and the container never shrinks. There's to be no call that compacts it.
 - At most 2^32 - 1 keys can have links at once, which is also a Map's limit. A call that would add one more panics, unless it has to be refused anyway. That includes a splice next to a new key that would then drop another.
 - A failure's text puts a key in quotes unless it's a plain word, and cuts it off after 1,000 bytes. The failure itself holds the whole key.
