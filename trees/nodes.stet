@@ -8,9 +8,10 @@
 // view is at ~c in the other, and so is the child in slot c. A subtree is reversed by hanging it
 // from its other view, and nothing here has to branch on a direction, which would be unpredictable.
 
-part nodes_balance, nodes_rules, nodes_lemmas, nodes_walks, nodes_fullness
+part nodes_balance, nodes_marks, nodes_rules, nodes_lemmas, nodes_walks, nodes_fullness
 
 import ../limits { out_of_room }
+import ./marks { Frame, Marks }
 import ./places { Id, Place, are_distinct, renamed }
 
 // A node and the direction that it's read in, which is the index of a view.
@@ -75,6 +76,7 @@ pub type Nodes<width> {
   // Each node's ids or children, at their forward coordinates or slots, modulo `width`.
   rings: List<[u32; width]>,
   unused: List<Tree>,
+  marks: Marks,
   // What each node is used for, and the keys below each view, in its order.
   roles: ProofOnly<List<Role>>,
   contents: ProofOnly<List<List<Id>>>,
@@ -86,7 +88,14 @@ pub data Location { root: Tree, leaf: Tree, position: Int, is_loop: Bool }
 internal fn Nodes.new() -> Nodes<width> {
   claim every places: List<Place> { result.is_valid_for(places) }
 
-  Nodes { views: [], rings: [], unused: [], roles: proof_only([]), contents: proof_only([]) }
+  Nodes {
+    views: [],
+    rings: [],
+    unused: [],
+    marks: Marks.new(),
+    roles: proof_only([]),
+    contents: proof_only([]),
+  }
 }
 
 // Returns a node that has nothing in it.
@@ -219,6 +228,7 @@ inline fn Nodes.pop(edit self, tree: Tree) -> Tree {
   child = @last_child(tree)
   spec count = was.kid_count(tree) - 1
   proof last_child_is_held(was, tree)
+  if @has_marks() { @marks.reframe(child.node(), @marks.frame(tree.node())) }
   @resize(tree, -@size(child), -1)
   @contents = proof_only(@with_keys(tree, @keys(tree)[..was.offset(tree, count)]))
   @roles = proof_only(@roles.with_item_at(child.node(), :top))
@@ -263,6 +273,10 @@ inline fn Nodes.push(edit self, tree: Tree, child: Tree) {
   @rings[tree.node()][cell<width>(tree, @slot_end(tree))] = child.within(tree).code
   hang(edit @views, child, tree, shift: @end(tree) -% @start(child))
   @resize(tree, @size(child), 1)
+  if @has_marks() {
+    @marks.reframe(child.node(), @marks.frame(tree.node()).inverse())
+  }
+
   @contents = proof_only(@with_keys(tree, @keys(tree) + @keys(child)))
   @roles = proof_only(@roles.with_item_at(child.node(), :below))
   proof {
@@ -409,6 +423,7 @@ internal fn Nodes.rename(edit self, from: Id, to: Id, edit places: [Place]) {
   leaf = Tree { code: place.leaf() }
   @rings[leaf.node()][cell<width>(leaf, place.coordinate())] = to
   places.swap(from, to)
+  if @has_marks() { @marks.store(to, @marks.in_leaf(from)) }
   @contents = proof_only(@contents.map(keys => renamed(keys, from, to)))
   proof {
     prove every tree: Tree { @keys(tree) == renamed(was.keys(tree), from, to) }
@@ -468,6 +483,7 @@ fn Nodes.pour_keys(edit self, from: Tree, to: Tree, count: Int, edit places: [Pl
   spec size = @size_of(to)
   proof leaf_is_placed(was, from.reversed(), places)
   proof leaf_is_placed(was, to, places)
+  if @has_marks() { @carry_keys(from, to, count) }
   var source = from.forward(@end(from) -% 1), target = to.forward(@end(to))
   (source_step, target_step) = (from.forward(0) | 1, to.forward(0) | 1)
   prove source_step == if from.is_backward() { u32.max_value() } else { 1 }
@@ -540,6 +556,7 @@ fn Nodes.pour_children(edit self, from: Tree, to: Tree, count: Int) {
     return
   }
 
+  if @has_marks() { @carry_children(from, to, count) }
   child = @move_children(from, to, count)
   spec copied = self
   prove was.holds_child(back, count - 1) and was.is_rehung(@views, back, to, count - 1)

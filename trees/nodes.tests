@@ -164,3 +164,37 @@ test "a tree stays in order and in balance as runs are moved and reversed" (seed
     if round % 50 == 0 { sample.expect_forest([(tree, ids)]) }
   }
 }
+
+fn Sample.expect_marks(self, tree: Tree, marks: [Int]) {
+  for position in 0..@nodes.size(tree) {
+    expect @nodes.mark_at(tree, position) == marks[@nodes.id_at(tree, position)]
+  }
+}
+
+// Converts a tree's marks in both the nodes and a plain list.
+fn Sample.convert_marks(edit self, tree: Tree, edit marks: [Int], change: Frame) {
+  if tree.is_empty() { return }
+  @nodes.convert_marks(tree, change)
+  var ids = List<Id>()
+  @nodes.list(tree, edit ids)
+  for id in ids { marks[id] = change.convert(marks[id]) }
+}
+
+test "keys keep their marks as trees are split and joined" (seed: u32, origin: Int) {
+  var rng = random.new(seed), marks = List.filled_by(rng.between(1, 600), id => origin +% id * id)
+  var sample = Sample.new(marks.size), tree = empty
+  sample.nodes.start_marks()
+  for id in first_ids(marks.size) {
+    leaf = sample.leaf([id], is_backward: id % 3 == 0)
+    sample.nodes.set_mark(leaf, id, marks[id])
+    tree = sample.nodes.join(tree, leaf, edit sample.places)
+  }
+
+  for round in 0..40 {
+    (front, back) = sample.nodes.split(tree, rng.below(marks.size), edit sample.places)
+    change = Frame { origin: origin *% round, is_negated: rng.chance(0.5) }
+    sample.convert_marks(front, edit marks, change)
+    tree = sample.nodes.join(back.reversed_if(rng.chance(0.5)), front, edit sample.places)
+    sample.expect_marks(tree, marks)
+  }
+}
