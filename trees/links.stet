@@ -5,9 +5,10 @@
 // A change leaves each key that has lost its last link for `remove_unlinked`. The questions are
 // only for keys that have a link.
 
-part links_rules
+part links_rules, links_weights
 
 import ../limits { out_of_room }
+import ./marks { Frame, Numbers }
 import ./nodes { Nodes, Tree, are_apart, empty }
 import ./places { Id, Place, is_its_parts, only_moved, renamed, unlinked }
 import ./rows { Change, Rows }
@@ -23,6 +24,9 @@ pub type Links {
   loose: List<Id>,
   // The number of links.
   pub readonly size: Size,
+  weights: Numbers,
+  // The sum of all the weights.
+  pub readonly total_weight: Int,
   // What each key's chain is, and which row or tree has it.
   pub readonly seating: ProofOnly<Seating>,
   homes: ProofOnly<List<Home>>,
@@ -88,6 +92,8 @@ pub fn Links.new() -> Links {
     nodes: Nodes.new(),
     loose: [],
     size: 0,
+    weights: Numbers.new(),
+    total_weight: 0,
     seating: proof_only(Seating { seats: [] }),
     homes: proof_only([]),
   }
@@ -160,6 +166,11 @@ pub inline fn Links.remove_unlinked(edit self) -> Id? {
   } else if id != last {
     @rows.rename(@places[last], id)
     @places[id] = @places[last]
+  }
+
+  if @is_weighted() and id != last {
+    @weights.put(id, @weights.of(last))
+    @weights.put(last, 0)
   }
 
   spec swapped = @places
@@ -434,10 +445,13 @@ pub fn Links.reverse(edit self, id: Id) {
 
   spot = @spot(id)
   proof model.chain_is_reversed(@seating, id, :reversal(0, spot.length, false))
-  if spot.is_in_row() { return @rearrange(spot, :reversal(0, spot.length, false)) }
+  if spot.is_in_row() and not @is_weighted() {
+    return @rearrange(spot, :reversal(0, spot.length, false))
+  }
+
   tree = @open(spot)
   proof is_held_both_ways(self, tree)
-  @store(tree.reversed(), spot.is_loop)
+  @store(@turn(tree), spot.is_loop)
   prove @seating == was.seating.rearranged(id, :reversal(0, spot.length, false))
 }
 
@@ -463,17 +477,21 @@ pub fn Links.reverse_run(edit self, run: Run) {
     )
   }
 
-  if run.start.is_in_row() {
+  if run.start.is_in_row() and not @is_weighted() {
     return @rearrange(run.start, :reversal(low, high, run.wraps()))
   }
 
   (front, middle, back) = @split_twice(@open(run.start), low, high)
   proof is_held_both_ways(self, middle)
-  whole = @join(@join(front, middle.reversed()), back)
+
+  // Reversing the whole will exchange the weights into and out of the run, which have to stay put.
+  if @is_weighted() and run.wraps() and low < high { @swap_last_weights(front, middle) }
+  var whole = @join(@join(front, @turn(middle)), back)
   proof is_held_both_ways(self, whole)
-  prove @nodes.keys(whole.reversed_if(run.wraps()))
+  if run.wraps() { whole = @turn(whole) }
+  prove @nodes.keys(whole)
     == Change.reversal(low, high, run.wraps()).applied(was.seating.chain(first))
-  @store(whole.reversed_if(run.wraps()), run.start.is_loop)
+  @store(whole, run.start.is_loop)
   prove @seating == was.seating.rearranged(first, :reversal(low, high, run.wraps()))
 }
 
@@ -681,6 +699,7 @@ fn Links.open(edit self, spot: Spot) -> Tree {
 
   prove only_moved(was.places, @places, was.seating.chain(spot.id))
   proof chain_is_opened(was, self, spot.id, tree)
+  if @is_weighted() and spot.is_in_row() { @mark_leaf(tree) }
   tree
 }
 
@@ -725,6 +744,7 @@ inline fn Links.house(edit self, tree: Tree, is_loop: Bool) -> ProofOnly<Home> {
 
   if length == 0 { return proof_only(Home { row: unlinked, root: empty }) }
 
+  if @is_weighted() { @save_weights(tree, 0, length - 1) }
   var ids = [Id(0); rows.max_length]
   @nodes.remove_leaf(tree, edit ids[..length])
   prove ids[..length] == keys and @nodes.is_placed(was.places)
@@ -762,6 +782,7 @@ fn Links.split(edit self, tree: Tree, count: Int) -> (Tree, Tree) {
   claim @holds(result.0) and @nodes.keys(result.0) == keys[..count]
   claim @holds(result.1) and @nodes.keys(result.1) == keys[count..]
 
+  if @is_weighted() and 0 < count < @nodes.size(tree) { @save_weights(tree, count - 1, count) }
   parts = @nodes.split(tree, count, edit @places)
   proof only_trees_change(was, self, (tree, tree), parts)
   parts
@@ -806,6 +827,7 @@ fn Links.join(edit self, front: Tree, back: Tree) -> Tree {
   claim @is_consistent() and @keeps_trees(was, (front, back), (result, result))
   claim @holds(result) and @nodes.keys(result) == keys
 
+  if @is_weighted() and not front.is_empty() and not back.is_empty() { @align(front, back) }
   whole = @nodes.join(front, back, edit @places)
   proof only_trees_change(was, self, (front, back), (whole, whole))
   whole
