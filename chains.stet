@@ -8,7 +8,7 @@ pub module
 
 part chains_lemmas
 
-import ./limits { max_keys, out_of_room, too_many_keys }
+import ./limits { max_keys, max_total_weight, out_of_room, too_many_keys }
 import ./trees/links { Links, Run, Spot }
 import ./trees/nodes { Nodes }
 import ./trees/places { Id }
@@ -54,6 +54,26 @@ LinkError<K: Key + Copy + Owned + Shown> is Shown {
   }
 }
 
+// Why a weight was refused. This is apart from LinkError, since `link` never fails in these ways.
+pub type WeightError<K: Key + Copy + Owned> =
+  // The link is there already, and this is its weight.
+  | has_weight(Link<K>, Int)
+  | no_link(K)
+  // These hold the weight that was given.
+  | negative(Int)
+  | past_limit(Int)
+
+WeightError<K: Key + Copy + Owned + Shown> is Shown {
+  fn text(self) -> LogLine {
+    match self {
+      :has_weight(link, weight) => "the link from {link.from} to {link.to} already weighs {weight}"
+      :no_link(key) => "there's no link from key {key}"
+      :negative(weight) => "a weight of {weight} is negative"
+      :past_limit(weight) => "a weight of {weight} would take all the weights together past 10^18"
+    }
+  }
+}
+
 // A run is the keys from `first` forward to `last`, including both. This is why a call that takes
 // one was refused.
 pub type RunError = not_a_run | anchor_in_run
@@ -73,8 +93,9 @@ pub fn Chains.new(loops: Loops = :refuse) -> Chains<K> {
   Chains { loops, links: Links.new(), keys: Map(), size: 0 }
 }
 
-// Records that `to` directly follows `from`. Repeating a link does nothing. If both keys are
-// already taken, the failure names the link from `from`.
+// Records that `to` directly follows `from`, by a link that weighs 0. Repeating a link does
+// nothing, whatever it weighs. If both keys are already taken, the failure names the link from
+// `from`.
 pub fn Chains.link(edit self, from: K, to: K) fails LinkError<K> {
   spec was = old self
   spec is_new = was.successor(from) != to
@@ -187,7 +208,41 @@ fn Chains.check_link(self, from: K, to: K) fails LinkError<K> {
   if @loops is :refuse and @in_same_chain(from, to) { fail :closes_loop(Link { from, to }) }
 }
 
-// Removes the link from this key, and returns the key that it led to, if there was one.
+// Makes a link as `link` does, and gives it a weight. Repeating a link is refused if it has another
+// weight. A clash or a refused loop is reported ahead of a weight that's negative or past the
+// limit.
+pub fn Chains.link_weighted(edit self, from: K, to: K, weight: Int)
+    fails LinkError<K> | WeightError<K> {
+  if @weight(from) is some(existing) and @next(from) == to {
+    if weight == existing { return }
+    fail WeightError<K>.has_weight(Link { from, to }, existing)
+  }
+
+  if @weight_refusal(weight, replaced: 0) is some(refusal) {
+    @check_link(from, to)
+    fail refusal
+  }
+
+  @link(from, to)
+  @links.set_weight(@id_of(from) else panic("a key that has a link has an id"), weight)
+}
+
+// Changes the weight of the link from this key.
+pub fn Chains.set_weight(edit self, key: K, weight: Int) fails WeightError<K> {
+  existing = @weight(key) else fail :no_link(key)
+  if @weight_refusal(weight, replaced: existing) is some(refusal) { fail refusal }
+  @links.set_weight(@id_of(key) else panic("a key that has a link has an id"), weight)
+}
+
+// Why a link can't be given this weight, if it can't.
+fn Chains.weight_refusal(self, weight: Int, replaced: Int) -> WeightError<K>? {
+  if weight < 0 { return :negative(weight) }
+  if weight - replaced > max_total_weight - @links.total_weight { return :past_limit(weight) }
+  none
+}
+
+// Removes the link from this key, along with its weight, and returns the key that it led to, if
+// there was one.
 pub fn Chains.cut_after(edit self, key: K) -> ignorable K? {
   spec was = old self
   claim never panics except [out_of_room, "deep recursion"]
@@ -215,7 +270,7 @@ pub fn Chains.cut_before(edit self, key: K) -> ignorable K? {
   @cut(key, is_after: false)
 }
 
-// Turns every link of this key's chain or loop around.
+// Turns every link of this key's chain or loop around. Each keeps its weight.
 pub fn Chains.reverse(edit self, key: K) {
   spec was = old self
   claim never panics except [out_of_room]
@@ -236,7 +291,8 @@ pub fn Chains.reverse(edit self, key: K) {
   if @id_of(key) is some(id) { @links.reverse(id) }
 }
 
-// Turns a run around where it lies, so that `last` takes the place of `first`.
+// Turns a run around where it lies, so that `last` takes the place of `first`. Its links keep
+// their weights, and the weights into and out of it stay where they lie.
 pub fn Chains.reverse_run(edit self, first: K, last: K) fails RunError {
   spec was = old self
   claim never panics except [out_of_room, "deep recursion"]
@@ -265,7 +321,8 @@ pub fn Chains.reverse_run(edit self, first: K, last: K) fails RunError {
   }
 }
 
-// Takes a key out of its chain, and links its neighbors to each other.
+// Takes a key out of its chain, and links its neighbors to each other. That link weighs as much as
+// the two that it replaces.
 pub fn Chains.remove(edit self, key: K) {
   spec was = old self
   claim never panics except [out_of_room, "deep recursion"]
@@ -279,7 +336,8 @@ pub fn Chains.remove(edit self, key: K) {
 }
 
 // Takes a run out of its chain, and links the keys on either side of it to each other. The run is
-// left as an open chain, even if it was a whole loop.
+// left as an open chain, even if it was a whole loop, and keeps its inner weights. The link that
+// closes the gap weighs as much as the two that it replaces.
 pub fn Chains.splice_out(edit self, first: K, last: K) fails RunError {
   spec was = old self
   claim never panics except [out_of_room, "deep recursion"]
@@ -295,7 +353,9 @@ pub fn Chains.splice_out(edit self, first: K, last: K) fails RunError {
 }
 
 // Takes a run out, as `splice_out` does, and puts it between `anchor` and its successor. To insert
-// a single key, pass it as both `first` and `last`.
+// a single key, pass it as both `first` and `last`. The run's link with `anchor` weighs 0, and the
+// link on its other side takes the weight of the one that it displaced. If the run is there
+// already, no weight changes.
 pub fn Chains.splice_after(edit self, anchor: K, first: K, last: K) fails RunError {
   spec was = old self
   spec is_refused = not was.is_run(first, last) or was.is_in_run(first, last, anchor)
@@ -481,6 +541,13 @@ pub fn Chains.is_loop(self, key: K) -> Bool {
   claim result == @is_on_loop(key)
 
   @id_of(key) is some(id) and @links.spot(id).is_loop
+}
+
+// The weight of the link from this key, or none if there's no such link.
+pub fn Chains.weight(self, key: K) -> Int? {
+  id = try @id_of(key)
+  spot = @links.spot(id)
+  if spot.is_loop or spot.position < spot.length - 1 { @links.weight(id) } else { none }
 }
 
 // Lists this key's chain, in time proportional to its length. A loop is listed from this key.
@@ -671,6 +738,7 @@ fn Chains.cut(edit self, key: K, is_after: Bool) -> K? {
   neighbor_id = try @links.jump(id, if is_after { 1 } else { -1 })
   neighbor: K = copy @key_of(neighbor_id)
   @links.cut(id, is_after)
+  @links.set_weight(if is_after { id } else { neighbor_id }, 0)
   forget_unlinked(edit @keys, edit @links)
   @size = @links.size
   neighbor

@@ -1,10 +1,13 @@
-// The package's limits. They're public so that a caller's `claim never panics` can make an
+// The package's limits. The panics are public so that a caller's `claim never panics` can make an
 // exception of them.
 
 pub module
 
 // The most keys that can have links at once. This is also a Map's limit.
 pub const max_keys = (1 << 32) - 1
+
+// The most that all of a container's links can weigh together.
+pub const max_total_weight = 1_000_000_000_000_000_000
 
 pub fn too_many_keys() -> never { panic("at most 2^32 - 1 keys can have links") }
 

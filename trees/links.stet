@@ -406,7 +406,8 @@ fn Links.link_as_trees(edit self, from: Id, to: Id, may_close: Bool) -> Bool {
   true
 }
 
-// Removes the link before or after a key, which has to have one there.
+// Removes the link before or after a key, which has to have one there. Its weight is left on the
+// key that it came from, for the caller to drop.
 pub fn Links.cut(edit self, id: Id, is_after: Bool) {
   spec was = old self
   spec from = if is_after { some(id) } else { was.seating.previous(id) }
@@ -504,11 +505,20 @@ pub fn Links.take_out(edit self, run: Run) {
   claim @seating.has_taken_out(was.seating, run.start.id, was.last_of(run))
 
   proof model.run_is_taken_out(@seating, run.start.id, @last_of(run), run.length)
+  gap = if @is_weighted() { some(@gap(run)) } else { none }
   @store(@detach(run), is_loop: false)
+  if gap is some(left) { @weigh_gap(left) }
 }
 
 // Moves a run next to a key that isn't in it.
-pub fn Links.splice(edit self, run: Run, anchor: Spot, is_after: Bool) {
+pub inline fn Links.splice(edit self, run: Run, anchor: Spot, is_after: Bool) {
+  gap = if @is_weighted() { some(@gap(run)) } else { none }
+  @move_run(run, anchor, is_after)
+  if gap is some(left) { @weigh_splice(left, anchor.id, is_after) }
+}
+
+// The same, but each key still carries the weight that it did.
+fn Links.move_run(edit self, run: Run, anchor: Spot, is_after: Bool) {
   spec was = old self
   spec first = run.start.id
   proved require @is_ready(first, anchor.id) and @has_run(run) and @describes(anchor)

@@ -37,6 +37,41 @@ pub fn Links.set_weight(edit self, id: Id, weight: Int) {
   @store(@join(front, back), spot.is_loop)
 }
 
+// Where a run meets the rest of its chain. If it's a whole loop, `before` is its own last key.
+data Gap { before: Id?, last: Id, after: Id? }
+
+fn Links.gap(self, run: Run) -> Gap {
+  first = run.start.id
+  if run.start.is_unlinked() { return Gap { before: none, last: first, after: none } }
+  last = @jump(first, run.length - 1) else panic("a run ends in its own chain")
+  Gap { before: @jump(first, -1), last, after: @jump(last, 1) }
+}
+
+// Once a run is out, the link that closes its gap has the weights into and out of it. If there's no
+// such link, they're lost.
+fn Links.weigh_gap(edit self, gap: Gap) {
+  out = @weight(gap.last)
+  @set_weight(gap.last, 0)
+  if gap.before is some(before) {
+    is_closed = gap.after is not none and before != gap.last
+    @set_weight(before, if is_closed { @weight(before) + out } else { 0 })
+  }
+}
+
+// Once a run has moved, its link with the anchor weighs 0, and the link on its other side has the
+// weight of the one that it displaced. If it's before the anchor, the right key carries that
+// already.
+fn Links.weigh_splice(edit self, gap: Gap, anchor: Id, is_after: Bool) {
+  has_stayed = (if is_after { gap.before } else { gap.after }) == anchor
+  if has_stayed { return }
+  @weigh_gap(gap)
+  if is_after {
+    displaced = @weight(anchor)
+    @set_weight(anchor, 0)
+    @set_weight(gap.last, displaced)
+  }
+}
+
 // Gives marks to the keys of a leaf that was just a row.
 fn Links.mark_leaf(edit self, leaf: Tree) {
   var mark = 0
