@@ -38,6 +38,9 @@ pub data Link<K: Key + Copy + Owned> { from: K, to: K }
 // A chain's keys in order. On a loop, the first key follows the last.
 pub data Chain<K: Key + Copy + Owned> { keys: List<K>, is_loop: Bool }
 
+// Where a budget ran out, and what's left of it.
+pub data Reach<K: Key + Copy + Owned> { key: K, left: Int }
+
 // Why a link was refused. A clash holds the existing link that's in the way.
 pub type LinkError<K: Key + Copy + Owned> =
   | has_successor(Link<K>)
@@ -548,6 +551,29 @@ pub fn Chains.weight(self, key: K) -> Int? {
   id = try @id_of(key)
   spot = @links.spot(id)
   if spot.is_loop or spot.position < spot.length - 1 { @links.weight(id) } else { none }
+}
+
+// The sum of the weights in this key's chain, or once round its loop.
+pub fn Chains.total(self, key: K) -> Int {
+  id = @id_of(key) else return 0
+  @links.total(@links.spot(id))
+}
+
+// The sum of the weights of the links that `distance` counts, or none if the keys are in different
+// chains. It's negated if `to` comes before `from`, and on a loop it's counted forward.
+pub fn Chains.between(self, from: K, to: K) -> Int? {
+  (start, end) = @spots(from, to) else return if from == to { 0 } else { none }
+  @links.between(start, end)
+}
+
+// Follows links for as long as what's left of the budget pays for the next, including those that
+// weigh 0. A negative budget goes backward, and leaves 0 or less. It stops at an open chain's end,
+// and goes round a loop as often as it can, so on a loop whose total is 0 it's none. It takes time
+// in proportion to the square of the logarithm of the chain's length, whatever the budget.
+pub fn Chains.reach(self, key: K, budget: Int) -> Reach<K>? {
+  id = @id_of(key) else return Reach { key, left: budget }
+  (reached, left) = try @links.reach(@links.spot(id), budget)
+  Reach { key: copy @key_of(reached), left }
 }
 
 // Lists this key's chain, in time proportional to its length. A loop is listed from this key.

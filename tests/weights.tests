@@ -1,6 +1,7 @@
 // Worked examples of weights, through the package's public names.
 
-import chains { Chains, Link, LinkError, Loops, WeightError }
+import chains { Chains, Link, LinkError, Loops, Reach, WeightError }
+import random
 
 const limit = 1_000_000_000_000_000_000
 
@@ -151,4 +152,57 @@ test "a refused weight says why" {
   expect "{WeightError<Text>.negative(-1)}" == "a weight of -1 is negative"
   expect "{WeightError<Text>.past_limit(6)}"
     == "a weight of 6 would take all the weights together past 10^18"
+}
+
+test "weights add up along a chain" {
+  chains = spelled(trip)
+  expect chains.total("C") == 15 and chains.total("X") == 0
+  expect chains.between("A", "E") == 15 and chains.between("D", "B") == -7
+  expect chains.between("C", "C") == 0 and chains.between("X", "X") == 0
+  expect chains.between("A", "X") is none
+}
+
+fn reached(key: Text, left: Int) -> Reach<Text> { Reach { key, left } }
+
+test "a budget is spent along a chain, in either direction" {
+  chains = spelled(trip)
+  expect chains.reach("A", 11) == reached("B", 6)
+  expect chains.reach("A", 12) == reached("D", 0)
+  expect chains.reach("A", 100) == reached("E", 85)
+  expect chains.reach("C", 0) == reached("D", 0)
+  expect chains.reach("E", -3) == reached("C", 0)
+  expect chains.reach("E", -20) == reached("A", -5)
+  expect chains.reach("X", 4) == reached("X", 4)
+  expect chains.reach("B", Int.max_value()) == reached("E", Int.max_value() - 10)
+  expect chains.reach("B", Int.min_value()) == reached("A", Int.min_value() + 5)
+}
+
+test "weights are counted forward round a loop, and a budget goes round as often as it can" {
+  chains = spelled(round_trip)
+  expect chains.total("B") == 14 and chains.between("C", "B") == 7
+  expect chains.reach("A", 1406) == reached("B", 1)
+  expect chains.reach("A", -3) == reached("C", -1)
+  expect chains.reach("A", Int.min_value()) == reached("C", -6)
+  expect spelled("P 0 Q 0 P").reach("P", each(1, 0, -1)) is none
+}
+
+test "a budget that whole laps use up still follows the links that weigh 0" {
+  chains = spelled("A 0 B {limit} C 0 A")
+  expect chains.reach("A", 9 * limit) == reached("B", 0)
+  expect chains.reach("A", -9 * limit) == reached("C", 0)
+}
+
+test "a chain of a million links is measured, and then reversed" {
+  set_time_limit(120s)
+  var numbers = Chains<Int>.new()
+  var order = List.filled_by(1_000_000, key => key)
+  var rng = random.new(1)
+  rng.shuffle(edit order)
+  for key in order { numbers.link_weighted(key, key + 1, key % 10) }
+  expect numbers.total(0) == 4_500_000 and numbers.between(250_000, 750_005) == 2_250_010
+  expect numbers.reach(0, 2_250_000) == Reach { key: 500_001, left: 0 }
+
+  numbers.reverse(0)
+  expect numbers.between(250_000, 750_005) == -2_250_010
+  expect numbers.reach(1_000_000, 20) == Reach { key: 999_998, left: 3 }
 }

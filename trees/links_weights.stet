@@ -23,6 +23,66 @@ fn Links.weight_at(self, tree: Tree, position: Int) -> Int {
   @nodes.mark_at(tree, position + 1) -% @nodes.mark_at(tree, position)
 }
 
+// The sum of the weights that are carried before a position in a key's sequence, which may be its
+// length.
+fn Links.weight_before(self, spot: Spot, position: Int) -> Int {
+  if not @is_weighted() { return 0 }
+  if spot.is_in_row() {
+    return @rows.ids(spot.row)[..position].sum(id => @weights.of(id))
+  }
+
+  first = @nodes.mark_at(spot.root, 0)
+  if position < spot.length { return @nodes.mark_at(spot.root, position) -% first }
+  @nodes.mark_at(spot.root, position - 1) -% first +% @weights.of(@nodes.last_id(spot.root))
+}
+
+// The sum of the weights in a key's chain.
+pub fn Links.total(self, spot: Spot) -> Int { @weight_before(spot, spot.length) }
+
+// The sum of the weights that the distance between two keys counts, if they're in the same chain.
+pub fn Links.between(self, from: Spot, to: Spot) -> Int? {
+  if not from.shares_chain(to) { return none }
+  sum = @weight_before(from, to.position) - @weight_before(from, from.position)
+  if from.is_loop and to.position < from.position { sum + @total(from) } else { sum }
+}
+
+// The key that a budget reaches, and what's left of it. It's none if the walk would never stop.
+pub fn Links.reach(self, spot: Spot, budget: Int) -> (Id, Int)? {
+  total = @total(spot)
+  start = @weight_before(spot, spot.position)
+  if not spot.is_loop {
+    // No walk costs more than the whole chain, and the rest of the budget might overflow the sum.
+    position = @stop(spot, start + budget.clamp(-total, total), is_backward: budget < 0)
+    return (@id_at(spot, position), budget - (@weight_before(spot, position) - start))
+  }
+
+  if total == 0 { return none }
+
+  // Whole laps are dropped. A walk backward doesn't stop at the start of the sequence, since the
+  // link before that may weigh 0, so it's taken to end a lap further on.
+  var goal = (start + budget % total).floor_mod(total)
+  if budget < 0 and goal == 0 { goal = total }
+  position = @stop(spot, goal, is_backward: budget < 0)
+  (@id_at(spot, position % spot.length), goal - @weight_before(spot, position))
+}
+
+// The last position that has at most this weight before it, or going backward, the first that has
+// at least that much.
+fn Links.stop(self, spot: Spot, goal: Int, is_backward: Bool) -> Int {
+  limit = goal - Int(is_backward)
+  var low = 0, high = spot.length
+  while low < high {
+    middle = (low + high) / 2
+    if @weight_before(spot, middle) <= limit { low = middle + 1 } else { high = middle }
+  }
+
+  low - Int(not is_backward)
+}
+
+fn Links.id_at(self, spot: Spot, position: Int) -> Id {
+  if spot.is_in_row() { @rows.id_at(spot.row, position) } else { @nodes.id_at(spot.root, position) }
+}
+
 // Changes the weight that a key carries. Like any change, this puts every Spot out of date.
 pub fn Links.set_weight(edit self, id: Id, weight: Int) {
   existing = @weight(id)
