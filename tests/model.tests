@@ -1,14 +1,24 @@
-// Compares the package with a plain Map of successors, whose links are followed one by one.
+// Compares the package with a plain Map of successors, whose links are followed one by one, and a
+// plain Map of their weights.
 
-import chains { Chain, Chains, Link, LinkError, Loops, RunError }
+import chains { Chain, Chains, Link, LinkError, Loops, Reach, RunError, WeightError }
 
 // With few keys, generated steps often clash, close loops and meet in one chain.
 const key_count = 7
 
 type Name = Int where 0 <= it < key_count
 
+const limit = 1_000_000_000_000_000_000
+
+// A generated weight is picked from these, so that many are 0, and a few together meet the limit.
+const weights: List<Int> = [0, 1, 2, 5, -1, limit / 2, limit / 2 - 1, limit, limit + 1]
+
+type Pick = Int where 0 <= it < 9
+
 type Step =
   | link(Name, Name)
+  | link_weighted(Name, Name, Pick)
+  | set_weight(Name, Pick)
   | cut_after(Name)
   | cut_before(Name)
   | reverse(Name)
@@ -18,7 +28,13 @@ type Step =
   | splice_after(Name, Name, Name)
   | splice_before(Name, Name, Name)
 
-type Model { loops: Loops, successors: Map<Int, Int> = Map() }
+type Model {
+  loops: Loops,
+  successors: Map<Int, Int> = Map(),
+  weights: Map<(Int, Int), Int> = Map(),
+}
+
+type Refusal = of_link(LinkError<Int>) | of_weight(WeightError<Int>)
 
 fn Model.next(self, key: Int) -> Int? { @successors.get(key) }
 
@@ -76,6 +92,44 @@ fn Model.chain(self, key: Int) -> Chain<Int> {
   Chain { keys, is_loop: @is_loop(key) }
 }
 
+fn Model.weight(self, key: Int) -> Int? { @weights[(key, try @next(key))] }
+
+// The weight of the link that a walk in this direction takes next.
+fn Model.toll(self, key: Int, direction: Int) -> Int? {
+  @weight(if direction > 0 { key } else { try @previous(key) })
+}
+
+fn Model.total(self, key: Int) -> Int { @chain(key).keys.sum(member => @weight(member) else 0) }
+
+fn Model.between(self, from: Int, to: Int) -> Int? {
+  steps = try @distance(from, to)
+  var sum = 0
+  for done in 0..steps.abs() {
+    sum += try @toll(try @jump(from, done * steps.sign()), steps.sign())
+  }
+
+  sum * steps.sign()
+}
+
+fn Model.reach(self, key: Int, budget: Int) -> Reach<Int>? {
+  direction = if budget < 0 { -1 } else { 1 }
+  var at = key, left = budget
+  if @is_loop(key) {
+    if @total(key) == 0 { return none }
+
+    // Only a budget that's too large to walk has its laps taken off.
+    if not -100 < budget < 100 { left %= @total(key) }
+  }
+
+  while @toll(at, direction) is some(toll)
+      and (if budget < 0 { -toll >= left } else { toll <= left }) {
+    left -= direction * toll
+    at = try @jump(at, direction)
+  }
+
+  Reach { key: at, left }
+}
+
 fn Model.link(edit self, from: Int, to: Int) -> LinkError<Int>? {
   if @next(from) == to { return none }
   if @next(from) is some(other) { return :has_successor(Link { from, to: other }) }
@@ -85,18 +139,57 @@ fn Model.link(edit self, from: Int, to: Int) -> LinkError<Int>? {
   }
 
   @successors[from] = to
+  @weights[(from, to)] = 0
   none
 }
 
-fn Model.cut_after(edit self, key: Int) -> Int? { @successors.swap_remove(key) }
+fn Model.link_weighted(edit self, from: Int, to: Int, weight: Int) -> Refusal? {
+  if @weights.get((from, to)) is some(existing) and existing != weight {
+    return :of_weight(:has_weight(Link { from, to }, existing))
+  }
+
+  var linked = copy self
+  if linked.link(from, to) is some(problem) { return :of_link(problem) }
+  if linked.set_weight(from, weight) is some(refusal) { return refusal }
+  self = linked
+  none
+}
+
+fn Model.set_weight(edit self, key: Int, weight: Int) -> Refusal? {
+  next = @next(key) else return :of_weight(:no_link(key))
+  if weight < 0 { return :of_weight(:negative(weight)) }
+  var changed = copy @weights
+  changed[(key, next)] = weight
+  if changed.values().sum() > limit { return :of_weight(:past_limit(weight)) }
+  @weights = changed
+  none
+}
+
+// Removes a link's weight and returns it, if there's such a link.
+fn Model.take_weight(edit self, from: Int?, to: Int?) -> ignorable Int? {
+  @weights.swap_remove((try from, try to))
+}
+
+fn Model.cut_after(edit self, key: Int) -> Int? {
+  @take_weight(key, @next(key))
+  @successors.swap_remove(key)
+}
 
 fn Model.cut_before(edit self, key: Int) -> Int? {
   previous = try @previous(key)
-  @successors.swap_remove(previous)
+  _ = @cut_after(previous)
   previous
 }
 
+// Turns around the weights of the links that are among these keys.
+fn Model.turn_weights(edit self, keys: [Int]) {
+  @weights = Map.of_pairs(@weights.map(((from, to), weight) => {
+    (if keys.has(from) and keys.has(to) { (to, from) } else { (from, to) }, weight)
+  }))
+}
+
 fn Model.reverse(edit self, key: Int) {
+  @turn_weights(@chain(key).keys)
   @successors = Map.of_pairs(@successors.map((from, to) => {
     if @distance(key, from) is none { (from, to) } else { (to, from) }
   }))
@@ -130,6 +223,12 @@ fn Model.link_along(edit self, keys: [Int]) {
 
 fn Model.splice_out(edit self, first: Int, last: Int) -> RunError? {
   run = @run(first, last) else return :not_a_run
+  (before, after) = (@previous(first), @next(last))
+  (into, out) = (@take_weight(before, first), @take_weight(last, after))
+  if before is some(from) and after is some(to) and into is some(a) and out is some(b) {
+    @weights[(from, to)] = a + b
+  }
+
   @rewrite(first, keys => keys.retain(key => not run.has(key)))
   @link_along(run)
   none
@@ -139,17 +238,44 @@ fn Model.splice_out(edit self, first: Int, last: Int) -> RunError? {
 fn Model.splice(edit self, anchor: Int, offset: Int, first: Int, last: Int) -> RunError? {
   run = @run(first, last) else return :not_a_run
   if run.has(anchor) { return :anchor_in_run }
+  was = copy self
   _ = @splice_out(first, last)
+  if offset == 1 {
+    if @next(anchor) is some(next) and @take_weight(anchor, next) is some(displaced) {
+      @weights[(last, next)] = displaced
+    }
+
+    @weights[(anchor, first)] = 0
+  } else {
+    if @previous(anchor) is some(previous) and @take_weight(previous, anchor) is some(displaced) {
+      @weights[(previous, first)] = displaced
+    }
+
+    @weights[(last, anchor)] = 0
+  }
+
   @rewrite(anchor, keys => {
     at = (keys.find(anchor) else panic("a key is in its own chain")) + offset
     keys = keys[..at] + run + keys[at..]
   })
 
+  if @successors == was.successors { @weights = was.weights }
   none
 }
 
 fn Model.reverse_run(edit self, first: Int, last: Int) -> RunError? {
   run = @run(first, last) else return :not_a_run
+  if @previous(first) is some(before)
+      and before != last
+      and @take_weight(before, first) is some(into) {
+    @weights[(before, last)] = into
+  }
+
+  if @next(last) is some(after) and after != first and @take_weight(last, after) is some(out) {
+    @weights[(first, after)] = out
+  }
+
+  @turn_weights(run)
   @rewrite(first, keys => {
     at = keys.find(first) else panic("a key is in its own chain")
     keys[at..at + run.size].reverse()
@@ -168,9 +294,28 @@ fn run_error(call: fn() fails RunError) -> RunError? {
   none
 }
 
+fn refusal(call: fn() fails LinkError<Int> | WeightError<Int>) -> Refusal? {
+  call() catch problem {
+    return match problem {
+      LinkError(clash) => :of_link(clash)
+      WeightError(wrong) => :of_weight(wrong)
+    }
+  }
+
+  none
+}
+
 fn take_step(edit real: Chains<Int>, edit model: Model, step: Step) {
   match step {
     :link(from, to) => expect link_error(() => real.link(from, to)) == model.link(from, to)
+    :link_weighted(from, to, pick) => {
+      error = refusal(() => real.link_weighted(from, to, weights[pick]))
+      expect error == model.link_weighted(from, to, weights[pick])
+    }
+    :set_weight(key, pick) => {
+      error = refusal(() => real.set_weight(key, weights[pick]))
+      expect error == model.set_weight(key, weights[pick])
+    }
     :cut_after(key) => expect real.cut_after(key) == model.cut_after(key)
     :cut_before(key) => expect real.cut_before(key) == model.cut_before(key)
     :reverse(key) => {
@@ -200,6 +345,7 @@ fn take_step(edit real: Chains<Int>, edit model: Model, step: Step) {
 
 fn expect_same_answers(real: Chains<Int>, model: Model) {
   expect real.size == model.successors.size and real.successors() == model.successors
+  expect model.weights.size == real.size
   listed = real.all()
   expect listed.all(chain => chain == model.chain(chain.keys[0]))
   for key in 0..key_count {
@@ -211,7 +357,14 @@ fn expect_same_answers(real: Chains<Int>, model: Model) {
     expect real.position(key) == model.position(key) and real.length(key) == model.length(key)
     expect real.is_loop(key) == model.is_loop(key)
     for steps in -key_count..=key_count { expect real.jump(key, steps) == model.jump(key, steps) }
+    expect real.weight(key) == model.weight(key) and real.total(key) == model.total(key)
+    for budget in [0, 1, 2, 7, 30, limit / 2, limit, Int.max_value()] {
+      expect real.reach(key, budget) == model.reach(key, budget)
+      expect real.reach(key, -budget - 1) == model.reach(key, -budget - 1)
+    }
+
     for other in 0..key_count {
+      expect real.between(key, other) == model.between(key, other)
       expect real.distance(key, other) == model.distance(key, other)
       expect real.in_same_chain(key, other) == (model.distance(key, other) is not none)
       expect real.comes_before(key, other) == model.comes_before(key, other)
@@ -263,12 +416,22 @@ test "every step is right in every arrangement of five keys" {
     if ending is not :continues { start = key + 1 }
   }
 
+  // No sum of these weights can be mistaken for another.
+  if each(false, true) {
+    for key in model.successors.keys() {
+      real.set_weight(key, 1 << key)
+      expect model.set_weight(key, 1 << key) is none
+    }
+  }
+
   for step in all_steps(5) {
     var real_after = copy real, model_after = copy model
     take_step(edit real_after, edit model_after, step)
     for key in 0..5 {
       expect real_after.next(key) == model_after.next(key)
       expect real_after.is_loop(key) == model_after.is_loop(key)
+      expect real_after.weight(key) == model_after.weight(key)
+      expect real_after.total(key) == model_after.total(key)
     }
   }
 }
