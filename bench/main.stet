@@ -1,7 +1,7 @@
 // Times each kind of call on one long chain, and checks the answers as it goes. Its argument is the
-// number of keys.
+// number of keys. With `weighted` after that, the links have weights.
 
-import chains { Chains, Loops }
+import chains { Chains, Loops, Reach }
 import random
 
 fn timed(label: Str, calls: Int, work: fn(Int)) {
@@ -16,12 +16,25 @@ fn confirm(is_right: Bool) {
 }
 
 // Links each of these keys to the number after it.
-fn assembled(label: Str, keys: [Int], loops: Loops) -> Chains<Int> {
+fn assembled(label: Str, keys: [Int], loops: Loops, is_weighted: Bool) -> Chains<Int> {
   var numbers = Chains<Int>.new(loops)
-  timed(label, keys.size, call => confirm(linked(edit numbers, keys[call], keys[call] + 1)))
+  timed(label, keys.size, call => {
+    key = keys[call]
+    if is_weighted {
+      numbers.link_weighted(key, key + 1, weight_from(key)) catch _ { confirm(false) }
+    } else {
+      confirm(linked(edit numbers, key, key + 1))
+    }
+  })
+
   confirm(numbers.length(0) == keys.size + 1)
   numbers
 }
+
+fn weight_from(key: Int) -> Int { key % 10 + 1 }
+
+// The sum of the weights from 0 to this key.
+fn weight_to(key: Int) -> Int { key / 10 * 55 + key % 10 * (key % 10 + 1) / 2 }
 
 fn linked(edit numbers: Chains<Int>, from: Int, to: Int) -> Bool {
   numbers.link(from, to) catch _ { return false }
@@ -79,6 +92,42 @@ fn time_queries(numbers: Chains<Int>, count: Int, edit rng: random.Rng) {
   })
 }
 
+fn time_weights(edit numbers: Chains<Int>, count: Int, edit rng: random.Rng) {
+  calls = count.ceil_div(10)
+  timed("set_weight twice", calls, _ => {
+    key = rng.below(count - 1)
+    for weight in [99, weight_from(key)] {
+      numbers.set_weight(key, weight) catch _ { confirm(false) }
+    }
+  })
+
+  timed("weight", count, _ => {
+    key = rng.below(count - 1)
+    confirm(numbers.weight(key) == weight_from(key))
+  })
+
+  timed("total", count, _ => confirm(numbers.total(rng.below(count)) == weight_to(count - 1)))
+  timed("between", count, _ => {
+    (from, to) = (rng.below(count), rng.below(count))
+    confirm(numbers.between(from, to) == weight_to(to) - weight_to(from))
+  })
+
+  timed("reach", calls, _ => {
+    (from, to) = (rng.below(count), rng.below(count))
+    confirm(numbers.reach(from, weight_to(to) - weight_to(from)) == Reach { key: to, left: 0 })
+  })
+}
+
+// The keys make a loop, which each budget goes round billions of times.
+fn time_laps(numbers: Chains<Int>, count: Int, edit rng: random.Rng) {
+  lap = numbers.total(0)
+  timed("reach round a loop", count.ceil_div(10), _ => {
+    (from, to) = (rng.below(count), rng.between(1, count - 1))
+    budget = (Int.max_value() / lap - 1) * lap + weight_to(to) - weight_to(from)
+    confirm(to == count - 1 or numbers.reach(from, budget) == Reach { key: to, left: 0 })
+  })
+}
+
 // The keys make a loop, so that any two of them are the ends of a run.
 fn time_changes(edit numbers: Chains<Int>, count: Int, edit rng: random.Rng) {
   calls = count.ceil_div(10)
@@ -124,33 +173,43 @@ fn time_changes(edit numbers: Chains<Int>, count: Int, edit rng: random.Rng) {
   })
 }
 
-// Follows the plain links once round the loop, and compares every jump and distance with that walk.
+// Follows the plain links once round the loop, and compares each jump, distance and sum with that.
 fn confirm_loop(numbers: Chains<Int>, count: Int) {
   successors = numbers.successors()
-  var key = 0
+  var key = 0, sum = 0
   for steps in 0..count {
     confirm(numbers.jump(0, steps) == key and numbers.distance(0, key) == steps)
+    confirm(numbers.between(0, key) == sum)
+    sum += numbers.weight(key) else panic("every key of a loop has a link")
     key = successors[key]
   }
 
   confirm(key == 0 and numbers.is_loop(0) and numbers.size == count)
+  confirm(numbers.total(0) == sum)
 }
 
 fn main() -> u8 {
-  [argument] = Env.args() else return usage()
+  (argument, is_weighted) = match Env.args() {
+    [number] => (number, false)
+    [number, "weighted"] => (number, true)
+    else => return usage()
+  }
+
   count = argument.to_int() else return usage()
   if count < 2 { return usage() }
 
   var rng = random.new(1), keys = List.filled_by(count - 1, key => key)
   time_lookups(count, edit rng)
-  time_refusals(assembled("link, in order", keys, :refuse), count, edit rng)
+  time_refusals(assembled("link, in order", keys, :refuse, is_weighted), count, edit rng)
   keys.reverse()
-  _ = assembled("link, backward", keys, :track)
+  _ = assembled("link, backward", keys, :track, is_weighted)
   rng.shuffle(edit keys)
-  var numbers = assembled("link, shuffled", keys, :track)
+  var numbers = assembled("link, shuffled", keys, :track, is_weighted)
   time_queries(numbers, count, edit rng)
+  if is_weighted { time_weights(edit numbers, count, edit rng) }
 
   confirm(linked(edit numbers, count - 1, 0))
+  if is_weighted { time_laps(numbers, count, edit rng) }
   time_changes(edit numbers, count, edit rng)
   timed("all", 1, _ => confirm(numbers.all().size == 1))
   timed("chain", 1, _ => confirm(numbers.chain(0).keys.size == count))
@@ -160,6 +219,6 @@ fn main() -> u8 {
 }
 
 fn usage() -> u8 {
-  Log.line("give the number of keys, which has to be at least 2")
+  Log.line("give the number of keys, which has to be at least 2, and then `weighted` if you like")
   2
 }

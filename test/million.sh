@@ -1,12 +1,13 @@
 #!/bin/sh
-# Runs every kind of call on a chain of a million keys, and holds its time against a lookup in a
-# plain Map, so that the limits suit any machine. Each limit is about five times what we measured.
+# Runs every kind of call on a chain of a million keys, without weights and then with them, and
+# holds its time against a lookup in a plain Map, so that the limits suit any machine. Each limit is
+# about five times what we measured.
 set -e
 
 stet build bench/main.stet -o tmp/bench
 
 is_quick() {
-  tr -d , < tmp/bench.txt | awk '
+  tr -d , < tmp/bench.txt | awk -v mode="$1" '
     BEGIN {
       limit["link in order"] = 5
       limit["clash and loop"] = 15
@@ -28,6 +29,24 @@ is_quick() {
       limit["all"] = 350000
       limit["chain"] = 250000
       limit["successors"] = 1800000
+      if (mode == "weighted") {
+        limit["link in order"] = 13
+        limit["link backward"] = 13
+        limit["link shuffled"] = 10
+        limit["set_weight twice"] = 80
+        limit["weight"] = 12
+        limit["total"] = 8
+        limit["between"] = 18
+        limit["reach"] = 85
+        limit["reach round a loop"] = 85
+        limit["cut and link"] = 55
+        limit["cut_before and link"] = 55
+        limit["remove and put back"] = 120
+        limit["splice_out and put back"] = 120
+        limit["reverse"] = 7
+        limit["reverse_run"] = 95
+        limit["splice_after"] = 250
+      }
     }
     { time = $(NF - 1); sub(/ +[0-9]+ ns$/, ""); took[$0] = time }
     END {
@@ -44,10 +63,15 @@ is_quick() {
 
 # Other work on the machine can spoil a run's times, but slow code spoils them all. A wrong answer
 # gets no second try.
-for _ in 1 2 3; do
-  timeout 60 tmp/bench 1000000 > tmp/bench.txt
-  cat tmp/bench.txt
-  if is_quick; then exit 0; fi
-done
+time_calls() {
+  for _ in 1 2 3; do
+    timeout 60 tmp/bench 1000000 "$@" > tmp/bench.txt
+    cat tmp/bench.txt
+    if is_quick "$@"; then return; fi
+  done
 
-exit 1
+  exit 1
+}
+
+time_calls
+time_calls weighted
