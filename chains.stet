@@ -6,7 +6,7 @@
 
 pub module
 
-part chains_lemmas
+part chains_lemmas, chains_weight_lemmas
 
 import ./limits { max_keys, max_total_weight, out_of_room, too_many_keys }
 import ./trees/links { Links, Run, Spot }
@@ -27,7 +27,7 @@ pub type Chains<K: Key + Copy + Owned> {
   pub readonly size: Size,
 }
   claim @keys.size == @links.key_count() and @links.is_valid()
-  claim @size == @links.size
+  claim @size == @links.size and @links.weighs_only_links()
   // If loops are refused, there never is one.
   claim @loops is :track or @links.seating.has_no_loops()
   claim every method { @loops == old @loops }
@@ -40,6 +40,10 @@ pub data Chain<K: Key + Copy + Owned> { keys: List<K>, is_loop: Bool }
 
 // Where a budget ran out, and what's left of it.
 pub data Reach<K: Key + Copy + Owned> { key: K, left: Int }
+
+// A number of steps, for claims. It has no limit, since a budget may go round a loop for longer
+// than an Int can count.
+pub type Steps = links.Steps
 
 // Why a link was refused. A clash holds the existing link that's in the way.
 pub type LinkError<K: Key + Copy + Owned> =
@@ -92,6 +96,7 @@ RunError is Shown {
 
 pub fn Chains.new(loops: Loops = :refuse) -> Chains<K> {
   claim result.loops == loops and every key: K { result.successor(key) is none }
+  claim result.sum_of_weights() == 0
 
   Chains { loops, links: Links.new(), keys: Map(), size: 0 }
 }
@@ -129,6 +134,9 @@ pub fn Chains.link(edit self, from: K, to: K) fails LinkError<K> {
     was.successor(key) is none or @successor(key) == was.successor(key)
   }
 
+  // No weight changes, so a new link weighs 0.
+  claim @has_weights_of(was)
+
   // Even at the limit on keys, a link that has to be refused is refused.
   claim before too_many_keys() { not is_refused and was.needs_too_many_keys(from, to) }
 
@@ -147,6 +155,7 @@ inline fn Chains.try_link(edit self, from: K, to: K) -> Bool {
   claim never panics except [too_many_keys, out_of_room, "deep recursion"]
   claim result == (is_free and (was.loops is :track or not was.are_connected(from, to)))
   claim result or @is_unchanged(was)
+  claim if result { @has_weights_of(was) }
   claim if result {
     every key: K {
       @successor(key) == if key == from { some(to) } else { was.successor(key) }
@@ -161,6 +170,7 @@ inline fn Chains.try_link(edit self, from: K, to: K) -> Bool {
   if @links.link(from_id, to_id, may_close: @loops is :track) {
     @size = @links.size
     prove @links.is_valid()
+    proof links.links_keep_their_weights(added, @links)
     return true
   }
 
@@ -184,6 +194,7 @@ inline fn Chains.try_link(edit self, from: K, to: K) -> Bool {
   }
 
   spec released = @links
+  prove released.weighs_only_links()
   forget_unlinked(edit @keys, edit @links)
   proof if released.key_count() > was.keys.size { links.comes_back(was.links, released, @links) }
   prove @keys.entry_list() == was.keys.entry_list() and identical(@links, was.links)
@@ -216,29 +227,104 @@ fn Chains.check_link(self, from: K, to: K) fails LinkError<K> {
 // limit.
 pub fn Chains.link_weighted(edit self, from: K, to: K, weight: Int)
     fails LinkError<K> | WeightError<K> {
+  spec was = old self
+  spec is_new = was.successor(from) != to
+  spec is_free = was.successor(from) is none and was.predecessor(to) is none
+  spec may_link = is_free and (was.loops is :track or not was.are_connected(from, to))
+  spec is_accepted = if is_new {
+    may_link and weight >= 0 and not was.is_past_limit(from, weight)
+  } else {
+    weight == was.weight_from(from)
+  }
+
+  claim never panics except [too_many_keys, out_of_room, "deep recursion"]
+  claim never uses out_of_room except [Nodes.add, Rows.take_block]
+  claim terminates
+  claim before too_many_keys() { is_accepted and was.needs_too_many_keys(from, to) }
+  claim succeeds == is_accepted
+  claim if fails or not is_new { @is_unchanged(was) }
+  claim if fails :has_successor(link) {
+    is_new and link.from == from and was.successor(from) == link.to
+  }
+
+  claim if fails :has_predecessor(link) {
+    was.successor(from) is none and link.to == to and was.successor(link.from) == to
+  }
+
+  claim if fails :closes_loop(link) {
+    is_free and not may_link and link.from == from and link.to == to
+  }
+
+  claim if fails :has_weight(link, existing) {
+    not is_new and link.from == from and link.to == to and existing == was.weight_from(from)
+  }
+
+  claim if fails :negative(given) { may_link and given == weight < 0 }
+  claim if fails :past_limit(given) { may_link and given == weight >= 0 }
+  claim never fails :no_link(_)
+  claim if succeeds { @has_set_weight(was, from, weight) }
+  claim if succeeds {
+    every key: K {
+      @successor(key) == if key == from { some(to) } else { was.successor(key) }
+    }
+  }
+
   if @weight(from) is some(existing) and @next(from) == to {
     if weight == existing { return }
     fail WeightError<K>.has_weight(Link { from, to }, existing)
   }
 
+  proof weights_are_bounded(self, from)
   if @weight_refusal(weight, replaced: 0) is some(refusal) {
     @check_link(from, to)
     fail refusal
   }
 
   @link(from, to)
-  @links.set_weight(@id_of(from) else panic("a key that has a link has an id"), weight)
+  prove @successor(from) == to
+  @weigh_link(from, weight)
 }
 
 // Changes the weight of the link from this key.
 pub fn Chains.set_weight(edit self, key: K, weight: Int) fails WeightError<K> {
+  spec was = old self
+  claim never panics except [out_of_room, "deep recursion"]
+  claim never uses out_of_room except [Nodes.add, Rows.take_block]
+  claim terminates
+  claim if was.successor(key) is none {
+    fails :no_link(given) and given == key
+  } else if weight < 0 {
+    fails :negative(given) and given == weight
+  } else if was.is_past_limit(key, weight) {
+    fails :past_limit(given) and given == weight
+  } else {
+    succeeds and @has_set_weight(was, key, weight)
+  }
+
+  claim if fails { identical(self, was) }
+  claim every other: K { @successor(other) == was.successor(other) }
+
   existing = @weight(key) else fail :no_link(key)
+  proof weights_are_bounded(self, key)
   if @weight_refusal(weight, replaced: existing) is some(refusal) { fail refusal }
-  @links.set_weight(@id_of(key) else panic("a key that has a link has an id"), weight)
+  @weigh_link(key, weight)
+}
+
+fn Chains.weigh_link(edit self, from: K, weight: Int) {
+  spec was = old self
+  proved require @successor(from) is not none and weight >= 0 and not @is_past_limit(from, weight)
+  claim never panics except [out_of_room, "deep recursion"]
+  claim @has_set_weight(was, from, weight)
+    and every key: K { @successor(key) == was.successor(key) }
+
+  @links.set_weight(@id_of(from) else panic("a key that has a link has an id"), weight)
+  proof links.links_keep_their_weights(was.links, @links)
 }
 
 // Why a link can't be given this weight, if it can't.
 fn Chains.weight_refusal(self, weight: Int, replaced: Int) -> WeightError<K>? {
+  proved require 0 <= replaced <= @links.total_weight <= max_total_weight
+
   if weight < 0 { return :negative(weight) }
   if weight - replaced > max_total_weight - @links.total_weight { return :past_limit(weight) }
   none
@@ -256,6 +342,11 @@ pub fn Chains.cut_after(edit self, key: K) -> ignorable K? {
     @successor(other) == if other == key { none } else { was.successor(other) }
   }
 
+  claim @sum_of_weights() <= was.sum_of_weights()
+  claim every other: K {
+    @weight_from(other) == if other == key { 0 } else { was.weight_from(other) }
+  }
+
   @cut(key, is_after: true)
 }
 
@@ -268,6 +359,11 @@ pub fn Chains.cut_before(edit self, key: K) -> ignorable K? {
   claim result == was.predecessor(key)
   claim every other: K {
     @successor(other) == if was.successor(other) == key { none } else { was.successor(other) }
+  }
+
+  claim @sum_of_weights() <= was.sum_of_weights()
+  claim every other: K {
+    @weight_from(other) == if was.successor(other) == key { 0 } else { was.weight_from(other) }
   }
 
   @cut(key, is_after: false)
@@ -289,6 +385,13 @@ pub fn Chains.reverse(edit self, key: K) {
     if was.successor(other) is some(next) { @successor(other) == next or @successor(next) == other }
   } by {
     if was.successor(other) is some(next) { neighbors_are_connected(was, key, other, next) }
+  }
+
+  // Each link keeps its weight.
+  claim @sum_of_weights() == was.sum_of_weights()
+  claim every other: K {
+    @weight_from(other)
+      == if was.are_connected(key, other) { was.weight_into(other) } else { was.weight_from(other) }
   }
 
   if @id_of(key) is some(id) { @links.reverse(id) }
@@ -318,9 +421,17 @@ pub fn Chains.reverse_run(edit self, first: K, last: K) fails RunError {
     }
   }
 
+  claim @sum_of_weights() == was.sum_of_weights()
+  claim if succeeds {
+    every key: K {
+      @weight_from(key) == was.weight_after_reversal(first, last, key)
+    }
+  }
+
   if @run_of(first, last) is some(run) {
     @links.reverse_run(run)
     proof run_has_turned(was, self, first, last, run)
+    proof run_has_its_weights(was, self, first, last, run)
   }
 }
 
@@ -332,6 +443,8 @@ pub fn Chains.remove(edit self, key: K) {
   claim never uses out_of_room except [Nodes.add, Rows.take_block]
   claim terminates
   claim every other: K { @successor(other) == was.successor_without(key, key, other) }
+  claim every other: K { @weight_from(other) == was.weight_without(key, key, other) }
+  claim @sum_of_weights() <= was.sum_of_weights()
 
   spot = @links.spot(@id_of(key) else return)
   proof links.distance_is_known(@links, spot.id, spot.id)
@@ -350,6 +463,11 @@ pub fn Chains.splice_out(edit self, first: K, last: K) fails RunError {
 
   claim if succeeds {
     every key: K { @successor(key) == was.successor_without(first, last, key) }
+  }
+
+  claim @sum_of_weights() <= was.sum_of_weights()
+  claim if succeeds {
+    every key: K { @weight_from(key) == was.weight_without(first, last, key) }
   }
 
   if @run_of(first, last) is some(run) { @take_out(run) }
@@ -382,6 +500,13 @@ pub fn Chains.splice_after(edit self, anchor: K, first: K, last: K) fails RunErr
     }
   }
 
+  claim @sum_of_weights() <= was.sum_of_weights()
+  claim if succeeds {
+    every key: K {
+      @weight_from(key) == was.weight_after_splice(anchor, first, last, true, key)
+    }
+  }
+
   @splice(anchor, first, last, is_after: true)
 }
 
@@ -403,6 +528,13 @@ pub fn Chains.splice_before(edit self, anchor: K, first: K, last: K) fails RunEr
       next = was.successor_without(first, last, key)
       @successor(key)
         == if key == last { some(anchor) } else if next == anchor { some(first) } else { next }
+    }
+  }
+
+  claim @sum_of_weights() <= was.sum_of_weights()
+  claim if succeeds {
+    every key: K {
+      @weight_from(key) == was.weight_after_splice(anchor, first, last, false, key)
     }
   }
 
@@ -548,21 +680,45 @@ pub fn Chains.is_loop(self, key: K) -> Bool {
 
 // The weight of the link from this key, or none if there's no such link.
 pub fn Chains.weight(self, key: K) -> Int? {
+  claim never panics
+  claim terminates
+  claim result == if @successor(key) is none { none } else { some(@weight_from(key)) }
+
   id = try @id_of(key)
   spot = @links.spot(id)
+  proof links.distance_is_known(@links, id, id)
+  proof model.knows_its_seat(@links.seating, id)
   if spot.is_loop or spot.position < spot.length - 1 { @links.weight(id) } else { none }
 }
 
 // The sum of the weights in this key's chain, or once round its loop.
 pub fn Chains.total(self, key: K) -> Int {
+  claim never panics
+  claim terminates
+  claim if @is_on_loop(key) { result == @weight_along(key, @length(key)) }
+  claim every start: K {
+    if @are_connected(key, start) and @predecessor(start) is none {
+      result == @weight_along(start, @length(key) - 1)
+    }
+  }
+
+  proof total_is_a_walk(self, key)
+
   id = @id_of(key) else return 0
+  proof links.distance_is_known(@links, id, id)
   @links.total(@links.spot(id))
 }
 
 // The sum of the weights of the links that `distance` counts, or none if the keys are in different
 // chains. It's negated if `to` comes before `from`, and on a loop it's counted forward.
 pub fn Chains.between(self, from: K, to: K) -> Int? {
+  claim never panics
+  claim terminates
+  claim result
+    == if @distance(from, to) is some(steps) { some(@weight_along(from, steps)) } else { none }
+
   (start, end) = @spots(from, to) else return if from == to { 0 } else { none }
+  proof links.distance_is_known(@links, start.id, end.id)
   @links.between(start, end)
 }
 
@@ -571,9 +727,23 @@ pub fn Chains.between(self, from: K, to: K) -> Int? {
 // and goes round a loop as often as it can, so on a loop whose total is 0 it's none. It takes time
 // in proportion to the square of the logarithm of the chain's length, whatever the budget.
 pub fn Chains.reach(self, key: K, budget: Int) -> Reach<K>? {
+  claim never panics
+  claim terminates
+  claim (result is none) == (@is_on_loop(key) and @weight_along(key, @length(key)) == 0)
+  claim if result is some(reach) {
+    any steps: Steps { @spends(key, budget, steps.count, reach) }
+  }
+
+  proof total_is_a_walk(self, key)
+  prove @keys.has(key)
+    or @spends(key, budget, Steps { count: 0 }.count, Reach { key, left: budget })
+
   id = @id_of(key) else return Reach { key, left: budget }
+  proof links.distance_is_known(@links, id, id)
   (reached, left) = try @links.reach(@links.spot(id), budget)
-  Reach { key: copy @key_of(reached), left }
+  reach = Reach { key: copy @key_of(reached), left }
+  proof reach_is_a_walk(self, key, budget, reach)
+  reach
 }
 
 // Lists this key's chain, in time proportional to its length. A loop is listed from this key.
@@ -704,9 +874,12 @@ fn Chains.take_out(edit self, run: Run) {
   proved require @links.has_run(run)
   claim never panics except [out_of_room, "deep recursion"]
   claim every key: K { @successor(key) == was.successor_without(first, last, key) }
+  claim every key: K { @weight_from(key) == was.weight_without(first, last, key) }
+  claim @sum_of_weights() <= was.sum_of_weights()
 
   @links.take_out(run)
   proof run_has_left(was, @links.seating, run)
+  proof gap_has_its_weight(was, @links, run)
   forget_unlinked(edit @keys, edit @links)
   @size = @links.size
 }
@@ -722,6 +895,13 @@ fn Chains.splice(edit self, anchor: K, first: K, last: K, is_after: Bool) fails 
   claim if succeeds {
     every key: K {
       @successor(key) == was.successor_after_splice(anchor, first, last, is_after, key)
+    }
+  }
+
+  claim @sum_of_weights() <= was.sum_of_weights()
+  claim if succeeds {
+    every key: K {
+      @weight_from(key) == was.weight_after_splice(anchor, first, last, is_after, key)
     }
   }
 
@@ -745,6 +925,7 @@ fn Chains.splice(edit self, anchor: K, first: K, last: K, is_after: Bool) fails 
   spec added = @links
   @links.splice(run, spot, is_after)
   proof run_has_moved(was, @keys, added.seating, @links.seating, anchor, first, last, is_after)
+  proof splice_has_its_weights(was, @keys, added, @links, anchor, first, last, is_after)
   forget_unlinked(edit @keys, edit @links)
   @size = @links.size
 }
@@ -758,13 +939,23 @@ fn Chains.cut(edit self, key: K, is_after: Bool) -> K? {
     @successor(other) == if is_cut { none } else { was.successor(other) }
   }
 
+  claim @sum_of_weights() <= was.sum_of_weights()
+  claim every other: K {
+    is_cut = if is_after { other == key } else { was.successor(other) == key }
+    @weight_from(other) == if is_cut { 0 } else { was.weight_from(other) }
+  }
+
   id = try @id_of(key)
   @links.prefetch(id)
   proof model.steps_once(@links.seating, id)
   neighbor_id = try @links.jump(id, if is_after { 1 } else { -1 })
   neighbor: K = copy @key_of(neighbor_id)
   @links.cut(id, is_after)
-  @links.set_weight(if is_after { id } else { neighbor_id }, 0)
+  from = if is_after { id } else { neighbor_id }
+  proof links.weight_is_bounded(@links, from)
+  @links.set_weight(from, 0)
+  prove @links.seating.has_cut(was.links.seating, from)
+  proof links.links_keep_their_weights(was.links, @links)
   forget_unlinked(edit @keys, edit @links)
   @size = @links.size
   neighbor
@@ -774,20 +965,23 @@ fn Chains.cut(edit self, key: K, is_after: Bool) -> K? {
 fn forget_unlinked<K: Key + Copy + Owned>(edit keys: Map<K, ()>, edit links: Links) {
   spec was = old links
   spec had = old keys
-  proved require links.is_settled() and keys.size == links.key_count()
+  proved require links.is_settled() and keys.size == links.key_count() and links.weighs_only_links()
   claim never panics
   claim links.is_valid() and keys.size == links.key_count()
   claim has_forgotten(had, was, keys, links)
+  claim links.weighs_only_links() and weighs_alike(had, was, keys, links)
 
   loop {
     invariant links.is_settled() and keys.size == links.key_count()
     invariant has_forgotten(had, was, keys, links)
+    invariant links.weighs_only_links() and weighs_alike(had, was, keys, links)
     decreases keys.size
 
     spec (old_keys, old_links) = (keys, links)
     id = links.remove_unlinked() else return
     keys.swap_remove(copy keys.key_at(id))
     proof key_is_forgotten(old_keys, old_links.seating, keys, id)
+    proof weights_are_renumbered(old_keys, old_links, keys, links, id)
   }
 }
 
@@ -813,6 +1007,8 @@ inline fn id_or_add<K: Key + Copy + Owned>(edit keys: Map<K, ()>, edit links: Li
     next_key(keys, links.seating, other) == next_key(had, was.seating, other)
   }
 
+  claim weighs_alike(had, was, keys, links)
+    and (links.weighs_only_links() or not was.weighs_only_links())
   claim if had.has(key) {
     identical(keys, had) and identical(links, was)
   } else {
@@ -846,7 +1042,7 @@ inline fn Chains.spots(self, a: K, b: K) -> (Spot, Spot)? {
   (@links.spot(a_id), @links.spot(b_id))
 }
 
-// The claims above are written in terms of these definitions. Only the first five look inside the
+// The claims above are written in terms of these definitions. Only the first seven look inside the
 // container. The others follow links one by one.
 
 pub spec fn Chains.successor(self, key: K) -> K? { next_key(@keys, @links.seating, key) }
@@ -854,6 +1050,12 @@ pub spec fn Chains.successor(self, key: K) -> K? { next_key(@keys, @links.seatin
 pub spec fn Chains.predecessor(self, key: K) -> K? {
   key_in(@keys, @links.seating.previous(try id_in(@keys, key)))
 }
+
+// The weight of the link from a key, or 0 if there's no such link.
+pub spec fn Chains.weight_from(self, key: K) -> Int { key_weight(@keys, @links, key) }
+
+// The lemma `sums_every_weight` shows that this is what it says.
+pub spec fn Chains.sum_of_weights(self) -> Int { @links.total_weight }
 
 // How many levels of branches a call about this key has to pass.
 pub spec fn Chains.height(self, key: K) -> Int {
@@ -909,6 +1111,82 @@ pub spec fn Chains.successor_without(self, first: K, last: K, key: K) -> K? {
   } else {
     @successor(key)
   }
+}
+
+pub spec fn Chains.weight_into(self, key: K) -> Int {
+  if @predecessor(key) is some(previous) { @weight_from(previous) } else { 0 }
+}
+
+pub spec fn Chains.has_weights_of(self, was: Chains<K>) -> Bool {
+  @sum_of_weights() == was.sum_of_weights()
+    and every key: K { @weight_from(key) == was.weight_from(key) }
+}
+
+// Whether only the link from this key has a new weight.
+pub spec fn Chains.has_set_weight(self, was: Chains<K>, key: K, weight: Int) -> Bool {
+  every other: K {
+    @weight_from(other) == if other == key { weight } else { was.weight_from(other) }
+  }
+}
+
+// Whether giving the link from this key a weight would pass the limit, which is written out here.
+pub spec fn Chains.is_past_limit(self, key: K, weight: Int) -> Bool {
+  @sum_of_weights() - @weight_from(key) + weight > 1_000_000_000_000_000_000
+}
+
+// The sum of the weights of the links that `follow` takes, which is negated if it goes backward.
+pub spec fn Chains.weight_along(self, key: K, steps: Int) -> Int {
+  decreases if steps < 0 { -steps } else { steps }
+
+  if steps == 0 { return 0 }
+  from = @follow(key, if steps > 0 { steps - 1 } else { steps })
+  weight = if from is some(source) { @weight_from(source) } else { 0 }
+  if steps > 0 {
+    @weight_along(key, steps - 1) + weight
+  } else {
+    @weight_along(key, steps + 1) - weight
+  }
+}
+
+// Whether a budget pays for this many steps, and what's left doesn't pay for another.
+pub spec fn Chains.spends(self, key: K, budget: Int, steps: Int, reach: Reach<K>) -> Bool {
+  (end, left) = (reach.key, reach.left)
+  @follow(key, steps) == end
+    and left == budget - @weight_along(key, steps)
+    and if budget >= 0 {
+      steps >= 0 and left >= 0 and (@successor(end) is none or @weight_from(end) > left)
+    } else {
+      steps <= 0 and left <= 0 and (@predecessor(end) is none or @weight_into(end) > -left)
+    }
+}
+
+// The weight from a key once a run has been taken out, and its gap closed.
+pub spec fn Chains.weight_without(self, first: K, last: K, key: K) -> Int {
+  if key == last { return 0 }
+  if @successor(key) != first { return @weight_from(key) }
+  if @successor(last) is none { 0 } else { @weight_from(key) + @weight_from(last) }
+}
+
+// The weight from a key once a run has been moved after `anchor`, or before it. Then the link from
+// `last` weighs 0, and the one that led to `anchor` leads to `first`, with the weight that it had.
+pub spec fn Chains.weight_after_splice(
+  self,
+  anchor: K,
+  first: K,
+  last: K,
+  is_after: Bool,
+  key: K,
+) -> Int {
+  is_there = if is_after { @successor(anchor) == first } else { @successor(last) == anchor }
+  if is_there { return @weight_from(key) }
+  if is_after and key == anchor { return 0 }
+  @weight_without(first, last, if is_after and key == last { anchor } else { key })
+}
+
+// The weight from a key once a run has been reversed. The link out of the run is then from `first`.
+pub spec fn Chains.weight_after_reversal(self, first: K, last: K, key: K) -> Int {
+  if key == first { return @weight_from(last) }
+  if @is_in_run(first, last, key) { @weight_into(key) } else { @weight_from(key) }
 }
 
 pub spec fn Chains.has_link(self, key: K) -> Bool {

@@ -398,7 +398,7 @@ proof fn same_entries_link_alike<K: Key + Copy + Owned>(
     now.successor(key) == was.successor(key) and now.predecessor(key) == was.predecessor(key)
   }
 
-  claim now.are_connected(from, to) == was.are_connected(from, to)
+  claim now.are_connected(from, to) == was.are_connected(from, to) and now.has_weights_of(was)
 
   prove every key: K { id_in(now.keys, key) == id_in(was.keys, key) }
 }

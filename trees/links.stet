@@ -5,9 +5,9 @@
 // A change leaves each key that has lost its last link for `remove_unlinked`. The questions are
 // only for keys that have a link.
 
-part links_rules, links_weights
+part links_weights, links_rules, links_measures, links_sums
 
-import ../limits { out_of_room }
+import ../limits { max_total_weight, out_of_room }
 import ./marks { Frame, Numbers }
 import ./nodes { Nodes, Tree, are_apart, empty }
 import ./places { Id, Place, is_its_parts, only_moved, renamed, unlinked }
@@ -30,6 +30,8 @@ pub type Links {
   // What each key's chain is, and which row or tree has it.
   pub readonly seating: ProofOnly<Seating>,
   homes: ProofOnly<List<Home>>,
+  // The weight that each id carries.
+  carried: ProofOnly<List<Int>>,
 }
 
 // Where a key is in its chain, until the next change.
@@ -85,6 +87,7 @@ fn Run.bounds(self) -> (Int, Int) {
 
 pub fn Links.new() -> Links {
   claim result.is_valid() and result.key_count() == 0
+  claim result.weighs_only_links() and result.total_weight == 0
 
   Links {
     places: [],
@@ -96,6 +99,7 @@ pub fn Links.new() -> Links {
     total_weight: 0,
     seating: proof_only(Seating { seats: [] }),
     homes: proof_only([]),
+    carried: proof_only(range_list(0, 1 << 32).map(_ => 0)),
   }
 }
 
@@ -113,13 +117,22 @@ pub fn Links.add(edit self) {
     if was.seating.is_seated(id) { @spot_of(id) == was.spot_of(id) }
   }
 
+  claim @weight_of(Id(was.key_count())) == 0
+    and (@weighs_only_links() or not was.weighs_only_links())
+
   @places.push(unlinked)
   @seating = proof_only(@seating.with_new_key())
   @homes = proof_only(@homes + [Home { row: unlinked, root: empty }])
   proof {
     model.key_is_added(was.seating)
     nodes.rows_may_move(@nodes, was.places, @places)
-    prove every id: Id { @stores(id) } by { prove was.stores(id) }
+    weights_are_kept(was, self, [])
+    weight_is_bounded(was, Id(was.key_count()))
+    prove @is_in_table(Id(was.key_count()))
+    prove every id: Id { @stores(id) } by {
+      prove was.stores(id)
+      stays_weighed(was, self, was.home(id), was.seating.chain(id))
+    }
   }
 }
 
@@ -140,8 +153,10 @@ pub fn Links.release(edit self, id: Id) {
 // Removes a key that was left with no links, if there is one, and gives its id to the last key.
 pub inline fn Links.remove_unlinked(edit self) -> Id? {
   spec was = old self
-  proved require @is_settled()
+  proved require @is_settled() and @weighs_only_links()
   claim never panics
+  claim @weighs_only_links()
+  claim if result is some(id) { @has_renumbered_weights(was, id, Id(was.key_count() - 1)) }
   claim if result is some(id) {
     was.seating.is_unlinked(id)
       and @is_settled()
@@ -159,6 +174,10 @@ pub inline fn Links.remove_unlinked(edit self) -> Id? {
   proof {
     place_is_known(was, id)
     place_is_known(was, last)
+    weight_is_bounded(was, id)
+    chain_is_weighed(was, id)
+    prove was.seating.next(id) is none
+    prove was.weight_of(id) == 0 and was.weights.of(id) == 0
   }
 
   if not @places[last].is_in_row() {
@@ -171,6 +190,7 @@ pub inline fn Links.remove_unlinked(edit self) -> Id? {
   if @is_weighted() and id != last {
     @weights.put(id, @weights.of(last))
     @weights.put(last, 0)
+    @carried = proof_only(@carried.with_item_at(id, @carried[last]).with_item_at(last, 0))
   }
 
   spec swapped = @places
@@ -183,6 +203,9 @@ pub inline fn Links.remove_unlinked(edit self) -> Id? {
       if was.places[last].is_in_row() { was.places } else { swapped },
       @places,
     )
+    prove @adds_up()
+    prove @has_renumbered_weights(was, id, last)
+    prove @has_renumbered_marks(was, id, last)
     stays_whole_when_renumbered(was, self, id, last)
   }
 
@@ -215,7 +238,7 @@ pub inline fn Links.spot(self, id: Id) -> Spot {
 
 // The key that many links ahead, or behind if `steps` is negative.
 pub inline fn Links.jump(self, id: Id, steps: Int) -> Id? {
-  proved require @is_valid() and id < @key_count()
+  proved require @is_whole() and id < @key_count() and not @seating.is_unlinked(id)
   claim if result is some(to) { to < @key_count() }
   claim never panics
   claim result == @seating.jump(id, steps)
@@ -439,30 +462,36 @@ pub fn Links.cut(edit self, id: Id, is_after: Bool) {
 // Turns every link of this key's chain around.
 pub fn Links.reverse(edit self, id: Id) {
   spec was = old self
-  proved require @is_valid() and id < @key_count()
+  proved require @is_valid() and id < @key_count() and @weighs_only_links()
   claim never panics except [out_of_room]
   claim @is_valid() and @follows(was, may_close: false) and @seating.has_reversed(was.seating, id)
-  claim @size == was.size
+  claim @size == was.size and @total_weight == was.total_weight
+  claim @weighs_only_links() and @has_weighed_reversal(was, id)
 
   spot = @spot(id)
   proof model.chain_is_reversed(@seating, id, :reversal(0, spot.length, false))
   if spot.is_in_row() and not @is_weighted() {
-    return @rearrange(spot, :reversal(0, spot.length, false))
+    @rearrange(spot, :reversal(0, spot.length, false))
+    proof reversal_is_weighed(was, self, id)
+    return
   }
 
-  tree = @open(spot)
-  proof is_held_both_ways(self, tree)
-  @store(@turn(tree), spot.is_loop)
+  proof model.knows_its_seat(@seating, id)
+  tree = @turn(@open(spot))
+  @store(tree, spot.is_loop)
   prove @seating == was.seating.rearranged(id, :reversal(0, spot.length, false))
+  proof reversal_is_weighed(was, self, id)
 }
 
 pub fn Links.reverse_run(edit self, run: Run) {
   spec was = old self
   spec first = run.start.id
-  proved require @is_valid() and @has_run(run)
+  proved require @is_valid() and @has_run(run) and @weighs_only_links()
   claim never panics except [out_of_room, "deep recursion"]
   claim @is_valid() and @follows(was, may_close: false) and @size == was.size
   claim @seating.has_reversed_run(was.seating, first, was.last_of(run), run.length)
+  claim @weighs_only_links() and @has_weighed_run(was, first, was.last_of(run), run.length)
+  claim @total_weight == was.total_weight
 
   proof run_is_known(was, run)
 
@@ -479,42 +508,87 @@ pub fn Links.reverse_run(edit self, run: Run) {
   }
 
   if run.start.is_in_row() and not @is_weighted() {
-    return @rearrange(run.start, :reversal(low, high, run.wraps()))
+    @rearrange(run.start, :reversal(low, high, run.wraps()))
+    proof run_is_weighed(was, self, first, was.last_of(run), run.length)
+    return
   }
 
-  (front, middle, back) = @split_twice(@open(run.start), low, high)
-  proof is_held_both_ways(self, middle)
+  @store(@turn_stretch(@open(run.start), low, high, run.wraps()), run.start.is_loop)
+  prove @seating == was.seating.rearranged(first, :reversal(low, high, run.wraps()))
+  proof run_is_turned(was, self, run)
+  proof run_is_weighed(was, self, first, was.last_of(run), run.length)
+}
+
+// Reverses the keys between two positions, and then all of them if the run wraps.
+inline fn Links.turn_stretch(edit self, tree: Tree, low: Int, high: Int, wraps: Bool) -> Tree {
+  spec was = old self
+  spec keys = was.nodes.keys(tree)
+  proved require @is_consistent() and @holds(tree) and places.are_distinct(keys)
+  proved require 0 <= low <= high <= keys.size and (not wraps or (0 < low and high < keys.size))
+  claim never panics except [out_of_room, "deep recursion"]
+  claim @is_consistent() and @holds(result) and places.are_distinct(@nodes.keys(result))
+  claim @nodes.keys(result) == Change.reversal(low, high, wraps).applied(keys)
+  claim @has_turned_run(was, keys, low, high, wraps)
+
+  proof tree_is_held(self, tree)
+  proof rows.is_a_rearrangement(keys, :reversal(low, high, false))
+  proof rows.is_a_rearrangement(keys, :reversal(low, high, wraps))
+  (front, middle, back) = @split_twice(tree, low, high)
+  prove @is_tabled()
 
   // Reversing the whole will exchange the weights into and out of the run, which have to stay put.
-  if @is_weighted() and run.wraps() and low < high { @swap_last_weights(front, middle) }
-  var whole = @join(@join(front, @turn(middle)), back)
-  proof is_held_both_ways(self, whole)
-  if run.wraps() { whole = @turn(whole) }
-  prove @nodes.keys(whole)
-    == Change.reversal(low, high, run.wraps()).applied(was.seating.chain(first))
-  @store(whole, run.start.is_loop)
-  prove @seating == was.seating.rearranged(first, :reversal(low, high, run.wraps()))
+  if @is_weighted() and wraps and low < high { @swap_last_weights(front, middle) }
+  spec swapped = self
+  prove @holds(front) and @holds(middle) and @holds(back) and @nodes.keys(middle) == keys[low..high]
+  prove @nodes.keys(front) == keys[..low] and @nodes.keys(back) == keys[high..]
+  turned_middle = @turn(middle)
+  spec inner = self
+  prove @holds(front)
+    and @holds(back)
+    and are_apart(front, turned_middle)
+    and are_apart(back, turned_middle)
+  prove @nodes.keys(front) == keys[..low] and @nodes.keys(back) == keys[high..]
+  var whole = @join(@join(front, turned_middle), back)
+  prove @nodes.keys(whole) == keys[..low] + keys[low..high].reversed() + keys[high..]
+  if wraps { whole = @turn(whole) }
+  proof stretch_is_weighed(was, swapped, inner, self, keys, low, high, wraps)
+  whole
 }
 
 // Makes a run an open chain, and closes the gap that it leaves.
 pub fn Links.take_out(edit self, run: Run) {
   spec was = old self
-  proved require @is_valid() and @has_run(run)
+  proved require @is_valid() and @has_run(run) and @weighs_only_links()
   claim never panics except [out_of_room, "deep recursion"]
   claim @follows(was, may_close: false)
   claim @seating.has_taken_out(was.seating, run.start.id, was.last_of(run))
+  claim @weighs_only_links() and @has_weighed_gap(was, run.start.id, was.last_of(run))
+  claim @total_weight <= was.total_weight
 
   proof model.run_is_taken_out(@seating, run.start.id, @last_of(run), run.length)
   gap = if @is_weighted() { some(@gap(run)) } else { none }
   @store(@detach(run), is_loop: false)
   if gap is some(left) { @weigh_gap(left) }
+  proof gap_is_weighed(was, self, run.start.id, was.last_of(run))
 }
 
 // Moves a run next to a key that isn't in it.
 pub inline fn Links.splice(edit self, run: Run, anchor: Spot, is_after: Bool) {
+  spec was = old self
+  spec first = run.start.id
+  proved require @is_ready(first, anchor.id) and @has_run(run) and @describes(anchor)
+  proved require not @seating.is_in_run(first, run.length, anchor.id) and @weighs_only_links()
+  claim never panics except [out_of_room, "deep recursion"]
+  claim @follows(was, may_close: false)
+  claim @seating.has_spliced(was.seating, first, was.last_of(run), anchor.id, is_after)
+  claim @weighs_only_links()
+    and @has_weighed_splice(was, first, was.last_of(run), anchor.id, is_after)
+  claim @total_weight <= was.total_weight
+
   gap = if @is_weighted() { some(@gap(run)) } else { none }
   @move_run(run, anchor, is_after)
   if gap is some(left) { @weigh_splice(left, anchor.id, is_after) }
+  proof splice_is_weighed(was, self, first, was.last_of(run), anchor.id, is_after)
 }
 
 // The same, but each key still carries the weight that it did.
@@ -692,6 +766,8 @@ fn Links.open(edit self, spot: Spot) -> Tree {
 
   proof {
     place_is_known(self, spot.id)
+    chain_is_weighed(self, spot.id)
+    weight_is_bounded(self, spot.id)
     model.chain_is_unseated(@seating, spot.id)
     model.knows_its_seat(@seating, spot.id)
   }
@@ -708,8 +784,17 @@ fn Links.open(edit self, spot: Spot) -> Tree {
   }
 
   prove only_moved(was.places, @places, was.seating.chain(spot.id))
+  spec unmarked = self
+  if @is_weighted() and spot.is_in_row() {
+    @mark_leaf(tree)
+    prove @nodes.keeps_root(unmarked.nodes, tree)
+  } else {
+    proof if not spot.is_in_row() {
+      stays_weighed(was, self, was.home(spot.id), was.seating.chain(spot.id))
+    }
+  }
+
   proof chain_is_opened(was, self, spot.id, tree)
-  if @is_weighted() and spot.is_in_row() { @mark_leaf(tree) }
   tree
 }
 
@@ -746,6 +831,8 @@ inline fn Links.house(edit self, tree: Tree, is_loop: Bool) -> ProofOnly<Home> {
   claim @has_housed(was, tree, is_loop, result)
 
   proof tree_is_held(self, tree)
+  proof tree_is_weighed(self, tree)
+  prove @is_tabled()
   length = @nodes.size(tree)
   if length > rows.max_length {
     @nodes.make_root(tree, is_loop)
@@ -755,6 +842,7 @@ inline fn Links.house(edit self, tree: Tree, is_loop: Bool) -> ProofOnly<Home> {
   if length == 0 { return proof_only(Home { row: unlinked, root: empty }) }
 
   if @is_weighted() { @save_weights(tree, 0, length - 1) }
+  prove every id in keys { @is_in_table(id) }
   var ids = [Id(0); rows.max_length]
   @nodes.remove_leaf(tree, edit ids[..length])
   prove ids[..length] == keys and @nodes.is_placed(was.places)
@@ -792,8 +880,11 @@ fn Links.split(edit self, tree: Tree, count: Int) -> (Tree, Tree) {
   claim @holds(result.0) and @nodes.keys(result.0) == keys[..count]
   claim @holds(result.1) and @nodes.keys(result.1) == keys[count..]
 
+  proof tree_is_weighed(self, tree)
   if @is_weighted() and 0 < count < @nodes.size(tree) { @save_weights(tree, count - 1, count) }
   parts = @nodes.split(tree, count, edit @places)
+  proof stays_weighed(was, self, was.home(0), keys)
+  proof parts_are_measured(self, keys, count)
   proof only_trees_change(was, self, (tree, tree), parts)
   parts
 }
@@ -837,8 +928,18 @@ fn Links.join(edit self, front: Tree, back: Tree) -> Tree {
   claim @is_consistent() and @keeps_trees(was, (front, back), (result, result))
   claim @holds(result) and @nodes.keys(result) == keys
 
-  if @is_weighted() and not front.is_empty() and not back.is_empty() { @align(front, back) }
+  proof tree_is_weighed(self, front)
+  proof tree_is_weighed(self, back)
+  if @is_weighted() and not front.is_empty() and not back.is_empty() {
+    @align(front, back)
+  } else {
+    proof whole_is_measured(self, @nodes.keys(front), @nodes.keys(back))
+  }
+
+  spec aligned = self
+  prove @holds(front) and @holds(back)
   whole = @nodes.join(front, back, edit @places)
-  proof only_trees_change(was, self, (front, back), (whole, whole))
+  proof stays_weighed(aligned, self, was.home(0), keys)
+  proof only_trees_change(aligned, self, (front, back), (whole, whole))
   whole
 }

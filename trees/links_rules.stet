@@ -68,7 +68,8 @@ spec fn Links.houses(self, home: Home, keys: [Id], is_loop: Bool) -> Bool {
 spec fn Links.stores(self, id: Id) -> Bool {
   opaque
 
-  not @seating.is_seated(id) or @houses(@home(id), @seating.chain(id), @seating.is_loop(id))
+  (home, keys) = (@home(id), @seating.chain(id))
+  not @seating.is_seated(id) or (@houses(home, keys, @seating.is_loop(id)) and @weighs(home, keys))
 }
 
 // This holds between the steps of a change, when some keys may be in trees that aren't chains.
@@ -81,6 +82,8 @@ pub spec fn Links.is_consistent(self) -> Bool {
     and @seating.seats.size == @places.size
     and @homes.size == @places.size
     and (every id: Id { @stores(id) })
+    and @adds_up()
+    and @is_tabled()
     and places.are_distinct(@loose)
     and every id in @loose { @seating.is_unlinked(id) }
 }
@@ -144,6 +147,8 @@ pub spec fn Links.is_one_key_past(self, was: Links) -> Bool {
     and identical(@rows, was.rows)
     and identical(@nodes, was.nodes)
     and @size == was.size
+    and identical(@weights, was.weights)
+    and @has_weights_of(was)
 }
 
 pub proof fn comes_back(was: Links, added: Links, now: Links) {
@@ -156,7 +161,9 @@ pub proof fn comes_back(was: Links, added: Links, now: Links) {
 spec fn Links.holds(self, tree: Tree) -> Bool {
   opaque
 
-  @nodes.is_piece(tree) and every id in @nodes.keys(tree) { not @seating.is_seated(id) }
+  @nodes.is_piece(tree)
+    and @measures(@nodes.keys(tree))
+    and every id in @nodes.keys(tree) { not @seating.is_seated(id) }
 }
 
 // Whether the other trees that are being changed are as they were, and apart from the new ones.
@@ -173,7 +180,7 @@ spec fn Links.keeps_trees(self, was: Links, used: (Tree, Tree), made: (Tree, Tre
 
 proof fn is_held_both_ways(links: Links, tree: Tree) {
   require links.is_consistent() and links.holds(tree)
-  claim links.holds(tree.reversed())
+  claim links.nodes.is_piece(tree.reversed())
     and links.nodes.keys(tree.reversed()) == links.nodes.keys(tree).reversed()
   claim tree.is_empty() == links.nodes.keys(tree).is_empty()
 
@@ -311,6 +318,7 @@ proof fn stays_stored(was: Links, now: Links, id: Id) {
 
   require was.is_consistent() and was.seating.is_seated(id)
   require now.seating.seat(id) == was.seating.seat(id) and now.home(id) == home
+  require now.keeps_weights_of(was, was.seating.chain(id))
   require if home.root != empty {
     now.nodes.keeps_root(was.nodes, home.root)
   } else {
@@ -319,6 +327,9 @@ proof fn stays_stored(was: Links, now: Links, id: Id) {
   }
 
   claim now.stores(id)
+
+  prove was.stores(id)
+  stays_weighed(was, now, home, was.seating.chain(id))
 }
 
 // A chain's tree isn't one that's being changed.
@@ -331,13 +342,22 @@ proof fn is_not_held(links: Links, id: Id, tree: Tree) {
 
 proof fn only_trees_change(was: Links, now: Links, used: (Tree, Tree), made: (Tree, Tree)) {
   require was.is_consistent() and was.holds(used.0) and was.holds(used.1)
-  require identical(now, Links { ..was, nodes: now.nodes, places: now.places })
+  require identical(now, Links {
+    ..was,
+    nodes: now.nodes,
+    places: now.places,
+    weights: now.weights,
+  })
+
+  require now.keeps_weights(was)
   require now.nodes.is_valid_for(now.places) and nodes.keeps_rows(was.places, now.places)
   require now.nodes.keeps_roots(was.nodes, used.0, used.1)
   require was.nodes.is_made_of(made.0, used.0, used.1)
     and was.nodes.is_made_of(made.1, used.0, used.1)
   claim now.is_consistent() and now.keeps_trees(was, used, made)
 
+  weights_are_kept(was, now, [])
+  trees_stay_measured(was, now, [])
   prove every id: Id { now.stores(id) } by {
     if was.seating.is_seated(id) {
       place_is_known(was, id)
@@ -361,6 +381,7 @@ proof fn neighbor_stays_stored(was: Links, now: Links, a: Id, b: Id, id: Id) {
   require now.nodes.keeps_roots(was.nodes, empty, empty)
   require now.rows.keeps_rows(was.rows, was.home(a).row, was.home(b).row)
   require only_moved(was.places, now.places, seating.chain(a) + seating.chain(b))
+  require now.keeps_weights_but_for(was, seating.chain(a))
 
   claim now.stores(id)
 
@@ -369,6 +390,7 @@ proof fn neighbor_stays_stored(was: Links, now: Links, a: Id, b: Id, id: Id) {
   model.knows_its_seat(seating, id)
   model.knows_its_seat(seating, a)
   model.knows_its_seat(seating, b)
+  weights_are_kept(was, now, seating.chain(a))
   stays_stored(was, now, id)
 }
 
@@ -386,12 +408,17 @@ proof fn chain_is_opened(was: Links, now: Links, id: Id, tree: Tree) {
     and now.nodes.is_balanced(tree)
     and now.nodes.keys(tree) == was.seating.chain(id)
   require tree == home.root or not was.nodes.is_root(tree)
+  require now.keeps_weights_but_for(was, was.seating.chain(id))
+    and now.measures(was.seating.chain(id))
 
   claim now.is_consistent()
     and now.holds(tree)
     and now.keeps_trees(was, (empty, empty), (tree, tree))
 
   model.chain_is_unseated(was.seating, id)
+  model.knows_its_seat(was.seating, id)
+  weights_are_kept(was, now, was.seating.chain(id))
+  trees_stay_measured(was, now, was.seating.chain(id))
   prove every other: Id { now.stores(other) } by {
     if now.seating.is_seated(other) { neighbor_stays_stored(was, now, id, id, other) }
   }
@@ -417,6 +444,8 @@ spec fn Links.has_housed(self, was: Links, tree: Tree, is_loop: Bool, home: Home
     and @nodes.keeps_roots(was.nodes, tree, tree)
     and only_moved(was.places, @places, keys)
     and (keys.is_empty() or @houses(home, keys, is_loop))
+    and @keeps_weights(was)
+    and (home.root != empty or every id in keys { @is_in_table(id) })
     and @loose == if keys.size == 1 and not is_loop { was.loose + keys } else { was.loose }
 }
 
@@ -428,12 +457,16 @@ proof fn chain_is_stored(was: Links, now: Links, tree: Tree, is_loop: Bool, home
   require now.seating == was.seating.with_chain(keys, is_loop)
     and now.homes == was.with_home(keys, home)
 
-  claim now.is_consistent() and now.strands_none(was)
+  claim now.is_consistent() and now.strands_none(was) and now.keeps_measures(was)
   claim every id: Id {
     keys.has(id) or (now.seating.seat(id) == was.seating.seat(id) and now.home(id) == was.home(id))
   }
 
   tree_is_held(was, tree)
+  tree_is_weighed(was, tree)
+  weights_are_kept(was, now, [])
+  trees_stay_measured(was, now, [])
+  prove now.weighs(home, keys)
   model.chain_is_seated(was.seating, keys, is_loop)
   prove every id: Id {
     now.home(id) == if keys.has(id) { home } else { was.home(id) }
@@ -458,9 +491,13 @@ proof fn row_is_rearranged(was: Links, now: Links, id: Id, change: Change) {
   require now.homes == was.homes and now.loose == was.loose and now.size == was.size
   require now.rows.is_sound() and now.rows.keeps_rows(was.rows, row, row)
   require now.rows.lists(row, keys, now.places) and only_moved(was.places, now.places, keys)
+  require now.keeps_weights(was)
 
   claim now.is_valid()
 
+  chain_is_weighed(was, id)
+  weights_are_kept(was, now, [])
+  prove now.keeps_weights_but_for(was, was.seating.chain(id))
   place_is_known(was, id)
   rows.is_a_rearrangement(was.seating.chain(id), change)
   model.chain_is_unseated(was.seating, id)
@@ -468,6 +505,7 @@ proof fn row_is_rearranged(was: Links, now: Links, id: Id, change: Change) {
   model.chain_is_rearranged(was.seating, id, change)
   prove only_moved(was.places, now.places, was.seating.chain(id))
   nodes.rows_may_move(now.nodes, was.places, now.places)
+  prove now.weighs(was.home(id), keys)
   prove every other: Id { now.stores(other) } by {
     model.chains_are_apart(was.seating, id, other)
     if was.seating.are_together(id, other) {
@@ -495,7 +533,7 @@ proof fn rows_have_joined(was: Links, now: Links, from: Id, to: Id) {
   require now.seating == was.seating.linked(from, to)
     and now.loose == was.loose
     and now.size == was.size + 1
-  require now.homes == was.with_home(keys, Home { row, root: empty })
+  require now.homes == was.with_home(keys, Home { row, root: empty }) and now.keeps_weights(was)
 
   claim was.seating.are_free(from, to) and not was.seating.are_together(from, to)
   claim now.follows(was, may_close: false) and now.seating.has_linked(was.seating, from, to)
@@ -504,6 +542,11 @@ proof fn rows_have_joined(was: Links, now: Links, from: Id, to: Id) {
   place_is_known(was, to)
   spots_agree(was, from, to)
   is_its_parts(back.at(0), back)
+  chain_is_weighed(was, from)
+  chain_is_weighed(was, to)
+  weights_are_kept(was, now, [])
+  prove now.keeps_weights_but_for(was, was.seating.chain(from))
+  prove now.weighs(Home { row, root: empty }, keys)
   prove was.seating.are_free(from, to) and not was.seating.are_together(from, to)
   model.link_is_added(was.seating, from, to)
   model.knows_its_seat(was.seating, from)
@@ -556,6 +599,7 @@ proof fn stays_stored_when_renumbered(was: Links, now: Links, id: Id, last: Id, 
   require now.seating == was.seating.without_key(id)
   require now.places == was.places.with_item_at(id, was.places[last])[..last]
   require now.homes == was.homes.with_item_at(id, was.homes[last])[..last]
+  require now.has_renumbered_marks(was, id, last)
   claim now.stores(other)
 
   source = if other == id { last } else { other }
@@ -568,6 +612,7 @@ proof fn stays_stored_when_renumbered(was: Links, now: Links, id: Id, last: Id, 
   spots_agree(was, source, last)
   prove now.home(other) == home and now.seating.chain(other) == renamed(keys, last, id)
   prove not keys.has(id)
+  stays_weighed_when_renumbered(was, now, id, last, source)
   prove every at, member in keys {
     now.places.get(renamed(keys, last, id)[at]) == was.places.get(member)
   }
@@ -592,7 +637,12 @@ proof fn stays_whole_when_renumbered(was: Links, now: Links, id: Id, last: Id) {
   require places.are_distinct(now.loose)
     and every other in now.loose { other < id and was.loose.has(other) }
   require every other in was.loose { other == id or now.loose.has(other) }
-  claim now.is_settled() and (id < last or was.is_one_key_past(now))
+  require now.has_renumbered_marks(was, id, last) and was.weighs_only_links()
+  require id < last or (identical(now.weights, was.weights) and now.has_weights_of(was))
+  claim now.is_settled() and (id < last or was.is_one_key_past(now)) and now.weighs_only_links()
+
+  prove was.is_tabled()
+  prove now.is_tabled() and now.adds_up()
 
   model.key_is_dropped(was.seating, id, last)
   prove id == last or not was.seating.is_unlinked(last)
@@ -602,4 +652,14 @@ proof fn stays_whole_when_renumbered(was: Links, now: Links, id: Id, last: Id) {
 
   prove now.is_consistent()
   place_is_known(was, id)
+  prove every other: Id {
+    now.seating.next(other) is not none or now.weight_of(other) == 0
+  } by {
+    source = if other == id { last } else { other }
+    if other < last {
+      prove (now.seating.next(other) is none) == (was.seating.next(source) is none)
+    } else {
+      weight_is_bounded(now, other)
+    }
+  }
 }

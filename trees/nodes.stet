@@ -8,7 +8,13 @@
 // view is at ~c in the other, and so is the child in slot c. A subtree is reversed by hanging it
 // from its other view, and nothing here has to branch on a direction, which would be unpredictable.
 
-part nodes_balance, nodes_marks, nodes_rules, nodes_lemmas, nodes_walks, nodes_fullness
+part nodes_balance
+part nodes_marks
+part nodes_rules
+part nodes_lemmas
+part nodes_walks
+part nodes_fullness
+part nodes_frames
 
 import ../limits { out_of_room }
 import ./marks { Frame, Marks }
@@ -80,6 +86,9 @@ pub type Nodes<width> {
   // What each node is used for, and the keys below each view, in its order.
   roles: ProofOnly<List<Role>>,
   contents: ProofOnly<List<List<Id>>>,
+  // Each key's mark, and the frame that converts to those from each node's.
+  true_marks: ProofOnly<List<Int>>,
+  true_frames: ProofOnly<List<Frame>>,
 }
 
 // Where a key is in its chain. `leaf` runs in the chain's direction.
@@ -87,6 +96,7 @@ pub data Location { root: Tree, leaf: Tree, position: Int, is_loop: Bool }
 
 internal fn Nodes.new() -> Nodes<width> {
   claim every places: List<Place> { result.is_valid_for(places) }
+  claim not result.has_marks()
 
   Nodes {
     views: [],
@@ -95,6 +105,8 @@ internal fn Nodes.new() -> Nodes<width> {
     marks: Marks.new(),
     roles: proof_only([]),
     contents: proof_only([]),
+    true_marks: proof_only([]),
+    true_frames: proof_only([]),
   }
 }
 
@@ -107,6 +119,7 @@ inline fn Nodes.add(edit self, height: Int) -> Tree {
   claim @is_wired() and @keeps_places(was) and @keeps_roots(was, empty, empty)
   claim @is_root(result) and not was.is_live(result) and @height_of(result) == height
   claim @keys(result).is_empty() and @start_of(result) == 0
+  claim @keeps_marks(was)
 
   tree = @unused.pop() else @grow()
   prove 2 <= tree.code < @views.size and not was.is_live(tree) and was.role(tree) is not :below
@@ -118,6 +131,7 @@ inline fn Nodes.add(edit self, height: Int) -> Tree {
   prove @is_sound(tree)
   proof stays_wired(was, self, tree, tree)
   proof roots_are_kept(was, self, tree, tree)
+  proof root_stays_marked(was, self, tree)
   tree
 }
 
@@ -147,11 +161,13 @@ fn Nodes.discard(edit self, tree: Tree) {
   proved require @is_wired() and @is_root(tree)
   claim never panics
   claim @is_wired() and @keeps_places(was) and @keeps_roots(was, tree, tree) and not @is_live(tree)
+  claim @keeps_marks(was)
 
   @roles = proof_only(@roles.with_item_at(tree.node(), :unused(@unused.size)))
   @unused.push(tree)
   proof stays_wired(was, self, tree, tree)
   proof roots_are_kept(was, self, tree, tree)
+  proof root_stays_marked(was, self, tree)
 }
 
 // These small readers are `inline`, so that a proof in another project judges them at each call.
@@ -225,6 +241,8 @@ inline fn Nodes.pop(edit self, tree: Tree) -> Tree {
       and @fill(@kid(tree, index)) == was.fill(was.kid(tree, index))
   }
 
+  claim @keeps_marks(was)
+
   child = @last_child(tree)
   spec count = was.kid_count(tree) - 1
   proof last_child_is_held(was, tree)
@@ -250,6 +268,7 @@ inline fn Nodes.pop(edit self, tree: Tree) -> Tree {
     prove every index in 0..count { @kid(tree, index) == was.kid(tree, index) }
     prove @kids(tree) + [child] == was.kids(tree)
     child_adds_up(self, was, tree, child)
+    pop_keeps_marks(was, self, tree, child)
   }
 
   child
@@ -269,6 +288,7 @@ inline fn Nodes.push(edit self, tree: Tree, child: Tree) {
   claim was.kid_count(tree) == 0
     or (@kid(tree, 0) == was.kid(tree, 0) and @fill(@kid(tree, 0)) == was.fill(was.kid(tree, 0)))
   claim @keys(tree) == was.keys(tree) + was.keys(child)
+  claim @keeps_marks(was)
 
   @rings[tree.node()][cell<width>(tree, @slot_end(tree))] = child.within(tree).code
   hang(edit @views, child, tree, shift: @end(tree) -% @start(child))
@@ -301,6 +321,7 @@ inline fn Nodes.push(edit self, tree: Tree, child: Tree) {
     only_moves(was, self, tree, child)
     children_stay_filled(was, self, tree, tree, tree)
     child_adds_up(was, self, tree, child)
+    push_keeps_marks(was, self, tree, child)
   }
 }
 
@@ -318,6 +339,7 @@ internal fn Nodes.make_root(edit self, tree: Tree, is_loop: Bool) {
   claim never panics
   claim @is_wired() and @keeps_places(was) and @keeps_roots(was, tree, tree)
   claim @is_chain(tree, is_loop) and @keys(tree) == was.keys(tree)
+  claim @keeps_marks(was)
 
   hang(
     edit @views,
@@ -333,6 +355,7 @@ internal fn Nodes.make_root(edit self, tree: Tree, is_loop: Bool) {
     stays_placed(was, self, tree, tree)
     roots_are_kept(was, self, tree, tree)
     only_moves(was, self, empty, tree)
+    root_stays_marked(was, self, tree)
   }
 }
 
@@ -345,7 +368,8 @@ internal fn Nodes.add_leaf(edit self, ids: [Id], edit places: [Place]) -> Tree {
   claim never panics except [out_of_room]
   claim @is_valid_for(places) and @keeps_roots(was, empty, empty)
   claim @is_root(result) and not was.is_root(result) and @keys(result) == ids
-  claim @is_balanced(result)
+  claim @is_balanced(result) and @height_of(result) == 0
+  claim @stays_marked(was) and every id: Id { ids.has(id) or @mark(id) == was.mark(id) }
   claim every id, place in places { place == (old places)[id] or ids.has(Id(id)) }
 
   leaf = @add(height: 0)
@@ -362,6 +386,7 @@ internal fn Nodes.add_leaf(edit self, ids: [Id], edit places: [Place]) -> Tree {
   }
 
   @contents = proof_only(@with_keys(leaf, ids))
+  @true_marks = proof_only(@marks_in(leaf, ids))
   proof {
     prove @is_laid_out()
     prove @changes_only(added, leaf, leaf)
@@ -372,6 +397,11 @@ internal fn Nodes.add_leaf(edit self, ids: [Id], edit places: [Place]) -> Tree {
     placed_again(added, self, leaf, leaf, old places, places)
     roots_are_kept(added, self, leaf, leaf)
     is_balanced_both_ways(self, leaf)
+    if added.has_marks() and added.is_marked() {
+      prove added.frames_roots()
+      prove @marks_node(leaf)
+      leaves_stay_marked(added, self, leaf, leaf, old places)
+    }
   }
 
   leaf
@@ -390,6 +420,8 @@ internal fn Nodes.remove_leaf(edit self, leaf: Tree, edit ids: [Id]) {
       every id in ids { id < places.size and not @has_place(places[id]) }
     }
   }
+
+  claim @keeps_marks(was)
 
   start = @start(leaf)
   for at, edit id in ids {
@@ -416,6 +448,11 @@ internal fn Nodes.rename(edit self, from: Id, to: Id, edit places: [Place]) {
   proved require to < places.size and places[to].is_in_row()
   claim never panics
   claim @is_valid_for(places) and @has_renamed(was, from, to) and @keeps_all_balanced(was)
+  claim @stays_marked(was)
+  claim every id: Id {
+    @mark(id) == was.mark(if id == to { from } else { id })
+  }
+
   claim places
     == (old places).with_item_at(from, (old places)[to]).with_item_at(to, (old places)[from])
 
@@ -425,6 +462,7 @@ internal fn Nodes.rename(edit self, from: Id, to: Id, edit places: [Place]) {
   places.swap(from, to)
   if @has_marks() { @marks.store(to, @marks.in_leaf(from)) }
   @contents = proof_only(@contents.map(keys => renamed(keys, from, to)))
+  @true_marks = proof_only(@with_mark(to, @mark(from)))
   proof {
     prove every tree: Tree { @keys(tree) == renamed(was.keys(tree), from, to) }
     prove @is_laid_out()
@@ -443,6 +481,7 @@ internal fn Nodes.rename(edit self, from: Id, to: Id, edit places: [Place]) {
     }
 
     stays_balanced(was, self, empty, empty)
+    rename_keeps_marks(was, self, from, to, old places)
   }
 }
 
@@ -462,6 +501,7 @@ inline fn Nodes.pour(
   claim @is_valid_for(places)
     and keeps_rows(old places, places)
     and @has_poured(was, from, to, count)
+  claim @keeps_marks(was)
 
   if height == 0 {
     @pour_keys(from, to, count, edit places)
@@ -477,13 +517,17 @@ fn Nodes.pour_keys(edit self, from: Tree, to: Tree, count: Int, edit places: [Pl
   claim @is_valid_for(places)
     and keeps_rows(old places, places)
     and @has_poured(was, from, to, count)
+  claim @keeps_marks(was)
 
   spec before = places
   spec moved = @keys(from.reversed())[..count]
   spec size = @size_of(to)
   proof leaf_is_placed(was, from.reversed(), places)
   proof leaf_is_placed(was, to, places)
-  if @has_marks() { @carry_keys(from, to, count) }
+  if @has_marks() {
+    @reframe_keys(from.reversed(), count, @marks.crossing(from.node(), to.node()))
+  }
+
   var source = from.forward(@end(from) -% 1), target = to.forward(@end(to))
   (source_step, target_step) = (from.forward(0) | 1, to.forward(0) | 1)
   prove source_step == if from.is_backward() { u32.max_value() } else { 1 }
@@ -532,6 +576,7 @@ fn Nodes.pour_keys(edit self, from: Tree, to: Tree, count: Int, edit places: [Pl
     prove @places_keys(to, places)
     placed_again(was, self, from, to, before, places)
     roots_are_kept(was, self, from, to)
+    poured_keys_keep_marks(was, self, from, to, count, before)
   }
 }
 
@@ -546,6 +591,8 @@ fn Nodes.pour_children(edit self, from: Tree, to: Tree, count: Int) {
       and @keys(@kid(from, @kid_count(from) - 1)).size == was.keys(was.kid(back, count)).size
   }
 
+  claim @keeps_marks(was)
+
   prove was.is_sound(from) and was.is_sound(back) and was.is_sound(to)
   if count == 0 {
     proof if 0 < was.kid_count(from) {
@@ -556,9 +603,14 @@ fn Nodes.pour_children(edit self, from: Tree, to: Tree, count: Int) {
     return
   }
 
-  if @has_marks() { @carry_children(from, to, count) }
   child = @move_children(from, to, count)
   spec copied = self
+  if @has_marks() {
+    had = @child_count(to)
+    proof moved_children_differ(was, self, from, to, count)
+    @reframe_children(to, had, had + count, @marks.crossing(from.node(), to.node()))
+  }
+
   prove was.holds_child(back, count - 1) and was.is_rehung(@views, back, to, count - 1)
   keys = Int(@start(to.reversed()) -% @start_in_parent(child))
   prove keys == was.end_offset(back, count - 1)
@@ -572,6 +624,7 @@ fn Nodes.pour_children(edit self, from: Tree, to: Tree, count: Int) {
     prove @is_resized(was, from, -keys, -count)
     prove @is_resized(was, to, keys, count)
     children_have_moved(was, copied, self, from, to, count)
+    poured_children_keep_marks(was, copied, self, from, to, count)
   }
 }
 

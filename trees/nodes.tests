@@ -174,7 +174,7 @@ fn Sample.expect_marks(self, tree: Tree, marks: [Int]) {
 // Converts a tree's marks in both the nodes and a plain list.
 fn Sample.convert_marks(edit self, tree: Tree, edit marks: [Int], change: Frame) {
   if tree.is_empty() { return }
-  @nodes.convert_marks(tree, change)
+  @nodes.convert_marks(tree, change, proof_only(@places))
   var ids = List<Id>()
   @nodes.list(tree, edit ids)
   for id in ids { marks[id] = change.convert(marks[id]) }
@@ -186,7 +186,7 @@ test "keys keep their marks as trees are split and joined" (seed: u32, origin: I
   sample.nodes.start_marks()
   for id in first_ids(marks.size) {
     leaf = sample.leaf([id], is_backward: id % 3 == 0)
-    sample.nodes.set_mark(leaf, id, marks[id])
+    sample.nodes.set_mark(leaf, id, marks[id], proof_only(sample.places))
     tree = sample.nodes.join(tree, leaf, edit sample.places)
   }
 

@@ -12,6 +12,7 @@ internal fn Nodes.split(edit self, tree: Tree, count: Int, edit places: [Place])
   spec was = old self
   proved require @is_valid_for(places) and @is_piece(tree) and 0 <= count <= @keys(tree).size
   claim never panics except [out_of_room, "deep recursion"]
+  claim @keeps_marks(was)
   claim @is_valid_for(places) and keeps_rows(old places, places)
   claim @is_piece(result.0) and @is_piece(result.1) and are_apart(result.0, result.1)
   claim @keys(result.0) == was.keys(tree)[..count] and @keys(result.1) == was.keys(tree)[count..]
@@ -38,6 +39,7 @@ fn Nodes.divide(
   proved require 0 < count < @keys(tree).size and @fullness(tree).inside
   claim never panics except [out_of_room, "deep recursion"]
   claim terminates
+  claim @keeps_marks(was)
   claim @is_valid_for(places) and keeps_rows(old places, places)
   claim @are_level(result.0, result.1) and @height_of(result.0) == height
   claim @keys(result.0) == was.keys(tree)[..count] and @keys(result.1) == was.keys(tree)[count..]
@@ -54,11 +56,14 @@ fn Nodes.divide(
   moved = @add(height)
   if height == 0 {
     @pour_keys(kept, moved, keys, edit places)
+    prove @keys(moved) + @keys(kept.reversed()) == was.keys(kept.reversed())
+    prove @keys(kept) + @keys(moved.reversed()) == was.keys(kept)
   } else {
     @pour_children(kept, moved, @children_within(kept, keys))
     prove @is_valid_for(places) and @keeps_roots(was, tree, tree)
     prove @keys(moved) + @keys(kept.reversed()) == was.keys(kept.reversed())
     prove @merged(moved, kept.reversed()) == was.fullness(kept.reversed()) and @fill(kept) > 0
+    prove @keys(kept) + @keys(moved.reversed()) == was.keys(kept)
     missing = keys - @size(moved)
     if missing > 0 {
       spec poured = self
@@ -83,6 +88,7 @@ fn Nodes.divide(
       prove @is_valid_for(places) and @keeps_roots(was, tree, tree) and @keeps_root(pushed, kept)
       prove @keys(kept) + divided.keys(back) == poured.keys(kept)
       prove @keys(moved.reversed()) == divided.keys(back) + poured.keys(moved.reversed())
+      prove @keys(kept) + @keys(moved.reversed()) == was.keys(kept)
     }
   }
 
@@ -109,6 +115,7 @@ fn Nodes.trim(edit self, tree: Tree, height: Int, edit places: [Place]) -> Tree 
   proved require @is_valid_for(places) and @is_tree(tree) and height == @height_of(tree)
   proved require @fullness(tree).inside
   claim never panics
+  claim @keeps_marks(was)
   claim @is_valid_for(places) and keeps_rows(old places, places)
   claim @is_root(result) and @is_balanced(result) and @keys(result) == was.keys(tree)
   claim @keeps_roots(was, tree, tree) and was.is_made_of(result, tree, tree)
@@ -117,7 +124,7 @@ fn Nodes.trim(edit self, tree: Tree, height: Int, edit places: [Place]) -> Tree 
   for below in reverse 0..height {
     invariant @is_valid_for(places) and keeps_rows(old places, places)
     invariant @is_root(root) and @keys(root) == was.keys(tree) and @height_of(root) == below
-    invariant @fullness(root).inside
+    invariant @fullness(root).inside and @keeps_marks(was)
     invariant @keeps_roots(was, tree, tree) and was.is_made_of(root, tree, tree)
 
     proof is_in_range(self, root)
@@ -189,6 +196,7 @@ internal fn Nodes.join(edit self, front: Tree, back: Tree, edit places: [Place])
   proved require @is_valid_for(places) and @is_piece(front) and @is_piece(back)
   proved require are_apart(front, back) and @keys(front).size + @keys(back).size <= max_keys
   claim never panics except [out_of_room, "deep recursion"]
+  claim @keeps_marks(was)
   claim @is_valid_for(places) and keeps_rows(old places, places)
   claim @is_piece(result) and @keys(result) == was.keys(front) + was.keys(back)
   claim @keeps_roots(was, front, back) and was.is_made_of(result, front, back)
@@ -255,6 +263,7 @@ fn Nodes.attach(
   proved require @fullness(tall).inside and @fullness(low).inside
   claim never panics except [out_of_room, "deep recursion"]
   claim terminates
+  claim @keeps_marks(was)
   claim @is_valid_for(places) and keeps_rows(old places, places)
   claim @has_joined(was, tall, low, result.0, result.1)
   claim @has_mended(was.fullness(tall), thin_edges, result.0, result.1)
@@ -301,6 +310,7 @@ fn Nodes.zip(
   proved require @fullness(front).inside and @fullness(back).inside
   claim never panics except ["deep recursion"]
   claim terminates
+  claim @keeps_marks(was)
   claim @is_valid_for(places) and keeps_rows(old places, places)
   claim @has_joined(was, front, back, result.0, result.1)
   claim @has_mended(was.fullness(front), was.fullness(back), result.0, result.1)
@@ -337,6 +347,7 @@ inline fn Nodes.zip_children(edit self, front: Tree, back: Tree, below: Int, edi
   proved require @fullness(front).inside and @fullness(back).inside
   claim never panics except ["deep recursion"]
   claim terminates
+  claim @keeps_marks(was)
   claim @is_valid_for(places) and keeps_rows(old places, places) and @keeps_roots(was, front, back)
   claim @is_still_root(was, front) and @is_still_root(was, back) and @is_tree(front)
   claim @keys(front) + @keys(back) == was.keys(front) + was.keys(back)
@@ -398,6 +409,7 @@ inline fn Nodes.push_between(edit self, front: Tree, back: Tree, first: Tree, se
   proved require @keys(front).size + @keys(first).size + @keys(second).size + @keys(back).size
     <= max_keys
   claim never panics
+  claim @keeps_marks(was)
   claim @is_wired() and @keeps_places(was) and @views.size >= was.views.size
   claim every tree: Tree {
     if was.is_root(tree)
@@ -436,6 +448,7 @@ inline fn Nodes.merge(
   proved require @is_valid_for(places) and @are_level(front, back) and height == @height_of(front)
   proved require @fill(front) + @fill(back) <= width
   claim never panics
+  claim @keeps_marks(was)
   claim @is_valid_for(places) and keeps_rows(old places, places)
   claim @is_root(result) and @height_of(result) == height
   claim @fullness(result) == was.merged(front, back)

@@ -493,6 +493,9 @@ proof fn children_have_moved<width>(
   require now.keys(to) == was.keys(to) + was.keys(back)[..keys]
 
   claim now.is_wired() and now.keeps_places(was) and now.has_poured(was, from, to, count)
+  claim now.changes_only(was, from, to)
+  claim every index in 0..left { now.kid(from, index) == was.kid(from, index) }
+  claim every index in 0..had + count { now.kid(to, index) == copied.kid(to, index) }
   claim if left > 0 {
     keys == was.offset(back, count)
       and now.keys(now.kid(from, left - 1)).size == was.keys(was.kid(back, count)).size

@@ -5,43 +5,139 @@ part of nodes
 internal fn Nodes.has_marks(self) -> Bool { @marks.are_used }
 
 // Starts keeping marks, which are all 0 at first.
-internal fn Nodes.start_marks(edit self) { @marks.start() }
+internal fn Nodes.start_marks(edit self) {
+  spec was = old self
+  proved require @is_wired()
+  claim never panics
+  claim @changes_only_marks(was)
+    and @has_marks()
+    and @is_marked()
+    and every id: Id { @mark(id) == 0 }
+
+  @marks.start()
+  @true_marks = proof_only([])
+  @true_frames = proof_only([])
+  proof only_marks_change(was, self)
+  prove every tree: Tree { @marks_node(tree) }
+}
 
 // The mark of the key at a position in a tree.
 internal fn Nodes.mark_at(self, tree: Tree, position: Int) -> Int {
+  proved require @is_wired() and @is_root(tree) and 0 <= position < @keys(tree).size
+  proved require @has_marks() and @is_marked()
+  claim never panics
+  claim result == @mark(@keys(tree)[position])
+
+  proof is_in_range(self, tree)
   var at = tree, coordinate = @start(tree) +% u32(position), frame = @marks.frame(tree.node())
   for _depth in 0..@height(tree) {
-    at = @child(at, @slot_at(at, coordinate -% @start(at)))
+    invariant @is_live(at) and @height_of(at) == @height_of(tree) - _depth
+    invariant @keys(at).get(coordinate -% @start_of(at)) == @keys(tree)[position]
+    invariant frame == @true_frame(at)
+
+    proof is_in_range(self, at)
+    spec (parent, inside) = (at, coordinate -% @start_of(at))
+    slot = @slot_at(at, coordinate -% @start(at))
+    proof slot_is_indexed(self, at, slot)
+    prove @marks_node(at)
+    at = @child(at, slot)
     coordinate -%= @views[at.code].shift
     frame = frame.after(@marks.frame(at.node()))
+    prove coordinate -% @start_of(at) == inside - @offset(parent, @index_of(parent, slot))
   }
 
-  frame.convert(@marks.in_leaf(@id(at, coordinate)))
+  proof is_in_range(self, at)
+  prove @key_at(at, coordinate -% @start_of(at)) == @keys(tree)[position] and @marks_node(at)
+  id = @id(at, coordinate)
+  prove id == @keys(tree)[position] and @keys(at).has(id)
+  frame.convert(@marks.in_leaf(id))
 }
 
 // Sets the mark of a key, in a tree that's a single leaf.
-internal fn Nodes.set_mark(edit self, leaf: Tree, id: Id, mark: Int) {
+internal fn Nodes.set_mark(
+  edit self,
+  leaf: Tree,
+  id: Id,
+  mark: Int,
+  places: ProofOnly<List<Place>>,
+) {
+  spec was = old self
+  proved require @is_valid_for(places) and @has_marks() and @is_marked()
+  proved require @is_root(leaf) and @height_of(leaf) == 0 and @keys(leaf).has(id)
+  claim never panics
+  claim @changes_only_marks(was) and @has_marks() and @is_marked()
+  claim every other: Id {
+    @mark(other) == if other == id { mark } else { was.mark(other) }
+  }
+
   @marks.store(id, @marks.frame(leaf.node()).inverse().convert(mark))
+  @true_marks = proof_only(@with_mark(id, mark))
+  proof only_marks_change(was, self)
+  proof marks.inverse_cancels(was.frame(leaf), Frame {}, mark)
+  prove was.marks_node(leaf) and was.true_frame(leaf) == was.frame(leaf)
+  prove @marks_node(leaf)
+  proof leaves_stay_marked(was, self, leaf, leaf, places)
 }
 
 // Converts every mark in a tree.
-internal fn Nodes.convert_marks(edit self, tree: Tree, change: Frame) {
+internal fn Nodes.convert_marks(
+  edit self,
+  tree: Tree,
+  change: Frame,
+  places: ProofOnly<List<Place>>,
+) {
+  spec was = old self
+  proved require @is_valid_for(places) and @has_marks() and @is_marked() and @is_tree(tree)
+  claim never panics
+  claim @changes_only_marks(was) and @has_marks() and @is_marked()
+  claim @has_converted(was, was.keys(tree), change)
+
   @marks.reframe(tree.node(), change)
+  @true_marks = proof_only(was.converted_marks(was.keys(tree), change))
+  @true_frames = proof_only(was.converted_frames(tree, change))
+  proof only_marks_change(was, self)
+  proof marks_are_converted(was, self, tree, change, places)
 }
 
-// Keeps the marks of the last keys of `from`, which are moving to `to`.
-fn Nodes.carry_keys(edit self, from: Tree, to: Tree, count: Int) {
-  crossing = @marks.crossing(from.node(), to.node())
+// Converts the stored marks of a leaf's first keys, which are moving to another leaf.
+fn Nodes.reframe_keys(edit self, leaf: Tree, count: Int, change: Frame) {
+  spec was = old self
+  spec keys = was.keys(leaf)[..count]
+  proved require @is_wired() and @is_live(leaf) and @height_of(leaf) == 0
+  proved require 0 <= count <= @keys(leaf).size and are_distinct(@keys(leaf))
+  claim never panics
+  claim identical(self, Nodes { ..was, marks: @marks }) and @has_reframed_keys(was, keys, change)
+
+  proof is_in_range(self, leaf)
   for done in 0..count {
-    id = @id(from.reversed(), @start(from.reversed()) +% u32(done))
-    @marks.store(id, crossing.convert(@marks.in_leaf(id)))
+    invariant identical(self, Nodes { ..was, marks: @marks })
+    invariant @has_reframed_keys(was, keys[..done], change)
+
+    id = @id(leaf, @start(leaf) +% u32(done))
+    prove id == was.key_at(leaf, done) and id == keys[done] and not keys[..done].has(id)
+    @marks.store(id, change.convert(@marks.in_leaf(id)))
   }
 }
 
-// The same, for its last children.
-fn Nodes.carry_children(edit self, from: Tree, to: Tree, count: Int) {
-  crossing = @marks.crossing(from.node(), to.node())
-  for done in 0..count {
-    @marks.reframe(@child(from.reversed(), u32(done) -% @slot_end(from)).node(), crossing)
+// Converts the frames of some children, which have moved to this branch.
+fn Nodes.reframe_children(edit self, tree: Tree, low: Int, high: Int, change: Frame) {
+  spec was = old self
+  proved require tree.reversed().code < @views.size and tree.node() < @rings.size
+  proved require 0 <= low <= high <= width
+  proved require every later in low..high {
+    every earlier in low..later { not @kid(tree, earlier).shares_node(@kid(tree, later)) }
+  }
+
+  claim never panics
+  claim identical(self, Nodes { ..was, marks: @marks })
+  claim @has_reframed_kids(was, tree, low, high, change)
+
+  for index in low..high {
+    invariant identical(self, Nodes { ..was, marks: @marks })
+    invariant @has_reframed_kids(was, tree, low, index, change)
+
+    child = @child(tree, u32(index) -% @slot_end(tree.reversed()))
+    prove child == was.kid(tree, index)
+    @marks.reframe(child.node(), change)
   }
 }

@@ -628,3 +628,11 @@ pub proof fn run_is_spliced(
     if detached.is_seated(id) { prove now.has_inserted(detached, anchor, is_after, run, id) }
   }
 }
+
+pub proof fn chain_is_put_back(seating: Seating, id: Id) {
+  require seating.is_full() and seating.is_seated(id)
+  claim seating.without(id).with_chain(seating.chain(id), seating.is_loop(id)) == seating
+
+  nothing_moves(seating, id, :rotation(0, 0, 0))
+  prove Change.rotation(0, 0, 0).applied(seating.chain(id)) == seating.chain(id)
+}
