@@ -1,3 +1,5 @@
+import sim
+
 test "a steady turnover of keys needs no more memory" {
   var window = Chains<Int>.new()
   for key in 0..1000 {
@@ -49,4 +51,26 @@ test "a chain keeps its keys as it outgrows a row and a leaf, and is cut down ag
   numbers.reverse(7)
   for key in [0, 100, 50, 30, 29] { numbers.cut_after(key) }
   expect numbers.all().map(chain => chain.keys.size).sorted() == [20, 29, 41, 50]
+}
+
+// How many bytes it takes to link a chain with these weights, and then rearrange it.
+fn bytes_for(weight: Int?) -> Int {
+  sim.bytes_allocated(() => {
+    var numbers = Chains<Int>.new()
+    for key in 0..1000 {
+      if weight is some(given) {
+        numbers.link_weighted(key, key + 1, given)
+      } else {
+        numbers.link(key, key + 1)
+      }
+    }
+
+    numbers.reverse_run(10, 900)
+    numbers.splice_after(5, 950, 960)
+    numbers.remove(500)
+  })
+}
+
+test "weights take no memory until one isn't 0" {
+  expect bytes_for(0) == bytes_for(none) and bytes_for(1) >= bytes_for(none) + 16 * 1000
 }

@@ -1,6 +1,6 @@
 // What a caller's proofs can rely on. It sees only what a user does, and has keys of its own.
 
-import chains { Chains, is_one_to_one, refused_loops_never_form }
+import chains { Chains, is_one_to_one, refused_loops_never_form, weights_are_bounded }
 import ../limits { out_of_room, too_many_keys }
 
 // The part that's in use today, in place of this one.
@@ -52,4 +52,46 @@ pub fn successor_after_trying(edit parts: Chains<Text>, part: Text, from: Text, 
 
   parts.link(from, to) catch _ {}
   parts.next(part) else panic("it had a successor")
+}
+
+// A leg that's booked has its miles, and no other leg's miles change.
+pub fn book_leg(edit trip: Chains<Text>, from: Text, to: Text, miles: Int) -> Bool {
+  claim never panics except [too_many_keys, out_of_room, "deep recursion"]
+  claim if result {
+    trip.successor(from) == to and trip.weight_from(from) == miles
+  }
+
+  claim if result {
+    every other: Text {
+      other == from or trip.weight_from(other) == (old trip).weight_from(other)
+    }
+  }
+
+  trip.link_weighted(from, to, miles) catch _ { return false }
+  true
+}
+
+// Skipping a stop on the way leaves the leg before it as long as the two were.
+pub fn skip_stop(edit trip: Chains<Text>, before: Text, stop: Text) {
+  spec was = old trip
+  proved require before != stop
+    and trip.successor(before) == stop
+    and trip.successor(stop) is not none
+  claim trip.weight_from(before) == was.weight_from(before) + was.weight_from(stop)
+  claim trip.weight_from(before) <= trip.sum_of_weights() <= was.sum_of_weights()
+
+  trip.remove(stop)
+  proof weights_are_bounded(trip, before)
+}
+
+// A traveler never runs out of fuel between stops, and never stops short with enough for the next
+// leg.
+pub fn drive(trip: Chains<Text>, start: Text, fuel: Size) -> (Text, Int) {
+  proved require trip.loops is :refuse
+  claim never panics
+  claim result.1 >= 0
+    and (trip.successor(result.0) is none or trip.weight_from(result.0) > result.1)
+
+  reach = trip.reach(start, fuel) else panic("there are no loops")
+  (reach.key, reach.left)
 }
