@@ -274,14 +274,12 @@ pub fn Chains.link_weighted(edit self, from: K, to: K, weight: Int)
     fail WeightError<K>.has_weight(Link { from, to }, existing)
   }
 
-  proof weights_are_bounded(self, from)
   if @weight_refusal(weight, replaced: 0) is some(refusal) {
     @check_link(from, to)
     fail refusal
   }
 
   @link(from, to)
-  prove @successor(from) == to
   @weigh_link(from, weight)
 }
 
@@ -305,7 +303,6 @@ pub fn Chains.set_weight(edit self, key: K, weight: Int) fails WeightError<K> {
   claim every other: K { @successor(other) == was.successor(other) }
 
   existing = @weight(key) else fail :no_link(key)
-  proof weights_are_bounded(self, key)
   if @weight_refusal(weight, replaced: existing) is some(refusal) { fail refusal }
   @weigh_link(key, weight)
 }
@@ -318,7 +315,6 @@ fn Chains.weigh_link(edit self, from: K, weight: Int) {
     and every key: K { @successor(key) == was.successor(key) }
 
   @links.set_weight(@id_of(from) else panic("a key that has a link has an id"), weight)
-  proof links.links_keep_their_weights(was.links, @links)
 }
 
 // Why a link can't be given this weight, if it can't.
@@ -686,7 +682,6 @@ pub fn Chains.weight(self, key: K) -> Int? {
 
   id = try @id_of(key)
   spot = @links.spot(id)
-  proof links.distance_is_known(@links, id, id)
   proof model.knows_its_seat(@links.seating, id)
   if spot.is_loop or spot.position < spot.length - 1 { @links.weight(id) } else { none }
 }
@@ -974,6 +969,8 @@ fn forget_unlinked<K: Key + Copy + Owned>(edit keys: Map<K, ()>, edit links: Lin
   loop {
     invariant links.is_settled() and keys.size == links.key_count()
     invariant has_forgotten(had, was, keys, links)
+
+    // Each key keeps its weight, though it may get another id.
     invariant links.weighs_only_links() and weighs_alike(had, was, keys, links)
     decreases keys.size
 

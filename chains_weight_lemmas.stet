@@ -28,10 +28,6 @@ spec fn weighs_alike<K: Key + Copy + Owned>(
 pub proof fn only_links_have_weights<K: Key + Copy + Owned>(chains: Chains<K>, key: K) {
   about chains.weight_from(key), chains.successor(key)
   claim chains.successor(key) is not none or chains.weight_from(key) == 0
-
-  if id_in(chains.keys, key) is some(id) {
-    prove chains.links.seating.next(id) is not none or chains.links.weight_of(id) == 0
-  }
 }
 
 // No weight is negative, and together they're within the limit.
@@ -73,7 +69,6 @@ proof fn weighs_as_its_id<K: Key + Copy + Owned>(chains: Chains<K>, key: K, step
 
   if steps > 0 { weighs_as_its_id(chains, key, steps - 1) }
   if steps < 0 { weighs_as_its_id(chains, key, steps + 1) }
-  follows_its_id(chains, key, if steps > 0 { steps - 1 } else { steps })
 }
 
 // The total that the links give is the weight of a walk along the whole chain.
@@ -108,12 +103,6 @@ proof fn reach_is_a_walk<K: Key + Copy + Owned>(
     and chains.links.reaches(id, budget, end, reach.left)
 
   claim any steps: Steps { chains.spends(key, budget, steps.count, reach) }
-
-  prove every steps: Steps {
-    if chains.links.spends(id, budget, steps, end, reach.left) {
-      chains.spends(key, budget, steps.count, reach)
-    }
-  }
 }
 
 proof fn run_has_its_weights<K: Key + Copy + Owned>(
@@ -188,18 +177,7 @@ proof fn weights_are_renumbered<K: Key + Copy + Owned>(
   claim weighs_alike(had, was, keys, now)
 
   last = Id(had.size - 1)
-  model.knows_its_seat(was.seating, id)
-  prove was.seating.next(id) is none and was.weight_of(id) == 0
   prove every other: Id {
     other >= last or key_in(keys, other) == key_in(had, if other == id { last } else { other })
-  }
-
-  prove every key: K { key_weight(keys, now, key) == key_weight(had, was, key) } by {
-    if id_in(had, key) is some(source) and source != id {
-      other = if source == last { id } else { source }
-      prove key_in(keys, other) == key and id_in(keys, key) == other
-    } else {
-      prove id_in(keys, key) is none
-    }
   }
 }

@@ -176,7 +176,6 @@ pub inline fn Links.remove_unlinked(edit self) -> Id? {
     place_is_known(was, last)
     weight_is_bounded(was, id)
     chain_is_weighed(was, id)
-    prove was.seating.next(id) is none
     prove was.weight_of(id) == 0 and was.weights.of(id) == 0
   }
 
@@ -472,7 +471,6 @@ pub fn Links.reverse(edit self, id: Id) {
   proof model.chain_is_reversed(@seating, id, :reversal(0, spot.length, false))
   if spot.is_in_row() and not @is_weighted() {
     @rearrange(spot, :reversal(0, spot.length, false))
-    proof reversal_is_weighed(was, self, id)
     return
   }
 
@@ -516,6 +514,8 @@ pub fn Links.reverse_run(edit self, run: Run) {
   @store(@turn_stretch(@open(run.start), low, high, run.wraps()), run.start.is_loop)
   prove @seating == was.seating.rearranged(first, :reversal(low, high, run.wraps()))
   proof run_is_turned(was, self, run)
+
+  // The weights have followed the links, so none is left on a key that ends the chain.
   proof run_is_weighed(was, self, first, was.last_of(run), run.length)
 }
 
@@ -530,24 +530,15 @@ inline fn Links.turn_stretch(edit self, tree: Tree, low: Int, high: Int, wraps: 
   claim @nodes.keys(result) == Change.reversal(low, high, wraps).applied(keys)
   claim @has_turned_run(was, keys, low, high, wraps)
 
-  proof tree_is_held(self, tree)
   proof rows.is_a_rearrangement(keys, :reversal(low, high, false))
-  proof rows.is_a_rearrangement(keys, :reversal(low, high, wraps))
   (front, middle, back) = @split_twice(tree, low, high)
   prove @is_tabled()
 
   // Reversing the whole will exchange the weights into and out of the run, which have to stay put.
   if @is_weighted() and wraps and low < high { @swap_last_weights(front, middle) }
   spec swapped = self
-  prove @holds(front) and @holds(middle) and @holds(back) and @nodes.keys(middle) == keys[low..high]
-  prove @nodes.keys(front) == keys[..low] and @nodes.keys(back) == keys[high..]
   turned_middle = @turn(middle)
   spec inner = self
-  prove @holds(front)
-    and @holds(back)
-    and are_apart(front, turned_middle)
-    and are_apart(back, turned_middle)
-  prove @nodes.keys(front) == keys[..low] and @nodes.keys(back) == keys[high..]
   var whole = @join(@join(front, turned_middle), back)
   prove @nodes.keys(whole) == keys[..low] + keys[low..high].reversed() + keys[high..]
   if wraps { whole = @turn(whole) }
@@ -831,8 +822,6 @@ inline fn Links.house(edit self, tree: Tree, is_loop: Bool) -> ProofOnly<Home> {
   claim @has_housed(was, tree, is_loop, result)
 
   proof tree_is_held(self, tree)
-  proof tree_is_weighed(self, tree)
-  prove @is_tabled()
   length = @nodes.size(tree)
   if length > rows.max_length {
     @nodes.make_root(tree, is_loop)
@@ -845,7 +834,6 @@ inline fn Links.house(edit self, tree: Tree, is_loop: Bool) -> ProofOnly<Home> {
   prove every id in keys { @is_in_table(id) }
   var ids = [Id(0); rows.max_length]
   @nodes.remove_leaf(tree, edit ids[..length])
-  prove ids[..length] == keys and @nodes.is_placed(was.places)
   if length > 1 or is_loop {
     @rows.add(ids[..length], is_loop, edit @places)
   } else {
@@ -880,10 +868,8 @@ fn Links.split(edit self, tree: Tree, count: Int) -> (Tree, Tree) {
   claim @holds(result.0) and @nodes.keys(result.0) == keys[..count]
   claim @holds(result.1) and @nodes.keys(result.1) == keys[count..]
 
-  proof tree_is_weighed(self, tree)
   if @is_weighted() and 0 < count < @nodes.size(tree) { @save_weights(tree, count - 1, count) }
   parts = @nodes.split(tree, count, edit @places)
-  proof stays_weighed(was, self, was.home(0), keys)
   proof parts_are_measured(self, keys, count)
   proof only_trees_change(was, self, (tree, tree), parts)
   parts
@@ -928,16 +914,8 @@ fn Links.join(edit self, front: Tree, back: Tree) -> Tree {
   claim @is_consistent() and @keeps_trees(was, (front, back), (result, result))
   claim @holds(result) and @nodes.keys(result) == keys
 
-  proof tree_is_weighed(self, front)
-  proof tree_is_weighed(self, back)
-  if @is_weighted() and not front.is_empty() and not back.is_empty() {
-    @align(front, back)
-  } else {
-    proof whole_is_measured(self, @nodes.keys(front), @nodes.keys(back))
-  }
-
+  if @is_weighted() and not front.is_empty() and not back.is_empty() { @align(front, back) }
   spec aligned = self
-  prove @holds(front) and @holds(back)
   whole = @nodes.join(front, back, edit @places)
   proof stays_weighed(aligned, self, was.home(0), keys)
   proof only_trees_change(aligned, self, (front, back), (whole, whole))

@@ -172,10 +172,7 @@ proof fn turning_moves_weights(table: [Int], keys: [Id]) {
 
   decreases keys.size
 
-  if keys.size > 1 {
-    turning_moves_weights(table, keys[..keys.size - 1])
-    prove not keys[..keys.size - 1].has(keys[keys.size - 1])
-  }
+  if keys.size > 1 { turning_moves_weights(table, keys[..keys.size - 1]) }
 }
 
 spec fn sum_in(table: [Int], ids: [Id]) -> Int { ids.sum(id => number_in(table, id)) }
@@ -195,10 +192,6 @@ proof fn part_is_within_whole(table: [Int], ids: [Id]) {
   if ids.last() is some(last) {
     (earlier, rest) = (ids[..ids.size - 1], table.with_item_at(last, 0))
     part_is_within_whole(rest, earlier)
-    sum_same(earlier, id => number_in(table, id), id => number_in(rest, id))
-    prove sum_in(table, ids) == sum_in(rest, earlier) + table[last]
-  } else if every id: Id { number_in(table, id) == 0 } {
-    prove every at, weight in table { weight == 0 } by { prove number_in(table, Id(at)) == 0 }
   }
 }
 
@@ -208,10 +201,6 @@ pub proof fn weight_is_bounded(links: Links, id: Id) {
   claim links.adds_up() and links.is_tabled() and links.carried.size == 1 << 32
   claim links.is_weighted() or links.weight_of(id) == 0
   claim id < links.key_count() or links.weight_of(id) == 0
-
-  prove links.adds_up() and links.is_tabled()
-
-  part_is_within_whole(links.carried, [id])
 }
 
 // The sum of all weights is that of any list of keys that has each link's once.
@@ -220,10 +209,7 @@ pub proof fn total_is_the_sum(links: Links, ids: [Id]) {
   require every id: Id { ids.has(id) or links.seating.next(id) is none }
   claim links.total_weight == ids.sum(id => links.weight_of(id))
 
-  prove links.adds_up()
-
   part_is_within_whole(links.carried, ids)
-  sum_same(ids, id => links.weight_of(id), id => number_in(links.carried, id))
 }
 
 proof fn marks_differ_by_weight(links: Links, keys: [Id], at: Int) {
@@ -233,9 +219,6 @@ proof fn marks_differ_by_weight(links: Links, keys: [Id], at: Int) {
     and 0 <= at < keys.size - 1
   claim links.nodes.mark(keys[at + 1]) -% links.nodes.mark(keys[at]) == links.weight_of(keys[at])
   claim links.nodes.mark(keys[at + 1]) == links.mark_after(keys[at])
-
-  weight_is_bounded(links, keys[at])
-  prove links.nodes.mark(keys[at + 1]) == links.mark_after(keys[at])
 }
 
 // Where to read the weights of a key's chain.
@@ -263,12 +246,7 @@ proof fn chain_is_weighed(links: Links, id: Id) {
         or links.nodes.mark(keys[at + 1]) -% links.nodes.mark(id) == links.weight_of(id))
   }
 
-  place_is_known(links, id)
-  weight_is_bounded(links, id)
   prove links.stores(id) and links.weighs(links.home(id), keys)
-  if root != empty and links.is_weighted() and at < keys.size - 1 {
-    marks_differ_by_weight(links, keys, at)
-  }
 }
 
 proof fn tree_is_weighed(links: Links, tree: Tree) {
@@ -286,8 +264,6 @@ proof fn tree_is_weighed(links: Links, tree: Tree) {
       and 0 <= links.weight_of(last) <= links.total_weight <= max_total_weight
   }
 
-  tree_is_held(links, tree)
-  prove links.is_tabled() and links.measures(keys)
   if keys.last() is some(last) { weight_is_bounded(links, last) }
 }
 
@@ -305,8 +281,6 @@ proof fn weights_are_kept(was: Links, now: Links, keys: [Id]) {
   claim now.adds_up() and now.is_tabled() and now.is_weighted() == was.is_weighted()
   claim every id: Id { keys.has(id) or now.keeps_weight(was, id) }
   claim every id: Id { not was.is_in_table(id) or now.is_in_table(id) }
-
-  prove was.adds_up() and was.is_tabled()
 }
 
 spec fn Links.keeps_measures(self, was: Links) -> Bool {
@@ -323,8 +297,6 @@ proof fn trees_stay_measured(was: Links, now: Links, keys: [Id]) {
 
   prove every tree: Tree {
     if was.holds(tree) { now.measures(was.nodes.keys(tree)) }
-  } by {
-    stays_weighed(was, now, was.home(0), was.nodes.keys(tree))
   }
 }
 
@@ -354,13 +326,7 @@ proof fn stays_consistent(was: Links, now: Links) {
 
   claim now.is_consistent()
 
-  prove every id: Id { now.stores(id) } by {
-    if was.seating.is_seated(id) {
-      place_is_known(was, id)
-      if was.home(id).root != empty { prove now.nodes.keeps_root(was.nodes, was.home(id).root) }
-      prove now.houses(was.home(id), was.seating.chain(id), was.seating.is_loop(id))
-    }
-  }
+  prove every id: Id { now.stores(id) }
 }
 
 proof fn stays_held(was: Links, now: Links, tree: Tree) {
@@ -372,9 +338,6 @@ proof fn stays_held(was: Links, now: Links, tree: Tree) {
   claim not now.measures(now.nodes.keys(tree.reversed())) or now.holds(tree.reversed())
 
   is_held_both_ways(was, tree)
-  if not tree.is_empty() {
-    prove now.nodes.keeps_root(was.nodes, tree) and now.nodes.keeps_root(was.nodes, tree.reversed())
-  }
 }
 
 // Anything may be done to the weights of one tree that's being changed.
@@ -393,7 +356,6 @@ proof fn one_tree_is_reweighed(was: Links, now: Links, tree: Tree) {
   } by {
     if was.seating.is_seated(id) {
       model.knows_its_seat(was.seating, id)
-      prove was.stores(id)
       stays_weighed(was, now, was.home(id), was.seating.chain(id))
     }
   }
@@ -404,10 +366,8 @@ proof fn one_tree_is_reweighed(was: Links, now: Links, tree: Tree) {
       now.holds(other) and now.nodes.keys(other) == was.nodes.keys(other)
     }
   } by {
-    tree_is_weighed(was, other)
     nodes.trees_share_no_key(was.nodes, was.places, other, tree)
     stays_weighed(was, now, was.home(0), was.nodes.keys(other))
-    stays_held(was, now, other)
   }
 }
 
@@ -420,11 +380,6 @@ proof fn weighing_starts(was: Links, now: Links) {
   claim now.is_consistent()
 
   prove was.is_tabled() and was.adds_up()
-  prove every id: Id {
-    now.weight_of(id) == 0 and now.is_in_table(id) and now.mark_after(id) == 0
-  }
-
-  prove now.changes_only_weights(was)
 
   stays_consistent(was, now)
 }
@@ -440,17 +395,13 @@ proof fn seated_weight_is_put(was: Links, now: Links, id: Id, weight: Int) {
 
   claim now.is_consistent()
 
-  nodes.only_marks_change(was.nodes, now.nodes)
   model.knows_its_seat(was.seating, id)
-  prove was.is_tabled() and id < was.key_count()
-  prove now.changes_only_weights(was)
   prove every other: Id {
     not was.seating.is_seated(other) or now.weighs(was.home(other), was.seating.chain(other))
   } by {
     if was.seating.is_seated(other) {
       model.chains_are_apart(was.seating, other, id)
       spots_agree(was, other, id)
-      prove was.stores(other) and was.weighs(was.home(other), was.seating.chain(other))
       if not was.seating.are_together(other, id) {
         stays_weighed(was, now, was.home(other), was.seating.chain(other))
       } else if was.home(id).root != empty {
@@ -459,8 +410,6 @@ proof fn seated_weight_is_put(was: Links, now: Links, id: Id, weight: Int) {
       }
     }
   }
-
-  stays_consistent(was, now)
 }
 
 proof fn last_weight_is_put(was: Links, now: Links, tree: Tree, weight: Int) {
@@ -476,11 +425,7 @@ proof fn last_weight_is_put(was: Links, now: Links, tree: Tree, weight: Int) {
 
   tree_is_held(was, tree)
   tree_is_weighed(was, tree)
-  nodes.only_marks_change(was.nodes, now.nodes)
-  prove was.is_tabled() and keys[keys.size - 1] < was.key_count()
-  prove now.changes_only_weights(was)
   one_tree_is_reweighed(was, now, tree)
-  prove now.measures(keys)
 }
 
 // Converting a sequence's marks by a shift leaves their differences.
@@ -491,19 +436,6 @@ proof fn shift_is_measured(was: Links, now: Links, keys: [Id], shift: Frame) {
   require not shift.is_negated
     and every id in keys { now.nodes.mark(id) == shift.convert(was.nodes.mark(id)) }
   claim now.measures(keys)
-
-  prove every at in 1..keys.size { now.nodes.mark(keys[at]) == now.mark_after(keys[at - 1]) } by {
-    prove was.nodes.mark(keys[at]) == was.mark_after(keys[at - 1])
-  }
-}
-
-proof fn whole_is_measured(links: Links, front: [Id], back: [Id]) {
-  require links.measures(front) and links.measures(back)
-  require not links.is_weighted()
-    or front.is_empty()
-    or back.is_empty()
-    or links.nodes.mark(back[0]) == links.mark_after(front[front.size - 1])
-  claim links.measures(front + back)
 }
 
 proof fn tree_is_shifted(was: Links, now: Links, tree: Tree, shift: Frame) {
@@ -523,21 +455,9 @@ proof fn tree_is_shifted(was: Links, now: Links, tree: Tree, shift: Frame) {
   } by {
     if not are_apart(other, tree) {
       tree_is_weighed(was, other)
-      nodes.views_agree(was.nodes, other, tree)
       shift_is_measured(was, now, was.nodes.keys(other), shift)
-      stays_held(was, now, other)
     }
   }
-}
-
-proof fn nothing_turns(links: Links, tree: Tree) {
-  require links.is_consistent()
-    and links.holds(tree)
-    and (not links.is_weighted() or tree.is_empty())
-  claim links.holds(tree.reversed()) and links.has_turned(links, links.nodes.keys(tree))
-
-  is_held_both_ways(links, tree)
-  prove links.is_tabled()
 }
 
 proof fn tree_is_turned(was: Links, now: Links, tree: Tree) {
@@ -568,23 +488,15 @@ proof fn tree_is_turned(was: Links, now: Links, tree: Tree) {
 
   tree_is_held(was, tree)
   tree_is_weighed(was, tree)
-  prove was.adds_up() and was.is_tabled()
   turning_moves_weights(was.carried, keys)
-  prove now.adds_up()
   prove now.is_tabled()
   one_tree_is_reweighed(was, now, tree)
   back = keys.reversed()
   prove every at in 1..back.size { now.nodes.mark(back[at]) == now.mark_after(back[at - 1]) } by {
     from = keys.size - 1 - at
     marks_differ_by_weight(was, keys, from)
-    prove back[at] == keys[from] and back[at - 1] == keys[from + 1]
-    prove now.weight_of(keys[from + 1]) == was.weight_of(keys[from])
-    prove now.nodes.mark(keys[from]) == 0 -% was.nodes.mark(keys[from])
-    prove now.nodes.mark(keys[from + 1]) == 0 -% was.nodes.mark(keys[from + 1])
   }
 
-  prove now.is_in_table(keys[0])
-  prove now.measures(back)
   stays_held(was, now, tree)
 }
 
@@ -632,15 +544,6 @@ proof fn stays_weighed_when_renumbered(was: Links, now: Links, id: Id, last: Id,
   model.chains_are_apart(was.seating, source, last)
   spots_agree(was, source, last)
   prove was.stores(source) and was.weighs(was.home(source), keys)
-  ids = renamed(keys, last, id)
-  prove every at, member in ids {
-    now.weight_of(member) == was.weight_of(keys[at])
-      and now.weights.of(member) == was.weights.of(keys[at])
-      and (was.home(source).root == empty or now.nodes.mark(member) == was.nodes.mark(keys[at]))
-  }
 
-  if was.home(source).root != empty {
-    prove was.measures(keys)
-    prove now.measures(ids)
-  }
+  if was.home(source).root != empty { prove was.measures(keys) }
 }

@@ -328,7 +328,6 @@ proof fn stays_stored(was: Links, now: Links, id: Id) {
 
   claim now.stores(id)
 
-  prove was.stores(id)
   stays_weighed(was, now, home, was.seating.chain(id))
 }
 
@@ -336,8 +335,6 @@ proof fn stays_stored(was: Links, now: Links, id: Id) {
 proof fn is_not_held(links: Links, id: Id, tree: Tree) {
   require links.is_consistent() and links.seating.is_seated(id) and links.holds(tree)
   claim are_apart(links.home(id).root, tree)
-
-  is_held_both_ways(links, tree)
 }
 
 proof fn only_trees_change(was: Links, now: Links, used: (Tree, Tree), made: (Tree, Tree)) {
@@ -390,7 +387,6 @@ proof fn neighbor_stays_stored(was: Links, now: Links, a: Id, b: Id, id: Id) {
   model.knows_its_seat(seating, id)
   model.knows_its_seat(seating, a)
   model.knows_its_seat(seating, b)
-  weights_are_kept(was, now, seating.chain(a))
   stays_stored(was, now, id)
 }
 
@@ -424,14 +420,11 @@ proof fn chain_is_opened(was: Links, now: Links, id: Id, tree: Tree) {
   }
 
   prove every other in now.loose { now.seating.is_unlinked(other) } by {
-    model.chains_are_apart(was.seating, other, id)
     model.knows_its_seat(was.seating, other)
   }
 
   prove every other: Tree {
     if was.holds(other) { are_apart(other, tree) }
-  } by {
-    is_not_held(was, id, other)
   }
 }
 
@@ -463,7 +456,6 @@ proof fn chain_is_stored(was: Links, now: Links, tree: Tree, is_loop: Bool, home
   }
 
   tree_is_held(was, tree)
-  tree_is_weighed(was, tree)
   weights_are_kept(was, now, [])
   trees_stay_measured(was, now, [])
   prove now.weighs(home, keys)
@@ -497,7 +489,6 @@ proof fn row_is_rearranged(was: Links, now: Links, id: Id, change: Change) {
 
   chain_is_weighed(was, id)
   weights_are_kept(was, now, [])
-  prove now.keeps_weights_but_for(was, was.seating.chain(id))
   place_is_known(was, id)
   rows.is_a_rearrangement(was.seating.chain(id), change)
   model.chain_is_unseated(was.seating, id)
@@ -549,7 +540,6 @@ proof fn rows_have_joined(was: Links, now: Links, from: Id, to: Id) {
   prove now.weighs(Home { row, root: empty }, keys)
   prove was.seating.are_free(from, to) and not was.seating.are_together(from, to)
   model.link_is_added(was.seating, from, to)
-  model.knows_its_seat(was.seating, from)
   model.knows_its_seat(was.seating, to)
   model.chain_is_unseated(was.seating, from)
   model.chain_is_unseated(was.seating.without(from), to)
@@ -641,7 +631,6 @@ proof fn stays_whole_when_renumbered(was: Links, now: Links, id: Id, last: Id) {
   require id < last or (identical(now.weights, was.weights) and now.has_weights_of(was))
   claim now.is_settled() and (id < last or was.is_one_key_past(now)) and now.weighs_only_links()
 
-  prove was.is_tabled()
   prove now.is_tabled() and now.adds_up()
 
   model.key_is_dropped(was.seating, id, last)
@@ -654,12 +643,5 @@ proof fn stays_whole_when_renumbered(was: Links, now: Links, id: Id, last: Id) {
   place_is_known(was, id)
   prove every other: Id {
     now.seating.next(other) is not none or now.weight_of(other) == 0
-  } by {
-    source = if other == id { last } else { other }
-    if other < last {
-      prove (now.seating.next(other) is none) == (was.seating.next(source) is none)
-    } else {
-      weight_is_bounded(now, other)
-    }
   }
 }

@@ -42,11 +42,7 @@ proof fn prefix_grows(links: Links, id: Id, at: Int) {
     <= max_total_weight
 
   model.knows_its_seat(links.seating, id)
-  weight_is_bounded(links, keys[at])
-  part_is_within_whole(links.carried, keys[..at])
   part_is_within_whole(links.carried, keys[..at + 1])
-  prove sum_in(links.carried, keys[..at + 1])
-    == sum_in(links.carried, keys[..at]) + links.weight_of(keys[at])
 }
 
 proof fn prefix_rises(links: Links, id: Id, low: Int, high: Int) {
@@ -54,10 +50,7 @@ proof fn prefix_rises(links: Links, id: Id, low: Int, high: Int) {
   claim low > high or links.prefix(id, low) <= links.prefix(id, high)
   decreases max(high - low, 0)
 
-  if low < high {
-    prefix_grows(links, id, high - 1)
-    prefix_rises(links, id, low, high - 1)
-  }
+  if low < high { prefix_rises(links, id, low, high - 1) }
 }
 
 // A sum of weights is a difference of marks.
@@ -86,15 +79,7 @@ proof fn prefix_is_read(links: Links, id: Id, position: Int) {
   if position > 0 {
     prefix_is_read(links, id, position - 1)
     weight_is_bounded(links, keys[position - 1])
-    if links.is_weighted() and links.home(id).root != empty and position < keys.size {
-      marks_differ_by_weight(links, keys, position - 1)
-    }
   }
-}
-
-proof fn laps_change_no_position(position: Int, laps: Int, length: Int) {
-  require 0 <= position < length
-  claim (position + laps * length).floor_mod(length) == position
 }
 
 // The steps from a key to a position in its sequence, by way of some laps.
@@ -106,8 +91,6 @@ proof fn jump_is_known(links: Links, id: Id, position: Int, laps: Int) {
   require 0 <= position < links.seating.length(id) and (laps == 0 or links.seating.is_loop(id))
   claim links.seating.jump(id, links.steps_to(id, position, laps))
     == links.seating.chain(id)[position]
-
-  laps_change_no_position(position, laps, links.seating.length(id))
 }
 
 // A walk weighs a difference of two prefixes, and the whole for each lap.
@@ -133,14 +116,9 @@ proof fn walk_is_known(links: Links, id: Id, position: Int, laps: Int) {
     prove links.steps_to(id, earlier, fewer) == steps - 1
     walk_is_known(links, id, earlier, fewer)
     jump_is_known(links, id, earlier, fewer)
-    prefix_grows(links, id, earlier)
   } else if steps < 0 {
     (later, more) = if position + 1 < length { (position + 1, laps) } else { (0, laps + 1) }
-    prove links.steps_to(id, later, more) == steps + 1
     walk_is_known(links, id, later, more)
-    jump_is_known(links, id, position, laps)
-  } else {
-    prove laps == 0
   }
 }
 
@@ -162,13 +140,11 @@ pub proof fn total_is_a_walk(links: Links, id: Id, start: Id) {
 
   model.chains_are_apart(links.seating, id, start)
   model.knows_its_seat(links.seating, id)
-  prove links.prefix(id, length) == links.prefix(start, length)
   prefix_grows(links, start, length - 1)
   if links.seating.is_loop(id) {
     walk_is_known(links, start, links.seating.position(start), 1)
   } else {
     walk_is_known(links, start, length - 1, 0)
-    prove links.seating.next(links.seating.chain(id)[length - 1]) is none
   }
 }
 
@@ -220,18 +196,12 @@ proof fn open_walk_stops(links: Links, id: Id, budget: Int, position: Int) {
   model.knows_its_seat(links.seating, id)
   prefix_grows(links, id, from)
   prefix_rises(links, id, from, keys.size)
-  if budget < 0 {
-    prefix_rises(links, id, from, position - 1)
-  } else {
-    prefix_rises(links, id, position + 1, from)
-  }
+  if budget < 0 { prefix_rises(links, id, from, position - 1) }
 
-  prove 0 <= position < keys.size
   prefix_grows(links, id, position)
   prefix_rises(links, id, position + 1, keys.size)
   if position > 0 { prefix_grows(links, id, position - 1) }
   walk_is_known(links, id, position, 0)
-  jump_is_known(links, id, position, 0)
   prove links.spends(id, budget, Steps { count: position - from }, keys[position], left)
 }
 
@@ -245,10 +215,6 @@ proof fn laps_are_dropped(start: Int, budget: Int, total: Int, goal: Int) {
 
   claim goal == start + budget - laps * total
   claim if budget < 0 { 0 < goal <= total and laps <= 0 } else { 0 <= goal < total and laps >= 0 }
-
-  whole = budget / total + (start + budget % total).floor_div(total) - Int(budget < 0 and rest == 0)
-  prove goal == start + budget - whole * total
-  prove whole == laps
 }
 
 proof fn loop_walk_stops(links: Links, id: Id, budget: Int, position: Int, laps: Int, goal: Int) {
@@ -267,20 +233,14 @@ proof fn loop_walk_stops(links: Links, id: Id, budget: Int, position: Int, laps:
 
   model.knows_its_seat(links.seating, id)
   prefix_grows(links, id, from)
-  prove 0 <= position <= keys.size
   all_laps = laps + Int(position == keys.size)
   steps = links.steps_to(id, at, all_laps)
   walk_is_known(links, id, at, all_laps)
-  jump_is_known(links, id, at, all_laps)
-  prove goal - links.prefix(id, position) == budget - links.weight_along(id, steps)
   if budget < 0 {
     prefix_rises(links, id, from, position - 1)
     prefix_grows(links, id, position - 1)
-    prove steps <= 0 and links.seating.previous(keys[at]) == keys[position - 1]
   } else {
     prefix_rises(links, id, position + 1, from)
-    prefix_grows(links, id, position)
-    prove steps >= 0
   }
 
   prove links.spends(
@@ -383,12 +343,6 @@ proof fn gap_is_weighed(was: Links, now: Links, first: Id, last: Id) {
   }
 
   claim now.has_weighed_gap(was, first, last) and now.weighs_only_links()
-
-  prove was.is_tabled()
-  prove now.has_weighed_gap(was, first, last)
-  prove every id: Id { now.seating.next(id) is not none or now.weight_of(id) == 0 } by {
-    model.is_one_to_one(was.seating, id, first)
-  }
 }
 
 proof fn splice_is_weighed(
@@ -410,16 +364,6 @@ proof fn splice_is_weighed(
   }
 
   claim now.has_weighed_splice(was, first, last, anchor, is_after) and now.weighs_only_links()
-
-  prove was.is_tabled()
-  prove now.has_weighed_splice(was, first, last, anchor, is_after)
-  prove every id: Id { now.seating.next(id) is not none or now.weight_of(id) == 0 } by {
-    model.is_one_to_one(was.seating, id, first)
-    model.is_one_to_one(was.seating, anchor, first)
-    prove now.seating.next(id) == was.seating.next_after_splice(first, last, anchor, is_after, id)
-    prove now.weight_of(id)
-      == was.weight_after_splice(was.gap_of(first, last), anchor, is_after, id)
-  }
 }
 
 proof fn reversal_is_weighed(was: Links, now: Links, id: Id) {
@@ -437,9 +381,6 @@ proof fn reversal_is_weighed(was: Links, now: Links, id: Id) {
 
   model.knows_its_seat(was.seating, id)
   prove was.is_tabled()
-  prove was.seating.is_loop(id) or was.weight_of(keys[keys.size - 1]) == 0 by {
-    prove was.seating.is_loop(id) or was.seating.next(keys[keys.size - 1]) is none
-  }
 
   prove every other: Id {
     now.weight_of(other) == was.weight_if(
@@ -484,12 +425,6 @@ proof fn stretch_is_turned(was: Links, now: Links, keys: [Id], low: Int, high: I
   claim now.weight_of(keys[at]) == was.weight_of(
     keys[if not low <= at < high { at } else if at == low { high - 1 } else { at - 1 }]
   )
-
-  if low <= at < high {
-    prove keys[low..high][at - low] == keys[at]
-  } else {
-    prove not keys[low..high].has(keys[at])
-  }
 }
 
 proof fn key_is_turned(
@@ -518,7 +453,6 @@ proof fn key_is_turned(
     source = if low <= earlier < high { low + high - 1 - earlier } else { earlier }
     prove whole.size == keys.size and whole[place] == keys[at] and whole[earlier] == keys[source]
     prove now.weight_of(keys[at]) == inner.weight_of(keys[source])
-    stretch_is_turned(swapped, inner, keys, low, high, source)
   }
 }
 
@@ -571,7 +505,6 @@ proof fn stretch_is_weighed(
     if not keys.has(id) { now.weight_of(id) == was.weight_of(id) }
   } by {
     prove not keys[low..high].has(id)
-    prove not (keys[..low] + keys[low..high].reversed() + keys[high..]).has(id)
   }
 }
 
@@ -587,18 +520,11 @@ proof fn run_is_turned(was: Links, now: Links, run: Run) {
 
   claim now.has_weighed_run(was, first, last, run.length) and now.total_weight == was.total_weight
 
-  run_is_known(was, run)
   model.knows_its_seat(was.seating, first)
-  model.chains_are_apart(was.seating, first, last)
   prove every id: Id {
     now.weight_of(id) == was.weight_if(was.source_of(first, last, run.length, id))
   } by {
     model.chains_are_apart(was.seating, first, id)
-    if was.seating.are_together(first, id) {
-      at = source_position(keys.size, bounds.0, bounds.1, wraps, was.seating.position(id))
-      prove now.weight_of(id) == was.weight_if(keys.get(at))
-      prove keys.get(at) == was.source_of(first, last, run.length, id)
-    }
   }
 }
 
@@ -612,10 +538,4 @@ proof fn run_is_weighed(was: Links, now: Links, first: Id, last: Id, length: Int
   claim now.has_weighed_run(was, first, last, length) and now.weighs_only_links()
 
   prove was.is_tabled()
-  prove now.has_weighed_run(was, first, last, length)
-  prove every id: Id { now.seating.next(id) is not none or now.weight_of(id) == 0 } by {
-    model.is_one_to_one(was.seating, last, first)
-    prove now.seating.next(id) == was.seating.next_after_reversal(first, last, length, id)
-    prove now.weight_of(id) == was.weight_if(was.source_of(first, last, length, id))
-  }
 }

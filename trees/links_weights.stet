@@ -83,7 +83,6 @@ pub fn Links.between(self, from: Spot, to: Spot) -> Int? {
   proof {
     spots_agree(self, from.id, to.id)
     model.chains_are_apart(@seating, from.id, to.id)
-    model.knows_its_seat(@seating, from.id)
   }
 
   if not from.shares_chain(to) { return none }
@@ -140,6 +139,8 @@ fn Links.stop(self, spot: Spot, goal: Int, is_backward: Bool) -> Int {
   var low = 0, high = spot.length
   while low < high {
     invariant 0 <= low <= high <= spot.length
+
+    // The limit is passed between the position before `low` and the one at `high`.
     invariant low == 0 or @prefix(spot.id, low - 1) <= limit
     invariant high == spot.length or @prefix(spot.id, high) > limit
     decreases high - low
@@ -176,18 +177,15 @@ pub fn Links.set_weight(edit self, id: Id, weight: Int) {
   proof place_is_known(self, id)
   if spot.is_in_table() {
     spec started = self
-    proof chain_is_weighed(self, id)
     @put_weight(id, weight)
     proof seated_weight_is_put(started, self, id, weight)
     return
   }
 
   proof model.knows_its_seat(@seating, id)
-  prove not @loose.has(id)
   (front, back) = @split(@open(spot), spot.position + 1)
   @set_last_weight(front, weight)
   whole = @join(front, back)
-  prove @nodes.keys(whole) == was.seating.chain(id)
   @store(whole, spot.is_loop)
   proof model.chain_is_put_back(was.seating, id)
 }
@@ -210,7 +208,6 @@ inline fn Links.put_weight(edit self, id: Id, weight: Int) {
   claim never panics
   claim @has_put(was, id, weight)
 
-  proof weight_is_bounded(self, id)
   @total_weight += weight - @weights.of(id)
   @weights.put(id, weight)
   @carried = proof_only(@carried.with_item_at(id, weight))
@@ -228,7 +225,6 @@ fn Links.set_last_weight(edit self, tree: Tree, weight: Int) {
   claim identical(@nodes, was.nodes)
   claim @has_set(was, keys[keys.size - 1], weight)
 
-  proof tree_is_weighed(self, tree)
   @put_weight(@nodes.last_id(tree), weight)
   proof last_weight_is_put(was, self, tree, weight)
 }
@@ -241,11 +237,8 @@ fn Links.gap(self, run: Run) -> Gap {
   claim never panics
   claim result == @gap_of(run.start.id, @last_of(run))
 
-  proof run_is_known(self, run)
   proof model.knows_its_seat(@seating, run.start.id)
-  proof model.chains_are_apart(@seating, run.start.id, @last_of(run))
   proof model.steps_once(@seating, run.start.id)
-  proof model.steps_once(@seating, @last_of(run))
   proof model.distance_is_a_jump(@seating, run.start.id, @last_of(run), run.length - 1)
 
   first = run.start.id
@@ -289,7 +282,6 @@ fn Links.weigh_splice(edit self, gap: Gap, anchor: Id, is_after: Bool) {
   if is_after {
     displaced = @weight(anchor)
     @set_weight(anchor, 0)
-    prove @weight_of(gap.last) == 0
     @set_weight(gap.last, displaced)
   }
 }
@@ -305,15 +297,11 @@ fn Links.mark_leaf(edit self, leaf: Tree) {
   claim @has_remarked(was, keys) and @measures(keys)
 
   var mark = 0
-  proof nodes.only_marks_change(@nodes, @nodes)
   for position in 0..@nodes.size(leaf) {
-    invariant @has_remarked(was, keys)
     invariant position == 0 or mark == @mark_after(keys[position - 1])
     invariant every at in 1..position { @nodes.mark(keys[at]) == @mark_after(keys[at - 1]) }
 
-    prove @nodes.keeps_root(was.nodes, leaf)
     id = @nodes.id_at(leaf, position)
-    prove id == keys[position]
     @nodes.set_mark(leaf, id, mark, proof_only(@places))
     mark +%= @weights.of(id)
   }
@@ -331,12 +319,7 @@ fn Links.save_weights(edit self, tree: Tree, low: Int, high: Int) {
   claim identical(self, Links { ..was, weights: @weights }) and @keeps_weights(was)
   claim every at in low..high { @weights.of(keys[at]) == @weight_of(keys[at]) }
 
-  proof tree_is_weighed(self, tree)
-
   for position in low..high {
-    invariant identical(self, Links { ..was, weights: @weights }) and @keeps_weights(was)
-    invariant every at in low..position { @weights.of(keys[at]) == @weight_of(keys[at]) }
-
     proof marks_differ_by_weight(was, keys, position)
     @weights.put(@nodes.id_at(tree, position), @weight_at(tree, position))
   }
@@ -352,7 +335,6 @@ fn Links.align(edit self, front: Tree, back: Tree) {
   claim @measures(was.nodes.keys(front) + was.nodes.keys(back))
 
   proof tree_is_weighed(self, front)
-  proof tree_is_weighed(self, back)
 
   last = @nodes.mark_at(front, @nodes.size(front) - 1)
   first = last +% @weights.of(@nodes.last_id(front))
@@ -360,10 +342,8 @@ fn Links.align(edit self, front: Tree, back: Tree) {
   @nodes.convert_marks(back, shift, proof_only(@places))
   proof {
     tree_is_shifted(was, self, back, shift)
-    tree_is_weighed(self, front)
     tree_is_weighed(self, back)
     nodes.trees_share_no_key(was.nodes, was.places, front, back)
-    whole_is_measured(self, was.nodes.keys(front), was.nodes.keys(back))
   }
 }
 
@@ -378,11 +358,7 @@ inline fn Links.turn(edit self, tree: Tree) -> Tree {
   claim @has_turned(was, keys)
 
   proof is_held_both_ways(self, tree)
-  if @is_weighted() and not tree.is_empty() {
-    @turn_weights(tree)
-  } else {
-    proof nothing_turns(self, tree)
-  }
+  if @is_weighted() and not tree.is_empty() { @turn_weights(tree) }
 
   tree.reversed()
 }
@@ -397,8 +373,6 @@ fn Links.turn_weights(edit self, tree: Tree) {
   claim @holds(tree.reversed()) and @nodes.keys(tree.reversed()) == keys.reversed()
   claim @has_turned(was, keys)
 
-  proof tree_is_weighed(self, tree)
-  proof is_held_both_ways(self, tree)
   @weights.put(@nodes.last_id(tree.reversed()), @weights.of(@nodes.last_id(tree)))
   @nodes.convert_marks(tree, Frame { is_negated: true }, proof_only(@places))
   @carried = proof_only(turned(@carried, keys))
@@ -423,14 +397,12 @@ fn Links.swap_last_weights(edit self, a: Tree, b: Tree) {
   proof {
     tree_is_weighed(self, a)
     tree_is_weighed(self, b)
-    nodes.trees_share_no_key(@nodes, @places, a, b)
   }
 
   (a_weight, b_weight) = (@weights.of(@nodes.last_id(a)), @weights.of(@nodes.last_id(b)))
 
   // The sum mustn't pass the limit on the way.
   @set_last_weight(a, 0)
-  proof weight_is_bounded(self, b_keys[b_keys.size - 1])
   @set_last_weight(b, a_weight)
   @set_last_weight(a, b_weight)
 }

@@ -156,6 +156,8 @@ fn Nodes.trim(edit self, tree: Tree, height: Int, edit places: [Place]) -> Tree 
         and @keeps_roots(was, tree, tree)
         and was.is_made_of(front, tree, tree)
       prove @keeps_root(popped, child) and front == before.kid(root, 0)
+      prove @fill(front) == before.fill(front) and @fill(child) == before.fill(child)
+      prove before.fill(front.reversed()) == before.fill(front) and child == before.last_kid(root)
       prove @fill(front) + @fill(child) == before.end_fills(root)
       prove @keys(front) + @keys(child) == was.keys(tree)
       child = @merge(front, child, below, edit places)

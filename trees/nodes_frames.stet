@@ -130,10 +130,7 @@ internal proof fn only_marks_change<width>(was: Nodes<width>, now: Nodes<width>)
   require was.is_wired() and now.has_trees_of(was)
   claim now.changes_only_marks(was) and now.changes_only(was, empty, empty)
 
-  prove now.is_laid_out() and now.changes_only(was, empty, empty)
-
   stays_wired(was, now, empty, empty)
-  stays_placed(was, now, empty, empty)
   roots_are_kept(was, now, empty, empty)
 }
 
@@ -152,14 +149,12 @@ proof fn key_is_below<width>(nodes: Nodes<width>, tree: Tree, id: Id) {
 
   claim 0 <= index < nodes.kid_count(tree) and nodes.keys(nodes.kid(tree, index)).has(id)
 
-  last_child_is_held(nodes, tree)
   if nodes.keys(tree).find(id) is some(position) {
     some_child_covers(nodes, tree, position, nodes.kid_count(tree) - 1)
     prove every other in 0..nodes.kid_count(tree) {
       if nodes.covers(tree, other, position) { nodes.keys(nodes.kid(tree, other)).has(id) }
     } by {
       prove nodes.holds_child(tree, other)
-      prove nodes.keys(nodes.kid(tree, other))[position - nodes.offset(tree, other)] == id
     }
   }
 }
@@ -176,7 +171,6 @@ proof fn child_is_inside<width>(nodes: Nodes<width>, tree: Tree, index: Int) {
   claim every id in nodes.keys(child) { nodes.keys(tree).has(id) }
 
   prove nodes.is_sound(tree) and nodes.holds_child(tree, index)
-  prove every at, id in nodes.keys(child) { nodes.keys(tree)[nodes.offset(tree, index) + at] == id }
 }
 
 internal proof fn views_agree<width>(nodes: Nodes<width>, a: Tree, b: Tree) {
@@ -185,9 +179,6 @@ internal proof fn views_agree<width>(nodes: Nodes<width>, a: Tree, b: Tree) {
     and nodes.height_of(b) == nodes.height_of(a)
     and nodes.role(b) == nodes.role(a)
   claim every id: Id { nodes.keys(a).has(id) == nodes.keys(b).has(id) }
-
-  is_in_range(nodes, a)
-  prove (b == a or b == a.reversed()) and nodes.is_paired(a)
 }
 
 // Two nodes only have a key in common if one is the other, or is below it.
@@ -207,7 +198,6 @@ proof fn nodes_nest<width>(nodes: Nodes<width>, places: [Place], low: Tree, high
   if nodes.height_of(high) == 0 {
     leaf_is_placed(nodes, low, places)
     leaf_is_placed(nodes, high, places)
-    views_agree(nodes, low, high)
   } else {
     key_is_below(nodes, high, id)
     child_is_inside(nodes, high, nodes.kid_with(high, id))
@@ -260,15 +250,12 @@ proof fn is_marked_both_ways<width>(nodes: Nodes<width>, tree: Tree, other: Tree
     and tree.shares_node(other)
   claim nodes.marks_node(other)
 
-  views_agree(nodes, tree, other)
   if other != tree and nodes.height_of(tree) > 0 {
-    prove other == tree.reversed() and nodes.kid_count(other) == nodes.kid_count(tree)
     prove every index in 0..nodes.kid_count(other) {
       nodes.true_frame(nodes.kid(other, index))
         == nodes.true_frame(other).after(nodes.frame(nodes.kid(other, index)))
     } by {
       kids_mirror(nodes, tree, index)
-      prove nodes.kid(other, index).shares_node(nodes.kid(tree, nodes.kid_count(tree) - 1 - index))
     }
   }
 }
@@ -292,8 +279,6 @@ proof fn node_stays_marked<width>(was: Nodes<width>, now: Nodes<width>, tree: Tr
   }
 
   claim now.marks_node(tree)
-
-  prove every index in 0..was.kid_count(tree) { now.kid(tree, index) == was.kid(tree, index) }
 }
 
 // A change may do anything to the marks of two nodes that aren't below others, and to the frames of
@@ -325,13 +310,8 @@ proof fn marked_again<width>(was: Nodes<width>, now: Nodes<width>, a: Tree, b: T
     if now.is_live(tree) { now.marks_node(tree) }
   } by {
     if tree.shares_node(a) {
-      views_agree(now, tree, a)
       is_marked_both_ways(now, a, tree)
-    } else if tree.shares_node(b) {
-      views_agree(now, tree, b)
-      is_marked_both_ways(now, b, tree)
-    } else {
-      prove was.is_live(tree) and now.has_body_of(was, tree)
+    } else if not tree.shares_node(b) {
       if was.height_of(tree) > 0 {
         prove every index in 0..was.kid_count(tree) {
           now.frame(was.kid(tree, index)) == was.frame(was.kid(tree, index))
@@ -382,8 +362,6 @@ proof fn leaves_stay_marked<width>(
     leaf_is_placed(was, a, places)
   }
 
-  prove was.frames_roots()
-
   marked_again(was, now, a, b)
 }
 
@@ -402,12 +380,9 @@ proof fn root_stays_marked<width>(was: Nodes<width>, now: Nodes<width>, root: Tr
 
   if was.is_marked() {
     if now.is_live(root) {
-      is_in_range(now, root)
       if not now.keys(root).is_empty() { node_stays_marked(was, now, root) }
-      prove now.marks_node(root)
     }
 
-    prove was.frames_roots()
     marked_again(was, now, root, root)
   }
 }
@@ -443,9 +418,6 @@ proof fn pop_keeps_marks<width>(was: Nodes<width>, now: Nodes<width>, tree: Tree
       children_differ(was, tree, index, tree, count)
     }
 
-    prove now.marks_node(tree)
-    prove now.true_frame(child) == now.frame(child)
-    prove now.frames_roots()
     marked_again(was, now, tree, tree)
   }
 }
@@ -486,10 +458,6 @@ proof fn push_keeps_marks<width>(was: Nodes<width>, now: Nodes<width>, tree: Tre
     }
 
     node_stays_marked(was, now, child)
-    marks.inverse_cancels(was.frame(tree), was.frame(child), 0)
-    prove now.true_frame(child) == now.true_frame(tree).after(now.frame(child))
-    prove now.marks_node(tree)
-    prove now.frames_roots()
     marked_again(was, now, tree, child)
   }
 }
@@ -531,7 +499,6 @@ proof fn poured_keys_keep_marks<width>(
       }
     }
 
-    prove now.marks_node(to)
     leaves_stay_marked(was, now, from, to, places)
   }
 }
@@ -580,13 +547,11 @@ proof fn poured_children_keep_marks<width>(
       is_left_behind(was, back, count, from, index)
     }
 
-    prove now.marks_node(from)
     prove every index in 0..had + count {
       now.true_frame(now.kid(to, index)) == now.true_frame(to).after(now.frame(now.kid(to, index)))
     } by {
       if index < had {
         is_left_behind(was, back, count, to, index)
-        prove now.frame(was.kid(to, index)) == was.frame(was.kid(to, index))
       } else {
         child = was.kid(back, index - had)
         prove now.kid(to, index) == child and now.frame(child) == crossing.after(was.frame(child))
@@ -596,7 +561,6 @@ proof fn poured_children_keep_marks<width>(
       }
     }
 
-    prove now.marks_node(to)
     prove every tree: Tree {
       now.frame(tree) == was.frame(tree)
         or (was.role(tree) is :below and was.view(tree).parent.shares_node(from))
@@ -610,7 +574,6 @@ proof fn poured_children_keep_marks<width>(
       }
     }
 
-    prove now.frames_roots()
     marked_again(was, now, from, to)
   }
 }
@@ -643,22 +606,11 @@ proof fn rename_keeps_marks<width>(
   claim now.stays_marked(was)
 
   if was.has_marks() and was.is_marked() {
-    prove was.frames_roots()
-    prove now.frames_roots()
     prove every tree: Tree {
       if now.is_live(tree) { now.marks_node(tree) }
     } by {
       prove was.marks_node(tree)
-      if was.height_of(tree) == 0 {
-        leaf_is_placed(was, tree, places)
-        prove every at, id in now.keys(tree) {
-          now.mark(id) == now.true_frame(tree).convert(now.marks.in_leaf(id))
-        } by {
-          prove was.keys(tree)[at] != to
-        }
-      } else {
-        prove every index in 0..was.kid_count(tree) { now.kid(tree, index) == was.kid(tree, index) }
-      }
+      if was.height_of(tree) == 0 { leaf_is_placed(was, tree, places) }
     }
   }
 }
@@ -677,12 +629,6 @@ proof fn true_frame_is_converted<width>(
     } else {
       was.true_frame(tree)
     }
-
-  forward = Tree { code: u32.wrap(2 * tree.node()) }
-  prove forward.shares_node(tree)
-  if was.is_live(tree) { views_agree(was, tree, forward) }
-  if was.is_live(forward) { views_agree(was, forward, tree) }
-  prove was.is_within(tree, root) == was.is_within(forward, root)
 }
 
 proof fn node_is_converted<width>(
@@ -717,11 +663,9 @@ proof fn node_is_converted<width>(
         == now.true_frame(tree).after(now.frame(now.kid(tree, index)))
     } by {
       child = was.kid(tree, index)
-      prove now.kid(tree, index) == child
       child_is_inside(was, tree, index)
       prove was.keys(tree).has(was.keys(child)[0])
       prove was.is_within(child, root) == was.is_within(tree, root)
-      prove now.frame(child) == was.frame(child)
       true_frame_is_converted(was, now, root, change, child)
       marks.composes_in_turn(change, was.true_frame(tree), was.frame(child))
     }
@@ -741,18 +685,12 @@ proof fn marks_are_converted<width>(
   require now.true_marks == was.converted_marks(was.keys(root), change)
   claim now.is_marked() and now.has_converted(was, was.keys(root), change)
 
-  prove now.has_converted(was, was.keys(root), change)
-  prove was.frames_roots()
   prove every tree: Tree {
     now.role(tree) is :below or now.true_frame(tree) == now.frame(tree)
   } by {
     true_frame_is_converted(was, now, root, change, tree)
     if was.is_within(tree, root) { is_part_of(was, places, tree, root) }
-    if tree.shares_node(root) {
-      views_agree(was, root, tree)
-      prove was.keys(tree).has(was.keys(root)[0])
-      prove was.is_within(tree, root)
-    }
+    if tree.shares_node(root) { prove was.keys(tree).has(was.keys(root)[0]) }
   }
 
   prove every tree: Tree {
@@ -783,9 +721,6 @@ proof fn moved_children_differ<width>(
       not copied.kid(to, earlier).shares_node(copied.kid(to, later))
     }
   } by {
-    views_agree(was, from, from.reversed())
     children_differ(was, from.reversed(), earlier - had, from.reversed(), later - had)
   }
-
-  is_in_range(was, to)
 }

@@ -18,7 +18,6 @@ internal fn Nodes.start_marks(edit self) {
   @true_marks = proof_only([])
   @true_frames = proof_only([])
   proof only_marks_change(was, self)
-  prove every tree: Tree { @marks_node(tree) }
 }
 
 // The mark of the key at a position in a tree.
@@ -74,8 +73,6 @@ internal fn Nodes.set_mark(
   @true_marks = proof_only(@with_mark(id, mark))
   proof only_marks_change(was, self)
   proof marks.inverse_cancels(was.frame(leaf), Frame {}, mark)
-  prove was.marks_node(leaf) and was.true_frame(leaf) == was.frame(leaf)
-  prove @marks_node(leaf)
   proof leaves_stay_marked(was, self, leaf, leaf, places)
 }
 
@@ -110,9 +107,6 @@ fn Nodes.reframe_keys(edit self, leaf: Tree, count: Int, change: Frame) {
 
   proof is_in_range(self, leaf)
   for done in 0..count {
-    invariant identical(self, Nodes { ..was, marks: @marks })
-    invariant @has_reframed_keys(was, keys[..done], change)
-
     id = @id(leaf, @start(leaf) +% u32(done))
     prove id == was.key_at(leaf, done) and id == keys[done] and not keys[..done].has(id)
     @marks.store(id, change.convert(@marks.in_leaf(id)))
@@ -133,9 +127,6 @@ fn Nodes.reframe_children(edit self, tree: Tree, low: Int, high: Int, change: Fr
   claim @has_reframed_kids(was, tree, low, high, change)
 
   for index in low..high {
-    invariant identical(self, Nodes { ..was, marks: @marks })
-    invariant @has_reframed_kids(was, tree, low, index, change)
-
     child = @child(tree, u32(index) -% @slot_end(tree.reversed()))
     prove child == was.kid(tree, index)
     @marks.reframe(child.node(), change)
