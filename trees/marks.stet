@@ -106,6 +106,7 @@ pub spec fn Marks.has_leaves_of(self, was: Marks) -> Bool {
 }
 
 pub proof fn converts_in_turn(outer: Frame, inner: Frame, mark: Int) {
+  require Int.min_value() <= mark <= Int.max_value()
   claim outer.after(inner).convert(mark) == outer.convert(inner.convert(mark))
 }
 
@@ -114,6 +115,7 @@ pub proof fn composes_in_turn(a: Frame, b: Frame, c: Frame) {
 }
 
 pub proof fn inverse_cancels(frame: Frame, other: Frame, mark: Int) {
+  require Int.min_value() <= mark <= Int.max_value()
   claim frame.after(frame.inverse().after(other)) == other
   claim frame.convert(frame.inverse().convert(mark)) == mark
 }
