@@ -1,7 +1,7 @@
 # Notes
 
 ## Open questions about the spec
-None.
+- The ticket for `add_all` doesn't say what happens when one of the other container's links can't be made. I took rule 2 to cover it, so the whole call is refused and none of its links is added. Should there also be a way to take in just the links that fit?
 
 ## Rules that must always hold
 1. A key never has two successors or two predecessors.
@@ -14,6 +14,8 @@ None.
 8. A call changes only the weights that it says it does. Cutting, removing, splicing and reversing never raise the sum of all weights.
 9. No weight is negative, and all of a container's weights together never pass 10^18.
 10. A container that's never given a weight pays next to nothing for weights, in time or in memory.
+11. Once another container's links are taken in, this one has every link that either had, with its weight, and no other. The other container never changes.
+12. Taking in a few links stays quick, however large this container is, and so does refusing them.
 
 ## Other rules
 - If a new link clashes at both of its keys, the refusal names the link from `from`. A clash is reported ahead of a loop.
@@ -21,6 +23,9 @@ None.
 - A run may be a whole loop. Splicing it anywhere, or out, opens it after `last`, which loses that link's weight. Reversing it leaves it a loop, and every link keeps its weight.
 - Repeating a link with another weight counts as a clash, so it's refused as that even if the new weight is negative or past the limit.
 - Setting a weight replaces the old one, so only the difference counts toward the limit.
+- `add_all` refuses what `link_weighted` would, and a link that weighs 0 is no exception: it clashes with the same link at any other weight. Only this container's setting for loops counts, and it never changes.
+- Over all of the other container's links, `add_all` reports a clash ahead of a loop, and a loop ahead of the limit on weights. If several links clash, or a loop has several new links, it may name any of them.
+- Only the links that are new count toward the limit in `add_all`, and `:past_limit` holds the sum of their weights.
 - A budget of 0 goes forward. A negative one goes backward even if whole laps of a loop use all of it, so it still follows the links behind that weigh 0.
 - `all()` and `successors()` promise no order, and `all()` may start a loop at any of its keys.
 - A key that loses its last link is dropped. The room that it and its chain took is used for later keys and chains, and the container never shrinks. There's to be no call that compacts it.
