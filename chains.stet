@@ -66,7 +66,7 @@ pub type WeightError<K: Key + Copy + Owned> =
   // The link is there already, and this is its weight.
   | has_weight(Link<K>, Int)
   | no_link(K)
-  // These hold the weight that was given.
+  // These hold the weight that was given. For `add_all`, it's the sum of the new links' weights.
   | negative(Int)
   | past_limit(Int)
 
@@ -213,13 +213,20 @@ fn Chains.check_link(self, from: K, to: K) fails LinkError<K> {
   claim if fails :has_predecessor(_) { @successor(from) is none }
   claim if fails :closes_loop(link) { is_free and link.from == from and link.to == to }
 
+  if @is_new_link(from, to) and @loops is :refuse and @in_same_chain(from, to) {
+    fail :closes_loop(Link { from, to })
+  }
+}
+
+// Returns false if this link is there already, and fails if another is in its way.
+inline fn Chains.is_new_link(self, from: K, to: K) -> Bool fails LinkError<K> {
   if @next(from) is some(existing) {
-    if existing == to { return }
+    if existing == to { return false }
     fail :has_successor(Link { from, to: existing })
   }
 
   if @previous(to) is some(existing) { fail :has_predecessor(Link { from: existing, to }) }
-  if @loops is :refuse and @in_same_chain(from, to) { fail :closes_loop(Link { from, to }) }
+  true
 }
 
 // Makes a link as `link` does, and gives it a weight. Repeating a link is refused if it has another
@@ -324,6 +331,54 @@ fn Chains.weight_refusal(self, weight: Int, replaced: Int) -> WeightError<K>? {
   if weight < 0 { return :negative(weight) }
   if weight - replaced > max_total_weight - @links.total_weight { return :past_limit(weight) }
   none
+}
+
+// Adds another container's links, each with its weight, and returns how many were new. If
+// `link_weighted` would refuse any of them, none is added. A clash is reported ahead of a refused
+// loop, and that ahead of the limit on weights. It takes as long as a few calls for each of the
+// other container's links, however many this one has.
+pub fn Chains.add_all(edit self, other: Chains<K>) -> ignorable Int
+    fails LinkError<K> | WeightError<K> {
+  new = @new_links(other)
+  if @loops is :refuse { @check_loops(new) }
+  var weight = 0
+  for from, _ in new { weight += other.link_weight(from) }
+  if @weight_refusal(weight, replaced: 0) is some(refusal) { fail refusal }
+
+  for from, to in new {
+    @link_weighted(from, to, other.link_weight(from)) catch _ { panic("the links were checked") }
+  }
+
+  new.size
+}
+
+// The other container's links that this one doesn't have. Fails if any of its links clashes.
+fn Chains.new_links(self, other: Chains<K>) -> Map<K, K> fails LinkError<K> | WeightError<K> {
+  var new = Map<K, K>()
+  for from, to in other.successors() {
+    if @is_new_link(from, to) {
+      new[from] = to
+    } else if @link_weight(from) != other.link_weight(from) {
+      fail WeightError<K>.has_weight(Link { from, to }, @link_weight(from))
+    }
+  }
+
+  new
+}
+
+fn Chains.link_weight(self, from: K) -> Int { @weight(from) else panic("the key has a link") }
+
+// Fails if these links would close a loop, even if it takes several of them to do so. Each walk
+// skips from a new link to the end of the chain that it leads into, and no link is walked twice.
+fn Chains.check_loops(self, new: Map<K, K>) fails LinkError<K> {
+  var unwalked = copy new
+  for from, to in new {
+    var end = copy from
+    while unwalked.swap_remove(end) is some(next) {
+      end = @last(next) else panic("loops are refused")
+      if end == from { fail :closes_loop(Link { from, to }) }
+    }
+  }
 }
 
 // Removes the link from this key, along with its weight, and returns the key that it led to, if

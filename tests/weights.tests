@@ -3,22 +3,25 @@
 import chains { Chains, Link, LinkError, Loops, Reach, WeightError }
 import random
 
-const limit = 1_000_000_000_000_000_000
+pub const limit = 1_000_000_000_000_000_000
 
-// Builds a chain from words such as "A 5 B", which is a link from A to B that weighs 5.
-fn spelled(spelling: Str, loops: Loops = :track) -> Chains<Text> {
+// Builds chains from words such as "A 5 B", which is a link from A to B that weighs 5. A comma
+// starts another chain.
+pub fn spelled(spelling: Str, loops: Loops = :track) -> Chains<Text> {
   var chains = Chains<Text>.new(loops)
-  words = spelling.words().list()
-  for at in 2..words.size by 2 {
-    weight = words[at - 1].to_int() else panic("every other word is a weight")
-    chains.link_weighted(words[at - 2], words[at], weight)
+  for chain in spelling.split(',') {
+    words = chain.words().list()
+    for at in 2..words.size by 2 {
+      weight = words[at - 1].to_int() else panic("every other word is a weight")
+      chains.link_weighted(words[at - 2], words[at], weight)
+    }
   }
 
   chains
 }
 
 // Spells a chain by following its links from this key. A loop ends with that key again.
-fn spelling(chains: Chains<Text>, start: Text) -> Text {
+pub fn spelling(chains: Chains<Text>, start: Text) -> Text {
   var text = copy start, at = copy start
   while chains.next(at) is some(next) {
     weight = chains.weight(at) else panic("every link has a weight")
