@@ -435,3 +435,118 @@ test "every step is right in every arrangement of five keys" {
     }
   }
 }
+
+// Takes links in by making them one by one. Returns how many were new, or none if any is refused.
+fn Model.add_all(edit self, other: Model) -> Int? {
+  var joined = copy self
+  for (from, to), weight in other.weights {
+    if joined.link_weighted(from, to, weight) is not none { return none }
+  }
+
+  count = joined.successors.size - @successors.size
+  self = joined
+  count
+}
+
+// Every refusal that taking links in may give, since the order of the links isn't promised.
+fn Model.refusals_of(self, other: Model) -> List<Refusal> {
+  var clashes = List<Refusal>(), joined = copy self
+  for (from, to), weight in other.weights {
+    var alone = Model { ..self, loops: :track }
+    if alone.link_weighted(from, to, weight) is some(clash)
+        and clash is not :of_weight(:past_limit(_)) {
+      clashes.push(clash)
+    }
+
+    joined.successors[from] = to
+  }
+
+  if not clashes.is_empty() { return clashes }
+  new = other.successors.filter((from, _) => @next(from) is none)
+  looped = new.filter((from, _) => joined.is_loop(from))
+  if @loops is :refuse and not looped.is_empty() {
+    return looped.map((from, to) => :of_link(:closes_loop(Link { from, to })))
+  }
+
+  [:of_weight(:past_limit(new.map((from, to) => other.weights[(from, to)]).sum()))]
+}
+
+fn add_all(edit real: Chains<Int>, edit model: Model, other: Chains<Int>, other_model: Model) {
+  var count: Int? = none
+  error = refusal(() => count = real.add_all(other))
+  expect count == model.add_all(other_model)
+  if error is some(given) { expect model.refusals_of(other_model).has(given) }
+}
+
+// A step of either container, or one of them taking in the other's links.
+type Turn = left(Step) | right(Step) | left_takes | right_takes
+
+test "two containers change, and take in each other's links" (
+  left_loops: Loops,
+  right_loops: Loops,
+  turns: List<Turn>,
+) {
+  var left = Chains<Int>.new(left_loops), left_model = Model { loops: left_loops }
+  var right = Chains<Int>.new(right_loops), right_model = Model { loops: right_loops }
+  for turn in turns {
+    match turn {
+      :left(step) => take_step(edit left, edit left_model, step)
+      :right(step) => take_step(edit right, edit right_model, step)
+      :left_takes => add_all(edit left, edit left_model, right, right_model)
+      :right_takes => add_all(edit right, edit right_model, left, left_model)
+    }
+
+    if turn is :left_takes | :right_takes {
+      expect_same_answers(left, left_model)
+      expect_same_answers(right, right_model)
+    }
+  }
+}
+
+// Generated containers mostly clash, so this shares out the links of one arrangement.
+type Holder = neither | this | other | both
+
+test "links are taken in however a loop of six keys is shared out" {
+  holders = List.filled_by(6, _ => each(Holder.all))
+  (loops, unit) = (each(Loops.all), each(1, limit / 50))
+  var real = Chains<Int>.new(loops), model = Model { loops }
+  var other = Chains<Int>.new(:track), other_model = Model { loops: :track }
+  for key, holder in holders {
+    (next, weight) = ((key + 1) % 6, unit << key)
+    if holder is :this | :both {
+      error = refusal(() => real.link_weighted(key, next, weight))
+      expect error == model.link_weighted(key, next, weight)
+    }
+
+    if holder is :other | :both {
+      error = refusal(() => other.link_weighted(key, next, weight))
+      expect error == other_model.link_weighted(key, next, weight)
+    }
+  }
+
+  add_all(edit real, edit model, other, other_model)
+  for key in 0..6 {
+    expect real.next(key) == model.next(key) and real.weight(key) == model.weight(key)
+    expect real.is_loop(key) == model.is_loop(key) and real.total(key) == model.total(key)
+  }
+}
+
+test "links are taken in from every container of four keys, by every other" {
+  var (real, model) = arranged(each(Loops.all))
+  (other, other_model) = arranged(:track)
+  add_all(edit real, edit model, other, other_model)
+  expect real.successors() == model.successors
+}
+
+// Has each of four keys try a link to one that nothing leads to yet, or make none.
+fn arranged(loops: Loops) -> (Chains<Int>, Model) {
+  var real = Chains<Int>.new(loops), model = Model { loops }
+  for key in 0..4 {
+    free = [0, 1, 2, 3].filter(to => model.previous(to) is none)
+    if free.get(each(0..=free.size)) is some(to) {
+      take_step(edit real, edit model, :link(key, to))
+    }
+  }
+
+  (real, model)
+}
