@@ -74,3 +74,19 @@ fn bytes_for(weight: Int?) -> Int {
 test "weights take no memory until one isn't 0" {
   expect bytes_for(0) == bytes_for(none) and bytes_for(1) >= bytes_for(none) + 16 * 1000
 }
+
+// How many bytes it takes for a container to take in another's links.
+fn bytes_to_add(edit numbers: Chains<Int>, other: Chains<Int>) -> Int {
+  sim.bytes_allocated(() => _ = numbers.add_all(other))
+}
+
+test "links that are taken in bring none of the room that their container once needed" {
+  var shrunk = Chains<Int>.new(), small = Chains<Int>.new()
+  for key in 0..5000 { shrunk.link_weighted(key, key + 1, 1) }
+  for key in 50..5000 { shrunk.cut_after(key) }
+  for key in 0..50 { small.link_weighted(key, key + 1, 1) }
+
+  var from_shrunk = Chains<Int>.new(), from_small = Chains<Int>.new()
+  expect bytes_to_add(edit from_shrunk, shrunk) == bytes_to_add(edit from_small, small)
+  expect from_shrunk.size == 50 and from_shrunk.total(0) == 50
+}

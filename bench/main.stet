@@ -59,6 +59,39 @@ fn time_refusals(take numbers: Chains<Int>, count: Int, edit rng: random.Rng) {
   })
 }
 
+// Takes all the links into a new container, and then small batches into that.
+fn time_batches(numbers: Chains<Int>, count: Int, is_weighted: Bool) {
+  var joined = Chains<Int>.new()
+  timed("add_all of every link", 1, _ => confirm(added(edit joined, numbers) == count - 1))
+
+  calls = count.ceil_div(10)
+  timed("add_all of one link", calls, call => {
+    key = count - 1 + call
+    confirm(added(edit joined, batch_of([(key, key + 1)], is_weighted)) == 1)
+  })
+
+  // Neither link would close the loop without the other.
+  last = count - 1 + calls
+  detour = batch_of([(last, -1), (-1, 0)], is_weighted)
+  timed("add_all of a loop", calls, _ => confirm(added(edit joined, detour) is none))
+  confirm(joined.size == last and joined.distance(0, last) == last)
+  confirm(joined.total(0) == if is_weighted { weight_to(last) } else { 0 })
+}
+
+fn batch_of(links: [(Int, Int)], is_weighted: Bool) -> Chains<Int> {
+  var batch = Chains<Int>.new()
+  for (from, to) in links {
+    weight = if is_weighted { weight_from(from) } else { 0 }
+    batch.link_weighted(from, to, weight) catch _ { confirm(false) }
+  }
+
+  batch
+}
+
+fn added(edit numbers: Chains<Int>, batch: Chains<Int>) -> Int? {
+  numbers.add_all(batch) catch _ { return none }
+}
+
 fn time_queries(numbers: Chains<Int>, count: Int, edit rng: random.Rng) {
   timed("next and previous", count, _ => {
     key = rng.below(count - 1)
@@ -206,6 +239,7 @@ fn main() -> u8 {
   rng.shuffle(edit keys)
   var numbers = assembled("link, shuffled", keys, :track, is_weighted)
   time_queries(numbers, count, edit rng)
+  time_batches(numbers, count, is_weighted)
   if is_weighted { time_weights(edit numbers, count, edit rng) }
 
   confirm(linked(edit numbers, count - 1, 0))

@@ -19,6 +19,9 @@ is_quick() {
       limit["distance"] = 5
       limit["place in the chain"] = 7
       limit["order of two keys"] = 8
+      limit["add_all of every link"] = 15000000
+      limit["add_all of one link"] = 15
+      limit["add_all of a loop"] = 5
       limit["cut and link"] = 30
       limit["cut_before and link"] = 30
       limit["remove and put back"] = 55
@@ -33,6 +36,8 @@ is_quick() {
         limit["link in order"] = 13
         limit["link backward"] = 13
         limit["link shuffled"] = 10
+        limit["add_all of every link"] = 30000000
+        limit["add_all of one link"] = 25
         limit["set_weight twice"] = 80
         limit["weight"] = 12
         limit["total"] = 8
