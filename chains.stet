@@ -6,7 +6,7 @@
 
 pub module
 
-part chains_lemmas, chains_weight_lemmas
+part chains_lemmas, chains_weight_lemmas, chains_union_lemmas
 
 import ./limits { max_keys, max_total_weight, out_of_room, too_many_keys }
 import ./trees/links { Links, Run, Spot }
@@ -340,7 +340,7 @@ fn Chains.weight_refusal(self, weight: Int, replaced: Int) -> WeightError<K>? {
 pub fn Chains.add_all(edit self, other: Chains<K>) -> ignorable Int
     fails LinkError<K> | WeightError<K> {
   new = @new_links(other)
-  if @loops is :refuse { @check_loops(new) }
+  if @loops is :refuse { @check_loops(new, proof_only(other)) }
   var weight = 0
   for from, _ in new { weight += other.link_weight(from) }
   if @weight_refusal(weight, replaced: 0) is some(refusal) { fail refusal }
@@ -354,8 +354,42 @@ pub fn Chains.add_all(edit self, other: Chains<K>) -> ignorable Int
 
 // The other container's links that this one doesn't have. Fails if any of its links clashes.
 fn Chains.new_links(self, other: Chains<K>) -> Map<K, K> fails LinkError<K> | WeightError<K> {
+  claim never panics except ["deep recursion"]
+  claim terminates
+  claim fails == @clashes_anywhere(other)
+  claim if succeeds { @lists_new_links(other, result) }
+  claim if fails :has_successor(link) {
+    @successor(link.from) == link.to and other.successor(link.from) is some(to) and to != link.to
+  }
+
+  claim if fails :has_predecessor(link) {
+    @successor(link.from) == link.to
+      and other.predecessor(link.to) is some(from)
+      and @successor(from) is none
+  }
+
+  claim if fails :has_weight(link, existing) {
+    @successor(link.from) == link.to
+      and other.successor(link.from) == link.to
+      and existing == @weight_from(link.from)
+      and existing != other.weight_from(link.from)
+  }
+
+  claim succeeds or fails :has_successor(_) or fails :has_predecessor(_) or fails :has_weight(_, _)
+
   var new = Map<K, K>()
-  for from, to in other.successors() {
+  successors = other.successors()
+  for from, to in successors {
+    invariant every key, next in new {
+      successors.get(key) == next and @successor(key) is none and not _rest.has(key)
+    }
+
+    invariant every key, _ in successors {
+      _rest.has(key) or (not @clashes_with(other, key) and new.has(key) == @lacks_link(other, key))
+    }
+
+    prove other.successor(from) == to
+    prove @clashes_anywhere(other) or not @clashes_with(other, from)
     if @is_new_link(from, to) {
       new[from] = to
     } else if @link_weight(from) != other.link_weight(from) {
@@ -366,19 +400,64 @@ fn Chains.new_links(self, other: Chains<K>) -> Map<K, K> fails LinkError<K> | We
   new
 }
 
-fn Chains.link_weight(self, from: K) -> Int { @weight(from) else panic("the key has a link") }
+fn Chains.link_weight(self, from: K) -> Int {
+  proved require @successor(from) is not none
+  claim never panics
+  claim result == @weight_from(from)
+
+  @weight(from) else panic("the key has a link")
+}
 
 // Fails if these links would close a loop, even if it takes several of them to do so. Each walk
 // skips from a new link to the end of the chain that it leads into, and no link is walked twice.
-fn Chains.check_loops(self, new: Map<K, K>) fails LinkError<K> {
+fn Chains.check_loops(self, new: Map<K, K>, other: ProofOnly<Chains<K>>) fails LinkError<K> {
+  proved require @loops is :refuse and @lists_new_links(other, new)
+  claim never panics
+  claim terminates
+  claim succeeds
+    or (fails :closes_loop(link)
+      and new.get(link.from) == link.to
+      and @is_on_loop_with(other, link.from))
+  claim if succeeds {
+    every key: K { not @is_on_loop_with(other, key) }
+  }
+
   var unwalked = copy new
   for from, to in new {
+    invariant every key, next in unwalked { new.get(key) == next and _rest.has(key) }
+    invariant every key, _ in new { unwalked.has(key) or not @is_on_loop_with(other, key) }
+
+    spec before = unwalked
     var end = copy from
-    while unwalked.swap_remove(end) is some(next) {
+    proof stands_still(self, other, from)
+    loop {
+      invariant every key, next in unwalked { before.get(key) == next }
+      invariant @leads_with(other, from, end) and @successor(end) is none
+      invariant end == from or not unwalked.has(from)
+
+      // A walk that comes to a loop stays on it.
+      invariant @is_on_loop_with(other, end)
+        or every key, _ in new { unwalked.has(key) or not @is_on_loop_with(other, key) }
+
+      // No two links lead into one chain, so the only link that it can come back to is its first.
+      invariant unwalked.has(end) or not before.has(end)
+      invariant every _, next in unwalked {
+        later = @end_of(next)
+        later == from or not before.has(later) or (unwalked.has(later) and later != end)
+      }
+
+      decreases unwalked.size
+
+      spec key = end
+      proof loop_needs_new_link(self, other, key)
+      next = unwalked.swap_remove(end) else break
       end = @last(next) else panic("loops are refused")
+      proof skip_is_a_walk(self, other, new, from, key, end)
       if end == from { fail :closes_loop(Link { from, to }) }
     }
   }
+
+  proof every_loop_has_new_link(self, other)
 }
 
 // Removes the link from this key, along with its weight, and returns the key that it led to, if
@@ -1255,4 +1334,44 @@ pub spec fn Chains.is_chain(self, chain: Chain<K>) -> Bool {
     } else {
       @predecessor(keys[0]) is none and @successor(keys[keys.size - 1]) is none
     }
+}
+
+// What follows a key by the links of either container.
+pub spec fn Chains.successor_with(self, other: Chains<K>, key: K) -> K? {
+  @successor(key) else other.successor(key)
+}
+
+pub spec fn Chains.follow_with(self, other: Chains<K>, key: K, steps: Int) -> K? {
+  decreases max(steps, 0)
+
+  if steps > 0 {
+    @successor_with(other, try @follow_with(other, key, steps - 1))
+  } else {
+    key
+  }
+}
+
+// Whether the links of the two containers together lead from a key back to it.
+pub spec fn Chains.is_on_loop_with(self, other: Chains<K>, key: K) -> Bool {
+  opaque
+
+  any steps: Steps {
+    steps.count > 0 and @follow_with(other, key, steps.count) == key
+  }
+}
+
+// Whether the other container has a link from this key, and this one has none.
+pub spec fn Chains.lacks_link(self, other: Chains<K>, from: K) -> Bool {
+  @successor(from) is none and other.successor(from) is not none
+}
+
+// Whether the other container has a link from this key which one of these is in the way of.
+pub spec fn Chains.clashes_with(self, other: Chains<K>, from: K) -> Bool {
+  to = other.successor(from) else return false
+  if @successor(from) == to { return @weight_from(from) != other.weight_from(from) }
+  @successor(from) is not none or @predecessor(to) is not none
+}
+
+pub spec fn Chains.clashes_anywhere(self, other: Chains<K>) -> Bool {
+  any from: K { @clashes_with(other, from) }
 }
