@@ -339,17 +339,78 @@ fn Chains.weight_refusal(self, weight: Int, replaced: Int) -> WeightError<K>? {
 // other container's links, however many this one has.
 pub fn Chains.add_all(edit self, other: Chains<K>) -> ignorable Int
     fails LinkError<K> | WeightError<K> {
-  new = @new_links(other)
-  if @loops is :refuse { @check_loops(new, proof_only(other)) }
-  var weight = 0
-  for from, _ in new { weight += other.link_weight(from) }
-  if @weight_refusal(weight, replaced: 0) is some(refusal) { fail refusal }
-
-  for from, to in new {
-    @link_weighted(from, to, other.link_weight(from)) catch _ { panic("the links were checked") }
+  spec was = old self
+  spec gained = was.sources_to_add(other).sum(from => other.weight_from(from))
+  spec closes_loop = was.loops is :refuse and any key: K { was.is_on_loop_with(other, key) }
+  spec may_link = not was.clashes_anywhere(other) and not closes_loop
+  spec is_accepted = may_link and was.sum_of_weights() + gained <= 1_000_000_000_000_000_000
+  claim never panics except [too_many_keys, out_of_room, "deep recursion"]
+  claim never uses out_of_room except [Nodes.add, Rows.take_block]
+  claim terminates
+  claim before too_many_keys() { is_accepted and was.key_count_with(other) >= 1 << 32 }
+  claim succeeds == is_accepted
+  claim if fails or result == 0 { identical(self, was) }
+  claim if fails :has_successor(link) { was.names_successor(other, link) }
+  claim if fails :has_predecessor(link) { was.names_predecessor(other, link) }
+  claim if fails :has_weight(link, existing) { was.names_weight(other, link, existing) }
+  claim if fails :closes_loop(link) {
+    closes_loop
+      and not was.clashes_anywhere(other)
+      and was.successor(link.from) is none
+      and other.successor(link.from) == link.to
+      and was.is_on_loop_with(other, link.from)
   }
 
+  claim if fails :past_limit(weight) { may_link and weight == gained }
+  claim not (fails :no_link(_) or fails :negative(_))
+  claim if succeeds {
+    result == was.sources_to_add(other).size and @sum_of_weights() == was.sum_of_weights() + gained
+  }
+
+  claim if succeeds {
+    every key: K { @successor(key) == was.successor_with(other, key) }
+  }
+
+  // No link of either container is lost, and none has another weight.
+  claim if succeeds { @has_links_of(was) and @has_links_of(other) }
+
+  new = @new_links(other)
+  if @loops is :refuse { @check_loops(new, proof_only(other)) }
+  proof new_links_add_up(was, other, new)
+  var weight = 0
+  for at in 0..new.size {
+    invariant weight == new.keys()[..at].sum(from => other.weight_from(from))
+
+    weight += other.link_weight(new.key_at(at))
+  }
+
+  if @weight_refusal(weight, replaced: 0) is some(refusal) { fail refusal }
+  @link_each(new, other)
   new.size
+}
+
+// Makes links that have been checked, with the weights that they have in the other container.
+fn Chains.link_each(edit self, new: Map<K, K>, other: Chains<K>) {
+  spec was = old self
+  spec sources = new.keys()
+  proved require @lists_new_links(other, new)
+  proved require @loops is :track or every key: K { not @is_on_loop_with(other, key) }
+  proved require @sum_of_weights() + sources.sum(from => other.weight_from(from))
+    <= max_total_weight
+  claim never panics except [too_many_keys, out_of_room, "deep recursion"]
+  claim terminates
+  claim before too_many_keys() { was.key_count_with(other) >= 1 << 32 }
+  claim @has_added(was, other, sources)
+  claim if new.is_empty() { identical(self, was) }
+
+  for at in 0..new.size {
+    invariant @has_added(was, other, sources[..at]) and (at > 0 or identical(self, was))
+
+    from = new.key_at(at)
+    to = new.value_at(at)
+    proof link_may_be_added(self, was, other, new, at)
+    @link_weighted(from, to, other.link_weight(from)) catch _ { panic("the links were checked") }
+  }
 }
 
 // The other container's links that this one doesn't have. Fails if any of its links clashes.
@@ -358,23 +419,9 @@ fn Chains.new_links(self, other: Chains<K>) -> Map<K, K> fails LinkError<K> | We
   claim terminates
   claim fails == @clashes_anywhere(other)
   claim if succeeds { @lists_new_links(other, result) }
-  claim if fails :has_successor(link) {
-    @successor(link.from) == link.to and other.successor(link.from) is some(to) and to != link.to
-  }
-
-  claim if fails :has_predecessor(link) {
-    @successor(link.from) == link.to
-      and other.predecessor(link.to) is some(from)
-      and @successor(from) is none
-  }
-
-  claim if fails :has_weight(link, existing) {
-    @successor(link.from) == link.to
-      and other.successor(link.from) == link.to
-      and existing == @weight_from(link.from)
-      and existing != other.weight_from(link.from)
-  }
-
+  claim if fails :has_successor(link) { @names_successor(other, link) }
+  claim if fails :has_predecessor(link) { @names_predecessor(other, link) }
+  claim if fails :has_weight(link, existing) { @names_weight(other, link, existing) }
   claim succeeds or fails :has_successor(_) or fails :has_predecessor(_) or fails :has_weight(_, _)
 
   var new = Map<K, K>()
@@ -1173,7 +1220,7 @@ inline fn Chains.spots(self, a: K, b: K) -> (Spot, Spot)? {
   (@links.spot(a_id), @links.spot(b_id))
 }
 
-// The claims above are written in terms of these definitions. Only the first seven look inside the
+// The claims above are written in terms of these definitions. Only the first nine look inside the
 // container. The others follow links one by one.
 
 pub spec fn Chains.successor(self, key: K) -> K? { next_key(@keys, @links.seating, key) }
@@ -1197,6 +1244,21 @@ pub spec fn Chains.height(self, key: K) -> Int {
 // that a slip in `max_keys` can't change the claims along with the code.
 pub spec fn Chains.needs_too_many_keys(self, a: K, b: K) -> Bool {
   @keys.size + Int(not @keys.has(a)) + Int(b != a and not @keys.has(b)) >= 1 << 32
+}
+
+// How many keys have a link in either container.
+pub spec fn Chains.key_count_with(self, other: Chains<K>) -> Int {
+  @keys.size + other.keys.keys().count(key => not @keys.has(key))
+}
+
+// The keys that the other container has a link from, and this one hasn't.
+pub spec fn Chains.sources_to_add(self, other: Chains<K>) -> [K] {
+  opaque
+
+  claim result.all_distinct(key => key)
+  claim every key: K { result.has(key) == @lacks_link(other, key) }
+
+  other.keys.keys().filter(key => @lacks_link(other, key))
 }
 
 // Whether two containers are identical, except that the hash table of keys may have grown.
@@ -1255,7 +1317,7 @@ pub spec fn Chains.has_weights_of(self, was: Chains<K>) -> Bool {
 
 // Whether only the link from this key has a new weight.
 pub spec fn Chains.has_set_weight(self, was: Chains<K>, key: K, weight: Int) -> Bool {
-  every other: K {
+  @sum_of_weights() == was.sum_of_weights() - was.weight_from(key) + weight and every other: K {
     @weight_from(other) == if other == key { weight } else { was.weight_from(other) }
   }
 }
@@ -1374,4 +1436,31 @@ pub spec fn Chains.clashes_with(self, other: Chains<K>, from: K) -> Bool {
 
 pub spec fn Chains.clashes_anywhere(self, other: Chains<K>) -> Bool {
   any from: K { @clashes_with(other, from) }
+}
+
+// These three say that a refusal holds a link of this container, which is in the way of one of the
+// other's.
+pub spec fn Chains.names_successor(self, other: Chains<K>, link: Link<K>) -> Bool {
+  @successor(link.from) == link.to and other.successor(link.from) is some(to) and to != link.to
+}
+
+pub spec fn Chains.names_predecessor(self, other: Chains<K>, link: Link<K>) -> Bool {
+  @successor(link.from) == link.to
+    and other.predecessor(link.to) is some(from)
+    and @successor(from) is none
+}
+
+pub spec fn Chains.names_weight(self, other: Chains<K>, link: Link<K>, weight: Int) -> Bool {
+  @successor(link.from) == link.to
+    and other.successor(link.from) == link.to
+    and weight == @weight_from(link.from)
+    and weight != other.weight_from(link.from)
+}
+
+// Whether this has each of the other container's links, with the same weight.
+pub spec fn Chains.has_links_of(self, other: Chains<K>) -> Bool {
+  every key: K {
+    other.successor(key) is none
+      or (@successor(key) == other.successor(key) and @weight_from(key) == other.weight_from(key))
+  }
 }

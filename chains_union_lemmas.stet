@@ -248,3 +248,133 @@ proof fn every_loop_has_new_link<K: Key + Copy + Owned>(was: Chains<K>, other: C
     loop_needs_new_link(was, other, end)
   }
 }
+
+// Whether the other container's links from these keys were added, and nothing else has changed.
+spec fn Chains.has_added(self, was: Chains<K>, other: Chains<K>, sources: [K]) -> Bool {
+  @loops == was.loops
+    and @sum_of_weights() == was.sum_of_weights() + sources.sum(from => other.weight_from(from))
+    and every key: K {
+      if sources.has(key) {
+        @successor(key) == other.successor(key) and @weight_from(key) == other.weight_from(key)
+      } else {
+        @successor(key) == was.successor(key) and @weight_from(key) == was.weight_from(key)
+      }
+    }
+}
+
+// The sum over some keys is at most that over more, and the same if there are no others.
+proof fn fewer_weigh_less<K: Key + Copy + Owned>(chains: Chains<K>, fewer: [K], more: [K]) {
+  require fewer.all_distinct(key => key) and more.all_distinct(key => key)
+  require every key in fewer { more.has(key) }
+  claim 0 <= fewer.sum(key => chains.weight_from(key)) <= more.sum(key => chains.weight_from(key))
+  decreases fewer.size
+
+  prove every key: K { chains.weight_from(key) >= 0 } by { weights_are_bounded(chains, key) }
+
+  if fewer.last() is some(last) and more.find(last) is some(at) {
+    distinct_without(more, at, key => key)
+    sum_without(more, at, key => chains.weight_from(key))
+    fewer_weigh_less(chains, fewer[..fewer.size - 1], more.without(at))
+  }
+}
+
+proof fn some_weigh_within_limit<K: Key + Copy + Owned>(chains: Chains<K>, sources: [K]) {
+  require sources.all_distinct(key => key)
+  require every key in sources { chains.successor(key) is not none }
+  claim sources.sum(key => chains.weight_from(key)) <= max_total_weight
+
+  all = chains.keys.keys().filter(key => chains.successor(key) is not none)
+  prove all.all_distinct(key => key)
+  prove every key: K { all.has(key) == (chains.successor(key) is not none) } by {
+    prove chains.keys.keys().has(key) == chains.keys.has(key)
+  }
+
+  fewer_weigh_less(chains, sources, all)
+  sums_every_weight(chains, all)
+  links.weight_is_bounded(chains.links, 0)
+}
+
+proof fn new_links_add_up<K: Key + Copy + Owned>(was: Chains<K>, other: Chains<K>, new: Map<K, K>) {
+  spec sources = was.sources_to_add(other)
+  spec gained = new.keys().sum(from => other.weight_from(from))
+
+  require was.lists_new_links(other, new)
+
+  claim new.size == sources.size and gained == sources.sum(from => other.weight_from(from))
+  claim 0 <= gained <= max_total_weight and 0 <= was.sum_of_weights() <= max_total_weight
+  claim every key: K { other.weight_from(key) >= 0 } by { weights_are_bounded(other, key) }
+
+  pigeonhole(sources, key => key, new.keys())
+  pigeonhole(new.keys(), key => key, sources)
+  fewer_weigh_less(other, sources, new.keys())
+  fewer_weigh_less(other, new.keys(), sources)
+  some_weigh_within_limit(other, new.keys())
+  links.weight_is_bounded(was.links, 0)
+}
+
+proof fn keys_have_links<K: Key + Copy + Owned>(chains: Chains<K>, key: K) {
+  claim chains.keys.has(key) == chains.has_link(key)
+
+  if id_in(chains.keys, key) is some(id) { model.knows_its_seat(chains.links.seating, id) }
+}
+
+// There's room for each link, if there's room for all of them.
+proof fn keys_are_within<K: Key + Copy + Owned>(
+  now: Chains<K>,
+  was: Chains<K>,
+  other: Chains<K>,
+  from: K,
+  to: K,
+) {
+  require now.is_within(was, other) and other.successor(from) == to
+  claim if now.needs_too_many_keys(from, to) { was.key_count_with(other) >= 1 << 32 }
+
+  prove every key: K {
+    was.keys.has(key) or other.keys.has(key) or not now.keys.has(key)
+  } by {
+    keys_have_links(now, key)
+    if now.predecessor(key) is some(previous) { prove now.successor(previous) == key }
+  }
+
+  extra = other.keys.keys().filter(key => not was.keys.has(key))
+  held = now.keys.keys()
+  with_from = if now.keys.has(from) { held } else { held + [from] }
+  needed = if to == from or now.keys.has(to) { with_from } else { with_from + [to] }
+  pigeonhole(needed, key => key, was.keys.keys() + extra)
+}
+
+// Part way through the links that were checked, `link_weighted` has no reason to refuse the next.
+proof fn link_may_be_added<K: Key + Copy + Owned>(
+  now: Chains<K>,
+  was: Chains<K>,
+  other: Chains<K>,
+  new: Map<K, K>,
+  at: Int,
+) {
+  spec sources = new.keys()
+  spec from = sources[at]
+  spec to = new[from]
+
+  require 0 <= at < new.size and was.lists_new_links(other, new)
+  require now.has_added(was, other, sources[..at])
+  require was.loops is :track or every key: K { not was.is_on_loop_with(other, key) }
+  require was.sum_of_weights() + sources.sum(key => other.weight_from(key)) <= max_total_weight
+
+  claim now.successor(from) is none and now.predecessor(to) is none and now.weight_from(from) == 0
+  claim now.loops is :track or not now.are_connected(from, to)
+  claim other.weight_from(from) >= 0 and not now.is_past_limit(from, other.weight_from(from))
+  claim if now.needs_too_many_keys(from, to) { was.key_count_with(other) >= 1 << 32 }
+
+  prove now.is_within(was, other)
+  prove not sources[..at].has(from)
+  if now.predecessor(to) is some(previous) { prove now.successor(previous) == to }
+  weights_are_bounded(other, from)
+  fewer_weigh_less(other, sources[..at + 1], sources)
+  keys_are_within(now, was, other, from, to)
+  if now.loops is :refuse and now.are_connected(from, to) {
+    chain_has_one_end(now, to, from)
+    leads_to_its_end(now, was, other, to)
+    stands_still(was, other, from)
+    link_joins_walks(was, other, from, from, to, from)
+  }
+}
