@@ -336,11 +336,27 @@ proof fn keys_are_within<K: Key + Copy + Owned>(
     if now.predecessor(key) is some(previous) { prove now.successor(previous) == key }
   }
 
-  extra = other.keys.keys().filter(key => not was.keys.has(key))
-  held = now.keys.keys()
-  with_from = if now.keys.has(from) { held } else { held + [from] }
-  needed = if to == from or now.keys.has(to) { with_from } else { with_from + [to] }
-  pigeonhole(needed, key => key, was.keys.keys() + extra)
+  all = was.keys.keys() + other.keys.keys().filter(key => not was.keys.has(key))
+  prove all.size == was.key_count_with(other)
+  prove every key: K { all.has(key) == (was.keys.has(key) or other.keys.has(key)) } by {
+    prove was.keys.keys().has(key) == was.keys.has(key)
+    prove other.keys.keys().has(key) == other.keys.has(key)
+  }
+
+  two_more_fit(now.keys, from, to, all)
+}
+
+proof fn two_more_fit<K: Key + Copy + Owned>(keys: Map<K, ()>, a: K, b: K, all: [K]) {
+  require all.has(a) and all.has(b) and every key: K { all.has(key) or not keys.has(key) }
+  claim keys.size + Int(not keys.has(a)) + Int(b != a and not keys.has(b)) <= all.size
+
+  held = keys.keys()
+  prove held.all_distinct(key => key) and every key in held { keys.has(key) }
+  with_a = if keys.has(a) { held } else { held + [a] }
+  if not keys.has(a) { distinct_push(held, a, key => key) }
+  with_both = if b == a or keys.has(b) { with_a } else { with_a + [b] }
+  if b != a and not keys.has(b) { distinct_push(with_a, b, key => key) }
+  pigeonhole(with_both, key => key, all)
 }
 
 // Part way through the links that were checked, `link_weighted` has no reason to refuse the next.

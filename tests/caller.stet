@@ -95,3 +95,19 @@ pub fn drive(trip: Chains<Text>, start: Text, fuel: Size) -> (Text, Int) {
   reach = trip.reach(start, fuel) else panic("there are no loops")
   (reach.key, reach.left)
 }
+
+// Whether or not a day's legs are taken in, none that was booked is lost or has other miles.
+pub fn book_day(edit trip: Chains<Text>, day: Chains<Text>, from: Text) -> Bool {
+  spec was = old trip
+  claim never panics except [too_many_keys, out_of_room, "deep recursion"]
+  claim if was.successor(from) is some(to) {
+    trip.successor(from) == to and trip.weight_from(from) == was.weight_from(from)
+  }
+
+  claim if result and day.successor(from) is some(to) {
+    trip.successor(from) == to and trip.weight_from(from) == day.weight_from(from)
+  }
+
+  trip.add_all(day) catch _ { return false }
+  true
+}
