@@ -532,20 +532,41 @@ test "links are taken in however a loop of six keys is shared out" {
 }
 
 test "links are taken in from every container of four keys, by every other" {
-  var (real, model) = arranged(each(Loops.all))
-  (other, other_model) = arranged(:track)
-  add_all(edit real, edit model, other, other_model)
-  expect real.successors() == model.successors
+  var (before, model_before) = arranged(each(Loops.all), each(all_targets()))
+
+  // This is a loop, since the test runner can take minutes over 100,000 choices of `each`.
+  for targets in all_targets() {
+    var real = copy before, model = copy model_before
+    (other, other_model) = arranged(:track, targets)
+    add_all(edit real, edit model, other, other_model)
+    expect real.successors() == model.successors
+  }
 }
 
-// Has each of four keys try a link to one that nothing leads to yet, or make none.
-fn arranged(loops: Loops) -> (Chains<Int>, Model) {
-  var real = Chains<Int>.new(loops), model = Model { loops }
-  for key in 0..4 {
-    free = [0, 1, 2, 3].filter(to => model.previous(to) is none)
-    if free.get(each(0..=free.size)) is some(to) {
-      take_step(edit real, edit model, :link(key, to))
+// Every way to give each of four keys a different successor, or none.
+fn all_targets() -> List<List<Name?>> {
+  var ways: List<List<Name?>> = [[]]
+  for _ in 0..4 {
+    var longer = List<List<Name?>>()
+    for way in ways {
+      longer.push(way + [none])
+      for to in 0..4 {
+        if not way.has(to) { longer.push(way + [some(to)]) }
+      }
     }
+
+    ways = longer
+  }
+
+  ways
+}
+
+expect all_targets().size == 209
+
+fn arranged(loops: Loops, targets: [Name?]) -> (Chains<Int>, Model) {
+  var real = Chains<Int>.new(loops), model = Model { loops }
+  for key, target in targets {
+    if target is some(to) { take_step(edit real, edit model, :link(key, to)) }
   }
 
   (real, model)
