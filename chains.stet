@@ -476,7 +476,6 @@ fn Chains.check_loops(self, new: Map<K, K>, other: ProofOnly<Chains<K>>) fails L
 
     spec before = unwalked
     var end = copy from
-    proof stands_still(self, other, from)
     loop {
       invariant every key, next in unwalked { before.get(key) == next }
       invariant @leads_with(other, from, end) and @successor(end) is none

@@ -36,7 +36,6 @@ proof fn chain_has_one_end<K: Key + Copy + Owned>(chains: Chains<K>, key: K, end
     == (end == chains.end_of(key))
   claim if end == chains.end_of(key) { chains.is_run(key, end) and chains.are_connected(end, key) }
 
-  ends_are_known(chains, key)
   if id_in(chains.keys, key) is some(a) {
     model.knows_its_seat(chains.links.seating, a)
     if id_in(chains.keys, end) is some(b) { model.chains_are_apart(chains.links.seating, a, b) }
@@ -49,7 +48,6 @@ proof fn chain_has_one_start<K: Key + Copy + Owned>(chains: Chains<K>, a: K, b: 
   claim a == b
 
   if id_in(chains.keys, a) is some(id) { model.knows_its_seat(chains.links.seating, id) }
-  if id_in(chains.keys, b) is some(id) { model.knows_its_seat(chains.links.seating, id) }
 }
 
 proof fn walks_add_up<K: Key + Copy + Owned>(
@@ -87,22 +85,8 @@ proof fn walk_is_kept<K: Key + Copy + Owned>(
   if steps > 0 { walk_is_kept(now, was, other, key, steps - 1) }
 }
 
-proof fn walk_leads<K: Key + Copy + Owned>(
-  was: Chains<K>,
-  other: Chains<K>,
-  from: K,
-  to: K,
-  steps: Steps,
-) {
-  require steps.count >= 0 and was.follow_with(other, from, steps.count) == to
-  claim was.leads_with(other, from, to)
-  claim if steps.count > 0 and from == to { was.is_on_loop_with(other, from) }
-}
-
 proof fn stands_still<K: Key + Copy + Owned>(was: Chains<K>, other: Chains<K>, key: K) {
   claim was.leads_with(other, key, key)
-
-  walk_leads(was, other, key, key, Steps { count: 0 })
 }
 
 proof fn leads_to_its_end<K: Key + Copy + Owned>(
@@ -119,7 +103,6 @@ proof fn leads_to_its_end<K: Key + Copy + Owned>(
   distance_is_a_walk(now, key, end)
   steps = now.seat_distance(key, end) else 0
   walk_is_kept(now, was, other, key, steps)
-  walk_leads(was, other, key, end, Steps { count: steps })
 }
 
 proof fn walk_goes_on<K: Key + Copy + Owned>(
@@ -141,7 +124,6 @@ proof fn walk_goes_on<K: Key + Copy + Owned>(
     }
   } by {
     walks_add_up(was, other, start, steps, more.count)
-    walk_leads(was, other, start, end, Steps { count: steps + more.count })
   }
 }
 
@@ -221,7 +203,6 @@ proof fn skip_is_a_walk<K: Key + Copy + Owned>(
   claim if start == end { was.is_on_loop_with(other, start) }
   claim if was.is_on_loop_with(other, key) { was.is_on_loop_with(other, end) }
   claim every from, to in new { (was.end_of(to) == end) == (from == key) } by {
-    chain_has_one_end(was, new[key], end)
     if was.end_of(to) == end { chain_has_one_start(was, to, new[key]) }
   }
 
@@ -269,11 +250,7 @@ proof fn fewer_weigh_less<K: Key + Copy + Owned>(chains: Chains<K>, fewer: [K], 
   claim 0 <= fewer.sum(key => chains.weight_from(key)) <= more.sum(key => chains.weight_from(key))
   decreases fewer.size
 
-  prove every key: K { chains.weight_from(key) >= 0 } by { weights_are_bounded(chains, key) }
-
   if fewer.last() is some(last) and more.find(last) is some(at) {
-    distinct_without(more, at, key => key)
-    sum_without(more, at, key => chains.weight_from(key))
     fewer_weigh_less(chains, fewer[..fewer.size - 1], more.without(at))
   }
 }
@@ -314,8 +291,6 @@ proof fn new_links_add_up<K: Key + Copy + Owned>(was: Chains<K>, other: Chains<K
 
 proof fn keys_have_links<K: Key + Copy + Owned>(chains: Chains<K>, key: K) {
   claim chains.keys.has(key) == chains.has_link(key)
-
-  if id_in(chains.keys, key) is some(id) { model.knows_its_seat(chains.links.seating, id) }
 }
 
 // There's room for each link, if there's room for all of them.
@@ -333,15 +308,10 @@ proof fn keys_are_within<K: Key + Copy + Owned>(
     was.keys.has(key) or other.keys.has(key) or not now.keys.has(key)
   } by {
     keys_have_links(now, key)
-    if now.predecessor(key) is some(previous) { prove now.successor(previous) == key }
   }
 
   all = was.keys.keys() + other.keys.keys().filter(key => not was.keys.has(key))
-  prove all.size == was.key_count_with(other)
-  prove every key: K { all.has(key) == (was.keys.has(key) or other.keys.has(key)) } by {
-    prove was.keys.keys().has(key) == was.keys.has(key)
-    prove other.keys.keys().has(key) == other.keys.has(key)
-  }
+  prove every key: K { all.has(key) == (was.keys.has(key) or other.keys.has(key)) }
 
   two_more_fit(now.keys, from, to, all)
 }
@@ -351,10 +321,11 @@ proof fn two_more_fit<K: Key + Copy + Owned>(keys: Map<K, ()>, a: K, b: K, all: 
   claim keys.size + Int(not keys.has(a)) + Int(b != a and not keys.has(b)) <= all.size
 
   held = keys.keys()
-  prove held.all_distinct(key => key) and every key in held { keys.has(key) }
   with_a = if keys.has(a) { held } else { held + [a] }
-  if not keys.has(a) { distinct_push(held, a, key => key) }
   with_both = if b == a or keys.has(b) { with_a } else { with_a + [b] }
+
+  // No key is in that list twice, so it has no more keys than `all`.
+  if not keys.has(a) { distinct_push(held, a, key => key) }
   if b != a and not keys.has(b) { distinct_push(with_a, b, key => key) }
   pigeonhole(with_both, key => key, all)
 }
