@@ -23,9 +23,7 @@
 - A run may be a whole loop. Splicing it anywhere, or out, opens it after `last`, which loses that link's weight. Reversing it leaves it a loop, and every link keeps its weight.
 - Repeating a link with another weight counts as a clash, so it's refused as that even if the new weight is negative or past the limit.
 - Setting a weight replaces the old one, so only the difference counts toward the limit.
-- `add_all` refuses what `link_weighted` would, and a link that weighs 0 is no exception: it clashes with the same link at any other weight. Only this container's setting for loops counts, and it never changes.
-- Over all of the other container's links, `add_all` reports a clash ahead of a loop, and a loop ahead of the limit on weights. If several links clash, or a loop has several new links, it may name any of them.
-- Only the links that are new count toward the limit in `add_all`, and `:past_limit` holds the sum of their weights.
+- In `add_all`, a link that was made without a weight weighs 0 like any other, so it clashes with the same link at another weight. Only this container's setting for loops counts, and it never changes.
 - A budget of 0 goes forward. A negative one goes backward even if whole laps of a loop use all of it, so it still follows the links behind that weigh 0.
 - `all()` and `successors()` promise no order, and `all()` may start a loop at any of its keys.
 - A key that loses its last link is dropped. The room that it and its chain took is used for later keys and chains, and the container never shrinks. There's to be no call that compacts it.
