@@ -18,3 +18,25 @@ These follow from README.md or NOTES.md, so they aren't bugs, but a user could t
 2. **A link without a weight clashes in `add_all`, though not in `link`.** With A 5 B here, `link(A, B)` does nothing. But a batch made by `link(A, B)` and `link(X, Y)` is refused with "the link from A to B already weighs 5", and X to Y isn't added. So once a link has been given a weight, the unweighted batch that it came in can't be taken in again.
 3. **Moving a key and moving it back can lose weight without a word.** In A 5 B 7 C, splicing C after A and then after B gives A, B, C again, with a total of 5 in place of 12.
 4. **Getting memory back takes a lot more memory first.** A weighted chain of two million Int keys took 109 MB, and the README's `add_all` into a new container peaked at 314 MB.
+
+## 2027-01-09, at e5ebb30
+**No bug found.**
+
+### What I tried
+I looked where the review above didn't, mostly from separate projects that add the package.
+- **Other targets.** About 400,000 random changes on 2 to 40,000 keys, against a new model of my own, in a native build, in Wasm and in JavaScript. All three agreed with it, with keys and weights above 2^53 too. Links, cuts, splices, `add_all` and `reach` stayed quick on 200,000 keys in each, though JavaScript was ten to twenty times slower than native.
+- **Other keys.** The same model agreed for u8, i8, i128, Char, Decimal, Moment, Duration, distinct and ranged types, arrays of 1,001 bytes, Box, Frozen and recursive variants.
+- **Copies and sharing.** Undoing by a copy, and carrying on after the README's way of getting memory back, were among those random changes. I also tried a container that's a `const`, and changing a copy of it; several cores reading one container; and 1,000 tasks that add overlapping batches to a shared one, which refused just the two that would close a loop.
+- **Long lives and large sizes.** A loop of 300 million keys (12 GiB) gave the right distances and jumps as it was cut and closed again 200,000 times. A window that slid over ten million keys stayed small, and five million moves to the front of a chain took no more memory than one million.
+- **The gaps that the README names.** 80 million refused calls with new keys took no more memory. A stack of 64 KiB was enough to change a weighted loop of 30 million keys. Weights took 8 to 18 bytes a key in a container of two million, with chains from 2 keys long to one that has them all.
+- **Shipping.** `stet release` passes on the package, and `stet prove deps` in a caller. A caller with record keys releases under `must only panic explicitly`, with the README's `claim never panics`. Each took about three minutes.
+
+I didn't reach `too_many_keys` or `out_of_room`, which need more memory than I had.
+
+### For the owner to decide
+None of these breaks a rule. The four points above are still open.
+1. **A mistyped anchor takes a run out of its chain without a word.** In A 5 B 7 C 3 D, `splice_after("d", "B", "C")` succeeds, and gives A 8 D and d 0 B 7 C. That follows from keys not being declared. No call asks directly whether a key has a link, so a careful caller has to test both `next` and `previous`.
+2. **With some keys, a refusal can't be printed.** With byte lists as keys, such as hashes, or a record that isn't `data`, a clash that reaches `main` prints just "error: LinkError". The compiler warns of it, and the failure still holds the link, but the README doesn't say that its messages need keys that can be shown.
+3. **One function can't pass on refusals from containers with two types of key.** A function that calls `link` on both a `Chains<Text>` and a `Chains<Int>` doesn't compile until it catches one of them. That's a rule of Stet's.
+4. **Many small containers cost far more than one large one.** A container with one chain of 33 Int keys took about 6 KB, against 1.7 KB for that chain among others in one container. The README gives figures only for large ones.
+5. **A failure's text can cut a long key in the middle of a character.** A key of 999 `x`s and then "é" is shown as ending in `x\xc3...`. The failure itself holds the whole key.
