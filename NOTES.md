@@ -1,21 +1,15 @@
 # Notes
 
-## Open questions about the spec
-- The ticket for `add_all` doesn't say what happens when one of the other container's links can't be made. I took rule 2 to cover it, so the whole call is refused and none of its links is added. Should there also be a way to take in just the links that fit?
-
 ## Rules that must always hold
 1. A key never has two successors or two predecessors.
-2. A link that clashes is refused, the refusal names the link that's in its way, and a refused call changes nothing.
-3. Every jump, distance and end is what I'd find by following the links one by one.
+2. A link that clashes is refused, and the refusal names the link that's in its way. A refused call changes nothing, so `add_all` takes in all of the links or none.
+3. Every jump, distance, end, total, between and reach is what I'd find by following the links one by one and adding their weights, whatever changes came before.
 4. A chain is marked as a loop exactly when its links close, and if I asked for loops to be refused, there never is one.
-5. Linking, cutting, splicing and reversing change the links that they say they do, and no others.
-6. A call about one key stays quick however long its chain is, in whatever order the links arrived, with or without weights, and however large its budget.
-7. Every total, between and reach is what I'd get by following the links one by one and adding their weights, whatever changes came before.
-8. A call changes only the weights that it says it does. Cutting, removing, splicing and reversing never raise the sum of all weights.
-9. No weight is negative, and all of a container's weights together never pass 10^18.
-10. A container that's never given a weight pays next to nothing for weights, in time or in memory.
-11. Once another container's links are taken in, this one has every link that either had, with its weight, and no other. The other container never changes.
-12. Taking in a few links stays quick, however large this container is, and so does refusing them.
+5. A call changes the links and the weights that it says it does, and no others. Cutting, removing, splicing and reversing never raise the sum of all weights.
+6. No weight is negative, and all of a container's weights together never pass 10^18.
+7. Once another container's links are taken in, this one has every link that either had, with its weight, and no other. The other container never changes.
+8. A call about one key stays quick however long its chain is, in whatever order the links arrived, with or without weights, and however large its budget. So does taking in a few links, or refusing them, however large the container is.
+9. A container that's never given a weight pays next to nothing for weights, in time or in memory.
 
 ## Other rules
 - If a new link clashes at both of its keys, the refusal names the link from `from`. A clash is reported ahead of a loop.
@@ -26,6 +20,5 @@
 - In `add_all`, a link that was made without a weight weighs 0 like any other, so it clashes with the same link at another weight. Only this container's setting for loops counts, and it never changes.
 - A budget of 0 goes forward. A negative one goes backward even if whole laps of a loop use all of it, so it still follows the links behind that weigh 0.
 - `all()` and `successors()` promise no order, and `all()` may start a loop at any of its keys.
-- A key that loses its last link is dropped. The room that it and its chain took is used for later keys and chains, and the container never shrinks. There's to be no call that compacts it.
 - At most 2^32 - 1 keys can have links at once, which is also a Map's limit. A call that would add one more panics, unless it has to be refused anyway. That includes a splice next to a new key that would then drop another.
-- A failure's text puts a key in quotes unless it's a plain word, and cuts it off after 1,000 bytes. The failure itself holds the whole key.
+- A failure's text puts a key in quotes unless it's a plain word, and cuts it off after 1,000 bytes, even in the middle of a character. The failure itself holds the whole key.
