@@ -1,7 +1,7 @@
 // Worked examples of taking in another container's links, through the package's public names.
 
 import chains { Chains, Link, Loops, Reach }
-import ./weights { limit, spelled, spelling }
+import ./helpers { limit, spelled, spelling }
 
 // Whether two containers have the same links, with the same weights.
 fn are_alike(a: Chains<Text>, b: Chains<Text>) -> Bool {

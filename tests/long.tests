@@ -2,6 +2,7 @@
 
 import chains { Chains, Loops }
 import random { Rng }
+import ./helpers { refusal_text }
 import ./plain/chains as plain
 
 // The keys are texts, so that a key can't be mistaken for its node's number.
@@ -27,13 +28,8 @@ fn Pair.key_near(edit self, key: Text) -> Text {
   @slow.jump(key, steps) else (if steps < 0 { @slow.first(key) } else { @slow.last(key) }) else key
 }
 
-fn refusal<E: Shown>(call: fn() fails E) -> Text? {
-  call() catch problem { return "{problem}" }
-  none
-}
-
 fn Pair.link(edit self, from: Text, to: Text) {
-  expect refusal(() => @fast.link(from, to)) == refusal(() => @slow.link(from, to))
+  expect refusal_text(() => @fast.link(from, to)) == refusal_text(() => @slow.link(from, to))
 }
 
 fn Pair.link_shuffled(edit self) {
@@ -56,19 +52,21 @@ fn Pair.change(edit self) {
       @fast.reverse(a)
       @slow.reverse(a)
     }
-    8 => expect refusal(() => @fast.reverse_run(a, b)) == refusal(() => @slow.reverse_run(a, b))
+    8 => expect refusal_text(() => @fast.reverse_run(a, b))
+      == refusal_text(() => @slow.reverse_run(a, b))
     9 => {
       @fast.remove(b)
       @slow.remove(b)
     }
-    10 => expect refusal(() => @fast.splice_out(a, b)) == refusal(() => @slow.splice_out(a, b))
+    10 => expect refusal_text(() => @fast.splice_out(a, b))
+      == refusal_text(() => @slow.splice_out(a, b))
     11 => {
-      expect refusal(() => @fast.splice_after(c, a, b))
-        == refusal(() => @slow.splice_after(c, a, b))
+      expect refusal_text(() => @fast.splice_after(c, a, b))
+        == refusal_text(() => @slow.splice_after(c, a, b))
     }
     else => {
-      expect refusal(() => @fast.splice_before(c, a, b))
-        == refusal(() => @slow.splice_before(c, a, b))
+      expect refusal_text(() => @fast.splice_before(c, a, b))
+        == refusal_text(() => @slow.splice_before(c, a, b))
     }
   }
 

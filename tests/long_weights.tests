@@ -3,13 +3,14 @@
 
 import chains { Chains, Reach }
 import random { Rng }
+import ./helpers { limit }
 
 type Pair { chains: Chains<Int>, weights: Map<(Int, Int), Int> = Map(), count: Int, rng: Rng }
 
 // Many weights are 0, and the others are either small or huge.
 fn Pair.any_weight(edit self) -> Int {
   if @rng.chance(0.4) { return 0 }
-  @rng.below(if @rng.chance(0.5) { 10 } else { 1_000_000_000_000_000_000 / @count / 4 })
+  @rng.below(if @rng.chance(0.5) { 10 } else { limit / @count / 4 })
 }
 
 fn Pair.key_near(edit self, key: Int) -> Int {

@@ -2,13 +2,12 @@
 // plain Map of their weights.
 
 import chains { Chain, Chains, Link, LinkError, Loops, Reach, RunError, WeightError }
+import ./helpers { limit, refusal }
 
 // With few keys, generated steps often clash, close loops and meet in one chain.
 const key_count = 7
 
 type Name = Int where 0 <= it < key_count
-
-const limit = 1_000_000_000_000_000_000
 
 // A generated weight is picked from these, so that many are 0, and a few together meet the limit.
 const weights: List<Int> = [0, 1, 2, 5, -1, limit / 2, limit / 2 - 1, limit, limit + 1]
@@ -35,6 +34,14 @@ type Model {
 }
 
 type Refusal = of_link(LinkError<Int>) | of_weight(WeightError<Int>)
+
+// The refusal of a call that can fail in either way, as a value that the model can return too.
+fn Refusal.of(call: fn() fails LinkError<Int> | WeightError<Int>) -> Refusal? {
+  match try refusal(call) {
+    LinkError(clash) => :of_link(clash)
+    WeightError(wrong) => :of_weight(wrong)
+  }
+}
 
 fn Model.next(self, key: Int) -> Int? { @successors.get(key) }
 
@@ -284,36 +291,15 @@ fn Model.reverse_run(edit self, first: Int, last: Int) -> RunError? {
   none
 }
 
-fn link_error(call: fn() fails LinkError<Int>) -> LinkError<Int>? {
-  call() catch problem { return problem }
-  none
-}
-
-fn run_error(call: fn() fails RunError) -> RunError? {
-  call() catch problem { return problem }
-  none
-}
-
-fn refusal(call: fn() fails LinkError<Int> | WeightError<Int>) -> Refusal? {
-  call() catch problem {
-    return match problem {
-      LinkError(clash) => :of_link(clash)
-      WeightError(wrong) => :of_weight(wrong)
-    }
-  }
-
-  none
-}
-
 fn take_step(edit real: Chains<Int>, edit model: Model, step: Step) {
   match step {
-    :link(from, to) => expect link_error(() => real.link(from, to)) == model.link(from, to)
+    :link(from, to) => expect refusal(() => real.link(from, to)) == model.link(from, to)
     :link_weighted(from, to, pick) => {
-      error = refusal(() => real.link_weighted(from, to, weights[pick]))
+      error = Refusal.of(() => real.link_weighted(from, to, weights[pick]))
       expect error == model.link_weighted(from, to, weights[pick])
     }
     :set_weight(key, pick) => {
-      error = refusal(() => real.set_weight(key, weights[pick]))
+      error = Refusal.of(() => real.set_weight(key, weights[pick]))
       expect error == model.set_weight(key, weights[pick])
     }
     :cut_after(key) => expect real.cut_after(key) == model.cut_after(key)
@@ -323,21 +309,21 @@ fn take_step(edit real: Chains<Int>, edit model: Model, step: Step) {
       model.reverse(key)
     }
     :reverse_run(first, last) => {
-      expect run_error(() => real.reverse_run(first, last)) == model.reverse_run(first, last)
+      expect refusal(() => real.reverse_run(first, last)) == model.reverse_run(first, last)
     }
     :remove(key) => {
       real.remove(key)
       expect model.splice_out(key, key) is none
     }
     :splice_out(first, last) => {
-      expect run_error(() => real.splice_out(first, last)) == model.splice_out(first, last)
+      expect refusal(() => real.splice_out(first, last)) == model.splice_out(first, last)
     }
     :splice_after(anchor, first, last) => {
-      error = run_error(() => real.splice_after(anchor, first, last))
+      error = refusal(() => real.splice_after(anchor, first, last))
       expect error == model.splice(anchor, 1, first, last)
     }
     :splice_before(anchor, first, last) => {
-      error = run_error(() => real.splice_before(anchor, first, last))
+      error = refusal(() => real.splice_before(anchor, first, last))
       expect error == model.splice(anchor, 0, first, last)
     }
   }
@@ -473,7 +459,7 @@ fn Model.refusals_of(self, other: Model) -> List<Refusal> {
 
 fn add_all(edit real: Chains<Int>, edit model: Model, other: Chains<Int>, other_model: Model) {
   var count: Int? = none
-  error = refusal(() => count = real.add_all(other))
+  error = Refusal.of(() => count = real.add_all(other))
   expect count == model.add_all(other_model)
   if error is some(given) { expect model.refusals_of(other_model).has(given) }
 }
@@ -514,12 +500,12 @@ test "links are taken in however a loop of six keys is shared out" {
   for key, holder in holders {
     (next, weight) = ((key + 1) % 6, unit << key)
     if holder is :this | :both {
-      error = refusal(() => real.link_weighted(key, next, weight))
+      error = Refusal.of(() => real.link_weighted(key, next, weight))
       expect error == model.link_weighted(key, next, weight)
     }
 
     if holder is :other | :both {
-      error = refusal(() => other.link_weighted(key, next, weight))
+      error = Refusal.of(() => other.link_weighted(key, next, weight))
       expect error == other_model.link_weighted(key, next, weight)
     }
   }

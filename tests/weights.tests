@@ -1,37 +1,8 @@
 // Worked examples of weights, through the package's public names.
 
-import chains { Chains, Link, LinkError, Loops, Reach, WeightError }
+import chains { Chains, Link, Reach, WeightError }
 import random
-
-pub const limit = 1_000_000_000_000_000_000
-
-// Builds chains from words such as "A 5 B", which is a link from A to B that weighs 5. A comma
-// starts another chain.
-pub fn spelled(spelling: Str, loops: Loops = :track) -> Chains<Text> {
-  var chains = Chains<Text>.new(loops)
-  for chain in spelling.split(',') {
-    words = chain.words().list()
-    for at in 2..words.size by 2 {
-      weight = words[at - 1].to_int() else panic("every other word is a weight")
-      chains.link_weighted(words[at - 2], words[at], weight)
-    }
-  }
-
-  chains
-}
-
-// Spells a chain by following its links from this key. A loop ends with that key again.
-pub fn spelling(chains: Chains<Text>, start: Text) -> Text {
-  var text = copy start, at = copy start
-  while chains.next(at) is some(next) {
-    weight = chains.weight(at) else panic("every link has a weight")
-    text.add(" {weight} {next}")
-    if next == start { break }
-    at = next
-  }
-
-  text
-}
+import ./helpers { limit, spelled, spelling }
 
 const trip = "A 5 B 7 C 0 D 3 E"
 const round_trip = "A 5 B 7 C 2 A"
