@@ -5,41 +5,42 @@ import random { Rng }
 import ./helpers { refusal_text }
 import ./plain/chains as plain
 
-// The keys are texts, so that a key can't be mistaken for its node's number.
-type Pair { fast: Chains<Text>, slow: plain.Chains<Text>, count: Int, rng: Rng }
+// The same links in both versions. The keys are texts, so that a key can't be mistaken for its
+// node's number.
+type Versions { fast: Chains<Text>, slow: plain.Chains<Text>, count: Int, rng: Rng }
 
-fn Pair.new(loops: Loops, count: Int, seed: u32) -> Pair {
+fn Versions.new(loops: Loops, count: Int, seed: u32) -> Versions {
   slow = plain.Chains<Text>.new(if loops is :track { :track } else { :refuse })
-  Pair { fast: Chains.new(loops), slow, count, rng: random.new(seed) }
+  Versions { fast: Chains.new(loops), slow, count, rng: random.new(seed) }
 }
 
-fn Pair.any_key(edit self) -> Text { "k{@rng.below(@count)}" }
+fn Versions.any_key(edit self) -> Text { "k{@rng.below(@count)}" }
 
 // Steps of every order of magnitude are about as likely.
-fn Pair.any_steps(edit self) -> Int {
+fn Versions.any_steps(edit self) -> Int {
   limit = 1 << @rng.below(@count.bit_width() + 1)
   @rng.between(-limit, limit)
 }
 
 // Mostly a key in the same chain, which is often one of its ends.
-fn Pair.key_near(edit self, key: Text) -> Text {
+fn Versions.key_near(edit self, key: Text) -> Text {
   if @rng.below(8) == 0 { return @any_key() }
   steps = @any_steps()
   @slow.jump(key, steps) else (if steps < 0 { @slow.first(key) } else { @slow.last(key) }) else key
 }
 
-fn Pair.link(edit self, from: Text, to: Text) {
+fn Versions.link(edit self, from: Text, to: Text) {
   expect refusal_text(() => @fast.link(from, to)) == refusal_text(() => @slow.link(from, to))
 }
 
-fn Pair.link_shuffled(edit self) {
+fn Versions.link_shuffled(edit self) {
   var order = List.filled_by(@count - 1, index => index)
   @rng.shuffle(edit order)
   for index in order { @link("k{index}", "k{index + 1}") }
 }
 
 // Makes one change to both, and compares their answers about the keys that it was given.
-fn Pair.change(edit self) {
+fn Versions.change(edit self) {
   a = @any_key()
   b = @key_near(a)
   c = @key_near(b)
@@ -73,7 +74,7 @@ fn Pair.change(edit self) {
   for key in [a, b, c] { @ask_about(key) }
 }
 
-fn Pair.ask_about(edit self, key: Text) {
+fn Versions.ask_about(edit self, key: Text) {
   other = @key_near(key)
   steps = @any_steps()
   expect @fast.size == @slow.size
@@ -87,7 +88,7 @@ fn Pair.ask_about(edit self, key: Text) {
   expect @fast.comes_before(key, other) == @slow.comes_before(key, other)
 }
 
-fn Pair.compare_lists(edit self) {
+fn Versions.compare_lists(edit self) {
   key = @any_key()
   expect @fast.chain(key).keys == @slow.chain(key).keys
   expect @fast.successors() == @slow.successors()
@@ -95,14 +96,14 @@ fn Pair.compare_lists(edit self) {
 }
 
 fn compare(loops: Loops, count: Int, changes: Int, seed: u32) {
-  var pair = Pair.new(loops, count, seed)
-  pair.link_shuffled()
+  var versions = Versions.new(loops, count, seed)
+  versions.link_shuffled()
   for _ in 0..4 {
-    pair.compare_lists()
-    for _ in 0..changes / 4 { pair.change() }
+    versions.compare_lists()
+    for _ in 0..changes / 4 { versions.change() }
   }
 
-  pair.compare_lists()
+  versions.compare_lists()
 }
 
 test "chains of dozens of keys agree with the plain version" (loops: Loops, size: u8, seed: u32) {

@@ -5,34 +5,35 @@ import chains { Chains, Reach }
 import random { Rng }
 import ./helpers { limit }
 
-type Pair { chains: Chains<Int>, weights: Map<(Int, Int), Int> = Map(), count: Int, rng: Rng }
+// A container, and a record of what each of its links should weigh.
+type Ledger { chains: Chains<Int>, weights: Map<(Int, Int), Int> = Map(), count: Int, rng: Rng }
 
 // Many weights are 0, and the others are either small or huge.
-fn Pair.any_weight(edit self) -> Int {
+fn Ledger.any_weight(edit self) -> Int {
   if @rng.chance(0.4) { return 0 }
   @rng.below(if @rng.chance(0.5) { 10 } else { limit / @count / 4 })
 }
 
-fn Pair.key_near(edit self, key: Int) -> Int {
+fn Ledger.key_near(edit self, key: Int) -> Int {
   if @rng.below(8) == 0 { return @rng.below(@count) }
   steps = @rng.below(1 << @rng.below(@count.bit_width() + 1))
   @chains.jump(key, steps) else @chains.last(key) else key
 }
 
-fn Pair.link(edit self, from: Int, to: Int) {
+fn Ledger.link(edit self, from: Int, to: Int) {
   weight = @any_weight()
   @chains.link_weighted(from, to, weight) catch _ { return }
   @weights[(from, to)] = weight
 }
 
-fn Pair.set_weight(edit self, key: Int) {
+fn Ledger.set_weight(edit self, key: Int) {
   weight = @any_weight()
   @chains.set_weight(key, weight) catch _ { return }
   @weights[(key, @chains.next(key) else panic("it has a link"))] = weight
 }
 
 // The links along a run, and the one that closes it if it's a whole loop.
-fn Pair.links_of(self, first: Int, last: Int) -> List<(Int, Int)> {
+fn Ledger.links_of(self, first: Int, last: Int) -> List<(Int, Int)> {
   var links = List<(Int, Int)>(), at = first
   while @chains.next(at) is some(next) and (at != last or next == first) {
     links.push((at, next))
@@ -44,16 +45,16 @@ fn Pair.links_of(self, first: Int, last: Int) -> List<(Int, Int)> {
 }
 
 // The links of a key's chain from its first key, or of its loop from that key.
-fn Pair.links_around(self, key: Int) -> List<(Int, Int)> {
+fn Ledger.links_around(self, key: Int) -> List<(Int, Int)> {
   @links_of(@chains.first(key) else key, @chains.last(key) else @chains.previous(key) else key)
 }
 
-fn Pair.turn(edit self, links: [(Int, Int)]) {
+fn Ledger.turn(edit self, links: [(Int, Int)]) {
   turned = links.map(((from, to)) => ((to, from), @weights[(from, to)]))
   for (link, weight) in turned { @weights[link] = weight }
 }
 
-fn Pair.reverse_run(edit self, first: Int, last: Int) {
+fn Ledger.reverse_run(edit self, first: Int, last: Int) {
   if (@chains.distance(first, last) else -1) < 0 { return }
   into = @chains.previous(first).map(before => (before, @weights[(before, first)]))
   out = @chains.next(last).map(after => (after, @weights[(last, after)]))
@@ -64,7 +65,7 @@ fn Pair.reverse_run(edit self, first: Int, last: Int) {
 }
 
 // Moves a run next to an anchor, or with none, just takes it out.
-fn Pair.splice(edit self, anchor: Int?, is_after: Bool, first: Int, last: Int) {
+fn Ledger.splice(edit self, anchor: Int?, is_after: Bool, first: Int, last: Int) {
   (before, after) = (@chains.previous(first), @chains.next(last))
   {
     match anchor {
@@ -92,7 +93,7 @@ fn Pair.splice(edit self, anchor: Int?, is_after: Bool, first: Int, last: Int) {
 }
 
 // Makes one change, and returns a key that it was about.
-fn Pair.change(edit self) -> Int {
+fn Ledger.change(edit self) -> Int {
   a = @rng.below(@count)
   b = @key_near(a)
   c = @key_near(b)
@@ -113,7 +114,7 @@ fn Pair.change(edit self) -> Int {
 }
 
 // Follows a key's chain, and compares the weights and sums along the way.
-fn Pair.walk(edit self, key: Int) {
+fn Ledger.walk(edit self, key: Int) {
   links = @links_around(key)
   weights = links.map(link => @weights[link])
   expect links.map(((from, _)) => @chains.weight(from)) == weights.map(weight => some(weight))
@@ -135,7 +136,7 @@ fn Pair.walk(edit self, key: Int) {
   }
 }
 
-fn Pair.walked(self, key: Int, budget: Int) -> Reach<Int>? {
+fn Ledger.walked(self, key: Int, budget: Int) -> Reach<Int>? {
   if @chains.is_loop(key) and @chains.total(key) == 0 { return none }
   var at = key, left = budget.abs()
   while @chains.jump(at, if budget < 0 { -1 } else { 1 }) is some(next) {
@@ -149,18 +150,18 @@ fn Pair.walked(self, key: Int, budget: Int) -> Reach<Int>? {
 
 // Half of the links are made before the container has any weight.
 fn compare(count: Int, changes: Int, changes_per_walk: Int, seed: u32) {
-  var pair = Pair { chains: Chains.new(:track), count, rng: random.new(seed) }
+  var ledger = Ledger { chains: Chains.new(:track), count, rng: random.new(seed) }
   var order = List.filled_by(count, key => key)
-  pair.rng.shuffle(edit order)
+  ledger.rng.shuffle(edit order)
   for key in order[..count / 2] {
-    pair.chains.link(key, (key + 1) % count)
-    pair.weights[(key, (key + 1) % count)] = 0
+    ledger.chains.link(key, (key + 1) % count)
+    ledger.weights[(key, (key + 1) % count)] = 0
   }
 
-  for key in order[count / 2..] { pair.link(key, (key + 1) % count) }
+  for key in order[count / 2..] { ledger.link(key, (key + 1) % count) }
   for done in 0..changes {
-    key = pair.change()
-    if done % changes_per_walk == 0 { pair.walk(key) }
+    key = ledger.change()
+    if done % changes_per_walk == 0 { ledger.walk(key) }
   }
 }
 
