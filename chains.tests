@@ -10,37 +10,65 @@ test "a steady turnover of keys needs no more memory" {
   expect window.size == 3 and window.keys.size == 4 and window.links.key_count() == 4
 }
 
+type Change =
+  | link
+  | link_weighted
+  | set_weight
+  | add_all
+  | cut_after
+  | cut_before
+  | reverse
+  | reverse_run
+  | remove
+  | splice_out
+  | splice_after
+  | splice_before
+
+// Makes a change that's about one or both of these keys, with each weight or anchor in turn.
+fn make_change(edit numbers: Chains<Int>, change: Change, a: Int, b: Int) {
+  match change {
+    :link => numbers.link(a, b)
+    :link_weighted => numbers.link_weighted(a, b, each(-1, 0, 7, max_total_weight))
+    :set_weight => numbers.set_weight(a, each(-1, 0, 7, max_total_weight))
+    :add_all => {
+      // The first link always fits, so a refusal of the second has something to leave out.
+      var other = Chains<Int>.new(:track)
+      other.link(8, 9)
+      other.link_weighted(a, b, each(0, 7, max_total_weight))
+      numbers.add_all(other)
+    }
+    :cut_after => numbers.cut_after(a)
+    :cut_before => numbers.cut_before(a)
+    :reverse => numbers.reverse(a)
+    :reverse_run => numbers.reverse_run(a, b)
+    :remove => numbers.remove(a)
+    :splice_out => numbers.splice_out(a, b)
+    :splice_after => numbers.splice_after(each(0..6), a, b)
+    :splice_before => numbers.splice_before(each(0..6), a, b)
+  }
+}
+
 test "no call panics on a chain, a loop or a new key, and a refused one changes nothing" {
+  // The chain is 2, 0, 1. Keys 3 and 4 are a loop if that's allowed, and key 5 is new.
   var before = Chains<Int>.new(each(Loops.all))
+  weight = each(0, 7)
   for (from, to) in [(0, 1), (2, 0), (3, 4), (4, 3)] {
-    before.link(from, to) catch _ {}
+    before.link_weighted(from, to, weight) catch _ {}
   }
 
   (a, b) = (each(0..6), each(0..6))
   _ = (before.next(a), before.previous(a), before.first(a), before.last(a), before.jump(a, b - 3))
-  _ = (before.position(a), before.length(a), before.is_loop(a), before.chain(a))
+  _ = (before.position(a), before.length(a), before.is_loop(a), before.chain(a), before.all())
   _ = (before.distance(a, b), before.in_same_chain(a, b), before.comes_before(a, b))
+  _ = (before.weight(a), before.total(a), before.between(a, b), before.reach(a, 5 * (b - 3)))
   expect (before.next(a) == b) == (before.previous(b) == a)
   expect before.loops is :track or not before.is_loop(a)
 
-  for change in 0..11 {
-    var after = copy before
-    {
-      match change {
-        0 => after.link(a, b)
-        1 => _ = after.cut_after(a)
-        2 => _ = after.cut_before(a)
-        3 => after.reverse(a)
-        4 => after.reverse_run(a, b)
-        5 => after.remove(a)
-        6 => after.splice_out(a, b)
-        7 | 8 => after.splice_after(if change == 7 { 1 } else { 3 }, a, b)
-        else => after.splice_before(if change == 9 { 0 } else { 5 }, a, b)
-      }
-    } catch _ {
-      expect after.successors() == before.successors()
-      expect after.size == before.size and after.keys.keys() == before.keys.keys()
-    }
+  var after = copy before
+  make_change(edit after, each(Change.all), a, b) catch _ {
+    expect after.successors() == before.successors()
+    expect after.size == before.size and after.keys.keys() == before.keys.keys()
+    expect every key in 0..6 { after.weight(key) == before.weight(key) }
   }
 }
 

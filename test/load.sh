@@ -1,6 +1,6 @@
 #!/bin/sh
-# Runs the load that the package is tuned for. The checksums are the ones that the first, proved
-# version of the package gave.
+# Runs the load that the package is tuned for. The checksums are the ones that its plain version,
+# which is now in tests/plain, gave.
 set -e
 
 stet build bench/load.stet -o tmp/load

@@ -6,10 +6,12 @@ import ./model { Model, Refusal, key_count }
 
 pub type Name = Int where 0 <= it < key_count
 
-// A generated weight is picked from these, so that many are 0, and a few together meet the limit.
+// A step's weight is picked from these, so that many are 0, and a few together meet the limit.
 const weights: List<Int> = [0, 1, 2, 5, -1, limit / 2, limit / 2 - 1, limit, limit + 1]
 
-pub type Pick = Int where 0 <= it < 9
+const pick_count = 9
+
+pub type Pick = Int where 0 <= it < pick_count
 
 pub type Step =
   | link(Name, Name)
@@ -24,13 +26,15 @@ pub type Step =
   | splice_after(Name, Name, Name)
   | splice_before(Name, Name, Name)
 
-// Every step whose keys are among the first `count`.
+// Every step whose keys are among the first `count`, with every weight that it can pick.
 pub fn all_steps(count: Name) -> List<Step> {
   var steps = List<Step>()
   for a in 0..count {
     steps.extend([:cut_after(a), :cut_before(a), :reverse(a), :remove(a)])
+    for pick in 0..pick_count { steps.push(:set_weight(a, pick)) }
     for b in 0..count {
       steps.extend([:link(a, b), :reverse_run(a, b), :splice_out(a, b)])
+      for pick in 0..pick_count { steps.push(:link_weighted(a, b, pick)) }
       for c in 0..count {
         steps.extend([:splice_after(a, b, c), :splice_before(a, b, c)])
       }
