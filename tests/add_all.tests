@@ -1,7 +1,7 @@
 // Worked examples of taking in another container's links, through the package's public names.
 
 import chains { Chains, Link, Loops, Reach }
-import ./helpers { limit, spelled, spelling }
+import ./helpers { limit, refusal_text, spelled, spelling }
 
 // Whether two containers have the same links, with the same weights.
 fn are_alike(a: Chains<Text>, b: Chains<Text>) -> Bool {
@@ -52,6 +52,15 @@ test "loops are closed and taken in where they're tracked" {
   expect chains.is_loop("P") and spelling(chains, "P") == "P 1 Q 4 P"
 }
 
+test "each container keeps its own setting for loops" {
+  var chains = spelled("A 5 B", :refuse), other = spelled("B 7 C", :track)
+  expect chains.add_all(other) == 1
+  expect chains.link("C", "A") fails :closes_loop(_)
+
+  other.link("C", "B")
+  expect other.is_loop("B") and not chains.is_loop("B")
+}
+
 test "links are taken in as the other container's changes left them" {
   var other = spelled("A 5 B 7 C 0 D 3 E"), chains = spelled("A 4 Z")
   other.reverse("A")
@@ -68,6 +77,17 @@ test "one clash refuses every link, and names the link that's in the way" {
   expect chains.add_all(spelled("X 1 A 0 B")) fails :has_weight(d, 5) and d == link("A", "B")
   expect chains.add_all(spelled("X 1 A 5 B 2 C")) fails :has_weight(e, 0) and e == link("B", "C")
   expect are_alike(chains, before)
+}
+
+test "a batch without weights can't be taken in again once one of its links has a weight" {
+  var chains = Chains<Text>.new(), other = spelled("A B, X Y", :refuse)
+  expect chains.add_all(other) == 2
+  chains.set_weight("A", 5)
+  chains.link("A", "B")
+
+  other.link("Y", "Z")
+  expect refusal_text(() => _ = chains.add_all(other)) == "the link from A to B already weighs 5"
+  expect are_alike(chains, spelled("A 5 B, X 0 Y"))
 }
 
 test "a refused loop refuses every link, however many of them it takes to close it" {

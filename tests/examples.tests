@@ -31,6 +31,21 @@ test "a refusal reads as a sentence" {
   expect refusal_text(() => letters.link("b", "a")) == "a link from b to a would close a loop"
 }
 
+test "a refusal quotes a key that isn't a plain word" {
+  var cities = Chains<Text>.new()
+  cities.link("New York", "Oslo")
+  expect refusal_text(() => cities.link("New York", "Rome"))
+    == `key "New York" is already followed by Oslo`
+}
+
+test "a refusal's text cuts a long key short, and the failure holds all of it" {
+  long = "x".repeat(1001)
+  var letters = spelled("{long} B", :refuse)
+  expect refusal_text(() => letters.link("A", "B"))
+    == `key B already follows "` + "x".repeat(1000) + `..."`
+  expect letters.link("A", "B") fails :has_predecessor(link) and link.from == long
+}
+
 test "a repeated link does nothing" {
   var letters = spelled("a b", :refuse)
   letters.link("a", "b")
@@ -64,6 +79,14 @@ test "a key can be a character" {
   letters.link('a', 'b')
   expect letters.chain('b') == Chain { keys: ['a', 'b'], is_loop: false }
   expect refusal_text(() => letters.link('a', 'x')) == "key a is already followed by b"
+}
+
+test "a key can be a list of bytes, even an empty one" {
+  var hashes = Chains<List<u8>>.new()
+  hashes.link([1], [2])
+  hashes.link([], [1])
+  expect hashes.distance([], [2]) == 2
+  expect hashes.link([1], [3]) fails :has_successor(link) and link.from == [1] and link.to == [2]
 }
 
 test "a key knows its chain's ends, and its own place there" {

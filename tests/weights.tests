@@ -1,6 +1,6 @@
 // Worked examples of weights, through the package's public names.
 
-import chains { Chains, Link, Reach, WeightError }
+import chains { Chains, Link, Loops, Reach, WeightError }
 import random
 import ./helpers { limit, spelled, spelling }
 
@@ -70,6 +70,29 @@ test "a splice that leaves every link as it was leaves the weights too" {
   expect after(trip, "A", chains => chains.splice_after("A", "B", "C")) == trip
   expect after(trip, "A", chains => chains.splice_before("C", "B", "B")) == trip
   expect after(round_trip, "A", chains => chains.splice_before("A", "B", "C")) == round_trip
+}
+
+test "moving a key away and back needn't restore the weights" {
+  var chains = spelled("A 5 B 7 C", each(Loops.all))
+  chains.splice_after("A", "C", "C")
+  expect spelling(chains, "A") == "A 0 C 5 B"
+
+  chains.splice_after("B", "C", "C")
+  expect spelling(chains, "A") == "A 5 B 0 C" and chains.total("A") == 5
+}
+
+test "a run can be moved next to an anchor that has no links" {
+  var chains = spelled("A 5 B 7 C 3 D", each(Loops.all))
+  chains.splice_after("X", "B", "C")
+  expect spelling(chains, "A") == "A 8 D" and spelling(chains, "X") == "X 0 B 7 C"
+  expect chains.size == 3
+}
+
+test "a whole loop is opened as it goes into a chain" {
+  var chains = spelled("{round_trip}, P 4 Q")
+  chains.splice_before("Q", "B", "A")
+  expect spelling(chains, "P") == "P 4 B 7 C 2 A 0 Q"
+  expect chains.total("P") == 13 and not chains.is_loop("P")
 }
 
 test "each refusal of a weight can be told from the others" {
@@ -164,6 +187,19 @@ test "a budget that whole laps use up still follows the links that weigh 0" {
   chains = spelled("A 0 B {limit} C 0 A")
   expect chains.reach("A", 9 * limit) == reached("B", 0)
   expect chains.reach("A", -9 * limit) == reached("C", 0)
+}
+
+test "a loop of one can weigh as much as the limit" {
+  var chains = spelled("A 999999999999999999 B 1 A")
+  chains.remove("B")
+  expect spelling(chains, "A") == "A {limit} A"
+  expect chains.reach("A", Int.max_value()) == reached("A", 223_372_036_854_775_807)
+  expect chains.reach("A", Int.min_value()) == reached("A", -223_372_036_854_775_808)
+  expect chains.link_weighted("X", "Y", 1) fails :past_limit(1)
+
+  chains.cut_after("A")
+  chains.link_weighted("X", "Y", limit)
+  expect spelling(chains, "X") == "X {limit} Y"
 }
 
 test "a chain of a million links is measured, and then reversed" {
