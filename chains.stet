@@ -3,6 +3,9 @@
 // It holds links and nothing else, so keys are never declared: one that has no links is a chain of
 // one. Unless it says otherwise, a call takes time in proportion to the logarithm of the length of
 // the chains that it's about.
+//
+// This file has the public calls, with the questions ahead of the changes. Each call's claims are
+// its promises, and chains_terms.stet defines the terms that they use.
 
 pub module
 
@@ -101,6 +104,305 @@ pub fn Chains.new(loops: Loops = :refuse) -> Chains<K> {
 
   Chains { loops, links: Links.new(), keys: Map(), size: 0 }
 }
+
+// ---- Questions about links ----
+
+// The key that directly follows this one, or none at the end of an open chain.
+pub inline fn Chains.next(self, key: K) -> K? {
+  claim never panics
+  claim terminates
+  claim result == @successor(key)
+
+  prove @follow(key, 1) == @successor(key)
+  @key_of(try @links.jump(try @id_of(key), 1))
+}
+
+// The key that this one directly follows, or none at the start of an open chain.
+pub inline fn Chains.previous(self, key: K) -> K? {
+  claim never panics
+  claim terminates
+  claim result == @predecessor(key)
+
+  prove @follow(key, -1) == @predecessor(key)
+  @key_of(try @links.jump(try @id_of(key), -1))
+}
+
+// The key that many links ahead, or behind if `steps` is negative. It's none if the chain ends
+// first. On a loop it goes round as often as it has to.
+pub inline fn Chains.jump(self, key: K, steps: Int) -> K? {
+  claim never panics
+  claim terminates
+  claim result == @follow(key, steps)
+
+  id = @id_of(key) else return if steps == 0 { key } else { none }
+  @key_of(try @links.jump(id, steps))
+}
+
+// How many steps a jump takes to get from one key to the other, or none if they're in different
+// chains. It's negative if `to` comes before `from`. On a loop it's the shortest way forward.
+pub fn Chains.distance(self, from: K, to: K) -> Int? {
+  claim never panics
+  claim terminates
+  claim (result is not none) == @are_connected(from, to)
+  claim if result is some(steps) { @follow(from, steps) == to }
+  claim if result is some(steps) and @is_on_loop(from) {
+    steps >= 0 and every fewer in 0..steps { @follow(from, fewer) != to }
+  }
+
+  claim if not @is_on_loop(from) {
+    every steps: Int {
+      if @follow(from, steps) == to { result == steps }
+    }
+  }
+
+  proof distance_is_a_walk(self, from, to)
+  (start, end) = @spots(from, to) else return if from == to { 0 } else { none }
+  start.distance(end)
+}
+
+pub fn Chains.in_same_chain(self, a: K, b: K) -> Bool {
+  claim never panics
+  claim terminates
+  claim result == @are_connected(a, b)
+
+  @distance(a, b) is not none
+}
+
+// Whether `a` is earlier than `b` in one open chain. A loop has no order.
+pub fn Chains.comes_before(self, a: K, b: K) -> Bool {
+  claim never panics
+  claim terminates
+  claim result == (not @is_on_loop(a) and any steps: Int { steps > 0 and @follow(a, steps) == b })
+
+  proof distance_is_a_walk(self, a, b)
+  (start, end) = @spots(a, b) else return false
+  start.distance(end) is some(steps) and (steps > 0) & (not start.is_loop)
+}
+
+// The key that starts this key's chain, or none on a loop.
+pub inline fn Chains.first(self, key: K) -> K? {
+  claim never panics
+  claim terminates
+  claim (result is none) == @is_on_loop(key)
+  claim if result is some(end) { @are_connected(key, end) and @predecessor(end) is none }
+
+  proof ends_are_known(self, key)
+  id = @id_of(key) else return key
+  @key_of(try @links.end(id, is_last: false))
+}
+
+// The key that ends this key's chain, or none on a loop.
+pub inline fn Chains.last(self, key: K) -> K? {
+  claim never panics
+  claim terminates
+  claim (result is none) == @is_on_loop(key)
+  claim if result is some(end) { @are_connected(key, end) and @successor(end) is none }
+
+  proof ends_are_known(self, key)
+  id = @id_of(key) else return key
+  @key_of(try @links.end(id, is_last: true))
+}
+
+// How many keys come before this one, or none on a loop.
+pub fn Chains.position(self, key: K) -> Int? {
+  claim never panics
+  claim terminates
+  claim (result is none) == @is_on_loop(key)
+  claim if result is some(count) {
+    count >= 0 and @follow(key, -count) is not none and @follow(key, -count - 1) is none
+  }
+
+  spot = @links.spot(@id_of(key) else return 0)
+  proof ends_are_known(self, key)
+  if spot.is_loop { none } else { spot.position }
+}
+
+// The number of keys in this key's chain.
+pub fn Chains.length(self, key: K) -> Int {
+  claim never panics
+  claim terminates
+  claim result >= 1
+  claim if @is_on_loop(key) {
+    @follow(key, result) == key and every fewer in 1..result { @follow(key, fewer) != key }
+  }
+
+  claim every start: K {
+    if @are_connected(key, start) and @predecessor(start) is none {
+      @follow(start, result - 1) is not none and @follow(start, result) is none
+    }
+  }
+
+  proof ends_are_known(self, key)
+  id = @id_of(key) else return 1
+  @links.spot(id).length
+}
+
+// Whether following the links from this key leads back to it.
+pub fn Chains.is_loop(self, key: K) -> Bool {
+  claim never panics
+  claim terminates
+  claim result == @is_on_loop(key)
+
+  @id_of(key) is some(id) and @links.spot(id).is_loop
+}
+
+// ---- Questions about weights ----
+
+// The weight of the link from this key, or none if there's no such link.
+pub fn Chains.weight(self, key: K) -> Int? {
+  claim never panics
+  claim terminates
+  claim result == if @successor(key) is none { none } else { some(@weight_from(key)) }
+
+  id = try @id_of(key)
+  spot = @links.spot(id)
+  proof model.knows_its_seat(@links.seating, id)
+  if spot.is_loop or spot.position < spot.length - 1 { @links.weight(id) } else { none }
+}
+
+// The sum of the weights in this key's chain, or once round its loop.
+pub fn Chains.total(self, key: K) -> Int {
+  claim never panics
+  claim terminates
+  claim if @is_on_loop(key) { result == @weight_along(key, @length(key)) }
+  claim every start: K {
+    if @are_connected(key, start) and @predecessor(start) is none {
+      result == @weight_along(start, @length(key) - 1)
+    }
+  }
+
+  proof total_is_a_walk(self, key)
+
+  id = @id_of(key) else return 0
+  proof links.distance_is_known(@links, id, id)
+  @links.total(@links.spot(id))
+}
+
+// The sum of the weights of the links that `distance` counts, or none if the keys are in different
+// chains. It's negated if `to` comes before `from`, and on a loop it's counted forward.
+pub fn Chains.between(self, from: K, to: K) -> Int? {
+  claim never panics
+  claim terminates
+  claim result
+    == if @distance(from, to) is some(steps) { some(@weight_along(from, steps)) } else { none }
+
+  (start, end) = @spots(from, to) else return if from == to { 0 } else { none }
+  proof links.distance_is_known(@links, start.id, end.id)
+  @links.between(start, end)
+}
+
+// Follows links for as long as what's left of the budget pays for the next, including those that
+// weigh 0. A negative budget goes backward, and leaves 0 or less. It stops at an open chain's end,
+// and goes round a loop as often as it can, so on a loop whose total is 0 it's none. It takes time
+// in proportion to the square of the logarithm of the chain's length, whatever the budget.
+pub fn Chains.reach(self, key: K, budget: Int) -> Reach<K>? {
+  claim never panics
+  claim terminates
+  claim (result is none) == (@is_on_loop(key) and @weight_along(key, @length(key)) == 0)
+  claim if result is some(reach) {
+    any steps: Steps { @spends(key, budget, steps.count, reach) }
+  }
+
+  proof total_is_a_walk(self, key)
+  prove @keys.has(key)
+    or @spends(key, budget, Steps { count: 0 }.count, Reach { key, left: budget })
+
+  id = @id_of(key) else return Reach { key, left: budget }
+  proof links.distance_is_known(@links, id, id)
+  (reached, left) = try @links.reach(@links.spot(id), budget)
+  reach = Reach { key: copy @key_of(reached), left }
+  proof reach_is_a_walk(self, key, budget, reach)
+  reach
+}
+
+// ---- Listings ----
+
+// Lists this key's chain, in time proportional to its length. A loop is listed from this key.
+pub fn Chains.chain(self, key: K) -> Chain<K> {
+  spec keys = result.keys
+  claim never panics except ["deep recursion"]
+  claim terminates
+  claim keys.has(key) and result.is_loop == @is_on_loop(key)
+  claim every at in 1..keys.size { @successor(keys[at - 1]) == keys[at] and keys[at] != keys[0] }
+
+  claim if result.is_loop {
+    keys[0] == key and @successor(keys[keys.size - 1]) == key
+  } else {
+    @predecessor(keys[0]) is none and @successor(keys[keys.size - 1]) is none
+  }
+
+  id = @id_of(key) else return Chain { keys: [key], is_loop: false }
+  chain = @chain_from(id)
+  proof listing_is_a_chain(self, chain, id)
+  chain
+}
+
+// Lists every chain that has a link, in no particular order. A loop may start at any of its keys.
+// It takes time in proportion to the number of links.
+pub fn Chains.all(self) -> List<Chain<K>> {
+  claim never panics except ["deep recursion"]
+  claim terminates
+  claim every chain in result { @is_chain(chain) and @has_link(chain.keys[0]) }
+  claim every key: K {
+    if @has_link(key) {
+      any chain in result { chain.keys.has(key) }
+    }
+  }
+
+  // No chain is listed twice.
+  claim every later in 0..result.size {
+    every earlier in 0..later {
+      not @are_connected(result[earlier].keys[0], result[later].keys[0])
+    }
+  }
+
+  starts = @links.starts()
+  var chains = List<Chain<K>>()
+  chains.reserve_exact(starts.size)
+  for at, id in starts {
+    invariant chains.size == at and every index, chain in chains { @lists(chain, starts[index]) }
+
+    if starts.get(at + 8) is some(later) { @links.prefetch(later) }
+    chains.push(@chain_from(id))
+  }
+
+  proof starts_list_everything(self, starts, chains)
+  chains
+}
+
+// Lists every link, as a plain Map from each key to its successor. It takes as long as `all`.
+pub fn Chains.successors(self) -> Map<K, K> {
+  claim never panics except ["deep recursion"]
+  claim terminates
+  claim every key: K { result.get(key) == @successor(key) }
+  claim result.size == @size
+
+  var successors = Map<K, K>()
+  chains = @all()
+  for _done, chain in chains {
+    invariant every key, next in successors { @successor(key) == next }
+    invariant every listed in chains[.._done] {
+      every key in listed.keys { successors.has(key) or @successor(key) is none }
+    }
+
+    spec before = successors
+    keys = chain.keys
+    prove @is_chain(chain)
+    for at in 1..keys.size {
+      invariant every key: K { successors.has(key) or not before.has(key) }
+      invariant every earlier in 0..at - 1 { successors.has(keys[earlier]) }
+
+      successors[keys[at - 1]] = keys[at]
+    }
+
+    if chain.is_loop { successors[keys[keys.size - 1]] = keys[0] }
+  }
+
+  proof size_counts_the_links(self, successors)
+  successors
+}
+
+// ---- Adding links and weights ----
 
 // Records that `to` directly follows `from`, by a link that weighs 0. Repeating a link does
 // nothing, whatever it weighs. If both keys are already taken, the failure names the link from
@@ -289,6 +591,8 @@ pub fn Chains.add_all(edit self, other: Chains<K>) -> ignorable Int
   @link_each(new, other)
   new.size
 }
+
+// ---- Cutting, reversing and splicing ----
 
 // Removes the link from this key, along with its weight, and returns the key that it led to, if
 // there was one.
@@ -499,293 +803,4 @@ pub fn Chains.splice_before(edit self, anchor: K, first: K, last: K) fails RunEr
   }
 
   @splice(anchor, first, last, is_after: false)
-}
-
-pub inline fn Chains.next(self, key: K) -> K? {
-  claim never panics
-  claim terminates
-  claim result == @successor(key)
-
-  prove @follow(key, 1) == @successor(key)
-  @key_of(try @links.jump(try @id_of(key), 1))
-}
-
-pub inline fn Chains.previous(self, key: K) -> K? {
-  claim never panics
-  claim terminates
-  claim result == @predecessor(key)
-
-  prove @follow(key, -1) == @predecessor(key)
-  @key_of(try @links.jump(try @id_of(key), -1))
-}
-
-// The key that many links ahead, or behind if `steps` is negative. It's none if the chain ends
-// first. On a loop it goes round as often as it has to.
-pub inline fn Chains.jump(self, key: K, steps: Int) -> K? {
-  claim never panics
-  claim terminates
-  claim result == @follow(key, steps)
-
-  id = @id_of(key) else return if steps == 0 { key } else { none }
-  @key_of(try @links.jump(id, steps))
-}
-
-// How many steps a jump takes to get from one key to the other, or none if they're in different
-// chains. It's negative if `to` comes before `from`. On a loop it's the shortest way forward.
-pub fn Chains.distance(self, from: K, to: K) -> Int? {
-  claim never panics
-  claim terminates
-  claim (result is not none) == @are_connected(from, to)
-  claim if result is some(steps) { @follow(from, steps) == to }
-  claim if result is some(steps) and @is_on_loop(from) {
-    steps >= 0 and every fewer in 0..steps { @follow(from, fewer) != to }
-  }
-
-  claim if not @is_on_loop(from) {
-    every steps: Int {
-      if @follow(from, steps) == to { result == steps }
-    }
-  }
-
-  proof distance_is_a_walk(self, from, to)
-  (start, end) = @spots(from, to) else return if from == to { 0 } else { none }
-  start.distance(end)
-}
-
-pub fn Chains.in_same_chain(self, a: K, b: K) -> Bool {
-  claim never panics
-  claim terminates
-  claim result == @are_connected(a, b)
-
-  @distance(a, b) is not none
-}
-
-// Whether `a` is earlier than `b` in one open chain. A loop has no order.
-pub fn Chains.comes_before(self, a: K, b: K) -> Bool {
-  claim never panics
-  claim terminates
-  claim result == (not @is_on_loop(a) and any steps: Int { steps > 0 and @follow(a, steps) == b })
-
-  proof distance_is_a_walk(self, a, b)
-  (start, end) = @spots(a, b) else return false
-  start.distance(end) is some(steps) and (steps > 0) & (not start.is_loop)
-}
-
-// The key that starts this key's chain, or none on a loop.
-pub inline fn Chains.first(self, key: K) -> K? {
-  claim never panics
-  claim terminates
-  claim (result is none) == @is_on_loop(key)
-  claim if result is some(end) { @are_connected(key, end) and @predecessor(end) is none }
-
-  proof ends_are_known(self, key)
-  id = @id_of(key) else return key
-  @key_of(try @links.end(id, is_last: false))
-}
-
-// The key that ends this key's chain, or none on a loop.
-pub inline fn Chains.last(self, key: K) -> K? {
-  claim never panics
-  claim terminates
-  claim (result is none) == @is_on_loop(key)
-  claim if result is some(end) { @are_connected(key, end) and @successor(end) is none }
-
-  proof ends_are_known(self, key)
-  id = @id_of(key) else return key
-  @key_of(try @links.end(id, is_last: true))
-}
-
-// How many keys come before this one, or none on a loop.
-pub fn Chains.position(self, key: K) -> Int? {
-  claim never panics
-  claim terminates
-  claim (result is none) == @is_on_loop(key)
-  claim if result is some(count) {
-    count >= 0 and @follow(key, -count) is not none and @follow(key, -count - 1) is none
-  }
-
-  spot = @links.spot(@id_of(key) else return 0)
-  proof ends_are_known(self, key)
-  if spot.is_loop { none } else { spot.position }
-}
-
-// The number of keys in this key's chain.
-pub fn Chains.length(self, key: K) -> Int {
-  claim never panics
-  claim terminates
-  claim result >= 1
-  claim if @is_on_loop(key) {
-    @follow(key, result) == key and every fewer in 1..result { @follow(key, fewer) != key }
-  }
-
-  claim every start: K {
-    if @are_connected(key, start) and @predecessor(start) is none {
-      @follow(start, result - 1) is not none and @follow(start, result) is none
-    }
-  }
-
-  proof ends_are_known(self, key)
-  id = @id_of(key) else return 1
-  @links.spot(id).length
-}
-
-// Whether following the links from this key leads back to it.
-pub fn Chains.is_loop(self, key: K) -> Bool {
-  claim never panics
-  claim terminates
-  claim result == @is_on_loop(key)
-
-  @id_of(key) is some(id) and @links.spot(id).is_loop
-}
-
-// The weight of the link from this key, or none if there's no such link.
-pub fn Chains.weight(self, key: K) -> Int? {
-  claim never panics
-  claim terminates
-  claim result == if @successor(key) is none { none } else { some(@weight_from(key)) }
-
-  id = try @id_of(key)
-  spot = @links.spot(id)
-  proof model.knows_its_seat(@links.seating, id)
-  if spot.is_loop or spot.position < spot.length - 1 { @links.weight(id) } else { none }
-}
-
-// The sum of the weights in this key's chain, or once round its loop.
-pub fn Chains.total(self, key: K) -> Int {
-  claim never panics
-  claim terminates
-  claim if @is_on_loop(key) { result == @weight_along(key, @length(key)) }
-  claim every start: K {
-    if @are_connected(key, start) and @predecessor(start) is none {
-      result == @weight_along(start, @length(key) - 1)
-    }
-  }
-
-  proof total_is_a_walk(self, key)
-
-  id = @id_of(key) else return 0
-  proof links.distance_is_known(@links, id, id)
-  @links.total(@links.spot(id))
-}
-
-// The sum of the weights of the links that `distance` counts, or none if the keys are in different
-// chains. It's negated if `to` comes before `from`, and on a loop it's counted forward.
-pub fn Chains.between(self, from: K, to: K) -> Int? {
-  claim never panics
-  claim terminates
-  claim result
-    == if @distance(from, to) is some(steps) { some(@weight_along(from, steps)) } else { none }
-
-  (start, end) = @spots(from, to) else return if from == to { 0 } else { none }
-  proof links.distance_is_known(@links, start.id, end.id)
-  @links.between(start, end)
-}
-
-// Follows links for as long as what's left of the budget pays for the next, including those that
-// weigh 0. A negative budget goes backward, and leaves 0 or less. It stops at an open chain's end,
-// and goes round a loop as often as it can, so on a loop whose total is 0 it's none. It takes time
-// in proportion to the square of the logarithm of the chain's length, whatever the budget.
-pub fn Chains.reach(self, key: K, budget: Int) -> Reach<K>? {
-  claim never panics
-  claim terminates
-  claim (result is none) == (@is_on_loop(key) and @weight_along(key, @length(key)) == 0)
-  claim if result is some(reach) {
-    any steps: Steps { @spends(key, budget, steps.count, reach) }
-  }
-
-  proof total_is_a_walk(self, key)
-  prove @keys.has(key)
-    or @spends(key, budget, Steps { count: 0 }.count, Reach { key, left: budget })
-
-  id = @id_of(key) else return Reach { key, left: budget }
-  proof links.distance_is_known(@links, id, id)
-  (reached, left) = try @links.reach(@links.spot(id), budget)
-  reach = Reach { key: copy @key_of(reached), left }
-  proof reach_is_a_walk(self, key, budget, reach)
-  reach
-}
-
-// Lists this key's chain, in time proportional to its length. A loop is listed from this key.
-pub fn Chains.chain(self, key: K) -> Chain<K> {
-  spec keys = result.keys
-  claim never panics except ["deep recursion"]
-  claim terminates
-  claim keys.has(key) and result.is_loop == @is_on_loop(key)
-  claim every at in 1..keys.size { @successor(keys[at - 1]) == keys[at] and keys[at] != keys[0] }
-
-  claim if result.is_loop {
-    keys[0] == key and @successor(keys[keys.size - 1]) == key
-  } else {
-    @predecessor(keys[0]) is none and @successor(keys[keys.size - 1]) is none
-  }
-
-  id = @id_of(key) else return Chain { keys: [key], is_loop: false }
-  chain = @chain_from(id)
-  proof listing_is_a_chain(self, chain, id)
-  chain
-}
-
-// Lists every chain that has a link, in no particular order. A loop may start at any of its keys.
-// It takes time in proportion to the number of links.
-pub fn Chains.all(self) -> List<Chain<K>> {
-  claim never panics except ["deep recursion"]
-  claim terminates
-  claim every chain in result { @is_chain(chain) and @has_link(chain.keys[0]) }
-  claim every key: K {
-    if @has_link(key) {
-      any chain in result { chain.keys.has(key) }
-    }
-  }
-
-  // No chain is listed twice.
-  claim every later in 0..result.size {
-    every earlier in 0..later {
-      not @are_connected(result[earlier].keys[0], result[later].keys[0])
-    }
-  }
-
-  starts = @links.starts()
-  var chains = List<Chain<K>>()
-  chains.reserve_exact(starts.size)
-  for at, id in starts {
-    invariant chains.size == at and every index, chain in chains { @lists(chain, starts[index]) }
-
-    if starts.get(at + 8) is some(later) { @links.prefetch(later) }
-    chains.push(@chain_from(id))
-  }
-
-  proof starts_list_everything(self, starts, chains)
-  chains
-}
-
-// Lists every link, as a plain Map from each key to its successor. It takes as long as `all`.
-pub fn Chains.successors(self) -> Map<K, K> {
-  claim never panics except ["deep recursion"]
-  claim terminates
-  claim every key: K { result.get(key) == @successor(key) }
-  claim result.size == @size
-
-  var successors = Map<K, K>()
-  chains = @all()
-  for _done, chain in chains {
-    invariant every key, next in successors { @successor(key) == next }
-    invariant every listed in chains[.._done] {
-      every key in listed.keys { successors.has(key) or @successor(key) is none }
-    }
-
-    spec before = successors
-    keys = chain.keys
-    prove @is_chain(chain)
-    for at in 1..keys.size {
-      invariant every key: K { successors.has(key) or not before.has(key) }
-      invariant every earlier in 0..at - 1 { successors.has(keys[earlier]) }
-
-      successors[keys[at - 1]] = keys[at]
-    }
-
-    if chain.is_loop { successors[keys[keys.size - 1]] = keys[0] }
-  }
-
-  proof size_counts_the_links(self, successors)
-  successors
 }
