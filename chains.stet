@@ -357,15 +357,7 @@ pub fn Chains.all(self) -> List<Chain<K>> {
   }
 
   starts = @links.starts()
-  var chains = List<Chain<K>>()
-  chains.reserve_exact(starts.size)
-  for at, id in starts {
-    invariant chains.size == at and every index, chain in chains { @lists(chain, starts[index]) }
-
-    if starts.get(at + 8) is some(later) { @links.prefetch(later) }
-    chains.push(@chain_from(id))
-  }
-
+  chains = @chains_from(starts)
   proof starts_list_everything(self, starts, chains)
   chains
 }
@@ -377,27 +369,7 @@ pub fn Chains.successors(self) -> Map<K, K> {
   claim every key: K { result.get(key) == @successor(key) }
   claim result.size == @size
 
-  var successors = Map<K, K>()
-  chains = @all()
-  for _done, chain in chains {
-    invariant every key, next in successors { @successor(key) == next }
-    invariant every listed in chains[.._done] {
-      every key in listed.keys { successors.has(key) or @successor(key) is none }
-    }
-
-    spec before = successors
-    keys = chain.keys
-    prove @is_chain(chain)
-    for at in 1..keys.size {
-      invariant every key: K { successors.has(key) or not before.has(key) }
-      invariant every earlier in 0..at - 1 { successors.has(keys[earlier]) }
-
-      successors[keys[at - 1]] = keys[at]
-    }
-
-    if chain.is_loop { successors[keys[keys.size - 1]] = keys[0] }
-  }
-
+  successors = @links_in(@all())
   proof size_counts_the_links(self, successors)
   successors
 }
@@ -580,13 +552,7 @@ pub fn Chains.add_all(edit self, other: Chains<K>) -> ignorable Int
   new = @new_links(other)
   if @loops is :refuse { @check_loops(new, proof_only(other)) }
   proof new_links_add_up(was, other, new)
-  var weight = 0
-  for at in 0..new.size {
-    invariant weight == new.keys()[..at].sum(from => other.weight_from(from))
-
-    weight += other.link_weight(new.key_at(at))
-  }
-
+  weight = other.weight_of_links(new)
   if @weight_refusal(weight, replaced: 0) is some(refusal) { fail refusal }
   @link_each(new, other)
   new.size

@@ -96,6 +96,25 @@ fn Chains.check_loops(self, new: Map<K, K>, other: ProofOnly<Chains<K>>) fails L
   proof every_loop_has_new_link(self, other)
 }
 
+// What these links weigh together. This container has all of them.
+inline fn Chains.weight_of_links(self, chosen: Map<K, K>) -> Int {
+  spec sources = chosen.keys()
+  proved require every from, _ in chosen { @successor(from) is not none }
+  proved require every key: K { @weight_from(key) >= 0 }
+  proved require sources.sum(from => @weight_from(from)) <= max_total_weight
+  claim never panics
+  claim result == sources.sum(from => @weight_from(from))
+
+  var weight = 0
+  for at in 0..chosen.size {
+    invariant weight == sources[..at].sum(from => @weight_from(from))
+
+    weight += @link_weight(chosen.key_at(at))
+  }
+
+  weight
+}
+
 // Makes links that have been checked, with the weights that they have in the other container.
 fn Chains.link_each(edit self, new: Map<K, K>, other: Chains<K>) {
   spec was = old self

@@ -126,6 +126,55 @@ inline fn Chains.chain_from(self, id: Id) -> Chain<K> {
   Chain { keys: @links.map_chain(spot, member => copy @key_of(member)), is_loop: spot.is_loop }
 }
 
+inline fn Chains.chains_from(self, starts: [Id]) -> List<Chain<K>> {
+  proved require every id in starts { id < @keys.size }
+  claim never panics except ["deep recursion"]
+  claim result.size == starts.size and every index, chain in result { @lists(chain, starts[index]) }
+
+  var chains = List<Chain<K>>()
+  chains.reserve_exact(starts.size)
+  for at, id in starts {
+    invariant chains.size == at and every index, chain in chains { @lists(chain, starts[index]) }
+
+    if starts.get(at + 8) is some(later) { @links.prefetch(later) }
+    chains.push(@chain_from(id))
+  }
+
+  chains
+}
+
+// The links along these chains.
+inline fn Chains.links_in(self, chains: [Chain<K>]) -> Map<K, K> {
+  proved require every chain in chains { @is_chain(chain) }
+  claim never panics
+  claim every key, next in result { @successor(key) == next }
+  claim every chain in chains {
+    every key in chain.keys { result.has(key) or @successor(key) is none }
+  }
+
+  var successors = Map<K, K>()
+  for _done, chain in chains {
+    invariant every key, next in successors { @successor(key) == next }
+    invariant every listed in chains[.._done] {
+      every key in listed.keys { successors.has(key) or @successor(key) is none }
+    }
+
+    spec before = successors
+    keys = chain.keys
+    prove @is_chain(chain)
+    for at in 1..keys.size {
+      invariant every key: K { successors.has(key) or not before.has(key) }
+      invariant every earlier in 0..at - 1 { successors.has(keys[earlier]) }
+
+      successors[keys[at - 1]] = keys[at]
+    }
+
+    if chain.is_loop { successors[keys[keys.size - 1]] = keys[0] }
+  }
+
+  successors
+}
+
 // ---- Linking and weighing ----
 
 // Returns false, and changes nothing, if the link is there already or has to be refused.
