@@ -393,11 +393,15 @@ pub fn Chains.link(edit self, from: K, to: K) fails LinkError<K> {
   claim if fails :has_predecessor(link) { link.to == to and was.successor(link.from) == to }
   claim if fails :has_predecessor(_) { was.successor(from) is none }
   claim if fails :closes_loop(link) { is_free and link.from == from and link.to == to }
+
+  // A refusal changes nothing. Other calls say so by `identical`, but this one may have grown the
+  // hash table of keys. `is_unchanged` covers everything else, in terms of private fields, so the
+  // second claim gives callers the same fact about links without their having to look inside.
+  claim if fails { @is_unchanged(was) }
   claim if fails {
     @size == was.size and every key: K { @successor(key) == was.successor(key) }
   }
 
-  claim if fails { @is_unchanged(was) }
   claim if succeeds {
     every key: K {
       @successor(key) == if key == from { some(to) } else { was.successor(key) }
