@@ -300,11 +300,9 @@ fn Chains.cut(edit self, key: K, is_after: Bool) -> K? {
   neighbor_id = try @links.jump(id, if is_after { 1 } else { -1 })
   neighbor: K = copy @key_of(neighbor_id)
   @links.cut(id, is_after)
-  from = if is_after { id } else { neighbor_id }
-  proof links.weight_is_bounded(@links, from)
-  @links.set_weight(from, 0)
+  spec from = if is_after { id } else { neighbor_id }
   prove @links.seating.has_cut(was.links.seating, from)
-  proof links.links_keep_their_weights(was.links, @links)
+  proof links.weight_is_bounded(was.links, from)
   forget_unlinked(edit @keys, edit @links)
   @size = @links.size
   neighbor

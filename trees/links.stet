@@ -428,15 +428,15 @@ fn Links.link_as_trees(edit self, from: Id, to: Id, may_close: Bool) -> Bool {
   true
 }
 
-// Removes the link before or after a key, which has to have one there. Its weight is left on the
-// key that it came from, for the caller to drop.
+// Removes the link before or after a key, which has to have one there, along with its weight.
 pub fn Links.cut(edit self, id: Id, is_after: Bool) {
   spec was = old self
   spec from = if is_after { some(id) } else { was.seating.previous(id) }
-  proved require @is_valid() and id < @key_count()
+  proved require @is_valid() and id < @key_count() and @weighs_only_links()
   proved require (if is_after { @seating.next(id) } else { @seating.previous(id) }) is not none
   claim never panics except [out_of_room, "deep recursion"]
   claim @follows(was, may_close: false) and from is some(key) and @seating.has_cut(was.seating, key)
+  claim @weighs_only_links() and from is some(key) and @has_set(was, key, 0)
 
   proof model.knows_its_seat(@seating, id)
 
@@ -444,8 +444,11 @@ pub fn Links.cut(edit self, id: Id, is_after: Bool) {
   (front, back) = @split(@open(spot), spot.position + Int(is_after))
   if spot.is_loop {
     // The link that closed the loop now lies in the middle of the chain.
-    @store(@join(back, front), is_loop: false)
+    opened = @join(back, front)
+    @drop_last_weight(opened)
+    @store(opened, is_loop: false)
   } else {
+    @drop_last_weight(front)
     @store(front, is_loop: false)
     @store(back, is_loop: false)
   }
@@ -456,6 +459,7 @@ pub fn Links.cut(edit self, id: Id, is_after: Bool) {
   }
 
   @add_links(-1)
+  proof links_keep_their_weights(was, self)
 }
 
 // Turns every link of this key's chain around.

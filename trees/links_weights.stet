@@ -229,6 +229,20 @@ fn Links.set_last_weight(edit self, tree: Tree, weight: Int) {
   proof last_weight_is_put(was, self, tree, weight)
 }
 
+// The key at the back of this tree is about to end an open chain, so it has to carry 0.
+inline fn Links.drop_last_weight(edit self, tree: Tree) {
+  spec was = old self
+  spec keys = was.nodes.keys(tree)
+  proved require @is_consistent() and @holds(tree) and keys.size > 0 and places.are_distinct(keys)
+  claim never panics
+  claim @is_consistent() and @holds(tree) and @keeps_trees(was, (tree, tree), (tree, tree))
+  claim identical(@nodes, was.nodes)
+  claim @has_set(was, keys[keys.size - 1], 0)
+
+  proof weight_is_bounded(self, keys[keys.size - 1])
+  if @is_weighted() { @set_last_weight(tree, 0) }
+}
+
 // Where a run meets the rest of its chain. If it's a whole loop, `before` is its own last key.
 pub data Gap { before: Id?, last: Id, after: Id? }
 
