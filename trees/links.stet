@@ -175,6 +175,7 @@ pub inline fn Links.remove_unlinked(edit self) -> Id? {
     place_is_known(was, id)
     place_is_known(was, last)
     weight_is_bounded(was, id)
+    weight_is_bounded(was, last)
     chain_is_weighed(was, id)
     prove was.weight_of(id) == 0 and was.weights.of(id) == 0
   }
@@ -186,12 +187,7 @@ pub inline fn Links.remove_unlinked(edit self) -> Id? {
     @places[id] = @places[last]
   }
 
-  if @is_weighted() and id != last {
-    @weights.put(id, @weights.of(last))
-    @weights.put(last, 0)
-    @carried = proof_only(@carried.with_item_at(id, @carried[last]).with_item_at(last, 0))
-  }
-
+  @renumber_weight(last, id)
   spec swapped = @places
   _ = @places.pop()
   @seating = proof_only(@seating.without_key(id))

@@ -213,6 +213,20 @@ inline fn Links.put_weight(edit self, id: Id, weight: Int) {
   @carried = proof_only(@carried.with_item_at(id, weight))
 }
 
+// Moves a key's weight to its new id, which has none. Its mark moves with it, in `Nodes.rename`.
+inline fn Links.renumber_weight(edit self, from: Id, to: Id) {
+  spec was = old self
+  proved require @adds_up() and @weight_of(to) == 0 and (@is_weighted() or @weight_of(from) == 0)
+  claim never panics
+  claim @adds_up() and @has_renumbered_weights(was, to, from)
+
+  if @is_weighted() and from != to {
+    @weights.put(to, @weights.of(from))
+    @weights.put(from, 0)
+    @carried = proof_only(@carried.with_item_at(to, @carried[from]).with_item_at(from, 0))
+  }
+}
+
 // Changes the weight at the back of a tree.
 fn Links.set_last_weight(edit self, tree: Tree, weight: Int) {
   spec was = old self
