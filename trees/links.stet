@@ -780,9 +780,7 @@ fn Links.open(edit self, spot: Spot) -> Tree {
     @mark_leaf(tree)
     prove @nodes.keeps_root(unmarked.nodes, tree)
   } else {
-    proof if not spot.is_in_row() {
-      stays_weighed(was, self, was.home(spot.id), was.seating.chain(spot.id))
-    }
+    proof if not spot.is_in_row() { stays_measured(was, self, was.seating.chain(spot.id)) }
   }
 
   proof chain_is_opened(was, self, spot.id, tree)
@@ -917,7 +915,7 @@ fn Links.join(edit self, front: Tree, back: Tree) -> Tree {
   if @is_weighted() and not front.is_empty() and not back.is_empty() { @align(front, back) }
   spec aligned = self
   whole = @nodes.join(front, back, edit @places)
-  proof stays_weighed(aligned, self, was.home(0), keys)
+  proof stays_measured(aligned, self, keys)
   proof only_trees_change(aligned, self, (front, back), (whole, whole))
   whole
 }

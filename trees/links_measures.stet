@@ -267,10 +267,16 @@ proof fn tree_is_weighed(links: Links, tree: Tree) {
   if keys.last() is some(last) { weight_is_bounded(links, last) }
 }
 
-proof fn stays_weighed(was: Links, now: Links, home: Home, keys: [Id]) {
+proof fn stays_measured(was: Links, now: Links, keys: [Id]) {
   require now.keeps_weights_of(was, keys)
   claim not was.measures(keys) or now.measures(keys)
+}
+
+proof fn stays_weighed(was: Links, now: Links, home: Home, keys: [Id]) {
+  require now.keeps_weights_of(was, keys)
   claim not was.weighs(home, keys) or now.weighs(home, keys)
+
+  stays_measured(was, now, keys)
 }
 
 // What's true of the weights stays true, if none has changed and the marks of trees haven't.
@@ -367,7 +373,7 @@ proof fn one_tree_is_reweighed(was: Links, now: Links, tree: Tree) {
     }
   } by {
     nodes.trees_share_no_key(was.nodes, was.places, other, tree)
-    stays_weighed(was, now, was.home(0), was.nodes.keys(other))
+    stays_measured(was, now, was.nodes.keys(other))
   }
 }
 
