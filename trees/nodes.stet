@@ -764,24 +764,45 @@ internal fn Nodes.id_at(self, tree: Tree, position: Int) -> Id {
   claim never panics
   claim result == @keys(tree)[position]
 
+  @descend(tree, position, tracks_frame: false).0
+}
+
+// Walks down to the key at a position. With `tracks_frame`, it also returns the frame that converts
+// that key's stored mark. It's `inline` so that a walk which needs no mark pays nothing for that.
+inline fn Nodes.descend(self, tree: Tree, position: Int, tracks_frame: Bool) -> (Id, Frame) {
+  proved require @is_wired() and @is_root(tree) and 0 <= position < @keys(tree).size
+  proved require not tracks_frame or (@has_marks() and @is_marked())
+  claim never panics
+  claim result.0 == @keys(tree)[position]
+  claim if tracks_frame {
+    result.1.convert(@marks.in_leaf(result.0)) == @mark(result.0)
+  }
+
   proof is_in_range(self, tree)
   var at = tree, coordinate = @start(tree) +% u32(position)
+  var frame = if tracks_frame { @marks.frame(tree.node()) } else { Frame {} }
   for _depth in 0..@height(tree) {
     invariant @is_live(at) and @height_of(at) == @height_of(tree) - _depth
     invariant @keys(at).get(coordinate -% @start_of(at)) == @keys(tree)[position]
+    invariant not tracks_frame or frame == @true_frame(at)
 
     proof is_in_range(self, at)
     spec (parent, inside) = (at, coordinate -% @start_of(at))
     slot = @slot_at(at, coordinate -% @start(at))
     proof slot_is_indexed(self, at, slot)
+    prove not tracks_frame or @marks_node(at)
     at = @child(at, slot)
     coordinate -%= @views[at.code].shift
+    if tracks_frame { frame = frame.after(@marks.frame(at.node())) }
     prove coordinate -% @start_of(at) == inside - @offset(parent, @index_of(parent, slot))
   }
 
   proof is_in_range(self, at)
   prove @key_at(at, coordinate -% @start_of(at)) == @keys(tree)[position]
-  @id(at, coordinate)
+  prove not tracks_frame or @marks_node(at)
+  id = @id(at, coordinate)
+  prove id == @keys(tree)[position] and @keys(at).has(id)
+  (id, frame)
 }
 
 // Starts fetching the ids around a place, while the walk up its tree finds which way they run.

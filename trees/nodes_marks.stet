@@ -27,28 +27,7 @@ internal fn Nodes.mark_at(self, tree: Tree, position: Int) -> Int {
   claim never panics
   claim result == @mark(@keys(tree)[position])
 
-  proof is_in_range(self, tree)
-  var at = tree, coordinate = @start(tree) +% u32(position), frame = @marks.frame(tree.node())
-  for _depth in 0..@height(tree) {
-    invariant @is_live(at) and @height_of(at) == @height_of(tree) - _depth
-    invariant @keys(at).get(coordinate -% @start_of(at)) == @keys(tree)[position]
-    invariant frame == @true_frame(at)
-
-    proof is_in_range(self, at)
-    spec (parent, inside) = (at, coordinate -% @start_of(at))
-    slot = @slot_at(at, coordinate -% @start(at))
-    proof slot_is_indexed(self, at, slot)
-    prove @marks_node(at)
-    at = @child(at, slot)
-    coordinate -%= @views[at.code].shift
-    frame = frame.after(@marks.frame(at.node()))
-    prove coordinate -% @start_of(at) == inside - @offset(parent, @index_of(parent, slot))
-  }
-
-  proof is_in_range(self, at)
-  prove @key_at(at, coordinate -% @start_of(at)) == @keys(tree)[position] and @marks_node(at)
-  id = @id(at, coordinate)
-  prove id == @keys(tree)[position] and @keys(at).has(id)
+  (id, frame) = @descend(tree, position, tracks_frame: true)
   frame.convert(@marks.in_leaf(id))
 }
 
