@@ -1,6 +1,6 @@
 // Links between numbered keys. No link is stored: each chain is a sequence, in a row if it's short
 // and a B-tree if not, and a key's successor is whatever comes next there. A loop is a sequence
-// that's marked as closed, so that its first key follows its last.
+// that's closed, so that its first key follows its last.
 //
 // A change leaves each key that has lost its last link for `remove_unlinked`. The questions are
 // only for keys that have a link.

@@ -26,8 +26,8 @@ pub type Tree { code: u32 }
 pub const empty = Tree { code: 0 }
 
 // A root's parent is one of these, which have no views.
-const open_mark = Tree { code: 0xffff_fffc }
-const loop_mark = Tree { code: 0xffff_fffe }
+const open_parent = Tree { code: 0xffff_fffc }
+const loop_parent = Tree { code: 0xffff_fffe }
 
 // A place has 31 bits for its leaf's view.
 const max_nodes = 1 << 30
@@ -344,7 +344,7 @@ internal fn Nodes.make_root(edit self, tree: Tree, is_loop: Bool) {
   hang(
     edit @views,
     tree,
-    if is_loop { loop_mark } else { open_mark },
+    if is_loop { loop_parent } else { open_parent },
     shift: u32(0) -% @start(tree),
   )
   proof {
@@ -754,7 +754,7 @@ internal inline fn Nodes.locate(self, place: Place) -> Location {
     root: root.within(at),
     leaf: leaf.within(at),
     position: at.forward(coordinate),
-    is_loop: at.code >= loop_mark.code,
+    is_loop: at.code >= loop_parent.code,
   }
 }
 

@@ -62,7 +62,7 @@ internal spec fn Nodes.is_tree(self, tree: Tree) -> Bool { @is_root(tree) and @k
 internal spec fn Nodes.is_chain(self, tree: Tree, is_loop: Bool) -> Bool {
   @is_root(tree)
     and tree.reversed().code < @views.size
-    and @hangs_from(tree, if is_loop { loop_mark } else { open_mark })
+    and @hangs_from(tree, if is_loop { loop_parent } else { open_parent })
     and @is_balanced(tree)
     and @start_above(tree) == 0
 }

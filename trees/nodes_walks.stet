@@ -22,7 +22,7 @@ internal spec fn Nodes.walk_from(self, place: Place) -> Location? {
     root: node.within(parent),
     leaf: leaf.within(parent),
     position: parent.forward(coordinate),
-    is_loop: parent.code >= loop_mark.code,
+    is_loop: parent.code >= loop_parent.code,
   }
 }
 
@@ -180,13 +180,16 @@ internal proof fn key_is_found<width>(
 
   walk_passes(nodes, places, root, position)
   place = places[keys[position]]
-  mark = if is_loop { loop_mark } else { open_mark }
+  parent = if is_loop { loop_parent } else { open_parent }
   if nodes.leads_to(place, root, position) {
     prove nodes.climb(root, root, nodes.coordinate(root, position))
-      == Step { node: root, parent: mark, coordinate: u32(position) }
+      == Step { node: root, parent, coordinate: u32(position) }
   } else {
     other = root.reversed()
-    prove nodes.climb(other, other, nodes.coordinate(other, keys.size - 1 - position))
-      == Step { node: other, parent: mark.reversed(), coordinate: u32.max_value() - u32(position) }
+    prove nodes.climb(other, other, nodes.coordinate(other, keys.size - 1 - position)) == Step {
+      node: other,
+      parent: parent.reversed(),
+      coordinate: u32.max_value() - u32(position),
+    }
   }
 }

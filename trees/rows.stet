@@ -21,10 +21,11 @@ pub type Rows {
   cells: List<Id>,
   // The first free block of each kind, or 0. Its first two cells hold where the next one is.
   free: [Int; kinds],
-  // The kind of each line's blocks. A free block's first cell is marked with the block before it in
-  // its list, or with `first_free`. The other marks are 0.
+  // The kind of each line's blocks.
   line_kinds: ProofOnly<List<Int>>,
-  marks: ProofOnly<List<Int>>,
+  // At a free block's first cell, this has the block before it in its list, or `first_free`. At any
+  // other cell it has 0.
+  previous_free: ProofOnly<List<Int>>,
 }
 
 // A new order for a row.
@@ -54,7 +55,7 @@ pub fn Rows.new() -> Rows {
     cells: List.filled(max_length, Id(0)),
     free: [0; kinds],
     line_kinds: proof_only([0]),
-    marks: proof_only(range_list(0, max_length).map(_ => 0)),
+    previous_free: proof_only(range_list(0, max_length).map(_ => 0)),
   }
 }
 
@@ -279,7 +280,7 @@ inline fn Rows.take_block(edit self, kind: Int) -> Int {
   prove @is_block(start, kind) and @is_listed(start)
   @free[kind] = Int(@cells[start]) | (Int(@cells[start + 1]) << 32)
   prove @free[kind] == stocked.next_free(start)
-  @marks = proof_only(@with_mark(@free[kind], first_free).with_item_at(start, 0))
+  @previous_free = proof_only(@with_previous_free(@free[kind], first_free).with_item_at(start, 0))
   prove every other in 0..@cells.size { @is_listed(other) } by { prove stocked.is_listed(other) }
   start
 }
@@ -292,11 +293,12 @@ inline fn Rows.free_block(edit self, kind: Int, start: Int) {
 
   @cells[start] = u32.wrap(@free[kind])
   @cells[start + 1] = u32(@free[kind] >> 32)
-  @marks = proof_only(@with_mark(@free[kind], start).with_item_at(start, first_free))
+  @previous_free =
+    proof_only(@with_previous_free(@free[kind], start).with_item_at(start, first_free))
   @free[kind] = start
   proof {
     prove every other in 0..@cells.size { @is_listed(other) } by {
-      if was.marks[other] != 0 {
+      if was.previous_free[other] != 0 {
         blocks_are_apart(was, start, kind, other, was.kind_at(other))
       }
     }
@@ -314,10 +316,10 @@ fn Rows.add_line(edit self, kind: Int) {
   if line == max_cells { out_of_room() }
   @cells.grow_by(max_length, 0)
   @line_kinds = proof_only(@line_kinds + [kind])
-  @marks = proof_only(@marks + range_list(0, max_length).map(_ => 0))
+  @previous_free = proof_only(@previous_free + range_list(0, max_length).map(_ => 0))
 
   for block in reverse 0..(max_length >> kind) {
-    invariant every start in line..line + (block << kind) { @marks[start] == 0 }
+    invariant every start in line..line + (block << kind) { @previous_free[start] == 0 }
 
     @free_block(kind, line + (block << kind))
   }

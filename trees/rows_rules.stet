@@ -45,7 +45,7 @@ spec fn Rows.is_block(self, start: Int, kind: Int) -> Bool {
 }
 
 spec fn Rows.is_taken(self, start: Int, kind: Int) -> Bool {
-  @is_block(start, kind) and @marks.get(start) == 0
+  @is_block(start, kind) and @previous_free.get(start) == 0
 }
 
 spec fn Rows.next_free(self, start: Int) -> Int {
@@ -54,21 +54,27 @@ spec fn Rows.next_free(self, start: Int) -> Int {
   Int(@cells[start]) + Int(@cells[start + 1]) * (1 << 32)
 }
 
-// Whether a free list ends here, or goes on to a block that has this mark.
-spec fn Rows.goes_on_to(self, next: Int, kind: Int, mark: Int) -> Bool {
-  next == 0 or (@is_block(next, kind) and @marks.get(next) == mark)
+// Whether a free list ends here, or goes on to a block that comes after `previous`.
+spec fn Rows.goes_on_to(self, next: Int, kind: Int, previous: Int) -> Bool {
+  next == 0 or (@is_block(next, kind) and @previous_free.get(next) == previous)
 }
 
-spec fn Rows.with_mark(self, start: Int, mark: Int) -> [Int] {
-  if 0 < start < @marks.size { @marks.with_item_at(start, mark) } else { @marks }
+spec fn Rows.with_previous_free(self, start: Int, previous: Int) -> [Int] {
+  if 0 < start < @previous_free.size {
+    @previous_free.with_item_at(start, previous)
+  } else {
+    @previous_free
+  }
 }
 
-// Whether a cell, if it's marked as free, starts a block that names the next in its list.
+// Whether a cell, if `previous_free` says that it's free, starts a block that names the next in its
+// list.
 spec fn Rows.is_listed(self, start: Int) -> Bool {
   opaque
 
   kind = @kind_at(start)
-  @marks.get(start) == 0 or (@is_block(start, kind) and @goes_on_to(@next_free(start), kind, start))
+  @previous_free.get(start) == 0
+    or (@is_block(start, kind) and @goes_on_to(@next_free(start), kind, start))
 }
 
 pub spec fn Rows.is_sound(self) -> Bool {
@@ -76,7 +82,7 @@ pub spec fn Rows.is_sound(self) -> Bool {
 
   max_length <= @cells.size <= max_cells
     and @cells.size == max_length * @line_kinds.size
-    and @marks.size == @cells.size
+    and @previous_free.size == @cells.size
     and (every kind in 1..kinds { @goes_on_to(@free[kind], kind, first_free) })
     and every start in 0..@cells.size { @is_listed(start) }
 }
@@ -131,7 +137,9 @@ pub spec fn Rows.keeps_rows(self, was: Rows, a: Place, b: Place) -> Bool {
 
 spec fn Rows.keeps_blocks(self, was: Rows, start: Int) -> Bool {
   @cells.size == was.cells.size
-    and (every other, mark in was.marks { mark != 0 or other == start or @marks.get(other) == 0 })
+    and (every other, previous in was.previous_free {
+      previous != 0 or other == start or @previous_free.get(other) == 0
+    })
     and every row: Place {
       if was.has(row) and row.start() != start { @keeps_row(was, row) }
     }
@@ -177,12 +185,12 @@ spec fn Rows.only_wrote(self, was: Rows, start: Int, size: Int) -> Bool {
 
 proof fn only_row_is_written(was: Rows, now: Rows, row: Place) {
   require was.is_sound() and was.has(row) and now.only_wrote(was, row.start(), row.length())
-  require now.marks == was.marks and now.free == was.free
+  require now.previous_free == was.previous_free and now.free == was.free
   claim now.is_sound() and now.keeps_rows(was, row, row)
 
   kind = kind_for(row.length(), row.is_loop())
   prove every other in 0..now.cells.size { now.is_listed(other) } by {
-    if was.marks[other] != 0 {
+    if was.previous_free[other] != 0 {
       blocks_are_apart(was, row.start(), kind, other, was.kind_at(other))
     }
   }
