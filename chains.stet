@@ -664,8 +664,8 @@ pub fn Chains.reverse_run(edit self, first: K, last: K) fails RunError {
 
   if @run_of(first, last) is some(run) {
     @links.reverse_run(run)
-    proof run_has_turned(was, self, first, last, run)
-    proof run_has_its_weights(was, self, first, last, run)
+    proof reversed_run_has_its_links(was, self, first, last, run)
+    proof reversed_run_has_its_weights(was, self, first, last, run)
   }
 }
 

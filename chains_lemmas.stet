@@ -429,7 +429,7 @@ proof fn anchor_is_judged<K: Key + Copy + Owned>(
   distance_is_kept(was, keys, added, first, last)
 }
 
-proof fn run_has_turned<K: Key + Copy + Owned>(
+proof fn reversed_run_has_its_links<K: Key + Copy + Owned>(
   was: Chains<K>,
   now: Chains<K>,
   first: K,

@@ -245,7 +245,7 @@ pub spec fn Chains.names_weight(self, other: Chains<K>, link: Link<K>, weight: I
     and weight != other.weight_from(link.from)
 }
 
-// Whether this has each of the other container's links, with the same weight.
+// Whether this has each of the other container's links, with the same weight. It may have more.
 pub spec fn Chains.has_links_of(self, other: Chains<K>) -> Bool {
   every key: K {
     other.successor(key) is none

@@ -105,7 +105,7 @@ proof fn reach_is_a_walk<K: Key + Copy + Owned>(
   claim any steps: Steps { chains.spends(key, budget, steps.count, reach) }
 }
 
-proof fn run_has_its_weights<K: Key + Copy + Owned>(
+proof fn reversed_run_has_its_weights<K: Key + Copy + Owned>(
   was: Chains<K>,
   now: Chains<K>,
   first: K,

@@ -361,7 +361,7 @@ pub inline fn Links.link(edit self, from: Id, to: Id, may_close: Bool) -> Bool {
     == (was.seating.are_free(from, to) and (may_close or not was.seating.are_together(from, to)))
   claim result or (identical(self, was) and @is_whole())
   claim if result {
-    @is_valid() and @follows(was, may_close) and @seating.has_linked(was.seating, from, to)
+    @is_valid() and @is_settled_after(was, may_close) and @seating.has_linked(was.seating, from, to)
   }
 
   proof {
@@ -389,7 +389,7 @@ fn Links.link_as_trees(edit self, from: Id, to: Id, may_close: Bool) -> Bool {
     == (was.seating.are_free(from, to) and (may_close or not was.seating.are_together(from, to)))
   claim result or (identical(self, was) and @is_whole())
   claim if result {
-    @is_valid() and @follows(was, may_close) and @seating.has_linked(was.seating, from, to)
+    @is_valid() and @is_settled_after(was, may_close) and @seating.has_linked(was.seating, from, to)
   }
 
   (front, back) = (@spot(from), @spot(to))
@@ -431,7 +431,9 @@ pub fn Links.cut(edit self, id: Id, is_after: Bool) {
   proved require @is_valid() and id < @key_count() and @weighs_only_links()
   proved require (if is_after { @seating.next(id) } else { @seating.previous(id) }) is not none
   claim never panics except [out_of_room, "deep recursion"]
-  claim @follows(was, may_close: false) and from is some(key) and @seating.has_cut(was.seating, key)
+  claim @is_settled_after(was, may_close: false)
+    and from is some(key)
+    and @seating.has_cut(was.seating, key)
   claim @weighs_only_links() and from is some(key) and @has_set(was, key, 0)
 
   proof model.knows_its_seat(@seating, id)
@@ -463,7 +465,9 @@ pub fn Links.reverse(edit self, id: Id) {
   spec was = old self
   proved require @is_valid() and id < @key_count() and @weighs_only_links()
   claim never panics except [out_of_room]
-  claim @is_valid() and @follows(was, may_close: false) and @seating.has_reversed(was.seating, id)
+  claim @is_valid()
+    and @is_settled_after(was, may_close: false)
+    and @seating.has_reversed(was.seating, id)
   claim @size == was.size and @total_weight == was.total_weight
   claim @weighs_only_links() and @has_weighed_reversal(was, id)
 
@@ -486,7 +490,7 @@ pub fn Links.reverse_run(edit self, run: Run) {
   spec first = run.start.id
   proved require @is_valid() and @has_run(run) and @weighs_only_links()
   claim never panics except [out_of_room, "deep recursion"]
-  claim @is_valid() and @follows(was, may_close: false) and @size == was.size
+  claim @is_valid() and @is_settled_after(was, may_close: false) and @size == was.size
   claim @seating.has_reversed_run(was.seating, first, was.last_of(run), run.length)
   claim @weighs_only_links() and @has_weighed_run(was, first, was.last_of(run), run.length)
   claim @total_weight == was.total_weight
@@ -513,7 +517,7 @@ pub fn Links.reverse_run(edit self, run: Run) {
 
   @store(@turn_stretch(@open(run.start), low, high, run.wraps()), run.start.is_loop)
   prove @seating == was.seating.rearranged(first, :reversal(low, high, run.wraps()))
-  proof run_is_turned(was, self, run)
+  proof stretch_weighs_as_run(was, self, run)
 
   // The weights have followed the links, so none is left on a key that ends the chain.
   proof run_is_weighed(was, self, first, was.last_of(run), run.length)
@@ -528,7 +532,7 @@ inline fn Links.turn_stretch(edit self, tree: Tree, low: Int, high: Int, wraps: 
   claim never panics except [out_of_room, "deep recursion"]
   claim @is_consistent() and @holds(result) and places.are_distinct(@nodes.keys(result))
   claim @nodes.keys(result) == Change.reversal(low, high, wraps).applied(keys)
-  claim @has_turned_run(was, keys, low, high, wraps)
+  claim @has_weighed_stretch(was, keys, low, high, wraps)
 
   proof rows.is_a_rearrangement(keys, :reversal(low, high, false))
   (front, middle, back) = @split_twice(tree, low, high)
@@ -551,7 +555,7 @@ pub fn Links.take_out(edit self, run: Run) {
   spec was = old self
   proved require @is_valid() and @has_run(run) and @weighs_only_links()
   claim never panics except [out_of_room, "deep recursion"]
-  claim @follows(was, may_close: false)
+  claim @is_settled_after(was, may_close: false)
   claim @seating.has_taken_out(was.seating, run.start.id, was.last_of(run))
   claim @weighs_only_links() and @has_weighed_gap(was, run.start.id, was.last_of(run))
   claim @total_weight <= was.total_weight
@@ -570,7 +574,7 @@ pub inline fn Links.splice(edit self, run: Run, anchor: Spot, is_after: Bool) {
   proved require @is_ready(first, anchor.id) and @has_run(run) and @describes(anchor)
   proved require not @seating.is_in_run(first, run.length, anchor.id) and @weighs_only_links()
   claim never panics except [out_of_room, "deep recursion"]
-  claim @follows(was, may_close: false)
+  claim @is_settled_after(was, may_close: false)
   claim @seating.has_spliced(was.seating, first, was.last_of(run), anchor.id, is_after)
   claim @weighs_only_links()
     and @has_weighed_splice(was, first, was.last_of(run), anchor.id, is_after)
@@ -589,7 +593,7 @@ fn Links.move_run(edit self, run: Run, anchor: Spot, is_after: Bool) {
   proved require @is_ready(first, anchor.id) and @has_run(run) and @describes(anchor)
   proved require not @seating.is_in_run(first, run.length, anchor.id)
   claim never panics except [out_of_room, "deep recursion"]
-  claim @follows(was, may_close: false)
+  claim @is_settled_after(was, may_close: false)
   claim @seating.has_spliced(was.seating, first, was.last_of(run), anchor.id, is_after)
 
   @prefetch(anchor.id)
@@ -632,7 +636,7 @@ fn Links.move_within(edit self, run: Run, anchor: Spot, is_after: Bool) {
   proved require @seating.are_together(first, anchor.id)
   proved require not @seating.is_in_run(first, run.length, anchor.id)
   claim never panics except [out_of_room, "deep recursion"]
-  claim @follows(was, may_close: false)
+  claim @is_settled_after(was, may_close: false)
   claim @seating.has_spliced(was.seating, first, was.last_of(run), anchor.id, is_after)
 
   proof {

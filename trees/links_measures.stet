@@ -62,14 +62,14 @@ pub spec fn Links.has_weights_of(self, was: Links) -> Bool {
 }
 
 // Whether a key has the weight and the mark that it had. The table may have caught up with it.
-spec fn Links.keeps_weight(self, was: Links, id: Id) -> Bool {
+spec fn Links.keeps_one_weight(self, was: Links, id: Id) -> Bool {
   @weight_of(id) == was.weight_of(id)
     and @nodes.mark(id) == was.nodes.mark(id)
     and (@weights.of(id) == was.weights.of(id) or @is_in_table(id))
 }
 
 // Whether that's so of every key, apart from the marks of these.
-spec fn Links.keeps_weights_but_for(self, was: Links, keys: [Id]) -> Bool {
+spec fn Links.keeps_all_but_marks_of(self, was: Links, keys: [Id]) -> Bool {
   opaque
 
   @has_weights_of(was)
@@ -78,14 +78,16 @@ spec fn Links.keeps_weights_but_for(self, was: Links, keys: [Id]) -> Bool {
     and every id: Id { keys.has(id) or @nodes.mark(id) == was.nodes.mark(id) }
 }
 
-spec fn Links.keeps_weights(self, was: Links) -> Bool {
+// Whether that's so of every key, marks and all.
+spec fn Links.keeps_every_weight(self, was: Links) -> Bool {
   @has_weights_of(was)
     and @nodes.keeps_marks(was.nodes)
     and every id: Id { @weights.of(id) == was.weights.of(id) or @is_in_table(id) }
 }
 
-spec fn Links.keeps_weights_of(self, was: Links, keys: [Id]) -> Bool {
-  @is_weighted() == was.is_weighted() and every id in keys { @keeps_weight(was, id) }
+// Whether that's so of these keys, whatever has happened to the others.
+spec fn Links.keeps_listed_weights(self, was: Links, keys: [Id]) -> Bool {
+  @is_weighted() == was.is_weighted() and every id in keys { @keeps_one_weight(was, id) }
 }
 
 spec fn Links.keeps_all_trees(self, was: Links) -> Bool {
@@ -95,7 +97,7 @@ spec fn Links.keeps_all_trees(self, was: Links) -> Bool {
 }
 
 // Whether only weights have changed, and where chains are kept.
-pub spec fn Links.has_links_of(self, was: Links) -> Bool {
+pub spec fn Links.has_same_links(self, was: Links) -> Bool {
   @is_settled()
     and @seating == was.seating
     and @size == was.size
@@ -268,12 +270,12 @@ proof fn tree_is_weighed(links: Links, tree: Tree) {
 }
 
 proof fn stays_measured(was: Links, now: Links, keys: [Id]) {
-  require now.keeps_weights_of(was, keys)
+  require now.keeps_listed_weights(was, keys)
   claim not was.measures(keys) or now.measures(keys)
 }
 
 proof fn stays_weighed(was: Links, now: Links, home: Home, keys: [Id]) {
-  require now.keeps_weights_of(was, keys)
+  require now.keeps_listed_weights(was, keys)
   claim not was.weighs(home, keys) or now.weighs(home, keys)
 
   stays_measured(was, now, keys)
@@ -282,10 +284,10 @@ proof fn stays_weighed(was: Links, now: Links, home: Home, keys: [Id]) {
 // What's true of the weights stays true, if none has changed and the marks of trees haven't.
 proof fn weights_are_kept(was: Links, now: Links, keys: [Id]) {
   require was.is_consistent()
-    and now.keeps_weights_but_for(was, keys)
+    and now.keeps_all_but_marks_of(was, keys)
     and now.key_count() >= was.key_count()
   claim now.adds_up() and now.is_tabled() and now.is_weighted() == was.is_weighted()
-  claim every id: Id { keys.has(id) or now.keeps_weight(was, id) }
+  claim every id: Id { keys.has(id) or now.keeps_one_weight(was, id) }
   claim every id: Id { not was.is_in_table(id) or now.is_in_table(id) }
 }
 
@@ -297,7 +299,7 @@ spec fn Links.keeps_measures(self, was: Links) -> Bool {
 
 // The trees that are being changed don't depend on the marks of keys that are in chains.
 proof fn trees_stay_measured(was: Links, now: Links, keys: [Id]) {
-  require was.is_consistent() and now.keeps_weights_but_for(was, keys)
+  require was.is_consistent() and now.keeps_all_but_marks_of(was, keys)
   require every id in keys { was.seating.is_seated(id) }
   claim now.keeps_measures(was)
 
@@ -352,7 +354,7 @@ proof fn one_tree_is_reweighed(was: Links, now: Links, tree: Tree) {
 
   require was.is_consistent() and was.holds(tree) and now.changes_only_weights(was)
   require now.is_weighted() == was.is_weighted()
-    and every id: Id { keys.has(id) or now.keeps_weight(was, id) }
+    and every id: Id { keys.has(id) or now.keeps_one_weight(was, id) }
 
   claim now.is_consistent() and now.keeps_trees(was, (tree, tree), (tree, tree))
 

@@ -120,8 +120,9 @@ pub spec fn Links.is_ready(self, a: Id, b: Id) -> Bool {
     and every id: Id { id == a or id == b or not @seating.is_unlinked(id) }
 }
 
-// What every change leaves.
-pub spec fn Links.follows(self, was: Links, may_close: Bool) -> Bool {
+// What every change leaves: settled links among the same keys, and unless it may close one, no loop
+// where there were none.
+pub spec fn Links.is_settled_after(self, was: Links, may_close: Bool) -> Bool {
   @is_settled()
     and @key_count() == was.key_count()
     and (may_close or not was.seating.has_no_loops() or @seating.has_no_loops())
@@ -318,7 +319,7 @@ proof fn stays_stored(was: Links, now: Links, id: Id) {
 
   require was.is_consistent() and was.seating.is_seated(id)
   require now.seating.seat(id) == was.seating.seat(id) and now.home(id) == home
-  require now.keeps_weights_of(was, was.seating.chain(id))
+  require now.keeps_listed_weights(was, was.seating.chain(id))
   require if home.root != empty {
     now.nodes.keeps_root(was.nodes, home.root)
   } else {
@@ -346,7 +347,7 @@ proof fn only_trees_change(was: Links, now: Links, used: (Tree, Tree), made: (Tr
     weights: now.weights,
   })
 
-  require now.keeps_weights(was)
+  require now.keeps_every_weight(was)
   require now.nodes.is_valid_for(now.places) and nodes.keeps_rows(was.places, now.places)
   require now.nodes.keeps_roots(was.nodes, used.0, used.1)
   require was.nodes.is_made_of(made.0, used.0, used.1)
@@ -378,7 +379,7 @@ proof fn neighbor_stays_stored(was: Links, now: Links, a: Id, b: Id, id: Id) {
   require now.nodes.keeps_roots(was.nodes, empty, empty)
   require now.rows.keeps_rows(was.rows, was.home(a).row, was.home(b).row)
   require only_moved(was.places, now.places, seating.chain(a) + seating.chain(b))
-  require now.keeps_weights_but_for(was, seating.chain(a))
+  require now.keeps_all_but_marks_of(was, seating.chain(a))
 
   claim now.stores(id)
 
@@ -404,7 +405,7 @@ proof fn chain_is_opened(was: Links, now: Links, id: Id, tree: Tree) {
     and now.nodes.is_balanced(tree)
     and now.nodes.keys(tree) == was.seating.chain(id)
   require tree == home.root or not was.nodes.is_root(tree)
-  require now.keeps_weights_but_for(was, was.seating.chain(id))
+  require now.keeps_all_but_marks_of(was, was.seating.chain(id))
     and now.measures(was.seating.chain(id))
 
   claim now.is_consistent()
@@ -437,7 +438,7 @@ spec fn Links.has_housed(self, was: Links, tree: Tree, is_loop: Bool, home: Home
     and @nodes.keeps_roots(was.nodes, tree, tree)
     and only_moved(was.places, @places, keys)
     and (keys.is_empty() or @houses(home, keys, is_loop))
-    and @keeps_weights(was)
+    and @keeps_every_weight(was)
     and (home.root != empty or every id in keys { @is_in_table(id) })
     and @loose == if keys.size == 1 and not is_loop { was.loose + keys } else { was.loose }
 }
@@ -483,7 +484,7 @@ proof fn row_is_rearranged(was: Links, now: Links, id: Id, change: Change) {
   require now.homes == was.homes and now.loose == was.loose and now.size == was.size
   require now.rows.is_sound() and now.rows.keeps_rows(was.rows, row, row)
   require now.rows.lists(row, keys, now.places) and only_moved(was.places, now.places, keys)
-  require now.keeps_weights(was)
+  require now.keeps_every_weight(was)
 
   claim now.is_valid()
 
@@ -524,10 +525,12 @@ proof fn rows_have_joined(was: Links, now: Links, from: Id, to: Id) {
   require now.seating == was.seating.linked(from, to)
     and now.loose == was.loose
     and now.size == was.size + 1
-  require now.homes == was.with_home(keys, Home { row, root: empty }) and now.keeps_weights(was)
+  require now.homes == was.with_home(keys, Home { row, root: empty })
+    and now.keeps_every_weight(was)
 
   claim was.seating.are_free(from, to) and not was.seating.are_together(from, to)
-  claim now.follows(was, may_close: false) and now.seating.has_linked(was.seating, from, to)
+  claim now.is_settled_after(was, may_close: false)
+    and now.seating.has_linked(was.seating, from, to)
 
   place_is_known(was, from)
   place_is_known(was, to)
@@ -536,7 +539,7 @@ proof fn rows_have_joined(was: Links, now: Links, from: Id, to: Id) {
   chain_is_weighed(was, from)
   chain_is_weighed(was, to)
   weights_are_kept(was, now, [])
-  prove now.keeps_weights_but_for(was, was.seating.chain(from))
+  prove now.keeps_all_but_marks_of(was, was.seating.chain(from))
   prove now.weighs(Home { row, root: empty }, keys)
   prove was.seating.are_free(from, to) and not was.seating.are_together(from, to)
   model.link_is_added(was.seating, from, to)

@@ -463,7 +463,8 @@ spec fn source_position(length: Int, low: Int, high: Int, wraps: Bool, at: Int) 
   if at == first { last } else if at == 0 { length - 1 } else { at - 1 }
 }
 
-spec fn Links.has_turned_run(
+// Whether each key carries the weight from its `source_position`.
+spec fn Links.has_weighed_stretch(
   self,
   was: Links,
   keys: [Id],
@@ -493,7 +494,7 @@ proof fn stretch_is_weighed(
   require places.are_distinct(keys)
     and now.has_turned_by(was, swapped, inner, keys, low, high, wraps)
   require not wraps or (0 < low and high < keys.size)
-  claim now.has_turned_run(was, keys, low, high, wraps)
+  claim now.has_weighed_stretch(was, keys, low, high, wraps)
 
   prove every at, id in keys {
     now.weight_of(id) == was.weight_if(keys.get(source_position(keys.size, low, high, wraps, at)))
@@ -508,7 +509,8 @@ proof fn stretch_is_weighed(
   }
 }
 
-proof fn run_is_turned(was: Links, now: Links, run: Run) {
+// What's known of the weights by position is what's wanted of them by id.
+proof fn stretch_weighs_as_run(was: Links, now: Links, run: Run) {
   spec first = run.start.id
   spec last = was.last_of(run)
   spec keys = was.seating.chain(first)
@@ -516,7 +518,7 @@ proof fn run_is_turned(was: Links, now: Links, run: Run) {
   spec wraps = was.seating.wraps(first, run.length)
 
   require was.is_whole() and was.has_run(run)
-  require now.has_turned_run(was, keys, bounds.0, bounds.1, wraps)
+  require now.has_weighed_stretch(was, keys, bounds.0, bounds.1, wraps)
 
   claim now.has_weighed_run(was, first, last, run.length) and now.total_weight == was.total_weight
 

@@ -168,7 +168,7 @@ pub fn Links.set_weight(edit self, id: Id, weight: Int) {
   proved require @is_settled() and id < @key_count()
   proved require 0 <= weight <= max_total_weight - @total_weight + @weight_of(id)
   claim never panics except [out_of_room, "deep recursion"]
-  claim @has_links_of(was) and @has_set(was, id, weight)
+  claim @has_same_links(was) and @has_set(was, id, weight)
 
   existing = @weight(id)
   if weight == existing { return }
@@ -281,7 +281,7 @@ fn Links.weigh_gap(edit self, gap: Gap) {
   spec was = old self
   proved require @is_settled() and @has_gap(gap)
   claim never panics except [out_of_room, "deep recursion"]
-  claim @has_links_of(was) and @total_weight <= was.total_weight
+  claim @has_same_links(was) and @total_weight <= was.total_weight
   claim every id: Id { @weight_of(id) == was.weight_beside(gap, id) }
 
   out = @weight(gap.last)
@@ -299,7 +299,7 @@ fn Links.weigh_splice(edit self, gap: Gap, anchor: Id, is_after: Bool) {
   spec was = old self
   proved require @is_settled() and @has_gap(gap) and anchor < @key_count() and anchor != gap.last
   claim never panics except [out_of_room, "deep recursion"]
-  claim @has_links_of(was) and @total_weight <= was.total_weight
+  claim @has_same_links(was) and @total_weight <= was.total_weight
   claim every id: Id {
     @weight_of(id) == was.weight_after_splice(gap, anchor, is_after, id)
   }
@@ -344,7 +344,7 @@ fn Links.save_weights(edit self, tree: Tree, low: Int, high: Int) {
     and @is_weighted()
     and 0 <= low <= high < keys.size
   claim never panics
-  claim identical(self, Links { ..was, weights: @weights }) and @keeps_weights(was)
+  claim identical(self, Links { ..was, weights: @weights }) and @keeps_every_weight(was)
   claim every at in low..high { @weights.of(keys[at]) == @weight_of(keys[at]) }
 
   for position in low..high {
