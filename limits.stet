@@ -3,7 +3,8 @@
 
 pub module
 
-// The most keys that can have links at once. This is also a Map's limit.
+// The most keys that can have links at once. This is also a Map's limit, and a tree's, whose
+// coordinates have 32 bits.
 pub const max_keys = (1 << 32) - 1
 
 // The most that all of a container's links can weigh together.

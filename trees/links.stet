@@ -7,7 +7,7 @@
 
 part links_weights, links_rules, links_measures, links_sums
 
-import ../limits { max_total_weight, out_of_room }
+import ../limits { max_keys, max_total_weight, out_of_room }
 import ./marks { Frame, Numbers }
 import ./nodes { Nodes, Tree, are_apart, empty }
 import ./places { Id, Place, is_its_parts, only_moved, renamed, unlinked }
@@ -109,7 +109,7 @@ pub fn Links.key_count(self) -> Int { @places.size }
 // Adds a key that has no links.
 pub fn Links.add(edit self) {
   spec was = old self
-  proved require @is_whole() and @key_count() < nodes.max_keys
+  proved require @is_whole() and @key_count() < max_keys
   claim never panics
   claim @is_whole() and @seating == was.seating.with_new_key() and @loose == was.loose
   claim @key_count() == was.key_count() + 1 and @is_one_key_past(was)
@@ -255,7 +255,7 @@ pub inline fn Links.jump(self, id: Id, steps: Int) -> Id? {
 
 // The position that a jump ends at.
 inline fn moved(position: Int, steps: Int, length: Int, is_loop: Bool) -> Int? {
-  proved require 0 <= position < length <= nodes.max_keys
+  proved require 0 <= position < length <= max_keys
   claim result
     == if is_loop {
       some((position + steps).floor_mod(length))
@@ -849,7 +849,7 @@ inline fn Links.house(edit self, tree: Tree, is_loop: Bool) -> ProofOnly<Home> {
 
 inline fn Links.add_links(edit self, count: Int) {
   spec was = old self
-  proved require @is_consistent() and 0 <= @size + count <= nodes.max_keys
+  proved require @is_consistent() and 0 <= @size + count <= max_keys
   claim never panics
   claim @is_consistent()
     and identical(self, Links { ..was, size: @size })
@@ -897,7 +897,7 @@ inline fn Links.insert(edit self, tree: Tree, at: Int, middle: Tree) -> Tree {
   spec keys = (old @nodes).keys(tree)
   spec more = (old @nodes).keys(middle)
   proved require @is_consistent() and @holds(tree) and @holds(middle) and are_apart(middle, tree)
-  proved require 0 <= at <= keys.size and keys.size + more.size <= nodes.max_keys
+  proved require 0 <= at <= keys.size and keys.size + more.size <= max_keys
   claim never panics except [out_of_room, "deep recursion"]
   claim @is_consistent()
     and @holds(result)
@@ -911,7 +911,7 @@ fn Links.join(edit self, front: Tree, back: Tree) -> Tree {
   spec was = old self
   spec keys = was.nodes.keys(front) + was.nodes.keys(back)
   proved require @is_consistent() and @holds(front) and @holds(back) and are_apart(front, back)
-  proved require keys.size <= nodes.max_keys
+  proved require keys.size <= max_keys
   claim never panics except [out_of_room, "deep recursion"]
   claim @is_consistent() and @keeps_trees(was, (front, back), (result, result))
   claim @holds(result) and @nodes.keys(result) == keys

@@ -16,14 +16,14 @@ pub spec fn Links.spot_of(self, id: Id) -> Spot {
     id,
     row: @home(id).row,
     root: @home(id).root,
-    position: @seating.position(id).clamp(0, nodes.max_keys),
-    length: min(@seating.length(id), nodes.max_keys),
+    position: @seating.position(id).clamp(0, max_keys),
+    length: min(@seating.length(id), max_keys),
     is_loop: @seating.is_loop(id),
   }
 }
 
 pub spec fn Spot.is_in_range(self) -> Bool {
-  0 <= @position <= nodes.max_keys and 0 <= @length <= nodes.max_keys
+  0 <= @position <= max_keys and 0 <= @length <= max_keys
 }
 
 pub spec fn Spot.steps_to(self, to: Spot) -> Int? {
@@ -211,7 +211,7 @@ proof fn place_is_known(links: Links, id: Id) {
 
   require links.is_consistent() and links.seating.is_seated(id)
 
-  claim id < links.places.size and 0 <= seat.position < seat.keys.size <= nodes.max_keys
+  claim id < links.places.size and 0 <= seat.position < seat.keys.size <= max_keys
   claim links.rows.is_sound() and links.nodes.is_valid_for(links.places)
   claim links.houses(home, seat.keys, seat.is_loop) and seat.keys[seat.position] == id
   claim links.places[id].is_in_row() == (home.root == empty)
@@ -291,7 +291,7 @@ pub proof fn distance_is_known(links: Links, a: Id, b: Id) {
   claim links.spot_of(a).steps_to(links.spot_of(b)) == links.seating.distance(a, b)
   claim if links.seating.distance(a, b) is some(steps) and steps >= 0 {
     run = Run { start: links.spot_of(a), length: steps + 1 }
-    steps < nodes.max_keys and links.last_of(run) == b and links.has_run(run)
+    steps < max_keys and links.last_of(run) == b and links.has_run(run)
   }
 
   spots_agree(links, a, b)
@@ -302,7 +302,7 @@ proof fn run_is_known(links: Links, run: Run) {
 
   require links.is_consistent() and links.has_run(run)
 
-  claim 0 <= run.start.position < run.start.length <= nodes.max_keys
+  claim 0 <= run.start.position < run.start.length <= max_keys
     and 0 < run.length <= run.start.length
   claim run.wraps() == links.seating.wraps(first, run.length) and run.length <= run.start.length
   claim run.bounds().0 == links.seating.bounds(first, run.length).0

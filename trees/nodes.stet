@@ -16,7 +16,7 @@ part nodes_walks
 part nodes_fullness
 part nodes_frames
 
-import ../limits { out_of_room }
+import ../limits { max_keys, out_of_room }
 import ./marks { Frame, Marks }
 import ./places { Id, Place, are_distinct, renamed }
 

@@ -6,9 +6,6 @@ part of nodes
 // A node is at that index of `unused`, or at the top of a tree, or below another node.
 type Role = unused(Int) | top | below
 
-// Coordinates have 32 bits, so a tree can't have more keys than this.
-pub const max_keys = (1 << 32) - 1
-
 spec fn Tree.is_backward(self) -> Bool { @code % 2 == 1 }
 
 pub spec fn Tree.shares_node(self, other: Tree) -> Bool { @node() == other.node() }
