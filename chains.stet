@@ -10,14 +10,14 @@
 pub module
 
 part chains_terms, chains_helpers, chains_add_all
-part chains_lemmas, chains_weight_lemmas, chains_union_lemmas
+part proofs/chains_lemmas, proofs/chains_weight_lemmas, proofs/chains_union_lemmas
 
 import ./limits { max_keys, max_total_weight, out_of_room, too_many_keys }
 import ./trees/links { Links, Run, Spot }
 import ./trees/nodes { Nodes }
 import ./trees/places { Id }
 import ./trees/rows { Rows }
-import ./trees/seating as model { Seating }
+import ./trees/proofs/seating as model { Seating }
 
 // What to do with a link that would close a loop.
 pub type Loops = refuse | track

@@ -3,16 +3,16 @@
 // that's closed, so that its first key follows its last.
 //
 // A change leaves each key that has lost its last link for `remove_unlinked`. The questions are
-// only for keys that have a link.
+// only for keys that have a link. README.md, in this folder, has a map of the layers below.
 
-part links_weights, links_rules, links_measures, links_sums
+part links_weights, proofs/links_rules, proofs/links_measures, proofs/links_sums
 
 import ../limits { max_keys, max_total_weight, out_of_room }
 import ./marks { Frame, Numbers }
 import ./nodes { Nodes, Tree, are_apart, empty }
 import ./places { Id, Place, is_its_parts, only_moved, renamed, unlinked }
 import ./rows { Change, Rows }
-import ./seating as model { Seating }
+import ./proofs/seating as model { Seating }
 
 // A tree whose keys would fit in a row has to be a single leaf, so this is at least four rows.
 const node_width = 128

@@ -10,11 +10,11 @@
 
 part nodes_balance
 part nodes_marks
-part nodes_rules
-part nodes_lemmas
-part nodes_walks
-part nodes_fullness
-part nodes_frames
+part proofs/nodes_rules
+part proofs/nodes_lemmas
+part proofs/nodes_walks
+part proofs/nodes_fullness
+part proofs/nodes_frames
 
 import ../limits { max_keys, out_of_room }
 import ./marks { Frame, Marks }

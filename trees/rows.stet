@@ -1,7 +1,7 @@
 // Short chains. Each is a tree of a single leaf, which is stored as a plain row of ids with no node
 // above it. Its keys' places say all that a node would, which saves a fetch from memory.
 
-part rows_rules
+part proofs/rows_rules
 
 import ../limits { out_of_room }
 import ./places { Id, Place, are_distinct, is_its_parts, only_moved, unlinked }

@@ -3,8 +3,8 @@
 
 part seating_changes
 
-import ./places { Id, are_distinct, renamed }
-import ./rows { Change, is_a_rearrangement }
+import ../places { Id, are_distinct, renamed }
+import ../rows { Change, is_a_rearrangement }
 
 pub spec data Seat { keys: List<Id>, position: Int, is_loop: Bool }
 
