@@ -12,13 +12,10 @@
 9. A container that's never given a weight pays next to nothing for weights, in time or in memory.
 
 ## Other rules
-- If a new link clashes at both of its keys, the refusal names the link from `from`. A clash is reported ahead of a loop.
+- A link that both clashes and would close a loop is refused as a clash.
 - A key that's linked to itself is a loop of one. So is what's left when all but one key is taken out of a loop.
 - A run may be a whole loop. Splicing it anywhere, or out, opens it after `last`, which loses that link's weight. Reversing it leaves it a loop, and every link keeps its weight.
-- Repeating a link with another weight counts as a clash, so it's refused as that even if the new weight is negative or past the limit.
 - Setting a weight replaces the old one, so only the difference counts toward the limit.
-- In `add_all`, a link that was made without a weight weighs 0 like any other, so it clashes with the same link at another weight. Only this container's setting for loops counts, and it never changes.
 - A budget of 0 goes forward. A negative one goes backward even if whole laps of a loop use all of it, so it still follows the links behind that weigh 0.
 - `all()` and `successors()` promise no order, and `all()` may start a loop at any of its keys.
-- At most 2^32 - 1 keys can have links at once, which is also a Map's limit. A call that would add one more panics, unless it has to be refused anyway. That includes a splice next to a new key that would then drop another.
 - A failure's text puts a key in quotes unless it's a plain word, and cuts it off after 1,000 bytes, even in the middle of a character. The failure itself holds the whole key.
