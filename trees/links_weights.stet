@@ -253,7 +253,6 @@ inline fn Links.drop_last_weight(edit self, tree: Tree) {
   claim identical(@nodes, was.nodes)
   claim @has_set(was, keys[keys.size - 1], 0)
 
-  proof weight_is_bounded(self, keys[keys.size - 1])
   if @is_weighted() { @set_last_weight(tree, 0) }
 }
 

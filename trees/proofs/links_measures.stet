@@ -277,8 +277,6 @@ proof fn stays_measured(was: Links, now: Links, keys: [Id]) {
 proof fn stays_weighed(was: Links, now: Links, home: Home, keys: [Id]) {
   require now.keeps_listed_weights(was, keys)
   claim not was.weighs(home, keys) or now.weighs(home, keys)
-
-  stays_measured(was, now, keys)
 }
 
 // What's true of the weights stays true, if none has changed and the marks of trees haven't.
